@@ -1,0 +1,3 @@
+# Repair, Retest or Scrap
+
+An HTTP service for a factory's rework queue. SPEC.md says what it's for.

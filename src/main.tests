@@ -1,0 +1,62 @@
+// These tests run the real server on a simulated network, disk and clock.
+import json
+import server/access_test { Customer }
+import server/request_search
+import server/scenarios { Reply, TestClient, anonymous, as_user, kill, start }
+
+fn with_server(scene: fn()) {
+  scenarios.run(main, settings: ["ADMIN_NAME=admin", "ADMIN_PASSWORD=admin password"], scene)
+}
+
+fn try_login(name: Str, password: Str) -> Reply {
+  anonymous().post("/login", json.object().put("name", name).put("password", password).finish())
+}
+
+fn log_in(name: Str) -> TestClient { as_user(name).with_login(try_login(name, "{name} password")) }
+
+fn new_person(name: Str, role: Str) -> Text {
+  json.object().put("name", name).put("password", "{name} password").put("role", role).finish()
+}
+
+fn hire(admin: TestClient, name: Str, role: Str) -> TestClient {
+  expect admin.post("/people", new_person(name, role)).status() == 201
+  log_in(name)
+}
+
+// ## People
+
+test "only the admin makes accounts, and they outlast a crash" with scenarios {
+  with_server(() => {
+    admin = log_in("admin")
+    engineer = hire(admin, "en", "engineer")
+    expect engineer.post("/people", new_person("tao", "tester")).status() == 403
+    expect anonymous().post("/people", new_person("tao", "tester")).status() == 401
+    expect admin.post("/people", new_person("tao", "manager")).status() == 400
+    expect admin.post("/people", new_person("EN", "tester")).status() == 409
+
+    kill()
+    start([])
+    expect try_login("en", "en password").status() == 200
+    expect try_login("tao", "tao password").status() == 401
+  })
+}
+
+// ## Every route
+
+// The next two tests find each route by themselves. If one of them can't make a request work, send
+// that route one here.
+fn set_up_floor(name: Str) -> Customer {
+  admin = log_in("admin")
+  engineer = hire(admin, "{name}-engineer", "engineer")
+  Customer { people: [engineer], staff: [admin], staff_only: ["POST /people"] }
+}
+
+// Everyone works for one factory and shares its data, so this is about roles and strangers.
+test "each route refuses those who may not use it" with scenarios {
+  set_time_limit(5m)
+  access_test.run(with_server, set_up_floor, [:shared("/*")])
+}
+
+test "no sequence of requests breaks a rule" (seed: request_search.Seed) with scenarios {
+  request_search.run(with_server, seed, set_up_floor)
+}

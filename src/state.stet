@@ -1,0 +1,32 @@
+// The stored data, and the rules that every change to it has to follow.
+import server/saved_state { Tx }
+import server/store
+
+pub type Role = tester | repairer | engineer
+
+// Someone who works on the floor. The admin, who only manages accounts, isn't one.
+pub data Person { name: Text, role: Role }
+
+// The server library's role for the admin's account.
+pub const admin_role = 1
+
+pub type State {
+  pub people: store.Table<Text, Person> = store.Table(),  // by account id
+}
+
+pub State is store.Tables
+
+pub const database = saved_state.Database<State>.new()
+
+pub State is saved_state.Stored {
+  keeps_members = true
+
+  // This runs after every change, whichever route made it. If a rule is broken, nothing is saved.
+  fn rules(before: State, after: State, edit tx: Tx) {
+    // A new table won't compile until it's listed here.
+    State { people } = after
+
+    only_admin = people.all_changes(before.people, (_, _, _) => tx.role >= admin_role)
+    tx.guard_rule("only the admin changes who works here", only_admin)
+  }
+}

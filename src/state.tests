@@ -1,0 +1,26 @@
+// These tests break each rule in `State.rules` on purpose. The routes never do, so nothing else
+// would notice if a rule were weakened or removed.
+
+// Returns whether the rules let `user_id` make this edit.
+fn is_allowed(before: State, user_id: Str, make_edit: fn(edit State)) -> Bool {
+  role = if user_id == "admin" { admin_role } else { 0 }
+  var after = copy before, tx = saved_state.fake_tx(user_id, Moment.epoch(), role)
+  make_edit(edit after)
+  saved_state.run_rules(before, after, edit tx)
+  tx.broken_rule is none
+}
+
+fn factory() -> State {
+  var state = State {}
+  state.people.put("tao", Person { name: "tao", role: :tester })
+  state.people.put("ren", Person { name: "ren", role: :repairer })
+  state.people.put("en", Person { name: "en", role: :engineer })
+  state
+}
+
+test "only the admin changes who works here" {
+  user_id = each("admin", "tao", "en", "")
+  promoted = Person { name: "tao", role: :engineer }
+  is_promoted = is_allowed(factory(), user_id, state => state.people.put("tao", promoted))
+  expect is_promoted == (user_id == "admin")
+}
