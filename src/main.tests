@@ -41,6 +41,38 @@ test "only the admin makes accounts, and they outlast a crash" with scenarios {
   })
 }
 
+test "someone who is dismissed is shut out until they're given a role again" with scenarios {
+  with_server(() => {
+    admin = log_in("admin")
+    tester = hire(admin, "tao", "tester")
+    id = admin.get("/people").text_at("items.0.id")
+    expect admin.delete("/people/{id}").status() == 204
+    expect tester.post("/logout", "").status() == 401
+    expect try_login("tao", "tao password").status() == 403
+    expect admin.get("/people").json_at("items.0.role") == "null"
+
+    expect admin.put("/people/{id}/role", `{"role":"repairer"}`).text_at("role") == "repairer"
+    expect try_login("tao", "tao password").status() == 200
+    expect admin.delete("/people/nobody").status() == 404
+  })
+}
+
+test "people change their own passwords, and the admin resets a forgotten one" with scenarios {
+  with_server(() => {
+    admin = log_in("admin")
+    tester = hire(admin, "tao", "tester")
+    guess = `{"old_password":"a wrong guess","new_password":"only tao knows"}`
+    expect tester.post("/password", guess).status() == 403
+    expect tester.post("/password", guess.replace("a wrong guess", "tao password")).status() == 200
+    expect try_login("tao", "tao password").status() == 401
+
+    id = try_login("tao", "only tao knows").text_at("id")
+    expect admin.put("/people/{id}/password", `{"password":"a fresh start"}`).status() == 204
+    expect try_login("tao", "only tao knows").status() == 401
+    expect try_login("tao", "a fresh start").status() == 200
+  })
+}
+
 // ## Every route
 
 // The next two tests find each route by themselves. If one of them can't make a request work, send
@@ -48,7 +80,11 @@ test "only the admin makes accounts, and they outlast a crash" with scenarios {
 fn set_up_floor(name: Str) -> Customer {
   admin = log_in("admin")
   engineer = hire(admin, "{name}-engineer", "engineer")
-  Customer { people: [engineer], staff: [admin], staff_only: ["POST /people"] }
+  same_password = json.object()
+    .put("old_password", "{name}-engineer password")
+    .put("new_password", "{name}-engineer password")
+  expect engineer.post("/password", same_password.finish()).status() == 200
+  Customer { people: [log_in("{name}-engineer")], staff: [admin], staff_only: ["/people/*"] }
 }
 
 // Everyone works for one factory and shares its data, so this is about roles and strangers.

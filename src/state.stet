@@ -1,11 +1,13 @@
 // The stored data, and the rules that every change to it has to follow.
+import error
 import server/saved_state { Tx }
 import server/store
 
 pub type Role = tester | repairer | engineer
 
-// Someone who works on the floor. The admin, who only manages accounts, isn't one.
-pub data Person { name: Text, role: Role }
+// Someone who works on the floor. The admin, who only manages accounts, isn't one. `role` is none
+// once they've been dismissed.
+pub data Person { name: Text, role: Role? }
 
 // The server library's role for the admin's account.
 pub const admin_role = 1
@@ -29,4 +31,10 @@ pub State is saved_state.Stored {
     only_admin = people.all_changes(before.people, (_, _, _) => tx.role >= admin_role)
     tx.guard_rule("only the admin changes who works here", only_admin)
   }
+}
+
+pub fn State.set_role(edit self, id: Str, role: Role?) -> Person {
+  person = Person { ..error.found(@people.get(id)), role }
+  @people.put(id, person)
+  person
 }
