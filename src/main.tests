@@ -3,6 +3,7 @@ import json
 import server/access_test { Customer }
 import server/request_search
 import server/scenarios { Reply, TestClient, anonymous, as_user, kill, start }
+import ./fixtures { engraver }
 
 fn with_server(scene: fn()) {
   scenarios.run(main, settings: ["ADMIN_NAME=admin", "ADMIN_PASSWORD=admin password"], scene)
@@ -21,6 +22,35 @@ fn new_person(name: Str, role: Str) -> Text {
 fn hire(admin: TestClient, name: Str, role: Str) -> TestClient {
   expect admin.post("/people", new_person(name, role)).status() == 201
   log_in(name)
+}
+
+fn add_engraver(engineer: TestClient, code: Str) {
+  model = engraver()
+  var parts: List<(Text, Text)> = [("", json.encode(model.settings))]
+  for key, test in model.tests { parts.push(("/tests/{key}", json.encode(test))) }
+  for key, symptom in model.symptoms { parts.push(("/symptoms/{key}", json.encode(symptom))) }
+  for key, remedy in model.remedies { parts.push(("/remedies/{key}", json.encode(remedy))) }
+  for (path, body) in parts {
+    expect engineer.put("/models/{code}{path}", body).status() == 204
+  }
+}
+
+data Floor { admin: TestClient, tester: TestClient, repairer: TestClient, engineer: TestClient }
+
+// Runs a scene in a factory that has one person in each role, and makes the model "e40".
+fn with_floor(scene: fn(Floor)) {
+  with_server(() => {
+    admin = log_in("admin")
+    floor = Floor {
+      admin,
+      tester: hire(admin, "tao", "tester"),
+      repairer: hire(admin, "ren", "repairer"),
+      engineer: hire(admin, "en", "engineer"),
+    }
+
+    add_engraver(floor.engineer, "e40")
+    scene(floor)
+  })
 }
 
 // ## People
@@ -73,6 +103,34 @@ test "people change their own passwords, and the admin resets a forgotten one" w
   })
 }
 
+// ## Catalogs
+
+test "an engineer keeps a model's catalog, and everyone reads it" with scenarios {
+  with_floor(floor => {
+    settings = `{"name":"桌面雕刻机","budget":650.50,"max_repairs":3}`
+    expect floor.tester.put("/models/e40", settings).status() == 403
+    expect floor.engineer.put("/models/e40", settings).status() == 204
+
+    model = floor.repairer.get("/models/e40")
+    expect model.text_at("name") == "桌面雕刻机" and model.json_at("budget") == "650.50"
+    expect model.json_at("remedies.lens.invalidates") == `["focus"]`
+    expect floor.tester.get("/models").text_at("items.0.code") == "e40"
+    expect floor.tester.get("/models/e60").status() == 404
+  })
+}
+
+test "a remedy has to have a real price, and say which tests it invalidates" with scenarios {
+  with_floor(floor => {
+    good = `{"name":"Oil","cost":1.25,"treats":["stalls"],"invalidates":[]}`
+    bad_prices = ["-1", "1.255", "1000000.01"].map(price => good.replace("1.25", price))
+    for bad in bad_prices + [good.replace(`,"invalidates":[]`, "")] {
+      expect floor.engineer.put("/models/e40/remedies/oil", bad).status() == 400
+    }
+
+    expect floor.engineer.put("/models/e40/remedies/oil", good).status() == 204
+  })
+}
+
 // ## Every route
 
 // The next two tests find each route by themselves. If one of them can't make a request work, send
@@ -80,11 +138,19 @@ test "people change their own passwords, and the admin resets a forgotten one" w
 fn set_up_floor(name: Str) -> Customer {
   admin = log_in("admin")
   engineer = hire(admin, "{name}-engineer", "engineer")
+  tester = hire(admin, "{name}-tester", "tester")
+  repairer = hire(admin, "{name}-repairer", "repairer")
+  add_engraver(engineer, name)
   same_password = json.object()
     .put("old_password", "{name}-engineer password")
     .put("new_password", "{name}-engineer password")
   expect engineer.post("/password", same_password.finish()).status() == 200
-  Customer { people: [log_in("{name}-engineer")], staff: [admin], staff_only: ["/people/*"] }
+  Customer {
+    people: [log_in("{name}-engineer"), tester, repairer],
+    staff: [admin],
+    staff_only: ["/people/*"],
+    refused: [(tester, "PUT /models/*"), (repairer, "PUT /models/*")],
+  }
 }
 
 // Everyone works for one factory and shares its data, so this is about roles and strangers.

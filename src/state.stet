@@ -2,6 +2,7 @@
 import error
 import server/saved_state { Tx }
 import server/store
+import ./catalog { Code, Model }
 
 pub type Role = tester | repairer | engineer
 
@@ -14,6 +15,7 @@ pub const admin_role = 1
 
 pub type State {
   pub people: store.Table<Text, Person> = store.Table(),  // by account id
+  pub models: store.Table<Code, Frozen<Model>> = store.Table(),
 }
 
 pub State is store.Tables
@@ -26,10 +28,14 @@ pub State is saved_state.Stored {
   // This runs after every change, whichever route made it. If a rule is broken, nothing is saved.
   fn rules(before: State, after: State, edit tx: Tx) {
     // A new table won't compile until it's listed here.
-    State { people } = after
+    State { people, models } = after
+    role = before.people.get(tx.user_id)?.role
 
     only_admin = people.all_changes(before.people, (_, _, _) => tx.role >= admin_role)
     tx.guard_rule("only the admin changes who works here", only_admin)
+
+    only_engineers = models.all_changes(before.models, (_, _, _) => role == :engineer)
+    tx.guard_rule("only an engineer changes a model's catalog", only_engineers)
   }
 }
 
@@ -38,3 +44,5 @@ pub fn State.set_role(edit self, id: Str, role: Role?) -> Person {
   @people.put(id, person)
   person
 }
+
+pub fn State.role_of(self, id: Str) -> Role? { @people.get(id)?.role }

@@ -1,5 +1,6 @@
 // These tests break each rule in `State.rules` on purpose. The routes never do, so nothing else
 // would notice if a rule were weakened or removed.
+import ./fixtures { engraver }
 
 // Returns whether the rules let `user_id` make this edit.
 fn is_allowed(before: State, user_id: Str, make_edit: fn(edit State)) -> Bool {
@@ -23,4 +24,10 @@ test "only the admin changes who works here" {
   promoted = Person { name: "tao", role: :engineer }
   is_promoted = is_allowed(factory(), user_id, state => state.people.put("tao", promoted))
   expect is_promoted == (user_id == "admin")
+}
+
+test "only an engineer changes a model's catalog" {
+  user_id = each("admin", "tao", "ren", "en", "")
+  is_added = is_allowed(factory(), user_id, state => state.models.put("e60", Frozen.of(engraver())))
+  expect is_added == (user_id == "en")
 }

@@ -1,0 +1,26 @@
+// A small engraver, which the tests of the other modules share.
+import ./catalog { Code, Model, Price, Remedy, Settings, Symptom, Test }
+
+pub fn remedy(cost: Price, treats: [Code], invalidates: [Code]) -> Remedy {
+  Remedy { name: "A remedy", cost, treats: Set.of(treats), invalidates: Set.of(invalidates) }
+}
+
+pub fn engraver() -> Model {
+  build_engraver() catch _ { panic("the fixture is valid") }
+}
+
+fn build_engraver() -> Model {
+  var model = Model(Settings { name: "E40", budget: 500, max_repairs: 4 })
+  model.put_test("focus", Test { name: "Focus check", cost: 5 })
+  model.put_test("motor", Test { name: "Motor test", cost: 8 })
+  model.put_test("power", Test { name: "Beam power", cost: 3 })
+  model.put_symptom("blurry", Symptom { name: "Blurry lines", test: "focus" })
+  model.put_symptom("doubled", Symptom { name: "Doubled lines", test: "focus" })
+  model.put_symptom("stalls", Symptom { name: "Gantry stalls", test: "motor" })
+  model.put_symptom("weak", Symptom { name: "Weak beam", test: "power" })
+  model.put_remedy("align", remedy(10, ["blurry", "doubled"], ["focus"]))
+  model.put_remedy("lens", remedy(60, ["blurry"], ["focus"]))
+  model.put_remedy("belt", remedy(20, ["stalls"], []))
+  model.put_remedy("tube", remedy(300, ["weak"], ["power", "focus"]))
+  model
+}
