@@ -52,6 +52,12 @@ pub Model is store.Row
 
 pub fn Model.new(take settings: Settings) -> Model { Model { settings } }
 
+pub fn Model.requires(self, test: Str) -> Bool {
+  @tests.get(test) is some(known) and not known.is_retired
+}
+
+pub fn Model.required_tests(self) -> List<Code> { @tests.keys().filter(test => @requires(test)) }
+
 pub fn Model.put_test(edit self, code: Code, take test: Test) {
   if not @tests.has(code) and @tests.size >= max_tests { fail too_many(max_tests) }
   @tests[code] = test
@@ -78,11 +84,11 @@ pub fn Model.put_remedy(edit self, code: Code, take remedy: Remedy) {
   @remedies[code] = remedy
 }
 
-fn unknown_test(field: Str) -> error.Error {
+pub fn unknown_test(field: Str) -> error.Error {
   error.with_field(error.bad_request("the model has no such test", code: "unknown_test"), field)
 }
 
-fn unknown_symptom(field: Str) -> error.Error {
+pub fn unknown_symptom(field: Str) -> error.Error {
   failure = error.bad_request("the model has no such symptom", code: "unknown_symptom")
   error.with_field(failure, field)
 }

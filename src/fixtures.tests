@@ -1,5 +1,7 @@
 // A small engraver, which the tests of the other modules share.
 import ./catalog { Code, Model, Price, Remedy, Settings, Symptom, Test }
+import ./history { Results, Stamp }
+import ./unit { Unit }
 
 pub fn remedy(cost: Price, treats: [Code], invalidates: [Code]) -> Remedy {
   Remedy { name: "A remedy", cost, treats: Set.of(treats), invalidates: Set.of(invalidates) }
@@ -23,4 +25,14 @@ fn build_engraver() -> Model {
   model.put_remedy("belt", remedy(20, ["stalls"], []))
   model.put_remedy("tube", remedy(300, ["weak"], ["power", "focus"]))
   model
+}
+
+pub fn stamp(by: Str) -> Stamp { Stamp { by, at: Moment.epoch() } }
+
+pub fn results(passed: [Code], symptoms: [Code]) -> Results {
+  Results(engraver(), Set.of(passed), Set.of(symptoms))
+}
+
+pub fn received(passed: [Code], symptoms: [Code]) -> Unit {
+  Unit("e40", engraver(), results(passed, symptoms), stamp("tao"))
 }

@@ -8,6 +8,7 @@ import server/http
 import server/members
 import server/saved_state
 import ./accounts
+import ./benches
 import ./models
 import ./people
 import ./state { admin_role, database }
@@ -16,6 +17,7 @@ fn add_routes(edit router: http.Router<Text>) {
   accounts.add_routes(edit router)
   people.add_routes(edit router)
   models.add_routes(edit router)
+  benches.add_routes(edit router)
   router.health("/healthz", () => true)
 }
 
@@ -30,7 +32,7 @@ fn main() {
   http_config = http.Config {
     max_body: 65_536,
     staff_role: admin_role,
-    logged_params: ["id", "model", "code"],
+    logged_params: ["id", "model", "code", "serial"],
   }
 
   // Check the settings first, since opening the data may upgrade it, and that can't be undone.

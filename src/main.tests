@@ -53,6 +53,17 @@ fn with_floor(scene: fn(Floor)) {
   })
 }
 
+fn receive(
+  tester: TestClient,
+  serial: Str,
+  passed: [Text],
+  symptoms: [Text],
+  model: Str = "e40",
+) -> Reply {
+  arrival = json.object().put("serial", serial).put("model", model)
+  tester.post("/units", arrival.put("passed", copy passed).put("symptoms", copy symptoms).finish())
+}
+
 // ## People
 
 test "only the admin makes accounts, and they outlast a crash" with scenarios {
@@ -131,6 +142,26 @@ test "a remedy has to have a real price, and say which tests it invalidates" wit
   })
 }
 
+// ## Units
+
+test "a tester receives a unit once, with the results of its final test" with scenarios {
+  with_floor(floor => {
+    expect receive(floor.repairer, "A1", [], []).status() == 403
+    expect receive(floor.tester, "A1", [], [], "e60").text_at("error") == "unknown_model"
+    expect receive(floor.tester, "A1", ["motor"], ["blurry"]).status() == 201
+    expect receive(floor.tester, "A1", [], []).text_at("error") == "already_received"
+    expect receive(floor.tester, "a1", [], []).status() == 400
+
+    unit = floor.repairer.get("/units/A1")
+    expect unit.text_at("stage") == "needs_repair" and unit.json_at("due_tests") == `["power"]`
+    expect unit.json_at("faults") == `[{"test":"focus","symptom":"blurry"}]`
+
+    history = floor.engineer.get("/units/A1/history")
+    expect history.text_at("events.0.type") == "tested" and history.text_at("events.0.by") == "tao"
+    expect floor.engineer.get("/units/A2").status() == 404
+  })
+}
+
 // ## Every route
 
 // The next two tests find each route by themselves. If one of them can't make a request work, send
@@ -141,6 +172,8 @@ fn set_up_floor(name: Str) -> Customer {
   tester = hire(admin, "{name}-tester", "tester")
   repairer = hire(admin, "{name}-repairer", "repairer")
   add_engraver(engineer, name)
+  serial = name.upper_ascii()
+  expect receive(tester, serial, ["motor"], ["blurry"], name).status() == 201
   same_password = json.object()
     .put("old_password", "{name}-engineer password")
     .put("new_password", "{name}-engineer password")

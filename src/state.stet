@@ -3,6 +3,8 @@ import error
 import server/saved_state { Tx }
 import server/store
 import ./catalog { Code, Model }
+import ./guarantees
+import ./unit { Serial, Unit }
 
 pub type Role = tester | repairer | engineer
 
@@ -16,6 +18,7 @@ pub const admin_role = 1
 pub type State {
   pub people: store.Table<Text, Person> = store.Table(),  // by account id
   pub models: store.Table<Code, Frozen<Model>> = store.Table(),
+  pub units: store.Table<Serial, Unit> = store.Table(),
 }
 
 pub State is store.Tables
@@ -28,7 +31,7 @@ pub State is saved_state.Stored {
   // This runs after every change, whichever route made it. If a rule is broken, nothing is saved.
   fn rules(before: State, after: State, edit tx: Tx) {
     // A new table won't compile until it's listed here.
-    State { people, models } = after
+    State { people, models, units } = after
     role = before.people.get(tx.user_id)?.role
 
     only_admin = people.all_changes(before.people, (_, _, _) => tx.role >= admin_role)
@@ -36,6 +39,15 @@ pub State is saved_state.Stored {
 
     only_engineers = models.all_changes(before.models, (_, _, _) => role == :engineer)
     tx.guard_rule("only an engineer changes a model's catalog", only_engineers)
+
+    history_is_kept = units.all_changes(before.units, (_, was, now) => {
+      was is none
+        or (was is some(old_unit)
+          and now is some(new_unit)
+          and guarantees.keeps_history(old_unit, new_unit))
+    })
+
+    tx.guard_rule("a unit's history is never lost or rewritten", history_is_kept)
   }
 }
 
@@ -46,3 +58,11 @@ pub fn State.set_role(edit self, id: Str, role: Role?) -> Person {
 }
 
 pub fn State.role_of(self, id: Str) -> Role? { @people.get(id)?.role }
+
+pub fn State.name_of(self, id: Str) -> Text {
+  @people.get(id)?.name else panic("people are never removed")
+}
+
+pub fn State.model_of(self, unit: Unit) -> Frozen<Model> {
+  @models.get(unit.model) else panic("models are never removed")
+}

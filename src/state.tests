@@ -1,6 +1,6 @@
 // These tests break each rule in `State.rules` on purpose. The routes never do, so nothing else
 // would notice if a rule were weakened or removed.
-import ./fixtures { engraver }
+import ./fixtures { engraver, received }
 
 // Returns whether the rules let `user_id` make this edit.
 fn is_allowed(before: State, user_id: Str, make_edit: fn(edit State)) -> Bool {
@@ -16,6 +16,7 @@ fn factory() -> State {
   state.people.put("tao", Person { name: "tao", role: :tester })
   state.people.put("ren", Person { name: "ren", role: :repairer })
   state.people.put("en", Person { name: "en", role: :engineer })
+  state.models.put("e40", Frozen.of(engraver()))
   state
 }
 
@@ -30,4 +31,20 @@ test "only an engineer changes a model's catalog" {
   user_id = each("admin", "tao", "ren", "en", "")
   is_added = is_allowed(factory(), user_id, state => state.models.put("e60", Frozen.of(engraver())))
   expect is_added == (user_id == "en")
+}
+
+fn factory_with(take unit: Unit) -> State {
+  var state = factory()
+  state.units.put("A1", unit)
+  state
+}
+
+fn may_replace(was: Unit, user_id: Str, now: Unit) -> Bool {
+  is_allowed(factory_with(was), user_id, state => state.units.put("A1", now))
+}
+
+test "a unit's history is never lost or rewritten" {
+  (unit, user_id) = (received([], ["blurry"]), each("tao", "en"))
+  expect not is_allowed(factory_with(unit), user_id, state => state.units.remove("A1"))
+  expect not may_replace(unit, user_id, received(["focus"], []))
 }

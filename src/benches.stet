@@ -1,0 +1,54 @@
+// The routes for work on a unit.
+import error
+import json { Json }
+import server/http { Created, Reply, Request, Response, SignedIn }
+import server/verbs { Verbs }
+import ./access
+import ./catalog { Code, SymptomCodes, TestCodes }
+import ./history { Note, Results, Stamp }
+import ./state { database }
+import ./unit { Serial, Unit }
+import ./views { HistoryView, UnitView }
+
+pub fn add_routes(edit router: http.Router<Text>) {
+  router.write("POST /units", receive)
+  router.read("GET /units/:serial", show)
+  router.read("GET /units/:serial/history", show_history)
+}
+
+data Arrival is Json {
+  serial: Serial,
+  model: Code,
+  passed: TestCodes = Set(),
+  symptoms: SymptomCodes = Set(),
+  note: Note = "",
+}
+
+fn receive(caller: SignedIn<Text>, request: Request, new: Arrival) -> Response {
+  database.write(request, caller, (state, tx) => {
+    access.require_role(state, tx, :tester)
+    if state.units.has(new.serial) {
+      fail error.conflict("that unit has already been received", code: "already_received")
+    }
+
+    model = state.models.get(new.model) else fail error.with_field(
+      error.bad_request("there's no such model", code: "unknown_model"),
+      "model",
+    )
+    results = Results(model, new.passed, new.symptoms)
+    unit = Unit(new.model, model, results, Stamp { by: tx.user_id, at: tx.now, note: new.note })
+    state.units.insert(new.serial, unit)
+    Created(views.unit_view(state, new.serial, unit)).respond()
+  })
+}
+
+fn show(_: SignedIn<Text>, request: Request, serial: Serial) -> UnitView {
+  database.read(
+    request,
+    state => views.unit_view(state, serial, error.found(state.units.get(serial))),
+  )
+}
+
+fn show_history(_: SignedIn<Text>, request: Request, serial: Serial) -> HistoryView {
+  database.read(request, state => views.history_view(state, error.found(state.units.get(serial))))
+}
