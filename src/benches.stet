@@ -6,7 +6,7 @@ import server/verbs { Verbs }
 import ./access
 import ./catalog { Code, SymptomCodes, TestCodes }
 import ./history { Note, Results, Stamp }
-import ./state { database }
+import ./state { database, State }
 import ./unit { Serial, Unit }
 import ./views { HistoryView, UnitView }
 
@@ -14,6 +14,8 @@ pub fn add_routes(edit router: http.Router<Text>) {
   router.write("POST /units", receive)
   router.read("GET /units/:serial", show)
   router.read("GET /units/:serial/history", show_history)
+  router.write("POST /units/:serial/claim", claim_unit)
+  router.write("DELETE /units/:serial/claim", release)
 }
 
 data Arrival is Json {
@@ -51,4 +53,28 @@ fn show(_: SignedIn<Text>, request: Request, serial: Serial) -> UnitView {
 
 fn show_history(_: SignedIn<Text>, request: Request, serial: Serial) -> HistoryView {
   database.read(request, state => views.history_view(state, error.found(state.units.get(serial))))
+}
+
+fn claim_unit(caller: SignedIn<Text>, request: Request, serial: Serial) -> Response {
+  database.write(request, caller, (state, tx) => {
+    role = access.bench_role(state, tx)
+    var unit = error.found(state.units.get(serial))
+    unit.hand_to(state.model_of(unit), tx.user_id, role)
+    save(edit state, serial, unit)
+  })
+}
+
+fn release(caller: SignedIn<Text>, request: Request, serial: Serial) -> Response {
+  database.write(request, caller, (state, tx) => {
+    var unit = error.found(state.units.get(serial))
+    access.require_right_to_release(state, tx, unit)
+    unit.release()
+    save(edit state, serial, unit)
+  })
+}
+
+// Stores a unit, and responds with where it now stands.
+fn save(edit state: State, serial: Serial, take unit: Unit) -> Response {
+  state.units.put(serial, unit)
+  http.json_of(200, views.unit_view(state, serial, unit))
 }

@@ -11,6 +11,7 @@ import ./accounts
 import ./benches
 import ./models
 import ./people
+import ./queues
 import ./state { admin_role, database }
 
 fn add_routes(edit router: http.Router<Text>) {
@@ -18,6 +19,7 @@ fn add_routes(edit router: http.Router<Text>) {
   people.add_routes(edit router)
   models.add_routes(edit router)
   benches.add_routes(edit router)
+  queues.add_routes(edit router)
   router.health("/healthz", () => true)
 }
 

@@ -1,8 +1,9 @@
 // These tests run the real server on a simulated network, disk and clock.
 import json
+import tasks
 import server/access_test { Customer }
 import server/request_search
-import server/scenarios { Reply, TestClient, anonymous, as_user, kill, start }
+import server/scenarios { Reply, TestClient, anonymous, as_user, kill, start, wait }
 import ./fixtures { engraver }
 
 fn with_server(scene: fn()) {
@@ -62,6 +63,17 @@ fn receive(
 ) -> Reply {
   arrival = json.object().put("serial", serial).put("model", model)
   tester.post("/units", arrival.put("passed", copy passed).put("symptoms", copy symptoms).finish())
+}
+
+fn claim_unit(worker: TestClient, serial: Str) -> Reply { worker.post("/units/{serial}/claim", "") }
+
+// Returns one field of each item of a list in a reply.
+fn column(reply: Reply, list: Str, field: Str) -> List<Text> {
+  List.filled_by(reply.int_at("{list}.size"), i => reply.text_at("{list}.{i}.{field}"))
+}
+
+fn Floor.queue(self, name: Str) -> List<Text> {
+  column(@engineer.get("/queues/{name}"), "items", "serial")
 }
 
 // ## People
@@ -162,6 +174,57 @@ test "a tester receives a unit once, with the results of its final test" with sc
   })
 }
 
+// ## Queues and claims
+
+test "each queue lists its units, oldest first, a page at a time" with scenarios {
+  with_floor(floor => {
+    for serial in ["C", "A", "B"] {
+      _ = receive(floor.tester, serial, [], if serial == "A" { [] } else { ["blurry"] })
+      wait(1m)
+    }
+
+    expect floor.queue("testing") == ["A"] and floor.queue("repair") == ["C", "B"]
+    first = floor.repairer.get("/queues/repair?limit=1")
+    second = floor.repairer.get("/queues/repair?limit=1&from={first.text_at("next")}")
+    expect column(second, "items", "serial") == ["B"] and second.json_at("next") == "null"
+    expect floor.repairer.get("/queues/painting").status() == 404
+  })
+}
+
+test "when several repairers claim a unit at once, only one gets it" with scenarios {
+  with_floor(floor => {
+    names = ["rui", "rong", "ran"]
+    repairers = names.map(name => hire(floor.admin, name, "repairer"))
+    _ = receive(floor.tester, "A1", [], ["blurry"])
+    statuses =
+      simulate(only: [], () => tasks.map_index(3, i => claim_unit(repairers[i], "A1").status()))
+    expect statuses.sorted() == [200, 409, 409]
+    expect statuses.find(200) is some(winner)
+      and floor.tester.get("/units/A1").text_at("claimed_by") == names[winner]
+  })
+}
+
+test "a claim is ended by its holder, an engineer, or the holder's losing their role"
+    with scenarios {
+  with_floor(floor => {
+    _ = receive(floor.tester, "A1", [], ["blurry"])
+    id = try_login("ren", "ren password").text_at("id")
+    expect claim_unit(floor.repairer, "A1").text_at("claimed_by") == "ren"
+    expect floor.tester.delete("/units/A1/claim").status() == 403
+    _ = floor.admin.put("/people/{id}/role", `{"role":"repairer"}`)
+    expect floor.tester.get("/units/A1").text_at("claimed_by") == "ren"
+
+    _ = match each(0..4) {
+      0 => floor.repairer.delete("/units/A1/claim")
+      1 => floor.engineer.delete("/units/A1/claim")
+      2 => floor.admin.put("/people/{id}/role", `{"role":"tester"}`)
+      else => floor.admin.delete("/people/{id}")
+    }
+
+    expect floor.tester.get("/units/A1").json_at("claimed_by") == "null"
+  })
+}
+
 // ## Every route
 
 // The next two tests find each route by themselves. If one of them can't make a request work, send
@@ -174,6 +237,8 @@ fn set_up_floor(name: Str) -> Customer {
   add_engraver(engineer, name)
   serial = name.upper_ascii()
   expect receive(tester, serial, ["motor"], ["blurry"], name).status() == 201
+  expect claim_unit(repairer, serial).status() == 200
+  expect tester.get("/queues/repair").status() == 200
   same_password = json.object()
     .put("old_password", "{name}-engineer password")
     .put("new_password", "{name}-engineer password")

@@ -5,7 +5,8 @@ import server/http { Created, Reply, Request, Response, Staff }
 import server/members
 import server/verbs { Verbs }
 import ./paging { Page }
-import ./state { database, Person, Role }
+import ./state { database, Person }
+import ./unit { Role }
 
 pub fn add_routes(edit router: http.Router<Text>) {
   router.read("GET /people", list)

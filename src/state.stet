@@ -4,9 +4,7 @@ import server/saved_state { Tx }
 import server/store
 import ./catalog { Code, Model }
 import ./guarantees
-import ./unit { Serial, Unit }
-
-pub type Role = tester | repairer | engineer
+import ./unit { Role, Serial, Unit }
 
 // Someone who works on the floor. The admin, who only manages accounts, isn't one. `role` is none
 // once they've been dismissed.
@@ -15,10 +13,19 @@ pub data Person { name: Text, role: Role? }
 // The server library's role for the admin's account.
 pub const admin_role = 1
 
+pub data UnitIndexes { in_rework_since: store.Index<Moment>, holder: store.Index<Text> }
+
+pub UnitIndexes is store.Indexes<Serial, Unit> {
+  fn add_keys(edit self, _serial: Serial, unit: Unit) {
+    @in_rework_since.add(unit.received_at)
+    if unit.holder is some(holder) { @holder.add(holder) }
+  }
+}
+
 pub type State {
   pub people: store.Table<Text, Person> = store.Table(),  // by account id
   pub models: store.Table<Code, Frozen<Model>> = store.Table(),
-  pub units: store.Table<Serial, Unit> = store.Table(),
+  pub units: store.Table<Serial, Unit, store.InMemory, UnitIndexes> = store.Table(),
 }
 
 pub State is store.Tables
@@ -40,19 +47,29 @@ pub State is saved_state.Stored {
     only_engineers = models.all_changes(before.models, (_, _, _) => role == :engineer)
     tx.guard_rule("only an engineer changes a model's catalog", only_engineers)
 
-    history_is_kept = units.all_changes(before.units, (_, was, now) => {
-      was is none
-        or (was is some(old_unit)
-          and now is some(new_unit)
-          and guarantees.keeps_history(old_unit, new_unit))
+    history_is_kept =
+      units.all_changes(before.units, (_, was, now) => guarantees.keeps_history(was, now))
+    tx.guard_rule("a unit's history is never lost or rewritten", history_is_kept)
+
+    is_supervisor = role == :engineer or tx.role >= admin_role
+    one_bench = units.all_changes(before.units, (_, was, now) => {
+      guarantees.respects_claim(was, now, tx.user_id, is_supervisor)
     })
 
-    tx.guard_rule("a unit's history is never lost or rewritten", history_is_kept)
+    tx.guard_rule("nobody takes a unit that someone else has claimed", one_bench)
   }
 }
 
+// Someone whose role changes can't finish the units that they've claimed, so those are released.
 pub fn State.set_role(edit self, id: Str, role: Role?) -> Person {
-  person = Person { ..error.found(@people.get(id)), role }
+  var person = error.found(@people.get(id))
+  if person.role != role {
+    for serial in @units.all_with_key(it => it.holder, id).keys() {
+      _ = @units.update(serial, unit => unit.release())
+    }
+  }
+
+  person.role = role
   @people.put(id, person)
   person
 }

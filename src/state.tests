@@ -15,6 +15,7 @@ fn factory() -> State {
   var state = State {}
   state.people.put("tao", Person { name: "tao", role: :tester })
   state.people.put("ren", Person { name: "ren", role: :repairer })
+  state.people.put("rui", Person { name: "rui", role: :repairer })
   state.people.put("en", Person { name: "en", role: :engineer })
   state.models.put("e40", Frozen.of(engraver()))
   state
@@ -47,4 +48,17 @@ test "a unit's history is never lost or rewritten" {
   (unit, user_id) = (received([], ["blurry"]), each("tao", "en"))
   expect not is_allowed(factory_with(unit), user_id, state => state.units.remove("A1"))
   expect not may_replace(unit, user_id, received(["focus"], []))
+}
+
+fn claimed(take unit: Unit, worker: Str, role: Role) -> Unit {
+  unit.hand_to(engraver(), worker, role)
+  unit
+}
+
+test "nobody takes a unit that someone else has claimed" {
+  (free, user_id) = (received([], ["blurry"]), each("ren", "rui", "en", "admin"))
+  held = claimed(free, "ren", :repairer)
+  expect may_replace(free, user_id, held) == (user_id == "ren")
+  expect may_replace(held, user_id, free) == (user_id != "rui")
+  expect not may_replace(held, user_id, claimed(free, "rui", :repairer))
 }

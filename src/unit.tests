@@ -41,3 +41,17 @@ test "a model with no tests takes no units, since they could ship at once" {
   bare = Model(engraver().settings)
   expect Unit("e40", bare, results([], []), stamp("tao")) fails error.Error { code: "no_tests", .. }
 }
+
+// ## Claims
+
+test "a unit is claimed by one person, in the role that it's waiting for" {
+  var unit = received([], ["blurry"])
+  expect unit.hand_to(engraver(), "tao", :tester) fails error.Error { code: "wrong_stage", .. }
+  unit.hand_to(engraver(), "ren", :repairer)
+  unit.hand_to(engraver(), "ren", :repairer)
+  expect unit.hand_to(engraver(), "rui", :repairer) fails error.Error { code: "claimed", .. }
+
+  unit.release()
+  unit.hand_to(engraver(), "rui", :repairer)
+  expect unit.holder == "rui"
+}

@@ -11,6 +11,7 @@ pub data UnitView {
   model: Code,
   received_at: Moment,
   stage: Stage,
+  claimed_by: Text?,
   due_tests: List<Code>,
   faults: List<Fault>,
 }
@@ -24,6 +25,7 @@ pub fn unit_view(state: State, serial: Serial, unit: Unit) -> UnitView {
     model: unit.model,
     received_at: unit.received_at,
     stage: unit.stage(model),
+    claimed_by: unit.holder.map(id => state.name_of(id)),
     due_tests: history.tests_that_are(:due, model, unit.history),
     faults: history.open_faults(model, unit.history),
   }
