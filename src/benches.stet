@@ -2,12 +2,13 @@
 import error
 import json { Json }
 import server/http { Created, Reply, Request, Response, SignedIn }
+import server/saved_state { Tx }
 import server/verbs { Verbs }
 import ./access
-import ./catalog { Code, SymptomCodes, TestCodes }
+import ./catalog { Code, Model, SymptomCodes, TestCodes }
 import ./history { Note, Results, Stamp }
 import ./state { database, State }
-import ./unit { Serial, Unit }
+import ./unit { Role, Serial, Unit }
 import ./views { HistoryView, UnitView }
 
 pub fn add_routes(edit router: http.Router<Text>) {
@@ -16,6 +17,8 @@ pub fn add_routes(edit router: http.Router<Text>) {
   router.read("GET /units/:serial/history", show_history)
   router.write("POST /units/:serial/claim", claim_unit)
   router.write("DELETE /units/:serial/claim", release)
+  router.write("POST /units/:serial/results", record_results)
+  router.write("POST /units/:serial/ship", ship)
 }
 
 data Arrival is Json {
@@ -38,7 +41,7 @@ fn receive(caller: SignedIn<Text>, request: Request, new: Arrival) -> Response {
       "model",
     )
     results = Results(model, new.passed, new.symptoms)
-    unit = Unit(new.model, model, results, Stamp { by: tx.user_id, at: tx.now, note: new.note })
+    unit = Unit(new.model, model, results, new_stamp(tx, new.note))
     state.units.insert(new.serial, unit)
     Created(views.unit_view(state, new.serial, unit)).respond()
   })
@@ -72,6 +75,43 @@ fn release(caller: SignedIn<Text>, request: Request, serial: Serial) -> Response
     save(edit state, serial, unit)
   })
 }
+
+data Findings is Json { passed: TestCodes = Set(), symptoms: SymptomCodes = Set(), note: Note = "" }
+
+fn record_results(
+  caller: SignedIn<Text>,
+  request: Request,
+  serial: Serial,
+  found: Findings,
+) -> Response {
+  act_as(:tester, caller, request, serial, found.note, (unit, model, stamp) => {
+    unit.record_results(model, Results(model, found.passed, found.symptoms), stamp)
+  })
+}
+
+fn ship(caller: SignedIn<Text>, request: Request, serial: Serial) -> Response {
+  act_as(:tester, caller, request, serial, "", (unit, model, stamp) => unit.ship(model, stamp))
+}
+
+// Adds to a unit's history, if the caller has this role.
+inline fn act_as(
+  role: Role,
+  caller: SignedIn<Text>,
+  request: Request,
+  serial: Serial,
+  note: Note,
+  act: pure fn(edit Unit, Model, Stamp) fails error.Error,
+) -> Response {
+  database.write(request, caller, (state, tx) => {
+    access.require_role(state, tx, role)
+    var unit = error.found(state.units.get(serial))
+    model = state.model_of(unit)
+    act(edit unit, model, new_stamp(tx, note))
+    save(edit state, serial, unit)
+  })
+}
+
+fn new_stamp(tx: Tx, note: Note) -> Stamp { Stamp { by: tx.user_id, at: tx.now, note } }
 
 // Stores a unit, and responds with where it now stands.
 fn save(edit state: State, serial: Serial, take unit: Unit) -> Response {

@@ -58,6 +58,10 @@ pub fn Model.requires(self, test: Str) -> Bool {
 
 pub fn Model.required_tests(self) -> List<Code> { @tests.keys().filter(test => @requires(test)) }
 
+pub fn Model.cost_of_tests(self, tests: [Code]) -> Yuan {
+  tests.sum(test => @tests.get(test)?.cost else panic("tests are never removed"))
+}
+
 pub fn Model.put_test(edit self, code: Code, take test: Test) {
   if not @tests.has(code) and @tests.size >= max_tests { fail too_many(max_tests) }
   @tests[code] = test

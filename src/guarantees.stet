@@ -1,15 +1,44 @@
 // The rules in NOTES.md, stated as plainly as they can be. The store checks every change against
 // them, and the claims refer to them. They deliberately read only stored fields, and call none of
 // the code that they judge, so that one slip can't change both.
-import ./unit { Unit }
+import ./catalog { Model }
+import ./history { Event }
+import ./unit { Role, Unit }
+
+fn passes(event: Event, test: Str) -> Bool {
+  event.action is :tested(results) and results.passed.has(test)
+}
+
+fn casts_doubt_on(event: Event, test: Str) -> Bool {
+  match event.action {
+    :tested(results) => results.faults.any(fault => fault.test == test)
+    :shipped => false
+  }
+}
+
+// The test has passed, and nothing from then on casts doubt on that.
+pub fn has_good_pass(events: [Event], test: Str) -> Bool {
+  any i in 0..events.size {
+    passes(events[i], test) and every j in i..events.size { not casts_doubt_on(events[j], test) }
+  }
+}
+
+pub fn is_fully_tested(model: Model, events: [Event]) -> Bool {
+  every code, test in model.tests { test.is_retired or has_good_pass(events, code) }
+}
+
+pub fn is_tested_if_shipped(model: Model, unit: Unit) -> Bool {
+  unit.history.last()?.action is not some(:shipped) or is_fully_tested(model, unit.history)
+}
 
 // Here and below, `was` and `now` are one unit before and after a change, or none if it isn't
 // there.
 pub fn keeps_history(was: Unit?, now: Unit?) -> Bool {
   old_unit = was else return true
   new_unit = now else return false
+  if old_unit.history.last()?.action is some(:shipped) { return new_unit == old_unit }
   new_unit.model == old_unit.model
-    and new_unit.history.size >= old_unit.history.size
+    and old_unit.history.size <= new_unit.history.size <= old_unit.history.size + 1
     and every i in 0..old_unit.history.size { new_unit.history[i] == old_unit.history[i] }
 }
 
@@ -20,5 +49,17 @@ pub fn respects_claim(was: Unit?, now: Unit?, user_id: Str, is_supervisor: Bool)
     (none, some(taker)) => taker == user_id
     (some(holder), none) => holder == user_id or is_supervisor
     (some(holder), some(taker)) => holder == taker
+  }
+}
+
+// If the change added an event, it's in the user's name, and it was theirs to add.
+pub fn is_authorized(was: Unit?, now: Unit?, user_id: Str, role: Role?) -> Bool {
+  new_unit = now else return true
+  event = new_unit.history.last() else return false
+  old_unit = was else return role == :tester and event.stamp.by == user_id
+  if new_unit.history.size == old_unit.history.size { return true }
+  is_holder = old_unit.holder == user_id
+  event.stamp.by == user_id and match event.action {
+    :tested(_) | :shipped => role == :tester and is_holder
   }
 }

@@ -15,7 +15,7 @@ pub data Fault is Json { test: Code, symptom: Code }
 // What a tester found. A test has failed if one of `faults` names it.
 pub data Results is Json { passed: Set<Code>, faults: List<Fault> }
 
-pub type Action = tested(Results)
+pub type Action = tested(Results) | shipped
 pub Action is Json { tag = :member("type") }
 
 pub type Cost = Yuan where it >= 0
@@ -44,12 +44,14 @@ pub fn Results.new(model: Model, passed: TestCodes, symptoms: SymptomCodes) -> R
 
 pub fn Results.has_failed(self, test: Str) -> Bool { @faults.any(fault => fault.test == test) }
 
+pub fn Results.covers(self, test: Str) -> Bool { @passed.has(test) or @has_failed(test) }
+
 pub type Standing = due | passed | failed
 
 // The latest event that bears on a test decides its standing.
 pub fn standing(history: [Event], test: Str) -> Standing {
   for event in reverse history {
-    :tested(results) = event.action
+    :tested(results) = event.action else continue
     if results.has_failed(test) { return :failed }
     if results.passed.has(test) { return :passed }
   }

@@ -67,6 +67,11 @@ fn receive(
 
 fn claim_unit(worker: TestClient, serial: Str) -> Reply { worker.post("/units/{serial}/claim", "") }
 
+fn report(tester: TestClient, serial: Str, passed: [Text], symptoms: [Text] = []) -> Reply {
+  findings = json.object().put("passed", copy passed).put("symptoms", copy symptoms)
+  tester.post("/units/{serial}/results", findings.finish())
+}
+
 // Returns one field of each item of a list in a reply.
 fn column(reply: Reply, list: Str, field: Str) -> List<Text> {
   List.filled_by(reply.int_at("{list}.size"), i => reply.text_at("{list}.{i}.{field}"))
@@ -225,6 +230,25 @@ test "a claim is ended by its holder, an engineer, or the holder's losing their 
   })
 }
 
+// ## Testing and shipping
+
+test "a tester runs the tests that are due, and ships the unit" with scenarios {
+  with_floor(floor => {
+    _ = receive(floor.tester, "A1", ["motor"], [])
+    expect report(floor.tester, "A1", ["focus"]).text_at("error") == "not_claimed"
+    expect claim_unit(floor.tester, "A1").json_at("due_tests") == `["focus","power"]`
+    expect floor.tester.post("/units/A1/ship", "").status() == 409
+    expect report(floor.tester, "A1", ["focus", "power"]).json_at("spent") == "8.00"
+    expect floor.queue("shipping") == ["A1"]
+    expect floor.tester.post("/units/A1/ship", "").text_at("stage") == "shipped"
+
+    // A test that's added later isn't owed by a unit that has left.
+    _ = floor.engineer.put("/models/e40/tests/lid", `{"name":"Lid interlock","cost":1}`)
+    expect floor.tester.get("/units/A1").json_at("due_tests") == "[]"
+    expect floor.queue("shipping").is_empty() and floor.queue("testing").is_empty()
+  })
+}
+
 // ## Every route
 
 // The next two tests find each route by themselves. If one of them can't make a request work, send
@@ -239,6 +263,16 @@ fn set_up_floor(name: Str) -> Customer {
   expect receive(tester, serial, ["motor"], ["blurry"], name).status() == 201
   expect claim_unit(repairer, serial).status() == 200
   expect tester.get("/queues/repair").status() == 200
+  _ = receive(tester, "{serial}-2", ["motor"], [], name)
+  _ = claim_unit(tester, "{serial}-2")
+  _ = report(tester, "{serial}-2", ["focus", "power"])
+  expect tester.post("/units/{serial}-2/ship", "").status() == 200
+  unfinished: List<List<Text>> = [["motor"], ["focus", "motor", "power"]]
+  for i, passed in unfinished {
+    _ = receive(tester, "{serial}-{i + 3}", passed, [], name)
+    _ = claim_unit(tester, "{serial}-{i + 3}")
+  }
+
   same_password = json.object()
     .put("old_password", "{name}-engineer password")
     .put("new_password", "{name}-engineer password")

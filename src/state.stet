@@ -17,7 +17,7 @@ pub data UnitIndexes { in_rework_since: store.Index<Moment>, holder: store.Index
 
 pub UnitIndexes is store.Indexes<Serial, Unit> {
   fn add_keys(edit self, _serial: Serial, unit: Unit) {
-    @in_rework_since.add(unit.received_at)
+    if not unit.is_closed() { @in_rework_since.add(unit.received_at) }
     if unit.holder is some(holder) { @holder.add(holder) }
   }
 }
@@ -49,7 +49,10 @@ pub State is saved_state.Stored {
 
     history_is_kept =
       units.all_changes(before.units, (_, was, now) => guarantees.keeps_history(was, now))
-    tx.guard_rule("a unit's history is never lost or rewritten", history_is_kept)
+    tx.guard_rule(
+      "a unit's history is never rewritten, or added to once it's closed",
+      history_is_kept,
+    )
 
     is_supervisor = role == :engineer or tx.role >= admin_role
     one_bench = units.all_changes(before.units, (_, was, now) => {
@@ -57,6 +60,19 @@ pub State is saved_state.Stored {
     })
 
     tx.guard_rule("nobody takes a unit that someone else has claimed", one_bench)
+
+    only_holder_works = units.all_changes(before.units, (_, was, now) => {
+      guarantees.is_authorized(was, now, tx.user_id, role)
+    })
+
+    tx.guard_rule("work is recorded by the right person, in their own name", only_holder_works)
+
+    ships_tested = units.all_changes(before.units, (_, _, now) => {
+      unit = now else return true
+      models.get(unit.model) is some(model) and guarantees.is_tested_if_shipped(model, unit)
+    })
+
+    tx.guard_rule("a unit ships only when its tests have passed", ships_tested)
   }
 }
 

@@ -1,6 +1,7 @@
 // These tests break each rule in `State.rules` on purpose. The routes never do, so nothing else
 // would notice if a rule were weakened or removed.
-import ./fixtures { engraver, received }
+import ./fixtures { engraver, received, results, stamp }
+import ./catalog { Test }
 
 // Returns whether the rules let `user_id` make this edit.
 fn is_allowed(before: State, user_id: Str, make_edit: fn(edit State)) -> Bool {
@@ -14,6 +15,7 @@ fn is_allowed(before: State, user_id: Str, make_edit: fn(edit State)) -> Bool {
 fn factory() -> State {
   var state = State {}
   state.people.put("tao", Person { name: "tao", role: :tester })
+  state.people.put("tian", Person { name: "tian", role: :tester })
   state.people.put("ren", Person { name: "ren", role: :repairer })
   state.people.put("rui", Person { name: "rui", role: :repairer })
   state.people.put("en", Person { name: "en", role: :engineer })
@@ -61,4 +63,29 @@ test "nobody takes a unit that someone else has claimed" {
   expect may_replace(free, user_id, held) == (user_id == "ren")
   expect may_replace(held, user_id, free) == (user_id != "rui")
   expect not may_replace(held, user_id, claimed(free, "rui", :repairer))
+}
+
+test "work is recorded by the right person, in their own name" {
+  held = claimed(received([], []), "tao", :tester)
+  var tested = copy held
+  tested.record_results(engraver(), results(["focus"], []), stamp("tao"))
+  user_id = each("tao", "tian", "en")
+  expect may_replace(held, user_id, tested) == (user_id == "tao")
+  expect not may_replace(received([], []), "tao", tested)
+}
+
+fn shipped(take unit: Unit, model: Model) -> Unit {
+  unit.ship(model, stamp("tao"))
+  unit
+}
+
+test "a unit ships only when its tests have passed" {
+  var lax = engraver()
+  lax.put_test("power", Test { name: "Beam power", cost: 3, is_retired: true })
+  untested = claimed(received(["focus", "motor"], []), "tao", :tester)
+  expect not may_replace(untested, "tao", shipped(untested, lax))
+
+  tested = claimed(received(["focus", "motor", "power"], []), "tao", :tester)
+  expect may_replace(tested, "tao", shipped(tested, engraver()))
+  expect not may_replace(shipped(tested, engraver()), "tao", tested)
 }

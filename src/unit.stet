@@ -2,7 +2,7 @@
 import error
 import json { Json }
 import server/store
-import ./catalog { Code, Model }
+import ./catalog { Code, Model, Yuan }
 import ./history { Event, Results, Stamp }
 
 // Serial numbers have only one spelling, so that a unit can't start afresh under another.
@@ -15,10 +15,11 @@ pub type Queue = testing | repair | shipping
 pub Queue is Json
 
 // `bench` is who may claim a unit at that stage.
-pub table Stage | queue: Queue | bench: Role {
-  needs_tests   | :testing     | :tester
-  needs_repair  | :repair      | :repairer
-  ready_to_ship | :shipping    | :tester
+pub table Stage | queue: Queue? | bench: Role? {
+  needs_tests   | :testing      | :tester
+  needs_repair  | :repair       | :repairer
+  ready_to_ship | :shipping     | :tester
+  shipped       | none          | none
 }
 
 pub type Unit {
@@ -40,15 +41,20 @@ pub fn Unit.new(code: Code, model: Model, take results: Results, take stamp: Sta
   Unit { model: code, received_at, history: [Event { action: :tested(results), stamp }] }
 }
 
+pub fn Unit.is_closed(self) -> Bool { @history.last()?.action is some(:shipped) }
+
+pub fn Unit.spent(self) -> Yuan { @history.sum(event => event.cost) }
+
+pub fn Unit.due_tests(self, model: Model) -> List<Code> {
+  history.tests_that_are(:due, model, @history)
+}
+
 // Repairs come before tests that are due, since a dead unit may not be able to run those, and the
 // next repair might disturb them again.
 pub fn Unit.stage(self, model: Model) -> Stage {
+  if @is_closed() { return :shipped }
   if not history.tests_that_are(:failed, model, @history).is_empty() { return :needs_repair }
-  if history.tests_that_are(:due, model, @history).is_empty() {
-    :ready_to_ship
-  } else {
-    :needs_tests
-  }
+  if @due_tests(model).is_empty() { :ready_to_ship } else { :needs_tests }
 }
 
 // ## Claims
@@ -64,6 +70,52 @@ pub fn Unit.hand_to(edit self, model: Model, worker: Str, role: Role) {
 }
 
 pub fn Unit.release(edit self) { @holder = none }
+
+// ## Work at a bench
+
+// A pass counts only for a test that's due. A symptom is accepted for any test, so that a unit
+// which is seen to misbehave doesn't ship on an earlier pass. Only due tests are charged for.
+pub fn Unit.record_results(edit self, model: Model, take results: Results, take stamp: Stamp) {
+  @check_bench(model, stamp.by, :tester)
+  if results.passed.is_empty() and results.faults.is_empty() {
+    fail error.bad_request("name a test that passed, or a symptom", code: "no_results")
+  }
+
+  due = @due_tests(model)
+  if not results.passed.all(test => due.has(test)) {
+    fail error.conflict("one of those tests has already passed", code: "not_due")
+  }
+
+  cost = model.cost_of_tests(due.filter(test => results.covers(test)))
+  @history.push(Event { action: :tested(results), cost, stamp })
+  @release_if_done(model, :tester)
+}
+
+pub fn Unit.ship(edit self, model: Model, take stamp: Stamp) {
+  @check_holder(stamp.by)
+  stage = @stage(model)
+  if stage != :ready_to_ship { fail wrong_stage(stage) }
+  @history.push(Event { action: :shipped, stamp })
+  @release()
+}
+
+fn Unit.check_holder(self, worker: Str) {
+  if @holder != worker {
+    fail error.conflict("claim the unit first", code: "not_claimed")
+  }
+}
+
+// An edit of the catalog can change the stage of a unit that's already on a bench.
+fn Unit.check_bench(self, model: Model, worker: Str, role: Role) {
+  @check_holder(worker)
+  stage = @stage(model)
+  if stage.bench != role { fail wrong_stage(stage) }
+}
+
+// A claim lasts for as long as the unit has more work for that bench.
+fn Unit.release_if_done(edit self, model: Model, role: Role) {
+  if @stage(model).bench != role { @release() }
+}
 
 fn wrong_stage(stage: Stage) -> error.Error {
   error.conflict("that can't be done at the stage {stage}", code: "wrong_stage")

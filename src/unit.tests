@@ -2,14 +2,17 @@ import ./catalog { Test }
 import ./fixtures { engraver, received, results, stamp }
 import ./history { Fault }
 
-fn Unit.due(self, model: Model) -> List<Code> { history.tests_that_are(:due, model, @history) }
+fn Unit.run_tests(edit self, model: Model, passed: [Code], symptoms: [Code] = []) {
+  @hand_to(model, "tao", :tester)
+  @record_results(model, results(passed, symptoms), stamp("tao"))
+}
 
 // ## Receiving
 
 test "a unit keeps the results of its final test" {
   unit = received(["motor"], ["blurry"])
   expect unit.stage(engraver()) == :needs_repair
-  expect unit.due(engraver()) == ["power"]
+  expect unit.due_tests(engraver()) == ["power"]
   expect history.open_faults(engraver(), unit.history)
     == [Fault { test: "focus", symptom: "blurry" }]
 }
@@ -17,7 +20,7 @@ test "a unit keeps the results of its final test" {
 test "a unit that comes with no results owes every test" {
   unit = received([], [])
   expect unit.stage(engraver()) == :needs_tests
-  expect unit.due(engraver()) == ["focus", "motor", "power"]
+  expect unit.due_tests(engraver()) == ["focus", "motor", "power"]
 }
 
 test "a test that's added to the catalog is owed, and a retired one isn't" {
@@ -28,7 +31,7 @@ test "a test that's added to the catalog is owed, and a retired one isn't" {
   expect Results(model, Set(), Set.of(["blurry"])) fails error.Error { code: "test_retired", .. }
 
   model.put_test("lid", Test { name: "Lid interlock", cost: 1 })
-  expect unit.stage(model) == :needs_tests and unit.due(model) == ["lid"]
+  expect unit.stage(model) == :needs_tests and unit.due_tests(model) == ["lid"]
 }
 
 test "results have to make sense for the model" {
@@ -54,4 +57,36 @@ test "a unit is claimed by one person, in the role that it's waiting for" {
   unit.release()
   unit.hand_to(engraver(), "rui", :repairer)
   expect unit.holder == "rui"
+}
+
+// ## Testing and shipping
+
+test "a unit ships once its last test has passed, and that's final" {
+  model = engraver()
+  var unit = received(["motor"], [])
+  unit.run_tests(model, ["power"])
+  expect unit.ship(model, stamp("tao")) fails error.Error { code: "wrong_stage", .. }
+
+  unit.run_tests(model, ["focus"])
+  expect unit.ship(model, stamp("tian")) fails error.Error { code: "not_claimed", .. }
+  unit.ship(model, stamp("tao"))
+  expect unit.stage(model) == :shipped and unit.holder is none and unit.spent() == 8
+  expect unit.hand_to(model, "tao", :tester) fails error.Error { code: "wrong_stage", .. }
+}
+
+test "a test isn't run again after a pass, or rerun until it passes" {
+  model = engraver()
+  var unit = received(["motor"], [])
+  expect unit.run_tests(model, ["motor"]) fails error.Error { code: "not_due", .. }
+  expect unit.run_tests(model, []) fails error.Error { code: "no_results", .. }
+
+  unit.run_tests(model, [], ["blurry"])
+  expect unit.holder is none
+  expect unit.run_tests(model, ["focus"]) fails error.Error { code: "wrong_stage", .. }
+}
+
+test "a symptom that's noticed after a pass stops the unit from shipping" {
+  var unit = received(["focus", "motor", "power"], [])
+  unit.run_tests(engraver(), [], ["stalls"])
+  expect unit.stage(engraver()) == :needs_repair and unit.spent() == 0
 }

@@ -12,6 +12,7 @@ pub data UnitView {
   received_at: Moment,
   stage: Stage,
   claimed_by: Text?,
+  spent: Yuan,
   due_tests: List<Code>,
   faults: List<Fault>,
 }
@@ -20,14 +21,16 @@ pub UnitView is Json { writes_null = true }
 
 pub fn unit_view(state: State, serial: Serial, unit: Unit) -> UnitView {
   model = state.model_of(unit)
+  is_open = not unit.is_closed()
   UnitView {
     serial,
     model: unit.model,
     received_at: unit.received_at,
     stage: unit.stage(model),
     claimed_by: unit.holder.map(id => state.name_of(id)),
-    due_tests: history.tests_that_are(:due, model, unit.history),
-    faults: history.open_faults(model, unit.history),
+    spent: unit.spent(),
+    due_tests: if is_open { unit.due_tests(model) } else { [] },
+    faults: if is_open { history.open_faults(model, unit.history) } else { [] },
   }
 }
 
