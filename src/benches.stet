@@ -18,6 +18,7 @@ pub fn add_routes(edit router: http.Router<Text>) {
   router.write("POST /units/:serial/claim", claim_unit)
   router.write("DELETE /units/:serial/claim", release)
   router.write("POST /units/:serial/results", record_results)
+  router.write("POST /units/:serial/repairs", repair)
   router.write("POST /units/:serial/ship", ship)
 }
 
@@ -86,6 +87,14 @@ fn record_results(
 ) -> Response {
   act_as(:tester, caller, request, serial, found.note, (unit, model, stamp) => {
     unit.record_results(model, Results(model, found.passed, found.symptoms), stamp)
+  })
+}
+
+data NewRepair is Json { remedy: Code, note: Note = "" }
+
+fn repair(caller: SignedIn<Text>, request: Request, serial: Serial, new: NewRepair) -> Response {
+  act_as(:repairer, caller, request, serial, new.note, (unit, model, stamp) => {
+    unit.repair(model, new.remedy, stamp)
   })
 }
 

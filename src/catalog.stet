@@ -97,6 +97,10 @@ pub fn unknown_symptom(field: Str) -> error.Error {
   error.with_field(failure, field)
 }
 
+pub fn unknown_remedy(field: Str) -> error.Error {
+  error.with_field(error.bad_request("the model has no such remedy", code: "unknown_remedy"), field)
+}
+
 fn too_many(limit: Int) -> error.Error {
   error.conflict("a model can have only {limit} of those", code: "too_many")
 }

@@ -9,22 +9,25 @@ fn passes(event: Event, test: Str) -> Bool {
   event.action is :tested(results) and results.passed.has(test)
 }
 
-fn casts_doubt_on(event: Event, test: Str) -> Bool {
+fn casts_doubt_on(model: Model, event: Event, test: Str) -> Bool {
   match event.action {
     :tested(results) => results.faults.any(fault => fault.test == test)
+    :repaired(repair) => repair.invalidated.has(test)
+      or (model.remedies.get(repair.remedy) is some(remedy) and remedy.invalidates.has(test))
     :shipped => false
   }
 }
 
 // The test has passed, and nothing from then on casts doubt on that.
-pub fn has_good_pass(events: [Event], test: Str) -> Bool {
+pub fn has_good_pass(model: Model, events: [Event], test: Str) -> Bool {
   any i in 0..events.size {
-    passes(events[i], test) and every j in i..events.size { not casts_doubt_on(events[j], test) }
+    passes(events[i], test)
+      and every j in i..events.size { not casts_doubt_on(model, events[j], test) }
   }
 }
 
 pub fn is_fully_tested(model: Model, events: [Event]) -> Bool {
-  every code, test in model.tests { test.is_retired or has_good_pass(events, code) }
+  every code, test in model.tests { test.is_retired or has_good_pass(model, events, code) }
 }
 
 pub fn is_tested_if_shipped(model: Model, unit: Unit) -> Bool {
@@ -61,5 +64,6 @@ pub fn is_authorized(was: Unit?, now: Unit?, user_id: Str, role: Role?) -> Bool 
   is_holder = old_unit.holder == user_id
   event.stamp.by == user_id and match event.action {
     :tested(_) | :shipped => role == :tester and is_holder
+    :repaired(_) => role == :repairer and is_holder
   }
 }

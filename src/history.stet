@@ -15,7 +15,11 @@ pub data Fault is Json { test: Code, symptom: Code }
 // What a tester found. A test has failed if one of `faults` names it.
 pub data Results is Json { passed: Set<Code>, faults: List<Fault> }
 
-pub type Action = tested(Results) | shipped
+// `faults` are those that it was meant to clear. `invalidated` is what the catalog said at the
+// time, along with the tests of those faults.
+pub data Repair is Json { remedy: Code, faults: List<Fault>, invalidated: Set<Code> }
+
+pub type Action = tested(Results) | repaired(Repair) | shipped
 pub Action is Json { tag = :member("type") }
 
 pub type Cost = Yuan where it >= 0
@@ -46,14 +50,26 @@ pub fn Results.has_failed(self, test: Str) -> Bool { @faults.any(fault => fault.
 
 pub fn Results.covers(self, test: Str) -> Bool { @passed.has(test) or @has_failed(test) }
 
+// An engineer who learns that a remedy disturbs another test has it repeated after past repairs
+// too.
+fn Repair.affects(self, model: Model, test: Str) -> Bool {
+  @invalidated.has(test)
+    or (model.remedies.get(@remedy) is some(remedy) and remedy.invalidates.has(test))
+}
+
+// ## Tests
+
 pub type Standing = due | passed | failed
 
 // The latest event that bears on a test decides its standing.
-pub fn standing(history: [Event], test: Str) -> Standing {
+fn standing(model: Model, history: [Event], test: Str) -> Standing {
   for event in reverse history {
-    :tested(results) = event.action else continue
-    if results.has_failed(test) { return :failed }
-    if results.passed.has(test) { return :passed }
+    if event.action is :tested(results) {
+      if results.has_failed(test) { return :failed }
+      if results.passed.has(test) { return :passed }
+    }
+
+    if event.action is :repaired(repair) and repair.affects(model, test) { return :due }
   }
 
   :due
@@ -61,7 +77,7 @@ pub fn standing(history: [Event], test: Str) -> Standing {
 
 // Returns the required tests that have this standing, in the catalog's order.
 pub fn tests_that_are(wanted: Standing, model: Model, history: [Event]) -> List<Code> {
-  model.required_tests().filter(test => standing(history, test) == wanted)
+  model.required_tests().filter(test => standing(model, history, test) == wanted)
 }
 
 // Returns the symptoms that were seen at the last run of each required test that stands as failed.
@@ -77,4 +93,53 @@ fn latest_faults(history: [Event], test: Str) -> List<Fault> {
   }
 
   []
+}
+
+// ## Repairs
+
+pub type Outcome = pending | fixed | failed
+
+// One use of a remedy on one symptom.
+pub data Attempt { remedy: Code, symptom: Code, outcome: Outcome }
+
+pub fn attempts(history: [Event]) -> List<Attempt> {
+  var found = List<Attempt>()
+  for at, event in history {
+    :repaired(repair) = event.action else continue
+    for fault in repair.faults {
+      found.push(Attempt {
+        remedy: repair.remedy,
+        symptom: fault.symptom,
+        outcome: outcome(history, at, fault),
+      })
+    }
+  }
+
+  found
+}
+
+// Judges the repair at `repaired_at` by what followed. Once a test has shown that the symptom is
+// gone, the next repair takes the blame if it comes back.
+fn outcome(history: [Event], repaired_at: Size, fault: Fault) -> Outcome {
+  var is_cleared = false
+  for at in repaired_at + 1..history.size {
+    if history[at].action is :tested(results) {
+      if results.faults.has(fault) { return :failed }
+      if results.covers(fault.test) { is_cleared = true }
+    }
+
+    if history[at].action is :repaired(_) and is_cleared { return :fixed }
+  }
+
+  if is_cleared { :fixed } else { :pending }
+}
+
+// Returns each remedy that has failed, paired with the symptom that it failed on.
+pub fn failed_remedies(history: [Event]) -> Set<(Text, Text)> {
+  var failures = Set<(Text, Text)>()
+  for attempt in attempts(history) {
+    if attempt.outcome == :failed { failures.add((attempt.remedy, attempt.symptom)) }
+  }
+
+  failures
 }

@@ -72,6 +72,10 @@ fn report(tester: TestClient, serial: Str, passed: [Text], symptoms: [Text] = []
   tester.post("/units/{serial}/results", findings.finish())
 }
 
+fn repair(repairer: TestClient, serial: Str, remedy: Str) -> Reply {
+  repairer.post("/units/{serial}/repairs", json.object().put("remedy", remedy).finish())
+}
+
 // Returns one field of each item of a list in a reply.
 fn column(reply: Reply, list: Str, field: Str) -> List<Text> {
   List.filled_by(reply.int_at("{list}.size"), i => reply.text_at("{list}.{i}.{field}"))
@@ -249,6 +253,24 @@ test "a tester runs the tests that are due, and ships the unit" with scenarios {
   })
 }
 
+// ## Repairing
+
+test "a repairer claims a unit with its remedies, and one that fails is dropped" with scenarios {
+  with_floor(floor => {
+    _ = receive(floor.tester, "A1", ["motor", "power"], ["blurry"])
+    claimed = claim_unit(floor.repairer, "A1")
+    expect column(claimed, "suggestions", "remedy") == ["align", "lens"]
+    expect claimed.json_at("suggestions.0.cost") == "15.00"
+    expect repair(floor.tester, "A1", "align").status() == 403
+    expect repair(floor.repairer, "A1", "align").json_at("due_tests") == `["focus"]`
+
+    _ = claim_unit(floor.tester, "A1")
+    _ = report(floor.tester, "A1", [], ["blurry"])
+    expect column(claim_unit(floor.repairer, "A1"), "suggestions", "remedy") == ["lens"]
+    expect repair(floor.repairer, "A1", "align").text_at("error") == "not_suggested"
+  })
+}
+
 // ## Every route
 
 // The next two tests find each route by themselves. If one of them can't make a request work, send
@@ -262,6 +284,10 @@ fn set_up_floor(name: Str) -> Customer {
   serial = name.upper_ascii()
   expect receive(tester, serial, ["motor"], ["blurry"], name).status() == 201
   expect claim_unit(repairer, serial).status() == 200
+  expect repair(repairer, serial, "align").status() == 200
+  _ = claim_unit(tester, serial)
+  _ = report(tester, serial, [], ["blurry"])
+  _ = claim_unit(repairer, serial)
   expect tester.get("/queues/repair").status() == 200
   _ = receive(tester, "{serial}-2", ["motor"], [], name)
   _ = claim_unit(tester, "{serial}-2")

@@ -4,7 +4,7 @@ import server/verbs { Verbs }
 import ./paging { Page }
 import ./state { database }
 import ./unit { Queue }
-import ./views { UnitView }
+import ./views { UnitSummary }
 
 pub fn add_routes(edit router: http.Router<Text>) { router.read("GET /queues/:queue", list) }
 
@@ -15,12 +15,12 @@ fn list(
   request: Request,
   queue: Queue,
   wanted: paging.Wanted,
-) -> Page<UnitView> {
+) -> Page<UnitSummary> {
   database.read(request, state => {
     oldest_first = state.units.all_by(it => it.in_rework_since)
     paging.reply(oldest_first.page(wanted.from, wanted.limit, (serial, unit) => {
       if unit.stage(state.model_of(unit)).queue != queue { return none }
-      views.unit_view(state, serial, unit)
+      views.summary(state, serial, unit)
     }))
   })
 }

@@ -4,6 +4,7 @@ import json { Json }
 import server/store
 import ./catalog { Code, Model, Yuan }
 import ./history { Event, Results, Stamp }
+import ./offers
 
 // Serial numbers have only one spelling, so that a unit can't start afresh under another.
 pub type Serial = Text
@@ -89,6 +90,19 @@ pub fn Unit.record_results(edit self, model: Model, take results: Results, take 
   cost = model.cost_of_tests(due.filter(test => results.covers(test)))
   @history.push(Event { action: :tested(results), cost, stamp })
   @release_if_done(model, :tester)
+}
+
+pub fn Unit.repair(edit self, model: Model, remedy: Str, take stamp: Stamp) {
+  @check_bench(model, stamp.by, :repairer)
+  known = model.remedies.get(remedy) else fail catalog.unknown_remedy("remedy")
+  offered = offers.for_unit(model, @history)
+  offer = offered.first_where(offer => offer.repair.remedy == remedy) else fail error.conflict(
+    "that remedy is retired, treats none of this unit's symptoms, or has already failed on them",
+    code: "not_suggested",
+  )
+
+  @history.push(Event { action: :repaired(offer.repair), cost: known.cost, stamp })
+  @release_if_done(model, :repairer)
 }
 
 pub fn Unit.ship(edit self, model: Model, take stamp: Stamp) {

@@ -1,10 +1,19 @@
 import ./catalog { Test }
-import ./fixtures { engraver, received, results, stamp }
+import ./fixtures { engraver, received, remedy, results, stamp }
 import ./history { Fault }
 
 fn Unit.run_tests(edit self, model: Model, passed: [Code], symptoms: [Code] = []) {
   @hand_to(model, "tao", :tester)
   @record_results(model, results(passed, symptoms), stamp("tao"))
+}
+
+fn Unit.apply(edit self, model: Model, remedy: Str) {
+  @hand_to(model, "ren", :repairer)
+  @repair(model, remedy, stamp("ren"))
+}
+
+fn Unit.offered(self, model: Model) -> List<Code> {
+  offers.for_unit(model, @history).map(offer => offer.repair.remedy)
 }
 
 // ## Receiving
@@ -89,4 +98,79 @@ test "a symptom that's noticed after a pass stops the unit from shipping" {
   var unit = received(["focus", "motor", "power"], [])
   unit.run_tests(engraver(), [], ["stalls"])
   expect unit.stage(engraver()) == :needs_repair and unit.spent() == 0
+}
+
+// ## Repairing
+
+test "replacing a lens repeats the focus check, but spares the motor test" {
+  var unit = received(["motor", "power"], ["blurry"])
+  unit.apply(engraver(), "lens")
+  expect unit.due_tests(engraver()) == ["focus"] and unit.holder is none
+
+  unit.run_tests(engraver(), ["focus"])
+  expect unit.stage(engraver()) == :ready_to_ship and unit.spent() == 65
+}
+
+test "a repair repeats the tests that it invalidates, and its symptom's own" {
+  var unit = received(["focus"], ["stalls", "weak"])
+  unit.apply(engraver(), "belt")  // The catalog says that this invalidates nothing.
+  expect unit.due_tests(engraver()) == ["motor"] and unit.holder == "ren"
+
+  unit.apply(engraver(), "tube")
+  expect unit.due_tests(engraver()) == ["focus", "motor", "power"]
+}
+
+test "a correction to a remedy adds tests to past repairs, but waives none" {
+  var model = engraver(), unit = received(["focus", "motor"], ["weak"])
+  unit.apply(model, "tube")
+  model.put_remedy("tube", remedy(300, ["weak"], ["motor"]))
+  expect unit.due_tests(model) == ["focus", "motor", "power"]
+}
+
+test "a remedy that has failed on a symptom isn't offered or accepted for it again" {
+  model = engraver()
+  var unit = received(["motor", "power"], ["blurry"])
+  expect unit.offered(model) == ["align", "lens"]
+  unit.apply(model, "align")
+  unit.run_tests(model, [], ["blurry"])
+  expect unit.offered(model) == ["lens"]
+  expect unit.apply(model, "align") fails error.Error { code: "not_suggested", .. }
+  expect unit.apply(model, "belt") fails error.Error { code: "not_suggested", .. }
+  expect unit.apply(model, "prayer") fails error.Error { code: "unknown_remedy", .. }
+
+  // It's still worth trying on a different symptom.
+  unit.apply(model, "lens")
+  unit.run_tests(model, [], ["doubled"])
+  expect unit.offered(model) == ["align"]
+}
+
+test "a repair is judged on each symptom that it was meant to clear" {
+  var unit = received(["motor", "power"], ["blurry", "doubled"])
+  unit.apply(engraver(), "align")
+  expect history.attempts(unit.history).map(attempt => attempt.outcome) == [:pending, :pending]
+
+  unit.run_tests(engraver(), [], ["doubled"])
+  expect history.attempts(unit.history).map(attempt => attempt.outcome) == [:fixed, :failed]
+}
+
+test "a remedy has failed if the symptom comes back by itself, but not if a repair brings it back" {
+  model = engraver()
+  var unit = received(["motor"], ["blurry"])
+  unit.apply(model, "align")
+  unit.run_tests(model, ["focus"])
+
+  var relapsed = copy unit
+  relapsed.run_tests(model, [], ["blurry"])
+  expect relapsed.offered(model) == ["lens"]
+
+  unit.run_tests(model, [], ["weak"])
+  unit.apply(model, "tube")
+  unit.run_tests(model, ["power"], ["blurry"])
+  expect unit.offered(model) == ["align", "lens"]
+}
+
+test "a retired remedy isn't offered" {
+  var model = engraver()
+  model.put_remedy("align", catalog.Remedy { ..remedy(10, ["blurry"], []), is_retired: true })
+  expect received([], ["blurry"]).offered(model) == ["lens"]
 }

@@ -3,10 +3,14 @@ import format
 import json { Json }
 import ./catalog { Code, Yuan }
 import ./history { Action, Fault }
+import ./offers
 import ./state { State }
 import ./unit { Serial, Stage, Unit }
 
-pub data UnitView {
+data Suggestion is Json { remedy: Code, symptoms: List<Code>, retests: List<Code>, cost: Yuan }
+
+// A unit as a queue lists it.
+pub data UnitSummary {
   serial: Serial,
   model: Code,
   received_at: Moment,
@@ -17,12 +21,12 @@ pub data UnitView {
   faults: List<Fault>,
 }
 
-pub UnitView is Json { writes_null = true }
+pub UnitSummary is Json { writes_null = true }
 
-pub fn unit_view(state: State, serial: Serial, unit: Unit) -> UnitView {
+pub fn summary(state: State, serial: Serial, unit: Unit) -> UnitSummary {
   model = state.model_of(unit)
   is_open = not unit.is_closed()
-  UnitView {
+  UnitSummary {
     serial,
     model: unit.model,
     received_at: unit.received_at,
@@ -32,6 +36,24 @@ pub fn unit_view(state: State, serial: Serial, unit: Unit) -> UnitView {
     due_tests: if is_open { unit.due_tests(model) } else { [] },
     faults: if is_open { history.open_faults(model, unit.history) } else { [] },
   }
+}
+
+pub data UnitView is Json { summary: format.Flat<UnitSummary>, suggestions: List<Suggestion> }
+
+pub fn unit_view(state: State, serial: Serial, unit: Unit) -> UnitView {
+  UnitView {
+    summary: format.Flat(summary(state, serial, unit)),
+    suggestions: if unit.is_closed() { [] } else { suggestions(state, unit) },
+  }
+}
+
+fn suggestions(state: State, unit: Unit) -> List<Suggestion> {
+  offers.for_unit(state.model_of(unit), unit.history).map(offer => Suggestion {
+    remedy: offer.repair.remedy,
+    symptoms: offer.repair.faults.map(fault => fault.symptom),
+    retests: offer.retests,
+    cost: offer.cost,
+  })
 }
 
 data EventView is Json { action: format.Flat<Action>, cost: Yuan, by: Text, at: Moment, note: Text }
