@@ -5,8 +5,8 @@ import server/http { Created, Reply, Request, Response, SignedIn }
 import server/saved_state { Tx }
 import server/verbs { Verbs }
 import ./access
-import ./catalog { Code, Model, SymptomCodes, TestCodes }
-import ./history { Note, Results, Stamp }
+import ./catalog { Budget, Code, Model, SymptomCodes, TestCodes }
+import ./history { Limits, Note, Results, Stamp }
 import ./state { database, State }
 import ./unit { Role, Serial, Unit }
 import ./views { HistoryView, UnitView }
@@ -20,6 +20,8 @@ pub fn add_routes(edit router: http.Router<Text>) {
   router.write("POST /units/:serial/results", record_results)
   router.write("POST /units/:serial/repairs", repair)
   router.write("POST /units/:serial/ship", ship)
+  router.write("POST /units/:serial/refer", refer)
+  router.write("POST /units/:serial/approve", approve)
 }
 
 data Arrival is Json {
@@ -32,7 +34,7 @@ data Arrival is Json {
 
 fn receive(caller: SignedIn<Text>, request: Request, new: Arrival) -> Response {
   database.write(request, caller, (state, tx) => {
-    access.require_role(state, tx, :tester)
+    access.require_role(state, tx, [:tester])
     if state.units.has(new.serial) {
       fail error.conflict("that unit has already been received", code: "already_received")
     }
@@ -61,7 +63,7 @@ fn show_history(_: SignedIn<Text>, request: Request, serial: Serial) -> HistoryV
 
 fn claim_unit(caller: SignedIn<Text>, request: Request, serial: Serial) -> Response {
   database.write(request, caller, (state, tx) => {
-    role = access.bench_role(state, tx)
+    role = access.require_role(state, tx, [:tester, :repairer])
     var unit = error.found(state.units.get(serial))
     unit.hand_to(state.model_of(unit), tx.user_id, role)
     save(edit state, serial, unit)
@@ -85,7 +87,7 @@ fn record_results(
   serial: Serial,
   found: Findings,
 ) -> Response {
-  act_as(:tester, caller, request, serial, found.note, (unit, model, stamp) => {
+  act_as([:tester], caller, request, serial, found.note, (unit, model, stamp) => {
     unit.record_results(model, Results(model, found.passed, found.symptoms), stamp)
   })
 }
@@ -93,18 +95,40 @@ fn record_results(
 data NewRepair is Json { remedy: Code, note: Note = "" }
 
 fn repair(caller: SignedIn<Text>, request: Request, serial: Serial, new: NewRepair) -> Response {
-  act_as(:repairer, caller, request, serial, new.note, (unit, model, stamp) => {
+  act_as([:repairer], caller, request, serial, new.note, (unit, model, stamp) => {
     unit.repair(model, new.remedy, stamp)
   })
 }
 
 fn ship(caller: SignedIn<Text>, request: Request, serial: Serial) -> Response {
-  act_as(:tester, caller, request, serial, "", (unit, model, stamp) => unit.ship(model, stamp))
+  act_as([:tester], caller, request, serial, "", (unit, model, stamp) => unit.ship(model, stamp))
 }
 
-// Adds to a unit's history, if the caller has this role.
+data Reason is Json { note: Note }
+
+fn refer(caller: SignedIn<Text>, request: Request, serial: Serial, reason: Reason) -> Response {
+  act_as(
+    [:tester, :repairer],
+    caller,
+    request,
+    serial,
+    reason.note,
+    (unit, _, stamp) => unit.refer(stamp),
+  )
+}
+
+// A limit that's left out stays as it is.
+data Approval is Json { budget: Budget?, note: Note = "" }
+
+fn approve(caller: SignedIn<Text>, request: Request, serial: Serial, new: Approval) -> Response {
+  act_as([:engineer], caller, request, serial, new.note, (unit, _, stamp) => {
+    unit.approve(Limits { budget: new.budget else unit.limits.budget }, stamp)
+  })
+}
+
+// Adds to a unit's history, if the caller has one of these roles.
 inline fn act_as(
-  role: Role,
+  roles: [Role],
   caller: SignedIn<Text>,
   request: Request,
   serial: Serial,
@@ -112,7 +136,7 @@ inline fn act_as(
   act: pure fn(edit Unit, Model, Stamp) fails error.Error,
 ) -> Response {
   database.write(request, caller, (state, tx) => {
-    access.require_role(state, tx, role)
+    access.require_role(state, tx, roles)
     var unit = error.found(state.units.get(serial))
     model = state.model_of(unit)
     act(edit unit, model, new_stamp(tx, note))

@@ -14,7 +14,7 @@ fn casts_doubt_on(model: Model, event: Event, test: Str) -> Bool {
     :tested(results) => results.faults.any(fault => fault.test == test)
     :repaired(repair) => repair.invalidated.has(test)
       or (model.remedies.get(repair.remedy) is some(remedy) and remedy.invalidates.has(test))
-    :shipped => false
+    :referred | :approved(_) | :shipped => false
   }
 }
 
@@ -65,5 +65,12 @@ pub fn is_authorized(was: Unit?, now: Unit?, user_id: Str, role: Role?) -> Bool 
   event.stamp.by == user_id and match event.action {
     :tested(_) | :shipped => role == :tester and is_holder
     :repaired(_) => role == :repairer and is_holder
+    :referred => is_holder
+    :approved(_) => role == :engineer
   }
+}
+
+// A new unit starts with the limits that an engineer gave its model.
+pub fn has_usual_limits(model: Model, unit: Unit) -> Bool {
+  unit.limits.budget == model.settings.budget
 }

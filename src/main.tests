@@ -271,7 +271,54 @@ test "a repairer claims a unit with its remedies, and one that fails is dropped"
   })
 }
 
+// ## Engineers' decisions
+
+test "a repair that's over the budget needs an engineer's approval" with scenarios {
+  with_floor(floor => {
+    _ = floor.engineer.put("/models/e40", `{"name":"E40","budget":50,"max_repairs":4}`)
+    _ = receive(floor.tester, "A1", ["motor", "power"], ["blurry"])
+    claimed = claim_unit(floor.repairer, "A1")
+    expect claimed.json_at("suggestions.0.needs_approval") == "false"
+    expect claimed.json_at("suggestions.1.needs_approval") == "true"
+    expect repair(floor.repairer, "A1", "lens").text_at("error") == "needs_approval"
+
+    _ = floor.repairer.post("/units/A1/refer", `{"note":"The lens is cracked."}`)
+    expect floor.queue("approval") == ["A1"]
+    expect floor.engineer.get("/units/A1/history").text_at("events.1.note")
+      == "The lens is cracked."
+    expect floor.repairer.post("/units/A1/approve", `{"budget":65}`).status() == 403
+    expect floor.engineer.post("/units/A1/approve", `{"budget":65}`).text_at("stage")
+      == "needs_repair"
+
+    _ = claim_unit(floor.repairer, "A1")
+    expect repair(floor.repairer, "A1", "lens").json_at("spent") == "60.00"
+  })
+}
+
 // ## Every route
+
+// Takes one unit through every step. Each step is also left waiting on a unit of its own, so that
+// it works when it's sent again.
+fn set_up_units(floor: Floor, model: Str) {
+  Floor { tester, repairer, engineer, .. } = floor
+  serial = model.upper_ascii()
+  _ = receive(tester, serial, ["motor", "power"], ["blurry"], model)
+  _ = claim_unit(repairer, serial)
+  _ = repairer.post("/units/{serial}/refer", `{"note":"Is it worth it?"}`)
+  _ = engineer.post("/units/{serial}/approve", `{"budget":80}`)
+  _ = claim_unit(repairer, serial)
+  _ = repair(repairer, serial, "align")
+  _ = claim_unit(tester, serial)
+  _ = report(tester, serial, ["focus"])
+  expect tester.post("/units/{serial}/ship", "").status() == 200
+
+  _ = receive(tester, "{serial}-1", ["motor", "power"], [], model)
+  _ = receive(tester, "{serial}-2", ["focus", "motor", "power"], [], model)
+  _ = receive(tester, "{serial}-3", [], ["blurry", "stalls"], model)
+  for i, worker in [tester, tester, repairer] { _ = claim_unit(worker, "{serial}-{i + 1}") }
+  _ = repair(repairer, "{serial}-3", "belt")
+  expect tester.get("/queues/repair").status() == 200
+}
 
 // The next two tests find each route by themselves. If one of them can't make a request work, send
 // that route one here.
@@ -281,24 +328,7 @@ fn set_up_floor(name: Str) -> Customer {
   tester = hire(admin, "{name}-tester", "tester")
   repairer = hire(admin, "{name}-repairer", "repairer")
   add_engraver(engineer, name)
-  serial = name.upper_ascii()
-  expect receive(tester, serial, ["motor"], ["blurry"], name).status() == 201
-  expect claim_unit(repairer, serial).status() == 200
-  expect repair(repairer, serial, "align").status() == 200
-  _ = claim_unit(tester, serial)
-  _ = report(tester, serial, [], ["blurry"])
-  _ = claim_unit(repairer, serial)
-  expect tester.get("/queues/repair").status() == 200
-  _ = receive(tester, "{serial}-2", ["motor"], [], name)
-  _ = claim_unit(tester, "{serial}-2")
-  _ = report(tester, "{serial}-2", ["focus", "power"])
-  expect tester.post("/units/{serial}-2/ship", "").status() == 200
-  unfinished: List<List<Text>> = [["motor"], ["focus", "motor", "power"]]
-  for i, passed in unfinished {
-    _ = receive(tester, "{serial}-{i + 3}", passed, [], name)
-    _ = claim_unit(tester, "{serial}-{i + 3}")
-  }
-
+  set_up_units(Floor { admin, tester, repairer, engineer }, name)
   same_password = json.object()
     .put("old_password", "{name}-engineer password")
     .put("new_password", "{name}-engineer password")
@@ -307,7 +337,16 @@ fn set_up_floor(name: Str) -> Customer {
     people: [log_in("{name}-engineer"), tester, repairer],
     staff: [admin],
     staff_only: ["/people/*"],
-    refused: [(tester, "PUT /models/*"), (repairer, "PUT /models/*")],
+    refused: [
+      (tester, "PUT /models/*"),
+      (tester, "POST /units/:serial/repairs"),
+      (tester, "POST /units/:serial/approve"),
+      (repairer, "PUT /models/*"),
+      (
+        repairer,
+        "POST /units/* except /units/:serial/claim /units/:serial/repairs /units/:serial/refer",
+      ),
+    ],
   }
 }
 
@@ -318,5 +357,6 @@ test "each route refuses those who may not use it" with scenarios {
 }
 
 test "no sequence of requests breaks a rule" (seed: request_search.Seed) with scenarios {
+  set_time_limit(120s)
   request_search.run(with_server, seed, set_up_floor)
 }

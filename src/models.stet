@@ -47,7 +47,7 @@ fn show(_: SignedIn<Text>, request: Request, model: Code) -> ModelView {
 
 fn put_model(caller: SignedIn<Text>, request: Request, model: Code, new: Settings) -> Response {
   database.write(request, caller, (state, tx) => {
-    access.require_role(state, tx, :engineer)
+    access.require_role(state, tx, [:engineer])
     var stored = state.models.get(model) else Frozen.of(Model(new))
     stored.edit_value(edited => edited.settings = new)
     state.models.put(model, stored)
@@ -92,7 +92,7 @@ inline fn edit_model(
   change: pure fn(edit Model) fails error.Error,
 ) -> Response {
   database.write(request, caller, (state, tx) => {
-    access.require_role(state, tx, :engineer)
+    access.require_role(state, tx, [:engineer])
     var stored = error.found(state.models.get(code))
     stored.edit_value(model => change(edit model))
     state.models.put(code, stored)

@@ -34,3 +34,8 @@ pub fn for_unit(model: Model, events: [Event]) -> List<Offer> {
 
   offers
 }
+
+// Returns whether each of these faults has a remedy among the offers.
+pub fn cover(offers: [Offer], faults: [Fault]) -> Bool {
+  faults.all(fault => offers.any(offer => offer.repair.faults.has(fault)))
+}

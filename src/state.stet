@@ -73,6 +73,15 @@ pub State is saved_state.Stored {
     })
 
     tx.guard_rule("a unit ships only when its tests have passed", ships_tested)
+
+    limits_hold = role == :engineer or units.all_changes(before.units, (_, was, now) => {
+      if was is some(old_unit) { return now?.limits == old_unit.limits }
+      now is some(unit)
+        and models.get(unit.model) is some(model)
+        and guarantees.has_usual_limits(model, unit)
+    })
+
+    tx.guard_rule("only an engineer sets a unit's limits", limits_hold)
   }
 }
 

@@ -2,6 +2,7 @@
 // would notice if a rule were weakened or removed.
 import ./fixtures { engraver, received, results, stamp }
 import ./catalog { Test }
+import ./history
 
 // Returns whether the rules let `user_id` make this edit.
 fn is_allowed(before: State, user_id: Str, make_edit: fn(edit State)) -> Bool {
@@ -88,4 +89,17 @@ test "a unit ships only when its tests have passed" {
   tested = claimed(received(["focus", "motor", "power"], []), "tao", :tester)
   expect may_replace(tested, "tao", shipped(tested, engraver()))
   expect not may_replace(shipped(tested, engraver()), "tao", tested)
+}
+
+test "only an engineer sets a unit's limits" {
+  (unit, user_id) = (received([], []), each("tao", "ren", "en", "admin"))
+  var approved = copy unit
+  approved.approve(history.Limits { ..unit.limits, budget: 900 }, stamp(user_id))
+  expect may_replace(unit, user_id, approved) == (user_id == "en")
+
+  var generous = engraver()
+  generous.settings.budget = 900
+  lavish = Unit("e40", generous, results([], []), stamp("tao"))
+  expect is_allowed(factory(), "tao", state => state.units.put("A1", unit))
+  expect not is_allowed(factory(), "tao", state => state.units.put("A1", lavish))
 }

@@ -3,7 +3,7 @@ import error
 import json { Json }
 import server/store
 import ./catalog { Code, Model, Yuan }
-import ./history { Event, Results, Stamp }
+import ./history { Event, Limits, Results, Stamp }
 import ./offers
 
 // Serial numbers have only one spelling, so that a unit can't start afresh under another.
@@ -12,7 +12,7 @@ pub type Serial = Text
     "must be 1 to 40 capital letters, digits or hyphens"
 
 pub type Role = tester | repairer | engineer
-pub type Queue = testing | repair | shipping
+pub type Queue = testing | repair | shipping | approval
 pub Queue is Json
 
 // `bench` is who may claim a unit at that stage.
@@ -20,12 +20,15 @@ pub table Stage | queue: Queue? | bench: Role? {
   needs_tests   | :testing      | :tester
   needs_repair  | :repair       | :repairer
   ready_to_ship | :shipping     | :tester
+  over_budget   | :approval     | none
+  referred      | :approval     | none
   shipped       | none          | none
 }
 
 pub type Unit {
   pub readonly model: Code,
   pub readonly received_at: Moment,
+  pub readonly limits: Limits,
   pub readonly history: List<Event>,
   pub readonly holder: Text? = none,  // the id of whoever has claimed it
 }
@@ -39,7 +42,8 @@ pub fn Unit.new(code: Code, model: Model, take results: Results, take stamp: Sta
   }
 
   received_at = stamp.at
-  Unit { model: code, received_at, history: [Event { action: :tested(results), stamp }] }
+  limits = Limits { budget: model.settings.budget }
+  Unit { model: code, received_at, limits, history: [Event { action: :tested(results), stamp }] }
 }
 
 pub fn Unit.is_closed(self) -> Bool { @history.last()?.action is some(:shipped) }
@@ -54,8 +58,27 @@ pub fn Unit.due_tests(self, model: Model) -> List<Code> {
 // next repair might disturb them again.
 pub fn Unit.stage(self, model: Model) -> Stage {
   if @is_closed() { return :shipped }
-  if not history.tests_that_are(:failed, model, @history).is_empty() { return :needs_repair }
-  if @due_tests(model).is_empty() { :ready_to_ship } else { :needs_tests }
+  if @history.last()?.action is some(:referred) { return :referred }
+  if not history.tests_that_are(:failed, model, @history).is_empty() {
+    return @stage_of_failing_unit(model)
+  }
+
+  if @due_tests(model).is_empty() { return :ready_to_ship }
+  if @uncommitted(model) < 0 { :over_budget } else { :needs_tests }
+}
+
+// The unit can't ship until every symptom is cleared, so nothing is spent on one while another
+// waits for an engineer.
+fn Unit.stage_of_failing_unit(self, model: Model) -> Stage {
+  faults = history.open_faults(model, @history)
+  uncommitted = @uncommitted(model)
+  affordable = offers.for_unit(model, @history).filter(offer => offer.cost <= uncommitted)
+  if offers.cover(affordable, faults) { :needs_repair } else { :over_budget }
+}
+
+// What would be left of the budget once the tests that are due have been run. It can be negative.
+pub fn Unit.uncommitted(self, model: Model) -> Yuan {
+  @limits.budget - @spent() - model.cost_of_tests(@due_tests(model))
 }
 
 // ## Claims
@@ -101,6 +124,10 @@ pub fn Unit.repair(edit self, model: Model, remedy: Str, take stamp: Stamp) {
     code: "not_suggested",
   )
 
+  if offer.cost > @uncommitted(model) {
+    fail error.conflict("with its tests, that's over the unit's budget", code: "needs_approval")
+  }
+
   @history.push(Event { action: :repaired(offer.repair), cost: known.cost, stamp })
   @release_if_done(model, :repairer)
 }
@@ -110,6 +137,14 @@ pub fn Unit.ship(edit self, model: Model, take stamp: Stamp) {
   stage = @stage(model)
   if stage != :ready_to_ship { fail wrong_stage(stage) }
   @history.push(Event { action: :shipped, stamp })
+  @release()
+}
+
+// Hands the unit to the engineers, as for a remedy that's over its budget, or a symptom that the
+// catalog lacks.
+pub fn Unit.refer(edit self, take stamp: Stamp) {
+  @check_holder(stamp.by)
+  @history.push(Event { action: :referred, stamp })
   @release()
 }
 
@@ -129,6 +164,22 @@ fn Unit.check_bench(self, model: Model, worker: Str, role: Role) {
 // A claim lasts for as long as the unit has more work for that bench.
 fn Unit.release_if_done(edit self, model: Model, role: Role) {
   if @stage(model).bench != role { @release() }
+}
+
+// ## An engineer's decisions
+
+// This also answers a referral, so an engineer declines one by leaving the limits as they are.
+pub fn Unit.approve(edit self, limits: Limits, take stamp: Stamp) {
+  if @is_closed() {
+    fail error.conflict("the unit has left rework", code: "wrong_stage")
+  }
+
+  if limits.budget < @spent() {
+    fail error.conflict("the unit has already had more than that", code: "already_used")
+  }
+
+  @limits = limits
+  @history.push(Event { action: :approved(limits), stamp })
 }
 
 fn wrong_stage(stage: Stage) -> error.Error {

@@ -174,3 +174,52 @@ test "a retired remedy isn't offered" {
   model.put_remedy("align", catalog.Remedy { ..remedy(10, ["blurry"], []), is_retired: true })
   expect received([], ["blurry"]).offered(model) == ["lens"]
 }
+
+// ## Budgets
+
+fn Unit.set_budget(edit self, budget: catalog.Budget) {
+  @approve(Limits { ..@limits, budget }, stamp("en"))
+}
+
+test "a repair has to fit the budget along with every test that's then owed" {
+  model = engraver()
+  var unit = received(["power"], ["blurry"])
+  unit.set_budget(72.99)  // A lens is 60, the focus check is 5, and the motor test that's due is 8.
+  expect unit.apply(model, "lens") fails error.Error { code: "needs_approval", .. }
+
+  unit.set_budget(73)
+  unit.apply(model, "lens")
+  unit.run_tests(model, ["focus", "motor"])
+  expect unit.spent() == 73 and unit.stage(model) == :ready_to_ship
+  expect unit.set_budget(72.99) fails error.Error { code: "already_used", .. }
+}
+
+test "a unit waits for an engineer if one of its symptoms has no affordable remedy" {
+  var unit = received(["focus"], ["stalls", "weak"])
+  unit.set_budget(100)
+  expect unit.stage(engraver()) == :over_budget
+  expect unit.apply(engraver(), "belt") fails error.Error { code: "wrong_stage", .. }
+}
+
+test "a test whose price has risen past the budget waits for an engineer" {
+  var model = engraver(), unit = received(["motor", "power"], [])
+  unit.hand_to(model, "tao", :tester)
+  model.put_test("focus", Test { name: "Focus check", cost: 500.01 })
+  expect unit.stage(model) == :over_budget
+  expect unit.record_results(model, results(["focus"], []), stamp("tao")) fails error.Error {
+    code: "wrong_stage",
+    ..,
+  }
+}
+
+test "a unit that its holder refers stays with the engineers until one answers" {
+  model = engraver()
+  var unit = received(["focus", "motor", "power"], [])
+  expect unit.refer(stamp("tao")) fails error.Error { code: "not_claimed", .. }
+  unit.hand_to(model, "tao", :tester)
+  unit.refer(stamp("tao"))
+  expect unit.hand_to(model, "tao", :tester) fails error.Error { code: "wrong_stage", .. }
+
+  unit.approve(unit.limits, stamp("en"))
+  expect unit.stage(model) == :ready_to_ship
+}

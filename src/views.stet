@@ -7,7 +7,13 @@ import ./offers
 import ./state { State }
 import ./unit { Serial, Stage, Unit }
 
-data Suggestion is Json { remedy: Code, symptoms: List<Code>, retests: List<Code>, cost: Yuan }
+data Suggestion is Json {
+  remedy: Code,
+  symptoms: List<Code>,
+  retests: List<Code>,
+  cost: Yuan,
+  needs_approval: Bool,
+}
 
 // A unit as a queue lists it.
 pub data UnitSummary {
@@ -17,6 +23,7 @@ pub data UnitSummary {
   stage: Stage,
   claimed_by: Text?,
   spent: Yuan,
+  budget: Yuan,
   due_tests: List<Code>,
   faults: List<Fault>,
 }
@@ -33,6 +40,7 @@ pub fn summary(state: State, serial: Serial, unit: Unit) -> UnitSummary {
     stage: unit.stage(model),
     claimed_by: unit.holder.map(id => state.name_of(id)),
     spent: unit.spent(),
+    budget: unit.limits.budget,
     due_tests: if is_open { unit.due_tests(model) } else { [] },
     faults: if is_open { history.open_faults(model, unit.history) } else { [] },
   }
@@ -48,11 +56,14 @@ pub fn unit_view(state: State, serial: Serial, unit: Unit) -> UnitView {
 }
 
 fn suggestions(state: State, unit: Unit) -> List<Suggestion> {
-  offers.for_unit(state.model_of(unit), unit.history).map(offer => Suggestion {
+  model = state.model_of(unit)
+  uncommitted = unit.uncommitted(model)
+  offers.for_unit(model, unit.history).map(offer => Suggestion {
     remedy: offer.repair.remedy,
     symptoms: offer.repair.faults.map(fault => fault.symptom),
     retests: offer.retests,
     cost: offer.cost,
+    needs_approval: offer.cost > uncommitted,
   })
 }
 
