@@ -5,7 +5,7 @@ import server/http { Created, Reply, Request, Response, SignedIn }
 import server/saved_state { Tx }
 import server/verbs { Verbs }
 import ./access
-import ./catalog { Budget, Code, Model, SymptomCodes, TestCodes }
+import ./catalog { Budget, Code, Model, RepairLimit, SymptomCodes, TestCodes }
 import ./history { Limits, Note, Results, Stamp }
 import ./state { database, State }
 import ./unit { Role, Serial, Unit }
@@ -22,6 +22,7 @@ pub fn add_routes(edit router: http.Router<Text>) {
   router.write("POST /units/:serial/ship", ship)
   router.write("POST /units/:serial/refer", refer)
   router.write("POST /units/:serial/approve", approve)
+  router.write("POST /units/:serial/scrap", scrap)
 }
 
 data Arrival is Json {
@@ -118,12 +119,18 @@ fn refer(caller: SignedIn<Text>, request: Request, serial: Serial, reason: Reaso
 }
 
 // A limit that's left out stays as it is.
-data Approval is Json { budget: Budget?, note: Note = "" }
+data Approval is Json { budget: Budget?, max_repairs: RepairLimit?, note: Note = "" }
 
 fn approve(caller: SignedIn<Text>, request: Request, serial: Serial, new: Approval) -> Response {
   act_as([:engineer], caller, request, serial, new.note, (unit, _, stamp) => {
-    unit.approve(Limits { budget: new.budget else unit.limits.budget }, stamp)
+    budget = new.budget else unit.limits.budget
+    max_repairs = new.max_repairs else unit.limits.max_repairs
+    unit.approve(Limits { budget, max_repairs }, stamp)
   })
+}
+
+fn scrap(caller: SignedIn<Text>, request: Request, serial: Serial, reason: Reason) -> Response {
+  act_as([:engineer], caller, request, serial, reason.note, (unit, _, stamp) => unit.scrap(stamp))
 }
 
 // Adds to a unit's history, if the caller has one of these roles.

@@ -14,7 +14,7 @@ fn casts_doubt_on(model: Model, event: Event, test: Str) -> Bool {
     :tested(results) => results.faults.any(fault => fault.test == test)
     :repaired(repair) => repair.invalidated.has(test)
       or (model.remedies.get(repair.remedy) is some(remedy) and remedy.invalidates.has(test))
-    :referred | :approved(_) | :shipped => false
+    :referred | :approved(_) | :shipped | :scrapped => false
   }
 }
 
@@ -39,7 +39,7 @@ pub fn is_tested_if_shipped(model: Model, unit: Unit) -> Bool {
 pub fn keeps_history(was: Unit?, now: Unit?) -> Bool {
   old_unit = was else return true
   new_unit = now else return false
-  if old_unit.history.last()?.action is some(:shipped) { return new_unit == old_unit }
+  if old_unit.history.last()?.action is some(:shipped | :scrapped) { return new_unit == old_unit }
   new_unit.model == old_unit.model
     and old_unit.history.size <= new_unit.history.size <= old_unit.history.size + 1
     and every i in 0..old_unit.history.size { new_unit.history[i] == old_unit.history[i] }
@@ -66,11 +66,12 @@ pub fn is_authorized(was: Unit?, now: Unit?, user_id: Str, role: Role?) -> Bool 
     :tested(_) | :shipped => role == :tester and is_holder
     :repaired(_) => role == :repairer and is_holder
     :referred => is_holder
-    :approved(_) => role == :engineer
+    :approved(_) | :scrapped => role == :engineer
   }
 }
 
 // A new unit starts with the limits that an engineer gave its model.
 pub fn has_usual_limits(model: Model, unit: Unit) -> Bool {
   unit.limits.budget == model.settings.budget
+    and unit.limits.max_repairs == model.settings.max_repairs
 }

@@ -2,7 +2,7 @@
 // always worked out from its history and the current catalog, so it can't go stale.
 import error
 import json { Json }
-import ./catalog { Budget, Code, Model, SymptomCodes, TestCodes, Yuan }
+import ./catalog { Budget, Code, Model, RepairLimit, SymptomCodes, TestCodes, Yuan }
 
 pub type Note = Text where it.size <= 2_000
 
@@ -20,10 +20,17 @@ pub data Results is Json { passed: Set<Code>, faults: List<Fault> }
 pub data Repair is Json { remedy: Code, faults: List<Fault>, invalidated: Set<Code> }
 
 // How much rework a unit may have.
-pub data Limits is Json { budget: Budget }
+pub data Limits is Json { budget: Budget, max_repairs: RepairLimit }
 
 // `referred` is a worker's request for an engineer's decision.
-pub type Action = tested(Results) | repaired(Repair) | referred | approved(Limits) | shipped
+pub type Action =
+  | tested(Results)
+  | repaired(Repair)
+  | referred
+  | approved(Limits)
+  | shipped
+  | scrapped
+
 pub Action is Json { tag = :member("type") }
 
 pub type Cost = Yuan where it >= 0

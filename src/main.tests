@@ -295,6 +295,24 @@ test "a repair that's over the budget needs an engineer's approval" with scenari
   })
 }
 
+test "a hopeless unit is referred for scrapping, and an engineer decides" with scenarios {
+  with_floor(floor => {
+    _ = receive(floor.tester, "A1", ["focus", "power"], ["stalls"])
+    _ = claim_unit(floor.repairer, "A1")
+    _ = repair(floor.repairer, "A1", "belt")
+    _ = claim_unit(floor.tester, "A1")
+    expect report(floor.tester, "A1", [], ["stalls"]).text_at("stage") == "no_remedy_left"
+    expect floor.queue("scrap") == ["A1"] and floor.queue("repair").is_empty()
+
+    reason = `{"note":"The frame is bent."}`
+    expect floor.tester.post("/units/A1/scrap", reason).status() == 403
+    scrapped = floor.engineer.post("/units/A1/scrap", reason)
+    expect scrapped.text_at("stage") == "scrapped" and scrapped.json_at("spent") == "28.00"
+    expect floor.queue("scrap").is_empty()
+    expect receive(floor.tester, "A1", [], []).text_at("error") == "already_received"
+  })
+}
+
 // ## Every route
 
 // Takes one unit through every step. Each step is also left waiting on a unit of its own, so that
@@ -317,11 +335,13 @@ fn set_up_units(floor: Floor, model: Str) {
   _ = receive(tester, "{serial}-3", [], ["blurry", "stalls"], model)
   for i, worker in [tester, tester, repairer] { _ = claim_unit(worker, "{serial}-{i + 1}") }
   _ = repair(repairer, "{serial}-3", "belt")
+  _ = receive(tester, "{serial}-4", [], [], model)
+  _ = engineer.post("/units/{serial}-4/scrap", `{"note":"It was dropped."}`)
   expect tester.get("/queues/repair").status() == 200
 }
 
-// The next two tests find each route by themselves. If one of them can't make a request work, send
-// that route one here.
+// The next two tests find each route by themselves. Send each new write route one request that
+// works here, or they'll spend minutes looking for one.
 fn set_up_floor(name: Str) -> Customer {
   admin = log_in("admin")
   engineer = hire(admin, "{name}-engineer", "engineer")
@@ -341,6 +361,7 @@ fn set_up_floor(name: Str) -> Customer {
       (tester, "PUT /models/*"),
       (tester, "POST /units/:serial/repairs"),
       (tester, "POST /units/:serial/approve"),
+      (tester, "POST /units/:serial/scrap"),
       (repairer, "PUT /models/*"),
       (
         repairer,

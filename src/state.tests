@@ -103,3 +103,10 @@ test "only an engineer sets a unit's limits" {
   expect is_allowed(factory(), "tao", state => state.units.put("A1", unit))
   expect not is_allowed(factory(), "tao", state => state.units.put("A1", lavish))
 }
+
+test "only an engineer scraps a unit" {
+  (unit, user_id) = (received([], []), each("tao", "ren", "en", "admin"))
+  var scrapped = copy unit
+  scrapped.scrap(stamp(user_id))
+  expect may_replace(unit, user_id, scrapped) == (user_id == "en")
+}

@@ -12,17 +12,20 @@ pub type Serial = Text
     "must be 1 to 40 capital letters, digits or hyphens"
 
 pub type Role = tester | repairer | engineer
-pub type Queue = testing | repair | shipping | approval
+pub type Queue = testing | repair | shipping | approval | scrap
 pub Queue is Json
 
 // `bench` is who may claim a unit at that stage.
-pub table Stage | queue: Queue? | bench: Role? {
-  needs_tests   | :testing      | :tester
-  needs_repair  | :repair       | :repairer
-  ready_to_ship | :shipping     | :tester
-  over_budget   | :approval     | none
-  referred      | :approval     | none
-  shipped       | none          | none
+pub table Stage    | queue: Queue? | bench: Role? {
+  needs_tests      | :testing      | :tester
+  needs_repair     | :repair       | :repairer
+  ready_to_ship    | :shipping     | :tester
+  over_budget      | :approval     | none
+  referred         | :approval     | none
+  no_remedy_left   | :scrap        | none
+  too_many_repairs | :scrap        | none
+  shipped          | none          | none
+  scrapped         | none          | none
 }
 
 pub type Unit {
@@ -42,13 +45,15 @@ pub fn Unit.new(code: Code, model: Model, take results: Results, take stamp: Sta
   }
 
   received_at = stamp.at
-  limits = Limits { budget: model.settings.budget }
+  limits = Limits { budget: model.settings.budget, max_repairs: model.settings.max_repairs }
   Unit { model: code, received_at, limits, history: [Event { action: :tested(results), stamp }] }
 }
 
-pub fn Unit.is_closed(self) -> Bool { @history.last()?.action is some(:shipped) }
+pub fn Unit.is_closed(self) -> Bool { @history.last()?.action is some(:shipped | :scrapped) }
 
 pub fn Unit.spent(self) -> Yuan { @history.sum(event => event.cost) }
+
+pub fn Unit.repair_count(self) -> Int { @history.count(event => event.action is :repaired(_)) }
 
 pub fn Unit.due_tests(self, model: Model) -> List<Code> {
   history.tests_that_are(:due, model, @history)
@@ -57,8 +62,13 @@ pub fn Unit.due_tests(self, model: Model) -> List<Code> {
 // Repairs come before tests that are due, since a dead unit may not be able to run those, and the
 // next repair might disturb them again.
 pub fn Unit.stage(self, model: Model) -> Stage {
-  if @is_closed() { return :shipped }
-  if @history.last()?.action is some(:referred) { return :referred }
+  match @history.last()?.action {
+    some(:shipped) => return :shipped
+    some(:scrapped) => return :scrapped
+    some(:referred) => return :referred
+    some(:tested(_) | :repaired(_) | :approved(_)) | none => {}
+  }
+
   if not history.tests_that_are(:failed, model, @history).is_empty() {
     return @stage_of_failing_unit(model)
   }
@@ -71,8 +81,12 @@ pub fn Unit.stage(self, model: Model) -> Stage {
 // waits for an engineer.
 fn Unit.stage_of_failing_unit(self, model: Model) -> Stage {
   faults = history.open_faults(model, @history)
+  offered = offers.for_unit(model, @history)
+  if not offers.cover(offered, faults) { return :no_remedy_left }
+  if @repair_count() >= @limits.max_repairs { return :too_many_repairs }
+
   uncommitted = @uncommitted(model)
-  affordable = offers.for_unit(model, @history).filter(offer => offer.cost <= uncommitted)
+  affordable = offered.filter(offer => offer.cost <= uncommitted)
   if offers.cover(affordable, faults) { :needs_repair } else { :over_budget }
 }
 
@@ -170,16 +184,26 @@ fn Unit.release_if_done(edit self, model: Model, role: Role) {
 
 // This also answers a referral, so an engineer declines one by leaving the limits as they are.
 pub fn Unit.approve(edit self, limits: Limits, take stamp: Stamp) {
-  if @is_closed() {
-    fail error.conflict("the unit has left rework", code: "wrong_stage")
-  }
-
-  if limits.budget < @spent() {
+  @check_open()
+  if limits.budget < @spent() or limits.max_repairs < @repair_count() {
     fail error.conflict("the unit has already had more than that", code: "already_used")
   }
 
   @limits = limits
   @history.push(Event { action: :approved(limits), stamp })
+}
+
+// The service only refers a unit for scrapping. An engineer decides, and may scrap any other too.
+pub fn Unit.scrap(edit self, take stamp: Stamp) {
+  @check_open()
+  @history.push(Event { action: :scrapped, stamp })
+  @release()
+}
+
+fn Unit.check_open(self) {
+  if @is_closed() {
+    fail error.conflict("the unit has left rework", code: "wrong_stage")
+  }
 }
 
 fn wrong_stage(stage: Stage) -> error.Error {

@@ -223,3 +223,51 @@ test "a unit that its holder refers stays with the engineers until one answers" 
   unit.approve(unit.limits, stamp("en"))
   expect unit.stage(model) == :ready_to_ship
 }
+
+// ## Hopeless units
+
+test "a unit is referred for scrapping when a symptom has no remedy left" {
+  var model = engraver(), unit = received(["power"], ["blurry", "stalls"])
+  unit.apply(model, "align")
+  unit.apply(model, "belt")
+  unit.run_tests(model, [], ["blurry", "stalls"])
+  expect unit.stage(model) == :no_remedy_left
+  expect unit.apply(model, "lens") fails error.Error { code: "wrong_stage", .. }
+
+  // More money doesn't help, but a new remedy does.
+  unit.set_budget(9_000)
+  expect unit.stage(model) == :no_remedy_left
+  model.put_remedy("driver", remedy(40, ["stalls"], []))
+  expect unit.stage(model) == :needs_repair
+}
+
+test "two free remedies that undo each other are stopped by the limit on repairs" {
+  var model = engraver(), unit = received(["motor", "power"], ["blurry"])
+  model.put_remedy("loosen", remedy(0, ["blurry"], ["motor"]))
+  model.put_remedy("tighten", remedy(0, ["stalls"], ["focus"]))
+  for _ in 0..2 {
+    unit.apply(model, "loosen")
+    unit.run_tests(model, ["focus"], ["stalls"])
+    unit.apply(model, "tighten")
+    unit.run_tests(model, ["motor"], ["blurry"])
+  }
+
+  expect unit.stage(model) == :too_many_repairs
+  too_few = Limits { ..unit.limits, max_repairs: 3 }
+  expect unit.approve(too_few, stamp("en")) fails error.Error { code: "already_used", .. }
+
+  // The last repair that's allowed still gets its tests.
+  unit.approve(Limits { ..unit.limits, max_repairs: 5 }, stamp("en"))
+  unit.apply(model, "lens")
+  unit.run_tests(model, ["focus"])
+  expect unit.stage(model) == :ready_to_ship
+}
+
+test "scrapping ends a claim, and is final" {
+  var unit = received([], ["blurry"])
+  unit.hand_to(engraver(), "ren", :repairer)
+  unit.scrap(stamp("en"))
+  expect unit.stage(engraver()) == :scrapped and unit.holder is none
+  expect unit.scrap(stamp("en")) fails error.Error { code: "wrong_stage", .. }
+  expect unit.set_budget(900) fails error.Error { code: "wrong_stage", .. }
+}

@@ -24,6 +24,8 @@ pub data UnitSummary {
   claimed_by: Text?,
   spent: Yuan,
   budget: Yuan,
+  repairs: Int,
+  max_repairs: Int,
   due_tests: List<Code>,
   faults: List<Fault>,
 }
@@ -41,6 +43,8 @@ pub fn summary(state: State, serial: Serial, unit: Unit) -> UnitSummary {
     claimed_by: unit.holder.map(id => state.name_of(id)),
     spent: unit.spent(),
     budget: unit.limits.budget,
+    repairs: unit.repair_count(),
+    max_repairs: unit.limits.max_repairs,
     due_tests: if is_open { unit.due_tests(model) } else { [] },
     faults: if is_open { history.open_faults(model, unit.history) } else { [] },
   }
