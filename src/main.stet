@@ -12,6 +12,7 @@ import ./benches
 import ./models
 import ./people
 import ./queues
+import ./reports
 import ./state { admin_role, database }
 
 fn add_routes(edit router: http.Router<Text>) {
@@ -20,6 +21,7 @@ fn add_routes(edit router: http.Router<Text>) {
   models.add_routes(edit router)
   benches.add_routes(edit router)
   queues.add_routes(edit router)
+  reports.add_routes(edit router)
   router.health("/healthz", () => true)
 }
 

@@ -313,6 +313,47 @@ test "a hopeless unit is referred for scrapping, and an engineer decides" with s
   })
 }
 
+// ## Learning from outcomes
+
+// Receives a blurry unit, tries one remedy on it, and repeats the focus check.
+fn Floor.try_on_blur(self, serial: Str, remedy: Str, does_work: Bool) {
+  _ = receive(@tester, serial, ["motor", "power"], ["blurry"])
+  _ = claim_unit(@repairer, serial)
+  _ = repair(@repairer, serial, remedy)
+  _ = claim_unit(@tester, serial)
+  retest = if does_work {
+    report(@tester, serial, ["focus"])
+  } else {
+    report(@tester, serial, [], ["blurry"])
+  }
+
+  expect retest.status() == 200
+}
+
+test "the report says which remedies work, at the prices that were paid" with scenarios {
+  with_floor(floor => {
+    add_engraver(floor.engineer, "e60")
+    for i in 0..4 { floor.try_on_blur("A{i}", "align", does_work: i == 0) }
+    floor.try_on_blur("B", "lens", does_work: true)
+    _ = claim_unit(floor.repairer, "A1")
+    _ = repair(floor.repairer, "A1", "lens")
+    dearer = `{"name":"Align","cost":99,"treats":["blurry","doubled"],"invalidates":[]}`
+    _ = floor.engineer.put("/models/e40/remedies/align", dearer)
+    kill()
+    start([])
+
+    found = floor.engineer.get("/models/e40/report")
+    expect column(found, "remedies", "remedy") == ["lens", "align", "belt", "tube"]
+    expect found.json_at("remedies.0.symptoms.0")
+      == `{"symptom":"blurry","fixed":1,"failed":0,"pending":1,"success_rate":1.0000}`
+    expect found.json_at("remedies.1.success_rate") == "0.2500"
+    expect found.json_at("remedies.1.spent") == "40.00"
+    expect found.json_at("remedies.1.cost_per_fix") == "40.00"
+    expect found.json_at("remedies.1.symptoms.1.success_rate") == "null"
+    expect floor.engineer.get("/models/e60/report").json_at("remedies.0.spent") == "0.00"
+  })
+}
+
 // ## Every route
 
 // Takes one unit through every step. Each step is also left waiting on a unit of its own, so that

@@ -2,8 +2,10 @@
 import error
 import server/saved_state { Tx }
 import server/store
-import ./catalog { Code, Model }
+import ./catalog { Code, Model, Yuan }
 import ./guarantees
+import ./history { Attempt, Outcome }
+import ./tally { Tally }
 import ./unit { Role, Serial, Unit }
 
 // Someone who works on the floor. The admin, who only manages accounts, isn't one. `role` is none
@@ -13,12 +15,29 @@ pub data Person { name: Text, role: Role? }
 // The server library's role for the admin's account.
 pub const admin_role = 1
 
-pub data UnitIndexes { in_rework_since: store.Index<Moment>, holder: store.Index<Text> }
+// The remedies' records are indexes over the units' histories, so the two can't disagree.
+pub data UnitIndexes {
+  in_rework_since: store.Index<Moment>,
+  holder: store.Index<Text>,
+  outcomes: store.Index<(Text, Text, Text, Text)>,    // by model, remedy, symptom and outcome
+  overall_outcomes: store.Index<(Text, Text, Text)>,  // by model, remedy and outcome
+  fen_spent: store.Index<(Text, Text)>,               // by model and remedy
+}
 
 pub UnitIndexes is store.Indexes<Serial, Unit> {
   fn add_keys(edit self, _serial: Serial, unit: Unit) {
     if not unit.is_closed() { @in_rework_since.add(unit.received_at) }
     if unit.holder is some(holder) { @holder.add(holder) }
+    for Attempt { remedy, symptom, outcome } in history.attempts(unit.history) {
+      @outcomes.add_amount((unit.model, remedy, symptom, outcome.name), 1)
+      @overall_outcomes.add_amount((unit.model, remedy, outcome.name), 1)
+    }
+
+    for event in unit.history {
+      if event.action is :repaired(repair) {
+        @fen_spent.add_amount((unit.model, repair.remedy), event.cost.units)
+      }
+    }
   }
 }
 
@@ -107,4 +126,22 @@ pub fn State.name_of(self, id: Str) -> Text {
 
 pub fn State.model_of(self, unit: Unit) -> Frozen<Model> {
   @models.get(unit.model) else panic("models are never removed")
+}
+
+// ## The remedies' records
+
+pub fn State.tally(self, model: Str, remedy: Str, symptom: Str) -> Tally {
+  tally_of(outcome => @units.sum_by(it => it.outcomes, (model, remedy, symptom, outcome.name)))
+}
+
+pub fn State.overall_tally(self, model: Str, remedy: Str) -> Tally {
+  tally_of(outcome => @units.sum_by(it => it.overall_outcomes, (model, remedy, outcome.name)))
+}
+
+fn tally_of(count: fn(Outcome) -> Size) -> Tally {
+  Tally { fixed: count(:fixed), failed: count(:failed), pending: count(:pending) }
+}
+
+pub fn State.spent_on(self, model: Str, remedy: Str) -> Yuan {
+  Yuan.units(@units.sum_by(it => it.fen_spent, (model, remedy)))
 }
