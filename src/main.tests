@@ -330,6 +330,20 @@ fn Floor.try_on_blur(self, serial: Str, remedy: Str, does_work: Bool) {
   expect retest.status() == 200
 }
 
+test "what happened to earlier units reorders the suggestions for the next" with scenarios {
+  with_floor(floor => {
+    _ = receive(floor.tester, "NEXT", ["motor", "power"], ["blurry"])
+    expect column(floor.repairer.get("/units/NEXT"), "suggestions", "remedy") == ["align", "lens"]
+
+    for i in 0..5 { floor.try_on_blur("A{i}", "align", does_work: false) }
+    floor.try_on_blur("B", "lens", does_work: true)
+    claimed = claim_unit(floor.repairer, "NEXT")
+    expect column(claimed, "suggestions", "remedy") == ["lens", "align"]
+    expect claimed.json_at("suggestions.0.expected_cost") == "97.50"
+    expect claimed.json_at("suggestions.1.expected_cost") == "105.00"
+  })
+}
+
 test "the report says which remedies work, at the prices that were paid" with scenarios {
   with_floor(floor => {
     add_engraver(floor.engineer, "e60")

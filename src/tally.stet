@@ -8,6 +8,14 @@ pub type Rate = Decimal(4)
 // symptom's test has been run again, which is never if the unit is scrapped first.
 pub data Tally is Json { fixed: Size = 0, failed: Size = 0, pending: Size = 0 }
 
+pub fn total(tallies: [Tally]) -> Tally {
+  Tally {
+    fixed: tallies.sum(tally => tally.fixed),
+    failed: tallies.sum(tally => tally.failed),
+    pending: tallies.sum(tally => tally.pending),
+  }
+}
+
 // Returns none until a use has been judged.
 pub fn Tally.success_rate(self) -> Rate? { Rate.from_ratio(@fixed, @fixed + @failed, :half_up) }
 

@@ -4,16 +4,10 @@ import json { Json }
 import ./catalog { Code, Yuan }
 import ./history { Action, Fault }
 import ./offers
+import ./ranking { Ranked }
 import ./state { State }
+import ./tally { Rate, Tally }
 import ./unit { Serial, Stage, Unit }
-
-data Suggestion is Json {
-  remedy: Code,
-  symptoms: List<Code>,
-  retests: List<Code>,
-  cost: Yuan,
-  needs_approval: Bool,
-}
 
 // A unit as a queue lists it.
 pub data UnitSummary {
@@ -59,15 +53,33 @@ pub fn unit_view(state: State, serial: Serial, unit: Unit) -> UnitView {
   }
 }
 
+data Suggestion is Json {
+  remedy: Code,
+  name: Text,
+  symptoms: List<Code>,
+  retests: List<Code>,
+  cost: Yuan,
+  needs_approval: Bool,
+  record: Tally,
+  chance: Rate,
+  expected_cost: Yuan,
+}
+
 fn suggestions(state: State, unit: Unit) -> List<Suggestion> {
   model = state.model_of(unit)
   uncommitted = unit.uncommitted(model)
-  offers.for_unit(model, unit.history).map(offer => Suggestion {
+  offered = offers.for_unit(model, unit.history)
+  ranked = ranking.rank(offered, (remedy, symptom) => state.tally(unit.model, remedy, symptom))
+  ranked.map((Ranked { offer, record, chance, expected_cost }) => Suggestion {
     remedy: offer.repair.remedy,
+    name: model.remedies.get(offer.repair.remedy)?.name else panic("offers come from the catalog"),
     symptoms: offer.repair.faults.map(fault => fault.symptom),
     retests: offer.retests,
     cost: offer.cost,
     needs_approval: offer.cost > uncommitted,
+    record,
+    chance,
+    expected_cost,
   })
 }
 
