@@ -58,7 +58,11 @@ pub fn Model.requires(self, test: Str) -> Bool {
 
 pub fn Model.required_tests(self) -> List<Code> { @tests.keys().filter(test => @requires(test)) }
 
+pub spec fn Model.price_of(self, test: Str) -> Yuan { @tests.get(test)?.cost else 0 }
+
 pub fn Model.cost_of_tests(self, tests: [Code]) -> Yuan {
+  claim result == tests.sum(test => @price_of(test)) and result >= 0
+
   tests.sum(test => @tests.get(test)?.cost else panic("tests are never removed"))
 }
 

@@ -3,6 +3,7 @@
 import error
 import json { Json }
 import ./catalog { Budget, Code, Model, RepairLimit, SymptomCodes, TestCodes, Yuan }
+import ./guarantees
 
 pub type Note = Text where it.size <= 2_000
 
@@ -74,6 +75,8 @@ pub type Standing = due | passed | failed
 
 // The latest event that bears on a test decides its standing.
 fn standing(model: Model, history: [Event], test: Str) -> Standing {
+  claim (result == :passed) == guarantees.has_good_pass(model, history, test)
+
   for event in reverse history {
     if event.action is :tested(results) {
       if results.has_failed(test) { return :failed }

@@ -7,6 +7,10 @@ pub data Offer { repair: Repair, retests: List<Code>, cost: Yuan }
 
 // Returns one offer for each remedy that treats an open symptom which it hasn't yet failed on.
 pub fn for_unit(model: Model, events: [Event]) -> List<Offer> {
+  claim every offer in result {
+    model.remedies.get(offer.repair.remedy) is some(remedy) and remedy.cost <= offer.cost
+  }
+
   faults = history.open_faults(model, events)
   failures = history.failed_remedies(events)
   due = Set.of(history.tests_that_are(:due, model, events))

@@ -3,6 +3,7 @@ import error
 import json { Json }
 import server/store
 import ./catalog { Code, Model, Yuan }
+import ./guarantees
 import ./history { Event, Limits, Results, Stamp }
 import ./offers
 
@@ -35,6 +36,8 @@ pub type Unit {
   pub readonly history: List<Event>,
   pub readonly holder: Text? = none,  // the id of whoever has claimed it
 }
+  claim @history.sum(event => event.cost) <= @limits.budget
+  claim @history.count(event => event.action is :repaired(_)) <= @limits.max_repairs
 
 pub Unit is store.Row
 
@@ -56,12 +59,19 @@ pub fn Unit.spent(self) -> Yuan { @history.sum(event => event.cost) }
 pub fn Unit.repair_count(self) -> Int { @history.count(event => event.action is :repaired(_)) }
 
 pub fn Unit.due_tests(self, model: Model) -> List<Code> {
+  // A test that has passed isn't asked for again unless something has cast doubt on it.
+  claim every test in result { not guarantees.has_good_pass(model, @history, test) }
+
   history.tests_that_are(:due, model, @history)
 }
 
 // Repairs come before tests that are due, since a dead unit may not be able to run those, and the
 // next repair might disturb them again.
 pub fn Unit.stage(self, model: Model) -> Stage {
+  claim (result == :ready_to_ship)
+    == (guarantees.is_fully_tested(model, @history)
+      and @history.last()?.action is not some(:shipped | :scrapped | :referred))
+
   match @history.last()?.action {
     some(:shipped) => return :shipped
     some(:scrapped) => return :scrapped
@@ -125,6 +135,8 @@ pub fn Unit.record_results(edit self, model: Model, take results: Results, take 
   }
 
   cost = model.cost_of_tests(due.filter(test => results.covers(test)))
+  prove cost <= due.sum(test => model.price_of(test))
+  prove @spent() + due.sum(test => model.price_of(test)) <= @limits.budget
   @history.push(Event { action: :tested(results), cost, stamp })
   @release_if_done(model, :tester)
 }
@@ -147,6 +159,8 @@ pub fn Unit.repair(edit self, model: Model, remedy: Str, take stamp: Stamp) {
 }
 
 pub fn Unit.ship(edit self, model: Model, take stamp: Stamp) {
+  claim if succeeds { guarantees.is_fully_tested(model, @history) }
+
   @check_holder(stamp.by)
   stage = @stage(model)
   if stage != :ready_to_ship { fail wrong_stage(stage) }
