@@ -2,7 +2,7 @@
 // them, and the claims refer to them. They deliberately read only stored fields, and call none of
 // the code that they judge, so that one slip can't change both.
 import ./catalog { Model }
-import ./history { Event }
+import ./history { Event, Fault }
 import ./unit { Role, Unit }
 
 fn passes(event: Event, test: Str) -> Bool {
@@ -32,6 +32,38 @@ pub fn is_fully_tested(model: Model, events: [Event]) -> Bool {
 
 pub fn is_tested_if_shipped(model: Model, unit: Unit) -> Bool {
   unit.history.last()?.action is not some(:shipped) or is_fully_tested(model, unit.history)
+}
+
+// Between these two positions the test was run, and after that there was another repair.
+pub spec fn is_repaired_after_run(events: [Event], from: Int, to: Int, test: Str) -> Bool {
+  any k in from..to {
+    events.get(k)?.action is some(:repaired(_)) and is_run(events, from, k, test)
+  }
+}
+
+pub spec fn is_run(events: [Event], from: Int, to: Int, test: Str) -> Bool {
+  any k in from..to {
+    events.get(k)?.action is some(:tested(results))
+      and (results.passed.has(test) or results.faults.any(fault => fault.test == test))
+  }
+}
+
+// The symptom was seen after this repair, and no later repair can be blamed for bringing it back.
+pub spec fn outlasts_repair(events: [Event], repaired_at: Int, fault: Fault) -> Bool {
+  any j in repaired_at + 1..events.size {
+    events.get(j)?.action is some(:tested(results))
+      and results.faults.has(fault)
+      and not is_repaired_after_run(events, repaired_at + 1, j, fault.test)
+  }
+}
+
+pub spec fn has_failed_on(events: [Event], remedy: Str, fault: Fault) -> Bool {
+  any i in 0..events.size {
+    events[i].action is :repaired(repair)
+      and repair.remedy == remedy
+      and repair.faults.has(fault)
+      and outlasts_repair(events, i, fault)
+  }
 }
 
 // Here and below, `was` and `now` are one unit before and after a change, or none if it isn't

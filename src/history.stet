@@ -117,6 +117,16 @@ pub type Outcome = pending | fixed | failed
 pub data Attempt { remedy: Code, symptom: Code, outcome: Outcome }
 
 pub fn attempts(history: [Event]) -> List<Attempt> {
+  claim every i in 0..history.size {
+    if history[i].action is :repaired(repair) {
+      every fault in repair.faults {
+        if guarantees.outlasts_repair(history, i, fault) {
+          result.has(Attempt { remedy: repair.remedy, symptom: fault.symptom, outcome: :failed })
+        }
+      }
+    }
+  }
+
   var found = List<Attempt>()
   for at, event in history {
     :repaired(repair) = event.action else continue
@@ -135,8 +145,14 @@ pub fn attempts(history: [Event]) -> List<Attempt> {
 // Judges the repair at `repaired_at` by what followed. Once a test has shown that the symptom is
 // gone, the next repair takes the blame if it comes back.
 fn outcome(history: [Event], repaired_at: Size, fault: Fault) -> Outcome {
+  require repaired_at < history.size
+  claim (result == :failed) == guarantees.outlasts_repair(history, repaired_at, fault)
+
   var is_cleared = false
   for at in repaired_at + 1..history.size {
+    invariant is_cleared == guarantees.is_run(history, repaired_at + 1, at, fault.test)
+    invariant not guarantees.is_repaired_after_run(history, repaired_at + 1, at, fault.test)
+
     if history[at].action is :tested(results) {
       if results.faults.has(fault) { return :failed }
       if results.covers(fault.test) { is_cleared = true }
@@ -150,8 +166,17 @@ fn outcome(history: [Event], repaired_at: Size, fault: Fault) -> Outcome {
 
 // Returns each remedy that has failed, paired with the symptom that it failed on.
 pub fn failed_remedies(history: [Event]) -> Set<(Text, Text)> {
+  claim every remedy: Text, fault: Fault {
+    if guarantees.has_failed_on(history, remedy, fault) { result.has((remedy, fault.symptom)) }
+  }
+
+  all = attempts(history)
   var failures = Set<(Text, Text)>()
-  for attempt in attempts(history) {
+  for at, attempt in all {
+    invariant every done in all[..at] {
+      done.outcome != :failed or failures.has((done.remedy, done.symptom))
+    }
+
     if attempt.outcome == :failed { failures.add((attempt.remedy, attempt.symptom)) }
   }
 

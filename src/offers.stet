@@ -1,5 +1,6 @@
 // Which remedies are worth trying on a unit, and what each would involve.
 import ./catalog { Code, Model, Yuan }
+import ./guarantees
 import ./history { Event, Fault, Repair }
 
 // `retests` are the tests that the repair would add to those already due, and `cost` includes them.
@@ -7,6 +8,12 @@ pub data Offer { repair: Repair, retests: List<Code>, cost: Yuan }
 
 // Returns one offer for each remedy that treats an open symptom which it hasn't yet failed on.
 pub fn for_unit(model: Model, events: [Event]) -> List<Offer> {
+  claim every offer in result {
+    not offer.repair.faults.is_empty() and every fault in offer.repair.faults {
+      not guarantees.has_failed_on(events, offer.repair.remedy, fault)
+    }
+  }
+
   claim every offer in result {
     model.remedies.get(offer.repair.remedy) is some(remedy) and remedy.cost <= offer.cost
   }

@@ -142,6 +142,13 @@ pub fn Unit.record_results(edit self, model: Model, take results: Results, take 
 }
 
 pub fn Unit.repair(edit self, model: Model, remedy: Str, take stamp: Stamp) {
+  claim if succeeds {
+    @history.last()?.action is some(:repaired(done))
+      and done.remedy == remedy
+      and not done.faults.is_empty()
+      and every fault in done.faults { not guarantees.has_failed_on(old @history, remedy, fault) }
+  }
+
   @check_bench(model, stamp.by, :repairer)
   known = model.remedies.get(remedy) else fail catalog.unknown_remedy("remedy")
   offered = offers.for_unit(model, @history)
