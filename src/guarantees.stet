@@ -30,8 +30,8 @@ pub fn is_fully_tested(model: Model, events: [Event]) -> Bool {
   every code, test in model.tests { test.is_retired or has_good_pass(model, events, code) }
 }
 
-pub fn is_tested_if_shipped(model: Model, unit: Unit) -> Bool {
-  unit.history.last()?.action is not some(:shipped) or is_fully_tested(model, unit.history)
+pub fn has_shipped(stored: Unit?) -> Bool {
+  stored is some(unit) and unit.history.last()?.action is some(:shipped)
 }
 
 // Between these two positions the test was run, and after that there was another repair.

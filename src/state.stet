@@ -41,10 +41,12 @@ pub UnitIndexes is store.Indexes<Serial, Unit> {
   }
 }
 
+pub type Units = store.Table<Serial, Unit, store.InMemory, UnitIndexes>
+
 pub type State {
   pub people: store.Table<Text, Person> = store.Table(),  // by account id
   pub models: store.Table<Code, Frozen<Model>> = store.Table(),
-  pub units: store.Table<Serial, Unit, store.InMemory, UnitIndexes> = store.Table(),
+  pub units: Units = store.Table(),
 }
 
 pub State is store.Tables
@@ -61,17 +63,21 @@ pub State is saved_state.Stored {
     role = before.people.get(tx.user_id)?.role
 
     only_admin = people.all_changes(before.people, (_, _, _) => tx.role >= admin_role)
-    tx.guard_rule("only the admin changes who works here", only_admin)
+    kept_only_admin = tx.keeps_rule("only the admin changes who works here", only_admin)
+    proved require kept_only_admin
 
     only_engineers = models.all_changes(before.models, (_, _, _) => role == :engineer)
-    tx.guard_rule("only an engineer changes a model's catalog", only_engineers)
+    kept_only_engineers =
+      tx.keeps_rule("only an engineer changes a model's catalog", only_engineers)
+    proved require kept_only_engineers
 
     history_is_kept =
       units.all_changes(before.units, (_, was, now) => guarantees.keeps_history(was, now))
-    tx.guard_rule(
+    kept_history_is_kept = tx.keeps_rule(
       "a unit's history is never rewritten, or added to once it's closed",
       history_is_kept,
     )
+    proved require kept_history_is_kept
 
     is_supervisor = role == :engineer or tx.role >= admin_role
     one_bench = units.all_changes(before.units, (_, was, now) => {
@@ -86,12 +92,15 @@ pub State is saved_state.Stored {
 
     tx.guard_rule("work is recorded by the right person, in their own name", only_holder_works)
 
-    ships_tested = units.all_changes(before.units, (_, _, now) => {
-      unit = now else return true
-      models.get(unit.model) is some(model) and guarantees.is_tested_if_shipped(model, unit)
+    ships_tested = units.all_changes(before.units, (_, was, now) => {
+      if not guarantees.has_shipped(now) or guarantees.has_shipped(was) { return true }
+      now is some(unit)
+        and models.get(unit.model) is some(model)
+        and guarantees.is_fully_tested(model, unit.history)
     })
 
-    tx.guard_rule("a unit ships only when its tests have passed", ships_tested)
+    kept_ships_tested = tx.keeps_rule("a unit ships only when its tests have passed", ships_tested)
+    proved require kept_ships_tested
 
     limits_hold = role == :engineer or units.all_changes(before.units, (_, was, now) => {
       if was is some(old_unit) { return now?.limits == old_unit.limits }
@@ -107,15 +116,35 @@ pub State is saved_state.Stored {
 // Someone whose role changes can't finish the units that they've claimed, so those are released.
 pub fn State.set_role(edit self, id: Str, role: Role?) -> Person {
   var person = error.found(@people.get(id))
-  if person.role != role {
-    for serial in @units.all_with_key(it => it.holder, id).keys() {
-      _ = @units.update(serial, unit => unit.release())
-    }
-  }
+  if person.role != role { release_claims(edit @units, id) }
 
   person.role = role
   @people.put(id, person)
   person
+}
+
+fn release_claims(edit units: Units, id: Str) {
+  claim every serial: Serial {
+    is_same_or_released((old units).row(serial), units.row(serial))
+  }
+
+  for claimed in units.all_with_key(it => it.holder, id).keys() {
+    invariant every serial: Serial {
+      is_same_or_released((old units).row(serial), units.row(serial))
+    }
+
+    _ = units.update(claimed, unit => unit.release())
+  }
+}
+
+spec fn is_same_or_released(was: Unit?, now: Unit?) -> Bool {
+  old_unit = was else return now is none
+  now is some(new_unit)
+    and new_unit.model == old_unit.model
+    and new_unit.received_at == old_unit.received_at
+    and new_unit.limits == old_unit.limits
+    and identical(new_unit.history, old_unit.history)
+    and (new_unit.holder is none or new_unit.holder == old_unit.holder)
 }
 
 pub fn State.role_of(self, id: Str) -> Role? { @people.get(id)?.role }

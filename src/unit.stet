@@ -38,6 +38,8 @@ pub type Unit {
 }
   claim @history.sum(event => event.cost) <= @limits.budget
   claim @history.count(event => event.action is :repaired(_)) <= @limits.max_repairs
+  claim not @history.is_empty()
+  claim @holder is none or @history.last()?.action is not some(:shipped | :scrapped)
 
 pub Unit is store.Row
 
@@ -171,16 +173,16 @@ pub fn Unit.ship(edit self, model: Model, take stamp: Stamp) {
   @check_holder(stamp.by)
   stage = @stage(model)
   if stage != :ready_to_ship { fail wrong_stage(stage) }
-  @history.push(Event { action: :shipped, stamp })
   @release()
+  @history.push(Event { action: :shipped, stamp })
 }
 
 // Hands the unit to the engineers, as for a remedy that's over its budget, or a symptom that the
 // catalog lacks.
 pub fn Unit.refer(edit self, take stamp: Stamp) {
   @check_holder(stamp.by)
-  @history.push(Event { action: :referred, stamp })
   @release()
+  @history.push(Event { action: :referred, stamp })
 }
 
 fn Unit.check_holder(self, worker: Str) {
@@ -217,8 +219,8 @@ pub fn Unit.approve(edit self, limits: Limits, take stamp: Stamp) {
 // The service only refers a unit for scrapping. An engineer decides, and may scrap any other too.
 pub fn Unit.scrap(edit self, take stamp: Stamp) {
   @check_open()
-  @history.push(Event { action: :scrapped, stamp })
   @release()
+  @history.push(Event { action: :scrapped, stamp })
 }
 
 fn Unit.check_open(self) {
