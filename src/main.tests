@@ -368,6 +368,68 @@ test "the report says which remedies work, at the prices that were paid" with sc
   })
 }
 
+// ## Races and failures
+
+// Each repair is sent under a key of its own, so that it can be retried.
+fn Floor.fit_belt(self, serial: Str) -> Reply {
+  repair(@repairer.with_header("idempotency-key", serial), serial, "belt")
+}
+
+// This runs many times, with a crash, a power loss, a full disk or a failed sync at each point.
+test "whatever fails, an acknowledged repair is kept and a retry isn't charged twice"
+    with scenarios {
+  set_time_limit(120s)
+  with_floor(floor => {
+    serials = ["A1", "A2"]
+    for serial in serials {
+      _ = receive(floor.tester, serial, ["focus", "power"], ["stalls"])
+      _ = claim_unit(floor.repairer, serial)
+    }
+
+    replies = simulate(() => tasks.map_index(2, i => floor.fit_belt(serials[i])))
+    for i, serial in serials {
+      if replies[i].end is :status(200) {
+        expect floor.tester.get("/units/{serial}").int_at("repairs") == 1
+      }
+
+      expect floor.fit_belt(serial).status() == 200
+      expect floor.tester.get("/units/{serial}").json_at("spent") == "20.00"
+    }
+
+    found = floor.engineer.get("/models/e40/report")
+    expect found.text_at("remedies.1.remedy") == "belt" and found.int_at("remedies.1.pending") == 2
+  })
+}
+
+test "two repairs that are sent at once can't both spend the last of a budget" with scenarios {
+  with_floor(floor => {
+    _ = receive(floor.tester, "A1", ["power"], ["blurry", "stalls"])
+    _ = floor.engineer.post("/units/A1/approve", `{"budget":70}`)
+    _ = claim_unit(floor.repairer, "A1")
+    remedies = ["lens", "belt"]
+    statuses = simulate(
+      only: [],
+      () => tasks.map_index(2, i => repair(floor.repairer, "A1", remedies[i]).status()),
+    )
+    expect statuses.sorted() == [200, 409]
+  })
+}
+
+test "a unit that's shipped and scrapped at once ends up as only one of those" with scenarios {
+  with_floor(floor => {
+    _ = receive(floor.tester, "A1", ["focus", "motor", "power"], [])
+    _ = claim_unit(floor.tester, "A1")
+    calls = [(floor.tester, "ship"), (floor.engineer, "scrap")]
+    statuses = simulate(only: [], () => tasks.map_index(2, i => {
+      calls[i].0.post("/units/A1/{calls[i].1}", if i == 0 { "" } else { `{"note":"Dropped."}` })
+        .status()
+    }))
+
+    stage = floor.tester.get("/units/A1").text_at("stage")
+    expect statuses == if stage == "shipped" { [200, 409] } else { [409, 200] }
+  })
+}
+
 // ## Every route
 
 // Takes one unit through every step. Each step is also left waiting on a unit of its own, so that
