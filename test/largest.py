@@ -1,0 +1,106 @@
+#!/usr/bin/env python3
+"""Takes the built server through the largest catalog and the most repairs that it allows, and
+checks that the unit survives a kill. It's given PROGRAM and PORT, and starts in an empty folder."""
+import http.client
+import json
+import os
+import subprocess
+
+TESTS = [f"test-{i}" for i in range(100)]
+SYMPTOMS = [f"symptom-{i}" for i in range(1000)]
+REMEDIES = [f"remedy-{i}" for i in range(500)]
+SEEN = SYMPTOMS[:50]
+MAX_REPAIRS = 100
+LONGEST_NAME = "镜" * 100
+LONGEST_NOTE = "x" * 2000
+PASSWORD = "a long password"
+
+
+def start():
+    settings = {**os.environ, "ADMIN_NAME": "admin", "ADMIN_PASSWORD": PASSWORD}
+    with open("server.log", "a") as log:
+        server = subprocess.Popen(
+            [os.environ["PROGRAM"]], env=settings, stdout=subprocess.PIPE, stderr=log
+        )
+    assert server.stdout.readline(), "the server didn't start"
+    return server
+
+
+def call(token, method, path, body=None):
+    headers = {"content-type": "application/json"}
+    if token:
+        headers["authorization"] = f"Bearer {token}"
+    connection = http.client.HTTPConnection("127.0.0.1", int(os.environ["PORT"]), timeout=60)
+    connection.request(method, path, None if body is None else json.dumps(body), headers)
+    response = connection.getresponse()
+    text = response.read()
+    connection.close()
+    assert response.status < 300, (method, path, response.status, text)
+    return json.loads(text) if text else None
+
+
+def log_in(name):
+    return call(None, "POST", "/login", {"name": name, "password": PASSWORD})["token"]
+
+
+def hire(admin, role):
+    call(admin, "POST", "/people", {"name": role, "password": PASSWORD, "role": role})
+    return log_in(role)
+
+
+def add_catalog(engineer):
+    def put(path, **fields):
+        call(engineer, "PUT", f"/models/big{path}", {"name": LONGEST_NAME, **fields})
+
+    put("", budget=1_000_000_000, max_repairs=MAX_REPAIRS)
+    for test in TESTS:
+        put(f"/tests/{test}", cost=1)
+    for i, symptom in enumerate(SYMPTOMS):
+        put(f"/symptoms/{symptom}", test=TESTS[i % len(TESTS)])
+    for remedy in REMEDIES:
+        put(f"/remedies/{remedy}", cost=1_000_000, treats=SEEN, invalidates=TESTS)
+
+
+def rework(tester, repairer):
+    """Every repair but the last fails on every symptom."""
+    call(tester, "POST", "/units", {"serial": "A1", "model": "big", "symptoms": SEEN})
+    for done in range(MAX_REPAIRS):
+        suggestions = call(repairer, "POST", "/units/A1/claim")["suggestions"]
+        assert len(suggestions) == len(REMEDIES) - done
+        repair = {"remedy": suggestions[0]["remedy"], "note": LONGEST_NOTE}
+        call(repairer, "POST", "/units/A1/repairs", repair)
+        call(tester, "POST", "/units/A1/claim")
+        is_last = done == MAX_REPAIRS - 1
+        results = {"passed": TESTS} if is_last else {"passed": TESTS[50:], "symptoms": SEEN}
+        call(tester, "POST", "/units/A1/results", {**results, "note": LONGEST_NOTE})
+    return call(tester, "POST", "/units/A1/ship")
+
+
+def main():
+    server = start()
+    try:
+        admin = log_in("admin")
+        tester, repairer, engineer = (hire(admin, r) for r in ["tester", "repairer", "engineer"])
+        add_catalog(engineer)
+        shipped = rework(tester, repairer)
+        assert shipped["stage"] == "shipped"
+        assert shipped["spent"] == MAX_REPAIRS * (1_000_000 + len(TESTS))
+
+        server.kill()
+        server.wait()
+        server = start()
+        assert call(engineer, "GET", "/units/A1") == shipped
+        assert len(call(engineer, "GET", "/units/A1/history")["events"]) == 2 * MAX_REPAIRS + 2
+        assert len(call(engineer, "GET", "/models/big")["remedies"]) == len(REMEDIES)
+        report = call(engineer, "GET", "/models/big/report")["remedies"]
+        assert report[0]["fixed"] == len(SEEN)
+        assert sum(line["failed"] for line in report) == (MAX_REPAIRS - 1) * len(SEEN)
+
+        server.terminate()
+        assert server.wait(30) == 0, "the server didn't stop cleanly"
+    finally:
+        server.kill()
+
+
+if __name__ == "__main__":
+    main()
