@@ -17,3 +17,36 @@ The spec is a short brief. These are the choices that its owner is likeliest to 
 5. No unit circles forever: it gets no more repairs than its limit, and only an engineer can change that limit or scrap it.
 6. A unit is at one bench at a time, and only the person who claimed it records work on it.
 7. A unit's history is never lost or rewritten, and shipping and scrapping are final.
+
+## Other rules
+**Tests**
+- Every test in a model's catalog is required until it's retired. A new test is owed by all unshipped units, and a retired one no longer holds any back, even if it failed.
+- A model with no required tests takes no units.
+- Each symptom belongs to one test, for good, and reporting it fails that test. A tester who sees something that the catalog lacks refers the unit to an engineer.
+- A pass is accepted only for a test that's due, so a failed test can't be rerun until it passes. It takes a repair first. For "no fault found", an engineer can add a free remedy.
+- The tester who holds a unit may report a symptom even for a test that has passed.
+- A unit with a failed test goes to repair before its other due tests are run.
+
+**Repairs**
+- Only a suggested remedy can be recorded. It's aimed at every open symptom that it treats and hasn't failed on.
+- A repair always repeats the tests of the symptoms that it's aimed at, even if the catalog doesn't list them.
+- Suggestions are ranked by cost divided by chance of success, lowest first, then by chance, then by code. The cost includes the tests that the repair adds. The chance is (fixed + 1) / (fixed + failed + 2), over that model's units with those symptoms.
+- The report counts a repair once for each symptom that it was aimed at, and its spending leaves out tests. A repair stays `pending` until that symptom's test is run.
+
+**Money and limits**
+- A unit gets its model's budget and repair limit when it's received. Later changes to the model's don't reach it.
+- Work is charged at the catalog's price when it's recorded. The final test's results, and a symptom for a test that wasn't due, are free.
+- A repair has to fit the budget together with every test that would then be due. Spending exactly the budget needs no approval.
+- A unit is `over_budget` if one of its symptoms has no affordable remedy, or if nothing is failing and its due tests don't fit. If only a dearer remedy is over the budget, it's marked `needs_approval`, and the repairer may refer the unit to ask for it.
+- An approval may raise or lower a limit, but not below what has been used. Any approval answers a worker's referral, so one that changes nothing declines it.
+- A hopeless unit waits for an engineer, who may scrap it, raise its limit or add a remedy. An engineer may also scrap any other open unit.
+
+**People**
+- Each person has one role, and everyone who's signed in may read all units, catalogs and reports. The admin has no role on the floor, but sets passwords, and so could sign in as anyone.
+- A claim doesn't expire. It ends when its holder's work sends the unit to another bench or to the engineers, when it's released, shipped or scrapped, or when its holder's role changes.
+- Giving a role to someone who was dismissed lets them back in.
+
+**Sizes**
+- A serial number is up to 40 capital letters, digits or hyphens. A code is the same in lower case. A name is up to 300 bytes, and a note up to 2,000.
+- A model has up to 100 tests, 1,000 symptoms and 500 remedies, and none is ever deleted. A report or a remedy names up to 50 symptoms, and a list may not name anything twice.
+- A price is up to ¥1,000,000, a budget up to ¥1,000,000,000, and a repair limit up to 100.
