@@ -27,6 +27,21 @@ fn build_engraver() -> Model {
   model
 }
 
+// An engraver whose tube treats symptoms of both its tests.
+pub fn cutter() -> Model {
+  var model = Model(Settings { name: "C60", budget: 1_000, max_repairs: 6 })
+  model.put_test("focus", Test { name: "Focus check", cost: 5 })
+  model.put_test("power", Test { name: "Beam power", cost: 3 })
+  model.put_symptom("blurry", Symptom { name: "Blurry lines", test: "focus" })
+  model.put_symptom("doubled", Symptom { name: "Doubled lines", test: "focus" })
+  model.put_symptom("weak", Symptom { name: "Weak beam", test: "power" })
+  model.put_remedy("clean", remedy(4, ["blurry"], ["focus"]))
+  model.put_remedy("belt", remedy(20, ["doubled"], ["focus"]))
+  model.put_remedy("lens", remedy(60, ["blurry"], ["focus"]))
+  model.put_remedy("tube", remedy(300, ["blurry", "weak"], ["focus", "power"]))
+  model
+}
+
 pub fn stamp(by: Str) -> Stamp { Stamp { by, at: Moment.epoch() } }
 
 pub fn results(passed: [Code], symptoms: [Code]) -> Results {

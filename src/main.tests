@@ -4,7 +4,8 @@ import tasks
 import server/access_test { Customer }
 import server/request_search
 import server/scenarios { Reply, TestClient, anonymous, as_user, kill, start, wait }
-import ./fixtures { engraver }
+import ./catalog { Model }
+import ./fixtures { cutter, engraver }
 
 fn with_server(scene: fn()) {
   scenarios.run(main, settings: ["ADMIN_NAME=admin", "ADMIN_PASSWORD=admin password"], scene)
@@ -25,8 +26,9 @@ fn hire(admin: TestClient, name: Str, role: Str) -> TestClient {
   log_in(name)
 }
 
-fn add_engraver(engineer: TestClient, code: Str) {
-  model = engraver()
+fn add_engraver(engineer: TestClient, code: Str) { add_model(engineer, code, engraver()) }
+
+fn add_model(engineer: TestClient, code: Str, model: Model) {
   var parts: List<(Text, Text)> = [("", json.encode(model.settings))]
   for key, test in model.tests { parts.push(("/tests/{key}", json.encode(test))) }
   for key, symptom in model.symptoms { parts.push(("/symptoms/{key}", json.encode(symptom))) }
@@ -365,6 +367,126 @@ test "the report says which remedies work, at the prices that were paid" with sc
     expect found.json_at("remedies.1.cost_per_fix") == "40.00"
     expect found.json_at("remedies.1.symptoms.1.success_rate") == "null"
     expect floor.engineer.get("/models/e60/report").json_at("remedies.0.spent") == "0.00"
+  })
+}
+
+// ## Several repairs before one retest
+
+// Runs a scene in which the unit "C1", of the model "c60", has come in with these results.
+fn with_cutter(passed: [Text], symptoms: [Text], scene: fn(Floor)) {
+  with_floor(floor => {
+    add_model(floor.engineer, "c60", cutter())
+    expect receive(floor.tester, "C1", passed, symptoms, "c60").status() == 201
+    scene(floor)
+  })
+}
+
+fn Floor.apply(self, remedies: [Text]) {
+  _ = claim_unit(@repairer, "C1")
+  for remedy in remedies { expect repair(@repairer, "C1", remedy).status() == 200 }
+}
+
+fn Floor.retest(self, passed: [Text], symptoms: [Text]) -> Reply {
+  _ = claim_unit(@tester, "C1")
+  report(@tester, "C1", passed, symptoms)
+}
+
+// Returns each count in the report that isn't zero, as in "tube weak: 1 fixed".
+fn Floor.uses(self) -> List<Text> {
+  found = @engineer.get("/models/c60/report")
+  var uses = List<Text>()
+  for i, remedy in column(found, "remedies", "remedy") {
+    for j, symptom in column(found, "remedies.{i}.symptoms", "symptom") {
+      for outcome in ["fixed", "failed", "pending"] {
+        count = found.int_at("remedies.{i}.symptoms.{j}.{outcome}")
+        if count != 0 { uses.push("{remedy} {symptom}: {count} {outcome}") }
+      }
+    }
+  }
+
+  uses.sorted()
+}
+
+test "a remedy fails on a symptom whose test an earlier repair had made due" with scenarios {
+  with_cutter([], ["blurry", "weak"], floor => {
+    floor.apply(["clean", "tube"])
+    unit = floor.retest(["power"], ["blurry"])
+    expect unit.text_at("stage") == "needs_repair" and unit.json_at("spent") == "312.00"
+    expect column(unit, "suggestions", "remedy") == ["lens"]
+
+    _ = claim_unit(floor.repairer, "C1")
+    refused = repair(floor.repairer, "C1", "tube")
+    expect refused.status() == 409 and refused.text_at("error") == "not_suggested"
+    expect floor.uses() == ["clean blurry: 1 failed", "tube blurry: 1 failed", "tube weak: 1 fixed"]
+    found = floor.engineer.get("/models/c60/report")
+    expect found.text_at("remedies.0.remedy") == "tube"
+    expect found.json_at("remedies.0.spent") == "300.00"
+
+    // The next unit's ranking knows of that failure.
+    next = receive(floor.tester, "C2", ["power"], ["blurry"], "c60")
+    expect next.text_at("suggestions.2.remedy") == "tube"
+    expect next.int_at("suggestions.2.record.failed") == 1
+  })
+}
+
+test "a unit is hopeless once its last remedies have failed at the same retest" with scenarios {
+  with_cutter([], ["blurry", "weak"], floor => {
+    lens = catalog.Remedy { ..fixtures.remedy(60, ["blurry"], ["focus"]), is_retired: true }
+    expect floor.engineer.put("/models/c60/remedies/lens", json.encode(lens)).status() == 204
+    floor.apply(["clean", "tube"])
+    unit = floor.retest(["power"], ["blurry"])
+    expect unit.text_at("stage") == "no_remedy_left" and unit.json_at("suggestions") == "[]"
+  })
+}
+
+test "every repair that was used on a symptom is credited when its test passes" with scenarios {
+  with_cutter([], ["blurry", "weak"], floor => {
+    floor.apply(["clean", "tube"])
+    history = floor.engineer.get("/units/C1/history")
+    expect column(history, "events.2.faults", "symptom") == ["blurry", "weak"]
+    expect floor.uses()
+      == ["clean blurry: 1 pending", "tube blurry: 1 pending", "tube weak: 1 pending"]
+
+    unit = floor.retest(["focus", "power"], [])
+    expect unit.text_at("stage") == "ready_to_ship" and unit.json_at("spent") == "312.00"
+    expect floor.uses() == ["clean blurry: 1 fixed", "tube blurry: 1 fixed", "tube weak: 1 fixed"]
+  })
+}
+
+test "a symptom whose test is due isn't listed, but a remedy can still fail on it" with scenarios {
+  with_cutter([], ["blurry", "doubled", "weak"], floor => {
+    floor.apply(["belt"])
+    waiting = floor.repairer.get("/units/C1")
+    expect column(waiting, "faults", "symptom") == ["weak"]
+    expect column(waiting, "suggestions", "remedy") == ["tube"]
+    expect waiting.json_at("suggestions.0.symptoms") == `["weak"]`
+    expect waiting.json_at("suggestions.0.retests") == `["power"]`
+    expect waiting.json_at("suggestions.0.cost") == "303.00"
+
+    floor.apply(["tube"])
+    unit = floor.retest(["power"], ["blurry"])
+    expect unit.json_at("spent") == "328.00"
+    expect column(unit, "suggestions", "remedy") == ["clean", "lens"]
+  })
+}
+
+test "a symptom that first shows after a repair isn't held against it" with scenarios {
+  with_cutter(["focus"], ["weak"], floor => {
+    floor.apply(["tube"])
+    unit = floor.retest(["power"], ["blurry"])
+    expect column(unit, "suggestions", "remedy") == ["clean", "lens", "tube"]
+    expect floor.uses() == ["tube weak: 1 fixed"]
+  })
+}
+
+test "a symptom that was cleared before a repair isn't held against it" with scenarios {
+  with_cutter([], ["blurry"], floor => {
+    floor.apply(["clean"])
+    expect floor.retest(["focus"], ["weak"]).status() == 200
+    floor.apply(["tube"])
+    unit = floor.retest(["power"], ["blurry"])
+    expect column(unit, "suggestions", "remedy") == ["clean", "lens", "tube"]
+    expect unit.json_at("spent") == "320.00"
   })
 }
 
