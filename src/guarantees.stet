@@ -48,6 +48,15 @@ pub spec fn is_run(events: [Event], from: Int, to: Int, test: Str) -> Bool {
   }
 }
 
+// The symptom was reported, its test hasn't been run since, and that test isn't retired.
+pub spec fn is_outstanding(model: Model, events: [Event], fault: Fault) -> Bool {
+  model.tests.get(fault.test) is some(test) and not test.is_retired and any i in 0..events.size {
+    events[i].action is :tested(results)
+      and results.faults.has(fault)
+      and not is_run(events, i + 1, events.size, fault.test)
+  }
+}
+
 // The symptom was seen after this repair, and no later repair can be blamed for bringing it back.
 pub spec fn outlasts_repair(events: [Event], repaired_at: Int, fault: Fault) -> Bool {
   any j in repaired_at + 1..events.size {
@@ -57,13 +66,20 @@ pub spec fn outlasts_repair(events: [Event], repaired_at: Int, fault: Fault) -> 
   }
 }
 
-pub spec fn has_failed_on(events: [Event], remedy: Str, fault: Fault) -> Bool {
+pub spec fn has_failed_on(events: [Event], remedy: Str, symptom: Str) -> Bool {
   any i in 0..events.size {
     events[i].action is :repaired(repair)
       and repair.remedy == remedy
-      and repair.faults.has(fault)
-      and outlasts_repair(events, i, fault)
+      and any fault in repair.faults { fault.symptom == symptom and outlasts_repair(events, i, fault) }
   }
+}
+
+// A repair with this remedy, done after these events, is a use of it on this symptom.
+pub spec fn is_use(model: Model, events: [Event], remedy: Str, fault: Fault) -> Bool {
+  is_outstanding(model, events, fault)
+    and model.remedies.get(remedy) is some(known)
+    and known.treats.has(fault.symptom)
+    and not has_failed_on(events, remedy, fault.symptom)
 }
 
 // Here and below, `was` and `now` are one unit before and after a change, or none if it isn't

@@ -127,6 +127,10 @@ pub fn attempts(history: [Event]) -> List<Attempt> {
     }
   }
 
+  claim every attempt in result {
+    attempt.outcome != :failed or guarantees.has_failed_on(history, attempt.remedy, attempt.symptom)
+  }
+
   var found = List<Attempt>()
   for at, event in history {
     :repaired(repair) = event.action else continue
@@ -166,8 +170,8 @@ fn outcome(history: [Event], repaired_at: Size, fault: Fault) -> Outcome {
 
 // Returns each remedy that has failed, paired with the symptom that it failed on.
 pub fn failed_remedies(history: [Event]) -> Set<(Text, Text)> {
-  claim every remedy: Text, fault: Fault {
-    if guarantees.has_failed_on(history, remedy, fault) { result.has((remedy, fault.symptom)) }
+  claim every remedy: Text, symptom: Text {
+    result.has((remedy, symptom)) == guarantees.has_failed_on(history, remedy, symptom)
   }
 
   all = attempts(history)

@@ -10,7 +10,7 @@ pub data Offer { repair: Repair, retests: List<Code>, cost: Yuan }
 pub fn for_unit(model: Model, events: [Event]) -> List<Offer> {
   claim every offer in result {
     not offer.repair.faults.is_empty() and every fault in offer.repair.faults {
-      not guarantees.has_failed_on(events, offer.repair.remedy, fault)
+      not guarantees.has_failed_on(events, offer.repair.remedy, fault.symptom)
     }
   }
 

@@ -3,7 +3,7 @@
 import random
 import ./catalog { Budget, Code, Model, RepairLimit, Yuan }
 import ./fixtures { engraver, received, stamp }
-import ./history { Limits, Results }
+import ./history { Limits, Outcome, Results }
 import ./offers
 import ./unit { Stage, Unit }
 
@@ -24,13 +24,13 @@ data Line {
   remedies_since: List<Code> = [],
 }
 
-data Trial { remedy: Code, symptom: Code, has_held: Bool = false }
+// One use of a remedy on a symptom. Once it's settled, no later result changes its outcome.
+data Trial { remedy: Code, symptom: Code, outcome: Outcome = :pending, is_settled: Bool = false }
 
 data Tag {
   lines: Map<Code, Line> =
     Map.of_pairs([("focus", Line {}), ("motor", Line {}), ("power", Line {})]),
-  on_trial: List<Trial> = [],
-  useless: List<(Code, Code)> = [],
+  trials: List<Trial> = [],
   spent: Yuan = 0,
   budget: Yuan = 500,
   repairs: Int = 0,
@@ -57,9 +57,20 @@ fn Tag.symptoms(self, model: Model) -> List<Code> {
     .flat_map(test => known(@lines.get(test)).symptoms)
 }
 
+// A symptom stays on the tag until its test is next run, even if its line is crossed out.
+fn Tag.outstanding(self, model: Model) -> Set<Code> {
+  tests = @lines.keys().filter(test => not known(model.tests.get(test)).is_retired)
+  Set.of(tests.flat_map(test => known(@lines.get(test)).symptoms))
+}
+
+fn Tag.could_help(self, model: Model, remedy: Code, symptom: Code) -> Bool {
+  known(model.remedies.get(remedy)).treats.has(symptom) and not @trials.any(trial => {
+    trial.remedy == remedy and trial.symptom == symptom and trial.outcome == :failed
+  })
+}
+
 fn Tag.targets(self, model: Model, remedy: Code) -> List<Code> {
-  treats = known(model.remedies.get(remedy)).treats
-  @symptoms(model).filter(symptom => treats.has(symptom) and not @useless.has((remedy, symptom)))
+  @symptoms(model).filter(symptom => @could_help(model, remedy, symptom))
 }
 
 fn Tag.fits_budget(self, model: Model) -> Bool {
@@ -68,14 +79,17 @@ fn Tag.fits_budget(self, model: Model) -> Bool {
 
 fn Tag.after_repair(self, model: Model, code: Code) -> Tag {
   remedy = known(model.remedies.get(code))
-  targets = @targets(model, code)
+  treated = @outstanding(model).keys().filter(symptom => @could_help(model, code, symptom))
   var next = Tag { ..self, spent: @spent + remedy.cost, repairs: @repairs + 1 }
-  next.on_trial.retain(trial => not trial.has_held)
-  next.on_trial += targets.map(symptom => Trial { remedy: code, symptom })
+  for edit trial in next.trials {
+    if trial.outcome == :fixed { trial.is_settled = true }
+  }
+
+  next.trials += treated.map(symptom => Trial { remedy: code, symptom })
   for test in @lines.keys() {
     edit line = next.lines.get_or_insert(test, Line {})
     line.remedies_since.push(code)
-    if remedy.invalidates.has(test) or line.symptoms.any(symptom => targets.has(symptom)) {
+    if remedy.invalidates.has(test) or line.symptoms.any(symptom => treated.has(symptom)) {
       line.is_crossed_out = true
     }
   }
@@ -103,13 +117,10 @@ fn Tag.stage(self, model: Model) -> Stage {
 fn Tag.note_run(edit self, model: Model, test: Code, seen: [Code]) {
   if @due(model).has(test) { @spent += known(model.tests.get(test)).cost }
   @lines[test] = Line { has_run: true, symptoms: copy seen }
-  for edit trial in @on_trial {
-    if known(model.symptoms.get(trial.symptom)).test != test { continue }
-    if seen.has(trial.symptom) {
-      @useless.push((trial.remedy, trial.symptom))
-    } else {
-      trial.has_held = true
-    }
+  for edit trial in @trials {
+    if trial.is_settled or known(model.symptoms.get(trial.symptom)).test != test { continue }
+    trial.outcome = if seen.has(trial.symptom) { :failed } else { :fixed }
+    trial.is_settled = trial.outcome == :failed
   }
 }
 
@@ -199,8 +210,14 @@ fn edit_catalog(edit rng: random.Rng, edit model: Model) {
   model.put_remedy(remedy_code, remedy)
 }
 
-test "a unit agrees with a paper tag, whatever is done to it or to its catalog" (seed: u32) {
-  var rng = random.new(seed), model = engraver(), unit = received([], []), tag = Tag {}
+fn compare_random_rework(edit rng: random.Rng, take model: Model, symptoms: [Code]) {
+  var unit = received([], symptoms), tag = Tag {}
+  for symptom in symptoms {
+    edit line = tag.lines.get_or_insert(known(model.symptoms.get(symptom)).test, Line {})
+    line.has_run = true
+    line.symptoms.push(symptom)
+  }
+
   for _ in 0..150 {
     if rng.below(8) == 0 { edit_catalog(edit rng, edit model) }
     step = random_step(edit rng, model, tag)
@@ -216,6 +233,8 @@ test "a unit agrees with a paper tag, whatever is done to it or to its catalog" 
     expect unit.stage(model) == tag.stage(model)
     expect unit.due_tests(model) == tag.due(model)
     expect unit.spent() == tag.spent
+    expect history.attempts(unit.history).map(use => (use.remedy, use.symptom, use.outcome.name))
+      == tag.trials.map(trial => (trial.remedy, trial.symptom, trial.outcome.name))
     offered = offers.for_unit(model, unit.history)
     expect offered.map(offer => offer.repair.remedy)
       == model.remedies.keys().filter(code => not tag.targets(model, code).is_empty())
@@ -224,4 +243,21 @@ test "a unit agrees with a paper tag, whatever is done to it or to its catalog" 
         == Set.of(tag.targets(model, offer.repair.remedy))
     }
   }
+}
+
+test "a unit agrees with a paper tag, whatever is done to it or to its catalog" (seed: u32) {
+  var rng = random.new(seed)
+  compare_random_rework(edit rng, engraver(), [])
+}
+
+// Here a unit often has several repairs before a retest, and they treat the same symptoms.
+test "so does a unit with many symptoms, whose remedies overlap" (seed: u32) {
+  var rng = random.new(seed), model = engraver()
+  for code in model.remedies.keys() {
+    treats = model.symptoms.keys().filter(_ => rng.below(2) == 0)
+    invalidates = model.tests.keys().filter(_ => rng.below(3) == 0)
+    model.put_remedy(code, fixtures.remedy(Yuan(rng.below(80)), treats, invalidates))
+  }
+
+  compare_random_rework(edit rng, model, model.symptoms.keys().filter(_ => rng.below(4) > 0))
 }

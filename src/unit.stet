@@ -4,7 +4,7 @@ import json { Json }
 import server/store
 import ./catalog { Code, Model, Yuan }
 import ./guarantees
-import ./history { Event, Limits, Results, Stamp }
+import ./history { Event, Fault, Limits, Results, Stamp }
 import ./offers
 
 // Serial numbers have only one spelling, so that a unit can't start afresh under another.
@@ -148,7 +148,14 @@ pub fn Unit.repair(edit self, model: Model, remedy: Str, take stamp: Stamp) {
     @history.last()?.action is some(:repaired(done))
       and done.remedy == remedy
       and not done.faults.is_empty()
-      and every fault in done.faults { not guarantees.has_failed_on(old @history, remedy, fault) }
+      and every fault in done.faults { not guarantees.has_failed_on(old @history, remedy, fault.symptom) }
+  }
+
+  // A repair answers for exactly the symptoms that it could have cleared.
+  claim if succeeds {
+    @history.last()?.action is some(:repaired(done)) and every fault: Fault {
+      done.faults.has(fault) == guarantees.is_use(model, old @history, remedy, fault)
+    }
   }
 
   @check_bench(model, stamp.by, :repairer)

@@ -1,6 +1,5 @@
 import ./catalog { Test }
 import ./fixtures { engraver, received, remedy, results, stamp }
-import ./history { Fault }
 
 fn Unit.run_tests(edit self, model: Model, passed: [Code], symptoms: [Code] = []) {
   @hand_to(model, "tao", :tester)
