@@ -12,7 +12,7 @@ The spec is a short brief. These are the choices that its owner is likeliest to 
 ## Rules that must always hold
 1. A unit ships only when each required test has passed since the last repair that affects it, and hasn't failed since.
 2. A test that has passed isn't asked for again unless a repair affects it.
-3. A remedy that has failed on a unit's symptom is never suggested or accepted for that symptom again.
+3. A remedy that has failed on a unit's symptom is never suggested or accepted for that symptom again. It has failed if the unit gets it while a symptom that it treats is outstanding, and still shows that symptom at the next run of its test. It's never ruled out for a symptom that it hasn't failed on.
 4. No unit costs more than its budget, and only an engineer can change that budget.
 5. No unit circles forever: it gets no more repairs than its limit, and only an engineer can change that limit or scrap it.
 6. A unit is at one bench at a time, and only the person who claimed it records work on it.
@@ -28,10 +28,12 @@ The spec is a short brief. These are the choices that its owner is likeliest to 
 - A unit with a failed test goes to repair before its other due tests are run.
 
 **Repairs**
-- Only a suggested remedy can be recorded. It's aimed at every open symptom that it treats and hasn't failed on.
-- A repair always repeats the tests of the symptoms that it's aimed at, even if the catalog doesn't list them.
+- A reported symptom is outstanding until its test is next run, even if a repair has made that test due. It isn't outstanding while its test is retired.
+- A unit's listed faults, and each suggestion's symptoms, retests and cost, go by the tests that stand as failed. Only a suggested remedy can be recorded.
+- A repair is used on every outstanding symptom that its remedy treats at that moment and hasn't failed on, and no other is ever held against it. It keeps the symptoms that it was recorded with.
+- A repair always repeats the tests of the symptoms that it's used on, even if the catalog doesn't list them.
 - Suggestions are ranked by cost divided by chance of success, lowest first, then by chance, then by code. The cost includes the tests that the repair adds. The chance is (fixed + 1) / (fixed + failed + 2), over that model's units with those symptoms.
-- The report counts a repair once for each symptom that it was aimed at, and its spending leaves out tests. A repair stays `pending` until that symptom's test is run.
+- The report counts a repair once for each symptom that it was used on, and its spending leaves out tests. A repair stays `pending` until that symptom's test is run.
 
 **Money and limits**
 - A unit gets its model's budget and repair limit when it's received. Later changes to the model's don't reach it.

@@ -82,10 +82,16 @@ Every write to a unit returns the unit as it now stands. Its `stage` says which 
 | `scrap` | `no_remedy_left` or `too_many_repairs` |
 | none | `shipped` or `scrapped` |
 
+## How a repair is judged
+A symptom is *outstanding* from when it's reported until its test is next run, unless that test is retired. A repair is a use of its remedy on every outstanding symptom that the remedy treats and hasn't failed on. So the history may list more symptoms for it than its suggestion did, which leaves out those whose test is already due. Each use is `pending` until that test is run, and is then `fixed` or `failed`.
+
+If several repairs were used on a symptom before one run of its test, nobody can tell which worked. They all get that run's result, in the report and in later rankings.
+
 ## What's proved, and what isn't
 **Proved:**
 - No route ships a unit unless each required test has passed, with no failure and no repair that affects it since. An open unit that no worker has referred counts as ready exactly when that's so.
 - A test whose pass still stands is never among those that are due.
+- A new repair is recorded against exactly the outstanding symptoms that its remedy treats and hasn't failed on.
 - The remedies that are worked out for a unit never include one for a symptom that it has failed on there, and no such repair is accepted.
 - The costs in a unit's history never add up to more than its budget, and it never has more repairs than its limit.
 - No route removes a unit, rewrites its history, or changes it once it's shipped or scrapped.

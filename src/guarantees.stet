@@ -1,7 +1,7 @@
 // The rules in NOTES.md, stated as plainly as they can be. The store checks every change against
 // them, and the claims refer to them. They deliberately read only stored fields, and call none of
 // the code that they judge, so that one slip can't change both.
-import ./catalog { Model }
+import ./catalog { Model, Remedy }
 import ./history { Event, Fault }
 import ./unit { Role, Unit }
 
@@ -48,13 +48,18 @@ pub spec fn is_run(events: [Event], from: Int, to: Int, test: Str) -> Bool {
   }
 }
 
-// The symptom was reported, its test hasn't been run since, and that test isn't retired.
-pub spec fn is_outstanding(model: Model, events: [Event], fault: Fault) -> Bool {
-  model.tests.get(fault.test) is some(test) and not test.is_retired and any i in 0..events.size {
+pub spec fn was_seen_at_last_run(events: [Event], fault: Fault) -> Bool {
+  any i in 0..events.size {
     events[i].action is :tested(results)
       and results.faults.has(fault)
       and not is_run(events, i + 1, events.size, fault.test)
   }
+}
+
+pub spec fn is_outstanding(model: Model, events: [Event], fault: Fault) -> Bool {
+  model.tests.get(fault.test) is some(test)
+    and not test.is_retired
+    and was_seen_at_last_run(events, fault)
 }
 
 // The symptom was seen after this repair, and no later repair can be blamed for bringing it back.
@@ -70,16 +75,17 @@ pub spec fn has_failed_on(events: [Event], remedy: Str, symptom: Str) -> Bool {
   any i in 0..events.size {
     events[i].action is :repaired(repair)
       and repair.remedy == remedy
-      and any fault in repair.faults { fault.symptom == symptom and outlasts_repair(events, i, fault) }
+      and any fault in repair.faults {
+        fault.symptom == symptom and outlasts_repair(events, i, fault)
+      }
   }
 }
 
 // A repair with this remedy, done after these events, is a use of it on this symptom.
-pub spec fn is_use(model: Model, events: [Event], remedy: Str, fault: Fault) -> Bool {
+pub spec fn is_use(model: Model, events: [Event], code: Str, remedy: Remedy, fault: Fault) -> Bool {
   is_outstanding(model, events, fault)
-    and model.remedies.get(remedy) is some(known)
-    and known.treats.has(fault.symptom)
-    and not has_failed_on(events, remedy, fault.symptom)
+    and remedy.treats.has(fault.symptom)
+    and not has_failed_on(events, code, fault.symptom)
 }
 
 // Here and below, `was` and `now` are one unit before and after a change, or none if it isn't

@@ -2,7 +2,7 @@
 // always worked out from its history and the current catalog, so it can't go stale.
 import error
 import json { Json }
-import ./catalog { Budget, Code, Model, RepairLimit, SymptomCodes, TestCodes, Yuan }
+import ./catalog { Budget, Code, Model, Remedy, RepairLimit, SymptomCodes, TestCodes, Yuan }
 import ./guarantees
 
 pub type Note = Text where it.size <= 2_000
@@ -16,8 +16,8 @@ pub data Fault is Json { test: Code, symptom: Code }
 // What a tester found. A test has failed if one of `faults` names it.
 pub data Results is Json { passed: Set<Code>, faults: List<Fault> }
 
-// `faults` are those that it was meant to clear. `invalidated` is what the catalog said at the
-// time, along with the tests of those faults.
+// `faults` are those that it was used on. `invalidated` is what the catalog said at the time, along
+// with the tests of those faults.
 pub data Repair is Json { remedy: Code, faults: List<Fault>, invalidated: Set<Code> }
 
 // How much rework a unit may have.
@@ -96,12 +96,30 @@ pub fn tests_that_are(wanted: Standing, model: Model, history: [Event]) -> List<
 
 // Returns the symptoms that were seen at the last run of each required test that stands as failed.
 pub fn open_faults(model: Model, history: [Event]) -> List<Fault> {
+  claim every fault in result { guarantees.is_outstanding(model, history, fault) }
+
   tests_that_are(:failed, model, history).flat_map(test => latest_faults(history, test))
 }
 
+// Returns the symptoms that were seen at the last run of each required test. Unlike the open ones,
+// they include those whose test a repair has made due since.
+fn outstanding_faults(model: Model, history: [Event]) -> List<Fault> {
+  claim every fault: Fault {
+    result.has(fault) == guarantees.is_outstanding(model, history, fault)
+  }
+
+  model.required_tests().flat_map(test => latest_faults(history, test))
+}
+
 fn latest_faults(history: [Event], test: Str) -> List<Fault> {
-  for event in reverse history {
-    if event.action is :tested(results) and results.has_failed(test) {
+  claim every fault: Fault {
+    result.has(fault) == (fault.test == test and guarantees.was_seen_at_last_run(history, fault))
+  }
+
+  for at, event in reverse history {
+    invariant not guarantees.is_run(history, at, history.size, test)
+
+    if event.action is :tested(results) and results.covers(test) {
       return results.faults.filter(fault => fault.test == test)
     }
   }
@@ -110,6 +128,34 @@ fn latest_faults(history: [Event], test: Str) -> List<Fault> {
 }
 
 // ## Repairs
+
+// A repair is used on every outstanding symptom that it could clear, whichever it was chosen for.
+pub fn Repair.new(model: Model, history: [Event], code: Code, remedy: Remedy) -> Repair {
+  claim result.remedy == code
+  claim every fault: Fault {
+    result.faults.has(fault) == guarantees.is_use(model, history, code, remedy, fault)
+  }
+
+  faults = treatable(outstanding_faults(model, history), code, remedy, failed_remedies(history))
+  Repair { remedy: code, faults, invalidated: tests_to_repeat(remedy, faults) }
+}
+
+// Returns those of the faults that the remedy treats, and hasn't already failed on.
+pub fn treatable(
+  faults: [Fault],
+  code: Code,
+  remedy: Remedy,
+  failures: Set<(Text, Text)>,
+) -> List<Fault> {
+  faults.filter(fault => {
+    remedy.treats.has(fault.symptom) and not failures.has((code, fault.symptom))
+  })
+}
+
+// A symptom's own test is always repeated, since nothing else shows whether the repair worked.
+pub fn tests_to_repeat(remedy: Remedy, faults: [Fault]) -> Set<Code> {
+  Set.of(faults.map(fault => fault.test)).union(remedy.invalidates)
+}
 
 pub type Outcome = pending | fixed | failed
 

@@ -236,11 +236,11 @@ fn compare_random_rework(edit rng: random.Rng, take model: Model, symptoms: [Cod
     expect history.attempts(unit.history).map(use => (use.remedy, use.symptom, use.outcome.name))
       == tag.trials.map(trial => (trial.remedy, trial.symptom, trial.outcome.name))
     offered = offers.for_unit(model, unit.history)
-    expect offered.map(offer => offer.repair.remedy)
+    expect offered.map(offer => offer.remedy)
       == model.remedies.keys().filter(code => not tag.targets(model, code).is_empty())
     for offer in offered {
-      expect Set.of(offer.repair.faults.map(fault => fault.symptom))
-        == Set.of(tag.targets(model, offer.repair.remedy))
+      expect Set.of(offer.faults.map(fault => fault.symptom))
+        == Set.of(tag.targets(model, offer.remedy))
     }
   }
 }

@@ -10,11 +10,11 @@ pub data Ranked { offer: Offer, record: Tally, chance: Rate, expected_cost: Yuan
 // makes the average bill smallest. Among equals, such as free ones, the likeliest comes first.
 pub fn rank(offered: [Offer], record_of: fn(Code, Code) -> Tally) -> List<Ranked> {
   var ranked = offered.map(offer => {
-    records = offer.repair.faults.map(fault => record_of(offer.repair.remedy, fault.symptom))
+    records = offer.faults.map(fault => record_of(offer.remedy, fault.symptom))
     weigh(offer, tally.total(records))
   })
 
-  ranked.sort_by(each => (each.expected_cost, -each.chance, each.offer.repair.remedy[..]))
+  ranked.sort_by(each => (each.expected_cost, -each.chance, each.offer.remedy[..]))
   ranked
 }
 

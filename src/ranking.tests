@@ -4,7 +4,7 @@ import ./fixtures { engraver, received, remedy }
 fn order_for_blur(model: catalog.Model, align: Tally, lens: Tally) -> List<Code> {
   offered = offers.for_unit(model, received(["motor", "power"], ["blurry"]).history)
   ranked = rank(offered, (code, _) => if code == "align" { align } else { lens })
-  ranked.map(each => each.offer.repair.remedy)
+  ranked.map(each => each.offer.remedy)
 }
 
 test "a cheap remedy comes first, until it has failed often enough" {

@@ -4,8 +4,8 @@ import ./catalog { Yuan }
 
 pub type Rate = Decimal(4)
 
-// Each use counts once for each symptom that it was meant to clear. It's `pending` until that
-// symptom's test has been run again, which is never if the unit is scrapped first.
+// A repair counts once for each symptom that it was used on. It's `pending` until that symptom's
+// test has been run again, which is never if the unit is scrapped first.
 pub data Tally is Json { fixed: Size = 0, failed: Size = 0, pending: Size = 0 }
 
 pub fn total(tallies: [Tally]) -> Tally {

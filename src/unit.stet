@@ -4,7 +4,7 @@ import json { Json }
 import server/store
 import ./catalog { Code, Model, Yuan }
 import ./guarantees
-import ./history { Event, Fault, Limits, Results, Stamp }
+import ./history { Event, Fault, Limits, Repair, Results, Stamp }
 import ./offers
 
 // Serial numbers have only one spelling, so that a unit can't start afresh under another.
@@ -148,20 +148,24 @@ pub fn Unit.repair(edit self, model: Model, remedy: Str, take stamp: Stamp) {
     @history.last()?.action is some(:repaired(done))
       and done.remedy == remedy
       and not done.faults.is_empty()
-      and every fault in done.faults { not guarantees.has_failed_on(old @history, remedy, fault.symptom) }
+      and every fault in done.faults {
+        not guarantees.has_failed_on(old @history, remedy, fault.symptom)
+      }
   }
 
   // A repair answers for exactly the symptoms that it could have cleared.
   claim if succeeds {
-    @history.last()?.action is some(:repaired(done)) and every fault: Fault {
-      done.faults.has(fault) == guarantees.is_use(model, old @history, remedy, fault)
-    }
+    @history.last()?.action is some(:repaired(done))
+      and model.remedies.get(remedy) is some(listed)
+      and every fault: Fault {
+        done.faults.has(fault) == guarantees.is_use(model, old @history, remedy, listed, fault)
+      }
   }
 
   @check_bench(model, stamp.by, :repairer)
   known = model.remedies.get(remedy) else fail catalog.unknown_remedy("remedy")
   offered = offers.for_unit(model, @history)
-  offer = offered.first_where(offer => offer.repair.remedy == remedy) else fail error.conflict(
+  offer = offered.first_where(offer => offer.remedy == remedy) else fail error.conflict(
     "that remedy is retired, treats none of this unit's symptoms, or has already failed on them",
     code: "not_suggested",
   )
@@ -170,7 +174,10 @@ pub fn Unit.repair(edit self, model: Model, remedy: Str, take stamp: Stamp) {
     fail error.conflict("with its tests, that's over the unit's budget", code: "needs_approval")
   }
 
-  @history.push(Event { action: :repaired(offer.repair), cost: known.cost, stamp })
+  repair = Repair(model, @history, offer.remedy, known)
+  prove repair.faults.has(offer.faults[0])
+  prove every fault in repair.faults { guarantees.is_use(model, @history, remedy, known, fault) }
+  @history.push(Event { action: :repaired(repair), cost: known.cost, stamp })
   @release_if_done(model, :repairer)
 }
 

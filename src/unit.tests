@@ -1,5 +1,5 @@
 import ./catalog { Test }
-import ./fixtures { engraver, received, remedy, results, stamp }
+import ./fixtures { cutter, engraver, received, remedy, results, stamp }
 
 fn Unit.run_tests(edit self, model: Model, passed: [Code], symptoms: [Code] = []) {
   @hand_to(model, "tao", :tester)
@@ -12,7 +12,7 @@ fn Unit.apply(edit self, model: Model, remedy: Str) {
 }
 
 fn Unit.offered(self, model: Model) -> List<Code> {
-  offers.for_unit(model, @history).map(offer => offer.repair.remedy)
+  offers.for_unit(model, @history).map(offer => offer.remedy)
 }
 
 // ## Receiving
@@ -166,6 +166,43 @@ test "a remedy has failed if the symptom comes back by itself, but not if a repa
   unit.apply(model, "tube")
   unit.run_tests(model, ["power"], ["blurry"])
   expect unit.offered(model) == ["align", "lens"]
+}
+
+fn Unit.uses(self, remedy: Str) -> List<Code> {
+  history.attempts(@history).filter(use => use.remedy == remedy).map(use => use.symptom)
+}
+
+test "a repair isn't used on a symptom while its test is retired" {
+  var model = cutter(), unit = received([], ["blurry", "weak"])
+  model.put_test("focus", Test { name: "Focus check", cost: 5, is_retired: true })
+  unit.apply(model, "tube")
+  expect unit.uses("tube") == ["weak"]
+
+  unit.run_tests(cutter(), ["power"], ["blurry"])
+  expect unit.offered(cutter()) == ["clean", "lens", "tube"]
+}
+
+test "a repair is used on what its remedy treats at the time, unless it has failed on that" {
+  var model = cutter(), unit = received([], ["blurry"])
+  model.put_remedy("tube", remedy(10, ["blurry", "weak"], []))
+  unit.apply(model, "tube")
+  unit.run_tests(model, [], ["blurry", "doubled", "weak"])
+  unit.apply(model, "clean")
+  unit.apply(model, "tube")
+  model.put_remedy("tube", remedy(10, ["blurry", "doubled", "weak"], []))
+  unit.run_tests(model, ["power"], ["blurry", "doubled"])
+  expect unit.uses("tube") == ["blurry", "weak"]
+  expect unit.offered(model) == ["belt", "lens", "tube"]
+}
+
+test "a repair repeats the test of a symptom that it's used on, even if that was already due" {
+  var model = engraver(), unit = received([], ["blurry", "stalls", "weak"])
+  model.put_remedy("tube", remedy(300, ["blurry", "weak"], []))
+  unit.apply(model, "belt")
+  model.put_remedy("belt", remedy(20, ["stalls"], ["focus"]))
+  unit.apply(model, "tube")
+  model.put_remedy("belt", remedy(20, ["stalls"], []))
+  expect unit.due_tests(model) == ["focus", "motor", "power"]
 }
 
 test "a retired remedy isn't offered" {

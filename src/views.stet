@@ -71,9 +71,9 @@ fn suggestions(state: State, unit: Unit) -> List<Suggestion> {
   offered = offers.for_unit(model, unit.history)
   ranked = ranking.rank(offered, (remedy, symptom) => state.tally(unit.model, remedy, symptom))
   ranked.map((Ranked { offer, record, chance, expected_cost }) => Suggestion {
-    remedy: offer.repair.remedy,
-    name: model.remedies.get(offer.repair.remedy)?.name else panic("offers come from the catalog"),
-    symptoms: offer.repair.faults.map(fault => fault.symptom),
+    remedy: offer.remedy,
+    name: model.remedies.get(offer.remedy)?.name else panic("offers come from the catalog"),
+    symptoms: offer.faults.map(fault => fault.symptom),
     retests: offer.retests,
     cost: offer.cost,
     needs_approval: offer.cost > uncommitted,
