@@ -92,13 +92,15 @@ If several repairs were used on a symptom before one run of its test, nobody can
 - No route ships a unit unless each required test has passed, with no failure and no repair that affects it since. An open unit that no worker has referred counts as ready exactly when that's so.
 - A test whose pass still stands is never among those that are due.
 - A new repair is recorded against exactly the outstanding symptoms that its remedy treats and hasn't failed on.
+- If one of those symptoms shows at the next run of its test, the remedy has failed on it for good.
 - The remedies that are worked out for a unit never include one for a symptom that it has failed on there, and no such repair is accepted.
+- For each of a unit's listed faults, they include every remedy that treats it, isn't retired and hasn't failed on it.
 - The costs in a unit's history never add up to more than its budget, and it never has more repairs than its limit.
 - No route removes a unit, rewrites its history, or changes it once it's shipped or scrapped.
 - Only an engineer changes a catalog, and only the admin changes someone's role.
 
 **Checked on every write,** which saves nothing if the check fails: only an engineer changes a unit's limits or scraps it, nobody takes over another person's claim, and only a unit's holder records work on it, in the right role and in their own name.
 
-**Only tested:** that work is recorded as it was sent, with the catalog's prices and invalidated tests of that moment, that a symptom stays with its test, that every remedy worth trying is offered, the ranking and the replies that show it, the report, when a unit is sent for approval or scrapping, signing in, and surviving crashes and races.
+**Only tested:** that work is recorded as it was sent, with the catalog's prices and invalidated tests of that moment, that a symptom stays with its test, that a unit's listed faults are those of its failed tests, that a suggested remedy is accepted, the ranking and the replies that show it, the report, when a unit is sent for approval or scrapping, signing in, and surviving crashes and races.
 
 Start reading at src/unit.stet, which decides where a unit goes next. src/guarantees.stet states the rules apart from that code, and src/state.stet applies them to every change.

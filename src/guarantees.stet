@@ -81,6 +81,17 @@ pub spec fn has_failed_on(events: [Event], remedy: Str, symptom: Str) -> Bool {
   }
 }
 
+// A remedy has failed for good if its symptom shows at the next run of the test, whatever other
+// repairs came between, and whatever follows.
+pub proof fn fails_at_next_run(events: [Event], repaired_at: Int, run_at: Int, fault: Fault) {
+  require 0 <= repaired_at < run_at < events.size
+  require not is_run(events, repaired_at + 1, run_at, fault.test)
+  require events[run_at].action is :tested(results) and results.faults.has(fault)
+  claim if events[repaired_at].action is :repaired(repair) and repair.faults.has(fault) {
+    has_failed_on(events, repair.remedy, fault.symptom)
+  }
+}
+
 // A repair with this remedy, done after these events, is a use of it on this symptom.
 pub spec fn is_use(model: Model, events: [Event], code: Str, remedy: Remedy, fault: Fault) -> Bool {
   is_outstanding(model, events, fault)

@@ -23,6 +23,16 @@ pub fn for_unit(model: Model, events: [Event]) -> List<Offer> {
       }
   }
 
+  // A remedy is never ruled out for a symptom that it hasn't failed on.
+  claim every code, remedy in model.remedies {
+    remedy.is_retired or every fault in history.open_faults(model, events) {
+      if remedy.treats.has(fault.symptom)
+          and not guarantees.has_failed_on(events, code, fault.symptom) {
+        any offer in result { offer.remedy == code and offer.faults.has(fault) }
+      }
+    }
+  }
+
   faults = history.open_faults(model, events)
   failures = history.failed_remedies(events)
   due = Set.of(history.tests_that_are(:due, model, events))
