@@ -48,9 +48,9 @@ def hire(admin, role):
     return log_in(role)
 
 
-def add_catalog(engineer):
+def add_catalog(engineer, model):
     def put(path, **fields):
-        call(engineer, "PUT", f"/models/big{path}", {"name": LONGEST_NAME, **fields})
+        call(engineer, "PUT", f"/models/{model}{path}", {"name": LONGEST_NAME, **fields})
 
     put("", budget=1_000_000_000, max_repairs=MAX_REPAIRS)
     for test in TESTS:
@@ -76,12 +76,33 @@ def rework(tester, repairer):
     return call(tester, "POST", "/units/A1/ship")
 
 
+def pile_up_repairs(tester, repairer, engineer):
+    """Each repair is chosen for one symptom, and also treats all those that await their retest."""
+    call(tester, "POST", "/units", {"serial": "B1", "model": "piled", "symptoms": SEEN})
+    for first in range(0, MAX_REPAIRS, len(SEEN)):
+        call(repairer, "POST", "/units/B1/claim")
+        for i, code in enumerate(REMEDIES[first : first + len(SEEN)]):
+            remedy = {"name": LONGEST_NAME, "cost": 1, "treats": SEEN[: i + 1], "invalidates": []}
+            call(engineer, "PUT", f"/models/piled/remedies/{code}", remedy)
+            call(repairer, "POST", "/units/B1/repairs", {"remedy": code, "note": LONGEST_NOTE})
+        call(tester, "POST", "/units/B1/claim")
+        unit = call(tester, "POST", "/units/B1/results", {"symptoms": SEEN})
+
+    assert unit["stage"] == "too_many_repairs"
+    report = call(engineer, "GET", "/models/piled/report")["remedies"]
+    failed = {line["remedy"]: line["failed"] for line in report}
+    for i, code in enumerate(REMEDIES[:MAX_REPAIRS]):
+        assert failed[code] == i % len(SEEN) + 1
+
+
 def main():
     server = start()
     try:
         admin = log_in("admin")
         tester, repairer, engineer = (hire(admin, r) for r in ["tester", "repairer", "engineer"])
-        add_catalog(engineer)
+        add_catalog(engineer, "big")
+        add_catalog(engineer, "piled")
+        pile_up_repairs(tester, repairer, engineer)
         shipped = rework(tester, repairer)
         assert shipped["stage"] == "shipped"
         assert shipped["spent"] == MAX_REPAIRS * (1_000_000 + len(TESTS))
