@@ -1,13 +1,7 @@
 # Notes
 
 ## Open questions
-The spec is a short brief. These are the choices that its owner is likeliest to want changed.
-- **Does a correction to a remedy reach repairs that are already done?** It does where that's safer. A test that's added to what a remedy invalidates is repeated on every unshipped unit that had the remedy. A test that's taken off is still owed by the units that were repaired while it was listed.
-- **When has a remedy failed?** When the symptom shows at the next run of its test, or comes back before any other repair. If it cleared the symptom and a later repair brought that back, it's suggested again.
-- **Do tests count against the repair budget?** Yes. A factory that doesn't want that can price its tests at 0.
-- **What does an engineer approve?** A new budget or repair limit for one unit, and not one particular remedy.
-- **When is a unit hopeless?** When one of its symptoms has no remedy left, or it still fails after as many repairs as its limit allows.
-- **Can a shipped unit come back?** No. A serial number is received once, so that nobody can reset a unit's budget or history. Customer returns would need a rule of their own.
+None.
 
 ## Rules that must always hold
 1. A unit ships only when each required test has passed since the last repair that affects it, and hasn't failed since.
@@ -32,16 +26,20 @@ The spec is a short brief. These are the choices that its owner is likeliest to 
 - A unit's listed faults, and each suggestion's symptoms, retests and cost, go by the tests that stand as failed. Only a suggested remedy can be recorded.
 - A repair is used on every outstanding symptom that its remedy treats at that moment and hasn't failed on, and no other is ever held against it. It keeps the symptoms that it was recorded with.
 - A repair always repeats the tests of the symptoms that it's used on, even if the catalog doesn't list them.
+- A test that's added to what a remedy invalidates is repeated on every unshipped unit that had the remedy. A test that's taken off is still owed by the units that were repaired while it was listed.
+- A remedy has also failed if a symptom that it cleared comes back before any other repair. If a later repair brought the symptom back, the remedy is suggested again.
 - Suggestions are ranked by cost divided by chance of success, lowest first, then by chance, then by code. The cost includes the tests that the repair adds. The chance is (fixed + 1) / (fixed + failed + 2), over that model's units with those symptoms.
 - The report counts a repair once for each symptom that it was used on, and its spending leaves out tests. A repair stays `pending` until that symptom's test is run.
 
 **Money and limits**
 - A unit gets its model's budget and repair limit when it's received. Later changes to the model's don't reach it.
+- Tests count against the budget. A factory that doesn't want that can price its tests at 0.
 - Work is charged at the catalog's price when it's recorded. The final test's results, and a symptom for a test that wasn't due, are free.
 - A repair has to fit the budget together with every test that would then be due. Spending exactly the budget needs no approval.
 - A unit is `over_budget` if one of its symptoms has no affordable remedy, or if nothing is failing and its due tests don't fit. If only a dearer remedy is over the budget, it's marked `needs_approval`, and the repairer may refer the unit to ask for it.
-- An approval may raise or lower a limit, but not below what has been used. Any approval answers a worker's referral, so one that changes nothing declines it.
-- A hopeless unit waits for an engineer, who may scrap it, raise its limit or add a remedy. An engineer may also scrap any other open unit.
+- An approval sets a new budget or repair limit for one unit, and isn't for one particular remedy. It may raise or lower a limit, but not below what has been used. Any approval answers a worker's referral, so one that changes nothing declines it.
+- A unit is hopeless when one of its symptoms has no remedy left, or it still fails after as many repairs as its limit allows. It waits for an engineer, who may scrap it, raise its limit or add a remedy. An engineer may also scrap any other open unit.
+- A serial number is received once, so that nobody can reset a unit's budget or history. A shipped unit can't come back.
 
 **People**
 - Each person has one role, and everyone who's signed in may read all units, catalogs and reports. The admin has no role on the floor, but sets passwords, and so could sign in as anyone.

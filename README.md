@@ -1,6 +1,6 @@
 # Repair, Retest or Scrap
 
-An HTTP service for a factory's rework queue. Testers report a failed unit's symptoms, repairers get remedies ranked by past success and cost, and only the tests that a repair disturbs are repeated. A unit that's over its budget, or hopeless, goes to an engineer. NOTES.md has the rules in detail, and the open questions.
+An HTTP service for a factory's rework queue. Testers report a failed unit's symptoms, repairers get remedies ranked by past success and cost, and only the tests that a repair disturbs are repeated. A unit that's over its budget, or hopeless, goes to an engineer. NOTES.md has the rules in detail.
 
 ## Running it
 
