@@ -144,6 +144,14 @@ pub fn Unit.record_results(edit self, model: Model, take results: Results, take 
 }
 
 pub fn Unit.repair(edit self, model: Model, remedy: Str, take stamp: Stamp) {
+  // The store's rules rely on this: it only adds one event to an open unit's history.
+  claim if succeeds {
+    not (old self).is_closed()
+      and @model == old @model
+      and @history.size == (old @history).size + 1
+      and every i in 0..(old @history).size { @history[i] == (old @history)[i] }
+  }
+
   claim if succeeds {
     @history.last()?.action is some(:repaired(done))
       and done.remedy == remedy
