@@ -56,10 +56,47 @@ pub spec fn was_seen_at_last_run(events: [Event], fault: Fault) -> Bool {
   }
 }
 
+// From this position on, there was a repair that affects the test.
+pub spec fn is_disturbed(model: Model, events: [Event], from: Int, test: Str) -> Bool {
+  any k in from..events.size {
+    events.get(k) is some(event)
+      and event.action is :repaired(_)
+      and casts_doubt_on(model, event, test)
+  }
+}
+
+// The test showed a symptom at its last run, and no repair has affected it since.
+pub spec fn stands_failed(model: Model, events: [Event], test: Str) -> Bool {
+  any i in 0..events.size {
+    events[i].action is :tested(results)
+      and results.faults.any(fault => fault.test == test)
+      and not is_run(events, i + 1, events.size, test)
+      and not is_disturbed(model, events, i + 1, test)
+  }
+}
+
+// The test has never been run, or a repair has affected it since each time that it was.
+pub spec fn needs_run(model: Model, events: [Event], test: Str) -> Bool {
+  every i in 0..events.size {
+    if is_run(events, i, i + 1, test) { is_disturbed(model, events, i + 1, test) }
+  }
+}
+
+pub spec fn is_required(model: Model, test: Str) -> Bool {
+  model.tests.get(test) is some(listed) and not listed.is_retired
+}
+
+pub spec fn is_due(model: Model, events: [Event], test: Str) -> Bool {
+  is_required(model, test) and needs_run(model, events, test)
+}
+
 pub spec fn is_outstanding(model: Model, events: [Event], fault: Fault) -> Bool {
-  model.tests.get(fault.test) is some(test)
-    and not test.is_retired
-    and was_seen_at_last_run(events, fault)
+  is_required(model, fault.test) and was_seen_at_last_run(events, fault)
+}
+
+// The open faults are those that a unit lists, and that remedies are suggested for.
+pub spec fn is_open(model: Model, events: [Event], fault: Fault) -> Bool {
+  is_outstanding(model, events, fault) and stands_failed(model, events, fault.test)
 }
 
 // The symptom was seen after this repair, and no later repair can be blamed for bringing it back.

@@ -76,8 +76,13 @@ pub type Standing = due | passed | failed
 // The latest event that bears on a test decides its standing.
 fn standing(model: Model, history: [Event], test: Str) -> Standing {
   claim (result == :passed) == guarantees.has_good_pass(model, history, test)
+  claim (result == :failed) == guarantees.stands_failed(model, history, test)
+  claim (result == :due) == guarantees.needs_run(model, history, test)
 
-  for event in reverse history {
+  for at, event in reverse history {
+    invariant not guarantees.is_run(history, at, history.size, test)
+    invariant not guarantees.is_disturbed(model, history, at, test)
+
     if event.action is :tested(results) {
       if results.has_failed(test) { return :failed }
       if results.passed.has(test) { return :passed }
@@ -96,9 +101,24 @@ pub fn tests_that_are(wanted: Standing, model: Model, history: [Event]) -> List<
 
 // Returns the symptoms that were seen at the last run of each required test that stands as failed.
 pub fn open_faults(model: Model, history: [Event]) -> List<Fault> {
-  claim every fault in result { guarantees.is_outstanding(model, history, fault) }
+  claim every fault: Fault {
+    result.has(fault) == guarantees.is_open(model, history, fault)
+  }
 
-  tests_that_are(:failed, model, history).flat_map(test => latest_faults(history, test))
+  // No failed test is left without a symptom to repair.
+  claim every test, listed in model.tests {
+    if not listed.is_retired and guarantees.stands_failed(model, history, test) {
+      any fault in result { fault.test == test }
+    }
+  }
+
+  failed = tests_that_are(:failed, model, history)
+  prove every test: Code {
+    failed.has(test)
+      == (guarantees.is_required(model, test) and guarantees.stands_failed(model, history, test))
+  }
+
+  faults_of(history, failed)
 }
 
 // Returns the symptoms that were seen at the last run of each required test. Unlike the open ones,
@@ -108,7 +128,15 @@ fn outstanding_faults(model: Model, history: [Event]) -> List<Fault> {
     result.has(fault) == guarantees.is_outstanding(model, history, fault)
   }
 
-  model.required_tests().flat_map(test => latest_faults(history, test))
+  faults_of(history, model.required_tests())
+}
+
+fn faults_of(history: [Event], tests: [Code]) -> List<Fault> {
+  claim every fault: Fault {
+    result.has(fault) == (tests.has(fault.test) and guarantees.was_seen_at_last_run(history, fault))
+  }
+
+  tests.flat_map(test => latest_faults(history, test))
 }
 
 fn latest_faults(history: [Event], test: Str) -> List<Fault> {

@@ -25,8 +25,9 @@ pub fn for_unit(model: Model, events: [Event]) -> List<Offer> {
 
   // A remedy is never ruled out for a symptom that it hasn't failed on.
   claim every code, remedy in model.remedies {
-    remedy.is_retired or every fault in history.open_faults(model, events) {
-      if remedy.treats.has(fault.symptom)
+    remedy.is_retired or every fault: Fault {
+      if guarantees.is_open(model, events, fault)
+          and remedy.treats.has(fault.symptom)
           and not guarantees.has_failed_on(events, code, fault.symptom) {
         any offer in result { offer.remedy == code and offer.faults.has(fault) }
       }

@@ -63,6 +63,15 @@ pub fn Unit.repair_count(self) -> Int { @history.count(event => event.action is 
 pub fn Unit.due_tests(self, model: Model) -> List<Code> {
   // A test that has passed isn't asked for again unless something has cast doubt on it.
   claim every test in result { not guarantees.has_good_pass(model, @history, test) }
+  claim every test: Code { result.has(test) == guarantees.is_due(model, @history, test) }
+
+  // No test is forgotten: one that holds the unit back is either due or failed.
+  claim every test, listed in model.tests {
+    listed.is_retired
+      or guarantees.has_good_pass(model, @history, test)
+      or result.has(test)
+      or guarantees.stands_failed(model, @history, test)
+  }
 
   history.tests_that_are(:due, model, @history)
 }
