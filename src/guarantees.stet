@@ -1,8 +1,8 @@
 // The rules in NOTES.md, stated as plainly as they can be. The store checks every change against
 // them, and the claims refer to them. They deliberately read only stored fields, and call none of
 // the code that they judge, so that one slip can't change both.
-import ./catalog { Model, Remedy }
-import ./history { Event, Fault }
+import ./catalog { Model, Remedy, Yuan }
+import ./history { Event, Fault, Results }
 import ./unit { Role, Unit }
 
 fn passes(event: Event, test: Str) -> Bool {
@@ -136,6 +136,29 @@ pub spec fn is_use(model: Model, events: [Event], code: Str, remedy: Remedy, fau
     and not has_failed_on(events, code, fault.symptom)
 }
 
+// Each test that was run is charged for, unless it still had a good pass.
+pub fn price_of_run(model: Model, earlier: [Event], results: Results) -> Yuan {
+  model.tests.keys().sum(code => {
+    was_run = results.passed.has(code) or results.faults.any(fault => fault.test == code)
+    test = model.tests.get(code) else return 0
+    if was_run and not test.is_retired and not has_good_pass(model, earlier, code) {
+      test.cost
+    } else {
+      0
+    }
+  })
+}
+
+// An event that follows the `earlier` ones costs what the catalog says.
+pub fn is_charged_right(model: Model, earlier: [Event], event: Event) -> Bool {
+  match event.action {
+    :tested(results) => event.cost == price_of_run(model, earlier, results)
+    :repaired(repair) =>
+      model.remedies.get(repair.remedy) is some(remedy) and event.cost == remedy.cost
+    :referred | :approved(_) | :shipped | :scrapped => event.cost == 0
+  }
+}
+
 // Here and below, `was` and `now` are one unit before and after a change, or none if it isn't
 // there.
 pub fn keeps_history(was: Unit?, now: Unit?) -> Bool {
@@ -176,4 +199,9 @@ pub fn is_authorized(was: Unit?, now: Unit?, user_id: Str, role: Role?) -> Bool 
 pub fn has_usual_limits(model: Model, unit: Unit) -> Bool {
   unit.limits.budget == model.settings.budget
     and unit.limits.max_repairs == model.settings.max_repairs
+}
+
+// A new unit has had only its final test, which is free.
+pub fn is_fresh(unit: Unit) -> Bool {
+  unit.history.size == 1 and unit.history[0].action is :tested(_) and unit.history[0].cost == 0
 }

@@ -96,7 +96,12 @@ fn standing(model: Model, history: [Event], test: Str) -> Standing {
 
 // Returns the required tests that have this standing, in the catalog's order.
 pub fn tests_that_are(wanted: Standing, model: Model, history: [Event]) -> List<Code> {
-  model.required_tests().filter(test => standing(model, history, test) == wanted)
+  claim if wanted == :due {
+    result == model.tests.keys().filter(test => guarantees.is_due(model, history, test))
+  }
+
+  model.tests.keys()
+    .filter(test => model.requires(test) and standing(model, history, test) == wanted)
 }
 
 // Returns the symptoms that were seen at the last run of each required test that stands as failed.

@@ -102,6 +102,17 @@ pub State is saved_state.Stored {
     kept_ships_tested = tx.keeps_rule("a unit ships only when its tests have passed", ships_tested)
     proved require kept_ships_tested
 
+    is_priced = units.all_changes(before.units, (_, was, now) => {
+      new_unit = now else return true
+      old_unit = was else return guarantees.is_fresh(new_unit)
+      event = new_unit.history.get(old_unit.history.size) else return true
+      models.get(new_unit.model) is some(model)
+        and guarantees.is_charged_right(model, old_unit.history, event)
+    })
+
+    kept_is_priced = tx.keeps_rule("work is charged at the catalog's price", is_priced)
+    proved require kept_is_priced
+
     limits_hold = role == :engineer or units.all_changes(before.units, (_, was, now) => {
       if was is some(old_unit) { return now?.limits == old_unit.limits }
       now is some(unit)

@@ -1,7 +1,7 @@
 // These tests break each rule in `State.rules` on purpose. The routes never do, so nothing else
 // would notice if a rule were weakened or removed.
-import ./fixtures { engraver, received, results, stamp }
-import ./catalog { Test }
+import ./fixtures { engraver, received, remedy, results, stamp }
+import ./catalog { Price, Test }
 import ./history
 
 // Returns whether the rules let `user_id` make this edit.
@@ -89,6 +89,37 @@ test "a unit ships only when its tests have passed" {
   tested = claimed(received(["focus", "motor", "power"], []), "tao", :tester)
   expect may_replace(tested, "tao", shipped(tested, engraver()))
   expect not may_replace(shipped(tested, engraver()), "tao", tested)
+}
+
+// Returns whether the rules accept a lens that was fitted by this catalog, and not the stored one.
+fn may_fit_lens(model: Model) -> Bool {
+  held = claimed(received([], ["blurry"]), "ren", :repairer)
+  var repaired = copy held
+  repaired.repair(model, "lens", stamp("ren"))
+  may_replace(held, "ren", repaired)
+}
+
+test "a repair is charged at the catalog's price" {
+  var model = engraver()
+  price: Price = each(59.99, 60, 60.01)
+  model.put_remedy("lens", remedy(price, ["blurry"], ["focus"]))
+  expect may_fit_lens(model) == (price == 60)
+}
+
+test "a test is charged at the catalog's price" {
+  var model = engraver()
+  price: Price = each(0, 5, 5.01)
+  model.put_test("focus", Test { name: "Focus check", cost: price })
+  held = claimed(received(["motor"], []), "tao", :tester)
+  var tested = copy held
+  tested.record_results(model, results(["focus"], ["stalls"]), stamp("tao"))
+  expect may_replace(held, "tao", tested) == (price == 5)
+}
+
+test "a unit arrives with nothing but its final test" {
+  var worked = claimed(received([], []), "tao", :tester)
+  worked.record_results(engraver(), results(["focus"], []), stamp("tao"))
+  expect not is_allowed(factory(), "tao", state => state.units.put("A1", worked))
 }
 
 test "only an engineer sets a unit's limits" {

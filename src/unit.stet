@@ -63,7 +63,7 @@ pub fn Unit.repair_count(self) -> Int { @history.count(event => event.action is 
 pub fn Unit.due_tests(self, model: Model) -> List<Code> {
   // A test that has passed isn't asked for again unless something has cast doubt on it.
   claim every test in result { not guarantees.has_good_pass(model, @history, test) }
-  claim every test: Code { result.has(test) == guarantees.is_due(model, @history, test) }
+  claim result == model.tests.keys().filter(test => guarantees.is_due(model, @history, test))
 
   // No test is forgotten: one that holds the unit back is either due or failed.
   claim every test, listed in model.tests {
@@ -135,6 +135,10 @@ pub fn Unit.release(edit self) { @holder = none }
 // A pass counts only for a test that's due. A symptom is accepted for any test, so that a unit
 // which is seen to misbehave doesn't ship on an earlier pass. Only due tests are charged for.
 pub fn Unit.record_results(edit self, model: Model, take results: Results, take stamp: Stamp) {
+  claim if succeeds {
+    @history.last() is some(event) and guarantees.is_charged_right(model, old @history, event)
+  }
+
   @check_bench(model, stamp.by, :tester)
   if results.passed.is_empty() and results.faults.is_empty() {
     fail error.bad_request("name a test that passed, or a symptom", code: "no_results")
@@ -146,6 +150,20 @@ pub fn Unit.record_results(edit self, model: Model, take results: Results, take 
   }
 
   cost = model.cost_of_tests(due.filter(test => results.covers(test)))
+  prove every test in model.tests.keys() {
+    guarantees.is_due(model, @history, test)
+      == (model.requires(test) and not guarantees.has_good_pass(model, @history, test))
+  }
+
+  prove cost
+    == model.tests.keys()
+      .sum(test => if guarantees.is_due(model, @history, test) and results.covers(test) {
+        model.price_of(test)
+      } else {
+        0
+      })
+
+  prove cost == guarantees.price_of_run(model, @history, results)
   prove cost <= due.sum(test => model.price_of(test))
   prove @spent() + due.sum(test => model.price_of(test)) <= @limits.budget
   @history.push(Event { action: :tested(results), cost, stamp })
@@ -177,6 +195,10 @@ pub fn Unit.repair(edit self, model: Model, remedy: Str, take stamp: Stamp) {
       and every fault: Fault {
         done.faults.has(fault) == guarantees.is_use(model, old @history, remedy, listed, fault)
       }
+  }
+
+  claim if succeeds {
+    @history.last() is some(event) and guarantees.is_charged_right(model, old @history, event)
   }
 
   @check_bench(model, stamp.by, :repairer)
