@@ -2,7 +2,7 @@
 // them, and the claims refer to them. They deliberately read only stored fields, and call none of
 // the code that they judge, so that one slip can't change both.
 import ./catalog { Model, Remedy, Yuan }
-import ./history { Event, Fault, Results }
+import ./history { Event, Fault, Repair, Results }
 import ./unit { Role, Unit }
 
 fn passes(event: Event, test: Str) -> Bool {
@@ -157,6 +157,17 @@ pub fn is_charged_right(model: Model, earlier: [Event], event: Event) -> Bool {
       model.remedies.get(repair.remedy) is some(remedy) and event.cost == remedy.cost
     :referred | :approved(_) | :shipped | :scrapped => event.cost == 0
   }
+}
+
+// A repair invalidates the tests that the catalog lists for it, those of its own symptoms, and no
+// others.
+pub fn invalidates_right(model: Model, repair: Repair) -> Bool {
+  model.remedies.get(repair.remedy) is some(remedy)
+    and remedy.invalidates.all(test => repair.invalidated.has(test))
+    and repair.faults.all(fault => repair.invalidated.has(fault.test))
+    and repair.invalidated.all(test => {
+      remedy.invalidates.has(test) or repair.faults.any(fault => fault.test == test)
+    })
 }
 
 // Here and below, `was` and `now` are one unit before and after a change, or none if it isn't

@@ -39,6 +39,21 @@ pub data Event { action: Action, cost: Cost = 0, stamp: Stamp }
 
 // Looks up what a tester reported in the catalog.
 pub fn Results.new(model: Model, passed: TestCodes, symptoms: SymptomCodes) -> Results {
+  // No symptom is lost or made up, and each fails the test that the catalog gives it.
+  claim if succeeds {
+    result.passed == passed and every fault: Fault {
+      result.faults.has(fault)
+        == (symptoms.has(fault.symptom) and model.symptoms.get(fault.symptom)?.test == fault.test)
+    }
+  }
+
+  claim succeeds
+    == (every test in passed { guarantees.is_required(model, test) } and every symptom in symptoms {
+      model.symptoms.get(symptom) is some(known)
+        and guarantees.is_required(model, known.test)
+        and not passed.has(known.test)
+    })
+
   if not passed.all(test => model.tests.has(test)) { fail catalog.unknown_test("passed") }
   var faults = List<Fault>()
   for symptom in symptoms {
@@ -167,6 +182,11 @@ pub fn Repair.new(model: Model, history: [Event], code: Code, remedy: Remedy) ->
   claim result.remedy == code
   claim every fault: Fault {
     result.faults.has(fault) == guarantees.is_use(model, history, code, remedy, fault)
+  }
+
+  claim every test: Code {
+    result.invalidated.has(test)
+      == (remedy.invalidates.has(test) or result.faults.any(fault => fault.test == test))
   }
 
   faults = treatable(outstanding_faults(model, history), code, remedy, failed_remedies(history))

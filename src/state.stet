@@ -113,6 +113,16 @@ pub State is saved_state.Stored {
     kept_is_priced = tx.keeps_rule("work is charged at the catalog's price", is_priced)
     proved require kept_is_priced
 
+    repeats_tests = units.all_changes(before.units, (_, was, now) => {
+      (some(old_unit), some(new_unit)) = (was, now) else return true
+      some(:repaired(repair)) = new_unit.history.get(old_unit.history.size)?.action else return true
+      models.get(new_unit.model) is some(model) and guarantees.invalidates_right(model, repair)
+    })
+
+    kept_repeats_tests =
+      tx.keeps_rule("a repair invalidates just the tests that it disturbs", repeats_tests)
+    proved require kept_repeats_tests
+
     limits_hold = role == :engineer or units.all_changes(before.units, (_, was, now) => {
       if was is some(old_unit) { return now?.limits == old_unit.limits }
       now is some(unit)

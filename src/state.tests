@@ -106,6 +106,21 @@ test "a repair is charged at the catalog's price" {
   expect may_fit_lens(model) == (price == 60)
 }
 
+test "a repair invalidates just the tests that it disturbs" {
+  var model = engraver()
+  model.put_remedy("lens", remedy(60, ["blurry"], []))
+  expect may_fit_lens(model)
+  model.put_remedy("lens", remedy(60, ["blurry"], ["motor"]))
+  expect not may_fit_lens(model)
+
+  // The catalog says that a new tube disturbs the focus.
+  held = claimed(received([], ["weak"]), "ren", :repairer)
+  var repaired = copy held
+  model.put_remedy("tube", remedy(300, ["weak"], ["power"]))
+  repaired.repair(model, "tube", stamp("ren"))
+  expect not may_replace(held, "ren", repaired)
+}
+
 test "a test is charged at the catalog's price" {
   var model = engraver()
   price: Price = each(0, 5, 5.01)

@@ -45,6 +45,10 @@ pub Unit is store.Row
 
 // Takes in a unit with what's known from its final test, which isn't charged to its rework.
 pub fn Unit.new(code: Code, model: Model, take results: Results, take stamp: Stamp) -> Unit {
+  claim if succeeds {
+    result.model == code and result.history[0].action == :tested(results)
+  }
+
   if model.required_tests().is_empty() {
     fail error.conflict("the model has no required tests yet", code: "no_tests")
   }
@@ -136,7 +140,9 @@ pub fn Unit.release(edit self) { @holder = none }
 // which is seen to misbehave doesn't ship on an earlier pass. Only due tests are charged for.
 pub fn Unit.record_results(edit self, model: Model, take results: Results, take stamp: Stamp) {
   claim if succeeds {
-    @history.last() is some(event) and guarantees.is_charged_right(model, old @history, event)
+    @history.last() is some(event)
+      and event.action == :tested(results)
+      and guarantees.is_charged_right(model, old @history, event)
   }
 
   @check_bench(model, stamp.by, :tester)
@@ -198,7 +204,18 @@ pub fn Unit.repair(edit self, model: Model, remedy: Str, take stamp: Stamp) {
   }
 
   claim if succeeds {
-    @history.last() is some(event) and guarantees.is_charged_right(model, old @history, event)
+    @history.last() is some(event)
+      and guarantees.is_charged_right(model, old @history, event)
+      and event.action is :repaired(done)
+      and guarantees.invalidates_right(model, done)
+  }
+
+  // The tests that it invalidates become due, and every other is spared.
+  claim if succeeds {
+    @history.last()?.action is some(:repaired(done)) and every test: Code {
+      guarantees.needs_run(model, @history, test)
+        == (done.invalidated.has(test) or guarantees.needs_run(model, old @history, test))
+    }
   }
 
   @check_bench(model, stamp.by, :repairer)
