@@ -1,7 +1,7 @@
 // The rules in NOTES.md, stated as plainly as they can be. The store checks every change against
 // them, and the claims refer to them. They deliberately read only stored fields, and call none of
 // the code that they judge, so that one slip can't change both.
-import ./catalog { Model, Remedy, Yuan }
+import ./catalog { Code, Model, Remedy, Yuan }
 import ./history { Event, Fault, Repair, Results }
 import ./unit { Role, Unit }
 
@@ -134,6 +134,34 @@ pub spec fn is_use(model: Model, events: [Event], code: Str, remedy: Remedy, fau
   is_outstanding(model, events, fault)
     and remedy.treats.has(fault.symptom)
     and not has_failed_on(events, code, fault.symptom)
+}
+
+// The remedy is worth trying on this fault.
+pub spec fn may_cure(model: Model, events: [Event], code: Str, fault: Fault) -> Bool {
+  model.remedies.get(code) is some(remedy)
+    and not remedy.is_retired
+    and remedy.treats.has(fault.symptom)
+    and is_open(model, events, fault)
+    and not has_failed_on(events, code, fault.symptom)
+}
+
+pub spec fn may_cure_test(model: Model, events: [Event], code: Str, test: Str) -> Bool {
+  any fault: Fault { fault.test == test and may_cure(model, events, code, fault) }
+}
+
+// The tests that the remedy would add to those that are due.
+pub spec fn retests(model: Model, events: [Event], code: Str) -> [Code] {
+  opaque
+
+  remedy = model.remedies.get(code) else return []
+  model.tests.keys()
+    .filter(test => is_required(model, test) and not needs_run(model, events, test))
+    .filter(test => remedy.invalidates.has(test) or may_cure_test(model, events, code, test))
+}
+
+pub spec fn cost_with_retests(model: Model, events: [Event], code: Str) -> Yuan {
+  (model.remedies.get(code)?.cost else 0)
+    + retests(model, events, code).sum(test => model.price_of(test))
 }
 
 // Each test that was run is charged for, unless it still had a good pass.

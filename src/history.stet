@@ -207,6 +207,10 @@ pub fn treatable(
 
 // A symptom's own test is always repeated, since nothing else shows whether the repair worked.
 pub fn tests_to_repeat(remedy: Remedy, faults: [Fault]) -> Set<Code> {
+  claim every test: Code {
+    result.has(test) == (remedy.invalidates.has(test) or faults.any(fault => fault.test == test))
+  }
+
   Set.of(faults.map(fault => fault.test)).union(remedy.invalidates)
 }
 

@@ -1,5 +1,5 @@
 // Which remedies are worth trying on a unit, and what each would involve.
-import ./catalog { Code, Model, Yuan }
+import ./catalog { Code, Model, Remedy, Yuan }
 import ./guarantees
 import ./history { Event, Fault }
 
@@ -24,34 +24,129 @@ pub fn for_unit(model: Model, events: [Event]) -> List<Offer> {
   }
 
   // A remedy is never ruled out for a symptom that it hasn't failed on.
-  claim every code, remedy in model.remedies {
-    remedy.is_retired or every fault: Fault {
-      if guarantees.is_open(model, events, fault)
-          and remedy.treats.has(fault.symptom)
-          and not guarantees.has_failed_on(events, code, fault.symptom) {
+  claim every code, _ in model.remedies {
+    every fault: Fault {
+      if guarantees.may_cure(model, events, code, fault) {
         any offer in result { offer.remedy == code and offer.faults.has(fault) }
       }
     }
   }
 
+  claim every offer in result { is_right(model, events, offer) }
+
   faults = history.open_faults(model, events)
   failures = history.failed_remedies(events)
-  due = Set.of(history.tests_that_are(:due, model, events))
-  not_due = model.required_tests().filter(test => not due.has(test))
+  not_due = tests_not_due(model, events)
 
   var offers = List<Offer>()
   for code, remedy in model.remedies {
+    invariant every offer in offers {
+      is_right(model, events, offer) and not offer.faults.is_empty()
+    }
+
+    invariant every done, _ in model.remedies {
+      _rest.has(done) or every fault: Fault {
+        if guarantees.may_cure(model, events, done, fault) {
+          any offer in offers { offer.remedy == done }
+        }
+      }
+    }
+
     if remedy.is_retired { continue }
     targets = history.treatable(faults, code, remedy, failures)
+    prove every fault: Fault {
+      targets.has(fault) == guarantees.may_cure(model, events, code, fault)
+    }
+
     if targets.is_empty() { continue }
 
-    invalidated = history.tests_to_repeat(remedy, targets)
-    retests = not_due.filter(test => invalidated.has(test))
-    cost = remedy.cost + model.cost_of_tests(retests)
-    offers.push(Offer { remedy: code, faults: targets, retests, cost })
+    offer = Offer(model, code, remedy, targets, not_due)
+    proof new_offer_is_right(model, events, remedy, not_due, offer)
+    offers.push(offer)
   }
 
   offers
+}
+
+fn tests_not_due(model: Model, events: [Event]) -> List<Code> {
+  claim result == model.tests.keys().filter(test => {
+    guarantees.is_required(model, test) and not guarantees.needs_run(model, events, test)
+  })
+
+  due = Set.of(history.tests_that_are(:due, model, events))
+  model.tests.keys().filter(test => model.requires(test) and not due.has(test))
+}
+
+fn Offer.new(
+  model: Model,
+  code: Code,
+  remedy: Remedy,
+  take faults: List<Fault>,
+  not_due: [Code],
+) -> Offer {
+  claim result.remedy == code and result.faults == faults
+  claim result.retests == not_due.filter(
+    test => remedy.invalidates.has(test) or faults.any(fault => fault.test == test)
+  )
+  claim result.cost == remedy.cost + result.retests.sum(test => model.price_of(test))
+
+  invalidated = history.tests_to_repeat(remedy, faults)
+  retests = not_due.filter(test => invalidated.has(test))
+  proof filter_same(
+    not_due,
+    test => invalidated.has(test),
+    test => remedy.invalidates.has(test) or faults.any(fault => fault.test == test),
+  )
+  cost = remedy.cost + model.cost_of_tests(retests)
+  Offer { remedy: code, faults, retests, cost }
+}
+
+// The offer has just the faults, the retests and the cost that the rules give its remedy.
+pub spec fn is_right(model: Model, events: [Event], offer: Offer) -> Bool {
+  offer.cost == guarantees.cost_with_retests(model, events, offer.remedy)
+    and offer.retests == guarantees.retests(model, events, offer.remedy)
+    and every fault: Fault {
+      offer.faults.has(fault) == guarantees.may_cure(model, events, offer.remedy, fault)
+    }
+}
+
+proof fn new_offer_is_right(
+  model: Model,
+  events: [Event],
+  remedy: Remedy,
+  not_due: [Code],
+  offer: Offer,
+) {
+  require model.remedies.get(offer.remedy) == remedy
+  require every fault: Fault {
+    offer.faults.has(fault) == guarantees.may_cure(model, events, offer.remedy, fault)
+  }
+
+  require not_due == model.tests.keys().filter(test => {
+    guarantees.is_required(model, test) and not guarantees.needs_run(model, events, test)
+  })
+
+  require offer.retests == not_due.filter(
+    test => remedy.invalidates.has(test) or offer.faults.any(fault => fault.test == test)
+  )
+  require offer.cost == remedy.cost + offer.retests.sum(test => model.price_of(test))
+  claim is_right(model, events, offer)
+
+  prove every fault in offer.faults { guarantees.may_cure(model, events, offer.remedy, fault) }
+  prove every test in model.tests.keys() {
+    offer.faults.any(fault => fault.test == test)
+      == guarantees.may_cure_test(model, events, offer.remedy, test)
+  }
+
+  filter_same(
+    not_due,
+    test => remedy.invalidates.has(test) or offer.faults.any(fault => fault.test == test),
+    test => remedy.invalidates.has(test)
+      or guarantees.may_cure_test(model, events, offer.remedy, test),
+  )
+  prove offer.retests == guarantees.retests(model, events, offer.remedy) by {
+    unfold guarantees.retests(model, events, offer.remedy) 1
+  }
 }
 
 // Returns whether each of these faults has a remedy among the offers.
