@@ -6,6 +6,7 @@ import ./catalog { Code, Model, Yuan }
 import ./guarantees
 import ./history { Event, Fault, Limits, Repair, Results, Stamp }
 import ./offers
+import ./routing
 
 // Serial numbers have only one spelling, so that a unit can't start afresh under another.
 pub type Serial = Text
@@ -87,6 +88,8 @@ pub fn Unit.stage(self, model: Model) -> Stage {
     == (guarantees.is_fully_tested(model, @history)
       and @history.last()?.action is not some(:shipped | :scrapped | :referred))
 
+  claim result == routing.stage(model, @limits, @history)
+
   match @history.last()?.action {
     some(:shipped) => return :shipped
     some(:scrapped) => return :scrapped
@@ -105,18 +108,37 @@ pub fn Unit.stage(self, model: Model) -> Stage {
 // The unit can't ship until every symptom is cleared, so nothing is spent on one while another
 // waits for an engineer.
 fn Unit.stage_of_failing_unit(self, model: Model) -> Stage {
+  claim result == routing.stage_when_failing(model, @limits, @history)
+
   faults = history.open_faults(model, @history)
   offered = offers.for_unit(model, @history)
+  prove offers.cover(offered, faults) == routing.each_fault_has_remedy(model, @history)
   if not offers.cover(offered, faults) { return :no_remedy_left }
   if @repair_count() >= @limits.max_repairs { return :too_many_repairs }
 
   uncommitted = @uncommitted(model)
   affordable = offered.filter(offer => offer.cost <= uncommitted)
+  prove every offer in affordable {
+    every fault in offer.faults {
+      routing.has_affordable_remedy(model, @limits, @history, fault)
+    }
+  }
+
+  prove if offers.cover(affordable, faults) {
+    every fault in faults {
+      routing.has_affordable_remedy(model, @limits, @history, fault)
+    }
+  }
+
+  prove offers.cover(affordable, faults)
+    == routing.each_fault_has_affordable_remedy(model, @limits, @history)
   if offers.cover(affordable, faults) { :needs_repair } else { :over_budget }
 }
 
 // What would be left of the budget once the tests that are due have been run. It can be negative.
 pub fn Unit.uncommitted(self, model: Model) -> Yuan {
+  claim result == routing.spare_money(model, @limits, @history)
+
   @limits.budget - @spent() - model.cost_of_tests(@due_tests(model))
 }
 

@@ -1,0 +1,79 @@
+// Where NOTES.md says that a unit goes next, and which work it's then open to. Like
+// guarantees.stet, this is only for claims, and calls none of the code that it judges.
+import ./catalog { Model, Yuan }
+import ./guarantees
+import ./history { Event, Fault, Limits }
+import ./unit { Stage }
+
+// A required test stands as failed.
+pub spec fn is_failing(model: Model, events: [Event]) -> Bool {
+  any code, test in model.tests {
+    not test.is_retired and guarantees.stands_failed(model, events, code)
+  }
+}
+
+// What's left of the budget, once the tests that are due have been paid for.
+pub spec fn spare_money(model: Model, limits: Limits, events: [Event]) -> Yuan {
+  due = model.tests.keys().filter(test => guarantees.is_due(model, events, test))
+  limits.budget - events.sum(event => event.cost) - due.sum(test => model.price_of(test))
+}
+
+pub spec fn is_affordable(model: Model, limits: Limits, events: [Event], code: Str) -> Bool {
+  guarantees.cost_with_retests(model, events, code) <= spare_money(model, limits, events)
+}
+
+pub spec fn has_remedy(model: Model, events: [Event], fault: Fault) -> Bool {
+  any code, _ in model.remedies { guarantees.may_cure(model, events, code, fault) }
+}
+
+pub spec fn has_affordable_remedy(
+  model: Model,
+  limits: Limits,
+  events: [Event],
+  fault: Fault,
+) -> Bool {
+  any code, _ in model.remedies {
+    guarantees.may_cure(model, events, code, fault) and is_affordable(model, limits, events, code)
+  }
+}
+
+pub spec fn each_fault_has_remedy(model: Model, events: [Event]) -> Bool {
+  every fault: Fault {
+    if guarantees.is_open(model, events, fault) { has_remedy(model, events, fault) }
+  }
+}
+
+pub spec fn each_fault_has_affordable_remedy(
+  model: Model,
+  limits: Limits,
+  events: [Event],
+) -> Bool {
+  every fault: Fault {
+    if guarantees.is_open(model, events, fault) {
+      has_affordable_remedy(model, limits, events, fault)
+    }
+  }
+}
+
+pub spec fn stage_when_failing(model: Model, limits: Limits, events: [Event]) -> Stage {
+  opaque
+
+  if not each_fault_has_remedy(model, events) { return :no_remedy_left }
+  if events.count(event => event.action is :repaired(_)) >= limits.max_repairs {
+    return :too_many_repairs
+  }
+
+  if each_fault_has_affordable_remedy(model, limits, events) { :needs_repair } else { :over_budget }
+}
+
+pub spec fn stage(model: Model, limits: Limits, events: [Event]) -> Stage {
+  opaque
+
+  latest = events.last()?.action
+  if latest is some(:shipped) { return :shipped }
+  if latest is some(:scrapped) { return :scrapped }
+  if latest is some(:referred) { return :referred }
+  if guarantees.is_fully_tested(model, events) { return :ready_to_ship }
+  if is_failing(model, events) { return stage_when_failing(model, limits, events) }
+  if spare_money(model, limits, events) >= 0 { :needs_tests } else { :over_budget }
+}
