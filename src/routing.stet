@@ -2,7 +2,7 @@
 // guarantees.stet, this is only for claims, and calls none of the code that it judges.
 import ./catalog { Model, Yuan }
 import ./guarantees
-import ./history { Event, Fault, Limits }
+import ./history { Event, Fault, Limits, Results }
 import ./unit { Stage }
 
 // A required test stands as failed.
@@ -76,4 +76,23 @@ pub spec fn stage(model: Model, limits: Limits, events: [Event]) -> Stage {
   if guarantees.is_fully_tested(model, events) { return :ready_to_ship }
   if is_failing(model, events) { return stage_when_failing(model, limits, events) }
   if spare_money(model, limits, events) >= 0 { :needs_tests } else { :over_budget }
+}
+
+// ## The work that a unit's holder may record
+
+pub spec fn allows_repair(model: Model, limits: Limits, events: [Event], code: Str) -> Bool {
+  stage(model, limits, events) == :needs_repair
+    and is_affordable(model, limits, events, code)
+    and any fault: Fault { guarantees.may_cure(model, events, code, fault) }
+}
+
+pub spec fn allows_results(
+  model: Model,
+  limits: Limits,
+  events: [Event],
+  results: Results,
+) -> Bool {
+  stage(model, limits, events) is :needs_tests | :ready_to_ship
+    and (not results.passed.is_empty() or not results.faults.is_empty())
+    and every test in results.passed { guarantees.is_due(model, events, test) }
 }

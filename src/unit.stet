@@ -90,6 +90,15 @@ pub fn Unit.stage(self, model: Model) -> Stage {
 
   claim result == routing.stage(model, @limits, @history)
 
+  // Nobody is sent a unit that they can do nothing with.
+  claim if result == :needs_tests {
+    any test, _ in model.tests { guarantees.is_due(model, @history, test) }
+  }
+
+  claim if result == :needs_repair {
+    any code, _ in model.remedies { routing.allows_repair(model, @limits, @history, code) }
+  }
+
   match @history.last()?.action {
     some(:shipped) => return :shipped
     some(:scrapped) => return :scrapped
@@ -145,6 +154,11 @@ pub fn Unit.uncommitted(self, model: Model) -> Yuan {
 // ## Claims
 
 pub fn Unit.hand_to(edit self, model: Model, worker: Str, role: Role) {
+  claim succeeds
+    == ((old @holder is none or old @holder == worker)
+      and routing.stage(model, old @limits, old @history).bench == role)
+  claim if succeeds { @holder == worker }
+
   if @holder is some(holder) and holder != worker {
     fail error.conflict("someone else has claimed this unit", code: "claimed")
   }
@@ -161,6 +175,9 @@ pub fn Unit.release(edit self) { @holder = none }
 // A pass counts only for a test that's due. A symptom is accepted for any test, so that a unit
 // which is seen to misbehave doesn't ship on an earlier pass. Only due tests are charged for.
 pub fn Unit.record_results(edit self, model: Model, take results: Results, take stamp: Stamp) {
+  claim succeeds
+    == (old @holder == stamp.by
+      and routing.allows_results(model, old @limits, old @history, results))
   claim if succeeds {
     @history.last() is some(event)
       and event.action == :tested(results)
@@ -199,6 +216,9 @@ pub fn Unit.record_results(edit self, model: Model, take results: Results, take 
 }
 
 pub fn Unit.repair(edit self, model: Model, remedy: Str, take stamp: Stamp) {
+  claim succeeds
+    == (old @holder == stamp.by and routing.allows_repair(model, old @limits, old @history, remedy))
+
   // The store's rules rely on this: it only adds one event to an open unit's history.
   claim if succeeds {
     not (old self).is_closed()
@@ -261,6 +281,9 @@ pub fn Unit.repair(edit self, model: Model, remedy: Str, take stamp: Stamp) {
 
 pub fn Unit.ship(edit self, model: Model, take stamp: Stamp) {
   claim if succeeds { guarantees.is_fully_tested(model, @history) }
+  claim succeeds
+    == (old @holder == stamp.by
+      and routing.stage(model, old @limits, old @history) == :ready_to_ship)
 
   @check_holder(stamp.by)
   stage = @stage(model)
@@ -272,6 +295,8 @@ pub fn Unit.ship(edit self, model: Model, take stamp: Stamp) {
 // Hands the unit to the engineers, as for a remedy that's over its budget, or a symptom that the
 // catalog lacks.
 pub fn Unit.refer(edit self, take stamp: Stamp) {
+  claim succeeds == (old @holder == stamp.by)
+
   @check_holder(stamp.by)
   @release()
   @history.push(Event { action: :referred, stamp })
@@ -299,6 +324,11 @@ fn Unit.release_if_done(edit self, model: Model, role: Role) {
 
 // This also answers a referral, so an engineer declines one by leaving the limits as they are.
 pub fn Unit.approve(edit self, limits: Limits, take stamp: Stamp) {
+  claim succeeds
+    == (not (old self).is_closed()
+      and (old @history).sum(event => event.cost) <= limits.budget
+      and (old @history).count(event => event.action is :repaired(_)) <= limits.max_repairs)
+
   @check_open()
   if limits.budget < @spent() or limits.max_repairs < @repair_count() {
     fail error.conflict("the unit has already had more than that", code: "already_used")
@@ -310,6 +340,8 @@ pub fn Unit.approve(edit self, limits: Limits, take stamp: Stamp) {
 
 // The service only refers a unit for scrapping. An engineer decides, and may scrap any other too.
 pub fn Unit.scrap(edit self, take stamp: Stamp) {
+  claim succeeds == not (old self).is_closed()
+
   @check_open()
   @release()
   @history.push(Event { action: :scrapped, stamp })
