@@ -260,6 +260,9 @@ pub fn Unit.repair(edit self, model: Model, remedy: Str, take stamp: Stamp) {
     }
   }
 
+  // No repair leaves a unit unable to pay for the tests that it then owes.
+  claim if succeeds { routing.spare_money(model, @limits, @history) >= 0 }
+
   @check_bench(model, stamp.by, :repairer)
   known = model.remedies.get(remedy) else fail catalog.unknown_remedy("remedy")
   offered = offers.for_unit(model, @history)
@@ -275,7 +278,10 @@ pub fn Unit.repair(edit self, model: Model, remedy: Str, take stamp: Stamp) {
   repair = Repair(model, @history, offer.remedy, known)
   prove repair.faults.has(offer.faults[0])
   prove every fault in repair.faults { guarantees.is_use(model, @history, remedy, known, fault) }
+  spec earlier = @history
+  spec recorded = repair
   @history.push(Event { action: :repaired(repair), cost: known.cost, stamp })
+  proof routing.repair_costs_as_offered(model, @limits, earlier, @history, recorded)
   @release_if_done(model, :repairer)
 }
 
