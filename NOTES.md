@@ -28,7 +28,7 @@ None.
 - A repair always repeats the tests of the symptoms that it's used on, even if the catalog doesn't list them.
 - A test that's added to what a remedy invalidates is repeated on every unshipped unit that had the remedy. A test that's taken off is still owed by the units that were repaired while it was listed.
 - A remedy has also failed if a symptom that it cleared comes back before any other repair. If a later repair brought the symptom back, the remedy is suggested again.
-- Suggestions are ranked by cost divided by chance of success, lowest first, then by chance, then by code. The cost includes the tests that the repair adds. The chance is (fixed + 1) / (fixed + failed + 2), over that model's units with those symptoms.
+- Suggestions are ranked by cost divided by chance of success, lowest first, then by chance, then by code. The cost includes the tests that the repair adds. The chance is (fixed + 1) / (fixed + failed + 2), over that model's units with those symptoms. Both figures are compared as they're shown, rounded to the fen and to four places.
 - The report counts a repair once for each symptom that it was used on, and its spending leaves out tests. A repair stays `pending` until that symptom's test is run.
 
 **Money and limits**
