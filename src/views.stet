@@ -1,10 +1,12 @@
 // How units are shown to callers.
 import format
 import json { Json }
-import ./catalog { Code, Yuan }
+import ./catalog { Code, Model, Yuan }
+import ./guarantees
 import ./history { Action, Fault }
 import ./offers
 import ./ranking { Ranked }
+import ./routing
 import ./state { State }
 import ./tally { Rate, Tally }
 import ./unit { Serial, Stage, Unit }
@@ -27,6 +29,8 @@ pub data UnitSummary {
 pub UnitSummary is Json { writes_null = true }
 
 pub fn summary(state: State, serial: Serial, unit: Unit) -> UnitSummary {
+  claim state.models.row(unit.model) is some(model) and is_right_summary(model, unit, result)
+
   model = state.model_of(unit)
   is_open = not unit.is_closed()
   UnitSummary {
@@ -44,9 +48,34 @@ pub fn summary(state: State, serial: Serial, unit: Unit) -> UnitSummary {
   }
 }
 
+spec fn is_right_summary(model: Model, unit: Unit, shown: UnitSummary) -> Bool {
+  is_open = unit.history.last()?.action is not some(:shipped | :scrapped)
+  shown.stage == routing.stage(model, unit.limits, unit.history)
+    and shown.spent == unit.history.sum(event => event.cost)
+    and shown.budget == unit.limits.budget
+    and every test: Code {
+      shown.due_tests.has(test) == (is_open and guarantees.is_due(model, unit.history, test))
+    }
+    and every fault: Fault {
+      shown.faults.has(fault) == (is_open and guarantees.is_open(model, unit.history, fault))
+    }
+}
+
 pub data UnitView is Json { summary: format.Flat<UnitSummary>, suggestions: List<Suggestion> }
 
 pub fn unit_view(state: State, serial: Serial, unit: Unit) -> UnitView {
+  claim state.models.row(unit.model) is some(model)
+    and is_right_summary(model, unit, result.summary.value)
+    and (unit.is_closed() or are_right_suggestions(model, unit, result.suggestions))
+  claim if unit.is_closed() { result.suggestions.is_empty() }
+
+  // A repairer is never shown a remedy for a symptom that it has failed on.
+  claim every shown in result.suggestions {
+    not shown.symptoms.is_empty() and every symptom in shown.symptoms {
+      not guarantees.has_failed_on(unit.history, shown.remedy, symptom)
+    }
+  }
+
   UnitView {
     summary: format.Flat(summary(state, serial, unit)),
     suggestions: if unit.is_closed() { [] } else { suggestions(state, unit) },
@@ -66,11 +95,39 @@ data Suggestion is Json {
 }
 
 fn suggestions(state: State, unit: Unit) -> List<Suggestion> {
+  claim state.models.row(unit.model) is some(model) and are_right_suggestions(model, unit, result)
+
   model = state.model_of(unit)
   uncommitted = unit.uncommitted(model)
   offered = offers.for_unit(model, unit.history)
   ranked = ranking.rank(offered, (remedy, symptom) => state.tally(unit.model, remedy, symptom))
-  ranked.map((Ranked { offer, record, chance, expected_cost }) => Suggestion {
+  prove every each in ranked { offered.has(each.offer) }
+  prove every each in ranked {
+    offers.is_right(model, unit.history, each.offer) and not each.offer.faults.is_empty()
+  }
+
+  prove every offer in offered {
+    any each in ranked { each.offer == offer }
+  }
+
+  all = ranked.map(each => Suggestion(model, each, uncommitted))
+  prove every i in 0..all.size { is_right_suggestion(model, unit, all[i]) } by {
+    shows_offer(model, unit, ranked[i], all[i])
+  }
+
+  prove every each in ranked {
+    any shown in all {
+      shown.remedy == each.offer.remedy
+        and every fault in each.offer.faults { shown.symptoms.has(fault.symptom) }
+    }
+  }
+
+  all
+}
+
+fn Suggestion.new(model: Model, ranked: Ranked, uncommitted: Yuan) -> Suggestion {
+  Ranked { offer, record, chance, expected_cost } = ranked
+  Suggestion {
     remedy: offer.remedy,
     name: model.remedies.get(offer.remedy)?.name else panic("offers come from the catalog"),
     symptoms: offer.faults.map(fault => fault.symptom),
@@ -80,7 +137,45 @@ fn suggestions(state: State, unit: Unit) -> List<Suggestion> {
     record,
     chance,
     expected_cost,
-  })
+  }
+}
+
+proof fn shows_offer(model: Model, unit: Unit, ranked: Ranked, shown: Suggestion) {
+  require offers.is_right(model, unit.history, ranked.offer) and not ranked.offer.faults.is_empty()
+  require ranking.is_weighed_right(
+    ranked.offer.cost, ranked.record, ranked.chance, ranked.expected_cost,
+  )
+  require shown == Suggestion(model, ranked, routing.spare_money(model, unit.limits, unit.history))
+  claim is_right_suggestion(model, unit, shown)
+}
+
+// Every remedy that's worth trying is there, with the best first.
+spec fn are_right_suggestions(model: Model, unit: Unit, all: [Suggestion]) -> Bool {
+  every shown in all { is_right_suggestion(model, unit, shown) }
+    and every code, _ in model.remedies {
+      every fault: Fault {
+        if guarantees.may_cure(model, unit.history, code, fault) {
+          any shown in all { shown.remedy == code and shown.symptoms.has(fault.symptom) }
+        }
+      }
+    }
+    and every j in 0..all.size {
+      every i in 0..j { all[i].expected_cost <= all[j].expected_cost }
+    }
+}
+
+spec fn is_right_suggestion(model: Model, unit: Unit, shown: Suggestion) -> Bool {
+  not shown.symptoms.is_empty()
+    and every symptom in shown.symptoms {
+      any fault: Fault {
+        fault.symptom == symptom and guarantees.may_cure(model, unit.history, shown.remedy, fault)
+      }
+    }
+    and shown.retests == guarantees.retests(model, unit.history, shown.remedy)
+    and shown.cost == guarantees.cost_with_retests(model, unit.history, shown.remedy)
+    and shown.needs_approval
+      != routing.is_affordable(model, unit.limits, unit.history, shown.remedy)
+    and ranking.is_weighed_right(shown.cost, shown.record, shown.chance, shown.expected_cost)
 }
 
 data EventView is Json { action: format.Flat<Action>, cost: Yuan, by: Text, at: Moment, note: Text }
