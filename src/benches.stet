@@ -88,65 +88,66 @@ fn record_results(
   serial: Serial,
   found: Findings,
 ) -> Response {
-  act_as([:tester], caller, request, serial, found.note, (unit, model, stamp) => {
-    unit.record_results(model, Results(model, found.passed, found.symptoms), stamp)
+  database.write(request, caller, (state, tx) => {
+    access.require_role(state, tx, [:tester])
+    var unit = error.found(state.units.get(serial))
+    model = state.model_of(unit)
+    results = Results(model, found.passed, found.symptoms)
+    unit.record_results(model, results, new_stamp(tx, found.note))
+    save(edit state, serial, unit)
   })
 }
 
 data NewRepair is Json { remedy: Code, note: Note = "" }
 
 fn repair(caller: SignedIn<Text>, request: Request, serial: Serial, new: NewRepair) -> Response {
-  act_as([:repairer], caller, request, serial, new.note, (unit, model, stamp) => {
-    unit.repair(model, new.remedy, stamp)
+  database.write(request, caller, (state, tx) => {
+    access.require_role(state, tx, [:repairer])
+    var unit = error.found(state.units.get(serial))
+    unit.repair(state.model_of(unit), new.remedy, new_stamp(tx, new.note))
+    save(edit state, serial, unit)
   })
 }
 
 fn ship(caller: SignedIn<Text>, request: Request, serial: Serial) -> Response {
-  act_as([:tester], caller, request, serial, "", (unit, model, stamp) => unit.ship(model, stamp))
+  database.write(request, caller, (state, tx) => {
+    access.require_role(state, tx, [:tester])
+    var unit = error.found(state.units.get(serial))
+    unit.ship(state.model_of(unit), new_stamp(tx, ""))
+    save(edit state, serial, unit)
+  })
 }
 
 data Reason is Json { note: Note }
 
 fn refer(caller: SignedIn<Text>, request: Request, serial: Serial, reason: Reason) -> Response {
-  act_as(
-    [:tester, :repairer],
-    caller,
-    request,
-    serial,
-    reason.note,
-    (unit, _, stamp) => unit.refer(stamp),
-  )
+  database.write(request, caller, (state, tx) => {
+    access.require_role(state, tx, [:tester, :repairer])
+    var unit = error.found(state.units.get(serial))
+    unit.refer(new_stamp(tx, reason.note))
+    save(edit state, serial, unit)
+  })
 }
 
 // A limit that's left out stays as it is.
 data Approval is Json { budget: Budget?, max_repairs: RepairLimit?, note: Note = "" }
 
 fn approve(caller: SignedIn<Text>, request: Request, serial: Serial, new: Approval) -> Response {
-  act_as([:engineer], caller, request, serial, new.note, (unit, _, stamp) => {
+  database.write(request, caller, (state, tx) => {
+    access.require_role(state, tx, [:engineer])
+    var unit = error.found(state.units.get(serial))
     budget = new.budget else unit.limits.budget
     max_repairs = new.max_repairs else unit.limits.max_repairs
-    unit.approve(Limits { budget, max_repairs }, stamp)
+    unit.approve(Limits { budget, max_repairs }, new_stamp(tx, new.note))
+    save(edit state, serial, unit)
   })
 }
 
 fn scrap(caller: SignedIn<Text>, request: Request, serial: Serial, reason: Reason) -> Response {
-  act_as([:engineer], caller, request, serial, reason.note, (unit, _, stamp) => unit.scrap(stamp))
-}
-
-// Adds to a unit's history, if the caller has one of these roles.
-inline fn act_as(
-  roles: [Role],
-  caller: SignedIn<Text>,
-  request: Request,
-  serial: Serial,
-  note: Note,
-  act: pure fn(edit Unit, Model, Stamp) fails error.Error,
-) -> Response {
   database.write(request, caller, (state, tx) => {
-    access.require_role(state, tx, roles)
+    access.require_role(state, tx, [:engineer])
     var unit = error.found(state.units.get(serial))
-    model = state.model_of(unit)
-    act(edit unit, model, new_stamp(tx, note))
+    unit.scrap(new_stamp(tx, reason.note))
     save(edit state, serial, unit)
   })
 }

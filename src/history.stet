@@ -55,11 +55,10 @@ pub fn Results.new(model: Model, passed: TestCodes, symptoms: SymptomCodes) -> R
     })
 
   if not passed.all(test => model.tests.has(test)) { fail catalog.unknown_test("passed") }
-  var faults = List<Fault>()
-  for symptom in symptoms {
+  faults = symptoms.keys().map(symptom => {
     known = model.symptoms.get(symptom) else fail catalog.unknown_symptom("symptoms")
-    faults.push(Fault { test: known.test, symptom })
-  }
+    Fault { test: known.test, symptom }
+  })
 
   if faults.any(fault => passed.has(fault.test)) {
     fail error.bad_request("a test that shows a symptom hasn't passed", code: "passed_and_failed")

@@ -81,6 +81,8 @@ pub spec fn stage(model: Model, limits: Limits, events: [Event]) -> Stage {
 // ## The work that a unit's holder may record
 
 pub spec fn allows_repair(model: Model, limits: Limits, events: [Event], code: Str) -> Bool {
+  opaque
+
   stage(model, limits, events) == :needs_repair
     and is_affordable(model, limits, events, code)
     and any fault: Fault { guarantees.may_cure(model, events, code, fault) }
@@ -92,6 +94,8 @@ pub spec fn allows_results(
   events: [Event],
   results: Results,
 ) -> Bool {
+  opaque
+
   stage(model, limits, events) is :needs_tests | :ready_to_ship
     and (not results.passed.is_empty() or not results.faults.is_empty())
     and every test in results.passed { guarantees.is_due(model, events, test) }

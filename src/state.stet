@@ -84,13 +84,16 @@ pub State is saved_state.Stored {
       guarantees.respects_claim(was, now, tx.user_id, is_supervisor)
     })
 
-    tx.guard_rule("nobody takes a unit that someone else has claimed", one_bench)
+    kept_one_bench = tx.keeps_rule("nobody takes a unit that someone else has claimed", one_bench)
+    proved require kept_one_bench
 
     only_holder_works = units.all_changes(before.units, (_, was, now) => {
       guarantees.is_authorized(was, now, tx.user_id, role)
     })
 
-    tx.guard_rule("work is recorded by the right person, in their own name", only_holder_works)
+    kept_only_holder_works =
+      tx.keeps_rule("work is recorded by the right person, in their own name", only_holder_works)
+    proved require kept_only_holder_works
 
     ships_tested = units.all_changes(before.units, (_, was, now) => {
       if not guarantees.has_shipped(now) or guarantees.has_shipped(was) { return true }
@@ -130,7 +133,8 @@ pub State is saved_state.Stored {
         and guarantees.has_usual_limits(model, unit)
     })
 
-    tx.guard_rule("only an engineer sets a unit's limits", limits_hold)
+    kept_limits_hold = tx.keeps_rule("only an engineer sets a unit's limits", limits_hold)
+    proved require kept_limits_hold
   }
 }
 

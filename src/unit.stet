@@ -151,6 +151,19 @@ pub fn Unit.uncommitted(self, model: Model) -> Yuan {
   @limits.budget - @spent() - model.cost_of_tests(@due_tests(model))
 }
 
+// The store's rules rely on this: each kind of work adds one event to an open unit's history, and
+// may end the claim on it.
+spec fn adds_one_event(was: Unit, now: Unit, stamp: Stamp) -> Bool {
+  not was.is_closed()
+    and now.model == was.model
+    and (now.holder is none or now.holder == was.holder)
+    and now.history.size == was.history.size + 1
+    and every i in 0..was.history.size { identical(now.history[i], was.history[i]) }
+    and now.history.last() is some(event)
+    and event.stamp == stamp
+    and now.limits == if event.action is :approved(limits) { limits } else { was.limits }
+}
+
 // ## Claims
 
 pub fn Unit.hand_to(edit self, model: Model, worker: Str, role: Role) {
@@ -178,9 +191,11 @@ pub fn Unit.record_results(edit self, model: Model, take results: Results, take 
   claim succeeds
     == (old @holder == stamp.by
       and routing.allows_results(model, old @limits, old @history, results))
+  claim if succeeds { adds_one_event(old self, self, stamp) }
   claim if succeeds {
     @history.last() is some(event)
-      and event.action == :tested(results)
+      and event.action is :tested(recorded)
+      and identical(recorded, results)
       and guarantees.is_charged_right(model, old @history, event)
   }
 
@@ -219,13 +234,7 @@ pub fn Unit.repair(edit self, model: Model, remedy: Str, take stamp: Stamp) {
   claim succeeds
     == (old @holder == stamp.by and routing.allows_repair(model, old @limits, old @history, remedy))
 
-  // The store's rules rely on this: it only adds one event to an open unit's history.
-  claim if succeeds {
-    not (old self).is_closed()
-      and @model == old @model
-      and @history.size == (old @history).size + 1
-      and every i in 0..(old @history).size { @history[i] == (old @history)[i] }
-  }
+  claim if succeeds { adds_one_event(old self, self, stamp) }
 
   claim if succeeds {
     @history.last()?.action is some(:repaired(done))
@@ -290,6 +299,9 @@ pub fn Unit.ship(edit self, model: Model, take stamp: Stamp) {
   claim succeeds
     == (old @holder == stamp.by
       and routing.stage(model, old @limits, old @history) == :ready_to_ship)
+  claim if succeeds {
+    adds_one_event(old self, self, stamp) and @history.last()?.action is some(:shipped)
+  }
 
   @check_holder(stamp.by)
   stage = @stage(model)
@@ -302,6 +314,9 @@ pub fn Unit.ship(edit self, model: Model, take stamp: Stamp) {
 // catalog lacks.
 pub fn Unit.refer(edit self, take stamp: Stamp) {
   claim succeeds == (old @holder == stamp.by)
+  claim if succeeds {
+    adds_one_event(old self, self, stamp) and @history.last()?.action is some(:referred)
+  }
 
   @check_holder(stamp.by)
   @release()
@@ -334,6 +349,9 @@ pub fn Unit.approve(edit self, limits: Limits, take stamp: Stamp) {
     == (not (old self).is_closed()
       and (old @history).sum(event => event.cost) <= limits.budget
       and (old @history).count(event => event.action is :repaired(_)) <= limits.max_repairs)
+  claim if succeeds {
+    adds_one_event(old self, self, stamp) and @history.last()?.action == some(:approved(limits))
+  }
 
   @check_open()
   if limits.budget < @spent() or limits.max_repairs < @repair_count() {
@@ -347,6 +365,9 @@ pub fn Unit.approve(edit self, limits: Limits, take stamp: Stamp) {
 // The service only refers a unit for scrapping. An engineer decides, and may scrap any other too.
 pub fn Unit.scrap(edit self, take stamp: Stamp) {
   claim succeeds == not (old self).is_closed()
+  claim if succeeds {
+    adds_one_event(old self, self, stamp) and @history.last()?.action is some(:scrapped)
+  }
 
   @check_open()
   @release()

@@ -49,6 +49,8 @@ pub fn summary(state: State, serial: Serial, unit: Unit) -> UnitSummary {
 }
 
 spec fn is_right_summary(model: Model, unit: Unit, shown: UnitSummary) -> Bool {
+  opaque
+
   is_open = unit.history.last()?.action is not some(:shipped | :scrapped)
   shown.stage == routing.stage(model, unit.limits, unit.history)
     and shown.spent == unit.history.sum(event => event.cost)
@@ -151,6 +153,8 @@ proof fn shows_offer(model: Model, unit: Unit, ranked: Ranked, shown: Suggestion
 
 // Every remedy that's worth trying is there, with the best first.
 spec fn are_right_suggestions(model: Model, unit: Unit, all: [Suggestion]) -> Bool {
+  opaque
+
   every shown in all { is_right_suggestion(model, unit, shown) }
     and every code, _ in model.remedies {
       every fault: Fault {
