@@ -240,6 +240,12 @@ pub fn has_usual_limits(model: Model, unit: Unit) -> Bool {
     and unit.limits.max_repairs == model.settings.max_repairs
 }
 
+// A unit's limits change only by an approval in its history, and to what that says.
+pub fn has_approved_limits(was: Unit, now: Unit) -> Bool {
+  added = now.history.get(was.history.size)?.action
+  now.limits == if added is some(:approved(limits)) { limits } else { was.limits }
+}
+
 // A new unit has had only its final test, which is free.
 pub fn is_fresh(unit: Unit) -> Bool {
   unit.history.size == 1 and unit.history[0].action is :tested(_) and unit.history[0].cost == 0

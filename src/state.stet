@@ -126,11 +126,11 @@ pub State is saved_state.Stored {
       tx.keeps_rule("a repair invalidates just the tests that it disturbs", repeats_tests)
     proved require kept_repeats_tests
 
-    limits_hold = role == :engineer or units.all_changes(before.units, (_, was, now) => {
-      if was is some(old_unit) { return now?.limits == old_unit.limits }
-      now is some(unit)
-        and models.get(unit.model) is some(model)
-        and guarantees.has_usual_limits(model, unit)
+    // Only an engineer can add an approval, by the rule on who records work.
+    limits_hold = units.all_changes(before.units, (_, was, now) => {
+      new_unit = now else return true
+      if was is some(old_unit) { return guarantees.has_approved_limits(old_unit, new_unit) }
+      models.get(new_unit.model) is some(model) and guarantees.has_usual_limits(model, new_unit)
     })
 
     kept_limits_hold = tx.keeps_rule("only an engineer sets a unit's limits", limits_hold)

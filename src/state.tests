@@ -150,6 +150,13 @@ test "only an engineer sets a unit's limits" {
   expect not is_allowed(factory(), "tao", state => state.units.put("A1", lavish))
 }
 
+test "not even an engineer changes a unit's limits without an approval in its history" {
+  var generous = engraver()
+  generous.settings.budget = 900
+  lavish = Unit("e40", generous, results([], []), stamp("tao"))
+  expect not may_replace(received([], []), "en", lavish)
+}
+
 test "only an engineer scraps a unit" {
   (unit, user_id) = (received([], []), each("tao", "ren", "en", "admin"))
   var scrapped = copy unit
