@@ -198,6 +198,13 @@ pub fn invalidates_right(model: Model, repair: Repair) -> Bool {
     })
 }
 
+// Units' histories refer to the catalog, and past repairs were judged by each symptom's test.
+pub fn keeps_catalog(was: Model, now: Model) -> Bool {
+  every code, _ in was.tests { now.tests.has(code) }
+    and every code, _ in was.remedies { now.remedies.has(code) }
+    and every code, symptom in was.symptoms { now.symptoms.get(code)?.test == symptom.test }
+}
+
 // Here and below, `was` and `now` are one unit before and after a change, or none if it isn't
 // there.
 pub fn keeps_history(was: Unit?, now: Unit?) -> Bool {

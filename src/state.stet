@@ -71,6 +71,15 @@ pub State is saved_state.Stored {
       tx.keeps_rule("only an engineer changes a model's catalog", only_engineers)
     proved require kept_only_engineers
 
+    catalog_is_kept = models.all_changes(before.models, (_, was, now) => {
+      old_model = was else return true
+      now is some(new_model) and guarantees.keeps_catalog(old_model, new_model)
+    })
+
+    kept_catalog_is_kept =
+      tx.keeps_rule("a catalog loses nothing, and a symptom stays with its test", catalog_is_kept)
+    proved require kept_catalog_is_kept
+
     history_is_kept =
       units.all_changes(before.units, (_, was, now) => guarantees.keeps_history(was, now))
     kept_history_is_kept = tx.keeps_rule(

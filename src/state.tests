@@ -37,6 +37,32 @@ test "only an engineer changes a model's catalog" {
   expect is_added == (user_id == "en")
 }
 
+// Returns the engraver with a test, a symptom and a remedy added, unless they're `left_out`.
+fn extended(left_out: Str, hum_test: catalog.Code = "motor") -> Frozen<Model> {
+  var model = engraver()
+  if left_out != "lid" {
+    model.put_test("lid", Test { name: "Lid interlock", cost: 1 })
+  }
+
+  if left_out != "hum" {
+    model.put_symptom("hum", catalog.Symptom { name: "Hum", test: hum_test })
+  }
+
+  if left_out != "oil" { model.put_remedy("oil", remedy(1, ["stalls"], [])) }
+  Frozen.of(model)
+}
+
+test "a catalog loses nothing, and a symptom stays with its test" {
+  var before = factory()
+  before.models.put("e40", extended(""))
+  model = extended(each("lid", "hum", "oil"))
+  moved = extended("", hum_test: "power")
+  expect is_allowed(factory(), "en", state => state.models.put("e40", model))
+  expect not is_allowed(before, "en", state => state.models.put("e40", model))
+  expect not is_allowed(before, "en", state => state.models.put("e40", moved))
+  expect not is_allowed(before, "en", state => state.models.remove("e40"))
+}
+
 fn factory_with(take unit: Unit) -> State {
   var state = factory()
   state.units.put("A1", unit)
