@@ -1,20 +1,29 @@
 // Runs random rework on a real unit and on a plain model of one, and compares them at each step.
 // The model keeps running notes, as a paper tag would, and calls none of the code that it checks.
 import random
-import ./catalog { Budget, Code, Model, RepairLimit, Yuan }
+import ./catalog { Budget, Code, Model, RepairLimit, Symptom, Test, Yuan }
 import ./fixtures { engraver, received, stamp }
 import ./history { Limits, Outcome, Results }
 import ./offers
-import ./unit { Stage, Unit }
+import ./unit { Role, Stage, Unit }
 
 type Step =
-  | pass(Code)
-  | observe(List<Code>)
+  | report(passed: List<Code>, seen: List<Code>)
   | repair(Code)
-  | refer
+  | refer(Role)
   | approve(Budget, RepairLimit)
   | ship
   | scrap
+
+// Returns whose bench the step is taken at, or none if it's an engineer's.
+fn Step.worker(self) -> Role? {
+  match self {
+    :report(_, _) | :ship => :tester
+    :repair(_) => :repairer
+    :refer(role) => role
+    :approve(_, _) | :scrap => none
+  }
+}
 
 // What the tag says about one test since it was last run.
 data Line {
@@ -28,43 +37,57 @@ data Line {
 data Trial { remedy: Code, symptom: Code, outcome: Outcome = :pending, is_settled: Bool = false }
 
 data Tag {
-  lines: Map<Code, Line> =
-    Map.of_pairs([("focus", Line {}), ("motor", Line {}), ("power", Line {})]),
+  lines: Map<Code, Line> = Map(),
   trials: List<Trial> = [],
   spent: Yuan = 0,
-  budget: Yuan = 500,
+  budget: Yuan,
   repairs: Int = 0,
-  max_repairs: Int = 4,
+  max_repairs: Int,
   set_aside: Stage? = none,
+  holder: Role? = none,
 }
 
 fn known<T>(take value: T?) -> T {
   value else panic("the steps only name what's in the catalog")
 }
 
+fn required(model: Model) -> List<Code> {
+  model.tests.filter_map((code, test) => if test.is_retired { none } else { some(code) })
+}
+
+fn test_of(model: Model, symptom: Code) -> Code { known(model.symptoms.get(symptom)).test }
+
+// The final test is free.
+fn Tag.new(model: Model, passed: [Code], seen: [Code]) -> Tag {
+  var tag = Tag { budget: model.settings.budget, max_repairs: model.settings.max_repairs }
+  tag.note_results(model, passed, seen)
+  Tag { ..tag, spent: 0 }
+}
+
+fn Tag.line(self, test: Code) -> Line { @lines.get(test) else Line {} }
+
 fn Tag.due(self, model: Model) -> List<Code> {
-  @lines.filter_map((test, line) => {
+  required(model).filter(test => {
+    line = @line(test)
     is_disturbed =
       line.remedies_since.any(code => known(model.remedies.get(code)).invalidates.has(test))
-    is_due = not line.has_run or line.is_crossed_out or is_disturbed
-    if is_due and not known(model.tests.get(test)).is_retired { some(test) } else { none }
+    not line.has_run or line.is_crossed_out or is_disturbed
   })
 }
 
 fn Tag.symptoms(self, model: Model) -> List<Code> {
-  @lines.keys()
-    .filter(test => not known(model.tests.get(test)).is_retired and not @due(model).has(test))
-    .flat_map(test => known(@lines.get(test)).symptoms)
+  due = @due(model)
+  required(model).filter(test => not due.has(test)).flat_map(test => @line(test).symptoms)
 }
 
 // A symptom stays on the tag until its test is next run, even if its line is crossed out.
 fn Tag.outstanding(self, model: Model) -> Set<Code> {
-  tests = @lines.keys().filter(test => not known(model.tests.get(test)).is_retired)
-  Set.of(tests.flat_map(test => known(@lines.get(test)).symptoms))
+  Set.of(required(model).flat_map(test => @line(test).symptoms))
 }
 
 fn Tag.could_help(self, model: Model, remedy: Code, symptom: Code) -> Bool {
-  known(model.remedies.get(remedy)).treats.has(symptom) and not @trials.any(trial => {
+  listed = known(model.remedies.get(remedy))
+  not listed.is_retired and listed.treats.has(symptom) and not @trials.any(trial => {
     trial.remedy == remedy and trial.symptom == symptom and trial.outcome == :failed
   })
 }
@@ -73,9 +96,12 @@ fn Tag.targets(self, model: Model, remedy: Code) -> List<Code> {
   @symptoms(model).filter(symptom => @could_help(model, remedy, symptom))
 }
 
-fn Tag.fits_budget(self, model: Model) -> Bool {
-  @spent + @due(model).sum(test => known(model.tests.get(test)).cost) <= @budget
+// What the unit will have cost once its due tests have been run.
+fn Tag.committed(self, model: Model) -> Yuan {
+  @spent + @due(model).sum(test => known(model.tests.get(test)).cost)
 }
+
+fn Tag.fits_budget(self, model: Model) -> Bool { @committed(model) <= @budget }
 
 fn Tag.after_repair(self, model: Model, code: Code) -> Tag {
   remedy = known(model.remedies.get(code))
@@ -95,6 +121,20 @@ fn Tag.after_repair(self, model: Model, code: Code) -> Tag {
   }
 
   next
+}
+
+data Quote { remedy: Code, symptoms: List<Code>, retests: List<Code>, cost: Yuan }
+
+// Prices each remedy that could help, by trying it on a copy of the tag.
+fn Tag.quotes(self, model: Model) -> List<Quote> {
+  due = @due(model)
+  model.remedies.keys().filter_map(remedy => {
+    symptoms = @targets(model, remedy)
+    if symptoms.is_empty() { return none }
+    after = @after_repair(model, remedy)
+    retests = after.due(model).filter(test => not due.has(test))
+    Quote { remedy, symptoms, retests, cost: after.committed(model) - @committed(model) }
+  })
 }
 
 fn Tag.stage(self, model: Model) -> Stage {
@@ -124,86 +164,138 @@ fn Tag.note_run(edit self, model: Model, test: Code, seen: [Code]) {
   }
 }
 
-// Returns whether the step is allowed.
-fn Tag.take_step(edit self, model: Model, step: Step) -> Bool {
-  stage = @stage(model)
-  if stage is :shipped | :scrapped { return false }
-  is_with_testers = stage is :needs_tests | :ready_to_ship
-  match step {
-    :pass(test) => {
-      if not is_with_testers or not @due(model).has(test) { return false }
-      @note_run(model, test, [])
-    }
-    :observe(seen) => {
-      tests = Set.of(seen.map(symptom => known(model.symptoms.get(symptom)).test))
-      if not is_with_testers or tests.any(test => known(model.tests.get(test)).is_retired) {
-        return false
-      }
+fn Tag.note_results(edit self, model: Model, passed: [Code], seen: [Code]) {
+  for test in model.tests.keys() {
+    shown = seen.filter(symptom => test_of(model, symptom) == test)
+    if passed.has(test) or not shown.is_empty() { @note_run(model, test, shown) }
+  }
+}
 
-      for test in tests {
-        @note_run(
-          model,
-          test,
-          seen.filter(symptom => known(model.symptoms.get(symptom)).test == test),
-        )
-      }
+fn Tag.bench(self, model: Model) -> Role? {
+  match @stage(model) {
+    :needs_tests | :ready_to_ship => :tester
+    :needs_repair => :repairer
+    else => none
+  }
+}
+
+// Returns whether the step is allowed. A worker first tries to claim the unit. They may still hold
+// it from an earlier step, even if an engineer has since sent it elsewhere.
+fn Tag.take_step(edit self, model: Model, step: Step) -> Bool {
+  if @set_aside is some(:shipped | :scrapped) { return false }
+  worker = step.worker() else return @do_work(model, step)
+  if @holder != worker {
+    @holder = if @bench(model) == worker { worker } else { none }
+  }
+
+  if @holder is none or not @do_work(model, step) { return false }
+  if @bench(model) != worker { @holder = none }
+  true
+}
+
+fn Tag.do_work(edit self, model: Model, step: Step) -> Bool {
+  match step {
+    :report(passed, seen) => {
+      if @bench(model) != :tester or (passed.is_empty() and seen.is_empty()) { return false }
+      if not passed.all(test => @due(model).has(test)) { return false }
+      failed = seen.map(symptom => test_of(model, symptom))
+      if failed.any(test => passed.has(test) or not required(model).has(test)) { return false }
+      @note_results(model, passed, seen)
     }
     :repair(code) => {
-      if stage != :needs_repair or @targets(model, code).is_empty() { return false }
+      if @stage(model) != :needs_repair or @targets(model, code).is_empty() { return false }
       if not @after_repair(model, code).fits_budget(model) { return false }
       self = @after_repair(model, code)
     }
-    :refer => if is_with_testers { @set_aside = :referred } else { return false }
+    :refer(_) => @set_aside = :referred
     :approve(budget, max_repairs) => {
       if budget < @spent or max_repairs < @repairs { return false }
       self = Tag { ..self, budget, max_repairs, set_aside: none }
     }
-    :ship => if stage == :ready_to_ship { @set_aside = :shipped } else { return false }
-    :scrap => @set_aside = :scrapped
+    :ship => if @stage(model) == :ready_to_ship { @set_aside = :shipped } else { return false }
+    :scrap => self = Tag { ..self, set_aside: :scrapped, holder: none }
   }
 
   true
 }
 
+// Each worker goes by the name of their role.
 fn take_real_step(edit unit: Unit, model: Model, step: Step) {
-  unit.release()
-  if step is :repair(_) { unit.hand_to(model, "w", :repairer) }
-  if step is :pass(_) | :observe(_) | :refer | :ship { unit.hand_to(model, "w", :tester) }
+  if step.worker() is some(role) and unit.holder != role.name {
+    unit.release()
+    unit.hand_to(model, role.name, role)
+  }
+
+  by = stamp((step.worker() else :engineer).name)
   match step {
-    :pass(test) => unit.record_results(model, Results(model, Set.of([test]), Set()), stamp("w"))
-    :observe(seen) => unit.record_results(model, Results(model, Set(), Set.of(seen)), stamp("w"))
-    :repair(code) => unit.repair(model, code, stamp("w"))
-    :refer => unit.refer(stamp("w"))
-    :approve(budget, max_repairs) => unit.approve(Limits { budget, max_repairs }, stamp("en"))
-    :ship => unit.ship(model, stamp("w"))
-    :scrap => unit.scrap(stamp("en"))
+    :report(passed, seen) =>
+      unit.record_results(model, Results(model, Set.of(passed), Set.of(seen)), by)
+    :repair(code) => unit.repair(model, code, by)
+    :refer(_) => unit.refer(by)
+    :approve(budget, max_repairs) => unit.approve(Limits { budget, max_repairs }, by)
+    :ship => unit.ship(model, by)
+    :scrap => unit.scrap(by)
   }
 }
 
 fn pick<V>(edit rng: random.Rng, from: Map<Code, V>) -> Code { from.keys()[rng.below(from.size)] }
 
+fn pick_few<V>(edit rng: random.Rng, from: Map<Code, V>) -> List<Code> {
+  Set.of(List.filled_by(1 + rng.below(2), _ => pick(edit rng, from))).keys()
+}
+
+// Most steps that are picked blindly get refused, so this picks one that suits the unit's stage.
+fn likely_step(edit rng: random.Rng, model: Model, tag: Tag) -> Step? {
+  match tag.stage(model) {
+    :needs_tests => {
+      seen = pick_few(edit rng, model.symptoms).filter(_ => rng.below(2) == 0)
+      failed = seen.map(symptom => test_of(model, symptom))
+      :report(tag.due(model).filter(test => not failed.has(test)), seen)
+    }
+    :needs_repair => rng.choice(tag.quotes(model)).map(quote => Step.repair(quote.remedy))
+    :over_budget | :too_many_repairs | :referred => {
+      :approve(Yuan(tag.spent.to_int(:up) + rng.below(400)), tag.repairs + rng.below(4))
+    }
+    else => none
+  }
+}
+
 // Steps that end the rework are rare, so that most runs go through several repairs.
 fn random_step(edit rng: random.Rng, model: Model, tag: Tag) -> Step {
+  if rng.below(2) == 0 and likely_step(edit rng, model, tag) is some(step) { return step }
+  some_due = tag.due(model).filter(_ => rng.below(2) == 0)
   match rng.below(200) {
-    0..=74 => :pass(pick(edit rng, model.tests))
-    75..=89 => :observe(List.filled_by(1 + rng.below(2), _ => pick(edit rng, model.symptoms)))
-    90..=169 => :repair(pick(edit rng, model.remedies))
-    170..=189 => :approve(Yuan(max(tag.spent.to_int(:up) + rng.below(120) - 5, 0)), rng.below(12))
-    190..=192 => :refer
+    0..=29 => :report(pick_few(edit rng, model.tests), [])
+    30..=59 => :report(some_due, [])
+    60..=74 => :report([], pick_few(edit rng, model.symptoms))
+    75..=89 => :report(some_due, pick_few(edit rng, model.symptoms))
+    90..=167 => :repair(pick(edit rng, model.remedies))
+    168..=187 => :approve(Yuan(max(tag.spent.to_int(:up) + rng.below(120) - 5, 0)), rng.below(12))
+    188..=189 => :refer(:tester)
+    190..=192 => :refer(:repairer)
     193..=198 => :ship
     else => :scrap
   }
 }
 
 fn edit_catalog(edit rng: random.Rng, edit model: Model) {
-  (test_code, remedy_code) = (pick(edit rng, model.tests), pick(edit rng, model.remedies))
+  var test_code = pick(edit rng, model.tests), remedy_code = pick(edit rng, model.remedies)
   var test = known(model.tests.get(test_code)), remedy = known(model.remedies.get(remedy_code))
-  match rng.below(5) {
+  match rng.below(8) {
     0 => test.is_retired = rng.below(2) == 0
     1 => test.cost = Yuan(rng.below(30))
     2 => remedy.cost = Yuan(rng.below(80))
     3 => remedy.invalidates = Set.of(model.tests.keys().filter(_ => rng.below(2) == 0))
-    else => remedy.treats = Set.of(model.symptoms.keys().filter(_ => rng.below(3) > 0))
+    4 => remedy.treats = Set.of(model.symptoms.keys().filter(_ => rng.below(3) > 0))
+    5 => remedy.is_retired = not remedy.is_retired
+    6 => remedy_code = "spare-{rng.below(2)}"
+    else => {
+      // A new test comes with a symptom, which one remedy treats.
+      test_code = "extra-{rng.below(2)}"
+      model.put_test(test_code, Test { name: "A new test", cost: 0 })
+      model.put_symptom("fails-{test_code}", Symptom { name: "A new symptom", test: test_code })
+      remedy.treats = remedy.treats.union(Set.of<Code>(["fails-{test_code}"]))
+    }
   }
 
   model.put_test(test_code, test)
@@ -211,15 +303,10 @@ fn edit_catalog(edit rng: random.Rng, edit model: Model) {
 }
 
 fn compare_random_rework(edit rng: random.Rng, take model: Model, symptoms: [Code]) {
-  var unit = received([], symptoms), tag = Tag {}
-  for symptom in symptoms {
-    edit line = tag.lines.get_or_insert(known(model.symptoms.get(symptom)).test, Line {})
-    line.has_run = true
-    line.symptoms.push(symptom)
-  }
-
+  var unit = received([], symptoms), tag = Tag(model, [], symptoms)
   for _ in 0..150 {
-    if rng.below(8) == 0 { edit_catalog(edit rng, edit model) }
+    is_stuck = tag.stage(model) == :no_remedy_left
+    if is_stuck or rng.below(8) == 0 { edit_catalog(edit rng, edit model) }
     step = random_step(edit rng, model, tag)
     is_done = {
       take_real_step(edit unit, model, step)
@@ -231,17 +318,19 @@ fn compare_random_rework(edit rng: random.Rng, take model: Model, symptoms: [Cod
     expect is_done == tag.take_step(model, step)
 
     expect unit.stage(model) == tag.stage(model)
+    expect unit.holder == tag.holder?.name
     expect unit.due_tests(model) == tag.due(model)
+    expect history.open_faults(model, unit.history).map(fault => fault.symptom)
+      == tag.symptoms(model)
     expect unit.spent() == tag.spent
     expect history.attempts(unit.history).map(use => (use.remedy, use.symptom, use.outcome.name))
       == tag.trials.map(trial => (trial.remedy, trial.symptom, trial.outcome.name))
     offered = offers.for_unit(model, unit.history)
-    expect offered.map(offer => offer.remedy)
-      == model.remedies.keys().filter(code => not tag.targets(model, code).is_empty())
-    for offer in offered {
-      expect Set.of(offer.faults.map(fault => fault.symptom))
-        == Set.of(tag.targets(model, offer.remedy))
-    }
+      .map((offers.Offer { remedy, faults, retests, cost }) => {
+        Quote { remedy, symptoms: faults.map(fault => fault.symptom), retests, cost }
+      })
+
+    expect offered == tag.quotes(model)
   }
 }
 
