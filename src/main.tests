@@ -1,11 +1,14 @@
 // These tests run the real server on a simulated network, disk and clock.
 import json
+import random
 import tasks
 import server/access_test { Customer }
 import server/request_search
 import server/scenarios { Reply, TestClient, anonymous, as_user, kill, start, wait }
-import ./catalog { Model }
+import ./catalog { Code, Model }
 import ./fixtures { cutter, engraver }
+import ./plain_factory { Factory, ReportReply, Tagged, UnitReply }
+import ./plain_model { Step, Tag }
 
 fn with_server(scene: fn()) {
   scenarios.run(main, settings: ["ADMIN_NAME=admin", "ADMIN_PASSWORD=admin password"], scene)
@@ -28,12 +31,17 @@ fn hire(admin: TestClient, name: Str, role: Str) -> TestClient {
 
 fn add_engraver(engineer: TestClient, code: Str) { add_model(engineer, code, engraver()) }
 
-fn add_model(engineer: TestClient, code: Str, model: Model) {
+// Returns the path and the body of each request that it takes to enter this catalog.
+fn catalog_parts(model: Model) -> List<(Text, Text)> {
   var parts: List<(Text, Text)> = [("", json.encode(model.settings))]
   for key, test in model.tests { parts.push(("/tests/{key}", json.encode(test))) }
   for key, symptom in model.symptoms { parts.push(("/symptoms/{key}", json.encode(symptom))) }
   for key, remedy in model.remedies { parts.push(("/remedies/{key}", json.encode(remedy))) }
-  for (path, body) in parts {
+  parts
+}
+
+fn add_model(engineer: TestClient, code: Str, model: Model, already_sent: [(Text, Text)] = []) {
+  for (path, body) in catalog_parts(model).filter(part => not already_sent.has(part)) {
     expect engineer.put("/models/{code}{path}", body).status() == 204
   }
 }
@@ -487,6 +495,103 @@ test "a symptom that was cleared before a repair isn't held against it" with sce
     unit = floor.retest(["power"], ["blurry"])
     expect column(unit, "suggestions", "remedy") == ["clean", "lens", "tube"]
     expect unit.json_at("spent") == "320.00"
+  })
+}
+
+// ## A whole factory against its paper tags
+
+// A worker who doesn't hold the unit has it released, and tries to claim it.
+fn Floor.send_step(self, unit: Tagged, step: Step) -> Reply {
+  path = "/units/{unit.serial}"
+  worker = if step.worker() == :tester { @tester } else { @repairer }
+  if step.worker() is some(role) and unit.tag.holder != role {
+    expect @engineer.delete("{path}/claim").status() == 200
+    _ = claim_unit(worker, unit.serial)
+  }
+
+  match step {
+    :report(passed, seen) => report(worker, unit.serial, passed, seen)
+    :repair(remedy) => repair(worker, unit.serial, remedy)
+    :refer(_) => worker.post("{path}/refer", `{"note":"Please look."}`)
+    :approve(budget, max_repairs) => {
+      limits = json.object().put("budget", budget).put("max_repairs", max_repairs)
+      @engineer.post("{path}/approve", limits.finish())
+    }
+    :ship => worker.post("{path}/ship", "")
+    :scrap => @engineer.post("{path}/scrap", `{"note":"It's hopeless."}`)
+  }
+}
+
+fn Floor.receive_at_random(self, edit rng: random.Rng, edit factory: Factory, code: Code) {
+  // The serial numbers are out of order, since a queue goes by age.
+  (serial, model) = ("U{factory.units.size * 7 % 10}-{factory.units.size}", factory.model(code))
+  seen = plain_model.pick_few(edit rng, model.symptoms)
+  failed = seen.map(symptom => plain_model.test_of(model, symptom))
+  passed = model.tests.keys().filter(test => not failed.has(test) and rng.below(2) == 0)
+  is_valid = (passed + failed).all(test => model.tests.get(test)?.is_retired == false)
+  reply = receive(@tester, serial, passed, seen, code)
+  expect reply.status() == if is_valid { 201 } else { 409 }
+  if not is_valid { return }
+
+  unit = Tagged { serial, model: code, tag: Tag(model, passed, seen) }
+  factory.units.push(unit)
+  expect json.decode<UnitReply>(reply.body) == factory.unit_reply(unit)
+  wait(1s)
+}
+
+fn Floor.work_at_random(self, edit rng: random.Rng, edit factory: Factory, at: Size) {
+  model = factory.model(factory.units[at].model)
+  step = plain_model.random_step(edit rng, model, factory.units[at].tag)
+  reply = @send_step(factory.units[at], step)
+  if factory.units[at].tag.take_step(model, step) {
+    expect json.decode<UnitReply>(reply.body) == factory.unit_reply(factory.units[at])
+  } else {
+    expect reply.status() is 400 | 409
+  }
+}
+
+fn Floor.compare_with(self, factory: Factory) {
+  for unit in factory.units {
+    shown = @repairer.get("/units/{unit.serial}")
+    expect json.decode<UnitReply>(shown.body) == factory.unit_reply(unit)
+  }
+
+  for name in plain_factory.queues { expect @queue(name) == factory.queue(name) }
+  for code in factory.models.keys() {
+    found = @engineer.get("/models/{code}/report")
+    expect json.decode<ReportReply>(found.body) == factory.report_reply(code)
+  }
+}
+
+// The two models use the same codes, so that one's records would show in the other's if they
+// leaked.
+test "the replies, rankings, queues and reports agree with the units' paper tags" (seed: u32)
+    with scenarios {
+  set_time_limit(120s)
+  with_floor(floor => {
+    var rng = random.new(seed)
+    var factory = Factory { models: Map.of_pairs([("e40", engraver()), ("c60", cutter())]) }
+    add_model(floor.engineer, "c60", cutter())
+    for turn in 1..=200 {
+      code = factory.models.keys()[rng.below(2)]
+      if rng.below(20) == 0 {
+        edit model = factory.models.get(code) else panic("that's one of its keys")
+        sent = catalog_parts(model)
+        plain_model.edit_catalog(edit rng, edit model)
+        add_model(floor.engineer, code, model, sent)
+      } else if factory.units.is_empty() or rng.below(15) == 0 {
+        floor.receive_at_random(edit rng, edit factory, code)
+      } else {
+        floor.work_at_random(edit rng, edit factory, rng.below(factory.units.size))
+      }
+
+      if turn % 25 == 0 { floor.compare_with(factory) }
+    }
+
+    // The records are indexes, which a restart builds again.
+    kill()
+    start([])
+    floor.compare_with(factory)
   })
 }
 

@@ -7,7 +7,7 @@ import ./history { Limits, Outcome, Results }
 import ./offers
 import ./unit { Role, Stage, Unit }
 
-type Step =
+pub type Step =
   | report(passed: List<Code>, seen: List<Code>)
   | repair(Code)
   | refer(Role)
@@ -16,7 +16,7 @@ type Step =
   | scrap
 
 // Returns whose bench the step is taken at, or none if it's an engineer's.
-fn Step.worker(self) -> Role? {
+pub fn Step.worker(self) -> Role? {
   match self {
     :report(_, _) | :ship => :tester
     :repair(_) => :repairer
@@ -26,7 +26,7 @@ fn Step.worker(self) -> Role? {
 }
 
 // What the tag says about one test since it was last run.
-data Line {
+pub data Line {
   has_run: Bool = false,
   symptoms: List<Code> = [],
   is_crossed_out: Bool = false,
@@ -34,12 +34,18 @@ data Line {
 }
 
 // One use of a remedy on a symptom. Once it's settled, no later result changes its outcome.
-data Trial { remedy: Code, symptom: Code, outcome: Outcome = :pending, is_settled: Bool = false }
+pub data Trial {
+  remedy: Code,
+  symptom: Code,
+  outcome: Outcome = :pending,
+  is_settled: Bool = false,
+}
 
-data Tag {
+pub data Tag {
   lines: Map<Code, Line> = Map(),
   trials: List<Trial> = [],
   spent: Yuan = 0,
+  paid: Map<Code, Yuan> = Map(),  // for each remedy
   budget: Yuan,
   repairs: Int = 0,
   max_repairs: Int,
@@ -47,7 +53,7 @@ data Tag {
   holder: Role? = none,
 }
 
-fn known<T>(take value: T?) -> T {
+pub fn known<T>(take value: T?) -> T {
   value else panic("the steps only name what's in the catalog")
 }
 
@@ -55,18 +61,20 @@ fn required(model: Model) -> List<Code> {
   model.tests.filter_map((code, test) => if test.is_retired { none } else { some(code) })
 }
 
-fn test_of(model: Model, symptom: Code) -> Code { known(model.symptoms.get(symptom)).test }
+pub fn test_of(model: Model, symptom: Code) -> Code { known(model.symptoms.get(symptom)).test }
 
 // The final test is free.
-fn Tag.new(model: Model, passed: [Code], seen: [Code]) -> Tag {
+pub fn Tag.new(model: Model, passed: [Code], seen: [Code]) -> Tag {
   var tag = Tag { budget: model.settings.budget, max_repairs: model.settings.max_repairs }
   tag.note_results(model, passed, seen)
   Tag { ..tag, spent: 0 }
 }
 
+pub fn Tag.is_closed(self) -> Bool { @set_aside is some(:shipped | :scrapped) }
+
 fn Tag.line(self, test: Code) -> Line { @lines.get(test) else Line {} }
 
-fn Tag.due(self, model: Model) -> List<Code> {
+pub fn Tag.due(self, model: Model) -> List<Code> {
   required(model).filter(test => {
     line = @line(test)
     is_disturbed =
@@ -75,7 +83,7 @@ fn Tag.due(self, model: Model) -> List<Code> {
   })
 }
 
-fn Tag.symptoms(self, model: Model) -> List<Code> {
+pub fn Tag.symptoms(self, model: Model) -> List<Code> {
   due = @due(model)
   required(model).filter(test => not due.has(test)).flat_map(test => @line(test).symptoms)
 }
@@ -97,7 +105,7 @@ fn Tag.targets(self, model: Model, remedy: Code) -> List<Code> {
 }
 
 // What the unit will have cost once its due tests have been run.
-fn Tag.committed(self, model: Model) -> Yuan {
+pub fn Tag.committed(self, model: Model) -> Yuan {
   @spent + @due(model).sum(test => known(model.tests.get(test)).cost)
 }
 
@@ -107,6 +115,7 @@ fn Tag.after_repair(self, model: Model, code: Code) -> Tag {
   remedy = known(model.remedies.get(code))
   treated = @outstanding(model).keys().filter(symptom => @could_help(model, code, symptom))
   var next = Tag { ..self, spent: @spent + remedy.cost, repairs: @repairs + 1 }
+  next.paid.get_or_insert(code, 0) += remedy.cost
   for edit trial in next.trials {
     if trial.outcome == :fixed { trial.is_settled = true }
   }
@@ -123,10 +132,10 @@ fn Tag.after_repair(self, model: Model, code: Code) -> Tag {
   next
 }
 
-data Quote { remedy: Code, symptoms: List<Code>, retests: List<Code>, cost: Yuan }
+pub data Quote { remedy: Code, symptoms: List<Code>, retests: List<Code>, cost: Yuan }
 
 // Prices each remedy that could help, by trying it on a copy of the tag.
-fn Tag.quotes(self, model: Model) -> List<Quote> {
+pub fn Tag.quotes(self, model: Model) -> List<Quote> {
   due = @due(model)
   model.remedies.keys().filter_map(remedy => {
     symptoms = @targets(model, remedy)
@@ -137,7 +146,7 @@ fn Tag.quotes(self, model: Model) -> List<Quote> {
   })
 }
 
-fn Tag.stage(self, model: Model) -> Stage {
+pub fn Tag.stage(self, model: Model) -> Stage {
   if @set_aside is some(stage) { return stage }
   symptoms = @symptoms(model)
   if symptoms.is_empty() {
@@ -181,8 +190,8 @@ fn Tag.bench(self, model: Model) -> Role? {
 
 // Returns whether the step is allowed. A worker first tries to claim the unit. They may still hold
 // it from an earlier step, even if an engineer has since sent it elsewhere.
-fn Tag.take_step(edit self, model: Model, step: Step) -> Bool {
-  if @set_aside is some(:shipped | :scrapped) { return false }
+pub fn Tag.take_step(edit self, model: Model, step: Step) -> Bool {
+  if @is_closed() { return false }
   worker = step.worker() else return @do_work(model, step)
   if @holder != worker {
     @holder = if @bench(model) == worker { worker } else { none }
@@ -240,7 +249,7 @@ fn take_real_step(edit unit: Unit, model: Model, step: Step) {
 
 fn pick<V>(edit rng: random.Rng, from: Map<Code, V>) -> Code { from.keys()[rng.below(from.size)] }
 
-fn pick_few<V>(edit rng: random.Rng, from: Map<Code, V>) -> List<Code> {
+pub fn pick_few<V>(edit rng: random.Rng, from: Map<Code, V>) -> List<Code> {
   Set.of(List.filled_by(1 + rng.below(2), _ => pick(edit rng, from))).keys()
 }
 
@@ -261,7 +270,7 @@ fn likely_step(edit rng: random.Rng, model: Model, tag: Tag) -> Step? {
 }
 
 // Steps that end the rework are rare, so that most runs go through several repairs.
-fn random_step(edit rng: random.Rng, model: Model, tag: Tag) -> Step {
+pub fn random_step(edit rng: random.Rng, model: Model, tag: Tag) -> Step {
   if rng.below(2) == 0 and likely_step(edit rng, model, tag) is some(step) { return step }
   some_due = tag.due(model).filter(_ => rng.below(2) == 0)
   match rng.below(200) {
@@ -278,7 +287,7 @@ fn random_step(edit rng: random.Rng, model: Model, tag: Tag) -> Step {
   }
 }
 
-fn edit_catalog(edit rng: random.Rng, edit model: Model) {
+pub fn edit_catalog(edit rng: random.Rng, edit model: Model) {
   var test_code = pick(edit rng, model.tests), remedy_code = pick(edit rng, model.remedies)
   var test = known(model.tests.get(test_code)), remedy = known(model.remedies.get(remedy_code))
   match rng.below(8) {
