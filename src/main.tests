@@ -305,6 +305,50 @@ test "a repair that's over the budget needs an engineer's approval" with scenari
   })
 }
 
+test "an approval keeps the limit that it leaves out, whatever the model now has" with scenarios {
+  with_floor(floor => {
+    _ = receive(floor.tester, "A1", [], ["blurry"])
+    _ = floor.engineer.put("/models/e40", `{"name":"E40","budget":50,"max_repairs":1}`)
+    for (body, budget, max_repairs) in [
+      (`{}`, "500.00", 4),
+      (`{"budget":700}`, "700.00", 4),
+      (`{"max_repairs":9}`, "700.00", 9),
+      (`{"budget":0}`, "0.00", 9),
+    ] {
+      unit = floor.engineer.post("/units/A1/approve", body)
+      expect unit.json_at("budget") == budget and unit.int_at("max_repairs") == max_repairs
+    }
+  })
+}
+
+test "a unit's history says who did what, when, and what it cost" with scenarios {
+  with_floor(floor => {
+    Floor { tester, repairer, engineer, .. } = floor
+    _ = tester.post("/units", `{"serial":"A1","model":"e40","symptoms":["stalls"],"note":"a"}`)
+    _ = claim_unit(repairer, "A1")
+    _ = repairer.post("/units/A1/repairs", `{"remedy":"belt","note":"b"}`)
+    wait(1h)
+    _ = claim_unit(tester, "A1")
+    _ = tester.post("/units/A1/results", `{"passed":["motor","power"],"note":"c"}`)
+    _ = tester.post("/units/A1/refer", `{"note":"d"}`)
+    _ = engineer.post("/units/A1/approve", `{"budget":40,"note":"e"}`)
+    _ = engineer.post("/units/A1/scrap", `{"note":"f"}`)
+
+    history = tester.get("/units/A1/history")
+    expect column(history, "events", "type")
+      == ["tested", "repaired", "tested", "referred", "approved", "scrapped"]
+    expect column(history, "events", "by") == ["tao", "ren", "tao", "tao", "en", "en"]
+    expect column(history, "events", "note") == ["a", "b", "c", "d", "e", "f"]
+    expect column(history, "events", "at").map(at => at[..13])
+      == List.filled(2, "2027-03-01T09") + List.filled(4, "2027-03-01T10")
+    expect List.filled_by(6, i => history.json_at("events.{i}.cost"))
+      == ["0.00", "20.00", "11.00", "0.00", "0.00", "0.00"]
+    expect history.json_at("events.1.invalidated") == `["motor"]`
+    expect history.json_at("events.2.passed") == `["motor","power"]`
+    expect history.json_at("events.4.budget") == "40.00"
+  })
+}
+
 test "a hopeless unit is referred for scrapping, and an engineer decides" with scenarios {
   with_floor(floor => {
     _ = receive(floor.tester, "A1", ["focus", "power"], ["stalls"])
