@@ -30,6 +30,10 @@ pub fn is_fully_tested(model: Model, events: [Event]) -> Bool {
   every code, test in model.tests { test.is_retired or has_good_pass(model, events, code) }
 }
 
+pub spec fn is_closed(events: [Event]) -> Bool {
+  events.last()?.action is some(:shipped | :scrapped)
+}
+
 pub fn has_shipped(stored: Unit?) -> Bool {
   stored is some(unit) and unit.history.last()?.action is some(:shipped)
 }

@@ -3,7 +3,7 @@
 import ./catalog { Code, Model, Yuan }
 import ./guarantees
 import ./history { Event, Fault, Limits, Repair, Results }
-import ./unit { Stage }
+import ./unit { Role, Stage }
 
 // A required test stands as failed.
 pub spec fn is_failing(model: Model, events: [Event]) -> Bool {
@@ -78,7 +78,15 @@ pub spec fn stage(model: Model, limits: Limits, events: [Event]) -> Stage {
   if spare_money(model, limits, events) >= 0 { :needs_tests } else { :over_budget }
 }
 
-// ## The work that a unit's holder may record
+// ## The work that a unit is open to
+
+pub spec fn allows_claim(model: Model, limits: Limits, events: [Event], role: Role) -> Bool {
+  match role {
+    :tester => stage(model, limits, events) is :needs_tests | :ready_to_ship
+    :repairer => stage(model, limits, events) == :needs_repair
+    :engineer => false
+  }
+}
 
 pub spec fn allows_repair(model: Model, limits: Limits, events: [Event], code: Str) -> Bool {
   opaque

@@ -154,7 +154,7 @@ pub fn Unit.uncommitted(self, model: Model) -> Yuan {
 // The store's rules rely on this: each kind of work adds one event to an open unit's history, and
 // may end the claim on it.
 spec fn adds_one_event(was: Unit, now: Unit, stamp: Stamp) -> Bool {
-  not was.is_closed()
+  not guarantees.is_closed(was.history)
     and now.model == was.model
     and (now.holder is none or now.holder == was.holder)
     and now.history.size == was.history.size + 1
@@ -169,7 +169,7 @@ spec fn adds_one_event(was: Unit, now: Unit, stamp: Stamp) -> Bool {
 pub fn Unit.hand_to(edit self, model: Model, worker: Str, role: Role) {
   claim succeeds
     == ((old @holder is none or old @holder == worker)
-      and routing.stage(model, old @limits, old @history).bench == role)
+      and routing.allows_claim(model, old @limits, old @history, role))
   claim if succeeds { @holder == worker }
 
   if @holder is some(holder) and holder != worker {
@@ -346,7 +346,7 @@ fn Unit.release_if_done(edit self, model: Model, role: Role) {
 // This also answers a referral, so an engineer declines one by leaving the limits as they are.
 pub fn Unit.approve(edit self, limits: Limits, take stamp: Stamp) {
   claim succeeds
-    == (not (old self).is_closed()
+    == (not guarantees.is_closed(old @history)
       and (old @history).sum(event => event.cost) <= limits.budget
       and (old @history).count(event => event.action is :repaired(_)) <= limits.max_repairs)
   claim if succeeds {
@@ -364,7 +364,7 @@ pub fn Unit.approve(edit self, limits: Limits, take stamp: Stamp) {
 
 // The service only refers a unit for scrapping. An engineer decides, and may scrap any other too.
 pub fn Unit.scrap(edit self, take stamp: Stamp) {
-  claim succeeds == not (old self).is_closed()
+  claim succeeds == not guarantees.is_closed(old @history)
   claim if succeeds {
     adds_one_event(old self, self, stamp) and @history.last()?.action is some(:scrapped)
   }

@@ -51,7 +51,7 @@ pub fn summary(state: State, serial: Serial, unit: Unit) -> UnitSummary {
 spec fn is_right_summary(model: Model, unit: Unit, shown: UnitSummary) -> Bool {
   opaque
 
-  is_open = unit.history.last()?.action is not some(:shipped | :scrapped)
+  is_open = not guarantees.is_closed(unit.history)
   shown.stage == routing.stage(model, unit.limits, unit.history)
     and shown.spent == unit.history.sum(event => event.cost)
     and shown.budget == unit.limits.budget
@@ -68,8 +68,9 @@ pub data UnitView is Json { summary: format.Flat<UnitSummary>, suggestions: List
 pub fn unit_view(state: State, serial: Serial, unit: Unit) -> UnitView {
   claim state.models.row(unit.model) is some(model)
     and is_right_summary(model, unit, result.summary.value)
-    and (unit.is_closed() or are_right_suggestions(model, unit, result.suggestions))
-  claim if unit.is_closed() { result.suggestions.is_empty() }
+    and (guarantees.is_closed(unit.history)
+      or are_right_suggestions(model, unit, result.suggestions))
+  claim if guarantees.is_closed(unit.history) { result.suggestions.is_empty() }
 
   // A repairer is never shown a remedy for a symptom that it has failed on.
   claim every shown in result.suggestions {
