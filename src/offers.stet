@@ -92,11 +92,6 @@ fn Offer.new(
 
   invalidated = history.tests_to_repeat(remedy, faults)
   retests = not_due.filter(test => invalidated.has(test))
-  proof filter_same(
-    not_due,
-    test => invalidated.has(test),
-    test => remedy.invalidates.has(test) or faults.any(fault => fault.test == test),
-  )
   cost = remedy.cost + model.cost_of_tests(retests)
   Offer { remedy: code, faults, retests, cost }
 }

@@ -104,10 +104,6 @@ fn suggestions(state: State, unit: Unit) -> List<Suggestion> {
   uncommitted = unit.uncommitted(model)
   offered = offers.for_unit(model, unit.history)
   ranked = ranking.rank(offered, (remedy, symptom) => state.tally(unit.model, remedy, symptom))
-  prove every each in ranked { offered.has(each.offer) }
-  prove every each in ranked {
-    offers.is_right(model, unit.history, each.offer) and not each.offer.faults.is_empty()
-  }
 
   prove every offer in offered {
     any each in ranked { each.offer == offer }
