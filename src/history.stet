@@ -95,6 +95,7 @@ fn standing(model: Model, history: [Event], test: Str) -> Standing {
 
   for at, event in reverse history {
     invariant not guarantees.is_run(history, at, history.size, test)
+
     // Nor has any later repair affected the test.
     invariant not guarantees.is_disturbed(model, history, at, test)
 

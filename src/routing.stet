@@ -108,55 +108,3 @@ pub spec fn allows_results(
     and (not results.passed.is_empty() or not results.faults.is_empty())
     and every test in results.passed { guarantees.is_due(model, events, test) }
 }
-
-// A repair commits just what its suggestion said that it would cost.
-pub proof fn repair_costs_as_offered(
-  model: Model,
-  limits: Limits,
-  events: [Event],
-  later: [Event],
-  done: Repair,
-) {
-  require model.remedies.get(done.remedy) is some(remedy)
-    and not remedy.is_retired
-    and later.sum(event => event.cost) == events.sum(event => event.cost) + remedy.cost
-    and every fault: Fault {
-      done.faults.has(fault) == guarantees.is_use(model, events, done.remedy, remedy, fault)
-    }
-
-  require guarantees.invalidates_right(model, done)
-  require every test: Code {
-    guarantees.needs_run(model, later, test)
-      == (done.invalidated.has(test) or guarantees.needs_run(model, events, test))
-  }
-
-  claim spare_money(model, limits, later)
-    == spare_money(model, limits, events) - guarantees.cost_with_retests(model, events, done.remedy)
-
-  remedy = model.remedies.get(done.remedy) else return
-  prove every fault in done.faults {
-    guarantees.needs_run(model, events, fault.test)
-      or guarantees.may_cure(model, events, done.remedy, fault)
-  }
-
-  prove every test in model.tests.keys() {
-    guarantees.needs_run(model, events, test)
-      or done.invalidated.has(test)
-        == (remedy.invalidates.has(test)
-          or guarantees.may_cure_test(model, events, done.remedy, test))
-  }
-
-  prove guarantees.retests(model, events, done.remedy).sum(test => model.price_of(test))
-      == model.tests.keys()
-        .sum(
-          test => if guarantees.is_required(model, test)
-              and not guarantees.needs_run(model, events, test)
-              and done.invalidated.has(test) {
-            model.price_of(test)
-          } else {
-            0
-          }
-        ) by {
-    unfold guarantees.retests(model, events, done.remedy) 1
-  }
-}

@@ -1,4 +1,6 @@
 // One engraver in rework: where it has to go next, and what may be done to it.
+part proofs/unit
+
 import error
 import json { Json }
 import server/store
@@ -210,23 +212,11 @@ pub fn Unit.record_results(edit self, model: Model, take results: Results, take 
   }
 
   cost = model.cost_of_tests(due.filter(test => results.covers(test)))
-  prove every test in model.tests.keys() {
-    guarantees.is_due(model, @history, test)
-      == (model.requires(test) and not guarantees.has_good_pass(model, @history, test))
-  }
-
-  prove cost
-    == model.tests.keys()
-      .sum(test => if guarantees.is_due(model, @history, test) and results.covers(test) {
-        model.price_of(test)
-      } else {
-        0
-      })
-
-  prove cost == guarantees.price_of_run(model, @history, results)
+  proof charges_due_tests(model, self, results)
   prove cost <= due.sum(test => model.price_of(test))
   prove @spent() + due.sum(test => model.price_of(test)) <= @limits.budget
   @history.push(Event { action: :tested(results), cost, stamp })
+  prove adds_one_event(old self, self, old stamp)
   @release_if_done(model, :tester)
 }
 
@@ -290,7 +280,7 @@ pub fn Unit.repair(edit self, model: Model, remedy: Str, take stamp: Stamp) {
   spec earlier = @history
   spec recorded = repair
   @history.push(Event { action: :repaired(repair), cost: known.cost, stamp })
-  proof routing.repair_costs_as_offered(model, @limits, earlier, @history, recorded)
+  proof repair_costs_as_offered(model, @limits, earlier, @history, recorded)
   @release_if_done(model, :repairer)
 }
 

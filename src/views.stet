@@ -1,4 +1,6 @@
 // How units are shown to callers.
+part proofs/views
+
 import format
 import json { Json }
 import ./catalog { Code, Model, Yuan }
@@ -137,15 +139,6 @@ fn Suggestion.new(model: Model, ranked: Ranked, uncommitted: Yuan) -> Suggestion
     chance,
     expected_cost,
   }
-}
-
-proof fn shows_offer(model: Model, unit: Unit, ranked: Ranked, shown: Suggestion) {
-  require offers.is_right(model, unit.history, ranked.offer) and not ranked.offer.faults.is_empty()
-  require ranking.is_weighed_right(
-    ranked.offer.cost, ranked.record, ranked.chance, ranked.expected_cost,
-  )
-  require shown == Suggestion(model, ranked, routing.spare_money(model, unit.limits, unit.history))
-  claim is_right_suggestion(model, unit, shown)
 }
 
 // Every remedy that's worth trying is there, with the best first.
