@@ -3,7 +3,7 @@
 import ./catalog { Code, Model, Yuan }
 import ./guarantees
 import ./history { Event, Fault, Limits, Repair, Results }
-import ./unit { Role, Stage }
+import ./unit { Role, Stage, Unit }
 
 // A required test stands as failed.
 pub spec fn is_failing(model: Model, events: [Event]) -> Bool {
@@ -107,4 +107,23 @@ pub spec fn allows_results(
   stage(model, limits, events) is :needs_tests | :ready_to_ship
     and (not results.passed.is_empty() or not results.faults.is_empty())
     and every test in results.passed { guarantees.is_due(model, events, test) }
+}
+
+// A unit is claimed and worked on only as its stage allows. `role` is that of whoever changed it.
+pub spec fn allows_change(stored: Frozen<Model>?, was: Unit, now: Unit, role: Role?) -> Bool {
+  if was.holder is none and now.holder is not none {
+    some(model) = stored else return false
+    some(worker) = role else return false
+    if not allows_claim(model, was.limits, was.history, worker) { return false }
+  }
+
+  match now.history.get(was.history.size)?.action {
+    some(:tested(results)) =>
+      stored is some(model) and allows_results(model, was.limits, was.history, results)
+    some(:repaired(repair)) =>
+      stored is some(model) and allows_repair(model, was.limits, was.history, repair.remedy)
+    some(:shipped) =>
+      stored is some(model) and stage(model, was.limits, was.history) == :ready_to_ship
+    some(:referred | :approved(_) | :scrapped) | none => true
+  }
 }

@@ -5,6 +5,7 @@ import server/store
 import ./catalog { Code, Model, Yuan }
 import ./guarantees
 import ./history { Attempt, Outcome }
+import ./routing
 import ./tally { Tally }
 import ./unit { Role, Serial, Unit }
 
@@ -144,6 +145,15 @@ pub State is saved_state.Stored {
 
     kept_limits_hold = tx.keeps_rule("only an engineer sets a unit's limits", limits_hold)
     proved require kept_limits_hold
+
+    // This rule would be too slow to run, so it's only proved.
+    if not tx.skips_proof {
+      proved require every serial: Serial {
+        if before.units.row(serial) is some(was) and units.row(serial) is some(now) {
+          routing.allows_change(models.row(was.model), was, now, role)
+        }
+      }
+    }
   }
 }
 
