@@ -257,7 +257,10 @@ pub fn has_approved_limits(was: Unit, now: Unit) -> Bool {
   now.limits == if added is some(:approved(limits)) { limits } else { was.limits }
 }
 
-// A new unit has had only its final test, which is free.
+// A new unit has had only its final test, which is free, and nobody has claimed it.
 pub fn is_fresh(unit: Unit) -> Bool {
-  unit.history.size == 1 and unit.history[0].action is :tested(_) and unit.history[0].cost == 0
+  unit.holder is none
+    and unit.history.size == 1
+    and unit.history[0].action is :tested(_)
+    and unit.history[0].cost == 0
 }

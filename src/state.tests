@@ -159,7 +159,9 @@ test "a test is charged at the catalog's price" {
 
 test "a unit arrives with nothing but its final test" {
   var worked = claimed(received([], []), "tao", :tester)
+  expect not is_allowed(factory(), "tao", state => state.units.put("A1", worked))
   worked.record_results(engraver(), results(["focus"], []), stamp("tao"))
+  worked.release()
   expect not is_allowed(factory(), "tao", state => state.units.put("A1", worked))
 }
 
