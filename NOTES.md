@@ -7,7 +7,7 @@ None.
 1. A unit ships only when each required test has passed since the last repair that affects it, and hasn't failed since.
 2. A test that has passed isn't asked for again unless a repair affects it.
 3. A remedy that has failed on a unit's symptom is never suggested or accepted for that symptom again. It has failed if the unit gets it while a symptom that it treats is outstanding, and still shows that symptom at the next run of its test. It's never ruled out for a symptom that it hasn't failed on.
-4. No unit costs more than its budget, and only an engineer can change that budget.
+4. No unit costs more than its budget, and only an engineer can change that budget, by an approval that's kept in its history.
 5. No unit circles forever: it gets no more repairs than its limit, and only an engineer can change that limit or scrap it.
 6. A unit is at one bench at a time, and only the person who claimed it records work on it.
 7. A unit's history is never lost or rewritten, and shipping and scrapping are final.

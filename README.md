@@ -88,19 +88,36 @@ A symptom is *outstanding* from when it's reported until its test is next run, u
 If several repairs were used on a symptom before one run of its test, nobody can tell which worked. They all get that run's result, in the report and in later rankings.
 
 ## What's proved, and what isn't
-**Proved:**
-- No route ships a unit unless each required test has passed, with no failure and no repair that affects it since. An open unit that no worker has referred counts as ready exactly when that's so.
-- A test whose pass still stands is never among those that are due.
-- A new repair is recorded against exactly the outstanding symptoms that its remedy treats and hasn't failed on.
-- If one of those symptoms shows at the next run of its test, the remedy has failed on it for good.
-- The remedies that are worked out for a unit never include one for a symptom that it has failed on there, and no such repair is accepted.
-- For each of a unit's listed faults, they include every remedy that treats it, isn't retired and hasn't failed on it.
-- The costs in a unit's history never add up to more than its budget, and it never has more repairs than its limit.
-- No route removes a unit, rewrites its history, or changes it once it's shipped or scrapped.
-- Only an engineer changes a catalog, and only the admin changes someone's role.
+**Proved for every route,** including any that's added later:
+- A unit ships only if each required test has passed, with no failure and no repair that affects it since.
+- A repair invalidates the tests that the catalog lists for its remedy, those of the symptoms that it's recorded against, and no others.
+- A repair is charged the catalog's price, and so is each required test that's run without a good pass. Everything else is free, including the final test, which is all that a new unit has.
+- The costs in a unit's history never add up to more than its budget, and it never has more repairs than its limit. Those limits start as its model's, and change only by an approval in its history, to what that says.
+- A unit is claimed, tested, repaired or shipped only at a stage that allows it. A pass is recorded only for a due test. A repair is recorded only if it fits the budget with its tests, and its remedy is worth trying: it isn't retired, and treats a listed fault that it hasn't failed on.
+- People claim a unit only for themselves, in the role that it's waiting for, and never from someone else. Only its holder records work on it, in the right role and in their own name. Only an engineer approves or scraps it.
+- No unit is removed, has its history rewritten, or changes once it's shipped or scrapped.
+- Only an engineer changes a catalog, nothing is deleted from one, and a symptom stays with its test. Only the admin changes someone's role.
 
-**Checked on every write,** which saves nothing if the check fails: only an engineer changes a unit's limits or scraps it, nobody takes over another person's claim, and only a unit's holder records work on it, in the right role and in their own name.
+Most of these are also checked on every write, which saves nothing if a check fails. They're about each change, so they don't vouch for what an older build saved.
 
-**Only tested:** that work is recorded as it was sent, with the catalog's prices and invalidated tests of that moment, that a symptom stays with its test, that a unit's listed faults are those of its failed tests, that a suggested remedy is accepted, the ranking and the replies that show it, the report, when a unit is sent for approval or scrapping, signing in, and surviving crashes and races.
+**Proved of the functions that the routes call:**
+- A required test is due exactly when it has never been run, or a repair has affected it since. Otherwise it has a good pass or stands as failed. A unit's listed faults are all the symptoms of its failed tests, and no others.
+- A unit is at just the stage that NOTES.md gives it, so it's sent for approval or scrapping when the notes say so, and only then.
+- A unit that needs tests has one that's due, and one that needs repair has a remedy that would be accepted. A valid claim, result, repair, shipment, referral, approval or scrapping is never refused by the unit.
+- Results are recorded as they were given, with each symptom under its own test.
+- A new repair is recorded against exactly the outstanding symptoms that its remedy treats and hasn't failed on. If one of them shows at the next run of its test, the remedy has failed on it for good.
+- A repair makes due just the tests that it invalidates, and leaves enough of the budget for all that are then due, at that moment's prices.
+- The view of a unit that's sent to callers has the right stage, spending, budget, due tests and faults. For an open unit, it suggests every remedy that's worth trying, and never one for a symptom that it has failed on. Each suggestion's symptoms, retests, cost and need for approval are right.
+- Given each remedy's record, its chance and expected cost follow the notes, and the lowest expected cost comes first. How ties are broken is proved of the ranking, and only tested in the view.
 
-Start reading at src/unit.stet, which decides where a unit goes next. src/guarantees.stet states the rules apart from that code, and src/state.stet applies them to every change.
+The proofs cover calls that return. They take the store and the server library on trust, and stop at the view, before it's written as JSON.
+
+**Only tested:**
+- That each route passes on what it was sent, lets the right people in, and replies with the view of the right unit.
+- Counting each remedy's record across units, the report, the queues, and how a history is shown.
+- When a claim ends.
+- Signing in, and surviving crashes and races.
+
+One test runs random rework and catalog edits on a unit and on a paper tag, which shares none of its code. Another does so for many units through the server, and compares the replies, rankings, queues and reports.
+
+Start reading at src/unit.stet, which decides where a unit goes next. src/guarantees.stet and src/routing.stet state the rules apart from that code, and src/state.stet applies them to every change.
