@@ -1,10 +1,7 @@
 #!/usr/bin/env python3
 """Takes the built server through the largest catalog and the most repairs that it allows, and
 checks that the unit survives a kill. It's given PROGRAM and PORT, and starts in an empty folder."""
-import http.client
-import json
-import os
-import subprocess
+from client import LONGEST_NOTE, call, hire, log_in, start
 
 TESTS = [f"test-{i}" for i in range(100)]
 SYMPTOMS = [f"symptom-{i}" for i in range(1000)]
@@ -12,40 +9,6 @@ REMEDIES = [f"remedy-{i}" for i in range(500)]
 SEEN = SYMPTOMS[:50]
 MAX_REPAIRS = 100
 LONGEST_NAME = "镜" * 100
-LONGEST_NOTE = "x" * 2000
-PASSWORD = "a long password"
-
-
-def start():
-    settings = {**os.environ, "ADMIN_NAME": "admin", "ADMIN_PASSWORD": PASSWORD}
-    with open("server.log", "a") as log:
-        server = subprocess.Popen(
-            [os.environ["PROGRAM"]], env=settings, stdout=subprocess.PIPE, stderr=log
-        )
-    assert server.stdout.readline(), "the server didn't start"
-    return server
-
-
-def call(token, method, path, body=None):
-    headers = {"content-type": "application/json"}
-    if token:
-        headers["authorization"] = f"Bearer {token}"
-    connection = http.client.HTTPConnection("127.0.0.1", int(os.environ["PORT"]), timeout=60)
-    connection.request(method, path, None if body is None else json.dumps(body), headers)
-    response = connection.getresponse()
-    text = response.read()
-    connection.close()
-    assert response.status < 300, (method, path, response.status, text)
-    return json.loads(text) if text else None
-
-
-def log_in(name):
-    return call(None, "POST", "/login", {"name": name, "password": PASSWORD})["token"]
-
-
-def hire(admin, role):
-    call(admin, "POST", "/people", {"name": role, "password": PASSWORD, "role": role})
-    return log_in(role)
 
 
 def add_catalog(engineer, model):
