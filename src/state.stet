@@ -146,8 +146,15 @@ pub State is saved_state.Stored {
     kept_limits_hold = tx.keeps_rule("only an engineer sets a unit's limits", limits_hold)
     proved require kept_limits_hold
 
-    // This rule would be too slow to run, so it's only proved.
+    // These rules would be too slow to run, so they're only proved.
     if not tx.skips_proof {
+      // The store refuses a large change, so one that wrote many units could be made to fail.
+      proved require every a: Serial, b: Serial {
+        a == b
+          or identical(units.row(a), before.units.row(a))
+          or identical(units.row(b), before.units.row(b))
+      }
+
       proved require every serial: Serial {
         if before.units.row(serial) is some(was) and units.row(serial) is some(now) {
           routing.allows_change(models.row(was.model), was, now, role)
