@@ -11,6 +11,7 @@ None.
 5. No unit circles forever: it gets no more repairs than its limit, and only an engineer can change that limit or scrap it.
 6. A unit is at one bench at a time, and only the person who claimed it records work on it.
 7. A unit's history is never lost or rewritten, and shipping and scrapping are final.
+8. The admin can dismiss anyone or change their role, however many units they hold.
 
 ## Other rules
 **Tests**

@@ -96,6 +96,7 @@ If several repairs were used on a symptom before one run of its test, nobody can
 - A unit is claimed, tested, repaired or shipped only at a stage that allows it. A pass is recorded only for a due test. A repair is recorded only if it fits the budget with its tests, and its remedy is worth trying: it isn't retired, and treats a listed fault that it hasn't failed on.
 - People claim a unit only for themselves, in the role that it's waiting for, and never from someone else. Only its holder records work on it, in the right role and in their own name. Only an engineer approves or scraps it.
 - No unit is removed, has its history rewritten, or changes once it's shipped or scrapped.
+- A change writes at most one unit, so holding many can't block someone's dismissal.
 - Only an engineer changes a catalog, nothing is deleted from one, and a symptom stays with its test. Only the admin changes someone's role.
 
 Most of these are also checked on every write, which saves nothing if a check fails. They're about each change, so they don't vouch for what an older build saved.

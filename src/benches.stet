@@ -65,15 +65,15 @@ fn show_history(_: SignedIn<Text>, request: Request, serial: Serial) -> HistoryV
 fn claim_unit(caller: SignedIn<Text>, request: Request, serial: Serial) -> Response {
   database.write(request, caller, (state, tx) => {
     role = access.require_role(state, tx, [:tester, :repairer])
-    var unit = error.found(state.units.get(serial))
-    unit.hand_to(state.model_of(unit), tx.user_id, role)
+    var unit = state.unit_to_change(serial)
+    unit.hand_to(state.model_of(unit), tx.user_id, role, state.term_of(tx.user_id))
     save(edit state, serial, unit)
   })
 }
 
 fn release(caller: SignedIn<Text>, request: Request, serial: Serial) -> Response {
   database.write(request, caller, (state, tx) => {
-    var unit = error.found(state.units.get(serial))
+    var unit = state.unit_to_change(serial)
     access.require_right_to_release(state, tx, unit)
     unit.release()
     save(edit state, serial, unit)
@@ -90,7 +90,7 @@ fn record_results(
 ) -> Response {
   database.write(request, caller, (state, tx) => {
     access.require_role(state, tx, [:tester])
-    var unit = error.found(state.units.get(serial))
+    var unit = state.unit_to_change(serial)
     model = state.model_of(unit)
     results = Results(model, found.passed, found.symptoms)
     unit.record_results(model, results, new_stamp(tx, found.note))
@@ -103,7 +103,7 @@ data NewRepair is Json { remedy: Code, note: Note = "" }
 fn repair(caller: SignedIn<Text>, request: Request, serial: Serial, new: NewRepair) -> Response {
   database.write(request, caller, (state, tx) => {
     access.require_role(state, tx, [:repairer])
-    var unit = error.found(state.units.get(serial))
+    var unit = state.unit_to_change(serial)
     unit.repair(state.model_of(unit), new.remedy, new_stamp(tx, new.note))
     save(edit state, serial, unit)
   })
@@ -112,7 +112,7 @@ fn repair(caller: SignedIn<Text>, request: Request, serial: Serial, new: NewRepa
 fn ship(caller: SignedIn<Text>, request: Request, serial: Serial) -> Response {
   database.write(request, caller, (state, tx) => {
     access.require_role(state, tx, [:tester])
-    var unit = error.found(state.units.get(serial))
+    var unit = state.unit_to_change(serial)
     unit.ship(state.model_of(unit), new_stamp(tx, ""))
     save(edit state, serial, unit)
   })
@@ -123,7 +123,7 @@ data Reason is Json { note: Note }
 fn refer(caller: SignedIn<Text>, request: Request, serial: Serial, reason: Reason) -> Response {
   database.write(request, caller, (state, tx) => {
     access.require_role(state, tx, [:tester, :repairer])
-    var unit = error.found(state.units.get(serial))
+    var unit = state.unit_to_change(serial)
     unit.refer(new_stamp(tx, reason.note))
     save(edit state, serial, unit)
   })
@@ -135,7 +135,7 @@ data Approval is Json { budget: Budget?, max_repairs: RepairLimit?, note: Note =
 fn approve(caller: SignedIn<Text>, request: Request, serial: Serial, new: Approval) -> Response {
   database.write(request, caller, (state, tx) => {
     access.require_role(state, tx, [:engineer])
-    var unit = error.found(state.units.get(serial))
+    var unit = state.unit_to_change(serial)
     budget = new.budget else unit.limits.budget
     max_repairs = new.max_repairs else unit.limits.max_repairs
     unit.approve(Limits { budget, max_repairs }, new_stamp(tx, new.note))
@@ -146,7 +146,7 @@ fn approve(caller: SignedIn<Text>, request: Request, serial: Serial, new: Approv
 fn scrap(caller: SignedIn<Text>, request: Request, serial: Serial, reason: Reason) -> Response {
   database.write(request, caller, (state, tx) => {
     access.require_role(state, tx, [:engineer])
-    var unit = error.found(state.units.get(serial))
+    var unit = state.unit_to_change(serial)
     unit.scrap(new_stamp(tx, reason.note))
     save(edit state, serial, unit)
   })

@@ -3,6 +3,7 @@
 // the code that they judge, so that one slip can't change both.
 import ./catalog { Code, Model, Remedy, Yuan }
 import ./history { Event, Fault, Repair, Results }
+import ./state { People, Person }
 import ./unit { Role, Unit }
 
 fn passes(event: Event, test: Str) -> Bool {
@@ -209,6 +210,21 @@ pub fn keeps_catalog(was: Model, now: Model) -> Bool {
     and every code, symptom in was.symptoms { now.symptoms.get(code)?.test == symptom.test }
 }
 
+// Nobody is removed, and no term comes back, so a claim that has lapsed stays lapsed.
+pub fn keeps_terms(was: Person?, now: Person?) -> Bool {
+  old_person = was else return true
+  new_person = now else return false
+  if new_person.role == old_person.role { return new_person.term == old_person.term }
+  new_person.term > old_person.term
+}
+
+// A claim counts only during the term in which it was made.
+pub fn holder(people: People, stored: Unit?) -> Text? {
+  unit = try stored
+  id = try unit.holder
+  if people.get(id)?.term == unit.holder_term { id } else { none }
+}
+
 // Here and below, `was` and `now` are one unit before and after a change, or none if it isn't
 // there.
 pub fn keeps_history(was: Unit?, now: Unit?) -> Bool {
@@ -220,23 +236,26 @@ pub fn keeps_history(was: Unit?, now: Unit?) -> Bool {
     and every i in 0..old_unit.history.size { new_unit.history[i] == old_unit.history[i] }
 }
 
-// People claim only for themselves, and only what's free. A supervisor may end anyone's claim.
-pub fn respects_claim(was: Unit?, now: Unit?, user_id: Str, is_supervisor: Bool) -> Bool {
-  match (was?.holder, now?.holder) {
+// People claim only for themselves, and only what's free. An engineer may end anyone's claim.
+pub fn respects_claim(people: People, was: Unit?, now: Unit?, user_id: Str, role: Role?) -> Bool {
+  // No claim is saved for a term that has ended, or is still to come.
+  if now?.holder != holder(people, now) { return false }
+
+  match (holder(people, was), now?.holder) {
     (none, none) => true
     (none, some(taker)) => taker == user_id
-    (some(holder), none) => holder == user_id or is_supervisor
-    (some(holder), some(taker)) => holder == taker
+    (some(held_by), none) => held_by == user_id or role == :engineer
+    (some(held_by), some(taker)) => held_by == taker
   }
 }
 
 // If the change added an event, it's in the user's name, and it was theirs to add.
-pub fn is_authorized(was: Unit?, now: Unit?, user_id: Str, role: Role?) -> Bool {
+pub fn is_authorized(people: People, was: Unit?, now: Unit?, user_id: Str, role: Role?) -> Bool {
   new_unit = now else return true
   event = new_unit.history.last() else return false
   old_unit = was else return role == :tester and event.stamp.by == user_id
   if new_unit.history.size == old_unit.history.size { return true }
-  is_holder = old_unit.holder == user_id
+  is_holder = holder(people, was) == user_id
   event.stamp.by == user_id and match event.action {
     :tested(_) | :shipped => role == :tester and is_holder
     :repaired(_) => role == :repairer and is_holder

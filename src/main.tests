@@ -244,6 +244,44 @@ test "a claim is ended by its holder, an engineer, or the holder's losing their 
   })
 }
 
+test "a claim that ended with a role doesn't come back with it" with scenarios {
+  with_floor(floor => {
+    other = hire(floor.admin, "rui", "repairer")
+    for serial in ["A1", "A2", "A3"] {
+      _ = receive(floor.tester, serial, [], ["blurry"])
+      _ = claim_unit(floor.repairer, serial)
+    }
+
+    id = try_login("ren", "ren password").text_at("id")
+    _ = floor.admin.put("/people/{id}/role", `{"role":"tester"}`)
+    expect floor.repairer.post("/units/A1/refer", `{"note":""}`).text_at("error") == "not_claimed"
+    _ = floor.admin.put("/people/{id}/role", `{"role":"repairer"}`)
+    expect floor.tester.get("/queues/repair").json_at("items.0.claimed_by") == "null"
+    expect repair(floor.repairer, "A1", "lens").text_at("error") == "not_claimed"
+    expect floor.repairer.delete("/units/A1/claim").status() == 403
+
+    expect claim_unit(floor.repairer, "A1").text_at("claimed_by") == "ren"
+    expect claim_unit(other, "A1").text_at("error") == "claimed"
+    expect repair(floor.repairer, "A1", "lens").status() == 200
+    expect claim_unit(other, "A2").text_at("claimed_by") == "rui"
+    expect floor.engineer.post("/units/A3/approve", `{}`).json_at("claimed_by") == "null"
+  })
+}
+
+test "a unit that's claimed as its claimer's role changes ends up free" with scenarios {
+  with_floor(floor => {
+    _ = receive(floor.tester, "A1", [], ["blurry"])
+    id = try_login("ren", "ren password").text_at("id")
+    statuses = simulate(only: [], () => tasks.map_index(2, i => {
+      if i == 0 { return claim_unit(floor.repairer, "A1").status() }
+      floor.admin.put("/people/{id}/role", `{"role":"tester"}`).status()
+    }))
+
+    expect statuses is [200 | 409, 200]
+    expect floor.tester.get("/units/A1").json_at("claimed_by") == "null"
+  })
+}
+
 // ## Testing and shipping
 
 test "a tester runs the tests that are due, and ships the unit" with scenarios {

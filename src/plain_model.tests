@@ -232,7 +232,7 @@ fn Tag.do_work(edit self, model: Model, step: Step) -> Bool {
 fn take_real_step(edit unit: Unit, model: Model, step: Step) {
   if step.worker() is some(role) and unit.holder != role.name {
     unit.release()
-    unit.hand_to(model, role.name, role)
+    unit.hand_to(model, role.name, role, term: 0)
   }
 
   by = stamp((step.worker() else :engineer).name)

@@ -3,6 +3,7 @@
 import ./catalog { Code, Model, Yuan }
 import ./guarantees
 import ./history { Event, Fault, Limits, Repair, Results }
+import ./state { People }
 import ./unit { Role, Stage, Unit }
 
 // A required test stands as failed.
@@ -110,8 +111,14 @@ pub spec fn allows_results(
 }
 
 // A unit is claimed and worked on only as its stage allows. `role` is that of whoever changed it.
-pub spec fn allows_change(stored: Frozen<Model>?, was: Unit, now: Unit, role: Role?) -> Bool {
-  if was.holder is none and now.holder is not none {
+pub spec fn allows_change(
+  people: People,
+  stored: Frozen<Model>?,
+  was: Unit,
+  now: Unit,
+  role: Role?,
+) -> Bool {
+  if guarantees.holder(people, was) is none and guarantees.holder(people, now) is not none {
     some(model) = stored else return false
     some(worker) = role else return false
     if not allows_claim(model, was.limits, was.history, worker) { return false }

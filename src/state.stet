@@ -10,8 +10,10 @@ import ./tally { Tally }
 import ./unit { Role, Serial, Unit }
 
 // Someone who works on the floor. The admin, who only manages accounts, isn't one. `role` is none
-// once they've been dismissed.
-pub data Person { name: Text, role: Role? }
+// once they've been dismissed. Each change of role starts a new `term`, and a claim lasts only for
+// the term in which it was made.
+pub data Person { name: Text, role: Role?, term: Int = 0 }
+pub type People = store.Table<Text, Person>  // by account id
 
 // The server library's role for the admin's account.
 pub const admin_role = 1
@@ -19,7 +21,6 @@ pub const admin_role = 1
 // The remedies' records are indexes over the units' histories, so the two can't disagree.
 pub data UnitIndexes {
   in_rework_since: store.Index<Moment>,
-  holder: store.Index<Text>,
   outcomes: store.Index<(Text, Text, Text, Text)>,    // by model, remedy, symptom and outcome
   overall_outcomes: store.Index<(Text, Text, Text)>,  // by model, remedy and outcome
   fen_spent: store.Index<(Text, Text)>,               // by model and remedy
@@ -28,7 +29,6 @@ pub data UnitIndexes {
 pub UnitIndexes is store.Indexes<Serial, Unit> {
   fn add_keys(edit self, _serial: Serial, unit: Unit) {
     if not unit.is_closed() { @in_rework_since.add(unit.received_at) }
-    if unit.holder is some(holder) { @holder.add(holder) }
     for Attempt { remedy, symptom, outcome } in history.attempts(unit.history) {
       @outcomes.add_amount((unit.model, remedy, symptom, outcome.name), 1)
       @overall_outcomes.add_amount((unit.model, remedy, outcome.name), 1)
@@ -45,7 +45,7 @@ pub UnitIndexes is store.Indexes<Serial, Unit> {
 pub type Units = store.Table<Serial, Unit, store.InMemory, UnitIndexes>
 
 pub type State {
-  pub people: store.Table<Text, Person> = store.Table(),  // by account id
+  pub people: People = store.Table(),
   pub models: store.Table<Code, Frozen<Model>> = store.Table(),
   pub units: Units = store.Table(),
 }
@@ -66,6 +66,12 @@ pub State is saved_state.Stored {
     only_admin = people.all_changes(before.people, (_, _, _) => tx.role >= admin_role)
     kept_only_admin = tx.keeps_rule("only the admin changes who works here", only_admin)
     proved require kept_only_admin
+
+    terms_follow_roles =
+      people.all_changes(before.people, (_, was, now) => guarantees.keeps_terms(was, now))
+    kept_terms_follow_roles =
+      tx.keeps_rule("a change of role, and nothing else, starts a new term", terms_follow_roles)
+    proved require kept_terms_follow_roles
 
     only_engineers = models.all_changes(before.models, (_, _, _) => role == :engineer)
     kept_only_engineers =
@@ -89,16 +95,15 @@ pub State is saved_state.Stored {
     )
     proved require kept_history_is_kept
 
-    is_supervisor = role == :engineer or tx.role >= admin_role
     one_bench = units.all_changes(before.units, (_, was, now) => {
-      guarantees.respects_claim(was, now, tx.user_id, is_supervisor)
+      guarantees.respects_claim(before.people, was, now, tx.user_id, role)
     })
 
     kept_one_bench = tx.keeps_rule("nobody takes a unit that someone else has claimed", one_bench)
     proved require kept_one_bench
 
     only_holder_works = units.all_changes(before.units, (_, was, now) => {
-      guarantees.is_authorized(was, now, tx.user_id, role)
+      guarantees.is_authorized(before.people, was, now, tx.user_id, role)
     })
 
     kept_only_holder_works =
@@ -157,45 +162,39 @@ pub State is saved_state.Stored {
 
       proved require every serial: Serial {
         if before.units.row(serial) is some(was) and units.row(serial) is some(now) {
-          routing.allows_change(models.row(was.model), was, now, role)
+          routing.allows_change(before.people, models.row(was.model), was, now, role)
         }
       }
     }
   }
 }
 
-// Someone whose role changes can't finish the units that they've claimed, so those are released.
+// Someone whose role changes can't finish the units that they've claimed. A new term ends all those
+// claims at once, however many there are.
 pub fn State.set_role(edit self, id: Str, role: Role?) -> Person {
   var person = error.found(@people.get(id))
-  if person.role != role { release_claims(edit @units, id) }
+  if person.role != role { person.term += 1 }
 
   person.role = role
   @people.put(id, person)
   person
 }
 
-fn release_claims(edit units: Units, id: Str) {
-  claim every serial: Serial {
-    is_same_or_released((old units).row(serial), units.row(serial))
-  }
-
-  for claimed in units.all_with_key(it => it.holder, id).keys() {
-    invariant every serial: Serial {
-      is_same_or_released((old units).row(serial), units.row(serial))
-    }
-
-    _ = units.update(claimed, unit => unit.release())
-  }
+// Returns who holds the unit. Its row may still name someone whose term has ended.
+pub fn State.holder_of(self, unit: Unit) -> Text? {
+  holder = try unit.holder
+  if @term_of(holder) == unit.holder_term { holder } else { none }
 }
 
-spec fn is_same_or_released(was: Unit?, now: Unit?) -> Bool {
-  old_unit = was else return now is none
-  now is some(new_unit)
-    and new_unit.model == old_unit.model
-    and new_unit.received_at == old_unit.received_at
-    and new_unit.limits == old_unit.limits
-    and identical(new_unit.history, old_unit.history)
-    and (new_unit.holder is none or new_unit.holder == old_unit.holder)
+// Returns a copy to work on, which is free if its claim has lapsed.
+pub fn State.unit_to_change(self, serial: Serial) -> Unit {
+  var unit = error.found(@units.get(serial))
+  if @holder_of(unit) is none { unit.release() }
+  unit
+}
+
+pub fn State.term_of(self, id: Str) -> Int {
+  @people.get(id)?.term else panic("people are never removed")
 }
 
 pub fn State.role_of(self, id: Str) -> Role? { @people.get(id)?.role }

@@ -26,9 +26,17 @@ fn factory() -> State {
 
 test "only the admin changes who works here" {
   user_id = each("admin", "tao", "en", "")
-  promoted = Person { name: "tao", role: :engineer }
+  promoted = Person { name: "tao", role: :engineer, term: 1 }
   is_promoted = is_allowed(factory(), user_id, state => state.people.put("tao", promoted))
   expect is_promoted == (user_id == "admin")
+}
+
+test "a change of role, and nothing else, starts a new term" {
+  (role, term) = (each(Role.tester, Role.repairer), each(-1..=1))
+  changed = Person { name: "tao", role, term }
+  expect is_allowed(factory(), "admin", state => state.people.put("tao", changed))
+    == (term == if role == :tester { 0 } else { 1 })
+  expect not is_allowed(factory(), "admin", state => state.people.remove("tao"))
 }
 
 test "only an engineer changes a model's catalog" {
@@ -79,8 +87,8 @@ test "a unit's history is never lost or rewritten" {
   expect not may_replace(unit, user_id, received(["focus"], []))
 }
 
-fn claimed(take unit: Unit, worker: Str, role: Role) -> Unit {
-  unit.hand_to(engraver(), worker, role)
+fn claimed(take unit: Unit, worker: Str, role: Role, term: Int = 0) -> Unit {
+  unit.hand_to(engraver(), worker, role, term)
   unit
 }
 
@@ -88,7 +96,7 @@ test "nobody takes a unit that someone else has claimed" {
   (free, user_id) = (received([], ["blurry"]), each("ren", "rui", "en", "admin"))
   held = claimed(free, "ren", :repairer)
   expect may_replace(free, user_id, held) == (user_id == "ren")
-  expect may_replace(held, user_id, free) == (user_id != "rui")
+  expect may_replace(held, user_id, free) == (user_id is "ren" | "en")
   expect not may_replace(held, user_id, claimed(free, "rui", :repairer))
 }
 
@@ -99,6 +107,20 @@ test "work is recorded by the right person, in their own name" {
   user_id = each("tao", "tian", "en")
   expect may_replace(held, user_id, tested) == (user_id == "tao")
   expect not may_replace(received([], []), "tao", tested)
+}
+
+test "a claim counts only during the term in which it was made" {
+  held = claimed(received([], []), "tao", :tester)
+  var before = factory_with(held), tested = copy held
+  before.people.put("tao", Person { name: "tao", role: :tester, term: 2 })
+  tested.record_results(engraver(), results([], ["blurry"]), stamp("tao"))
+  expect may_replace(held, "tao", tested)
+  expect not is_allowed(before, "tao", state => state.units.put("A1", tested))
+
+  (user_id, term) = (each("tao", "tian"), each(1..=3))
+  taken = claimed(received([], []), user_id, :tester, term)
+  expect is_allowed(before, user_id, state => state.units.put("A1", taken))
+    == (user_id == "tao" and term == 2)
 }
 
 fn shipped(take unit: Unit, model: Model) -> Unit {

@@ -37,7 +37,9 @@ pub type Unit {
   pub readonly received_at: Moment,
   pub readonly limits: Limits,
   pub readonly history: List<Event>,
-  pub readonly holder: Text? = none,  // the id of whoever has claimed it
+  // The id of whoever has claimed it, and their term at the time. See `State.holder_of`.
+  pub readonly holder: Text? = none,
+  pub readonly holder_term: Int = 0,
 }
   claim @history.sum(event => event.cost) <= @limits.budget
   claim @history.count(event => event.action is :repaired(_)) <= @limits.max_repairs
@@ -159,6 +161,7 @@ spec fn adds_one_event(was: Unit, now: Unit, stamp: Stamp) -> Bool {
   not guarantees.is_closed(was.history)
     and now.model == was.model
     and (now.holder is none or now.holder == was.holder)
+    and now.holder_term == was.holder_term
     and now.history.size == was.history.size + 1
     and every i in 0..was.history.size { identical(now.history[i], was.history[i]) }
     and now.history.last() is some(event)
@@ -168,11 +171,11 @@ spec fn adds_one_event(was: Unit, now: Unit, stamp: Stamp) -> Bool {
 
 // ## Claims
 
-pub fn Unit.hand_to(edit self, model: Model, worker: Str, role: Role) {
+pub fn Unit.hand_to(edit self, model: Model, worker: Str, role: Role, term: Int) {
   claim succeeds
     == ((old @holder is none or old @holder == worker)
       and routing.allows_claim(model, old @limits, old @history, role))
-  claim if succeeds { @holder == worker }
+  claim if succeeds { @holder == worker and @holder_term == term }
 
   if @holder is some(holder) and holder != worker {
     fail error.conflict("someone else has claimed this unit", code: "claimed")
@@ -181,6 +184,7 @@ pub fn Unit.hand_to(edit self, model: Model, worker: Str, role: Role) {
   stage = @stage(model)
   if stage.bench != role { fail wrong_stage(stage) }
   @holder = worker
+  @holder_term = term
 }
 
 pub fn Unit.release(edit self) { @holder = none }

@@ -2,12 +2,12 @@ import ./catalog { Test }
 import ./fixtures { cutter, engraver, received, remedy, results, stamp }
 
 fn Unit.run_tests(edit self, model: Model, passed: [Code], symptoms: [Code] = []) {
-  @hand_to(model, "tao", :tester)
+  @hand_to(model, "tao", :tester, term: 0)
   @record_results(model, results(passed, symptoms), stamp("tao"))
 }
 
 fn Unit.apply(edit self, model: Model, remedy: Str) {
-  @hand_to(model, "ren", :repairer)
+  @hand_to(model, "ren", :repairer, term: 0)
   @repair(model, remedy, stamp("ren"))
 }
 
@@ -57,13 +57,20 @@ test "a model with no tests takes no units, since they could ship at once" {
 
 test "a unit is claimed by one person, in the role that it's waiting for" {
   var unit = received([], ["blurry"])
-  expect unit.hand_to(engraver(), "tao", :tester) fails error.Error { code: "wrong_stage", .. }
-  unit.hand_to(engraver(), "ren", :repairer)
-  unit.hand_to(engraver(), "ren", :repairer)
-  expect unit.hand_to(engraver(), "rui", :repairer) fails error.Error { code: "claimed", .. }
+  expect unit.hand_to(engraver(), "tao", :tester, term: 0) fails error.Error {
+    code: "wrong_stage",
+    ..,
+  }
+
+  unit.hand_to(engraver(), "ren", :repairer, term: 0)
+  unit.hand_to(engraver(), "ren", :repairer, term: 0)
+  expect unit.hand_to(engraver(), "rui", :repairer, term: 0) fails error.Error {
+    code: "claimed",
+    ..,
+  }
 
   unit.release()
-  unit.hand_to(engraver(), "rui", :repairer)
+  unit.hand_to(engraver(), "rui", :repairer, term: 0)
   expect unit.holder == "rui"
 }
 
@@ -79,7 +86,7 @@ test "a unit ships once its last test has passed, and that's final" {
   expect unit.ship(model, stamp("tian")) fails error.Error { code: "not_claimed", .. }
   unit.ship(model, stamp("tao"))
   expect unit.stage(model) == :shipped and unit.holder is none and unit.spent() == 8
-  expect unit.hand_to(model, "tao", :tester) fails error.Error { code: "wrong_stage", .. }
+  expect unit.hand_to(model, "tao", :tester, term: 0) fails error.Error { code: "wrong_stage", .. }
 }
 
 test "a test isn't run again after a pass, or rerun until it passes" {
@@ -239,7 +246,7 @@ test "a unit waits for an engineer if one of its symptoms has no affordable reme
 
 test "a test whose price has risen past the budget waits for an engineer" {
   var model = engraver(), unit = received(["motor", "power"], [])
-  unit.hand_to(model, "tao", :tester)
+  unit.hand_to(model, "tao", :tester, term: 0)
   model.put_test("focus", Test { name: "Focus check", cost: 500.01 })
   expect unit.stage(model) == :over_budget
   expect unit.record_results(model, results(["focus"], []), stamp("tao")) fails error.Error {
@@ -252,9 +259,9 @@ test "a unit that its holder refers stays with the engineers until one answers" 
   model = engraver()
   var unit = received(["focus", "motor", "power"], [])
   expect unit.refer(stamp("tao")) fails error.Error { code: "not_claimed", .. }
-  unit.hand_to(model, "tao", :tester)
+  unit.hand_to(model, "tao", :tester, term: 0)
   unit.refer(stamp("tao"))
-  expect unit.hand_to(model, "tao", :tester) fails error.Error { code: "wrong_stage", .. }
+  expect unit.hand_to(model, "tao", :tester, term: 0) fails error.Error { code: "wrong_stage", .. }
 
   unit.approve(unit.limits, stamp("en"))
   expect unit.stage(model) == :ready_to_ship
@@ -301,7 +308,7 @@ test "two free remedies that undo each other are stopped by the limit on repairs
 
 test "scrapping ends a claim, and is final" {
   var unit = received([], ["blurry"])
-  unit.hand_to(engraver(), "ren", :repairer)
+  unit.hand_to(engraver(), "ren", :repairer, term: 0)
   unit.scrap(stamp("en"))
   expect unit.stage(engraver()) == :scrapped and unit.holder is none
   expect unit.scrap(stamp("en")) fails error.Error { code: "wrong_stage", .. }

@@ -40,7 +40,7 @@ pub fn summary(state: State, serial: Serial, unit: Unit) -> UnitSummary {
     model: unit.model,
     received_at: unit.received_at,
     stage: unit.stage(model),
-    claimed_by: unit.holder.map(id => state.name_of(id)),
+    claimed_by: state.holder_of(unit).map(id => state.name_of(id)),
     spent: unit.spent(),
     budget: unit.limits.budget,
     repairs: unit.repair_count(),
