@@ -1,7 +1,14 @@
 # Notes
 
 ## Open questions
-None.
+Each says what the service does today, and then the alternative.
+- **Should an unrelated repair excuse a remedy?** A new lens clears a blur, a belt is fitted, and the blur returns. The lens is suggested again and stays `fixed` in the report, though the catalog says that a belt doesn't disturb the focus check. Only a repair that affects the test could take the blame.
+- **Can a tester add to a result, or correct it?** No. The first symptom sends the unit to repair, so a second that's sent separately is refused, and counts as `fixed` if it had been repaired. A pass that's entered by mistake stands until someone reports a symptom. The tester could keep the unit until they hand it on.
+- **Should a referral need an answer of its own?** Any approval answers it. So a unit that was referred for smoke can ship once an engineer has raised its budget, and the queue doesn't show the note. An approval could have to name the referral.
+- **Should retiring a test free the units that failed it?** It does at once, and if all of a model's tests are retired, its units can ship without a pass. They could wait for an engineer.
+- **Should the budget cover all of a unit's symptoms before work starts?** Each repair is checked alone. With ¥320, a ¥300 tube is accepted, and then the ¥20 belt that the unit also needs sends it for approval. The repair limit works the same way. The engineer could be asked first.
+- **Should a claim end when an engineer's edit sends the unit to another bench?** It doesn't, so the unit can't be claimed there until its holder or an engineer releases it.
+- **May the admin be able to act as anyone?** After resetting an engineer's password, the admin can approve work, and the history names the engineer. Resets could be kept on record.
 
 ## Rules that must always hold
 1. A unit ships only when each required test has passed since the last repair that affects it, and hasn't failed since.
@@ -17,6 +24,7 @@ None.
 **Tests**
 - Every test in a model's catalog is required until it's retired. A new test is owed by all unshipped units, and a retired one no longer holds any back, even if it failed.
 - A model with no required tests takes no units.
+- A `PUT` replaces the whole test or remedy, so one that leaves out `is_retired` brings it back into use.
 - Each symptom belongs to one test, for good, and reporting it fails that test. A tester who sees something that the catalog lacks refers the unit to an engineer.
 - A pass is accepted only for a test that's due, so a failed test can't be rerun until it passes. It takes a repair first. For "no fault found", an engineer can add a free remedy.
 - The tester who holds a unit may report a symptom even for a test that has passed.
@@ -30,7 +38,7 @@ None.
 - A test that's added to what a remedy invalidates is repeated on every unshipped unit that had the remedy. A test that's taken off is still owed by the units that were repaired while it was listed.
 - A remedy has also failed if a symptom that it cleared comes back before any other repair. If a later repair brought the symptom back, the remedy is suggested again.
 - Suggestions are ranked by cost divided by chance of success, lowest first, then by chance, then by code. The cost includes the tests that the repair adds. The chance is (fixed + 1) / (fixed + failed + 2), over that model's units with those symptoms. Both figures are compared as they're shown, rounded to the fen and to four places.
-- The report counts a repair once for each symptom that it was used on, and its spending leaves out tests. A repair stays `pending` until that symptom's test is run.
+- The report counts a repair once for each symptom that it was used on, and its spending leaves out tests. A remedy's totals include symptoms that it no longer treats. A repair stays `pending` until that symptom's test is run.
 
 **Money and limits**
 - A unit gets its model's budget and repair limit when it's received. Later changes to the model's don't reach it.
@@ -48,6 +56,6 @@ None.
 - Giving a role to someone who was dismissed lets them back in.
 
 **Sizes**
-- A serial number is up to 40 capital letters, digits or hyphens. A code is the same in lower case. A name is up to 300 bytes, and a note up to 2,000.
+- A serial number is up to 40 capital letters, digits or hyphens. A code is the same in lower case. A person's name is up to 64 bytes, any other name up to 300, and a note up to 2,000. A password has at least 8 characters.
 - A model has up to 100 tests, 1,000 symptoms and 500 remedies, and none is ever deleted. A report or a remedy names up to 50 symptoms, and a list may not name anything twice.
 - A price is up to ¥1,000,000, a budget up to ¥1,000,000,000, and a repair limit up to 100.

@@ -41,7 +41,7 @@ send $engineer GET /models/e40/report
 ```
 
 ## Routes
-Bodies are JSON, and a field marked ? is optional. Money is in yuan, to two places. An error has a code in `error`, and a `message`. A write that's retried under the same `Idempotency-Key` header is done once. Lists of people, models and queued units take `limit`, and `from`, which is the previous page's `next`.
+Bodies are JSON, and a field marked ? is optional. Money is in yuan, to two places. An error has a code in `error`, and a `message`. A write that's retried within a day under the same `Idempotency-Key` header is done once. The retry gets the first reply, or 409 `already_done` if that wasn't kept. Lists of people, models and queued units take `limit`, and `from`, which is the previous page's `next`.
 
 | Who | Route | Body, or what it returns |
 |-|-|-|
@@ -91,18 +91,18 @@ If several repairs were used on a symptom before one run of its test, nobody can
 **Proved for every route,** including any that's added later:
 - A unit ships only if each required test has passed, with no failure and no repair that affects it since.
 - A repair invalidates the tests that the catalog lists for its remedy, those of the symptoms that it's recorded against, and no others.
-- A repair is charged the catalog's price, and so is each required test that's run without a good pass. Everything else is free, including the final test, which is all that a new unit has.
+- A repair is charged the catalog's price, and so is each required test that's run, unless its last pass still counted. Everything else is free, including the final test, which is all that a new unit has.
 - The costs in a unit's history never add up to more than its budget, and it never has more repairs than its limit. Those limits start as its model's, and change only by an approval in its history, to what that says.
 - A unit is claimed, tested, repaired or shipped only at a stage that allows it. A pass is recorded only for a due test. A repair is recorded only if it fits the budget with its tests, and its remedy is worth trying: it isn't retired, and treats a listed fault that it hasn't failed on.
 - People claim a unit only for themselves, in the role that it's waiting for, and never from someone else. Only its holder records work on it, in the right role and in their own name. Only an engineer approves or scraps it.
-- No unit is removed, has its history rewritten, or changes once it's shipped or scrapped.
-- A change writes at most one unit, so holding many can't block someone's dismissal.
+- A dismissal or a change of role ends that person's claims for good.
+- No unit is removed, has its history rewritten, or changes once it's shipped or scrapped. A change writes at most one unit.
 - Only an engineer changes a catalog, nothing is deleted from one, and a symptom stays with its test. Only the admin changes someone's role.
 
 Most of these are also checked on every write, which saves nothing if a check fails. They're about each change, so they don't vouch for what an older build saved.
 
 **Proved of the functions that the routes call:**
-- A required test is due exactly when it has never been run, or a repair has affected it since. Otherwise it has a good pass or stands as failed. A unit's listed faults are all the symptoms of its failed tests, and no others.
+- A required test is due exactly when it has never been run, or a repair has affected it since. Otherwise its last result counts, whether it passed or failed. A unit's listed faults are all the symptoms of its failed tests, and no others.
 - A unit is at just the stage that NOTES.md gives it, so it's sent for approval or scrapping when the notes say so, and only then.
 - A unit that needs tests has one that's due, and one that needs repair has a remedy that would be accepted. A valid claim, result, repair, shipment, referral, approval or scrapping is never refused by the unit.
 - Results are recorded as they were given, with each symptom under its own test.
@@ -116,8 +116,9 @@ The proofs cover calls that return. They take the store and the server library o
 **Only tested:**
 - That each route passes on what it was sent, lets the right people in, and replies with the view of the right unit.
 - Counting each remedy's record across units, the report, the queues, and how a history is shown.
-- When a claim ends.
-- Signing in, and surviving crashes and races.
+- The other ways that a claim ends, and the holder and count of repairs that a view shows.
+- That the largest catalog fits the server's limits, and so does dismissing someone who holds thousands of units.
+- Signing in, passwords, and surviving crashes and races.
 
 One test runs random rework and catalog edits on a unit and on a paper tag, which shares none of its code. Another does so for many units through the server, and compares the replies, rankings, queues and reports.
 
