@@ -235,14 +235,21 @@ pub fn attempts(history: [Event]) -> List<Attempt> {
     attempt.outcome != :failed or guarantees.has_failed_on(history, attempt.remedy, attempt.symptom)
   }
 
-  var found = List<Attempt>()
+  // Many repairs can wait on one test, so each search for its next run goes on from the last.
+  var found = List<Attempt>(), searched_to = Map<Code, Size>()
   for at, event in history {
+    invariant every test, to in searched_to { not guarantees.is_run(history, at, to, test) }
+
     :repaired(repair) = event.action else continue
     for fault in repair.faults {
+      invariant every test, to in searched_to { not guarantees.is_run(history, at, to, test) }
+
+      run_at = next_run(history, max(at + 1, searched_to.get(fault.test) else 0), fault.test)
+      searched_to[fault.test] = run_at
       found.push(Attempt {
         remedy: repair.remedy,
         symptom: fault.symptom,
-        outcome: outcome(history, at, fault),
+        outcome: outcome(history, at, run_at, fault),
       })
     }
   }
@@ -250,14 +257,30 @@ pub fn attempts(history: [Event]) -> List<Attempt> {
   found
 }
 
-// Judges the repair at `repaired_at` by what followed. Once a test has shown that the symptom is
-// gone, the next repair takes the blame if it comes back.
-fn outcome(history: [Event], repaired_at: Size, fault: Fault) -> Outcome {
-  require repaired_at < history.size
+// Returns where the test is first run from this position on, or the history's size if it isn't.
+fn next_run(history: [Event], from: Size, test: Str) -> Size {
+  require from <= history.size
+  claim from <= result <= history.size and not guarantees.is_run(history, from, result, test)
+
+  for at in from..history.size {
+    invariant not guarantees.is_run(history, from, at, test)
+
+    if history[at].action is :tested(results) and results.covers(test) { return at }
+  }
+
+  history.size
+}
+
+// Judges the repair at `repaired_at` by what followed from `run_at`, the next run of the fault's
+// test. Once that has shown that the symptom is gone, the next repair takes the blame if it comes
+// back.
+fn outcome(history: [Event], repaired_at: Size, run_at: Size, fault: Fault) -> Outcome {
+  require repaired_at < run_at <= history.size
+  proved require not guarantees.is_run(history, repaired_at + 1, run_at, fault.test)
   claim (result == :failed) == guarantees.outlasts_repair(history, repaired_at, fault)
 
   var is_cleared = false
-  for at in repaired_at + 1..history.size {
+  for at in run_at..history.size {
     invariant is_cleared == guarantees.is_run(history, repaired_at + 1, at, fault.test)
     invariant not guarantees.is_repaired_after_run(history, repaired_at + 1, at, fault.test)
 
