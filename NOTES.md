@@ -9,6 +9,7 @@ Each says what the service does today, and then the alternative.
 - **Should the budget cover all of a unit's symptoms before work starts?** Each repair is checked alone. With ¥320, a ¥300 tube is accepted, and then the ¥20 belt that the unit also needs sends it for approval. The repair limit works the same way. The engineer could be asked first.
 - **Should a claim end when an engineer's edit sends the unit to another bench?** It doesn't, so the unit can't be claimed there until its holder or an engineer releases it.
 - **May the admin be able to act as anyone?** After resetting an engineer's password, the admin can approve work, and the history names the engineer. Resets could be kept on record.
+- **How many units can be in rework at once?** Listing a short queue reads them all. That takes 0.1 s for 50,000 simple units, and 0.3 s for 3,000 with a full catalog, but 16 s if each of those has 50 symptoms that all 500 remedies treat. A request gets 30 s. Storing each unit's stage would avoid that, but every catalog edit would have to refresh it.
 
 ## Rules that must always hold
 1. A unit ships only when each required test has passed since the last repair that affects it, and hasn't failed since.

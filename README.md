@@ -117,7 +117,7 @@ The proofs cover calls that return. They take the store and the server library o
 - That each route passes on what it was sent, lets the right people in, and replies with the view of the right unit.
 - Counting each remedy's record across units, the report, the queues, and how a history is shown.
 - The other ways that a claim ends, and the holder and count of repairs that a view shows.
-- That the largest catalog fits the server's limits, and so does dismissing someone who holds thousands of units.
+- That the largest catalog, a very long history, and the dismissal of someone who holds thousands of units fit the server's limits.
 - Signing in, passwords, and surviving crashes and races.
 
 One test runs random rework and catalog edits on a unit and on a paper tag, which shares none of its code. Another does so for many units through the server, and compares the replies, rankings, queues and reports.
