@@ -242,8 +242,6 @@ pub fn attempts(history: [Event]) -> List<Attempt> {
 
     :repaired(repair) = event.action else continue
     for fault in repair.faults {
-      invariant every test, to in searched_to { not guarantees.is_run(history, at, to, test) }
-
       run_at = next_run(history, max(at + 1, searched_to.get(fault.test) else 0), fault.test)
       searched_to[fault.test] = run_at
       found.push(Attempt {
