@@ -42,6 +42,19 @@ pub fn cutter() -> Model {
   model
 }
 
+// An engraver each of whose remedies disturbs just one of its two tests.
+pub fn marker() -> Model {
+  var model = Model(Settings { name: "M20", budget: 500, max_repairs: 6 })
+  model.put_test("focus", Test { name: "Focus check", cost: 5 })
+  model.put_test("motor", Test { name: "Motor test", cost: 8 })
+  model.put_symptom("blurry", Symptom { name: "Blurry lines", test: "focus" })
+  model.put_symptom("stalls", Symptom { name: "Gantry stalls", test: "motor" })
+  model.put_remedy("lens", remedy(60, ["blurry"], ["focus"]))
+  model.put_remedy("align", remedy(150, ["blurry"], ["focus"]))
+  model.put_remedy("belt", remedy(20, ["stalls"], ["motor"]))
+  model
+}
+
 pub fn stamp(by: Str) -> Stamp { Stamp { by, at: Moment.epoch() } }
 
 pub fn results(passed: [Code], symptoms: [Code]) -> Results {

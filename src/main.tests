@@ -6,7 +6,7 @@ import server/access_test { Customer }
 import server/request_search
 import server/scenarios { Reply, TestClient, anonymous, as_user, kill, start, wait }
 import ./catalog { Code, Model }
-import ./fixtures { cutter, engraver }
+import ./fixtures { cutter, engraver, marker }
 import ./plain_factory { Factory, ReportReply, Tagged, UnitReply }
 import ./plain_model { Step, Tag }
 
@@ -463,12 +463,16 @@ test "the report says which remedies work, at the prices that were paid" with sc
 // ## Several repairs before one retest
 
 // Runs a scene in which the unit "C1", of the model "c60", has come in with these results.
-fn with_cutter(passed: [Text], symptoms: [Text], scene: fn(Floor)) {
+fn with_unit(model: Model, passed: [Text], symptoms: [Text], scene: fn(Floor)) {
   with_floor(floor => {
-    add_model(floor.engineer, "c60", cutter())
+    add_model(floor.engineer, "c60", model)
     expect receive(floor.tester, "C1", passed, symptoms, "c60").status() == 201
     scene(floor)
   })
+}
+
+fn with_cutter(passed: [Text], symptoms: [Text], scene: fn(Floor)) {
+  with_unit(cutter(), passed, symptoms, scene)
 }
 
 fn Floor.apply(self, remedies: [Text]) {
@@ -577,6 +581,92 @@ test "a symptom that was cleared before a repair isn't held against it" with sce
     unit = floor.retest(["power"], ["blurry"])
     expect column(unit, "suggestions", "remedy") == ["clean", "lens", "tube"]
     expect unit.json_at("spent") == "320.00"
+  })
+}
+
+// ## A symptom that comes back
+
+// Runs a scene in which a lens has cleared a blur, and the unit now stalls.
+fn with_cleared_blur(scene: fn(Floor)) {
+  with_unit(marker(), [], ["blurry"], floor => {
+    floor.apply(["lens"])
+    expect floor.retest(["focus"], ["stalls"]).status() == 200
+    scene(floor)
+  })
+}
+
+fn Floor.have_belt_invalidate(self, tests: [Code]) {
+  belt = fixtures.remedy(20, ["stalls"], tests)
+  expect @engineer.put("/models/c60/remedies/belt", json.encode(belt)).status() == 204
+}
+
+fn Floor.expect_lens_failed(self) {
+  unit = @repairer.get("/units/C1")
+  expect unit.text_at("stage") == "needs_repair" and unit.json_at("spent") == "101.00"
+  expect column(unit, "suggestions", "remedy") == ["align"]
+  expect unit.json_at("suggestions.0.expected_cost") == "310.00"
+  expect @uses() == ["belt stalls: 1 fixed", "lens blurry: 1 failed"]
+}
+
+fn Floor.expect_lens_excused(self) {
+  unit = @repairer.get("/units/C1")
+  expect unit.text_at("stage") == "needs_repair" and unit.json_at("spent") == "106.00"
+  expect column(unit, "suggestions", "remedy") == ["lens", "align"]
+  expect unit.json_at("suggestions.0.expected_cost") == "97.50"
+  expect unit.json_at("suggestions.1.expected_cost") == "310.00"
+  expect @uses() == ["belt stalls: 1 fixed", "lens blurry: 1 fixed"]
+}
+
+test "an unrelated repair doesn't excuse a remedy, and nor does a later edit" with scenarios {
+  with_cleared_blur(floor => {
+    floor.apply(["belt"])
+    _ = floor.retest(["motor"], ["blurry"])
+    floor.expect_lens_failed()
+
+    floor.have_belt_invalidate(["motor", "focus"])
+    floor.expect_lens_failed()
+    _ = claim_unit(floor.repairer, "C1")
+    refused = repair(floor.repairer, "C1", "lens")
+    expect refused.status() == 409 and refused.text_at("error") == "not_suggested"
+
+    kill()
+    start([])
+    floor.expect_lens_failed()
+  })
+}
+
+test "a repair that disturbs the test excuses the remedy" with scenarios {
+  with_cleared_blur(floor => {
+    floor.have_belt_invalidate(["motor", "focus"])
+    floor.apply(["belt"])
+    _ = floor.retest(["motor"], ["blurry"])
+    floor.expect_lens_excused()
+  })
+}
+
+test "a remedy stays excused if the edit that made its test due is taken back" with scenarios {
+  with_cleared_blur(floor => {
+    floor.apply(["belt"])
+    floor.have_belt_invalidate(["motor", "focus"])
+    _ = floor.retest(["motor"], ["blurry"])
+    floor.have_belt_invalidate(["motor"])
+    floor.expect_lens_excused()
+
+    kill()
+    start([])
+    floor.expect_lens_excused()
+  })
+}
+
+test "a test that was due for a while excuses the remedy only if it was run then" with scenarios {
+  with_cleared_blur(floor => {
+    is_run_while_due = each(false, true)
+    floor.apply(["belt"])
+    floor.have_belt_invalidate(["motor", "focus"])
+    if is_run_while_due { expect floor.retest(["focus"], []).status() == 200 }
+    floor.have_belt_invalidate(["motor"])
+    _ = floor.retest(["motor"], ["blurry"])
+    if is_run_while_due { floor.expect_lens_excused() } else { floor.expect_lens_failed() }
   })
 }
 
