@@ -134,6 +134,35 @@ pub proof fn fails_at_next_run(events: [Event], repaired_at: Int, run_at: Int, f
   }
 }
 
+// The test passed at its first run after this repair, and that's the pass that still counts.
+pub spec fn first_pass_counts(model: Model, events: [Event], repaired_at: Int, test: Str) -> Bool {
+  any k in 0..events.size {
+    repaired_at < k
+      and passes(events[k], test)
+      and not casts_doubt_on(model, events[k], test)
+      and not is_run(events, repaired_at + 1, k, test)
+      and not is_run(events, k + 1, events.size, test)
+      and not is_disturbed(model, events, k + 1, test)
+  }
+}
+
+// What recording these results does to the verdict on each earlier repair. A symptom counts against
+// it while the pass that cleared the symptom still counts, by the catalog as it stands, or if there
+// has been no other repair to blame. Every other verdict stays as it was.
+pub spec fn judges_right(model: Model, earlier: [Event], results: Results, later: [Event]) -> Bool {
+  opaque
+
+  every i in 0..earlier.size {
+    every fault: Fault {
+      outlasts_repair(later, i, fault)
+        == (outlasts_repair(earlier, i, fault)
+          or (results.faults.has(fault)
+            and (first_pass_counts(model, earlier, i, fault.test)
+              or not is_repaired_after_run(earlier, i + 1, earlier.size, fault.test))))
+    }
+  }
+}
+
 // A repair with this remedy, done after these events, is a use of it on this symptom.
 pub spec fn is_use(model: Model, events: [Event], code: Str, remedy: Remedy, fault: Fault) -> Bool {
   is_outstanding(model, events, fault)

@@ -116,10 +116,6 @@ fn Tag.after_repair(self, model: Model, code: Code) -> Tag {
   treated = @outstanding(model).keys().filter(symptom => @could_help(model, code, symptom))
   var next = Tag { ..self, spent: @spent + remedy.cost, repairs: @repairs + 1 }
   next.paid.get_or_insert(code, 0) += remedy.cost
-  for edit trial in next.trials {
-    if trial.outcome == :fixed { trial.is_settled = true }
-  }
-
   next.trials += treated.map(symptom => Trial { remedy: code, symptom })
   for test in @lines.keys() {
     edit line = next.lines.get_or_insert(test, Line {})
@@ -163,13 +159,18 @@ pub fn Tag.stage(self, model: Model) -> Stage {
   if can_pay { :needs_repair } else { :over_budget }
 }
 
+// A run that clears a symptom doesn't settle its trials. The next run does, and holds the symptom
+// against them unless the test was due.
 fn Tag.note_run(edit self, model: Model, test: Code, seen: [Code]) {
-  if @due(model).has(test) { @spent += known(model.tests.get(test)).cost }
+  was_due = @due(model).has(test)
+  if was_due { @spent += known(model.tests.get(test)).cost }
   @lines[test] = Line { has_run: true, symptoms: copy seen }
   for edit trial in @trials {
     if trial.is_settled or known(model.symptoms.get(trial.symptom)).test != test { continue }
-    trial.outcome = if seen.has(trial.symptom) { :failed } else { :fixed }
-    trial.is_settled = trial.outcome == :failed
+    was_cleared = trial.outcome == :fixed
+    is_excused = was_cleared and was_due
+    trial.outcome = if seen.has(trial.symptom) and not is_excused { :failed } else { :fixed }
+    trial.is_settled = was_cleared or trial.outcome == :failed
   }
 }
 

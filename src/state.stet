@@ -165,6 +165,15 @@ pub State is saved_state.Stored {
           routing.allows_change(before.people, models.row(was.model), was, now, role)
         }
       }
+
+      proved require every serial: Serial {
+        if before.units.row(serial) is some(was)
+            and units.row(serial) is some(now)
+            and now.history.get(was.history.size)?.action is some(:tested(results)) {
+          models.row(was.model) is some(model)
+            and guarantees.judges_right(model, was.history, results, now.history)
+        }
+      }
     }
   }
 }

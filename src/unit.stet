@@ -205,6 +205,10 @@ pub fn Unit.record_results(edit self, model: Model, take results: Results, take 
       and guarantees.is_charged_right(model, old @history, event)
   }
 
+  claim if succeeds {
+    guarantees.judges_right(model, old @history, results, @history)
+  }
+
   @check_bench(model, stamp.by, :tester)
   if results.passed.is_empty() and results.faults.is_empty() {
     fail error.bad_request("name a test that passed, or a symptom", code: "no_results")
