@@ -2,7 +2,6 @@
 
 ## Open questions
 Each says what the service does today, and then the alternative.
-- **Should an unrelated repair excuse a remedy?** A new lens clears a blur, a belt is fitted, and the blur returns. The lens is suggested again and stays `fixed` in the report, though the catalog says that a belt doesn't disturb the focus check. Only a repair that affects the test could take the blame.
 - **Can a tester add to a result, or correct it?** No. The first symptom sends the unit to repair, so a second that's sent separately is refused, and counts as `fixed` if it had been repaired. A pass that's entered by mistake stands until someone reports a symptom. The tester could keep the unit until they hand it on.
 - **Should a referral need an answer of its own?** Any approval answers it. So a unit that was referred for smoke can ship once an engineer has raised its budget, and the queue doesn't show the note. An approval could have to name the referral.
 - **Should retiring a test free the units that failed it?** It does at once, and if all of a model's tests are retired, its units can ship without a pass. They could wait for an engineer.
@@ -14,7 +13,7 @@ Each says what the service does today, and then the alternative.
 ## Rules that must always hold
 1. A unit ships only when each required test has passed since the last repair that affects it, and hasn't failed since.
 2. A test that has passed isn't asked for again unless a repair affects it.
-3. A remedy that has failed on a unit's symptom is never suggested or accepted for that symptom again. It has failed if the unit gets it while a symptom that it treats is outstanding, and still shows that symptom at the next run of its test. It's never ruled out for a symptom that it hasn't failed on.
+3. A remedy that has failed on a unit's symptom is never suggested or accepted for that symptom again. It has failed if the unit gets it while a symptom that it treats is outstanding, and still shows that symptom at the next run of its test. It has also failed if the symptom comes back while the pass that cleared it still counts, whatever other repairs came between. It's never ruled out for a symptom that it hasn't failed on.
 4. No unit costs more than its budget, and only an engineer can change that budget, by an approval that's kept in its history.
 5. No unit circles forever: it gets no more repairs than its limit, and only an engineer can change that limit or scrap it.
 6. A unit is at one bench at a time, and only the person who claimed it records work on it.
@@ -37,7 +36,9 @@ Each says what the service does today, and then the alternative.
 - A repair is used on every outstanding symptom that its remedy treats at that moment and hasn't failed on, and no other is ever held against it. It keeps the symptoms that it was recorded with.
 - A repair always repeats the tests of the symptoms that it's used on, even if the catalog doesn't list them.
 - A test that's added to what a remedy invalidates is repeated on every unshipped unit that had the remedy. A test that's taken off is still owed by the units that were repaired while it was listed.
-- A remedy has also failed if a symptom that it cleared comes back before any other repair. If a later repair brought the symptom back, the remedy is suggested again.
+- A remedy that cleared a symptom is excused once that test has been run again while it was due, and is suggested again if the symptom shows then or later. A test that was due for a while, but wasn't run then, excuses nothing.
+- A run that shows only other symptoms clears a symptom, but isn't a pass. So the retest that follows excuses the remedy.
+- Whether a pass still counts goes by the catalog as it stands when the results are recorded, and no later edit changes a verdict. Results that an older build stored don't say which passes still counted, so in those, any repair since the symptom was cleared excuses the remedy.
 - Suggestions are ranked by cost divided by chance of success, lowest first, then by chance, then by code. The cost includes the tests that the repair adds. The chance is (fixed + 1) / (fixed + failed + 2), over that model's units with those symptoms. Both figures are compared as they're shown, rounded to the fen and to four places.
 - The report counts a repair once for each symptom that it was used on, and its spending leaves out tests. A remedy's totals include symptoms that it no longer treats. A repair stays `pending` until that symptom's test is run.
 

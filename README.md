@@ -83,7 +83,7 @@ Every write to a unit returns the unit as it now stands. Its `stage` says which 
 | none | `shipped` or `scrapped` |
 
 ## How a repair is judged
-A symptom is *outstanding* from when it's reported until its test is next run, unless that test is retired. A repair is a use of its remedy on every outstanding symptom that the remedy treats and hasn't failed on. So the history may list more symptoms for it than its suggestion did, which leaves out those whose test is already due. Each use is `pending` until that test is run, and is then `fixed` or `failed`.
+A symptom is *outstanding* from when it's reported until its test is next run, unless that test is retired. A repair is a use of its remedy on every outstanding symptom that the remedy treats and hasn't failed on. So the history may list more symptoms for it than its suggestion did, which leaves out those whose test is already due. Each use is `pending` until that test is run, and is then `fixed` or `failed`. A `fixed` use becomes `failed` if its symptom is reported again while the pass that cleared it still counts, whatever other repairs came between. Once the test has been run again while due, it stays `fixed`.
 
 If several repairs were used on a symptom before one run of its test, nobody can tell which worked. They all get that run's result, in the report and in later rankings.
 
@@ -94,6 +94,7 @@ If several repairs were used on a symptom before one run of its test, nobody can
 - A repair is charged the catalog's price, and so is each required test that's run, unless its last pass still counted. Everything else is free, including the final test, which is all that a new unit has.
 - The costs in a unit's history never add up to more than its budget, and it never has more repairs than its limit. Those limits start as its model's, and change only by an approval in its history, to what that says.
 - A unit is claimed, tested, repaired or shipped only at a stage that allows it. A pass is recorded only for a due test. A repair is recorded only if it fits the budget with its tests, and its remedy is worth trying: it isn't retired, and treats a listed fault that it hasn't failed on.
+- If a symptom is reported again while the pass that cleared it still counts, by the catalog at that moment, the remedies that were used on it have failed. Otherwise, once it has been cleared and another repair has followed, results leave their verdicts as they were. No later event or catalog edit undoes a failure.
 - People claim a unit only for themselves, in the role that it's waiting for, and never from someone else. Only its holder records work on it, in the right role and in their own name. Only an engineer approves or scraps it.
 - A dismissal or a change of role ends that person's claims for good.
 - No unit is removed, has its history rewritten, or changes once it's shipped or scrapped. A change writes at most one unit.

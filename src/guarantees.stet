@@ -53,6 +53,12 @@ pub spec fn is_run(events: [Event], from: Int, to: Int, test: Str) -> Bool {
   }
 }
 
+pub spec fn is_run_twice(events: [Event], from: Int, to: Int, test: Str) -> Bool {
+  any k in from..to {
+    is_run(events, from, k, test) and is_run(events, k, k + 1, test)
+  }
+}
+
 pub spec fn was_seen_at_last_run(events: [Event], fault: Fault) -> Bool {
   any i in 0..events.size {
     events[i].action is :tested(results)
@@ -105,11 +111,15 @@ pub spec fn is_open(model: Model, events: [Event], fault: Fault) -> Bool {
 }
 
 // The symptom was seen after this repair, and no later repair can be blamed for bringing it back.
+// Either none followed the test's next run, or that was a pass which the symptom overturned.
 pub spec fn outlasts_repair(events: [Event], repaired_at: Int, fault: Fault) -> Bool {
   any j in repaired_at + 1..events.size {
-    events.get(j)?.action is some(:tested(results))
+    events.get(j) is some(event)
+      and event.action is :tested(results)
       and results.faults.has(fault)
-      and not is_repaired_after_run(events, repaired_at + 1, j, fault.test)
+      and (not is_repaired_after_run(events, repaired_at + 1, j, fault.test)
+        or (event.overturned.has(fault.test)
+          and not is_run_twice(events, repaired_at + 1, j, fault.test)))
   }
 }
 
@@ -132,6 +142,13 @@ pub proof fn fails_at_next_run(events: [Event], repaired_at: Int, run_at: Int, f
   claim if events[repaired_at].action is :repaired(repair) and repair.faults.has(fault) {
     has_failed_on(events, repair.remedy, fault.symptom)
   }
+}
+
+// Nothing that's recorded later excuses a remedy that has failed.
+pub proof fn failure_is_final(earlier: [Event], later: [Event], remedy: Str, symptom: Str) {
+  require earlier.size <= later.size
+  require every i in 0..earlier.size { identical(later[i], earlier[i]) }
+  claim if has_failed_on(earlier, remedy, symptom) { has_failed_on(later, remedy, symptom) }
 }
 
 // The test passed at its first run after this repair, and that's the pass that still counts.

@@ -35,7 +35,10 @@ pub type Action =
 pub Action is Json { tag = :member("type") }
 
 pub type Cost = Yuan where it >= 0
-pub data Event { action: Action, cost: Cost = 0, stamp: Stamp }
+
+// `overturned` lists the tests that failed here while their last pass still counted. That goes by
+// the catalog at the time, so it's stored, and no later edit can change a remedy's verdict.
+pub data Event { action: Action, cost: Cost = 0, overturned: List<Code> = [], stamp: Stamp }
 
 // Looks up what a tester reported in the catalog.
 pub fn Results.new(model: Model, passed: TestCodes, symptoms: SymptomCodes) -> Results {
@@ -118,6 +121,16 @@ pub fn tests_that_are(wanted: Standing, model: Model, history: [Event]) -> List<
 
   model.tests.keys()
     .filter(test => model.requires(test) and standing(model, history, test) == wanted)
+}
+
+// Returns the tests that these new results fail, and whose last pass still counts.
+pub fn overturned_by(results: Results, model: Model, history: [Event]) -> List<Code> {
+  claim every fault in results.faults {
+    result.has(fault.test) == guarantees.has_good_pass(model, history, fault.test)
+  }
+
+  failed = Set.of(results.faults.map(fault => fault.test)).keys()
+  failed.filter(test => standing(model, history, test) == :passed)
 }
 
 // Returns the symptoms that were seen at the last run of each required test that stands as failed.
@@ -235,19 +248,25 @@ pub fn attempts(history: [Event]) -> List<Attempt> {
     attempt.outcome != :failed or guarantees.has_failed_on(history, attempt.remedy, attempt.symptom)
   }
 
-  // Many repairs can wait on one test, so each search for its next run goes on from the last.
-  var found = List<Attempt>(), searched_to = Map<Code, Size>()
+  // Many repairs can wait on one test, so they share one search for its next runs.
+  var found = List<Attempt>(), searched = Map<Code, NextRuns>()
   for at, event in history {
-    invariant every test, to in searched_to { not guarantees.is_run(history, at, to, test) }
+    invariant every test, runs in searched {
+      runs.first < at or are_next_runs(history, at, test, runs)
+    }
 
     :repaired(repair) = event.action else continue
     for fault in repair.faults {
-      run_at = next_run(history, max(at + 1, searched_to.get(fault.test) else 0), fault.test)
-      searched_to[fault.test] = run_at
+      runs = match searched.get(fault.test) {
+        some(known) if known.first > at => known
+        else => next_runs(history, at + 1, fault.test)
+      }
+
+      searched[fault.test] = runs
       found.push(Attempt {
         remedy: repair.remedy,
         symptom: fault.symptom,
-        outcome: outcome(history, at, run_at, fault),
+        outcome: outcome(history, at, runs, fault),
       })
     }
   }
@@ -255,10 +274,31 @@ pub fn attempts(history: [Event]) -> List<Attempt> {
   found
 }
 
-// Returns where the test is first run from this position on, or the history's size if it isn't.
+// Where a test is next run, and where it's run after that. Each is the history's size if it isn't.
+data NextRuns { first: Size, second: Size }
+
+spec fn are_next_runs(history: [Event], from: Int, test: Str, runs: NextRuns) -> Bool {
+  is_next_run(history, from, test, runs.first)
+    and is_next_run(history, min(runs.first + 1, history.size), test, runs.second)
+}
+
+spec fn is_next_run(history: [Event], from: Int, test: Str, at: Int) -> Bool {
+  from <= at <= history.size
+    and not guarantees.is_run(history, from, at, test)
+    and (at == history.size or guarantees.is_run(history, at, at + 1, test))
+}
+
+fn next_runs(history: [Event], from: Size, test: Str) -> NextRuns {
+  require from <= history.size
+  claim are_next_runs(history, from, test, result)
+
+  first = next_run(history, from, test)
+  NextRuns { first, second: next_run(history, min(first + 1, history.size), test) }
+}
+
 fn next_run(history: [Event], from: Size, test: Str) -> Size {
   require from <= history.size
-  claim from <= result <= history.size and not guarantees.is_run(history, from, result, test)
+  claim is_next_run(history, from, test, result)
 
   for at in from..history.size {
     invariant not guarantees.is_run(history, from, at, test)
@@ -269,16 +309,23 @@ fn next_run(history: [Event], from: Size, test: Str) -> Size {
   history.size
 }
 
-// Judges the repair at `repaired_at` by what followed from `run_at`, the next run of the fault's
-// test. Once that has shown that the symptom is gone, the next repair takes the blame if it comes
-// back.
-fn outcome(history: [Event], repaired_at: Size, run_at: Size, fault: Fault) -> Outcome {
-  require repaired_at < run_at <= history.size
-  proved require not guarantees.is_run(history, repaired_at + 1, run_at, fault.test)
+// Judges the repair at `repaired_at` by the next runs of the fault's test. Once the first has shown
+// that the symptom is gone, a later repair takes the blame if it comes back, unless it overturns
+// that very pass.
+fn outcome(history: [Event], repaired_at: Size, runs: NextRuns, fault: Fault) -> Outcome {
+  require repaired_at < runs.first <= history.size
+  proved require are_next_runs(history, repaired_at + 1, fault.test, runs)
   claim (result == :failed) == guarantees.outlasts_repair(history, repaired_at, fault)
 
+  if history.get(runs.second) is some(rerun)
+      and rerun.overturned.has(fault.test)
+      and rerun.action is :tested(results)
+      and results.faults.has(fault) {
+    return :failed
+  }
+
   var is_cleared = false
-  for at in run_at..history.size {
+  for at in runs.first..history.size {
     invariant is_cleared == guarantees.is_run(history, repaired_at + 1, at, fault.test)
     invariant not guarantees.is_repaired_after_run(history, repaired_at + 1, at, fault.test)
 

@@ -3,6 +3,27 @@ import ./catalog { Settings, Test }
 import ./fixtures { remedy, stamp }
 import ./offers
 
+// Returns a history of a lens, a pass, a belt and the lens's symptom.
+fn relapse(overturned: List<Code>) -> List<Event> {
+  blurry = Fault { test: "focus", symptom: "blurry" }
+  stalls = Fault { test: "motor", symptom: "stalls" }
+  actions: List<Action> = [
+    :tested(Results { passed: Set(), faults: [blurry] }),
+    :repaired(Repair { remedy: "lens", faults: [blurry], invalidated: Set.of(["focus"]) }),
+    :tested(Results { passed: Set.of(["focus"]), faults: [stalls] }),
+    :repaired(Repair { remedy: "belt", faults: [stalls], invalidated: Set.of(["motor"]) }),
+  ]
+
+  last = Results { passed: Set.of(["motor"]), faults: [blurry] }
+  actions.map(action => Event { action, stamp: stamp("tao") })
+    + [Event { action: :tested(last), overturned, stamp: stamp("tao") }]
+}
+
+test "results that were stored without the passes that they overturned keep their verdicts" {
+  expect attempts(relapse(overturned: [])).map(use => use.outcome) == [:fixed, :fixed]
+  expect attempts(relapse(overturned: ["focus"])).map(use => use.outcome) == [:failed, :fixed]
+}
+
 fn all_tests() -> List<Code> { List.filled_by<Code>(100, i => "t{i}") }
 
 type Lagging = Int where 1 <= it <= 49
@@ -53,4 +74,16 @@ test "a unit's tests, faults and offers are found in time, whichever tests it ha
   events = long_history(lagging, repeated)
   offered = tasks.isolated(limits: time_for_one_reading, () => offers.for_unit(model, events))
   expect offered.map(offer => offer.remedy) == ["r100"]
+}
+
+// The search for each test's second run reads the whole history, and finds none.
+test "repairs whose tests pass once, and are never run again, are judged in time" {
+  events = long_history(lagging: 49, repeated: 50)
+  repairs = events.filter(event => event.action is :repaired(_))
+  runs = events.filter(event => event.action is :tested(_))
+  passes = Results { passed: Set.of(all_tests()[..49]), faults: [] }
+  clearing = Event { action: :tested(passes), stamp: stamp("tao") }
+  reordered = runs[..1] + repairs[..99] + [clearing] + repairs[99..] + runs[1..]
+  judged = tasks.isolated(limits: time_for_one_reading, () => attempts(reordered))
+  expect judged.count(attempt => attempt.outcome == :fixed) == 99 * 49
 }

@@ -223,7 +223,10 @@ pub fn Unit.record_results(edit self, model: Model, take results: Results, take 
   proof charges_due_tests(model, self, results)
   prove cost <= due.sum(test => model.price_of(test))
   prove @spent() + due.sum(test => model.price_of(test)) <= @limits.budget
-  @history.push(Event { action: :tested(results), cost, stamp })
+  overturned = history.overturned_by(results, model, @history)
+  spec earlier = @history
+  @history.push(Event { action: :tested(results), cost, overturned, stamp })
+  proof overturning_judges_right(model, earlier, old results, @history)
   prove adds_one_event(old self, self, old stamp)
   @release_if_done(model, :tester)
 }

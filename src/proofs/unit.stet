@@ -71,3 +71,73 @@ proof fn repair_costs_as_offered(
     unfold guarantees.retests(model, events, done.remedy) 1
   }
 }
+
+// `later` is `earlier` with one more event.
+spec fn extends(earlier: [Event], later: [Event]) -> Bool {
+  later.size == earlier.size + 1 and every i in 0..earlier.size { identical(later[i], earlier[i]) }
+}
+
+// The passes that an event has overturned are all that a verdict needs to know of the catalog.
+proof fn overturning_judges_right(
+  model: Model,
+  earlier: [Event],
+  results: Results,
+  later: [Event],
+) {
+  require extends(earlier, later)
+  require later[earlier.size].action is :tested(recorded) and identical(recorded, results)
+  require every fault in results.faults {
+    later[earlier.size].overturned.has(fault.test)
+      == guarantees.has_good_pass(model, earlier, fault.test)
+  }
+
+  claim guarantees.judges_right(model, earlier, results, later)
+
+  prove every i in 0..earlier.size {
+    every fault: Fault {
+      guarantees.outlasts_repair(later, i, fault)
+        == (guarantees.outlasts_repair(earlier, i, fault)
+          or (results.faults.has(fault)
+            and (guarantees.first_pass_counts(model, earlier, i, fault.test)
+              or not guarantees.is_repaired_after_run(earlier, i + 1, earlier.size, fault.test))))
+    }
+  } by {
+    only_new_event_counts(earlier, later, i, fault)
+    good_pass_is_first(model, earlier, i, fault.test)
+  }
+}
+
+proof fn only_new_event_counts(earlier: [Event], later: [Event], at: Int, fault: Fault) {
+  require extends(earlier, later) and 0 <= at < earlier.size
+  claim guarantees.outlasts_repair(later, at, fault)
+    == (guarantees.outlasts_repair(earlier, at, fault)
+      or (later[earlier.size].action is :tested(results)
+        and results.faults.has(fault)
+        and (not guarantees.is_repaired_after_run(earlier, at + 1, earlier.size, fault.test)
+          or (later[earlier.size].overturned.has(fault.test)
+            and not guarantees.is_run_twice(earlier, at + 1, earlier.size, fault.test)))))
+
+  prove every to in 0..=earlier.size {
+    guarantees.is_repaired_after_run(later, at + 1, to, fault.test)
+      == guarantees.is_repaired_after_run(earlier, at + 1, to, fault.test)
+  }
+
+  prove every to in 0..=earlier.size {
+    guarantees.is_run_twice(later, at + 1, to, fault.test)
+      == guarantees.is_run_twice(earlier, at + 1, to, fault.test)
+  }
+}
+
+proof fn good_pass_is_first(model: Model, events: [Event], at: Int, test: Str) {
+  require 0 <= at < events.size
+  claim if guarantees.first_pass_counts(model, events, at, test) {
+    guarantees.has_good_pass(model, events, test)
+      and not guarantees.is_run_twice(events, at + 1, events.size, test)
+  }
+
+  claim if guarantees.has_good_pass(model, events, test)
+      and guarantees.is_run(events, at + 1, events.size, test)
+      and not guarantees.is_run_twice(events, at + 1, events.size, test) {
+    guarantees.first_pass_counts(model, events, at, test)
+  }
+}
