@@ -670,6 +670,50 @@ test "a test that was due for a while excuses the remedy only if it was run then
   })
 }
 
+// ## Referrals
+
+// Runs a scene in which a unit that has passed its tests has been referred for smoke.
+fn with_smoke(scene: fn(Floor)) {
+  with_unit(marker(), ["focus", "motor"], [], floor => {
+    _ = claim_unit(floor.tester, "C1")
+    expect floor.tester.post("/units/C1/refer", `{"note":"smoke from the supply"}`).status() == 200
+    scene(floor)
+  })
+}
+
+fn Floor.approve(self, body: Str) -> Reply { @engineer.post("/units/C1/approve", body) }
+
+test "a unit stays referred when only its limits change" with scenarios {
+  with_smoke(floor => {
+    unit = floor.approve(each(`{"budget":600}`, `{"budget":600,"answers_referral":false}`))
+    expect unit.text_at("stage") == "referred" and unit.json_at("budget") == "600.00"
+
+    kill()
+    start([])
+    expect floor.queue("approval") == ["C1"] and floor.queue("shipping").is_empty()
+    expect floor.tester.get("/units/C1").json_at("budget") == "600.00"
+    expect claim_unit(floor.tester, "C1").status() == 409
+    expect floor.tester.post("/units/C1/ship", "").status() == 409
+    expect floor.engineer.post("/units/C1/scrap", `{"note":""}`).text_at("stage") == "scrapped"
+  })
+}
+
+test "a referral ends when an engineer answers it, which they can do only once" with scenarios {
+  with_smoke(floor => {
+    _ = floor.approve(`{"budget":600}`)
+    unit = floor.approve(`{"answers_referral":true}`)
+    expect unit.text_at("stage") == "ready_to_ship" and unit.json_at("budget") == "600.00"
+    history = floor.tester.get("/units/C1/history")
+    expect history.json_at("events.2.answers_referral") == "false"
+    expect history.json_at("events.3.answers_referral") == "true"
+
+    refused = floor.approve(`{"answers_referral":true,"budget":700}`)
+    expect refused.status() == 409 and refused.text_at("error") == "not_referred"
+    expect floor.tester.get("/units/C1").json_at("budget") == "600.00"
+    expect floor.tester.get("/units/C1/history").body == history.body
+  })
+}
+
 // ## A whole factory against its paper tags
 
 // A worker who doesn't hold the unit has it released, and tries to claim it.
