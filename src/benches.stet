@@ -130,15 +130,20 @@ fn refer(caller: SignedIn<Text>, request: Request, serial: Serial, reason: Reaso
 }
 
 // A limit that's left out stays as it is.
-data Approval is Json { budget: Budget?, max_repairs: RepairLimit?, note: Note = "" }
+data NewApproval is Json {
+  budget: Budget?,
+  max_repairs: RepairLimit?,
+  answers_referral: Bool = false,
+  note: Note = "",
+}
 
-fn approve(caller: SignedIn<Text>, request: Request, serial: Serial, new: Approval) -> Response {
+fn approve(caller: SignedIn<Text>, request: Request, serial: Serial, new: NewApproval) -> Response {
   database.write(request, caller, (state, tx) => {
     access.require_role(state, tx, [:engineer])
     var unit = state.unit_to_change(serial)
     budget = new.budget else unit.limits.budget
     max_repairs = new.max_repairs else unit.limits.max_repairs
-    unit.approve(Limits { budget, max_repairs }, new_stamp(tx, new.note))
+    unit.approve(Limits { budget, max_repairs }, new.answers_referral, new_stamp(tx, new.note))
     save(edit state, serial, unit)
   })
 }

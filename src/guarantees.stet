@@ -35,6 +35,17 @@ pub spec fn is_closed(events: [Event]) -> Bool {
   events.last()?.action is some(:shipped | :scrapped)
 }
 
+// The event at this position is a referral, and no approval has answered it.
+pub spec fn is_unanswered(events: [Event], at: Int) -> Bool {
+  events.get(at)?.action is some(:referred) and every j in at + 1..events.size {
+    if events.get(j)?.action is some(:approved(approval)) { approval.answers_referral == false }
+  }
+}
+
+pub spec fn awaits_answer(events: [Event]) -> Bool {
+  any i in 0..events.size { is_unanswered(events, i) }
+}
+
 pub fn has_shipped(stored: Unit?) -> Bool {
   stored is some(unit) and unit.history.last()?.action is some(:shipped)
 }
@@ -319,7 +330,21 @@ pub fn has_usual_limits(model: Model, unit: Unit) -> Bool {
 // A unit's limits change only by an approval in its history, and to what that says.
 pub fn has_approved_limits(was: Unit, now: Unit) -> Bool {
   added = now.history.get(was.history.size)?.action
-  now.limits == if added is some(:approved(limits)) { limits } else { was.limits }
+  some(:approved(approval)) = added else return now.limits == was.limits
+  now.limits.budget == approval.budget and now.limits.max_repairs == approval.max_repairs
+}
+
+// A referred unit is never claimed, worked on or shipped until an engineer has expressly answered.
+pub spec fn respects_referral(was: Unit, now: Unit) -> Bool {
+  is_waiting = awaits_answer(was.history)
+  if is_waiting and now.holder is not none and now.holder != was.holder { return false }
+
+  match now.history.get(was.history.size)?.action {
+    some(:tested(_) | :repaired(_) | :shipped) => not is_waiting
+    some(:referred) => now.holder is none
+    some(:approved(approval)) => approval.answers_referral is not none
+    some(:scrapped) | none => true
+  }
 }
 
 // A new unit has had only its final test, which is free, and nobody has claimed it.

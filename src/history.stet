@@ -23,12 +23,16 @@ pub data Repair is Json { remedy: Code, faults: List<Fault>, invalidated: Set<Co
 // How much rework a unit may have.
 pub data Limits is Json { budget: Budget, max_repairs: RepairLimit }
 
+// A unit's new limits. `answers_referral` is none only in an approval that an older build stored,
+// which ended any referral without saying so.
+pub data Approval is Json { budget: Budget, max_repairs: RepairLimit, answers_referral: Bool? }
+
 // `referred` is a worker's request for an engineer's decision.
 pub type Action =
   | tested(Results)
   | repaired(Repair)
   | referred
-  | approved(Limits)
+  | approved(Approval)
   | shipped
   | scrapped
 

@@ -335,8 +335,8 @@ test "a repair that's over the budget needs an engineer's approval" with scenari
     expect floor.engineer.get("/units/A1/history").text_at("events.1.note")
       == "The lens is cracked."
     expect floor.repairer.post("/units/A1/approve", `{"budget":65}`).status() == 403
-    expect floor.engineer.post("/units/A1/approve", `{"budget":65}`).text_at("stage")
-      == "needs_repair"
+    answer = `{"budget":65,"answers_referral":true}`
+    expect floor.engineer.post("/units/A1/approve", answer).text_at("stage") == "needs_repair"
 
     _ = claim_unit(floor.repairer, "A1")
     expect repair(floor.repairer, "A1", "lens").json_at("spent") == "60.00"
@@ -729,9 +729,9 @@ fn Floor.send_step(self, unit: Tagged, step: Step) -> Reply {
     :report(passed, seen) => report(worker, unit.serial, passed, seen)
     :repair(remedy) => repair(worker, unit.serial, remedy)
     :refer(_) => worker.post("{path}/refer", `{"note":"Please look."}`)
-    :approve(budget, max_repairs) => {
+    :approve(budget, max_repairs, answers_referral) => {
       limits = json.object().put("budget", budget).put("max_repairs", max_repairs)
-      @engineer.post("{path}/approve", limits.finish())
+      @engineer.post("{path}/approve", limits.put("answers_referral", answers_referral).finish())
     }
     :ship => worker.post("{path}/ship", "")
     :scrap => @engineer.post("{path}/scrap", `{"note":"It's hopeless."}`)
@@ -883,7 +883,7 @@ fn set_up_units(floor: Floor, model: Str) {
   _ = receive(tester, serial, ["motor", "power"], ["blurry"], model)
   _ = claim_unit(repairer, serial)
   _ = repairer.post("/units/{serial}/refer", `{"note":"Is it worth it?"}`)
-  _ = engineer.post("/units/{serial}/approve", `{"budget":80}`)
+  _ = engineer.post("/units/{serial}/approve", `{"budget":80,"answers_referral":true}`)
   _ = claim_unit(repairer, serial)
   _ = repair(repairer, serial, "align")
   _ = claim_unit(tester, serial)

@@ -11,7 +11,7 @@ pub type Step =
   | report(passed: List<Code>, seen: List<Code>)
   | repair(Code)
   | refer(Role)
-  | approve(Budget, RepairLimit)
+  | approve(budget: Budget, max_repairs: RepairLimit, answers_referral: Bool)
   | ship
   | scrap
 
@@ -21,7 +21,7 @@ pub fn Step.worker(self) -> Role? {
     :report(_, _) | :ship => :tester
     :repair(_) => :repairer
     :refer(role) => role
-    :approve(_, _) | :scrap => none
+    :approve(_, _, _) | :scrap => none
   }
 }
 
@@ -218,9 +218,11 @@ fn Tag.do_work(edit self, model: Model, step: Step) -> Bool {
       self = @after_repair(model, code)
     }
     :refer(_) => @set_aside = :referred
-    :approve(budget, max_repairs) => {
+    :approve(budget, max_repairs, answers_referral) => {
       if budget < @spent or max_repairs < @repairs { return false }
-      self = Tag { ..self, budget, max_repairs, set_aside: none }
+      if answers_referral and @set_aside != :referred { return false }
+      self = Tag { ..self, budget, max_repairs }
+      if answers_referral { @set_aside = none }
     }
     :ship => if @stage(model) == :ready_to_ship { @set_aside = :shipped } else { return false }
     :scrap => self = Tag { ..self, set_aside: :scrapped, holder: none }
@@ -242,7 +244,8 @@ fn take_real_step(edit unit: Unit, model: Model, step: Step) {
       unit.record_results(model, Results(model, Set.of(passed), Set.of(seen)), by)
     :repair(code) => unit.repair(model, code, by)
     :refer(_) => unit.refer(by)
-    :approve(budget, max_repairs) => unit.approve(Limits { budget, max_repairs }, by)
+    :approve(budget, max_repairs, answers_referral) =>
+      unit.approve(Limits { budget, max_repairs }, answers_referral, by)
     :ship => unit.ship(model, by)
     :scrap => unit.scrap(by)
   }
@@ -264,7 +267,9 @@ fn likely_step(edit rng: random.Rng, model: Model, tag: Tag) -> Step? {
     }
     :needs_repair => rng.choice(tag.quotes(model)).map(quote => Step.repair(quote.remedy))
     :over_budget | :too_many_repairs | :referred => {
-      :approve(Yuan(tag.spent.to_int(:up) + rng.below(400)), tag.repairs + rng.below(4))
+      budget = Yuan(tag.spent.to_int(:up) + rng.below(400))
+      answers_referral = tag.set_aside == :referred and rng.below(3) > 0
+      :approve(budget, tag.repairs + rng.below(4), answers_referral)
     }
     else => none
   }
@@ -280,7 +285,10 @@ pub fn random_step(edit rng: random.Rng, model: Model, tag: Tag) -> Step {
     60..=74 => :report([], pick_few(edit rng, model.symptoms))
     75..=89 => :report(some_due, pick_few(edit rng, model.symptoms))
     90..=167 => :repair(pick(edit rng, model.remedies))
-    168..=187 => :approve(Yuan(max(tag.spent.to_int(:up) + rng.below(120) - 5, 0)), rng.below(12))
+    168..=187 => {
+      budget = Yuan(max(tag.spent.to_int(:up) + rng.below(120) - 5, 0))
+      :approve(budget, rng.below(12), answers_referral: rng.below(4) == 0)
+    }
     188..=189 => :refer(:tester)
     190..=192 => :refer(:repairer)
     193..=198 => :ship

@@ -73,7 +73,7 @@ pub spec fn stage(model: Model, limits: Limits, events: [Event]) -> Stage {
   latest = events.last()?.action
   if latest is some(:shipped) { return :shipped }
   if latest is some(:scrapped) { return :scrapped }
-  if latest is some(:referred) { return :referred }
+  if guarantees.awaits_answer(events) { return :referred }
   if guarantees.is_fully_tested(model, events) { return :ready_to_ship }
   if is_failing(model, events) { return stage_when_failing(model, limits, events) }
   if spare_money(model, limits, events) >= 0 { :needs_tests } else { :over_budget }

@@ -151,7 +151,7 @@ pub State is saved_state.Stored {
     kept_limits_hold = tx.keeps_rule("only an engineer sets a unit's limits", limits_hold)
     proved require kept_limits_hold
 
-    // These rules would be too slow to run, so they're only proved.
+    // These rules are only proved, since most of them would be too slow to run.
     if not tx.skips_proof {
       // The store refuses a large change, so one that wrote many units could be made to fail.
       proved require every a: Serial, b: Serial {
@@ -163,6 +163,12 @@ pub State is saved_state.Stored {
       proved require every serial: Serial {
         if before.units.row(serial) is some(was) and units.row(serial) is some(now) {
           routing.allows_change(before.people, models.row(was.model), was, now, role)
+        }
+      }
+
+      proved require every serial: Serial {
+        if before.units.row(serial) is some(was) and units.row(serial) is some(now) {
+          guarantees.respects_referral(was, now)
         }
       }
 

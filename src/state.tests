@@ -190,7 +190,11 @@ test "a unit arrives with nothing but its final test" {
 test "only an engineer sets a unit's limits" {
   (unit, user_id) = (received([], []), each("tao", "ren", "en", "admin"))
   var approved = copy unit
-  approved.approve(history.Limits { ..unit.limits, budget: 900 }, stamp(user_id))
+  approved.approve(
+    history.Limits { ..unit.limits, budget: 900 },
+    answers_referral: false,
+    stamp(user_id),
+  )
   expect may_replace(unit, user_id, approved) == (user_id == "en")
 
   var generous = engraver()

@@ -6,7 +6,7 @@ import json { Json }
 import server/store
 import ./catalog { Code, Model, Yuan }
 import ./guarantees
-import ./history { Event, Fault, Limits, Repair, Results, Stamp }
+import ./history { Approval, Event, Fault, Limits, Repair, Results, Stamp }
 import ./offers
 import ./routing
 
@@ -90,7 +90,8 @@ pub fn Unit.due_tests(self, model: Model) -> List<Code> {
 pub fn Unit.stage(self, model: Model) -> Stage {
   claim (result == :ready_to_ship)
     == (guarantees.is_fully_tested(model, @history)
-      and @history.last()?.action is not some(:shipped | :scrapped | :referred))
+      and not guarantees.is_closed(@history)
+      and not guarantees.awaits_answer(@history))
 
   claim result == routing.stage(model, @limits, @history)
 
@@ -166,7 +167,7 @@ spec fn adds_one_event(was: Unit, now: Unit, stamp: Stamp) -> Bool {
     and every i in 0..was.history.size { identical(now.history[i], was.history[i]) }
     and now.history.last() is some(event)
     and event.stamp == stamp
-    and now.limits == if event.action is :approved(limits) { limits } else { was.limits }
+    and guarantees.has_approved_limits(was, now)
 }
 
 // ## Claims
@@ -344,15 +345,26 @@ fn Unit.release_if_done(edit self, model: Model, role: Role) {
 
 // ## An engineer's decisions
 
-// This also answers a referral, so an engineer declines one by leaving the limits as they are.
-pub fn Unit.approve(edit self, limits: Limits, take stamp: Stamp) {
+pub fn Unit.approve(edit self, limits: Limits, answers_referral: Bool, take stamp: Stamp) {
   claim succeeds
     == (not guarantees.is_closed(old @history)
+      and (not answers_referral or guarantees.awaits_answer(old @history))
       and (old @history).sum(event => event.cost) <= limits.budget
       and (old @history).count(event => event.action is :repaired(_)) <= limits.max_repairs)
   claim if succeeds {
-    adds_one_event(old self, self, stamp) and @history.last()?.action == some(:approved(limits))
+    adds_one_event(old self, self, stamp)
+      and @limits == limits
+      and @history.last()?.action is some(:approved(approval))
+      and approval.answers_referral == answers_referral
   }
+
+  // A referral ends when an engineer answers it, and not when they only change the limits.
+  claim if succeeds {
+    guarantees.awaits_answer(@history)
+      == (guarantees.awaits_answer(old @history) and not answers_referral)
+  }
+
+  claim if fails { identical(self, old self) }
 
   @check_open()
   if limits.budget < @spent() or limits.max_repairs < @repair_count() {
@@ -360,7 +372,8 @@ pub fn Unit.approve(edit self, limits: Limits, take stamp: Stamp) {
   }
 
   @limits = limits
-  @history.push(Event { action: :approved(limits), stamp })
+  approval = Approval { budget: limits.budget, max_repairs: limits.max_repairs, answers_referral }
+  @history.push(Event { action: :approved(approval), stamp })
 }
 
 // The service only refers a unit for scrapping. An engineer decides, and may scrap any other too.

@@ -221,7 +221,7 @@ test "a retired remedy isn't offered" {
 // ## Budgets
 
 fn Unit.set_budget(edit self, budget: catalog.Budget) {
-  @approve(Limits { ..@limits, budget }, stamp("en"))
+  @approve(Limits { ..@limits, budget }, answers_referral: false, stamp("en"))
 }
 
 test "a repair has to fit the budget along with every test that's then owed" {
@@ -263,7 +263,7 @@ test "a unit that its holder refers stays with the engineers until one answers" 
   unit.refer(stamp("tao"))
   expect unit.hand_to(model, "tao", :tester, term: 0) fails error.Error { code: "wrong_stage", .. }
 
-  unit.approve(unit.limits, stamp("en"))
+  unit.approve(unit.limits, answers_referral: true, stamp("en"))
   expect unit.stage(model) == :ready_to_ship
 }
 
@@ -297,10 +297,13 @@ test "two free remedies that undo each other are stopped by the limit on repairs
 
   expect unit.stage(model) == :too_many_repairs
   too_few = Limits { ..unit.limits, max_repairs: 3 }
-  expect unit.approve(too_few, stamp("en")) fails error.Error { code: "already_used", .. }
+  expect unit.approve(too_few, answers_referral: false, stamp("en")) fails error.Error {
+    code: "already_used",
+    ..,
+  }
 
   // The last repair that's allowed still gets its tests.
-  unit.approve(Limits { ..unit.limits, max_repairs: 5 }, stamp("en"))
+  unit.approve(Limits { ..unit.limits, max_repairs: 5 }, answers_referral: false, stamp("en"))
   unit.apply(model, "lens")
   unit.run_tests(model, ["focus"])
   expect unit.stage(model) == :ready_to_ship
