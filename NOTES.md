@@ -3,7 +3,6 @@
 ## Open questions
 Each says what the service does today, and then the alternative.
 - **Can a tester add to a result, or correct it?** No. The first symptom sends the unit to repair, so a second that's sent separately is refused, and counts as `fixed` if it had been repaired. A pass that's entered by mistake stands until someone reports a symptom. The tester could keep the unit until they hand it on.
-- **Should a referral need an answer of its own?** Any approval answers it. So a unit that was referred for smoke can ship once an engineer has raised its budget, and the queue doesn't show the note. An approval could have to name the referral.
 - **Should retiring a test free the units that failed it?** It does at once, and if all of a model's tests are retired, its units can ship without a pass. They could wait for an engineer.
 - **Should the budget cover all of a unit's symptoms before work starts?** Each repair is checked alone. With ¥320, a ¥300 tube is accepted, and then the ¥20 belt that the unit also needs sends it for approval. The repair limit works the same way. The engineer could be asked first.
 - **Should a claim end when an engineer's edit sends the unit to another bench?** It doesn't, so the unit can't be claimed there until its holder or an engineer releases it.
@@ -19,6 +18,7 @@ Each says what the service does today, and then the alternative.
 6. A unit is at one bench at a time, and only the person who claimed it records work on it.
 7. A unit's history is never lost or rewritten, and shipping and scrapping are final.
 8. The admin can dismiss anyone or change their role, however many units they hold.
+9. A referred unit is never claimed, worked on or shipped until an engineer has expressly answered its referral.
 
 ## Other rules
 **Tests**
@@ -48,7 +48,9 @@ Each says what the service does today, and then the alternative.
 - Work is charged at the catalog's price when it's recorded. The final test's results, and a symptom for a test that wasn't due, are free.
 - A repair has to fit the budget together with every test that would then be due. Spending exactly the budget needs no approval.
 - A unit is `over_budget` if one of its symptoms has no affordable remedy, or if nothing is failing and its due tests don't fit. If only a dearer remedy is over the budget, it's marked `needs_approval`, and the repairer may refer the unit to ask for it.
-- An approval sets a new budget or repair limit for one unit, and isn't for one particular remedy. It may raise or lower a limit, but not below what has been used. Any approval answers a worker's referral, so one that changes nothing declines it.
+- An approval sets a new budget or repair limit for one unit, and isn't for one particular remedy. It may raise or lower a limit, but not below what has been used.
+- An approval that's refused changes nothing. An answer to a referral gets `wrong_stage` if the unit is closed, then `not_referred` if it isn't referred, and only then `already_used`.
+- An approval that an older build stored ended any referral, which stays ended. The history shows its `answers_referral` as true if it did, and false otherwise.
 - A unit is hopeless when one of its symptoms has no remedy left, or it still fails after as many repairs as its limit allows. It waits for an engineer, who may scrap it, raise its limit or add a remedy. An engineer may also scrap any other open unit.
 - A serial number is received once, so that nobody can reset a unit's budget or history. A shipped unit can't come back.
 

@@ -61,7 +61,7 @@ Bodies are JSON, and a field marked ? is optional. Money is in yuan, to two plac
 | Either of those | `POST /units/:serial/claim` | Needed before results, repairs, shipping or a referral |
 | | `POST /units/:serial/refer` | `note`. Hands the unit to the engineers |
 | Holder or engineer | `DELETE /units/:serial/claim` | |
-| Engineer | `POST /units/:serial/approve` | `budget`?, `max_repairs`?, `note`? |
+| Engineer | `POST /units/:serial/approve` | `budget`?, `max_repairs`?, `answers_referral`?, `note`? |
 | | `POST /units/:serial/scrap` | `note` |
 | | `PUT /models/:model` | `name`, `budget`, `max_repairs` |
 | | `PUT /models/:model/tests/:code` | `name`, `cost`, `is_retired`? |
@@ -82,6 +82,8 @@ Every write to a unit returns the unit as it now stands. Its `stage` says which 
 | `scrap` | `no_remedy_left` or `too_many_repairs` |
 | none | `shipped` or `scrapped` |
 
+A referred unit stays `referred` until an engineer scraps it, or sends an approval whose `answers_referral` is true. Left out, that's false, and the approval changes only the limits. If it's true and the unit is open but isn't referred, the approval gets 409 `not_referred`. The history shows `answers_referral` on every approval.
+
 ## How a repair is judged
 A symptom is *outstanding* from when it's reported until its test is next run, unless that test is retired. A repair is a use of its remedy on every outstanding symptom that the remedy treats and hasn't failed on. So the history may list more symptoms for it than its suggestion did, which leaves out those whose test is already due. Each use is `pending` until that test is run, and is then `fixed` or `failed`. A `fixed` use becomes `failed` if its symptom is reported again while the pass that cleared it still counts, whatever other repairs came between. Once the test has been run again while due, it stays `fixed`.
 
@@ -96,6 +98,7 @@ If several repairs were used on a symptom before one run of its test, nobody can
 - A unit is claimed, tested, repaired or shipped only at a stage that allows it. A pass is recorded only for a due test. A repair is recorded only if it fits the budget with its tests, and its remedy is worth trying: it isn't retired, and treats a listed fault that it hasn't failed on.
 - If a symptom is reported again while the pass that cleared it still counts, by the catalog at that moment, the remedies that were used on it have failed. Otherwise, once it has been cleared and another repair has followed, results leave their verdicts as they were. No later event or catalog edit undoes a failure.
 - People claim a unit only for themselves, in the role that it's waiting for, and never from someone else. Only its holder records work on it, in the right role and in their own name. Only an engineer approves or scraps it.
+- A referral ends the claim on a unit, which then isn't claimed, tested, repaired or shipped until an engineer's approval says that it answers the referral.
 - A dismissal or a change of role ends that person's claims for good.
 - No unit is removed, has its history rewritten, or changes once it's shipped or scrapped. A change writes at most one unit.
 - Only an engineer changes a catalog, nothing is deleted from one, and a symptom stays with its test. Only the admin changes someone's role.
@@ -106,6 +109,7 @@ Most of these are also checked on every write, which saves nothing if a check fa
 - A required test is due exactly when it has never been run, or a repair has affected it since. Otherwise its last result counts, whether it passed or failed. A unit's listed faults are all the symptoms of its failed tests, and no others.
 - A unit is at just the stage that NOTES.md gives it, so it's sent for approval or scrapping when the notes say so, and only then.
 - A unit that needs tests has one that's due, and one that needs repair has a remedy that would be accepted. A valid claim, result, repair, shipment, referral, approval or scrapping is never refused by the unit.
+- An approval is refused if it answers a referral that isn't there, and one that's refused leaves the unit as it was.
 - Results are recorded as they were given, with each symptom under its own test.
 - A new repair is recorded against exactly the outstanding symptoms that its remedy treats and hasn't failed on. If one of them shows at the next run of its test, the remedy has failed on it for good.
 - A repair makes due just the tests that it invalidates, and leaves enough of the budget for all that are then due, at that moment's prices.

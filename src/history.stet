@@ -90,6 +90,36 @@ fn Repair.affects(self, model: Model, test: Str) -> Bool {
     or (model.remedies.get(@remedy) is some(remedy) and remedy.invalidates.has(test))
 }
 
+// ## Referrals
+
+// Returns who made the referral that no engineer has answered yet, and why, if there is one.
+pub fn unanswered_referral(history: [Event]) -> Stamp? {
+  claim (result is not none) == guarantees.awaits_answer(history)
+  claim if result is some(stamp) {
+    any i in 0..history.size {
+      guarantees.is_unanswered(history, i) and history[i].stamp == stamp
+    }
+  }
+
+  for event in reverse history {
+    if event.action is :referred { return event.stamp }
+    if event.action is :approved(approval) and approval.answers_referral != false { return none }
+  }
+
+  none
+}
+
+// Returns the action at this position. If it's an approval that doesn't say whether it answered a
+// referral, that's filled in: any approval that came straight after one used to end it.
+pub fn action_at(history: [Event], at: Size) -> Action {
+  :approved(approval) = history[at].action else return history[at].action
+  follows_referral = history.get(at - 1)?.action is some(:referred)
+  :approved(Approval {
+    ..approval,
+    answers_referral: approval.answers_referral else follows_referral,
+  })
+}
+
 // ## Tests
 
 pub type Standing = due | passed | failed

@@ -714,6 +714,22 @@ test "a referral ends when an engineer answers it, which they can do only once" 
   })
 }
 
+test "an answer that's refused leaves the unit referred" with scenarios {
+  with_cleared_blur(floor => {
+    _ = claim_unit(floor.repairer, "C1")
+    _ = floor.repairer.post("/units/C1/refer", `{"note":"The rail is bent."}`)
+    history = floor.tester.get("/units/C1/history")
+    expect floor.approve(`{"answers_referral":true,"budget":1}`).text_at("error") == "already_used"
+    expect floor.approve(`{"answers_referral":"yes"}`).status() == 400
+    expect floor.repairer.post("/units/C1/approve", `{"answers_referral":true}`).status() == 403
+    expect floor.queue("approval") == ["C1"]
+    expect floor.tester.get("/units/C1/history").body == history.body
+
+    _ = floor.engineer.post("/units/C1/scrap", `{"note":""}`)
+    expect floor.approve(`{"answers_referral":true}`).text_at("error") == "wrong_stage"
+  })
+}
+
 // ## A whole factory against its paper tags
 
 // A worker who doesn't hold the unit has it released, and tries to claim it.
@@ -870,6 +886,20 @@ test "a unit that's shipped and scrapped at once ends up as only one of those" w
 
     stage = floor.tester.get("/units/A1").text_at("stage")
     expect statuses == if stage == "shipped" { [200, 409] } else { [409, 200] }
+  })
+}
+
+test "of two answers to a referral that are sent at once, only one counts" with scenarios {
+  with_smoke(floor => {
+    budgets = [600, 700]
+    statuses = simulate(only: [], () => tasks.map_index(2, i => {
+      answer = json.object().put("answers_referral", true).put("budget", budgets[i])
+      floor.approve(answer.finish()).status()
+    }))
+
+    expect statuses.sorted() == [200, 409]
+    expect statuses.find(200) is some(winner)
+      and floor.tester.get("/units/C1").json_at("budget") == "{budgets[winner]}.00"
   })
 }
 

@@ -65,6 +65,8 @@ pub fn Unit.new(code: Code, model: Model, take results: Results, take stamp: Sta
 
 pub fn Unit.is_closed(self) -> Bool { @history.last()?.action is some(:shipped | :scrapped) }
 
+fn Unit.is_referred(self) -> Bool { history.unanswered_referral(@history) is not none }
+
 pub fn Unit.spent(self) -> Yuan { @history.sum(event => event.cost) }
 
 pub fn Unit.repair_count(self) -> Int { @history.count(event => event.action is :repaired(_)) }
@@ -107,10 +109,10 @@ pub fn Unit.stage(self, model: Model) -> Stage {
   match @history.last()?.action {
     some(:shipped) => return :shipped
     some(:scrapped) => return :scrapped
-    some(:referred) => return :referred
-    some(:tested(_) | :repaired(_) | :approved(_)) | none => {}
+    some(:tested(_) | :repaired(_) | :referred | :approved(_)) | none => {}
   }
 
+  if @is_referred() { return :referred }
   if not history.tests_that_are(:failed, model, @history).is_empty() {
     return @stage_of_failing_unit(model)
   }
@@ -367,6 +369,10 @@ pub fn Unit.approve(edit self, limits: Limits, answers_referral: Bool, take stam
   claim if fails { identical(self, old self) }
 
   @check_open()
+  if answers_referral and not @is_referred() {
+    fail error.conflict("the unit has no referral to answer", code: "not_referred")
+  }
+
   if limits.budget < @spent() or limits.max_repairs < @repair_count() {
     fail error.conflict("the unit has already had more than that", code: "already_used")
   }

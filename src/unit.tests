@@ -1,5 +1,8 @@
 import ./catalog { Test }
 import ./fixtures { cutter, engraver, received, remedy, results, stamp }
+import ./history { Action }
+import ./state { Person, State }
+import ./views
 
 fn Unit.run_tests(edit self, model: Model, passed: [Code], symptoms: [Code] = []) {
   @hand_to(model, "tao", :tester, term: 0)
@@ -265,6 +268,23 @@ test "a unit that its holder refers stays with the engineers until one answers" 
 
   unit.approve(unit.limits, answers_referral: true, stamp("en"))
   expect unit.stage(model) == :ready_to_ship
+}
+
+test "an approval that an older build stored ends a referral, and shows whether it did" {
+  var unit = received(["focus", "motor", "power"], [])
+  stored = Action.approved(Approval { budget: 500, max_repairs: 4, answers_referral: none })
+  for action in [stored, :referred, stored, stored] {
+    unit.history.push(Event { action, stamp: stamp("en") })
+  }
+
+  unit.set_budget(600)
+  expect unit.stage(engraver()) == :ready_to_ship
+
+  var floor = State {}
+  for name in ["tao", "en"] { floor.people.put(name, Person { name, role: none }) }
+  shown = json.parse(json.encode(views.history_view(floor, unit))).at("events")
+  expect [1, 3, 4, 5].map(i => shown.item(i).at("answers_referral").bool())
+    == [false, true, false, false]
 }
 
 // ## Hopeless units

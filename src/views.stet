@@ -176,13 +176,16 @@ data EventView is Json { action: format.Flat<Action>, cost: Yuan, by: Text, at: 
 pub data HistoryView is Json { events: List<EventView> }
 
 pub fn history_view(state: State, unit: Unit) -> HistoryView {
-  events = unit.history.map(event => EventView {
-    action: format.Flat(event.action),
-    cost: event.cost,
-    by: state.name_of(event.stamp.by),
-    at: event.stamp.at,
-    note: event.stamp.note,
-  })
+  var events = List<EventView>()
+  for at, event in unit.history {
+    events.push(EventView {
+      action: format.Flat(history.action_at(unit.history, at)),
+      cost: event.cost,
+      by: state.name_of(event.stamp.by),
+      at: event.stamp.at,
+      note: event.stamp.note,
+    })
+  }
 
   HistoryView { events }
 }
