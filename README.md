@@ -82,7 +82,7 @@ Every write to a unit returns the unit as it now stands. Its `stage` says which 
 | `scrap` | `no_remedy_left` or `too_many_repairs` |
 | none | `shipped` or `scrapped` |
 
-A referred unit stays `referred` until an engineer scraps it, or sends an approval whose `answers_referral` is true. Left out, that's false, and the approval changes only the limits. If it's true and the unit is open but isn't referred, the approval gets 409 `not_referred`. The history shows `answers_referral` on every approval.
+In every reply and queue, a unit's `referral` is `{"by": NAME, "note": TEXT}` while its stage is `referred`, and null otherwise. It stays referred until an engineer scraps it, or sends an approval whose `answers_referral` is true. Left out, that's false, and the approval changes only the limits. If it's true and the unit is open but isn't referred, the approval gets 409 `not_referred`. The history shows `answers_referral` on every approval.
 
 ## How a repair is judged
 A symptom is *outstanding* from when it's reported until its test is next run, unless that test is retired. A repair is a use of its remedy on every outstanding symptom that the remedy treats and hasn't failed on. So the history may list more symptoms for it than its suggestion did, which leaves out those whose test is already due. Each use is `pending` until that test is run, and is then `fixed` or `failed`. A `fixed` use becomes `failed` if its symptom is reported again while the pass that cleared it still counts, whatever other repairs came between. Once the test has been run again while due, it stays `fixed`.
@@ -113,7 +113,7 @@ Most of these are also checked on every write, which saves nothing if a check fa
 - Results are recorded as they were given, with each symptom under its own test.
 - A new repair is recorded against exactly the outstanding symptoms that its remedy treats and hasn't failed on. If one of them shows at the next run of its test, the remedy has failed on it for good.
 - A repair makes due just the tests that it invalidates, and leaves enough of the budget for all that are then due, at that moment's prices.
-- The view of a unit that's sent to callers has the right stage, spending, budget, due tests and faults. For an open unit, it suggests every remedy that's worth trying, and never one for a symptom that it has failed on. Each suggestion's symptoms, retests, cost and need for approval are right.
+- The view of a unit that's sent to callers has the right stage, spending, budget, due tests and faults. It has a referral exactly when it's referred, with that referral's note. For an open unit, it suggests every remedy that's worth trying, and never one for a symptom that it has failed on. Each suggestion's symptoms, retests, cost and need for approval are right.
 - Given each remedy's record, its chance and expected cost follow the notes, and the lowest expected cost comes first. How ties are broken is proved of the ranking, and only tested in the view.
 
 The proofs cover calls that return. They take the store and the server library on trust, and stop at the view, before it's written as JSON.
@@ -121,7 +121,7 @@ The proofs cover calls that return. They take the store and the server library o
 **Only tested:**
 - That each route passes on what it was sent, lets the right people in, and replies with the view of the right unit.
 - Counting each remedy's record across units, the report, the queues, and how a history is shown.
-- The other ways that a claim ends, and the holder and count of repairs that a view shows.
+- The other ways that a claim ends, and the holder, referrer and count of repairs that a view shows.
 - That the largest catalog, a very long history, and the dismissal of someone who holds thousands of units fit the server's limits.
 - Signing in, passwords, and surviving crashes and races.
 

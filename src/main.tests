@@ -672,24 +672,42 @@ test "a test that was due for a while excuses the remedy only if it was run then
 
 // ## Referrals
 
+const smoke = `{"by":"tao","note":"smoke from the supply"}`
+
 // Runs a scene in which a unit that has passed its tests has been referred for smoke.
 fn with_smoke(scene: fn(Floor)) {
   with_unit(marker(), ["focus", "motor"], [], floor => {
-    _ = claim_unit(floor.tester, "C1")
-    expect floor.tester.post("/units/C1/refer", `{"note":"smoke from the supply"}`).status() == 200
+    expect claim_unit(floor.tester, "C1").json_at("referral") == "null"
+    referred = floor.tester.post("/units/C1/refer", `{"note":"smoke from the supply"}`)
+    expect referred.json_at("referral") == smoke
     scene(floor)
   })
 }
 
 fn Floor.approve(self, body: Str) -> Reply { @engineer.post("/units/C1/approve", body) }
 
+fn Floor.expect_referred_for_smoke(self) {
+  (unit, queue) = (@tester.get("/units/C1"), @engineer.get("/queues/approval"))
+  expect unit.text_at("stage") == "referred" and unit.json_at("referral") == smoke
+  expect queue.text_at("items.0.stage") == "referred" and queue.json_at("items.0.referral") == smoke
+}
+
+test "a referred unit shows who referred it and why, until it's scrapped" with scenarios {
+  with_smoke(floor => {
+    floor.expect_referred_for_smoke()
+    expect floor.engineer.post("/units/C1/scrap", `{"note":""}`).json_at("referral") == "null"
+  })
+}
+
 test "a unit stays referred when only its limits change" with scenarios {
   with_smoke(floor => {
     unit = floor.approve(each(`{"budget":600}`, `{"budget":600,"answers_referral":false}`))
     expect unit.text_at("stage") == "referred" and unit.json_at("budget") == "600.00"
+    expect unit.json_at("referral") == smoke
 
     kill()
     start([])
+    floor.expect_referred_for_smoke()
     expect floor.queue("approval") == ["C1"] and floor.queue("shipping").is_empty()
     expect floor.tester.get("/units/C1").json_at("budget") == "600.00"
     expect claim_unit(floor.tester, "C1").status() == 409
@@ -703,6 +721,8 @@ test "a referral ends when an engineer answers it, which they can do only once" 
     _ = floor.approve(`{"budget":600}`)
     unit = floor.approve(`{"answers_referral":true}`)
     expect unit.text_at("stage") == "ready_to_ship" and unit.json_at("budget") == "600.00"
+    expect unit.json_at("referral") == "null"
+    expect floor.tester.get("/queues/shipping").json_at("items.0.referral") == "null"
     history = floor.tester.get("/units/C1/history")
     expect history.json_at("events.2.answers_referral") == "false"
     expect history.json_at("events.3.answers_referral") == "true"

@@ -3,6 +3,7 @@
 import json { Json }
 import ./catalog { Code, Model, Yuan }
 import ./plain_model { known, Quote, Tag }
+import ./unit { Role }
 
 pub data Tagged { serial: Text, model: Code, tag: Tag }
 
@@ -62,10 +63,12 @@ fn Factory.suggestion(self, unit: Tagged, quote: Quote) -> Suggestion {
 }
 
 data Fault is Json { test: Code, symptom: Code }
+data Referral is Json { by: Text, note: Text }
 
 pub data UnitReply is Json {
   serial: Text,
   stage: Text,
+  referral: Referral?,
   claimed_by: Text?,
   spent: Yuan,
   budget: Yuan,
@@ -76,6 +79,10 @@ pub data UnitReply is Json {
   suggestions: List<Suggestion>,
 }
 
+fn name_of(worker: Role) -> Text {
+  if worker == :tester { "tao" } else { "ren" }
+}
+
 pub fn Factory.unit_reply(self, unit: Tagged) -> UnitReply {
   (tag, model) = (unit.tag, @model(unit.model))
   faults =
@@ -83,10 +90,12 @@ pub fn Factory.unit_reply(self, unit: Tagged) -> UnitReply {
   suggestions = tag.quotes(model)
     .map(quote => @suggestion(unit, quote))
     .sorted_by(each => (each.expected_cost, -each.chance, each.remedy[..]))
+  referrer = if tag.set_aside == :referred { tag.last_referrer } else { none }
   UnitReply {
     serial: unit.serial,
     stage: tag.stage(model).name,
-    claimed_by: tag.holder.map(role => if role == :tester { "tao" } else { "ren" }),
+    referral: referrer.map(role => Referral { by: name_of(role), note: "Please look." }),
+    claimed_by: tag.holder.map(role => name_of(role)),
     spent: tag.spent,
     budget: tag.budget,
     repairs: tag.repairs,

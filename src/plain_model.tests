@@ -50,6 +50,7 @@ pub data Tag {
   repairs: Int = 0,
   max_repairs: Int,
   set_aside: Stage? = none,
+  last_referrer: Role? = none,
   holder: Role? = none,
 }
 
@@ -217,7 +218,7 @@ fn Tag.do_work(edit self, model: Model, step: Step) -> Bool {
       if not @after_repair(model, code).fits_budget(model) { return false }
       self = @after_repair(model, code)
     }
-    :refer(_) => @set_aside = :referred
+    :refer(role) => self = Tag { ..self, set_aside: :referred, last_referrer: role }
     :approve(budget, max_repairs, answers_referral) => {
       if budget < @spent or max_repairs < @repairs { return false }
       if answers_referral and @set_aside != :referred { return false }

@@ -13,12 +13,15 @@ import ./state { State }
 import ./tally { Rate, Tally }
 import ./unit { Serial, Stage, Unit }
 
+pub data Referral { by: Text, note: Text }
+
 // A unit as a queue lists it.
 pub data UnitSummary {
   serial: Serial,
   model: Code,
   received_at: Moment,
   stage: Stage,
+  referral: Referral?,
   claimed_by: Text?,
   spent: Yuan,
   budget: Yuan,
@@ -35,11 +38,13 @@ pub fn summary(state: State, serial: Serial, unit: Unit) -> UnitSummary {
 
   model = state.model_of(unit)
   is_open = not unit.is_closed()
+  referral = if is_open { history.unanswered_referral(unit.history) } else { none }
   UnitSummary {
     serial,
     model: unit.model,
     received_at: unit.received_at,
     stage: unit.stage(model),
+    referral: referral.map(stamp => Referral { by: state.name_of(stamp.by), note: stamp.note }),
     claimed_by: state.holder_of(unit).map(id => state.name_of(id)),
     spent: unit.spent(),
     budget: unit.limits.budget,
@@ -55,6 +60,11 @@ spec fn is_right_summary(model: Model, unit: Unit, shown: UnitSummary) -> Bool {
 
   is_open = not guarantees.is_closed(unit.history)
   shown.stage == routing.stage(model, unit.limits, unit.history)
+    and (shown.referral is not none) == (shown.stage == :referred)
+    and (shown.referral is none or any i in 0..unit.history.size {
+      guarantees.is_unanswered(unit.history, i)
+        and shown.referral?.note == unit.history[i].stamp.note
+    })
     and shown.spent == unit.history.sum(event => event.cost)
     and shown.budget == unit.limits.budget
     and every test: Code {
