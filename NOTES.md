@@ -2,17 +2,12 @@
 
 ## Open questions
 Each says what the service does today, and then the alternative.
-- **Can a tester add to a result, or correct it?** No. The first symptom sends the unit to repair, so a second that's sent separately is refused, and counts as `fixed` if it had been repaired. A pass that's entered by mistake stands until someone reports a symptom. The tester could keep the unit until they hand it on.
-- **Should retiring a test free the units that failed it?** It does at once, and if all of a model's tests are retired, its units can ship without a pass. They could wait for an engineer.
-- **Should the budget cover all of a unit's symptoms before work starts?** Each repair is checked alone. With ¥320, a ¥300 tube is accepted, and then the ¥20 belt that the unit also needs sends it for approval. The repair limit works the same way. The engineer could be asked first.
-- **Should a claim end when an engineer's edit sends the unit to another bench?** It doesn't, so the unit can't be claimed there until its holder or an engineer releases it.
-- **May the admin be able to act as anyone?** After resetting an engineer's password, the admin can approve work, and the history names the engineer. Resets could be kept on record.
-- **How many units can be in rework at once?** Listing a short queue reads them all. That takes 0.1 s for 50,000 simple units, and 0.3 s for 3,000 with a full catalog, but 16 s if each of those has 50 symptoms that all 500 remedies treat. A request gets 30 s. Storing each unit's stage would avoid that, but every catalog edit would have to refresh it.
+- **Should an answer name the referral that it's for?** It ends whichever referral is open. If a unit is answered and referred again while a second engineer is still looking at the first note, their answer ends the new referral unread. An answer could have to quote the referral.
 
 ## Rules that must always hold
 1. A unit ships only when each required test has passed since the last repair that affects it, and hasn't failed since.
 2. A test that has passed isn't asked for again unless a repair affects it.
-3. A remedy that has failed on a unit's symptom is never suggested or accepted for that symptom again. It has failed if the unit gets it while a symptom that it treats is outstanding, and still shows that symptom at the next run of its test. It has also failed if the symptom comes back while the pass that cleared it still counts, whatever other repairs came between. It's never ruled out for a symptom that it hasn't failed on.
+3. A remedy that has failed on a unit's symptom is never suggested or accepted for that symptom again. It has failed if the unit gets it while a symptom that it treats is outstanding, and still shows that symptom at the next run of its test. It has also failed if the symptom comes back while the pass that cleared it still counts, whatever other repairs came between, except in results that an older build stored. It's never ruled out for a symptom that it hasn't failed on.
 4. No unit costs more than its budget, and only an engineer can change that budget, by an approval that's kept in its history.
 5. No unit circles forever: it gets no more repairs than its limit, and only an engineer can change that limit or scrap it.
 6. A unit is at one bench at a time, and only the person who claimed it records work on it.
@@ -22,7 +17,7 @@ Each says what the service does today, and then the alternative.
 
 ## Other rules
 **Tests**
-- Every test in a model's catalog is required until it's retired. A new test is owed by all unshipped units, and a retired one no longer holds any back, even if it failed.
+- Every test in a model's catalog is required until it's retired. A new test is owed by all unshipped units.
 - A model with no required tests takes no units.
 - A `PUT` replaces the whole test or remedy, so one that leaves out `is_retired` brings it back into use.
 - Each symptom belongs to one test, for good, and reporting it fails that test. A tester who sees something that the catalog lacks refers the unit to an engineer.
@@ -55,7 +50,7 @@ Each says what the service does today, and then the alternative.
 - A serial number is received once, so that nobody can reset a unit's budget or history. A shipped unit can't come back.
 
 **People**
-- Each person has one role, and everyone who's signed in may read all units, catalogs and reports. The admin has no role on the floor, but sets passwords, and so could sign in as anyone.
+- Each person has one role, and everyone who's signed in may read all units, catalogs and reports. The admin has no role on the floor.
 - A claim doesn't expire. It ends when its holder's work sends the unit to another bench or to the engineers, when it's released, shipped or scrapped, or when its holder's role changes.
 - Giving a role to someone who was dismissed lets them back in.
 

@@ -89,6 +89,14 @@ A symptom is *outstanding* from when it's reported until its test is next run, u
 
 If several repairs were used on a symptom before one run of its test, nobody can tell which worked. They all get that run's result, in the report and in later rankings.
 
+## Limits
+- A tester has to send all the symptoms from a run together, since the first report sends the unit on, and can't be added to or corrected.
+- Retiring a test waives it, even for units that failed it, and even if it's the model's last.
+- The budget and the repair limit are checked one repair at a time, and not for all of a unit's symptoms before work starts.
+- A claim outlasts a catalog edit that sends the unit to another bench, since its holder still has the unit.
+- The admin is trusted with everyone's passwords, and so could sign in as anyone.
+- The queues are meant for up to 3,000 open units with a few symptoms each, since listing one may read them all.
+
 ## What's proved, and what isn't
 **Proved for every route,** including any that's added later:
 - A unit ships only if each required test has passed, with no failure and no repair that affects it since.
