@@ -335,8 +335,6 @@ fn next_run(history: [Event], from: Size, test: Str) -> Size {
   claim is_next_run(history, from, test, result)
 
   for at in from..history.size {
-    invariant not guarantees.is_run(history, from, at, test)
-
     if history[at].action is :tested(results) and results.covers(test) { return at }
   }
 

@@ -118,11 +118,6 @@ proof fn only_new_event_counts(earlier: [Event], later: [Event], at: Int, fault:
             and not guarantees.is_run_twice(earlier, at + 1, earlier.size, fault.test)))))
 
   prove every to in 0..=earlier.size {
-    guarantees.is_repaired_after_run(later, at + 1, to, fault.test)
-      == guarantees.is_repaired_after_run(earlier, at + 1, to, fault.test)
-  }
-
-  prove every to in 0..=earlier.size {
     guarantees.is_run_twice(later, at + 1, to, fault.test)
       == guarantees.is_run_twice(earlier, at + 1, to, fault.test)
   }
