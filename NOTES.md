@@ -7,13 +7,16 @@ Each says what the service does today, and then the alternative.
 ## Rules that must always hold
 1. A unit ships only when each required test has passed since the last repair that affects it, and hasn't failed since.
 2. A test that has passed isn't asked for again unless a repair affects it.
-3. A remedy that has failed on a unit's symptom is never suggested or accepted for that symptom again. It has failed if the unit gets it while a symptom that it treats is outstanding, and still shows that symptom at the next run of its test. It has also failed if the symptom comes back while the pass that cleared it still counts, whatever other repairs came between, except in results that an older build stored. It's never ruled out for a symptom that it hasn't failed on.
-4. No unit costs more than its budget, and only an engineer can change that budget, by an approval that's kept in its history.
-5. No unit circles forever: it gets no more repairs than its limit, and only an engineer can change that limit or scrap it.
+3. A remedy that has failed on a unit's symptom is never suggested or accepted for that symptom again. It has failed if the unit gets it while a symptom that it treats is outstanding, and still shows that symptom at the next run of its test. It has also failed if the symptom comes back while the pass that cleared it still counts, whatever other repairs came between, except in results that an older build stored. It's never ruled out for a symptom that it hasn't failed on. Only a withdrawal undoes a failure.
+4. No unit costs more than its budget, and only an engineer can change that budget, by an approval that's kept in its history. A unit that's received again starts over with its model's budget and repair limit.
+5. No unit circles forever: it gets no more repairs than its limit, not counting those that were withdrawn, and only an engineer can change that limit or scrap it.
 6. A unit is at one bench at a time, and only the person who claimed it records work on it.
-7. A unit's history is never lost or rewritten, and shipping and scrapping are final.
+7. Nothing ever leaves a unit's history, and an entry never changes except to be marked as withdrawn. Shipping and scrapping are final.
 8. The admin can dismiss anyone or change their role, however many units they hold.
 9. A referred unit is never claimed, worked on or shipped until an engineer has expressly answered its referral.
+10. A withdrawn entry counts for nothing. No unit ships on a withdrawn pass, and no remedy is credited, blamed or ruled out by a withdrawn entry.
+11. Only an engineer withdraws an entry.
+12. Neither a withdrawal nor a second arrival ends a referral, or reopens a unit that has been shipped or scrapped.
 
 ## Other rules
 **Tests**
@@ -44,14 +47,21 @@ Each says what the service does today, and then the alternative.
 - A repair has to fit the budget together with every test that would then be due. Spending exactly the budget needs no approval.
 - A unit is `over_budget` if one of its symptoms has no affordable remedy, or if nothing is failing and its due tests don't fit. If only a dearer remedy is over the budget, it's marked `needs_approval`, and the repairer may refer the unit to ask for it.
 - An approval sets a new budget or repair limit for one unit, and isn't for one particular remedy. It may raise or lower a limit, but not below what has been used.
-- An approval that's refused changes nothing. An answer to a referral gets `wrong_stage` if the unit is closed, then `not_referred` if it isn't referred, and only then `already_used`.
+- An approval that's refused changes nothing. An answer to a referral gets `wrong_stage` if the unit is shipped, scrapped or `withdrawn`, then `not_referred` if it isn't referred, and only then `already_used`.
 - An approval that an older build stored ended any referral, which stays ended. The history shows its `answers_referral` as true if it did, and false otherwise.
-- A unit is hopeless when one of its symptoms has no remedy left, or it still fails after as many repairs as its limit allows. It waits for an engineer, who may scrap it, raise its limit or add a remedy. An engineer may also scrap any other open unit.
-- A serial number is received once, so that nobody can reset a unit's budget or history. A shipped unit can't come back.
+- A unit is hopeless when one of its symptoms has no remedy left, or it still fails after as many repairs as its limit allows. It waits for an engineer, who may scrap it, raise its limit or add a remedy. An engineer may also scrap any other unit that isn't shipped, scrapped or `withdrawn`.
+- A serial number is received once, unless an engineer withdraws its arrival, so that no worker can reset a unit's budget or history. A shipped unit can't come back.
+
+**Withdrawals**
+- Only results and repairs can be withdrawn, and only the latest that still stands. A withdrawal can't be undone.
+- It refunds what the entry cost when it was recorded. The unit, the report, the rankings and the verdicts are then as if the entry had never been recorded, by today's catalog. Approved limits and referrals stay as they were.
+- A withdrawal is refused with 403 first, then 400, 404, `wrong_stage` and `not_latest`.
+- A unit whose arrival is withdrawn is at the stage `withdrawn`, even if it was referred. It still shows the model, `received_at` and limits that it last had. Results, repairs, shipping and referrals get `not_claimed`, as for a shipped unit.
+- A second arrival is checked and answered as a first one is, and shows in the history as a `tested` event. A referral that was never answered is then in force again.
 
 **People**
 - Each person has one role, and everyone who's signed in may read all units, catalogs and reports. The admin has no role on the floor.
-- A claim doesn't expire. It ends when its holder's work sends the unit to another bench or to the engineers, when it's released, shipped or scrapped, or when its holder's role changes.
+- A claim doesn't expire. It ends when its holder's work sends the unit to another bench or to the engineers, when it's released, shipped or scrapped, when one of its entries is withdrawn, or when its holder's role changes.
 - Giving a role to someone who was dismissed lets them back in.
 
 **Sizes**
