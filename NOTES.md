@@ -1,8 +1,7 @@
 # Notes
 
 ## Open questions
-Each says what the service does today, and then the alternative.
-- **Should an answer name the referral that it's for?** It ends whichever referral is open. If a unit is answered and referred again while a second engineer is still looking at the first note, their answer ends the new referral unread. An answer could have to quote the referral.
+None.
 
 ## Rules that must always hold
 1. A unit ships only when each required test has passed since the last repair that affects it, and hasn't failed since.

@@ -94,6 +94,7 @@ If several repairs were used on a symptom before one run of its test, nobody can
 - Retiring a test waives it, even for units that failed it, and even if it's the model's last.
 - The budget and the repair limit are checked one repair at a time, and not for all of a unit's symptoms before work starts.
 - A claim outlasts a catalog edit that sends the unit to another bench, since its holder still has the unit.
+- An answer ends whichever referral is open. If a unit is answered and referred again while a second engineer is still looking at the first note, their answer ends the new referral unread.
 - The admin is trusted with everyone's passwords, and so could sign in as anyone.
 - The queues are meant for up to 3,000 open units with a few symptoms each, since listing one may read them all.
 
