@@ -375,6 +375,7 @@ test "a unit's history says who did what, when, and what it cost" with scenarios
     history = tester.get("/units/A1/history")
     expect column(history, "events", "type")
       == ["tested", "repaired", "tested", "referred", "approved", "scrapped"]
+    expect List.filled_by(6, i => history.int_at("events.{i}.number")) == [1, 2, 3, 4, 5, 6]
     expect column(history, "events", "by") == ["tao", "ren", "tao", "tao", "en", "en"]
     expect column(history, "events", "note") == ["a", "b", "c", "d", "e", "f"]
     expect column(history, "events", "at").map(at => at[..13])

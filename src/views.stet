@@ -182,13 +182,22 @@ spec fn is_right_suggestion(model: Model, unit: Unit, shown: Suggestion) -> Bool
     and ranking.is_weighed_right(shown.cost, shown.record, shown.chance, shown.expected_cost)
 }
 
-data EventView is Json { action: format.Flat<Action>, cost: Yuan, by: Text, at: Moment, note: Text }
+data EventView is Json {
+  number: Int,
+  action: format.Flat<Action>,
+  cost: Yuan,
+  by: Text,
+  at: Moment,
+  note: Text,
+}
+
 pub data HistoryView is Json { events: List<EventView> }
 
 pub fn history_view(state: State, unit: Unit) -> HistoryView {
   var events = List<EventView>()
   for at, event in unit.history {
     events.push(EventView {
+      number: at + 1,
       action: format.Flat(history.action_at(unit.history, at)),
       cost: event.cost,
       by: state.name_of(event.stamp.by),
