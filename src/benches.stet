@@ -23,6 +23,7 @@ pub fn add_routes(edit router: http.Router<Text>) {
   router.write("POST /units/:serial/refer", refer)
   router.write("POST /units/:serial/approve", approve)
   router.write("POST /units/:serial/scrap", scrap)
+  router.write("POST /units/:serial/withdraw", withdraw)
 }
 
 data Arrival is Json {
@@ -153,6 +154,26 @@ fn scrap(caller: SignedIn<Text>, request: Request, serial: Serial, reason: Reaso
     access.require_role(state, tx, [:engineer])
     var unit = state.unit_to_change(serial)
     unit.scrap(new_stamp(tx, reason.note))
+    save(edit state, serial, unit)
+  })
+}
+
+type EntryNumber = Int where it >= 1
+type Explanation = Note where not it.is_blank(), "can't be blank"
+data Mistake is Json { entry: EntryNumber, note: Explanation }
+
+// Other roles get 403, whatever they send.
+fn withdraw(
+  caller: SignedIn<Text>,
+  request: Request,
+  serial: Serial,
+  body: http.Later<Mistake>,
+) -> Response {
+  database.write(request, caller, (state, tx) => {
+    access.require_role(state, tx, [:engineer])
+    mistake = body.read()
+    var unit = state.unit_to_change(serial)
+    unit.withdraw(mistake.entry, new_stamp(tx, mistake.note))
     save(edit state, serial, unit)
   })
 }

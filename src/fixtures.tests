@@ -55,6 +55,17 @@ pub fn marker() -> Model {
   model
 }
 
+// An engraver whose cheaper remedy for a blur spares the power test, and whose dearer one doesn't.
+pub fn etcher() -> Model {
+  var model = Model(Settings { name: "E40", budget: 500, max_repairs: 4 })
+  model.put_test("focus", Test { name: "Focus check", cost: 5 })
+  model.put_test("power", Test { name: "Beam power", cost: 12 })
+  model.put_symptom("blurry", Symptom { name: "Blurry lines", test: "focus" })
+  model.put_remedy("clean", remedy(4, ["blurry"], ["focus"]))
+  model.put_remedy("align", remedy(15, ["blurry"], ["focus", "power"]))
+  model
+}
+
 pub fn stamp(by: Str) -> Stamp { Stamp { by, at: Moment.epoch() } }
 
 pub fn results(passed: [Code], symptoms: [Code]) -> Results {

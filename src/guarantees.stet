@@ -16,6 +16,7 @@ fn casts_doubt_on(model: Model, event: Event, test: Str) -> Bool {
     :repaired(repair) => repair.invalidated.has(test)
       or (model.remedies.get(repair.remedy) is some(remedy) and remedy.invalidates.has(test))
     :referred | :approved(_) | :shipped | :scrapped => false
+    :withdrawn(_) | :struck_results(_) | :struck_repair(_) => false
   }
 }
 
@@ -239,13 +240,18 @@ pub fn price_of_run(model: Model, earlier: [Event], results: Results) -> Yuan {
   })
 }
 
-// An event that follows the `earlier` ones costs what the catalog says.
+// An event that follows the `earlier` ones costs what the catalog says. A withdrawal refunds what
+// was paid.
 pub fn is_charged_right(model: Model, earlier: [Event], event: Event) -> Bool {
   match event.action {
     :tested(results) => event.cost == price_of_run(model, earlier, results)
     :repaired(repair) =>
       model.remedies.get(repair.remedy) is some(remedy) and event.cost == remedy.cost
     :referred | :approved(_) | :shipped | :scrapped => event.cost == 0
+    :withdrawn(withdrawal) => withdrawal.entry >= 1
+      and earlier.get(withdrawal.entry - 1) is some(entry)
+      and event.cost == -entry.cost
+    :struck_results(_) | :struck_repair(_) => false
   }
 }
 
@@ -282,15 +288,36 @@ pub fn holder(people: People, stored: Unit?) -> Text? {
   if people.get(id)?.term == unit.holder_term { id } else { none }
 }
 
+// `now` is the results or the repair `was`, marked as withdrawn and otherwise the same.
+pub fn is_struck_out(was: Event, now: Event) -> Bool {
+  has_same_work = match was.action {
+    :tested(results) => now.action is :struck_results(kept) and kept == results
+    :repaired(repair) => now.action is :struck_repair(kept) and kept == repair
+    else => false
+  }
+
+  has_same_work
+    and now.cost == was.cost
+    and now.overturned == was.overturned
+    and now.stamp == was.stamp
+}
+
 // Here and below, `was` and `now` are one unit before and after a change, or none if it isn't
 // there.
 pub fn keeps_history(was: Unit?, now: Unit?) -> Bool {
   old_unit = was else return true
   new_unit = now else return false
   if old_unit.history.last()?.action is some(:shipped | :scrapped) { return new_unit == old_unit }
+  added = new_unit.history.get(old_unit.history.size)?.action
   new_unit.model == old_unit.model
     and old_unit.history.size <= new_unit.history.size <= old_unit.history.size + 1
-    and every i in 0..old_unit.history.size { new_unit.history[i] == old_unit.history[i] }
+    and every i in 0..old_unit.history.size {
+      if added is some(:withdrawn(withdrawal)) and withdrawal.entry == i + 1 {
+        is_struck_out(old_unit.history[i], new_unit.history[i])
+      } else {
+        new_unit.history[i] == old_unit.history[i]
+      }
+    }
 }
 
 // People claim only for themselves, and only what's free. An engineer may end anyone's claim.
@@ -317,7 +344,8 @@ pub fn is_authorized(people: People, was: Unit?, now: Unit?, user_id: Str, role:
     :tested(_) | :shipped => role == :tester and is_holder
     :repaired(_) => role == :repairer and is_holder
     :referred => is_holder
-    :approved(_) | :scrapped => role == :engineer
+    :approved(_) | :scrapped | :withdrawn(_) => role == :engineer
+    :struck_results(_) | :struck_repair(_) => false
   }
 }
 
@@ -343,7 +371,7 @@ pub spec fn respects_referral(was: Unit, now: Unit) -> Bool {
     some(:tested(_) | :repaired(_) | :shipped) => not is_waiting
     some(:referred) => now.holder is none
     some(:approved(approval)) => approval.answers_referral is not none
-    some(:scrapped) | none => true
+    some(:scrapped | :withdrawn(_) | :struck_results(_) | :struck_repair(_)) | none => true
   }
 }
 

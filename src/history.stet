@@ -27,7 +27,11 @@ pub data Limits is Json { budget: Budget, max_repairs: RepairLimit }
 // which ended any referral without saying so.
 pub data Approval is Json { budget: Budget, max_repairs: RepairLimit, answers_referral: Bool? }
 
-// `referred` is a worker's request for an engineer's decision.
+// `entry` is the number of the event that was withdrawn, counting from 1.
+pub data Withdrawal is Json { entry: Int }
+
+// `referred` is a worker's request for an engineer's decision. Results or a repair that have been
+// withdrawn stay where they were, as a `struck` case, so that nothing can take them for real work.
 pub type Action =
   | tested(Results)
   | repaired(Repair)
@@ -35,14 +39,16 @@ pub type Action =
   | approved(Approval)
   | shipped
   | scrapped
+  | withdrawn(Withdrawal)
+  | struck_results(Results)
+  | struck_repair(Repair)
 
 pub Action is Json { tag = :member("type") }
 
-pub type Cost = Yuan where it >= 0
-
 // `overturned` lists the tests that failed here while their last pass still counted. That goes by
 // the catalog at the time, so it's stored, and no later edit can change a remedy's verdict.
-pub data Event { action: Action, cost: Cost = 0, overturned: List<Code> = [], stamp: Stamp }
+pub data Event { action: Action, cost: Yuan = 0, overturned: List<Code> = [], stamp: Stamp }
+  where cost >= 0 or action is :withdrawn(_)
 
 // Looks up what a tester reported in the catalog.
 pub fn Results.new(model: Model, passed: TestCodes, symptoms: SymptomCodes) -> Results {
@@ -109,15 +115,37 @@ pub fn unanswered_referral(history: [Event]) -> Stamp? {
   none
 }
 
-// Returns the action at this position. If it's an approval that doesn't say whether it answered a
-// referral, that's filled in: any approval that came straight after one used to end it.
+// Returns the action at this position as it was entered, even if it has been withdrawn. If it's an
+// approval that doesn't say whether it answered a referral, that's filled in: any approval that
+// came straight after one used to end it.
 pub fn action_at(history: [Event], at: Size) -> Action {
+  if history[at].action is :struck_results(results) { return :tested(results) }
+  if history[at].action is :struck_repair(repair) { return :repaired(repair) }
   :approved(approval) = history[at].action else return history[at].action
   follows_referral = history.get(at - 1)?.action is some(:referred)
   :approved(Approval {
     ..approval,
     answers_referral: approval.answers_referral else follows_referral,
   })
+}
+
+// ## Withdrawals
+
+// Returns whether this is results or a repair that hasn't been withdrawn.
+pub fn Event.is_standing_work(self) -> Bool { @action is :tested(_) | :repaired(_) }
+
+pub fn Event.is_withdrawn(self) -> Bool { @action is :struck_results(_) | :struck_repair(_) }
+
+pub fn Event.struck_out(self) -> Event {
+  require @is_standing_work()
+
+  action: Action = match @action {
+    :tested(results) => :struck_results(results)
+    :repaired(repair) => :struck_repair(repair)
+    else => panic("only results and repairs are withdrawn")
+  }
+
+  Event { ..self, action }
 }
 
 // ## Tests

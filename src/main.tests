@@ -751,6 +751,176 @@ test "an answer that's refused leaves the unit referred" with scenarios {
   })
 }
 
+// ## Withdrawing an entry
+
+// Runs a scene in which a unit has come in blurry, with its power test passed.
+fn with_blur(scene: fn(Floor)) { with_unit(fixtures.etcher(), ["power"], ["blurry"], scene) }
+
+fn withdraw(caller: TestClient, serial: Str, entry: Int) -> Reply {
+  mistake = json.object().put("entry", entry).put("note", "A slip.")
+  caller.post("/units/{serial}/withdraw", mistake.finish())
+}
+
+fn Floor.withdraw(self, entry: Int) -> Reply { withdraw(@engineer, "C1", entry) }
+
+fn is_conflict(reply: Reply, code: Str) -> Bool {
+  reply.status() == 409 and reply.text_at("error") == code
+}
+
+// Returns one field of each event in the unit's history, as JSON.
+fn Floor.history(self, field: Str) -> List<Text> {
+  history = @tester.get("/units/C1/history")
+  List.filled_by(history.int_at("events.size"), i => history.json_at("events.{i}.{field}"))
+}
+
+test "a wrong remedy is withdrawn, and the right one makes its own tests due" with scenarios {
+  with_blur(floor => {
+    unused = floor.engineer.get("/models/c60/report")
+    floor.apply(["clean"])
+    entered = floor.tester.get("/units/C1/history").json_at("events.1")
+    _ = claim_unit(floor.tester, "C1")
+    wait(1h)
+    unit = floor.withdraw(2)
+    expect unit.text_at("stage") == "needs_repair" and unit.json_at("claimed_by") == "null"
+    expect unit.json_at("spent") == "0.00" and unit.int_at("repairs") == 0
+    expect unit.json_at("due_tests") == "[]"
+    expect column(unit, "suggestions", "remedy") == ["clean", "align"]
+    expect unit.json_at("suggestions.0.expected_cost") == "18.00"
+    expect unit.json_at("suggestions.1.expected_cost") == "64.00"
+    expect floor.engineer.get("/models/c60/report").body == unused.body
+
+    expect floor.history("cost") == ["0.00", "4.00", "-4.00"]
+    expect floor.history("is_withdrawn") == ["false", "true", "false"]
+    history = floor.tester.get("/units/C1/history")
+    expect history.json_at("events.1")
+      == entered.replace(`"is_withdrawn":false`, `"is_withdrawn":true`)
+    expect history.text_at("events.2.type") == "withdrawn" and history.int_at("events.2.entry") == 2
+    expect history.text_at("events.2.by") == "en" and history.text_at("events.2.note") == "A slip."
+    expect history.text_at("events.2.at").starts_with("2027-03-01T10")
+
+    floor.apply(["align"])
+    repaired = floor.tester.get("/units/C1")
+    expect repaired.json_at("spent") == "15.00"
+    expect repaired.json_at("due_tests") == `["focus","power"]`
+  })
+}
+
+test "a false symptom is withdrawn, and its remedy is judged afresh" with scenarios {
+  with_blur(floor => {
+    floor.apply(["clean"])
+    failed = floor.retest([], ["blurry"])
+    expect failed.json_at("spent") == "9.00"
+      and column(failed, "suggestions", "remedy") == ["align"]
+    expect is_conflict(floor.withdraw(2), "not_latest")
+
+    unit = floor.withdraw(3)
+    expect unit.text_at("stage") == "needs_tests" and unit.json_at("due_tests") == `["focus"]`
+    expect unit.json_at("spent") == "4.00" and floor.uses() == ["clean blurry: 1 pending"]
+    for entry in [3, 4] { expect is_conflict(floor.withdraw(entry), "not_latest") }
+
+    passed = floor.retest(["focus"], [])
+    expect passed.text_at("stage") == "ready_to_ship" and passed.json_at("spent") == "9.00"
+    expect floor.uses() == ["clean blurry: 1 fixed"]
+    expect floor.history("type")[2] == `"tested"`
+  })
+}
+
+test "no unit ships on a withdrawn pass" with scenarios {
+  with_blur(floor => {
+    floor.apply(["clean"])
+    expect floor.retest(["focus"], []).text_at("claimed_by") == "tao"
+    unit = floor.withdraw(3)
+    expect unit.text_at("stage") == "needs_tests" and unit.json_at("claimed_by") == "null"
+
+    kill()
+    start([])
+    expect floor.tester.get("/units/C1").body == unit.body
+    expect claim_unit(floor.tester, "C1").status() == 200
+    expect is_conflict(floor.tester.post("/units/C1/ship", ""), "wrong_stage")
+  })
+}
+
+test "a pass counts again once the symptom that overturned it is withdrawn" with scenarios {
+  with_blur(floor => {
+    floor.apply(["clean"])
+    _ = floor.retest(["focus"], [])
+    _ = floor.retest([], ["blurry"])
+    expect floor.uses() == ["clean blurry: 1 failed"]
+
+    unit = floor.withdraw(4)
+    expect unit.text_at("stage") == "ready_to_ship" and unit.json_at("spent") == "9.00"
+    expect floor.uses() == ["clean blurry: 1 fixed"]
+    _ = claim_unit(floor.tester, "C1")
+    expect floor.tester.post("/units/C1/ship", "").text_at("stage") == "shipped"
+    expect is_conflict(floor.withdraw(3), "wrong_stage")
+  })
+}
+
+test "withdrawals give back a repair, and leave approved limits alone" with scenarios {
+  with_blur(floor => {
+    _ = floor.approve(`{"budget":300,"max_repairs":1}`)
+    floor.apply(["clean"])
+    expect floor.retest([], ["blurry"]).text_at("stage") == "too_many_repairs"
+    _ = floor.withdraw(4)
+    unit = floor.withdraw(3)
+    expect unit.text_at("stage") == "needs_repair" and unit.int_at("repairs") == 0
+    expect unit.json_at("spent") == "0.00" and unit.json_at("budget") == "300.00"
+    expect unit.int_at("max_repairs") == 1 and unit.text_at("suggestions.0.remedy") == "clean"
+    expect is_conflict(floor.withdraw(2), "not_latest")
+  })
+}
+
+test "a withdrawal doesn't end a referral" with scenarios {
+  with_blur(floor => {
+    floor.apply(["clean"])
+    _ = claim_unit(floor.tester, "C1")
+    _ = floor.tester.post("/units/C1/refer", `{"note":"wrong remedy"}`)
+    unit = floor.withdraw(2)
+    expect unit.json_at("spent") == "0.00" and unit.text_at("stage") == "referred"
+    expect unit.json_at("referral") == `{"by":"tao","note":"wrong remedy"}`
+    expect floor.approve(`{"answers_referral":true}`).text_at("stage") == "needs_repair"
+  })
+}
+
+test "a withdrawal refunds the price that was paid, and then today's catalog applies"
+    with scenarios {
+  with_blur(floor => {
+    floor.apply(["clean"])
+    dearer = fixtures.remedy(40, ["blurry"], ["focus"])
+    _ = floor.engineer.put("/models/c60/remedies/clean", json.encode(dearer))
+    unit = floor.withdraw(2)
+    expect unit.json_at("spent") == "0.00" and floor.history("cost")[2] == "-4.00"
+    expect column(unit, "suggestions", "remedy") == ["align", "clean"]
+  })
+}
+
+test "a withdrawal that's refused changes nothing" with scenarios {
+  with_blur(floor => {
+    claimed = claim_unit(floor.repairer, "C1")
+    for other in [floor.tester, floor.repairer, floor.admin] {
+      expect withdraw(other, "C1", 1).status() == 403
+      expect other.post("/units/C1/withdraw", `{}`).status() == 403
+    }
+
+    bad_entries =
+      ["0", "-1", "1.5", `"1"`, "null"].map(entry => `{"note":"x","entry":` + entry + "}")
+    bad_notes = [" ", "", "\u{3000}", "x".repeat(2_001)].map(
+      note => json.object().put("entry", 1).put("note", note).finish()
+    )
+    for body in bad_entries + bad_notes + [`{"entry":1}`, `{"note":"x"}`] {
+      expect floor.engineer.post("/units/C1/withdraw", body).status() == 400
+    }
+
+    for entry in [2, 9, Int.max_value()] { expect is_conflict(floor.withdraw(entry), "not_latest") }
+    expect withdraw(floor.engineer, "C2", 1).status() == 404
+    expect floor.history("is_withdrawn") == ["false"]
+    expect floor.tester.get("/units/C1").body == claimed.body
+
+    _ = floor.engineer.post("/units/C1/scrap", `{"note":""}`)
+    for entry in [1, 9] { expect is_conflict(floor.withdraw(entry), "wrong_stage") }
+  })
+}
+
 // ## A whole factory against its paper tags
 
 // A worker who doesn't hold the unit has it released, and tries to claim it.
@@ -946,6 +1116,9 @@ fn set_up_units(floor: Floor, model: Str) {
   _ = receive(tester, "{serial}-3", [], ["blurry", "stalls"], model)
   for i, worker in [tester, tester, repairer] { _ = claim_unit(worker, "{serial}-{i + 1}") }
   _ = repair(repairer, "{serial}-3", "belt")
+  expect withdraw(engineer, "{serial}-3", 2).status() == 200
+  _ = claim_unit(repairer, "{serial}-3")
+  _ = repair(repairer, "{serial}-3", "belt")
   _ = receive(tester, "{serial}-4", [], [], model)
   _ = engineer.post("/units/{serial}-4/scrap", `{"note":"It was dropped."}`)
   expect tester.get("/queues/repair").status() == 200
@@ -973,6 +1146,7 @@ fn set_up_floor(name: Str) -> Customer {
       (tester, "POST /units/:serial/repairs"),
       (tester, "POST /units/:serial/approve"),
       (tester, "POST /units/:serial/scrap"),
+      (tester, "POST /units/:serial/withdraw"),
       (repairer, "PUT /models/*"),
       (
         repairer,

@@ -110,6 +110,14 @@ pub spec fn allows_results(
     and every test in results.passed { guarantees.is_due(model, events, test) }
 }
 
+// Only the latest results or repair that still stands can be withdrawn.
+pub spec fn allows_withdrawal(events: [Event], entry: Int) -> Bool {
+  not guarantees.is_closed(events)
+    and 2 <= entry <= events.size
+    and events[entry - 1].action is :tested(_) | :repaired(_)
+    and every i in entry..events.size { events[i].action is not (:tested(_) | :repaired(_)) }
+}
+
 // A unit is claimed and worked on only as its stage allows. `role` is that of whoever changed it.
 pub spec fn allows_change(
   people: People,
@@ -131,6 +139,9 @@ pub spec fn allows_change(
       stored is some(model) and allows_repair(model, was.limits, was.history, repair.remedy)
     some(:shipped) =>
       stored is some(model) and stage(model, was.limits, was.history) == :ready_to_ship
+    some(:withdrawn(withdrawal)) =>
+      allows_withdrawal(was.history, withdrawal.entry) and now.holder is none
+    some(:struck_results(_) | :struck_repair(_)) => false
     some(:referred | :approved(_) | :scrapped) | none => true
   }
 }

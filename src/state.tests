@@ -217,3 +217,26 @@ test "only an engineer scraps a unit" {
   scrapped.scrap(stamp(user_id))
   expect may_replace(unit, user_id, scrapped) == (user_id == "en")
 }
+
+fn withdrawn(take unit: Unit, entry: Int, by: Str = "en") -> Unit {
+  unit.withdraw(entry, stamp(by))
+  unit
+}
+
+fn repaired_with(code: Str, model: Model = engraver()) -> Unit {
+  var unit = claimed(received([], ["blurry"]), "ren", :repairer)
+  unit.repair(model, code, stamp("ren"))
+  unit
+}
+
+test "only an engineer withdraws an entry, and that can't be undone" {
+  (unit, user_id) = (repaired_with("lens"), each("tao", "ren", "en", "admin"))
+  expect may_replace(unit, user_id, withdrawn(unit, 2, user_id)) == (user_id == "en")
+  expect not may_replace(withdrawn(unit, 2), user_id, unit)
+}
+
+test "a withdrawal leaves its entry as it was" {
+  var model = engraver()
+  model.put_remedy("align", remedy(60, ["blurry"], ["focus"]))
+  expect not may_replace(repaired_with("lens"), "en", withdrawn(repaired_with("align", model), 2))
+}

@@ -6,7 +6,7 @@ import json { Json }
 import server/store
 import ./catalog { Code, Model, Yuan }
 import ./guarantees
-import ./history { Approval, Event, Fault, Limits, Repair, Results, Stamp }
+import ./history { Approval, Event, Fault, Limits, Repair, Results, Stamp, Withdrawal }
 import ./offers
 import ./routing
 
@@ -106,12 +106,8 @@ pub fn Unit.stage(self, model: Model) -> Stage {
     any code, _ in model.remedies { routing.allows_repair(model, @limits, @history, code) }
   }
 
-  match @history.last()?.action {
-    some(:shipped) => return :shipped
-    some(:scrapped) => return :scrapped
-    some(:tested(_) | :repaired(_) | :referred | :approved(_)) | none => {}
-  }
-
+  if @history.last()?.action is some(:shipped) { return :shipped }
+  if @history.last()?.action is some(:scrapped) { return :scrapped }
   if @is_referred() { return :referred }
   if not history.tests_that_are(:failed, model, @history).is_empty() {
     return @stage_of_failing_unit(model)
@@ -392,6 +388,21 @@ pub fn Unit.scrap(edit self, take stamp: Stamp) {
   @check_open()
   @release()
   @history.push(Event { action: :scrapped, stamp })
+}
+
+// Takes back the latest results or repair that still stands. Since no work that stands came after
+// it, nothing else in the history was decided by it.
+pub fn Unit.withdraw(edit self, entry: Int, take stamp: Stamp) {
+  @check_open()
+  at = @history.find_last_where(event => event.is_standing_work()) else panic("its arrival stands")
+  if entry != at + 1 or at == 0 {
+    fail error.conflict("only entry {at + 1} can be withdrawn", code: "not_latest")
+  }
+
+  @release()
+  cost = -@history[at].cost
+  @history[at] = @history[at].struck_out()
+  @history.push(Event { action: :withdrawn(Withdrawal { entry }), cost, stamp })
 }
 
 fn Unit.check_open(self) {

@@ -184,6 +184,7 @@ spec fn is_right_suggestion(model: Model, unit: Unit, shown: Suggestion) -> Bool
 
 data EventView is Json {
   number: Int,
+  is_withdrawn: Bool,
   action: format.Flat<Action>,
   cost: Yuan,
   by: Text,
@@ -198,6 +199,7 @@ pub fn history_view(state: State, unit: Unit) -> HistoryView {
   for at, event in unit.history {
     events.push(EventView {
       number: at + 1,
+      is_withdrawn: event.is_withdrawn(),
       action: format.Flat(history.action_at(unit.history, at)),
       cost: event.cost,
       by: state.name_of(event.stamp.by),
