@@ -36,6 +36,15 @@ pub spec fn is_closed(events: [Event]) -> Bool {
   events.last()?.action is some(:shipped | :scrapped)
 }
 
+// No results or repair stands, not even the results that the unit was received with.
+pub fn is_withdrawn(events: [Event]) -> Bool {
+  events.all(event => event.action is not (:tested(_) | :repaired(_)))
+}
+
+pub spec fn is_in_rework(events: [Event]) -> Bool {
+  not is_closed(events) and not is_withdrawn(events)
+}
+
 // The event at this position is a referral, and no approval has answered it.
 pub spec fn is_unanswered(events: [Event], at: Int) -> Bool {
   events.get(at)?.action is some(:referred) and every j in at + 1..events.size {

@@ -894,6 +894,42 @@ test "a withdrawal refunds the price that was paid, and then today's catalog app
   })
 }
 
+// Runs a scene in which a unit was given a budget and referred, and its arrival was then withdrawn.
+fn with_wrong_model(scene: fn(Floor)) {
+  with_blur(floor => {
+    _ = floor.approve(`{"budget":600}`)
+    _ = claim_unit(floor.repairer, "C1")
+    _ = floor.repairer.post("/units/C1/refer", `{"note":"this is an E60"}`)
+    expect floor.withdraw(1).text_at("stage") == "withdrawn"
+    scene(floor)
+  })
+}
+
+test "a unit whose arrival is withdrawn can be read, and nothing else" with scenarios {
+  with_wrong_model(floor => {
+    kill()
+    start([])
+    unit = floor.tester.get("/units/C1")
+    expect unit.text_at("stage") == "withdrawn" and unit.json_at("referral") == "null"
+    for list in ["due_tests", "faults", "suggestions"] { expect unit.json_at(list) == "[]" }
+    for name in plain_factory.queues { expect floor.queue(name).is_empty() }
+
+    for refused in [
+      claim_unit(floor.tester, "C1"),
+      claim_unit(floor.repairer, "C1"),
+      floor.approve(`{"budget":700}`),
+      floor.approve(`{"answers_referral":true}`),
+      floor.engineer.post("/units/C1/scrap", `{"note":""}`),
+      floor.withdraw(1),
+    ] {
+      expect is_conflict(refused, "wrong_stage")
+    }
+
+    expect is_conflict(report(floor.tester, "C1", ["focus"]), "not_claimed")
+    expect floor.history("is_withdrawn") == ["true", "false", "false", "false"]
+  })
+}
+
 test "a withdrawal that's refused changes nothing" with scenarios {
   with_blur(floor => {
     claimed = claim_unit(floor.repairer, "C1")

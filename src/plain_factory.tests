@@ -117,7 +117,7 @@ pub fn Factory.queue(self, name: Str) -> List<Text> {
     :ready_to_ship => name == "shipping"
     :over_budget | :referred => name == "approval"
     :no_remedy_left | :too_many_repairs => name == "scrap"
-    :shipped | :scrapped => false
+    :shipped | :scrapped | :withdrawn => false
   })
 
   waiting.map(unit => unit.serial)

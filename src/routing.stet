@@ -73,6 +73,7 @@ pub spec fn stage(model: Model, limits: Limits, events: [Event]) -> Stage {
   latest = events.last()?.action
   if latest is some(:shipped) { return :shipped }
   if latest is some(:scrapped) { return :scrapped }
+  if guarantees.is_withdrawn(events) { return :withdrawn }
   if guarantees.awaits_answer(events) { return :referred }
   if guarantees.is_fully_tested(model, events) { return :ready_to_ship }
   if is_failing(model, events) { return stage_when_failing(model, limits, events) }
@@ -113,7 +114,7 @@ pub spec fn allows_results(
 // Only the latest results or repair that still stands can be withdrawn.
 pub spec fn allows_withdrawal(events: [Event], entry: Int) -> Bool {
   not guarantees.is_closed(events)
-    and 2 <= entry <= events.size
+    and 1 <= entry <= events.size
     and events[entry - 1].action is :tested(_) | :repaired(_)
     and every i in entry..events.size { events[i].action is not (:tested(_) | :repaired(_)) }
 }
@@ -142,6 +143,7 @@ pub spec fn allows_change(
     some(:withdrawn(withdrawal)) =>
       allows_withdrawal(was.history, withdrawal.entry) and now.holder is none
     some(:struck_results(_) | :struck_repair(_)) => false
-    some(:referred | :approved(_) | :scrapped) | none => true
+    some(:referred | :approved(_) | :scrapped) => not guarantees.is_withdrawn(was.history)
+    none => true
   }
 }

@@ -28,7 +28,7 @@ pub data UnitIndexes {
 
 pub UnitIndexes is store.Indexes<Serial, Unit> {
   fn add_keys(edit self, _serial: Serial, unit: Unit) {
-    if not unit.is_closed() { @in_rework_since.add(unit.received_at) }
+    if unit.is_in_rework() { @in_rework_since.add(unit.received_at) }
     for Attempt { remedy, symptom, outcome } in history.attempts(unit.history) {
       @outcomes.add_amount((unit.model, remedy, symptom, outcome.name), 1)
       @overall_outcomes.add_amount((unit.model, remedy, outcome.name), 1)

@@ -30,6 +30,7 @@ pub table Stage    | queue: Queue? | bench: Role? {
   too_many_repairs | :scrap        | none
   shipped          | none          | none
   scrapped         | none          | none
+  withdrawn        | none          | none
 }
 
 pub type Unit {
@@ -64,6 +65,11 @@ pub fn Unit.new(code: Code, model: Model, take results: Results, take stamp: Sta
 }
 
 pub fn Unit.is_closed(self) -> Bool { @history.last()?.action is some(:shipped | :scrapped) }
+
+// Its arrival has been withdrawn, which can be done only once all its other work has been.
+pub fn Unit.is_withdrawn(self) -> Bool { not @history.any(event => event.is_standing_work()) }
+
+pub fn Unit.is_in_rework(self) -> Bool { not @is_closed() and not @is_withdrawn() }
 
 fn Unit.is_referred(self) -> Bool { history.unanswered_referral(@history) is not none }
 
@@ -108,6 +114,7 @@ pub fn Unit.stage(self, model: Model) -> Stage {
 
   if @history.last()?.action is some(:shipped) { return :shipped }
   if @history.last()?.action is some(:scrapped) { return :scrapped }
+  if @is_withdrawn() { return :withdrawn }
   if @is_referred() { return :referred }
   if not history.tests_that_are(:failed, model, @history).is_empty() {
     return @stage_of_failing_unit(model)
@@ -395,7 +402,7 @@ pub fn Unit.scrap(edit self, take stamp: Stamp) {
 pub fn Unit.withdraw(edit self, entry: Int, take stamp: Stamp) {
   @check_open()
   at = @history.find_last_where(event => event.is_standing_work()) else panic("its arrival stands")
-  if entry != at + 1 or at == 0 {
+  if entry != at + 1 {
     fail error.conflict("only entry {at + 1} can be withdrawn", code: "not_latest")
   }
 
@@ -406,7 +413,7 @@ pub fn Unit.withdraw(edit self, entry: Int, take stamp: Stamp) {
 }
 
 fn Unit.check_open(self) {
-  if @is_closed() {
+  if not @is_in_rework() {
     fail error.conflict("the unit has left rework", code: "wrong_stage")
   }
 }

@@ -337,3 +337,15 @@ test "scrapping ends a claim, and is final" {
   expect unit.scrap(stamp("en")) fails error.Error { code: "wrong_stage", .. }
   expect unit.set_budget(900) fails error.Error { code: "wrong_stage", .. }
 }
+
+// ## Withdrawals
+
+test "a withdrawn unit isn't ready to ship, even if its model no longer requires any test" {
+  var model = engraver(), unit = received([], [])
+  unit.withdraw(1, stamp("en"))
+  for code in model.tests.keys() {
+    model.put_test(code, Test { name: "A test", cost: 0, is_retired: true })
+  }
+
+  expect unit.stage(model) == :withdrawn
+}

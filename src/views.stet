@@ -37,7 +37,7 @@ pub fn summary(state: State, serial: Serial, unit: Unit) -> UnitSummary {
   claim state.models.row(unit.model) is some(model) and is_right_summary(model, unit, result)
 
   model = state.model_of(unit)
-  is_open = not unit.is_closed()
+  is_open = unit.is_in_rework()
   referral = if is_open { history.unanswered_referral(unit.history) } else { none }
   UnitSummary {
     serial,
@@ -93,7 +93,7 @@ pub fn unit_view(state: State, serial: Serial, unit: Unit) -> UnitView {
 
   UnitView {
     summary: format.Flat(summary(state, serial, unit)),
-    suggestions: if unit.is_closed() { [] } else { suggestions(state, unit) },
+    suggestions: if unit.is_in_rework() { suggestions(state, unit) } else { [] },
   }
 }
 
