@@ -37,7 +37,8 @@ data Arrival is Json {
 fn receive(caller: SignedIn<Text>, request: Request, new: Arrival) -> Response {
   database.write(request, caller, (state, tx) => {
     access.require_role(state, tx, [:tester])
-    if state.units.has(new.serial) {
+    earlier = state.units.get(new.serial)
+    if earlier is some(known) and not known.is_withdrawn() {
       fail error.conflict("that unit has already been received", code: "already_received")
     }
 
@@ -46,8 +47,9 @@ fn receive(caller: SignedIn<Text>, request: Request, new: Arrival) -> Response {
       "model",
     )
     results = Results(model, new.passed, new.symptoms)
-    unit = Unit(new.model, model, results, new_stamp(tx, new.note))
-    state.units.insert(new.serial, unit)
+    var unit = Unit(new.model, model, results, new_stamp(tx, new.note))
+    if earlier is some(withdrawn) { unit.follow(withdrawn) }
+    state.units.put(new.serial, unit)
     Created(views.unit_view(state, new.serial, unit)).respond()
   })
 }

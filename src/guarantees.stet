@@ -250,10 +250,11 @@ pub fn price_of_run(model: Model, earlier: [Event], results: Results) -> Yuan {
 }
 
 // An event that follows the `earlier` ones costs what the catalog says. A withdrawal refunds what
-// was paid.
+// was paid, and the results that a unit is received again with are free.
 pub fn is_charged_right(model: Model, earlier: [Event], event: Event) -> Bool {
   match event.action {
-    :tested(results) => event.cost == price_of_run(model, earlier, results)
+    :tested(results) => event.cost
+      == if is_withdrawn(earlier) { 0 } else { price_of_run(model, earlier, results) }
     :repaired(repair) =>
       model.remedies.get(repair.remedy) is some(remedy) and event.cost == remedy.cost
     :referred | :approved(_) | :shipped | :scrapped => event.cost == 0
@@ -311,6 +312,11 @@ pub fn is_struck_out(was: Event, now: Event) -> Bool {
     and now.stamp == was.stamp
 }
 
+// The change receives a unit whose arrival had been withdrawn.
+pub fn arrives_again(was: Unit, now: Unit) -> Bool {
+  is_withdrawn(was.history) and now.history.get(was.history.size)?.action is some(:tested(_))
+}
+
 // Here and below, `was` and `now` are one unit before and after a change, or none if it isn't
 // there.
 pub fn keeps_history(was: Unit?, now: Unit?) -> Bool {
@@ -318,7 +324,7 @@ pub fn keeps_history(was: Unit?, now: Unit?) -> Bool {
   new_unit = now else return false
   if old_unit.history.last()?.action is some(:shipped | :scrapped) { return new_unit == old_unit }
   added = new_unit.history.get(old_unit.history.size)?.action
-  new_unit.model == old_unit.model
+  (new_unit.model == old_unit.model or arrives_again(old_unit, new_unit))
     and old_unit.history.size <= new_unit.history.size <= old_unit.history.size + 1
     and every i in 0..old_unit.history.size {
       if added is some(:withdrawn(withdrawal)) and withdrawal.entry == i + 1 {
@@ -348,6 +354,7 @@ pub fn is_authorized(people: People, was: Unit?, now: Unit?, user_id: Str, role:
   event = new_unit.history.last() else return false
   old_unit = was else return role == :tester and event.stamp.by == user_id
   if new_unit.history.size == old_unit.history.size { return true }
+  if arrives_again(old_unit, new_unit) { return role == :tester and event.stamp.by == user_id }
   is_holder = holder(people, was) == user_id
   event.stamp.by == user_id and match event.action {
     :tested(_) | :shipped => role == :tester and is_holder
@@ -358,7 +365,7 @@ pub fn is_authorized(people: People, was: Unit?, now: Unit?, user_id: Str, role:
   }
 }
 
-// A new unit starts with the limits that an engineer gave its model.
+// A unit arrives with the limits that an engineer gave its model.
 pub fn has_usual_limits(model: Model, unit: Unit) -> Bool {
   unit.limits.budget == model.settings.budget
     and unit.limits.max_repairs == model.settings.max_repairs
@@ -377,7 +384,7 @@ pub spec fn respects_referral(was: Unit, now: Unit) -> Bool {
   if is_waiting and now.holder is not none and now.holder != was.holder { return false }
 
   match now.history.get(was.history.size)?.action {
-    some(:tested(_) | :repaired(_) | :shipped) => not is_waiting
+    some(:tested(_) | :repaired(_) | :shipped) => not is_waiting or arrives_again(was, now)
     some(:referred) => now.holder is none
     some(:approved(approval)) => approval.answers_referral is not none
     some(:scrapped | :withdrawn(_) | :struck_results(_) | :struck_repair(_)) | none => true

@@ -930,6 +930,62 @@ test "a unit whose arrival is withdrawn can be read, and nothing else" with scen
   })
 }
 
+// Adds the model "e60", whose only test is the focus check.
+fn Floor.add_e60(self) {
+  var model = Model(catalog.Settings { name: "E60", budget: 800, max_repairs: 3 })
+  model.put_test("focus", catalog.Test { name: "Focus check", cost: 5 })
+  add_model(@engineer, "e60", model)
+}
+
+test "a withdrawn unit is received again as another model, and is still referred" with scenarios {
+  with_wrong_model(floor => {
+    floor.add_e60()
+    unit = receive(floor.tester, "C1", ["focus"], [], "e60")
+    expect unit.status() == 201 and unit.text_at("model") == "e60"
+    expect unit.json_at("budget") == "800.00" and unit.int_at("max_repairs") == 3
+    expect unit.json_at("spent") == "0.00" and unit.text_at("stage") == "referred"
+    expect unit.json_at("referral") == `{"by":"ren","note":"this is an E60"}`
+    expect column(floor.tester.get("/units/C1/history"), "events", "type")
+      == ["tested", "approved", "referred", "withdrawn", "tested"]
+    expect is_conflict(receive(floor.tester, "C1", ["focus"], [], "e60"), "already_received")
+    expect floor.approve(`{"answers_referral":true}`).text_at("stage") == "ready_to_ship"
+  })
+}
+
+test "a second arrival is checked as a first one is" with scenarios {
+  with_wrong_model(floor => {
+    gone = floor.tester.get("/units/C1")
+    _ = floor.engineer.put("/models/bare", `{"name":"Bare","budget":1,"max_repairs":1}`)
+    expect receive(floor.engineer, "C1", [], []).status() == 403
+    expect receive(floor.tester, "C1", [], [], "e99").text_at("error") == "unknown_model"
+    expect receive(floor.tester, "C1", ["motor"], [], "c60").text_at("error") == "unknown_test"
+    expect is_conflict(receive(floor.tester, "C1", [], [], "bare"), "no_tests")
+    expect floor.tester.get("/units/C1").body == gone.body and floor.history("number").size == 4
+  })
+}
+
+test "a second arrival goes to the back of the queue, and can be withdrawn in turn" with scenarios {
+  with_blur(floor => {
+    floor.apply(["align"])
+    wait(1h)
+    _ = receive(floor.tester, "C2", [], ["blurry"])
+    for entry in [2, 1] { _ = floor.withdraw(entry) }
+    wait(1h)
+
+    // The withdrawn repair doesn't move to the new model's remedy of the same code.
+    unused = floor.engineer.get("/models/e40/report")
+    unit = receive(floor.tester, "C1", [], ["blurry"], "e40")
+    expect unit.text_at("received_at").starts_with("2027-03-01T11")
+    expect unit.json_at("due_tests") == `["motor","power"]`
+      and floor.queue("repair") == ["C2", "C1"]
+    expect floor.engineer.get("/models/e40/report").body == unused.body and floor.uses().is_empty()
+
+    expect is_conflict(floor.withdraw(1), "not_latest")
+    expect floor.withdraw(5).text_at("stage") == "withdrawn" and floor.queue("repair") == ["C2"]
+    expect receive(floor.tester, "C1", [], [], "c60").text_at("stage") == "needs_tests"
+  })
+}
+
 test "a withdrawal that's refused changes nothing" with scenarios {
   with_blur(floor => {
     claimed = claim_unit(floor.repairer, "C1")

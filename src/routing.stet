@@ -134,8 +134,8 @@ pub spec fn allows_change(
   }
 
   match now.history.get(was.history.size)?.action {
-    some(:tested(results)) =>
-      stored is some(model) and allows_results(model, was.limits, was.history, results)
+    some(:tested(results)) => guarantees.is_withdrawn(was.history)
+      or (stored is some(model) and allows_results(model, was.limits, was.history, results))
     some(:repaired(repair)) =>
       stored is some(model) and allows_repair(model, was.limits, was.history, repair.remedy)
     some(:shipped) =>

@@ -144,7 +144,10 @@ pub State is saved_state.Stored {
     // Only an engineer can add an approval, by the rule on who records work.
     limits_hold = units.all_changes(before.units, (_, was, now) => {
       new_unit = now else return true
-      if was is some(old_unit) { return guarantees.has_approved_limits(old_unit, new_unit) }
+      if was is some(old_unit) and not guarantees.arrives_again(old_unit, new_unit) {
+        return guarantees.has_approved_limits(old_unit, new_unit)
+      }
+
       models.get(new_unit.model) is some(model) and guarantees.has_usual_limits(model, new_unit)
     })
 
@@ -176,7 +179,7 @@ pub State is saved_state.Stored {
         if before.units.row(serial) is some(was)
             and units.row(serial) is some(now)
             and now.history.get(was.history.size)?.action is some(:tested(results)) {
-          models.row(was.model) is some(model)
+          models.row(now.model) is some(model)
             and guarantees.judges_right(model, was.history, results, now.history)
         }
       }

@@ -240,3 +240,13 @@ test "a withdrawal leaves its entry as it was" {
   model.put_remedy("align", remedy(60, ["blurry"], ["focus"]))
   expect not may_replace(repaired_with("lens"), "en", withdrawn(repaired_with("align", model), 2))
 }
+
+test "only a tester receives a withdrawn unit again, with its history and its model's limits" {
+  (gone, user_id) = (withdrawn(received([], ["blurry"]), 1), each("tao", "ren", "en", "admin"))
+  var model = engraver()
+  model.settings.budget = each(500, 900)
+  var again = Unit("e40", model, results([], []), stamp(user_id))
+  expect not may_replace(gone, user_id, again)
+  again.follow(gone)
+  expect may_replace(gone, user_id, again) == (user_id == "tao" and model.settings.budget == 500)
+}

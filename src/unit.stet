@@ -64,6 +64,14 @@ pub fn Unit.new(code: Code, model: Model, take results: Results, take stamp: Sta
   Unit { model: code, received_at, limits, history: [Event { action: :tested(results), stamp }] }
 }
 
+// A new unit takes over the history of the withdrawn one that had its serial number, and with it
+// any referral that was never answered.
+pub fn Unit.follow(edit self, earlier: Unit) {
+  require earlier.is_withdrawn() and @history.size == 1
+
+  @history = earlier.history + @history
+}
+
 pub fn Unit.is_closed(self) -> Bool { @history.last()?.action is some(:shipped | :scrapped) }
 
 // Its arrival has been withdrawn, which can be done only once all its other work has been.
