@@ -1034,12 +1034,21 @@ fn Floor.send_step(self, unit: Tagged, step: Step) -> Reply {
     }
     :ship => worker.post("{path}/ship", "")
     :scrap => @engineer.post("{path}/scrap", `{"note":"It's hopeless."}`)
+    :withdraw(entry) => withdraw(@engineer, unit.serial, entry)
   }
 }
 
 fn Floor.receive_at_random(self, edit rng: random.Rng, edit factory: Factory, code: Code) {
   // The serial numbers are out of order, since a queue goes by age.
-  (serial, model) = ("U{factory.units.size * 7 % 10}-{factory.units.size}", factory.model(code))
+  var serial = "U{factory.units.size * 7 % 10}-{factory.units.size}"
+  again = if rng.below(2) == 0 {
+    factory.units.find_where(unit => unit.tag.is_withdrawn())
+  } else {
+    none
+  }
+
+  if again is some(at) { serial = factory.units[at].serial }
+  model = factory.model(code)
   seen = plain_model.pick_few(edit rng, model.symptoms)
   failed = seen.map(symptom => plain_model.test_of(model, symptom))
   passed = model.tests.keys().filter(test => not failed.has(test) and rng.below(2) == 0)
@@ -1048,7 +1057,12 @@ fn Floor.receive_at_random(self, edit rng: random.Rng, edit factory: Factory, co
   expect reply.status() == if is_valid { 201 } else { 409 }
   if not is_valid { return }
 
-  unit = Tagged { serial, model: code, tag: Tag(model, passed, seen) }
+  tag = match again {
+    some(at) => factory.units.remove(at).tag.received_again(model, passed, seen)
+    none => Tag(model, passed, seen)
+  }
+
+  unit = Tagged { serial, model: code, tag }
   factory.units.push(unit)
   expect json.decode<UnitReply>(reply.body) == factory.unit_reply(unit)
   wait(1s)
@@ -1087,7 +1101,7 @@ test "the replies, rankings, queues and reports agree with the units' paper tags
     var rng = random.new(seed)
     var factory = Factory { models: Map.of_pairs([("e40", engraver()), ("c60", cutter())]) }
     add_model(floor.engineer, "c60", cutter())
-    for turn in 1..=200 {
+    for turn in 1..=250 {
       code = factory.models.keys()[rng.below(2)]
       if rng.below(20) == 0 {
         edit model = factory.models.get(code) else panic("that's one of its keys")

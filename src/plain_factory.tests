@@ -7,7 +7,7 @@ import ./unit { Role }
 
 pub data Tagged { serial: Text, model: Code, tag: Tag }
 
-// `units` is in the order that they were received.
+// `units` is in the order that they were last received.
 pub data Factory { models: Map<Code, Model>, units: List<Tagged> = [] }
 
 pub fn Factory.model(self, code: Code) -> Model { known(@models.get(code)) }
@@ -90,7 +90,7 @@ pub fn Factory.unit_reply(self, unit: Tagged) -> UnitReply {
   suggestions = tag.quotes(model)
     .map(quote => @suggestion(unit, quote))
     .sorted_by(each => (each.expected_cost, -each.chance, each.remedy[..]))
-  referrer = if tag.set_aside == :referred { tag.last_referrer } else { none }
+  referrer = if tag.stage(model) == :referred { tag.last_referrer } else { none }
   UnitReply {
     serial: unit.serial,
     stage: tag.stage(model).name,
@@ -100,9 +100,9 @@ pub fn Factory.unit_reply(self, unit: Tagged) -> UnitReply {
     budget: tag.budget,
     repairs: tag.repairs,
     max_repairs: tag.max_repairs,
-    due_tests: if tag.is_closed() { [] } else { tag.due(model) },
-    faults: if tag.is_closed() { [] } else { faults },
-    suggestions: if tag.is_closed() { [] } else { suggestions },
+    due_tests: if tag.is_out_of_rework() { [] } else { tag.due(model) },
+    faults: if tag.is_out_of_rework() { [] } else { faults },
+    suggestions: if tag.is_out_of_rework() { [] } else { suggestions },
   }
 }
 

@@ -14,6 +14,7 @@ pub type Step =
   | approve(budget: Budget, max_repairs: RepairLimit, answers_referral: Bool)
   | ship
   | scrap
+  | withdraw(entry: Int)
 
 // Returns whose bench the step is taken at, or none if it's an engineer's.
 pub fn Step.worker(self) -> Role? {
@@ -21,7 +22,7 @@ pub fn Step.worker(self) -> Role? {
     :report(_, _) | :ship => :tester
     :repair(_) => :repairer
     :refer(role) => role
-    :approve(_, _, _) | :scrap => none
+    :approve(_, _, _) | :scrap | :withdraw(_) => none
   }
 }
 
@@ -41,6 +42,16 @@ pub data Trial {
   is_settled: Bool = false,
 }
 
+// What the tag said of the unit's work just before the entry with this number was made.
+pub data Photocopy {
+  number: Int,
+  lines: Map<Code, Line>,
+  trials: List<Trial>,
+  spent: Yuan,
+  paid: Map<Code, Yuan>,
+  repairs: Int,
+}
+
 pub data Tag {
   lines: Map<Code, Line> = Map(),
   trials: List<Trial> = [],
@@ -52,6 +63,8 @@ pub data Tag {
   set_aside: Stage? = none,
   last_referrer: Role? = none,
   holder: Role? = none,
+  events: Int = 0,
+  photocopies: List<Photocopy> = [],  // one for each entry that can still be withdrawn
 }
 
 pub fn known<T>(take value: T?) -> T {
@@ -67,11 +80,34 @@ pub fn test_of(model: Model, symptom: Code) -> Code { known(model.symptoms.get(s
 // The final test is free.
 pub fn Tag.new(model: Model, passed: [Code], seen: [Code]) -> Tag {
   var tag = Tag { budget: model.settings.budget, max_repairs: model.settings.max_repairs }
+  tag.take_photocopy()
   tag.note_results(model, passed, seen)
-  Tag { ..tag, spent: 0 }
+  Tag { ..tag, spent: 0, events: 1 }
 }
 
-pub fn Tag.is_closed(self) -> Bool { @set_aside is some(:shipped | :scrapped) }
+// The unit gets a new tag, to which only its referral and the numbering are carried over.
+pub fn Tag.received_again(self, model: Model, passed: [Code], seen: [Code]) -> Tag {
+  var tag = Tag(model, passed, seen)
+  tag.photocopies[0].number = @events + 1
+  Tag { ..tag, events: @events + 1, set_aside: @set_aside, last_referrer: @last_referrer }
+}
+
+fn Tag.take_photocopy(edit self) {
+  @photocopies.push(Photocopy {
+    number: @events + 1,
+    lines: @lines,
+    trials: @trials,
+    spent: @spent,
+    paid: @paid,
+    repairs: @repairs,
+  })
+}
+
+pub fn Tag.is_withdrawn(self) -> Bool { @photocopies.is_empty() }
+
+pub fn Tag.is_out_of_rework(self) -> Bool {
+  @set_aside is some(:shipped | :scrapped) or @is_withdrawn()
+}
 
 fn Tag.line(self, test: Code) -> Line { @lines.get(test) else Line {} }
 
@@ -144,6 +180,7 @@ pub fn Tag.quotes(self, model: Model) -> List<Quote> {
 }
 
 pub fn Tag.stage(self, model: Model) -> Stage {
+  if @is_withdrawn() { return :withdrawn }
   if @set_aside is some(stage) { return stage }
   symptoms = @symptoms(model)
   if symptoms.is_empty() {
@@ -193,7 +230,7 @@ fn Tag.bench(self, model: Model) -> Role? {
 // Returns whether the step is allowed. A worker first tries to claim the unit. They may still hold
 // it from an earlier step, even if an engineer has since sent it elsewhere.
 pub fn Tag.take_step(edit self, model: Model, step: Step) -> Bool {
-  if @is_closed() { return false }
+  if @is_out_of_rework() { return false }
   worker = step.worker() else return @do_work(model, step)
   if @holder != worker {
     @holder = if @bench(model) == worker { worker } else { none }
@@ -211,11 +248,13 @@ fn Tag.do_work(edit self, model: Model, step: Step) -> Bool {
       if not passed.all(test => @due(model).has(test)) { return false }
       failed = seen.map(symptom => test_of(model, symptom))
       if failed.any(test => passed.has(test) or not required(model).has(test)) { return false }
+      @take_photocopy()
       @note_results(model, passed, seen)
     }
     :repair(code) => {
       if @stage(model) != :needs_repair or @targets(model, code).is_empty() { return false }
       if not @after_repair(model, code).fits_budget(model) { return false }
+      @take_photocopy()
       self = @after_repair(model, code)
     }
     :refer(role) => self = Tag { ..self, set_aside: :referred, last_referrer: role }
@@ -227,8 +266,14 @@ fn Tag.do_work(edit self, model: Model, step: Step) -> Bool {
     }
     :ship => if @stage(model) == :ready_to_ship { @set_aside = :shipped } else { return false }
     :scrap => self = Tag { ..self, set_aside: :scrapped, holder: none }
+    :withdraw(entry) => {
+      if @photocopies.last()?.number != entry { return false }
+      Photocopy { lines, trials, spent, paid, repairs, .. } = known(@photocopies.pop())
+      self = Tag { ..self, lines, trials, spent, paid, repairs, holder: none }
+    }
   }
 
+  @events += 1
   true
 }
 
@@ -249,6 +294,7 @@ fn take_real_step(edit unit: Unit, model: Model, step: Step) {
       unit.approve(Limits { budget, max_repairs }, answers_referral, by)
     :ship => unit.ship(model, by)
     :scrap => unit.scrap(by)
+    :withdraw(entry) => unit.withdraw(entry, by)
   }
 }
 
@@ -278,6 +324,11 @@ fn likely_step(edit rng: random.Rng, model: Model, tag: Tag) -> Step? {
 
 // Steps that end the rework are rare, so that most runs go through several repairs.
 pub fn random_step(edit rng: random.Rng, model: Model, tag: Tag) -> Step {
+  if rng.below(30) == 0 { return :withdraw(1 + rng.below(tag.events + 1)) }
+  if rng.below(20) == 0 and tag.photocopies.last() is some(latest) {
+    return :withdraw(latest.number)
+  }
+
   if rng.below(2) == 0 and likely_step(edit rng, model, tag) is some(step) { return step }
   some_due = tag.due(model).filter(_ => rng.below(2) == 0)
   match rng.below(200) {
@@ -323,9 +374,17 @@ pub fn edit_catalog(edit rng: random.Rng, edit model: Model) {
 
 fn compare_random_rework(edit rng: random.Rng, take model: Model, symptoms: [Code]) {
   var unit = received([], symptoms), tag = Tag(model, [], symptoms)
-  for _ in 0..150 {
+  for _ in 0..180 {
     is_stuck = tag.stage(model) == :no_remedy_left
     if is_stuck or rng.below(8) == 0 { edit_catalog(edit rng, edit model) }
+    if tag.is_withdrawn() and not required(model).is_empty() and rng.below(2) == 0 {
+      seen = symptoms.filter(symptom => required(model).has(test_of(model, symptom)))
+      var again = Unit("e40", model, Results(model, Set(), Set.of(seen)), stamp("tester"))
+      again.follow(unit)
+      unit = again
+      tag = tag.received_again(model, [], seen)
+    }
+
     step = random_step(edit rng, model, tag)
     is_done = {
       take_real_step(edit unit, model, step)
