@@ -1200,6 +1200,39 @@ test "of two answers to a referral that are sent at once, only one counts" with 
   })
 }
 
+test "a pass that's withdrawn as its unit is shipped either stands or stops it" with scenarios {
+  with_blur(floor => {
+    floor.apply(["clean"])
+    _ = floor.retest(["focus"], [])
+    statuses = simulate(only: [], () => tasks.map_index(2, i => {
+      if i == 0 { return floor.tester.post("/units/C1/ship", "").status() }
+      floor.withdraw(3).status()
+    }))
+
+    stage = floor.tester.get("/units/C1").text_at("stage")
+    expect (stage, statuses) is ("shipped", [200, 409]) | ("needs_tests", [409, 200])
+  })
+}
+
+test "of two withdrawals or two second arrivals that are sent at once, only one counts"
+    with scenarios {
+  with_blur(floor => {
+    floor.apply(["clean"])
+    is_arrival = each(false, true)
+    if is_arrival {
+      for entry in [2, 1] { _ = floor.withdraw(entry) }
+    }
+
+    statuses = simulate(only: [], () => tasks.map_index(2, _ => {
+      if is_arrival { return receive(floor.tester, "C1", [], []).status() }
+      floor.withdraw(2).status()
+    }))
+
+    expect statuses.sorted() == [if is_arrival { 201 } else { 200 }, 409]
+    expect floor.history("number").size == if is_arrival { 5 } else { 3 }
+  })
+}
+
 // ## Every route
 
 // Takes one unit through every step. Each step is also left waiting on a unit of its own, so that
