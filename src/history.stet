@@ -319,12 +319,12 @@ pub fn attempts(history: [Event]) -> List<Attempt> {
 
     :repaired(repair) = event.action else continue
     for fault in repair.faults {
-      runs = match searched.get(fault.test) {
-        some(known) if known.first > at => known
-        else => next_runs(history, at + 1, fault.test)
+      is_known = searched.get(fault.test) is some(known) and known.first > at
+      if not is_known {
+        searched[fault.test] = next_runs(history, at + 1, fault.test)
       }
 
-      searched[fault.test] = runs
+      runs = searched.get(fault.test) else panic("that test has been searched for")
       found.push(Attempt {
         remedy: repair.remedy,
         symptom: fault.symptom,
@@ -337,11 +337,21 @@ pub fn attempts(history: [Event]) -> List<Attempt> {
 }
 
 // Where a test is next run, and where it's run after that. Each is the history's size if it isn't.
-data NextRuns { first: Size, second: Size }
+// `before_repair` is everywhere that it's run, from the first of those until the next repair.
+data NextRuns { first: Size, second: Size, before_repair: List<Size> }
 
 spec fn are_next_runs(history: [Event], from: Int, test: Str, runs: NextRuns) -> Bool {
   is_next_run(history, from, test, runs.first)
     and is_next_run(history, min(runs.first + 1, history.size), test, runs.second)
+    and every at: Size {
+      runs.before_repair.has(at) == is_run_before_repair(history, runs.first, test, at)
+    }
+}
+
+spec fn is_run_before_repair(history: [Event], from: Int, test: Str, at: Int) -> Bool {
+  from <= at < history.size
+    and guarantees.is_run(history, at, at + 1, test)
+    and every k in from..at { history.get(k)?.action is not some(:repaired(_)) }
 }
 
 spec fn is_next_run(history: [Event], from: Int, test: Str, at: Int) -> Bool {
@@ -355,7 +365,27 @@ fn next_runs(history: [Event], from: Size, test: Str) -> NextRuns {
   claim are_next_runs(history, from, test, result)
 
   first = next_run(history, from, test)
-  NextRuns { first, second: next_run(history, min(first + 1, history.size), test) }
+  second = next_run(history, min(first + 1, history.size), test)
+  NextRuns { first, second, before_repair: runs_before_repair(history, first, test) }
+}
+
+fn runs_before_repair(history: [Event], from: Size, test: Str) -> List<Size> {
+  claim every at: Size {
+    result.has(at) == is_run_before_repair(history, from, test, at)
+  }
+
+  var found = List<Size>()
+  for at in from..history.size {
+    invariant every k in from..at { history.get(k)?.action is not some(:repaired(_)) }
+    invariant every k: Size {
+      found.has(k) == (k < at and is_run_before_repair(history, from, test, k))
+    }
+
+    if history[at].action is :repaired(_) { break }
+    if history[at].action is :tested(results) and results.covers(test) { found.push(at) }
+  }
+
+  found
 }
 
 fn next_run(history: [Event], from: Size, test: Str) -> Size {
@@ -384,20 +414,11 @@ fn outcome(history: [Event], repaired_at: Size, runs: NextRuns, fault: Fault) ->
     return :failed
   }
 
-  var is_cleared = false
-  for at in runs.first..history.size {
-    invariant is_cleared == guarantees.is_run(history, repaired_at + 1, at, fault.test)
-    invariant not guarantees.is_repaired_after_run(history, repaired_at + 1, at, fault.test)
-
-    if history[at].action is :tested(results) {
-      if results.faults.has(fault) { return :failed }
-      if results.covers(fault.test) { is_cleared = true }
-    }
-
-    if history[at].action is :repaired(_) and is_cleared { return :fixed }
+  for at in runs.before_repair {
+    if history[at].action is :tested(results) and results.faults.has(fault) { return :failed }
   }
 
-  if is_cleared { :fixed } else { :pending }
+  if runs.first < history.size { :fixed } else { :pending }
 }
 
 // Returns each remedy that has failed, paired with the symptom that it failed on.

@@ -87,3 +87,21 @@ test "repairs whose tests pass once, and are never run again, are judged in time
   judged = tasks.isolated(limits: time_for_one_reading, () => attempts(reordered))
   expect judged.count(attempt => attempt.outcome == :fixed) == 99 * 49
 }
+
+// No later repair stands, so nothing but the end of the history says that these ones have worked.
+test "repairs that are followed by the longest run of withdrawn work are judged in time" {
+  events = long_history(lagging: 1, repeated: 98)
+  repairs = events.filter(event => event.action is :repaired(_))
+  passes = Results { passed: Set.of(all_tests()), faults: [] }
+  clearing = Event { action: :tested(passes), stamp: stamp("tao") }
+  standing = events[..1] + repairs[..99] + [clearing]
+  struck = events[1..].map(event => event.struck_out())
+  withdrawals = List.filled_by(struck.size, i => {
+    entry = standing.size + struck.size - i
+    Event { action: :withdrawn(Withdrawal { entry }), stamp: stamp("en") }
+  })
+
+  all = standing + struck + withdrawals
+  judged = tasks.isolated(limits: time_for_one_reading, () => attempts(all))
+  expect judged.count(attempt => attempt.outcome == :fixed) == 99 * 50
+}
