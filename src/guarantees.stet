@@ -165,7 +165,7 @@ pub proof fn fails_at_next_run(events: [Event], repaired_at: Int, run_at: Int, f
   }
 }
 
-// Nothing that's recorded later excuses a remedy that has failed.
+// Nothing that's recorded later excuses a remedy that has failed, unless it withdraws an entry.
 pub proof fn failure_is_final(earlier: [Event], later: [Event], remedy: Str, symptom: Str) {
   require earlier.size <= later.size
   require every i in 0..earlier.size { identical(later[i], earlier[i]) }
@@ -199,6 +199,28 @@ pub spec fn judges_right(model: Model, earlier: [Event], results: Results, later
               or not is_repaired_after_run(earlier, i + 1, earlier.size, fault.test))))
     }
   }
+}
+
+// Once an entry is withdrawn, the unit's tests, symptoms and failed remedies are what they were
+// just before it was made, under any catalog.
+pub spec fn undoes_entry(earlier: [Event], entry: Int, later: [Event]) -> Bool {
+  1 <= entry <= earlier.size and has_same_findings(earlier[..entry - 1], later)
+}
+
+pub spec fn has_same_findings(before: [Event], later: [Event]) -> Bool {
+  opaque
+
+  every model: Model, test: Text {
+    has_good_pass(model, later, test) == has_good_pass(model, before, test)
+      and needs_run(model, later, test) == needs_run(model, before, test)
+      and stands_failed(model, later, test) == stands_failed(model, before, test)
+  }
+    and every fault: Fault {
+      was_seen_at_last_run(later, fault) == was_seen_at_last_run(before, fault)
+    }
+    and every remedy: Text, symptom: Text {
+      has_failed_on(later, remedy, symptom) == has_failed_on(before, remedy, symptom)
+    }
 }
 
 // A repair with this remedy, done after these events, is a use of it on this symptom.
@@ -389,6 +411,13 @@ pub spec fn respects_referral(was: Unit, now: Unit) -> Bool {
     some(:approved(approval)) => approval.answers_referral is not none
     some(:scrapped | :withdrawn(_) | :struck_results(_) | :struck_repair(_)) | none => true
   }
+}
+
+// Nothing but an express answer ends a referral.
+pub spec fn keeps_referral(was: Unit, now: Unit) -> Bool {
+  is_answered = now.history.get(was.history.size)?.action is some(:approved(approval))
+    and approval.answers_referral == true
+  if awaits_answer(was.history) and not is_answered { awaits_answer(now.history) }
 }
 
 // A new unit has had only its final test, which is free, and nobody has claimed it.

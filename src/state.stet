@@ -171,7 +171,15 @@ pub State is saved_state.Stored {
 
       proved require every serial: Serial {
         if before.units.row(serial) is some(was) and units.row(serial) is some(now) {
-          guarantees.respects_referral(was, now)
+          guarantees.respects_referral(was, now) and guarantees.keeps_referral(was, now)
+        }
+      }
+
+      proved require every serial: Serial {
+        if before.units.row(serial) is some(was)
+            and units.row(serial) is some(now)
+            and now.history.get(was.history.size)?.action is some(:withdrawn(withdrawal)) {
+          guarantees.undoes_entry(was.history, withdrawal.entry, now.history)
         }
       }
 

@@ -46,6 +46,12 @@ pub type Unit {
   claim @history.count(event => event.action is :repaired(_)) <= @limits.max_repairs
   claim not @history.is_empty()
   claim @holder is none or @history.last()?.action is not some(:shipped | :scrapped)
+  // A withdrawn unit is neither claimed nor closed, so receiving it again reopens nothing.
+  claim not guarantees.is_withdrawn(@history)
+    or (@holder is none and @history.last()?.action is not some(:shipped | :scrapped))
+  // A unit pays only for the work that stands.
+  claim @history.sum(event => event.cost)
+    == @history.sum(event => if event.action is :tested(_) | :repaired(_) { event.cost } else { 0 })
 
 pub Unit is store.Row
 
@@ -67,7 +73,12 @@ pub fn Unit.new(code: Code, model: Model, take results: Results, take stamp: Sta
 // A new unit takes over the history of the withdrawn one that had its serial number, and with it
 // any referral that was never answered.
 pub fn Unit.follow(edit self, earlier: Unit) {
-  require earlier.is_withdrawn() and @history.size == 1
+  require earlier.is_withdrawn() and guarantees.is_fresh(self)
+  claim @history.size == earlier.history.size + 1
+    and every i in 0..earlier.history.size { identical(@history[i], earlier.history[i]) }
+    and identical(@history[earlier.history.size], (old @history)[0])
+  claim guarantees.awaits_answer(@history) == guarantees.awaits_answer(earlier.history)
+  claim @holder is none and earlier.holder is none
 
   @history = earlier.history + @history
 }
@@ -106,7 +117,7 @@ pub fn Unit.due_tests(self, model: Model) -> List<Code> {
 pub fn Unit.stage(self, model: Model) -> Stage {
   claim (result == :ready_to_ship)
     == (guarantees.is_fully_tested(model, @history)
-      and not guarantees.is_closed(@history)
+      and guarantees.is_in_rework(@history)
       and not guarantees.awaits_answer(@history))
 
   claim result == routing.stage(model, @limits, @history)
@@ -136,6 +147,11 @@ pub fn Unit.stage(self, model: Model) -> Stage {
 // waits for an engineer.
 fn Unit.stage_of_failing_unit(self, model: Model) -> Stage {
   claim result == routing.stage_when_failing(model, @limits, @history)
+  claim if result == :needs_repair and routing.is_failing(model, @history) {
+    any fault: Fault {
+      routing.has_affordable_remedy(model, @limits, @history, fault)
+    }
+  }
 
   faults = history.open_faults(model, @history)
   offered = offers.for_unit(model, @history)
@@ -172,7 +188,7 @@ pub fn Unit.uncommitted(self, model: Model) -> Yuan {
 // The store's rules rely on this: each kind of work adds one event to an open unit's history, and
 // may end the claim on it.
 spec fn adds_one_event(was: Unit, now: Unit, stamp: Stamp) -> Bool {
-  not guarantees.is_closed(was.history)
+  guarantees.is_in_rework(was.history)
     and now.model == was.model
     and (now.holder is none or now.holder == was.holder)
     and now.holder_term == was.holder_term
@@ -360,7 +376,7 @@ fn Unit.release_if_done(edit self, model: Model, role: Role) {
 
 pub fn Unit.approve(edit self, limits: Limits, answers_referral: Bool, take stamp: Stamp) {
   claim succeeds
-    == (not guarantees.is_closed(old @history)
+    == (guarantees.is_in_rework(old @history)
       and (not answers_referral or guarantees.awaits_answer(old @history))
       and (old @history).sum(event => event.cost) <= limits.budget
       and (old @history).count(event => event.action is :repaired(_)) <= limits.max_repairs)
@@ -395,7 +411,7 @@ pub fn Unit.approve(edit self, limits: Limits, answers_referral: Bool, take stam
 
 // The service only refers a unit for scrapping. An engineer decides, and may scrap any other too.
 pub fn Unit.scrap(edit self, take stamp: Stamp) {
-  claim succeeds == not guarantees.is_closed(old @history)
+  claim succeeds == guarantees.is_in_rework(old @history)
   claim if succeeds {
     adds_one_event(old self, self, stamp) and @history.last()?.action is some(:scrapped)
   }
@@ -408,6 +424,25 @@ pub fn Unit.scrap(edit self, take stamp: Stamp) {
 // Takes back the latest results or repair that still stands. Since no work that stands came after
 // it, nothing else in the history was decided by it.
 pub fn Unit.withdraw(edit self, entry: Int, take stamp: Stamp) {
+  claim succeeds == routing.allows_withdrawal(old @history, entry)
+  claim if succeeds {
+    guarantees.keeps_history(old self, self)
+      and @history.size == (old @history).size + 1
+      and @history.last() is some(event)
+      and event.action is :withdrawn(withdrawal)
+      and withdrawal.entry == entry
+      and event.cost == -(old @history)[entry - 1].cost
+      and event.stamp == stamp
+      and @holder is none
+  }
+
+  claim if succeeds { guarantees.undoes_entry(old @history, entry, @history) }
+  claim if succeeds {
+    guarantees.awaits_answer(@history) == guarantees.awaits_answer(old @history)
+  }
+
+  claim if fails { identical(self, old self) }
+
   @check_open()
   at = @history.find_last_where(event => event.is_standing_work()) else panic("its arrival stands")
   if entry != at + 1 {
@@ -416,8 +451,10 @@ pub fn Unit.withdraw(edit self, entry: Int, take stamp: Stamp) {
 
   @release()
   cost = -@history[at].cost
+  spec earlier = @history
   @history[at] = @history[at].struck_out()
   @history.push(Event { action: :withdrawn(Withdrawal { entry }), cost, stamp })
+  proof only_work_counts(earlier[..at], @history)
 }
 
 fn Unit.check_open(self) {

@@ -58,7 +58,7 @@ pub fn summary(state: State, serial: Serial, unit: Unit) -> UnitSummary {
 spec fn is_right_summary(model: Model, unit: Unit, shown: UnitSummary) -> Bool {
   opaque
 
-  is_open = not guarantees.is_closed(unit.history)
+  is_open = guarantees.is_in_rework(unit.history)
   shown.stage == routing.stage(model, unit.limits, unit.history)
     and (shown.referral is not none) == (shown.stage == :referred)
     and (shown.referral is none or any i in 0..unit.history.size {
@@ -80,9 +80,9 @@ pub data UnitView is Json { summary: format.Flat<UnitSummary>, suggestions: List
 pub fn unit_view(state: State, serial: Serial, unit: Unit) -> UnitView {
   claim state.models.row(unit.model) is some(model)
     and is_right_summary(model, unit, result.summary.value)
-    and (guarantees.is_closed(unit.history)
+    and (not guarantees.is_in_rework(unit.history)
       or are_right_suggestions(model, unit, result.suggestions))
-  claim if guarantees.is_closed(unit.history) { result.suggestions.is_empty() }
+  claim if not guarantees.is_in_rework(unit.history) { result.suggestions.is_empty() }
 
   // A repairer is never shown a remedy for a symptom that it has failed on.
   claim every shown in result.suggestions {
