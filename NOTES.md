@@ -66,4 +66,4 @@ None.
 **Sizes**
 - A serial number is up to 40 capital letters, digits or hyphens. A code is the same in lower case. A person's name is up to 64 bytes, any other name up to 300, and a note up to 2,000. A password has at least 8 characters.
 - A model has up to 100 tests, 1,000 symptoms and 500 remedies, and none is ever deleted. A report or a remedy names up to 50 symptoms, and a list may not name anything twice.
-- A price is up to ¥1,000,000, a budget up to ¥1,000,000,000, and a repair limit up to 100.
+- A price is up to ¥1,000,000, a budget up to ¥1,000,000,000, and a repair limit up to 100. An `entry` that doesn't fit a signed 64-bit integer gets 400.

@@ -40,6 +40,28 @@ send $tester POST /units/A1/ship
 send $engineer GET /models/e40/report
 ```
 
+## Putting a slip right
+An engineer can withdraw results or a repair that were entered by mistake. Here the lens is entered on a unit that really had its mirrors aligned, which disturbs the motor too:
+
+```sh
+send $engineer PUT /models/e40/remedies/align \
+  '{"name": "Align the mirrors", "cost": 15, "treats": ["blurry"], "invalidates": ["focus", "motor"]}'
+send $tester POST /units '{"serial": "A2", "model": "e40", "passed": ["motor"], "symptoms": ["blurry"]}'
+send $repairer POST /units/A2/claim
+send $repairer POST /units/A2/repairs '{"remedy": "lens"}'   # the slip
+
+send $engineer GET /units/A2/history                         # shows that its number is 2
+send $engineer POST /units/A2/withdraw '{"entry": 2, "note": "It was aligned. No lens was fitted."}'
+send $repairer POST /units/A2/claim
+send $repairer POST /units/A2/repairs '{"remedy": "align"}'  # 15 spent, and both tests are due
+```
+
+**A withdrawal says that the work never happened.** A repair that was really done has to stay, or be entered again. Otherwise the unit can ship without the tests that it disturbed. A withdrawal can't be undone.
+
+Only the latest results or repair that still stands can be withdrawn, and any other entry gets 409 `not_latest`. To go further back, the engineer withdraws one at a time, and the workers enter again what really happened. The unit, the report and the rankings are then as if the entry had never been recorded. Any claim ends, and approved limits and referrals stay. The history keeps the entry, with `is_withdrawn` true, and gains a `withdrawn` event whose `cost` is minus the entry's.
+
+For a wrong model, withdraw the results that the unit was received with. It's then at the stage `withdrawn`, and can't be claimed, approved or scrapped. A tester may receive its serial number again by `POST /units`, under any model, whose present limits it takes. Its history goes on, and a referral that was never answered is in force again.
+
 ## Routes
 Bodies are JSON, and a field marked ? is optional. Money is in yuan, to two places. An error has a code in `error`, and a `message`. A write that's retried within a day under the same `Idempotency-Key` header is done once. The retry gets the first reply, or 409 `already_done` if that wasn't kept. Lists of people, models and queued units take `limit`, and `from`, which is the previous page's `next`.
 
@@ -53,7 +75,7 @@ Bodies are JSON, and a field marked ? is optional. Money is in yuan, to two plac
 | | `GET /models/:model/report` | Each remedy's success rate, spending and cost per fix |
 | | `GET /queues/:queue` | The units in that queue, oldest first |
 | | `GET /units/:serial` | Its stage, spending, due tests, symptoms and ranked `suggestions` |
-| | `GET /units/:serial/history` | Who did what, when, and what it cost |
+| | `GET /units/:serial/history` | Who did what, when, and what it cost. Each event has a `number`, from 1, and `is_withdrawn` |
 | Tester | `POST /units` | `serial`, `model`, and from its final test `passed`?, `symptoms`?, `note`? |
 | | `POST /units/:serial/results` | `passed`?, `symptoms`?, `note`? |
 | | `POST /units/:serial/ship` | |
@@ -63,6 +85,7 @@ Bodies are JSON, and a field marked ? is optional. Money is in yuan, to two plac
 | Holder or engineer | `DELETE /units/:serial/claim` | |
 | Engineer | `POST /units/:serial/approve` | `budget`?, `max_repairs`?, `answers_referral`?, `note`? |
 | | `POST /units/:serial/scrap` | `note` |
+| | `POST /units/:serial/withdraw` | `entry`, which is an event's `number`, and a `note` that isn't blank |
 | | `PUT /models/:model` | `name`, `budget`, `max_repairs` |
 | | `PUT /models/:model/tests/:code` | `name`, `cost`, `is_retired`? |
 | | `PUT /models/:model/symptoms/:code` | `name`, `test` |
@@ -80,17 +103,17 @@ Every write to a unit returns the unit as it now stands. Its `stage` says which 
 | `shipping` | `ready_to_ship` |
 | `approval` | `over_budget`, or `referred` by a worker |
 | `scrap` | `no_remedy_left` or `too_many_repairs` |
-| none | `shipped` or `scrapped` |
+| none | `shipped`, `scrapped` or `withdrawn` |
 
-In every reply and queue, a unit's `referral` is `{"by": NAME, "note": TEXT}` while its stage is `referred`, and null otherwise. It stays referred until an engineer scraps it, or sends an approval whose `answers_referral` is true. Left out, that's false, and the approval changes only the limits. If it's true and the unit is open but isn't referred, the approval gets 409 `not_referred`. The history shows `answers_referral` on every approval.
+In every reply and queue, a unit's `referral` is `{"by": NAME, "note": TEXT}` while its stage is `referred`, and null otherwise. A referral lasts until an engineer scraps the unit, or sends an approval whose `answers_referral` is true. Left out, that's false, and the approval changes only the limits. If it's true and the unit is open but isn't referred, the approval gets 409 `not_referred`. The history shows `answers_referral` on every approval.
 
 ## How a repair is judged
-A symptom is *outstanding* from when it's reported until its test is next run, unless that test is retired. A repair is a use of its remedy on every outstanding symptom that the remedy treats and hasn't failed on. So the history may list more symptoms for it than its suggestion did, which leaves out those whose test is already due. Each use is `pending` until that test is run, and is then `fixed` or `failed`. A `fixed` use becomes `failed` if its symptom is reported again while the pass that cleared it still counts, whatever other repairs came between. Once the test has been run again while due, it stays `fixed`.
+A symptom is *outstanding* from when it's reported until its test is next run, unless that test is retired. A repair is a use of its remedy on every outstanding symptom that the remedy treats and hasn't failed on. So the history may list more symptoms for it than its suggestion did, which leaves out those whose test is already due. Each use is `pending` until that test is run, and is then `fixed` or `failed`. A `fixed` use becomes `failed` if its symptom is reported again while the pass that cleared it still counts, whatever other repairs came between. Once the test has been run again while due, it stays `fixed`. Withdrawn results and repairs count for nothing in any of this.
 
 If several repairs were used on a symptom before one run of its test, nobody can tell which worked. They all get that run's result, in the report and in later rankings.
 
 ## Limits
-- A tester has to send all the symptoms from a run together, since the first report sends the unit on, and can't be added to or corrected.
+- A tester has to send all the symptoms from a run together, since the first report sends the unit on, and can't be added to. To correct it, an engineer has to withdraw it.
 - Retiring a test waives it, even for units that failed it, and even if it's the model's last.
 - The budget and the repair limit are checked one repair at a time, and not for all of a unit's symptoms before work starts.
 - A claim outlasts a catalog edit that sends the unit to another bench, since its holder still has the unit.
@@ -99,17 +122,21 @@ If several repairs were used on a symptom before one run of its test, nobody can
 - The queues are meant for up to 3,000 open units with a few symptoms each, since listing one may read them all.
 
 ## What's proved, and what isn't
+Here a pass, a failure or a repair means one that hasn't been withdrawn.
+
 **Proved for every route,** including any that's added later:
 - A unit ships only if each required test has passed, with no failure and no repair that affects it since.
 - A repair invalidates the tests that the catalog lists for its remedy, those of the symptoms that it's recorded against, and no others.
-- A repair is charged the catalog's price, and so is each required test that's run, unless its last pass still counted. Everything else is free, including the final test, which is all that a new unit has.
-- The costs in a unit's history never add up to more than its budget, and it never has more repairs than its limit. Those limits start as its model's, and change only by an approval in its history, to what that says.
-- A unit is claimed, tested, repaired or shipped only at a stage that allows it. A pass is recorded only for a due test. A repair is recorded only if it fits the budget with its tests, and its remedy is worth trying: it isn't retired, and treats a listed fault that it hasn't failed on.
-- If a symptom is reported again while the pass that cleared it still counts, by the catalog at that moment, the remedies that were used on it have failed. Otherwise, once it has been cleared and another repair has followed, results leave their verdicts as they were. No later event or catalog edit undoes a failure.
-- People claim a unit only for themselves, in the role that it's waiting for, and never from someone else. Only its holder records work on it, in the right role and in their own name. Only an engineer approves or scraps it.
-- A referral ends the claim on a unit, which then isn't claimed, tested, repaired or shipped until an engineer's approval says that it answers the referral.
+- A repair is charged the catalog's price, and so is each required test that's run, unless its last pass still counted. A withdrawal refunds just what its entry cost. Everything else is free, including the final test, which is all the work that a unit has when it arrives or arrives again.
+- The costs in a unit's history never add up to more than its budget, and it never has more repairs than its limit. They add up to the cost of the work that hasn't been withdrawn. Those limits are its model's at each arrival, and otherwise change only by an approval in its history, to what that says.
+- A unit is claimed, tested, repaired or shipped only at a stage that allows it. After its arrival, a pass is recorded only for a due test. A repair is recorded only if it fits the budget with its tests, and its remedy is worth trying: it isn't retired, and treats a listed fault that it hasn't failed on.
+- If a symptom is reported again while the pass that cleared it still counts, by the catalog at that moment, the remedies that were used on it have failed. Otherwise, once it has been cleared and another repair has followed, results leave their verdicts as they were. No catalog edit undoes a failure, and no later event but a withdrawal.
+- People claim a unit only for themselves, in the role that it's waiting for, and never from someone else. Only a tester receives it, and then only its holder records work on it, in the right role and in their own name. Only an engineer approves it, scraps it or withdraws an entry.
+- A referral ends the claim on a unit, which then isn't claimed, tested, repaired or shipped until an engineer's approval says that it answers the referral. A withdrawal doesn't end it, and nor does a second arrival, whose results are the only ones that are accepted meanwhile.
+- Only the latest results or repair that still stands is withdrawn, and that ends any claim. The unit's passes, due tests, symptoms and failed remedies are then what they were just before that entry, under any catalog.
+- A unit whose arrival is withdrawn isn't claimed, approved or scrapped. No other unit is received again or changes its model.
 - A dismissal or a change of role ends that person's claims for good.
-- No unit is removed, has its history rewritten, or changes once it's shipped or scrapped. A change writes at most one unit.
+- No unit is removed, or changes once it's shipped or scrapped. Nothing leaves its history or changes there, except that a withdrawal marks its own entry. A change writes at most one unit.
 - Only an engineer changes a catalog, nothing is deleted from one, and a symptom stays with its test. Only the admin changes someone's role.
 
 Most of these are also checked on every write, which saves nothing if a check fails. They're about each change, so they don't vouch for what an older build saved.
@@ -117,23 +144,23 @@ Most of these are also checked on every write, which saves nothing if a check fa
 **Proved of the functions that the routes call:**
 - A required test is due exactly when it has never been run, or a repair has affected it since. Otherwise its last result counts, whether it passed or failed. A unit's listed faults are all the symptoms of its failed tests, and no others.
 - A unit is at just the stage that NOTES.md gives it, so it's sent for approval or scrapping when the notes say so, and only then.
-- A unit that needs tests has one that's due, and one that needs repair has a remedy that would be accepted. A valid claim, result, repair, shipment, referral, approval or scrapping is never refused by the unit.
-- An approval is refused if it answers a referral that isn't there, and one that's refused leaves the unit as it was.
+- A unit that needs tests has one that's due, and one that needs repair has a remedy that would be accepted. A valid claim, result, repair, shipment, referral, approval, scrapping or withdrawal is never refused by the unit.
+- An approval is refused if it answers a referral that isn't there, and an approval or a withdrawal that's refused leaves the unit as it was.
 - Results are recorded as they were given, with each symptom under its own test.
-- A new repair is recorded against exactly the outstanding symptoms that its remedy treats and hasn't failed on. If one of them shows at the next run of its test, the remedy has failed on it for good.
+- A new repair is recorded against exactly the outstanding symptoms that its remedy treats and hasn't failed on. If one of them shows at the next run of its test, the remedy has failed on it, unless those results are withdrawn.
 - A repair makes due just the tests that it invalidates, and leaves enough of the budget for all that are then due, at that moment's prices.
-- The view of a unit that's sent to callers has the right stage, spending, budget, due tests and faults. It has a referral exactly when it's referred, with that referral's note. For an open unit, it suggests every remedy that's worth trying, and never one for a symptom that it has failed on. Each suggestion's symptoms, retests, cost and need for approval are right.
+- The view of a unit that's sent to callers has the right stage, spending, budget, due tests and faults. It has a referral exactly when it's referred, with that referral's note. For a unit that isn't shipped, scrapped or withdrawn, it suggests every remedy that's worth trying, and never one for a symptom that it has failed on. Each suggestion's symptoms, retests, cost and need for approval are right.
 - Given each remedy's record, its chance and expected cost follow the notes, and the lowest expected cost comes first. How ties are broken is proved of the ranking, and only tested in the view.
 
 The proofs cover calls that return. They take the store and the server library on trust, and stop at the view, before it's written as JSON.
 
 **Only tested:**
 - That each route passes on what it was sent, lets the right people in, and replies with the view of the right unit.
-- Counting each remedy's record across units, the report, the queues, and how a history is shown.
+- Counting each remedy's record across units, the report, the queues, and how a history is shown. That includes leaving withdrawn entries out of the counts, and a second arrival's place in the queues.
 - The other ways that a claim ends, and the holder, referrer and count of repairs that a view shows.
-- That the largest catalog, a very long history, and the dismissal of someone who holds thousands of units fit the server's limits.
+- That the largest catalog, a very long history, withdrawing all of a unit's work, and the dismissal of someone who holds thousands of units fit the server's limits.
 - Signing in, passwords, and surviving crashes and races.
 
-One test runs random rework and catalog edits on a unit and on a paper tag, which shares none of its code. Another does so for many units through the server, and compares the replies, rankings, queues and reports.
+One test runs random rework, withdrawals and catalog edits on a unit and on a paper tag, which shares none of its code. Another does so for many units through the server, and compares the replies, rankings, queues and reports.
 
 Start reading at src/unit.stet, which decides where a unit goes next. src/guarantees.stet and src/routing.stet state the rules apart from that code, and src/state.stet applies them to every change.
