@@ -377,9 +377,6 @@ fn runs_before_repair(history: [Event], from: Size, test: Str) -> List<Size> {
   var found = List<Size>()
   for at in from..history.size {
     invariant every k in from..at { history.get(k)?.action is not some(:repaired(_)) }
-    invariant every k: Size {
-      found.has(k) == (k < at and is_run_before_repair(history, from, test, k))
-    }
 
     if history[at].action is :repaired(_) { break }
     if history[at].action is :tested(results) and results.covers(test) { found.push(at) }

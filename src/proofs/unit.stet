@@ -116,11 +116,6 @@ proof fn only_new_event_counts(earlier: [Event], later: [Event], at: Int, fault:
         and (not guarantees.is_repaired_after_run(earlier, at + 1, earlier.size, fault.test)
           or (later[earlier.size].overturned.has(fault.test)
             and not guarantees.is_run_twice(earlier, at + 1, earlier.size, fault.test)))))
-
-  prove every to in 0..=earlier.size {
-    guarantees.is_run_twice(later, at + 1, to, fault.test)
-      == guarantees.is_run_twice(earlier, at + 1, to, fault.test)
-  }
 }
 
 proof fn good_pass_is_first(model: Model, events: [Event], at: Int, test: Str) {
@@ -146,8 +141,6 @@ proof fn only_work_counts(before: [Event], later: [Event]) {
     every fault: Fault {
       guarantees.outlasts_repair(later, i, fault) == guarantees.outlasts_repair(before, i, fault)
     }
-  } by {
-    only_work_judges(before, later, i, fault)
   }
 }
 
@@ -155,20 +148,4 @@ spec fn adds_no_work(before: [Event], later: [Event]) -> Bool {
   before.size <= later.size
     and every i in 0..before.size { identical(later[i], before[i]) }
     and every i in before.size..later.size { later[i].action is not (:tested(_) | :repaired(_)) }
-}
-
-proof fn only_work_judges(before: [Event], later: [Event], at: Int, fault: Fault) {
-  require adds_no_work(before, later) and 0 <= at < before.size
-  claim guarantees.outlasts_repair(later, at, fault)
-    == guarantees.outlasts_repair(before, at, fault)
-
-  prove every to in 0..=before.size {
-    guarantees.is_run_twice(later, at + 1, to, fault.test)
-      == guarantees.is_run_twice(before, at + 1, to, fault.test)
-  }
-
-  prove every to in 0..=before.size {
-    guarantees.is_repaired_after_run(later, at + 1, to, fault.test)
-      == guarantees.is_repaired_after_run(before, at + 1, to, fault.test)
-  }
 }
