@@ -1,12 +1,12 @@
 # Notes
 
 ## Open questions
-None.
+- May a repairer repeat a remedy that has failed on a symptom, by naming that symptom? The ticket for naming a symptom allows any remedy that isn't retired, and doesn't mention those that have failed. Rule 3 says that they're never accepted again, so for now such a repair gets 409 `not_suggested`.
 
 ## Rules that must always hold
 1. A unit ships only when each required test has passed since the last repair that affects it, and hasn't failed since.
 2. A test that has passed isn't asked for again unless a repair affects it.
-3. A remedy that has failed on a unit's symptom is never suggested or accepted for that symptom again. It has failed if the unit gets it while a symptom that it treats is outstanding, and still shows that symptom at the next run of its test. It has also failed if the symptom comes back while the pass that cleared it still counts, whatever other repairs came between, except in results that an older build stored. It's never ruled out for a symptom that it hasn't failed on. Only a withdrawal undoes a failure.
+3. A remedy that has failed on a unit's symptom is never suggested or accepted for that symptom again, even if the repairer names the symptom. It has failed if the unit gets it for a symptom that's named, or while a symptom that it treats is outstanding, and still shows that symptom at the next run of its test. It has also failed if the symptom comes back while the pass that cleared it still counts, whatever other repairs came between, except in results that an older build stored. It's never ruled out for a symptom that it hasn't failed on. Only a withdrawal undoes a failure.
 4. No unit costs more than its budget, and only an engineer can change that budget, by an approval that's kept in its history. A unit that's received again starts over with its model's budget and repair limit.
 5. No unit circles forever: it gets no more repairs than its limit, not counting those that were withdrawn, and only an engineer can change that limit or scrap it.
 6. A unit is at one bench at a time, and only the person who claimed it records work on it.
@@ -16,6 +16,8 @@ None.
 10. A withdrawn entry counts for nothing. No unit ships on a withdrawn pass, and no remedy is credited, blamed or ruled out by a withdrawn entry.
 11. Only an engineer withdraws an entry.
 12. Neither a withdrawal nor a second arrival ends a referral, or reopens a unit that has been shipped or scrapped.
+13. After a repair that names a symptom, the unit doesn't ship until that symptom's test has passed or been retired.
+14. Naming a symptom never changes the catalog, and no remedy is suggested for a symptom that the catalog doesn't say it treats.
 
 ## Other rules
 **Tests**
@@ -29,15 +31,17 @@ None.
 
 **Repairs**
 - A reported symptom is outstanding until its test is next run, even if a repair has made that test due. It isn't outstanding while its test is retired.
-- A unit's listed faults, and each suggestion's symptoms, retests and cost, go by the tests that stand as failed. Only a suggested remedy can be recorded.
-- A repair is used on every outstanding symptom that its remedy treats at that moment and hasn't failed on, and no other is ever held against it. It keeps the symptoms that it was recorded with.
+- A unit's listed faults, and each suggestion's symptoms, retests and cost, go by the tests that stand as failed. Only a suggested remedy can be recorded, unless the repairer names a symptom.
+- A repairer who names one of the unit's listed faults may record any remedy that isn't retired and hasn't failed on it. That repair needs the claim and the stage `needs_repair`, and is charged, counted, judged and withdrawn like any other.
+- A repair is refused for the claim first, then the stage, `unknown_remedy`, `unknown_symptom`, `not_listed`, `not_suggested` and last `needs_approval`. A `symptom` that isn't spelled as a code gets a plain 400 before any of those, as a `remedy` does.
+- A repair is used on the symptom that it names, if any, and on every outstanding symptom that its remedy treats at that moment and hasn't failed on. No other is ever held against it. It keeps the symptoms that it was recorded with, and the history doesn't say which of them was named.
 - A repair always repeats the tests of the symptoms that it's used on, even if the catalog doesn't list them.
 - A test that's added to what a remedy invalidates is repeated on every unshipped unit that had the remedy. A test that's taken off is still owed by the units that were repaired while it was listed.
 - A remedy that cleared a symptom is excused once that test has been run again while it was due, and is suggested again if the symptom shows then or later. A test that was due for a while, but wasn't run then, excuses nothing.
 - A run that shows only other symptoms clears a symptom, but isn't a pass. So the retest that follows excuses the remedy.
 - Whether a pass still counts goes by the catalog as it stands when the results are recorded, and no later edit changes a verdict. Results that an older build stored don't say which passes still counted, so in those, any repair since the symptom was cleared excuses the remedy.
 - Suggestions are ranked by cost divided by chance of success, lowest first, then by chance, then by code. The cost includes the tests that the repair adds. The chance is (fixed + 1) / (fixed + failed + 2), over that model's units with those symptoms. Both figures are compared as they're shown, rounded to the fen and to four places.
-- The report counts a repair once for each symptom that it was used on, and its spending leaves out tests. A remedy's totals include symptoms that it no longer treats. A repair stays `pending` until that symptom's test is run.
+- The report counts a repair once for each symptom that it was used on, and its spending leaves out tests. A remedy's totals include symptoms that the catalog doesn't say it treats. Once an engineer adds such a symptom, its earlier uses count in that symptom's line and in the rankings. A repair stays `pending` until that symptom's test is run.
 
 **Money and limits**
 - A unit gets its model's budget and repair limit when it's received. Later changes to the model's don't reach it.
