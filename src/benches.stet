@@ -101,13 +101,13 @@ fn record_results(
   })
 }
 
-data NewRepair is Json { remedy: Code, note: Note = "" }
+data NewRepair is Json { remedy: Code, symptom: Code?, note: Note = "" }
 
 fn repair(caller: SignedIn<Text>, request: Request, serial: Serial, new: NewRepair) -> Response {
   database.write(request, caller, (state, tx) => {
     access.require_role(state, tx, [:repairer])
     var unit = state.unit_to_change(serial)
-    unit.repair(state.model_of(unit), new.remedy, new_stamp(tx, new.note))
+    unit.repair(state.model_of(unit), new.remedy, new.symptom, new_stamp(tx, new.note))
     save(edit state, serial, unit)
   })
 }

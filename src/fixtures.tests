@@ -66,6 +66,20 @@ pub fn etcher() -> Model {
   model
 }
 
+// An engraver whose belt isn't known to cure a blur, and whose shim is retired.
+pub fn plotter() -> Model {
+  var model = Model(Settings { name: "E40", budget: 500, max_repairs: 4 })
+  model.put_test("focus", Test { name: "Focus check", cost: 5 })
+  model.put_test("motor", Test { name: "Motor test", cost: 8 })
+  model.put_test("power", Test { name: "Beam power", cost: 12 })
+  model.put_symptom("blurry", Symptom { name: "Blurry lines", test: "focus" })
+  model.put_symptom("stalls", Symptom { name: "Gantry stalls", test: "motor" })
+  model.put_remedy("clean", remedy(4, ["blurry"], ["focus"]))
+  model.put_remedy("belt", remedy(10, ["stalls"], ["motor"]))
+  model.put_remedy("shim", Remedy { ..remedy(2, ["blurry"], ["focus"]), is_retired: true })
+  model
+}
+
 pub fn stamp(by: Str) -> Stamp { Stamp { by, at: Moment.epoch() } }
 
 pub fn results(passed: [Code], symptoms: [Code]) -> Results {

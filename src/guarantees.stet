@@ -223,10 +223,23 @@ pub spec fn has_same_findings(before: [Event], later: [Event]) -> Bool {
     }
 }
 
+// The fault that a repairer means by naming this symptom, if they name one that the model has.
+pub spec fn named_fault(model: Model, named: Code?) -> Fault? {
+  symptom = try named
+  Fault { test: try model.symptoms.get(symptom)?.test, symptom }
+}
+
 // A repair with this remedy, done after these events, is a use of it on this symptom.
-pub spec fn is_use(model: Model, events: [Event], code: Str, remedy: Remedy, fault: Fault) -> Bool {
+pub spec fn is_use(
+  model: Model,
+  events: [Event],
+  code: Str,
+  remedy: Remedy,
+  named: Fault?,
+  fault: Fault,
+) -> Bool {
   is_outstanding(model, events, fault)
-    and remedy.treats.has(fault.symptom)
+    and (named == fault or remedy.treats.has(fault.symptom))
     and not has_failed_on(events, code, fault.symptom)
 }
 

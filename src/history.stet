@@ -254,10 +254,17 @@ fn latest_faults(history: [Event], test: Str) -> List<Fault> {
 // ## Repairs
 
 // A repair is used on every outstanding symptom that it could clear, whichever it was chosen for.
-pub fn Repair.new(model: Model, history: [Event], code: Code, remedy: Remedy) -> Repair {
+// The repairer's word is taken that it could clear the one that they `named`.
+pub fn Repair.new(
+  model: Model,
+  history: [Event],
+  code: Code,
+  remedy: Remedy,
+  named: Fault?,
+) -> Repair {
   claim result.remedy == code
   claim every fault: Fault {
-    result.faults.has(fault) == guarantees.is_use(model, history, code, remedy, fault)
+    result.faults.has(fault) == guarantees.is_use(model, history, code, remedy, named, fault)
   }
 
   claim every test: Code {
@@ -265,19 +272,21 @@ pub fn Repair.new(model: Model, history: [Event], code: Code, remedy: Remedy) ->
       == (remedy.invalidates.has(test) or result.faults.any(fault => fault.test == test))
   }
 
-  faults = treatable(outstanding_faults(model, history), code, remedy, failed_remedies(history))
+  outstanding = outstanding_faults(model, history)
+  faults = treatable(outstanding, code, remedy, named, failed_remedies(history))
   Repair { remedy: code, faults, invalidated: tests_to_repeat(remedy, faults) }
 }
 
-// Returns those of the faults that the remedy treats, and hasn't already failed on.
+// Returns those of the faults that the remedy treats or is named for, and hasn't already failed on.
 pub fn treatable(
   faults: [Fault],
   code: Code,
   remedy: Remedy,
+  named: Fault?,
   failures: Set<(Text, Text)>,
 ) -> List<Fault> {
   faults.filter(fault => {
-    remedy.treats.has(fault.symptom) and not failures.has((code, fault.symptom))
+    (remedy.treats.has(fault.symptom) or named == fault) and not failures.has((code, fault.symptom))
   })
 }
 

@@ -1013,6 +1013,166 @@ test "a withdrawal that's refused changes nothing" with scenarios {
   })
 }
 
+// ## Naming a symptom
+
+// Runs a scene in which a unit has come in blurry, with its other tests passed.
+fn with_slack_belt(scene: fn(Floor)) {
+  with_unit(fixtures.plotter(), ["motor", "power"], ["blurry"], scene)
+}
+
+fn repair_for(repairer: TestClient, serial: Str, remedy: Str, symptom: Str) -> Reply {
+  body = json.object().put("remedy", remedy).put("symptom", symptom)
+  repairer.post("/units/{serial}/repairs", body.finish())
+}
+
+fn Floor.apply_for(self, remedy: Str, symptom: Str) -> Reply {
+  _ = claim_unit(@repairer, "C1")
+  repair_for(@repairer, "C1", remedy, symptom)
+}
+
+// Returns the symptoms that the repair at this position in the history was used on.
+fn Floor.used_on(self, at: Int) -> List<Text> {
+  column(@tester.get("/units/C1/history"), "events.{at}.faults", "symptom")
+}
+
+// Returns a remedy's totals in the report, and the symptoms that it has lines for.
+fn Floor.totals(self, remedy: Text) -> Text {
+  found = @engineer.get("/models/c60/report")
+  at = column(found, "remedies", "remedy").find(remedy) else panic("every remedy has a line")
+  totals = ["fixed", "failed", "pending", "spent"].map(
+    name => "{found.json_at("remedies.{at}.{name}")} {name}"
+  )
+  "{totals.join(", ")}; {column(found, "remedies.{at}.symptoms", "symptom").join(", ")}"
+}
+
+test "a remedy that isn't suggested is recorded for a symptom that's named" with scenarios {
+  with_slack_belt(floor => {
+    catalog_before = floor.tester.get("/models/c60")
+    _ = claim_unit(floor.repairer, "C1")
+    for body in [`{"remedy":"belt"}`, `{"remedy":"belt","symptom":null}`] {
+      expect is_conflict(floor.repairer.post("/units/C1/repairs", body), "not_suggested")
+    }
+
+    unit = floor.apply_for("belt", "blurry")
+    expect unit.status() == 200 and unit.text_at("stage") == "needs_tests"
+    expect unit.json_at("claimed_by") == "null" and unit.json_at("due_tests") == `["focus","motor"]`
+    expect unit.json_at("spent") == "10.00" and unit.int_at("repairs") == 1
+
+    kill()
+    start([])
+    expect floor.used_on(1) == ["blurry"]
+    expect floor.totals("belt") == "0 fixed, 0 failed, 1 pending, 10.00 spent; stalls"
+    expect floor.tester.get("/models/c60").body == catalog_before.body
+  })
+}
+
+test "a named use counts for its symptom once the catalog says that the remedy treats it"
+    with scenarios {
+  with_slack_belt(floor => {
+    _ = floor.apply_for("belt", "blurry")
+    unit = floor.retest(["focus", "motor"], [])
+    expect unit.text_at("stage") == "ready_to_ship" and unit.json_at("spent") == "23.00"
+    expect floor.totals("belt") == "1 fixed, 0 failed, 0 pending, 10.00 spent; stalls"
+    expect floor.uses().is_empty()
+    next = receive(floor.tester, "C2", ["motor", "power"], ["blurry"], "c60")
+    expect column(next, "suggestions", "remedy") == ["clean"]
+
+    belt = fixtures.remedy(10, ["stalls", "blurry"], ["motor"])
+    expect floor.engineer.put("/models/c60/remedies/belt", json.encode(belt)).status() == 204
+    expect floor.uses() == ["belt blurry: 1 fixed"]
+    ranked = floor.repairer.get("/units/C2")
+    expect column(ranked, "suggestions", "remedy") == ["clean", "belt"]
+    expect ranked.json_at("suggestions.0.expected_cost") == "18.00"
+    expect ranked.json_at("suggestions.1.expected_cost") == "34.50"
+  })
+}
+
+test "a repair that names a symptom is also used on those that its remedy treats" with scenarios {
+  with_unit(fixtures.plotter(), ["power"], ["blurry", "stalls"], floor => {
+    _ = floor.apply_for("belt", "blurry")
+    expect floor.used_on(1) == ["blurry", "stalls"]
+    expect floor.totals("belt") == "0 fixed, 0 failed, 2 pending, 10.00 spent; stalls"
+
+    unit = floor.retest(["focus"], ["stalls"])
+    expect unit.text_at("stage") == "no_remedy_left" and unit.json_at("spent") == "23.00"
+    expect floor.totals("belt") == "1 fixed, 1 failed, 0 pending, 10.00 spent; stalls"
+  })
+}
+
+test "naming a symptom that the remedy is suggested for makes no difference" with scenarios {
+  with_slack_belt(floor => {
+    _ = claim_unit(floor.repairer, "C1")
+    symptom = each("", `,"symptom":null`, `,"symptom":"blurry"`)
+    unit = floor.repairer.post("/units/C1/repairs", `{"remedy":"clean"` + symptom + "}")
+    expect unit.json_at("spent") == "4.00" and unit.json_at("due_tests") == `["focus"]`
+    expect floor.used_on(1) == ["blurry"]
+    expect floor.totals("clean") == "0 fixed, 0 failed, 1 pending, 4.00 spent; blurry"
+  })
+}
+
+test "a repair has to fit the budget with the test of the symptom that it names" with scenarios {
+  with_slack_belt(floor => {
+    _ = floor.approve(`{"budget":22.99}`)
+    expect is_conflict(floor.apply_for("belt", "blurry"), "needs_approval")
+    _ = floor.approve(`{"budget":23}`)
+    expect floor.apply_for("belt", "blurry").status() == 200
+  })
+}
+
+test "a repair that names a symptom is withdrawn like any other" with scenarios {
+  with_slack_belt(floor => {
+    _ = floor.apply_for("belt", "blurry")
+    unit = floor.withdraw(2)
+    expect unit.text_at("stage") == "needs_repair" and unit.json_at("due_tests") == "[]"
+    expect unit.json_at("spent") == "0.00" and unit.int_at("repairs") == 0
+    expect floor.totals("belt") == "0 fixed, 0 failed, 0 pending, 0.00 spent; stalls"
+  })
+}
+
+test "a repair that names a symptom is checked in order, and a refusal changes nothing"
+    with scenarios {
+  with_slack_belt(floor => {
+    expect is_conflict(repair_for(floor.repairer, "C1", "prayer", "smoke"), "not_claimed")
+    claimed = claim_unit(floor.repairer, "C1")
+    for (remedy, symptom, status, code) in [
+      ("prayer", "smoke", 400, "unknown_remedy"),
+      ("belt", "smoke", 400, "unknown_symptom"),
+      ("shim", "smoke", 400, "unknown_symptom"),
+      ("belt", "stalls", 409, "not_listed"),
+      ("shim", "stalls", 409, "not_listed"),
+      ("shim", "blurry", 409, "not_suggested"),
+    ] {
+      refused = repair_for(floor.repairer, "C1", remedy, symptom)
+      expect refused.status() == status and refused.text_at("error") == code
+    }
+
+    for symptom in ["", "Blurry"] { expect floor.apply_for("clean", symptom).status() == 400 }
+    expect floor.history("number") == ["1"] and claimed.text_at("claimed_by") == "ren"
+    expect floor.tester.get("/units/C1").body == claimed.body
+
+    // A budget of 9 covers only the cleaning, and one of 8 sends the unit to the engineers.
+    _ = floor.approve(`{"budget":9}`)
+    shim = catalog.Remedy { ..fixtures.remedy(99, ["blurry"], []), is_retired: true }
+    _ = floor.engineer.put("/models/c60/remedies/shim", json.encode(shim))
+    expect is_conflict(floor.apply_for("shim", "blurry"), "not_suggested")
+    expect is_conflict(floor.apply_for("belt", "stalls"), "not_listed")
+    _ = floor.approve(`{"budget":8}`)
+    expect is_conflict(floor.apply_for("prayer", "smoke"), "wrong_stage")
+  })
+}
+
+test "naming a symptom doesn't bring back a remedy that has failed on it" with scenarios {
+  with_slack_belt(floor => {
+    (tried, other) = each(("belt", "clean"), ("clean", "belt"))
+    lens = fixtures.remedy(60, ["blurry"], ["focus"])
+    _ = floor.engineer.put("/models/c60/remedies/lens", json.encode(lens))
+    _ = floor.apply_for(tried, "blurry")
+    expect floor.retest([], ["blurry"]).text_at("stage") == "needs_repair"
+    expect is_conflict(floor.apply_for(tried, "blurry"), "not_suggested")
+    expect floor.apply_for(other, "blurry").status() == 200
+  })
+}
+
 // ## A whole factory against its paper tags
 
 // A worker who doesn't hold the unit has it released, and tries to claim it.

@@ -21,7 +21,7 @@ pub fn for_unit(model: Model, events: [Event]) -> List<Offer> {
     model.remedies.get(offer.remedy) is some(remedy)
       and remedy.cost <= offer.cost
       and every fault in offer.faults {
-        guarantees.is_use(model, events, offer.remedy, remedy, fault)
+        guarantees.is_use(model, events, offer.remedy, remedy, named: none, fault)
       }
   }
 
@@ -55,7 +55,7 @@ pub fn for_unit(model: Model, events: [Event]) -> List<Offer> {
     }
 
     if remedy.is_retired { continue }
-    targets = history.treatable(faults, code, remedy, failures)
+    targets = history.treatable(faults, code, remedy, named: none, failures)
     prove every fault: Fault {
       targets.has(fault) == guarantees.may_cure(model, events, code, fault)
     }

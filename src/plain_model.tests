@@ -288,7 +288,7 @@ fn take_real_step(edit unit: Unit, model: Model, step: Step) {
   match step {
     :report(passed, seen) =>
       unit.record_results(model, Results(model, Set.of(passed), Set.of(seen)), by)
-    :repair(code) => unit.repair(model, code, by)
+    :repair(code) => unit.repair(model, code, symptom: none, by)
     :refer(_) => unit.refer(by)
     :approve(budget, max_repairs, answers_referral) =>
       unit.approve(Limits { budget, max_repairs }, answers_referral, by)

@@ -98,6 +98,34 @@ pub spec fn allows_repair(model: Model, limits: Limits, events: [Event], code: S
     and any fault: Fault { guarantees.may_cure(model, events, code, fault) }
 }
 
+// For a listed fault that the repairer names, the remedy needn't be one that the catalog gives.
+pub spec fn allows_named_repair(
+  model: Model,
+  limits: Limits,
+  events: [Event],
+  code: Str,
+  named: Fault,
+) -> Bool {
+  opaque
+
+  remedy = model.remedies.get(code) else return false
+  due_after = model.tests.keys().filter(test => {
+    guarantees.is_required(model, test)
+      and (guarantees.needs_run(model, events, test)
+        or remedy.invalidates.has(test)
+        or any fault: Fault {
+          fault.test == test and guarantees.is_use(model, events, code, remedy, named, fault)
+        })
+  })
+
+  stage(model, limits, events) == :needs_repair
+    and guarantees.is_open(model, events, named)
+    and not remedy.is_retired
+    and not guarantees.has_failed_on(events, code, named.symptom)
+    and events.sum(event => event.cost) + remedy.cost + due_after.sum(test => model.price_of(test))
+      <= limits.budget
+}
+
 pub spec fn allows_results(
   model: Model,
   limits: Limits,
@@ -136,8 +164,11 @@ pub spec fn allows_change(
   match now.history.get(was.history.size)?.action {
     some(:tested(results)) => guarantees.is_withdrawn(was.history)
       or (stored is some(model) and allows_results(model, was.limits, was.history, results))
-    some(:repaired(repair)) =>
-      stored is some(model) and allows_repair(model, was.limits, was.history, repair.remedy)
+    some(:repaired(repair)) => stored is some(model)
+      and (allows_repair(model, was.limits, was.history, repair.remedy)
+        or any named in repair.faults {
+          allows_named_repair(model, was.limits, was.history, repair.remedy, named)
+        })
     some(:shipped) =>
       stored is some(model) and stage(model, was.limits, was.history) == :ready_to_ship
     some(:withdrawn(withdrawal)) =>

@@ -143,7 +143,7 @@ test "a unit ships only when its tests have passed" {
 fn may_fit_lens(model: Model) -> Bool {
   held = claimed(received([], ["blurry"]), "ren", :repairer)
   var repaired = copy held
-  repaired.repair(model, "lens", stamp("ren"))
+  repaired.repair(model, "lens", symptom: none, stamp("ren"))
   may_replace(held, "ren", repaired)
 }
 
@@ -165,7 +165,7 @@ test "a repair invalidates just the tests that it disturbs" {
   held = claimed(received([], ["weak"]), "ren", :repairer)
   var repaired = copy held
   model.put_remedy("tube", remedy(300, ["weak"], ["power"]))
-  repaired.repair(model, "tube", stamp("ren"))
+  repaired.repair(model, "tube", symptom: none, stamp("ren"))
   expect not may_replace(held, "ren", repaired)
 }
 
@@ -223,9 +223,9 @@ fn withdrawn(take unit: Unit, entry: Int, by: Str = "en") -> Unit {
   unit
 }
 
-fn repaired_with(code: Str, model: Model = engraver()) -> Unit {
+fn repaired_with(code: catalog.Code, model: Model = engraver()) -> Unit {
   var unit = claimed(received([], ["blurry"]), "ren", :repairer)
-  unit.repair(model, code, stamp("ren"))
+  unit.repair(model, code, symptom: none, stamp("ren"))
   unit
 }
 

@@ -261,9 +261,20 @@ pub fn Unit.record_results(edit self, model: Model, take results: Results, take 
   @release_if_done(model, :tester)
 }
 
-pub fn Unit.repair(edit self, model: Model, remedy: Str, take stamp: Stamp) {
-  claim succeeds
-    == (old @holder == stamp.by and routing.allows_repair(model, old @limits, old @history, remedy))
+// The remedy has to be a suggested one, unless the repairer names the `symptom` that it's for.
+pub fn Unit.repair(edit self, model: Model, remedy: Code, symptom: Code?, take stamp: Stamp) {
+  claim if symptom is none {
+    succeeds
+      == (old @holder == stamp.by
+        and routing.allows_repair(model, old @limits, old @history, remedy))
+  }
+
+  claim if symptom is not none {
+    succeeds
+      == (old @holder == stamp.by
+        and guarantees.named_fault(model, symptom) is some(named)
+        and routing.allows_named_repair(model, old @limits, old @history, remedy, named))
+  }
 
   claim if succeeds { adds_one_event(old self, self, stamp) }
 
@@ -281,7 +292,14 @@ pub fn Unit.repair(edit self, model: Model, remedy: Str, take stamp: Stamp) {
     @history.last()?.action is some(:repaired(done))
       and model.remedies.get(remedy) is some(listed)
       and every fault: Fault {
-        done.faults.has(fault) == guarantees.is_use(model, old @history, remedy, listed, fault)
+        done.faults.has(fault) == guarantees.is_use(
+          model,
+          old @history,
+          remedy,
+          listed,
+          guarantees.named_fault(model, symptom),
+          fault,
+        )
       }
   }
 
@@ -305,25 +323,40 @@ pub fn Unit.repair(edit self, model: Model, remedy: Str, take stamp: Stamp) {
 
   @check_bench(model, stamp.by, :repairer)
   known = model.remedies.get(remedy) else fail catalog.unknown_remedy("remedy")
-  offered = offers.for_unit(model, @history)
-  offer = offered.first_where(offer => offer.remedy == remedy) else fail error.conflict(
-    "that remedy is retired, treats none of this unit's symptoms, or has already failed on them",
-    code: "not_suggested",
-  )
+  listed = history.open_faults(model, @history)
+  named = symptom.map(code => listed_fault(model, listed, code))
+  repair = Repair(model, @history, remedy, known, named)
+  if named is some(fault) {
+    if known.is_retired or not repair.faults.has(fault) {
+      fail not_suggested("that remedy is retired, or has already failed on that symptom")
+    }
+  } else if known.is_retired or not repair.faults.any(fault => listed.has(fault)) {
+    fail not_suggested(
+      "that remedy is retired, treats none of this unit's symptoms, or has already failed on them"
+    )
+  }
 
-  if offer.cost > @uncommitted(model) {
+  due = @due_tests(model)
+  due_after = model.required_tests().filter(test => due.has(test) or repair.invalidated.has(test))
+  if @spent() + known.cost + model.cost_of_tests(due_after) > @limits.budget {
     fail error.conflict("with its tests, that's over the unit's budget", code: "needs_approval")
   }
 
-  repair = Repair(model, @history, offer.remedy, known)
-  prove repair.faults.has(offer.faults[0])
-  prove every fault in repair.faults { guarantees.is_use(model, @history, remedy, known, fault) }
-  spec earlier = @history
-  spec recorded = repair
   @history.push(Event { action: :repaired(repair), cost: known.cost, stamp })
-  proof repair_costs_as_offered(model, @limits, earlier, @history, recorded)
   @release_if_done(model, :repairer)
 }
+
+fn listed_fault(model: Model, listed: [Fault], symptom: Code) -> Fault {
+  known = model.symptoms.get(symptom) else fail catalog.unknown_symptom("symptom")
+  fault = Fault { test: known.test, symptom }
+  if not listed.has(fault) {
+    fail error.conflict("that symptom isn't among the unit's faults", code: "not_listed")
+  }
+
+  fault
+}
+
+fn not_suggested(why: error.Sentence) -> error.Error { error.conflict(why, code: "not_suggested") }
 
 pub fn Unit.ship(edit self, model: Model, take stamp: Stamp) {
   claim if succeeds { guarantees.is_fully_tested(model, @history) }

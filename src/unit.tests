@@ -9,9 +9,9 @@ fn Unit.run_tests(edit self, model: Model, passed: [Code], symptoms: [Code] = []
   @record_results(model, results(passed, symptoms), stamp("tao"))
 }
 
-fn Unit.apply(edit self, model: Model, remedy: Str) {
+fn Unit.apply(edit self, model: Model, remedy: Code, symptom: Code? = none) {
   @hand_to(model, "ren", :repairer, term: 0)
-  @repair(model, remedy, stamp("ren"))
+  @repair(model, remedy, symptom, stamp("ren"))
 }
 
 fn Unit.offered(self, model: Model) -> List<Code> {
@@ -219,6 +219,55 @@ test "a retired remedy isn't offered" {
   var model = engraver()
   model.put_remedy("align", catalog.Remedy { ..remedy(10, ["blurry"], []), is_retired: true })
   expect received([], ["blurry"]).offered(model) == ["lens"]
+}
+
+// ## Naming a symptom
+
+test "a unit doesn't ship until the named symptom's test has passed or been retired" {
+  var model = engraver(), unit = received(["motor", "power"], ["blurry"])
+  unit.apply(model, "belt", "blurry")  // The catalog says that this invalidates nothing.
+  unit.hand_to(model, "tao", :tester, term: 0)
+  expect unit.due_tests(model) == ["focus"]
+  expect unit.ship(model, stamp("tao")) fails error.Error { code: "wrong_stage", .. }
+
+  if each(false, true) {
+    unit.run_tests(model, ["focus"])
+  } else {
+    model.put_test("focus", Test { name: "Focus check", cost: 5, is_retired: true })
+  }
+
+  unit.ship(model, stamp("tao"))
+}
+
+test "a symptom can't be named while its test is due or retired" {
+  var model = engraver(), unit = received(["power"], ["blurry", "doubled", "stalls"])
+  if each(false, true) {
+    unit.apply(model, "lens")
+  } else {
+    model.put_test("focus", Test { name: "Focus check", cost: 5, is_retired: true })
+  }
+
+  expect unit.apply(model, "belt", "doubled") fails error.Error { code: "not_listed", .. }
+}
+
+test "a remedy that has failed on one symptom can be named for another, and is used on just that" {
+  var model = engraver(), unit = received(["motor", "power"], ["blurry"])
+  unit.apply(model, "lens")
+  unit.run_tests(model, [], ["blurry", "doubled"])
+  unit.apply(model, "lens", "doubled")
+  expect unit.uses("lens") == ["blurry", "doubled"]
+}
+
+test "a remedy that failed on a named symptom isn't offered once it's said to treat that" {
+  var model = engraver(), unit = received(["motor", "power"], ["blurry", "doubled"])
+  unit.apply(model, "belt", "blurry")
+  unit.run_tests(model, [], ["blurry", "doubled"])
+  model.put_remedy("belt", remedy(20, ["blurry"], []))
+  expect unit.offered(model) == ["align", "lens"]
+
+  // It wasn't used on the other symptom of that test.
+  model.put_remedy("belt", remedy(20, ["doubled"], []))
+  expect unit.offered(model) == ["align", "lens", "belt"]
 }
 
 // ## Budgets

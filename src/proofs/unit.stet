@@ -31,7 +31,8 @@ proof fn repair_costs_as_offered(
     and not remedy.is_retired
     and later.sum(event => event.cost) == events.sum(event => event.cost) + remedy.cost
     and every fault: Fault {
-      done.faults.has(fault) == guarantees.is_use(model, events, done.remedy, remedy, fault)
+      done.faults.has(fault)
+        == guarantees.is_use(model, events, done.remedy, remedy, named: none, fault)
     }
 
   require guarantees.invalidates_right(model, done)
