@@ -1186,7 +1186,8 @@ fn Floor.send_step(self, unit: Tagged, step: Step) -> Reply {
 
   match step {
     :report(passed, seen) => report(worker, unit.serial, passed, seen)
-    :repair(remedy) => repair(worker, unit.serial, remedy)
+    :repair(remedy, none) => repair(worker, unit.serial, remedy)
+    :repair(remedy, some(symptom)) => repair_for(worker, unit.serial, remedy, symptom)
     :refer(_) => worker.post("{path}/refer", `{"note":"Please look."}`)
     :approve(budget, max_repairs, answers_referral) => {
       limits = json.object().put("budget", budget).put("max_repairs", max_repairs)

@@ -9,7 +9,7 @@ import ./unit { Role, Stage, Unit }
 
 pub type Step =
   | report(passed: List<Code>, seen: List<Code>)
-  | repair(Code)
+  | repair(remedy: Code, named: Code?)
   | refer(Role)
   | approve(budget: Budget, max_repairs: RepairLimit, answers_referral: Bool)
   | ship
@@ -20,7 +20,7 @@ pub type Step =
 pub fn Step.worker(self) -> Role? {
   match self {
     :report(_, _) | :ship => :tester
-    :repair(_) => :repairer
+    :repair(_, _) => :repairer
     :refer(role) => role
     :approve(_, _, _) | :scrap | :withdraw(_) => none
   }
@@ -130,11 +130,14 @@ fn Tag.outstanding(self, model: Model) -> Set<Code> {
   Set.of(required(model).flat_map(test => @line(test).symptoms))
 }
 
-fn Tag.could_help(self, model: Model, remedy: Code, symptom: Code) -> Bool {
-  listed = known(model.remedies.get(remedy))
-  not listed.is_retired and listed.treats.has(symptom) and not @trials.any(trial => {
+fn Tag.may_try(self, model: Model, remedy: Code, symptom: Code) -> Bool {
+  not known(model.remedies.get(remedy)).is_retired and not @trials.any(trial => {
     trial.remedy == remedy and trial.symptom == symptom and trial.outcome == :failed
   })
+}
+
+fn Tag.could_help(self, model: Model, remedy: Code, symptom: Code) -> Bool {
+  known(model.remedies.get(remedy)).treats.has(symptom) and @may_try(model, remedy, symptom)
 }
 
 fn Tag.targets(self, model: Model, remedy: Code) -> List<Code> {
@@ -148,9 +151,11 @@ pub fn Tag.committed(self, model: Model) -> Yuan {
 
 fn Tag.fits_budget(self, model: Model) -> Bool { @committed(model) <= @budget }
 
-fn Tag.after_repair(self, model: Model, code: Code) -> Tag {
+fn Tag.after_repair(self, model: Model, code: Code, named: Code? = none) -> Tag {
   remedy = known(model.remedies.get(code))
-  treated = @outstanding(model).keys().filter(symptom => @could_help(model, code, symptom))
+  treated = @outstanding(model)
+    .keys()
+    .filter(symptom => named == symptom or @could_help(model, code, symptom))
   var next = Tag { ..self, spent: @spent + remedy.cost, repairs: @repairs + 1 }
   next.paid.get_or_insert(code, 0) += remedy.cost
   next.trials += treated.map(symptom => Trial { remedy: code, symptom })
@@ -251,11 +256,16 @@ fn Tag.do_work(edit self, model: Model, step: Step) -> Bool {
       @take_photocopy()
       @note_results(model, passed, seen)
     }
-    :repair(code) => {
-      if @stage(model) != :needs_repair or @targets(model, code).is_empty() { return false }
-      if not @after_repair(model, code).fits_budget(model) { return false }
+    :repair(code, named) => {
+      has_reason = match named {
+        some(symptom) => @symptoms(model).has(symptom) and @may_try(model, code, symptom)
+        none => not @targets(model, code).is_empty()
+      }
+
+      if @stage(model) != :needs_repair or not has_reason { return false }
+      if not @after_repair(model, code, named).fits_budget(model) { return false }
       @take_photocopy()
-      self = @after_repair(model, code)
+      self = @after_repair(model, code, named)
     }
     :refer(role) => self = Tag { ..self, set_aside: :referred, last_referrer: role }
     :approve(budget, max_repairs, answers_referral) => {
@@ -288,7 +298,7 @@ fn take_real_step(edit unit: Unit, model: Model, step: Step) {
   match step {
     :report(passed, seen) =>
       unit.record_results(model, Results(model, Set.of(passed), Set.of(seen)), by)
-    :repair(code) => unit.repair(model, code, symptom: none, by)
+    :repair(code, named) => unit.repair(model, code, named, by)
     :refer(_) => unit.refer(by)
     :approve(budget, max_repairs, answers_referral) =>
       unit.approve(Limits { budget, max_repairs }, answers_referral, by)
@@ -312,7 +322,9 @@ fn likely_step(edit rng: random.Rng, model: Model, tag: Tag) -> Step? {
       failed = seen.map(symptom => test_of(model, symptom))
       :report(tag.due(model).filter(test => not failed.has(test)), seen)
     }
-    :needs_repair => rng.choice(tag.quotes(model)).map(quote => Step.repair(quote.remedy))
+    :needs_repair if rng.below(3) == 0 =>
+      :repair(pick(edit rng, model.remedies), rng.choice(tag.symptoms(model)))
+    :needs_repair => rng.choice(tag.quotes(model)).map(quote => Step.repair(quote.remedy, none))
     :over_budget | :too_many_repairs | :referred => {
       budget = Yuan(tag.spent.to_int(:up) + rng.below(400))
       answers_referral = tag.set_aside == :referred and rng.below(3) > 0
@@ -336,7 +348,8 @@ pub fn random_step(edit rng: random.Rng, model: Model, tag: Tag) -> Step {
     30..=59 => :report(some_due, [])
     60..=74 => :report([], pick_few(edit rng, model.symptoms))
     75..=89 => :report(some_due, pick_few(edit rng, model.symptoms))
-    90..=167 => :repair(pick(edit rng, model.remedies))
+    90..=139 => :repair(pick(edit rng, model.remedies), none)
+    140..=167 => :repair(pick(edit rng, model.remedies), pick(edit rng, model.symptoms))
     168..=187 => {
       budget = Yuan(max(tag.spent.to_int(:up) + rng.below(120) - 5, 0))
       :approve(budget, rng.below(12), answers_referral: rng.below(4) == 0)

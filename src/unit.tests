@@ -258,6 +258,14 @@ test "a remedy that has failed on one symptom can be named for another, and is u
   expect unit.uses("lens") == ["blurry", "doubled"]
 }
 
+test "a remedy can't be named for a symptom that it has failed on, even if it's offered for another" {
+  var model = engraver(), unit = received(["motor", "power"], ["blurry"])
+  unit.apply(model, "align")
+  unit.run_tests(model, [], ["blurry", "doubled"])
+  expect unit.offered(model) == ["align", "lens"]
+  expect unit.apply(model, "align", "blurry") fails error.Error { code: "not_suggested", .. }
+}
+
 test "a remedy that failed on a named symptom isn't offered once it's said to treat that" {
   var model = engraver(), unit = received(["motor", "power"], ["blurry", "doubled"])
   unit.apply(model, "belt", "blurry")
