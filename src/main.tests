@@ -1332,6 +1332,24 @@ test "two repairs that are sent at once can't both spend the last of a budget" w
   })
 }
 
+test "a remedy that's retired as it's named for a symptom is either recorded or refused whole"
+    with scenarios {
+  with_slack_belt(floor => {
+    _ = claim_unit(floor.repairer, "C1")
+    retired = catalog.Remedy { ..fixtures.remedy(99, ["stalls"], ["power"]), is_retired: true }
+    statuses = simulate(only: [], () => tasks.map_index(3, i => {
+      if i < 2 {
+        return repair_for(floor.repairer, "C1", "belt", "blurry").status()
+      }
+
+      floor.engineer.put("/models/c60/remedies/belt", json.encode(retired)).status()
+    }))
+
+    spent = floor.tester.get("/units/C1").json_at("spent")
+    expect (spent, statuses.sorted()) is ("10.00", [200, 204, 409]) | ("0.00", [204, 409, 409])
+  })
+}
+
 test "a unit that's shipped and scrapped at once ends up as only one of those" with scenarios {
   with_floor(floor => {
     _ = receive(floor.tester, "A1", ["focus", "motor", "power"], [])

@@ -58,6 +58,32 @@ def pile_up_repairs(tester, repairer, engineer):
         assert failed[code] == i % len(SEEN) + 1
 
 
+def name_symptom(tester, repairer, engineer):
+    """Each repair is named for a symptom that it doesn't treat, while all those that it does treat
+    await their retest. Only the last remedy is ever suggested for the named one."""
+    named, unused = SYMPTOMS[len(SEEN)], REMEDIES[MAX_REPAIRS : 2 * MAX_REPAIRS]
+    spare = {"name": LONGEST_NAME, "cost": 1, "treats": [named], "invalidates": []}
+    call(engineer, "PUT", f"/models/piled/remedies/{REMEDIES[-1]}", spare)
+    call(tester, "POST", "/units", {"serial": "C1", "model": "piled", "symptoms": SEEN})
+    for code in unused:
+        is_first = code == unused[0]
+        if not is_first:
+            call(tester, "POST", "/units/C1/claim")
+            unit = call(tester, "POST", "/units/C1/results", {"symptoms": [named]})
+            assert [each["remedy"] for each in unit["suggestions"]] == REMEDIES[-1:]
+        call(repairer, "POST", "/units/C1/claim")
+        repair = {"remedy": code, "symptom": SEEN[0] if is_first else named, "note": LONGEST_NOTE}
+        call(repairer, "POST", "/units/C1/repairs", repair)
+
+    call(tester, "POST", "/units/C1/claim")
+    assert call(tester, "POST", "/units/C1/results", {"passed": TESTS})["stage"] == "ready_to_ship"
+    report = call(engineer, "GET", "/models/piled/report")["remedies"]
+    totals = {line["remedy"]: (line["fixed"], line["failed"]) for line in report}
+    assert [totals[code] for code in unused] == (
+        [(len(SEEN), 0)] + [(len(SEEN), 1)] * (MAX_REPAIRS - 2) + [(len(SEEN) + 1, 0)]
+    )
+
+
 def main():
     server = start()
     try:
@@ -66,6 +92,7 @@ def main():
         add_catalog(engineer, "big")
         add_catalog(engineer, "piled")
         pile_up_repairs(tester, repairer, engineer)
+        name_symptom(tester, repairer, engineer)
         shipped = rework(tester, repairer)
         assert shipped["stage"] == "shipped"
         assert shipped["spent"] == MAX_REPAIRS * (1_000_000 + len(TESTS))
