@@ -32,6 +32,16 @@ pub fn is_fully_tested(model: Model, events: [Event]) -> Bool {
   every code, test in model.tests { test.is_retired or has_good_pass(model, events, code) }
 }
 
+// A unit doesn't ship until each test that a repair invalidated has passed since, or been retired,
+// whatever has become of the catalog.
+pub proof fn repair_is_retested(model: Model, events: [Event], repaired_at: Int, test: Code) {
+  require 0 <= repaired_at < events.size
+  require events[repaired_at].action is :repaired(repair) and repair.invalidated.has(test)
+  claim if is_fully_tested(model, events) and is_required(model, test) {
+    any i in repaired_at + 1..events.size { passes(events[i], test) }
+  }
+}
+
 pub spec fn is_closed(events: [Event]) -> Bool {
   events.last()?.action is some(:shipped | :scrapped)
 }
@@ -241,6 +251,11 @@ pub spec fn is_use(
   is_outstanding(model, events, fault)
     and (named == fault or remedy.treats.has(fault.symptom))
     and not has_failed_on(events, code, fault.symptom)
+}
+
+// The repair is recorded against no symptom that its remedy has failed on, named or not.
+pub spec fn respects_failures(earlier: [Event], repair: Repair) -> Bool {
+  every fault in repair.faults { not has_failed_on(earlier, repair.remedy, fault.symptom) }
 }
 
 // The remedy is worth trying on this fault.

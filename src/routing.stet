@@ -23,6 +23,30 @@ pub spec fn is_affordable(model: Model, limits: Limits, events: [Event], code: S
   guarantees.cost_with_retests(model, events, code) <= spare_money(model, limits, events)
 }
 
+// A repair for this named fault fits the budget, with all the tests that would then be due.
+pub spec fn is_affordable_for(
+  model: Model,
+  limits: Limits,
+  events: [Event],
+  code: Str,
+  named: Fault,
+) -> Bool {
+  opaque
+
+  remedy = model.remedies.get(code) else return false
+  due = model.tests.keys().filter(test => {
+    guarantees.is_required(model, test)
+      and (guarantees.needs_run(model, events, test)
+        or remedy.invalidates.has(test)
+        or any fault: Fault {
+          fault.test == test and guarantees.is_use(model, events, code, remedy, named, fault)
+        })
+  })
+
+  events.sum(event => event.cost) + remedy.cost + due.sum(test => model.price_of(test))
+    <= limits.budget
+}
+
 pub spec fn has_remedy(model: Model, events: [Event], fault: Fault) -> Bool {
   any code, _ in model.remedies { guarantees.may_cure(model, events, code, fault) }
 }
@@ -108,22 +132,11 @@ pub spec fn allows_named_repair(
 ) -> Bool {
   opaque
 
-  remedy = model.remedies.get(code) else return false
-  due_after = model.tests.keys().filter(test => {
-    guarantees.is_required(model, test)
-      and (guarantees.needs_run(model, events, test)
-        or remedy.invalidates.has(test)
-        or any fault: Fault {
-          fault.test == test and guarantees.is_use(model, events, code, remedy, named, fault)
-        })
-  })
-
   stage(model, limits, events) == :needs_repair
     and guarantees.is_open(model, events, named)
-    and not remedy.is_retired
+    and model.remedies.get(code)?.is_retired == false
     and not guarantees.has_failed_on(events, code, named.symptom)
-    and events.sum(event => event.cost) + remedy.cost + due_after.sum(test => model.price_of(test))
-      <= limits.budget
+    and is_affordable_for(model, limits, events, code, named)
 }
 
 pub spec fn allows_results(

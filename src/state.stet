@@ -186,6 +186,16 @@ pub State is saved_state.Stored {
       proved require every serial: Serial {
         if before.units.row(serial) is some(was)
             and units.row(serial) is some(now)
+            and now.history.get(was.history.size)?.action is some(:repaired(repair)) {
+          guarantees.respects_failures(was.history, repair)
+            and models.row(now.model) is some(model)
+            and routing.spare_money(model, now.limits, now.history) >= 0
+        }
+      }
+
+      proved require every serial: Serial {
+        if before.units.row(serial) is some(was)
+            and units.row(serial) is some(now)
             and now.history.get(was.history.size)?.action is some(:tested(results)) {
           models.row(now.model) is some(model)
             and guarantees.judges_right(model, was.history, results, now.history)

@@ -4,7 +4,7 @@ part proofs/unit
 import error
 import json { Json }
 import server/store
-import ./catalog { Code, Model, Yuan }
+import ./catalog { Code, Model, Remedy, Yuan }
 import ./guarantees
 import ./history { Approval, Event, Fault, Limits, Repair, Results, Stamp, Withdrawal }
 import ./offers
@@ -263,6 +263,7 @@ pub fn Unit.record_results(edit self, model: Model, take results: Results, take 
 
 // The remedy has to be a suggested one, unless the repairer names the `symptom` that it's for.
 pub fn Unit.repair(edit self, model: Model, remedy: Code, symptom: Code?, take stamp: Stamp) {
+  spec meant = guarantees.named_fault(model, symptom)
   claim if symptom is none {
     succeeds
       == (old @holder == stamp.by
@@ -272,11 +273,13 @@ pub fn Unit.repair(edit self, model: Model, remedy: Code, symptom: Code?, take s
   claim if symptom is not none {
     succeeds
       == (old @holder == stamp.by
-        and guarantees.named_fault(model, symptom) is some(named)
+        and meant is some(named)
         and routing.allows_named_repair(model, old @limits, old @history, remedy, named))
   }
 
-  claim if succeeds { adds_one_event(old self, self, stamp) }
+  claim if succeeds {
+    adds_one_event(old self, self, stamp) and guarantees.keeps_history(old self, self)
+  }
 
   claim if succeeds {
     @history.last()?.action is some(:repaired(done))
@@ -292,14 +295,8 @@ pub fn Unit.repair(edit self, model: Model, remedy: Code, symptom: Code?, take s
     @history.last()?.action is some(:repaired(done))
       and model.remedies.get(remedy) is some(listed)
       and every fault: Fault {
-        done.faults.has(fault) == guarantees.is_use(
-          model,
-          old @history,
-          remedy,
-          listed,
-          guarantees.named_fault(model, symptom),
-          fault,
-        )
+        done.faults.has(fault)
+          == guarantees.is_use(model, old @history, remedy, listed, meant, fault)
       }
   }
 
@@ -308,6 +305,14 @@ pub fn Unit.repair(edit self, model: Model, remedy: Code, symptom: Code?, take s
       and guarantees.is_charged_right(model, old @history, event)
       and event.action is :repaired(done)
       and guarantees.invalidates_right(model, done)
+  }
+
+  // The unit owes the test of a symptom that's named, whatever the catalog says of the remedy.
+  claim if succeeds and symptom is some(code) {
+    model.symptoms.get(code) is some(shown)
+      and @history.last()?.action is some(:repaired(done))
+      and done.faults.has(Fault { test: shown.test, symptom: code })
+      and guarantees.is_due(model, @history, shown.test)
   }
 
   // The tests that it invalidates become due, and every other is spared.
@@ -320,30 +325,65 @@ pub fn Unit.repair(edit self, model: Model, remedy: Code, symptom: Code?, take s
 
   // No repair leaves a unit unable to pay for the tests that it then owes.
   claim if succeeds { routing.spare_money(model, @limits, @history) >= 0 }
+  claim if fails { identical(self, old self) }
 
   @check_bench(model, stamp.by, :repairer)
   known = model.remedies.get(remedy) else fail catalog.unknown_remedy("remedy")
+  repair = @choose_repair(model, remedy, known, symptom)
+  due = @due_tests_after(model, repair)
+  proof prices_repair(model, @limits, @history, known, meant, repair)
+  if @spent() + known.cost + model.cost_of_tests(due) > @limits.budget {
+    fail error.conflict("with its tests, that's over the unit's budget", code: "needs_approval")
+  }
+
+  spec earlier = @history
+  spec recorded = repair
+  @history.push(Event { action: :repaired(repair), cost: known.cost, stamp })
+  proof owes_tests_after_repair(model, earlier, @history, recorded)
+  @release_if_done(model, :repairer)
+}
+
+// Returns the repair that would be recorded, if there's a reason to try this remedy.
+fn Unit.choose_repair(self, model: Model, code: Code, remedy: Remedy, symptom: Code?) -> Repair {
+  proved require model.remedies.get(code) == remedy
+  spec meant = guarantees.named_fault(model, symptom)
+  claim if symptom is none {
+    succeeds == any fault: Fault { guarantees.may_cure(model, @history, code, fault) }
+  }
+
+  claim if symptom is not none {
+    succeeds
+      == (meant is some(named)
+        and guarantees.is_open(model, @history, named)
+        and not remedy.is_retired
+        and not guarantees.has_failed_on(@history, code, named.symptom))
+  }
+
+  claim if succeeds {
+    result.remedy == code
+      and not remedy.is_retired
+      and not result.faults.is_empty()
+      and guarantees.invalidates_right(model, result)
+      and guarantees.respects_failures(@history, result)
+      and every fault: Fault {
+        result.faults.has(fault) == guarantees.is_use(model, @history, code, remedy, meant, fault)
+      }
+  }
+
   listed = history.open_faults(model, @history)
-  named = symptom.map(code => listed_fault(model, listed, code))
-  repair = Repair(model, @history, remedy, known, named)
+  named = symptom.map(given => listed_fault(model, listed, given))
+  repair = Repair(model, @history, code, remedy, named)
   if named is some(fault) {
-    if known.is_retired or not repair.faults.has(fault) {
+    if remedy.is_retired or not repair.faults.has(fault) {
       fail not_suggested("that remedy is retired, or has already failed on that symptom")
     }
-  } else if known.is_retired or not repair.faults.any(fault => listed.has(fault)) {
+  } else if remedy.is_retired or not repair.faults.any(fault => listed.has(fault)) {
     fail not_suggested(
       "that remedy is retired, treats none of this unit's symptoms, or has already failed on them"
     )
   }
 
-  due = @due_tests(model)
-  due_after = model.required_tests().filter(test => due.has(test) or repair.invalidated.has(test))
-  if @spent() + known.cost + model.cost_of_tests(due_after) > @limits.budget {
-    fail error.conflict("with its tests, that's over the unit's budget", code: "needs_approval")
-  }
-
-  @history.push(Event { action: :repaired(repair), cost: known.cost, stamp })
-  @release_if_done(model, :repairer)
+  repair
 }
 
 fn listed_fault(model: Model, listed: [Fault], symptom: Code) -> Fault {
@@ -357,6 +397,14 @@ fn listed_fault(model: Model, listed: [Fault], symptom: Code) -> Fault {
 }
 
 fn not_suggested(why: error.Sentence) -> error.Error { error.conflict(why, code: "not_suggested") }
+
+fn Unit.due_tests_after(self, model: Model, repair: Repair) -> List<Code> {
+  claim result == due_after_repair(model, @history, repair)
+
+  due = @due_tests(model)
+  model.tests.keys()
+    .filter(test => model.requires(test) and (due.has(test) or repair.invalidated.has(test)))
+}
 
 pub fn Unit.ship(edit self, model: Model, take stamp: Stamp) {
   claim if succeeds { guarantees.is_fully_tested(model, @history) }

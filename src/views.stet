@@ -91,6 +91,12 @@ pub fn unit_view(state: State, serial: Serial, unit: Unit) -> UnitView {
     }
   }
 
+  // Nor for one that the catalog doesn't say it treats, however often that has been named.
+  claim state.models.row(unit.model) is some(model) and every shown in result.suggestions {
+    model.remedies.get(shown.remedy) is some(remedy)
+      and every symptom in shown.symptoms { remedy.treats.has(symptom) }
+  }
+
   UnitView {
     summary: format.Flat(summary(state, serial, unit)),
     suggestions: if unit.is_in_rework() { suggestions(state, unit) } else { [] },

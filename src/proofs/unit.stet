@@ -19,33 +19,92 @@ proof fn charges_due_tests(model: Model, unit: Unit, results: Results) {
     })
 }
 
-// A repair commits just what its suggestion said that it would cost.
+// The tests that are due once this repair has been done.
+spec fn due_after_repair(model: Model, events: [Event], done: Repair) -> [Code] {
+  model.tests.keys().filter(test => {
+    guarantees.is_required(model, test)
+      and (guarantees.needs_run(model, events, test) or done.invalidated.has(test))
+  })
+}
+
+// The tests that are worked out for a repair before it's recorded are those that the rules count.
+proof fn prices_repair(
+  model: Model,
+  limits: Limits,
+  events: [Event],
+  remedy: Remedy,
+  named: Fault?,
+  done: Repair,
+) {
+  require model.remedies.get(done.remedy) == remedy and not remedy.is_retired
+  require every fault: Fault {
+    done.faults.has(fault) == guarantees.is_use(model, events, done.remedy, remedy, named, fault)
+  }
+
+  require guarantees.invalidates_right(model, done)
+
+  spec fits = events.sum(event => event.cost)
+      + remedy.cost
+      + due_after_repair(model, events, done).sum(test => model.price_of(test))
+    <= limits.budget
+  claim if named is none {
+    routing.is_affordable(model, limits, events, done.remedy) == fits
+  }
+
+  claim if named is some(fault) {
+    routing.is_affordable_for(model, limits, events, done.remedy, fault) == fits
+  }
+
+  if named is none { repair_costs_as_offered(model, limits, events, remedy, done) }
+  if named is some(chosen) {
+    prove every test in model.tests.keys() {
+      done.invalidated.has(test)
+        == (remedy.invalidates.has(test) or any fault: Fault {
+          fault.test == test
+            and guarantees.is_use(model, events, done.remedy, remedy, chosen, fault)
+        })
+    }
+
+    prove routing.is_affordable_for(model, limits, events, done.remedy, chosen) == fits by {
+      unfold routing.is_affordable_for(model, limits, events, done.remedy, chosen) 1
+    }
+  }
+}
+
+proof fn owes_tests_after_repair(model: Model, earlier: [Event], later: [Event], done: Repair) {
+  require extends(earlier, later)
+  require later[earlier.size].action is :repaired(recorded) and identical(recorded, done)
+  require guarantees.invalidates_right(model, done)
+  claim every test: Code {
+    guarantees.needs_run(model, later, test)
+      == (done.invalidated.has(test) or guarantees.needs_run(model, earlier, test))
+  }
+
+  claim model.tests.keys().filter(test => guarantees.is_due(model, later, test))
+    == due_after_repair(model, earlier, done)
+}
+
+// A repair that names no symptom commits just what its suggestion said that it would cost.
 proof fn repair_costs_as_offered(
   model: Model,
   limits: Limits,
   events: [Event],
-  later: [Event],
+  remedy: Remedy,
   done: Repair,
 ) {
-  require model.remedies.get(done.remedy) is some(remedy)
-    and not remedy.is_retired
-    and later.sum(event => event.cost) == events.sum(event => event.cost) + remedy.cost
-    and every fault: Fault {
-      done.faults.has(fault)
-        == guarantees.is_use(model, events, done.remedy, remedy, named: none, fault)
-    }
-
-  require guarantees.invalidates_right(model, done)
-  require every test: Code {
-    guarantees.needs_run(model, later, test)
-      == (done.invalidated.has(test) or guarantees.needs_run(model, events, test))
+  require model.remedies.get(done.remedy) == remedy and not remedy.is_retired
+  require every fault: Fault {
+    done.faults.has(fault)
+      == guarantees.is_use(model, events, done.remedy, remedy, named: none, fault)
   }
 
-  claim routing.spare_money(model, limits, later)
-    == routing.spare_money(model, limits, events)
-      - guarantees.cost_with_retests(model, events, done.remedy)
+  require guarantees.invalidates_right(model, done)
+  claim routing.is_affordable(model, limits, events, done.remedy)
+    == (events.sum(event => event.cost)
+        + remedy.cost
+        + due_after_repair(model, events, done).sum(test => model.price_of(test))
+      <= limits.budget)
 
-  remedy = model.remedies.get(done.remedy) else return
   prove every fault in done.faults {
     guarantees.needs_run(model, events, fault.test)
       or guarantees.may_cure(model, events, done.remedy, fault)
@@ -71,6 +130,17 @@ proof fn repair_costs_as_offered(
         ) by {
     unfold guarantees.retests(model, events, done.remedy) 1
   }
+
+  prove due_after_repair(model, events, done).sum(test => model.price_of(test))
+    == model.tests.keys()
+        .filter(test => guarantees.is_due(model, events, test))
+        .sum(test => model.price_of(test))
+      + model.tests.keys().sum(test => {
+        is_added = guarantees.is_required(model, test)
+          and not guarantees.needs_run(model, events, test)
+          and done.invalidated.has(test)
+        if is_added { model.price_of(test) } else { 0 }
+      })
 }
 
 // `later` is `earlier` with one more event.
