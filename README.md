@@ -62,6 +62,23 @@ Only the latest results or repair that still stands can be withdrawn, and any ot
 
 For a wrong model, withdraw the results that the unit was received with. It's then at the stage `withdrawn`, and can't be claimed, approved or scrapped. A tester may receive its serial number again by `POST /units`, under any model, whose present limits it takes. Its history goes on, and a referral that was never answered is in force again.
 
+## A cause that the catalog hasn't foreseen
+A repairer who names one of the unit's listed `faults` may record a remedy that isn't suggested for it. Here a slack belt is behind the blurry lines:
+
+```sh
+send $engineer PUT /models/e40/symptoms/stalls '{"name": "Gantry stalls", "test": "motor"}'
+send $engineer PUT /models/e40/remedies/belt \
+  '{"name": "Tension the belt", "cost": 10, "treats": ["stalls"], "invalidates": ["motor"]}'
+send $tester POST /units '{"serial": "A3", "model": "e40", "passed": ["motor"], "symptoms": ["blurry"]}'
+send $repairer POST /units/A3/claim
+send $repairer POST /units/A3/repairs '{"remedy": "belt"}'                       # 409 not_suggested
+send $repairer POST /units/A3/repairs '{"remedy": "belt", "symptom": "blurry"}'  # both tests are due
+```
+
+The named symptom's test is repeated, along with those that the remedy invalidates, and they all have to fit the budget. A symptom that the model lacks gets 400 `unknown_symptom`, and one that the unit doesn't list gets 409 `not_listed`. A remedy that's retired, or has already failed on that symptom on this unit, still gets 409 `not_suggested`.
+
+The catalog doesn't change. The use counts in the belt's totals in the report, but the belt has no line for `blurry`, and isn't suggested for it, until an engineer adds that to what it `treats`. Its earlier uses then count in both.
+
 ## Routes
 Bodies are JSON, and a field marked ? is optional. Money is in yuan, to two places. An error has a code in `error`, and a `message`. A write that's retried within a day under the same `Idempotency-Key` header is done once. The retry gets the first reply, or 409 `already_done` if that wasn't kept. Lists of people, models and queued units take `limit`, and `from`, which is the previous page's `next`.
 
@@ -79,7 +96,7 @@ Bodies are JSON, and a field marked ? is optional. Money is in yuan, to two plac
 | Tester | `POST /units` | `serial`, `model`, and from its final test `passed`?, `symptoms`?, `note`? |
 | | `POST /units/:serial/results` | `passed`?, `symptoms`?, `note`? |
 | | `POST /units/:serial/ship` | |
-| Repairer | `POST /units/:serial/repairs` | `remedy`, `note`? |
+| Repairer | `POST /units/:serial/repairs` | `remedy`, `symptom`?, `note`? |
 | Either of those | `POST /units/:serial/claim` | Needed before results, repairs, shipping or a referral |
 | | `POST /units/:serial/refer` | `note`. Hands the unit to the engineers |
 | Holder or engineer | `DELETE /units/:serial/claim` | |
@@ -108,7 +125,7 @@ Every write to a unit returns the unit as it now stands. Its `stage` says which 
 In every reply and queue, a unit's `referral` is `{"by": NAME, "note": TEXT}` while its stage is `referred`, and null otherwise. A referral lasts until an engineer scraps the unit, or sends an approval whose `answers_referral` is true. Left out, that's false, and the approval changes only the limits. If it's true and the unit is open but isn't referred, the approval gets 409 `not_referred`. The history shows `answers_referral` on every approval.
 
 ## How a repair is judged
-A symptom is *outstanding* from when it's reported until its test is next run, unless that test is retired. A repair is a use of its remedy on every outstanding symptom that the remedy treats and hasn't failed on. So the history may list more symptoms for it than its suggestion did, which leaves out those whose test is already due. Each use is `pending` until that test is run, and is then `fixed` or `failed`. A `fixed` use becomes `failed` if its symptom is reported again while the pass that cleared it still counts, whatever other repairs came between. Once the test has been run again while due, it stays `fixed`. Withdrawn results and repairs count for nothing in any of this.
+A symptom is *outstanding* from when it's reported until its test is next run, unless that test is retired. A repair is a use of its remedy on the symptom that it names, if any, and on every outstanding symptom that the remedy treats and hasn't failed on. So the history may list more symptoms for it than its suggestion did, which leaves out those whose test is already due. Each use is `pending` until that test is run, and is then `fixed` or `failed`. A `fixed` use becomes `failed` if its symptom is reported again while the pass that cleared it still counts, whatever other repairs came between. Once the test has been run again while due, it stays `fixed`. Withdrawn results and repairs count for nothing in any of this.
 
 If several repairs were used on a symptom before one run of its test, nobody can tell which worked. They all get that run's result, in the report and in later rankings.
 
@@ -116,6 +133,7 @@ If several repairs were used on a symptom before one run of its test, nobody can
 - A tester has to send all the symptoms from a run together, since the first report sends the unit on, and can't be added to. To correct it, an engineer has to withdraw it.
 - Retiring a test waives it, even for units that failed it, and even if it's the model's last.
 - The budget and the repair limit are checked one repair at a time, and not for all of a unit's symptoms before work starts.
+- A symptom can be named only at the stage `needs_repair`. A unit with a symptom for which the catalog has no remedy left, or no affordable one, still waits for an engineer.
 - A claim outlasts a catalog edit that sends the unit to another bench, since its holder still has the unit.
 - An answer ends whichever referral is open. If a unit is answered and referred again while a second engineer is still looking at the first note, their answer ends the new referral unread.
 - The admin is trusted with everyone's passwords, and so could sign in as anyone.
@@ -129,7 +147,7 @@ Here a pass, a failure or a repair means one that hasn't been withdrawn.
 - A repair invalidates the tests that the catalog lists for its remedy, those of the symptoms that it's recorded against, and no others.
 - A repair is charged the catalog's price, and so is each required test that's run, unless its last pass still counted. A withdrawal refunds just what its entry cost. Everything else is free, including the final test, which is all the work that a unit has when it arrives or arrives again.
 - The costs in a unit's history never add up to more than its budget, and it never has more repairs than its limit. They add up to the cost of the work that hasn't been withdrawn. Those limits are its model's at each arrival, and otherwise change only by an approval in its history, to what that says.
-- A unit is claimed, tested, repaired or shipped only at a stage that allows it. After its arrival, a pass is recorded only for a due test. A repair is recorded only if it fits the budget with its tests, and its remedy is worth trying: it isn't retired, and treats a listed fault that it hasn't failed on.
+- A unit is claimed, tested, repaired or shipped only at a stage that allows it. After its arrival, a pass is recorded only for a due test. A repair is recorded only if it fits the budget with all the tests that are then due, and its remedy isn't retired. The remedy either treats a listed fault that it hasn't failed on, or is recorded against one. It's never recorded against a symptom that it has failed on.
 - If a symptom is reported again while the pass that cleared it still counts, by the catalog at that moment, the remedies that were used on it have failed. Otherwise, once it has been cleared and another repair has followed, results leave their verdicts as they were. No catalog edit undoes a failure, and no later event but a withdrawal.
 - People claim a unit only for themselves, in the role that it's waiting for, and never from someone else. Only a tester receives it, and then only its holder records work on it, in the right role and in their own name. Only an engineer approves it, scraps it or withdraws an entry.
 - A referral ends the claim on a unit, which then isn't claimed, tested, repaired or shipped until an engineer's approval says that it answers the referral. A withdrawal doesn't end it, and nor does a second arrival, whose results are the only ones that are accepted meanwhile.
@@ -145,18 +163,19 @@ Most of these are also checked on every write, which saves nothing if a check fa
 - A required test is due exactly when it has never been run, or a repair has affected it since. Otherwise its last result counts, whether it passed or failed. A unit's listed faults are all the symptoms of its failed tests, and no others.
 - A unit is at just the stage that NOTES.md gives it, so it's sent for approval or scrapping when the notes say so, and only then.
 - A unit that needs tests has one that's due, and one that needs repair has a remedy that would be accepted. A valid claim, result, repair, shipment, referral, approval, scrapping or withdrawal is never refused by the unit.
-- An approval is refused if it answers a referral that isn't there, and an approval or a withdrawal that's refused leaves the unit as it was.
+- An approval is refused if it answers a referral that isn't there, and a repair, an approval or a withdrawal that's refused leaves the unit as it was.
 - Results are recorded as they were given, with each symptom under its own test.
-- A new repair is recorded against exactly the outstanding symptoms that its remedy treats and hasn't failed on. If one of them shows at the next run of its test, the remedy has failed on it, unless those results are withdrawn.
+- A repair that names no symptom is accepted only if its remedy is suggested. One that names a symptom is accepted only if that's a listed fault. That symptom's test is then due, and the unit isn't ready to ship until it has passed or been retired.
+- A new repair is recorded against exactly the symptom that it names, if any, and the outstanding symptoms that its remedy treats and hasn't failed on. If one of them shows at the next run of its test, the remedy has failed on it, unless those results are withdrawn.
 - A repair makes due just the tests that it invalidates, and leaves enough of the budget for all that are then due, at that moment's prices.
-- The view of a unit that's sent to callers has the right stage, spending, budget, due tests and faults. It has a referral exactly when it's referred, with that referral's note. For a unit that isn't shipped, scrapped or withdrawn, it suggests every remedy that's worth trying, and never one for a symptom that it has failed on. Each suggestion's symptoms, retests, cost and need for approval are right.
+- The view of a unit that's sent to callers has the right stage, spending, budget, due tests and faults. It has a referral exactly when it's referred, with that referral's note. For a unit that isn't shipped, scrapped or withdrawn, it suggests every remedy that isn't retired and treats a listed fault that it hasn't failed on. It never suggests one for a symptom that it has failed on, or that the catalog doesn't say it treats. Each suggestion's symptoms, retests, cost and need for approval are right.
 - Given each remedy's record, its chance and expected cost follow the notes, and the lowest expected cost comes first. How ties are broken is proved of the ranking, and only tested in the view.
 
 The proofs cover calls that return. They take the store and the server library on trust, and stop at the view, before it's written as JSON.
 
 **Only tested:**
-- That each route passes on what it was sent, lets the right people in, and replies with the view of the right unit.
-- Counting each remedy's record across units, the report, the queues, and how a history is shown. That includes leaving withdrawn entries out of the counts, and a second arrival's place in the queues.
+- That each route passes on what it was sent, lets the right people in, gives each refusal the right error, and replies with the view of the right unit.
+- Counting each remedy's record across units, the report, the queues, and how a history is shown. That includes the uses on a symptom that was named, leaving withdrawn entries out of the counts, and a second arrival's place in the queues.
 - The other ways that a claim ends, and the holder, referrer and count of repairs that a view shows.
 - That the largest catalog, a very long history, withdrawing all of a unit's work, and the dismissal of someone who holds thousands of units fit the server's limits.
 - Signing in, passwords, and surviving crashes and races.
