@@ -140,43 +140,47 @@ If several repairs were used on a symptom before one run of its test, nobody can
 - The queues are meant for up to 3,000 open units with a few symptoms each, since listing one may read them all.
 
 ## What's proved, and what isn't
-Here a pass, a failure or a repair means one that hasn't been withdrawn.
+Here a pass, a failure or a repair means one that was recorded and hasn't been withdrawn. A required test is one that isn't retired.
 
 **Proved for every route,** including any that's added later:
 - A unit ships only if each required test has passed, with no failure and no repair that affects it since.
 - A repair invalidates the tests that the catalog lists for its remedy, those of the symptoms that it's recorded against, and no others.
-- A repair is charged the catalog's price, and so is each required test that's run, unless its last pass still counted. A withdrawal refunds just what its entry cost. Everything else is free, including the final test, which is all the work that a unit has when it arrives or arrives again.
-- The costs in a unit's history never add up to more than its budget, and it never has more repairs than its limit. They add up to the cost of the work that hasn't been withdrawn. Those limits are its model's at each arrival, and otherwise change only by an approval in its history, to what that says.
-- A unit is claimed, tested, repaired or shipped only at a stage that allows it. After its arrival, a pass is recorded only for a due test. A repair is recorded only if it fits the budget with all the tests that are then due, and its remedy isn't retired. The remedy either treats a listed fault that it hasn't failed on, or is recorded against one. It's never recorded against a symptom that it has failed on.
-- If a symptom is reported again while the pass that cleared it still counts, by the catalog at that moment, the remedies that were used on it have failed. Otherwise, once it has been cleared and another repair has followed, results leave their verdicts as they were. No catalog edit undoes a failure, and no later event but a withdrawal.
+- A repair is charged the catalog's price, and so is each required test that's run, unless its last pass still counted. A withdrawal refunds just what its entry cost. Everything else is free, including the results that a unit arrives with.
+- A unit's spending is the cost of its work that hasn't been withdrawn. That's never over its budget, and it never has more repairs than its limit.
+- A unit gets its model's budget and repair limit at each arrival. After that, they change only to what an approval in its history says.
+- A unit is claimed, tested, repaired or shipped only at a stage that allows it. After its arrival, a pass is recorded only for a due test.
+- A repair is recorded only if its remedy isn't retired, and it fits the budget with all the tests that are then due. It has to be for a listed fault: one that the remedy treats, or one that the repair is recorded against. A fault that the remedy has failed on doesn't count, and the repair is never recorded against it.
+- A remedy has failed if its symptom's test passes after it, and the symptom is then reported again while that pass still counts. It isn't blamed if a later repair has since made that test due. Only a withdrawal undoes a failure.
 - People claim a unit only for themselves, in the role that it's waiting for, and never from someone else. Only a tester receives it, and then only its holder records work on it, in the right role and in their own name. Only an engineer approves it, scraps it or withdraws an entry.
-- A referral ends the claim on a unit, which then isn't claimed, tested, repaired or shipped until an engineer's approval says that it answers the referral. A withdrawal doesn't end it, and nor does a second arrival, whose results are the only ones that are accepted meanwhile.
-- Only the latest results or repair that still stands is withdrawn, and that ends any claim. The unit's passes, due tests, symptoms and failed remedies are then what they were just before that entry, under any catalog.
+- A referral ends the claim on a unit, which then isn't claimed, tested, repaired or shipped until an engineer's approval says that it answers the referral. Meanwhile its arrival may be withdrawn, and it may be received again, but it stays referred.
+- Only the latest results or repair that still stands is withdrawn, and that ends any claim. The unit's passes, due tests, symptoms and failed remedies are then as if that entry had never been recorded.
 - A unit whose arrival is withdrawn isn't claimed, approved or scrapped. No other unit is received again or changes its model.
 - A dismissal or a change of role ends that person's claims for good.
-- No unit is removed, or changes once it's shipped or scrapped. Nothing leaves its history or changes there, except that a withdrawal marks its own entry. A change writes at most one unit.
-- Only an engineer changes a catalog, nothing is deleted from one, and a symptom stays with its test. Only the admin changes someone's role.
+- No unit is removed, or changes once it's shipped or scrapped. Nothing leaves its history or changes there, except that an entry may be marked as withdrawn. A change writes at most one unit.
+- Only an engineer changes a catalog. No model, test, symptom or remedy is deleted, and a symptom stays with its test. Only the admin changes someone's role.
 
-Most of these are also checked on every write, which saves nothing if a check fails. They're about each change, so they don't vouch for what an older build saved.
+Many of these are also checked on every write, which saves nothing if a check fails. They're about each change, so they don't vouch for what an older build saved.
 
 **Proved of the functions that the routes call:**
-- A required test is due exactly when it has never been run, or a repair has affected it since. Otherwise its last result counts, whether it passed or failed. A unit's listed faults are all the symptoms of its failed tests, and no others.
+- A required test is due exactly when it has never been run, or a repair has affected it since. Otherwise its last result counts, whether it passed or failed. A unit's listed faults are exactly the symptoms that were reported at the last run of each failed test.
 - A unit is at just the stage that NOTES.md gives it, so it's sent for approval or scrapping when the notes say so, and only then.
-- A unit that needs tests has one that's due, and one that needs repair has a remedy that would be accepted. A valid claim, result, repair, shipment, referral, approval, scrapping or withdrawal is never refused by the unit.
-- An approval is refused if it answers a referral that isn't there, and a repair, an approval or a withdrawal that's refused leaves the unit as it was.
+- A unit that needs tests has one that's due, and one that needs repair has a remedy that would be accepted. A claim, result, repair, shipment, referral, approval, scrapping or withdrawal that the rules allow isn't refused by these functions.
+- An approval is refused if it answers a referral that isn't there. A repair, an approval or a withdrawal that's refused leaves the unit as it was.
 - Results are recorded as they were given, with each symptom under its own test.
 - A repair that names no symptom is accepted only if its remedy is suggested. One that names a symptom is accepted only if that's a listed fault. That symptom's test is then due, and the unit isn't ready to ship until it has passed or been retired.
-- A new repair is recorded against exactly the symptom that it names, if any, and the outstanding symptoms that its remedy treats and hasn't failed on. If one of them shows at the next run of its test, the remedy has failed on it, unless those results are withdrawn.
-- A repair makes due just the tests that it invalidates, and leaves enough of the budget for all that are then due, at that moment's prices.
-- The view of a unit that's sent to callers has the right stage, spending, budget, due tests and faults. It has a referral exactly when it's referred, with that referral's note. For a unit that isn't shipped, scrapped or withdrawn, it suggests every remedy that isn't retired and treats a listed fault that it hasn't failed on. It never suggests one for a symptom that it has failed on, or that the catalog doesn't say it treats. Each suggestion's symptoms, retests, cost and need for approval are right.
-- Given each remedy's record, its chance and expected cost follow the notes, and the lowest expected cost comes first. How ties are broken is proved of the ranking, and only tested in the view.
+- A repair is recorded against exactly the symptom that it names, if any, and the outstanding symptoms that its remedy treats and hasn't failed on. If one of them shows at the next run of its test, the remedy has failed on it.
+- A repair makes due just the tests that it invalidates.
+- A unit is shown with the right stage, spending, budget, due tests and faults. It shows a referral, with its note, exactly when its stage is `referred`.
+- Unless it's shipped, scrapped or withdrawn, a unit's suggestions have every remedy that isn't retired and treats a listed fault that it hasn't failed on. No remedy is suggested for a symptom that it has failed on, or that the catalog doesn't say it treats. Each suggestion's symptoms, retests, cost and need for approval are right.
+- A suggestion's chance and expected cost are worked out from its `record` as the notes say, and the lowest expected cost comes first.
 
-The proofs cover calls that return. They take the store and the server library on trust, and stop at the view, before it's written as JSON.
+The proofs don't rule out a call that crashes or never ends. They take the store and the server library on trust, and stop before a reply is written as JSON.
 
 **Only tested:**
-- That each route passes on what it was sent, lets the right people in, gives each refusal the right error, and replies with the view of the right unit.
-- Counting each remedy's record across units, the report, the queues, and how a history is shown. That includes the uses on a symptom that was named, leaving withdrawn entries out of the counts, and a second arrival's place in the queues.
-- The other ways that a claim ends, and the holder, referrer and count of repairs that a view shows.
+- That each route passes on what it was sent, lets the right people in, gives each refusal the right error, and replies with the right unit.
+- Every count of `fixed`, `failed` and `pending` uses, in the report and in a suggestion's `record`. The proofs say only whether a remedy has failed on one unit's symptom, and not what each use counts as. So the ranking rests on figures that are only tested.
+- The order of tied suggestions, the rest of the report, the queues, and how a history is shown.
+- The other ways that a claim ends, and the holder, referrer, count of repairs and repair limit that a unit shows.
 - That the largest catalog, a very long history, withdrawing all of a unit's work, and the dismissal of someone who holds thousands of units fit the server's limits.
 - Signing in, passwords, and surviving crashes and races.
 
