@@ -1173,6 +1173,114 @@ test "naming a symptom doesn't bring back a remedy that has failed on it" with s
   })
 }
 
+// ## A second repair for one symptom
+
+// Runs a scene in which a unit has come in with these results, and has had its lens cleaned. A new
+// lens is another remedy for a blur.
+fn with_cleaned_unit(passed: [Text], symptoms: [Text], scene: fn(Floor)) {
+  var model = fixtures.plotter()
+  model.put_remedy("lens", fixtures.remedy(60, ["blurry"], ["focus"]))
+  with_unit(model, passed, symptoms, floor => {
+    floor.apply(["clean"])
+    scene(floor)
+  })
+}
+
+fn with_cleaned_lens(scene: fn(Floor)) { with_cleaned_unit(["motor", "power"], ["blurry"], scene) }
+
+test "a second repair for one symptom is recorded, and its tests are owed" with scenarios {
+  with_cleaned_lens(floor => {
+    expect claim_unit(floor.repairer, "C1").status() == 200
+    unit = repair_for(floor.repairer, "C1", "belt", "blurry")
+    expect unit.status() == 200 and unit.text_at("stage") == "needs_tests"
+    expect unit.json_at("claimed_by") == "null" and unit.json_at("due_tests") == `["focus","motor"]`
+    expect unit.json_at("spent") == "14.00" and unit.int_at("repairs") == 2
+
+    expect floor.retest(["focus"], []).status() == 200
+    expect is_conflict(floor.tester.post("/units/C1/ship", ""), "wrong_stage")
+    passed = floor.retest(["motor"], [])
+    expect passed.text_at("stage") == "ready_to_ship" and passed.json_at("spent") == "27.00"
+    expect floor.totals("clean") == "1 fixed, 0 failed, 0 pending, 4.00 spent; blurry"
+    expect floor.totals("belt") == "1 fixed, 0 failed, 0 pending, 10.00 spent; stalls"
+  })
+}
+
+test "a second repair has to name an outstanding symptom, and isn't entered twice" with scenarios {
+  with_cleaned_lens(floor => {
+    claimed = claim_unit(floor.repairer, "C1")
+    expect floor.queue("testing") == ["C1"] and floor.queue("repair").is_empty()
+    expect is_conflict(claim_unit(floor.tester, "C1"), "claimed")
+    for remedy in ["belt", "lens", "prayer"] {
+      expect is_conflict(repair(floor.repairer, "C1", remedy), "wrong_stage")
+    }
+
+    expect is_conflict(repair_for(floor.repairer, "C1", "belt", "stalls"), "not_listed")
+    expect is_conflict(repair_for(floor.repairer, "C1", "clean", "blurry"), "not_suggested")
+    expect is_conflict(repair_for(floor.repairer, "C1", "shim", "blurry"), "not_suggested")
+    expect claimed.json_at("spent") == "4.00" and claimed.text_at("claimed_by") == "ren"
+    expect floor.tester.get("/units/C1").body == claimed.body
+  })
+}
+
+test "a second repair has to fit the budget and the repair limit" with scenarios {
+  with_cleaned_lens(floor => {
+    for limits in [`{"budget":26.99}`, `{"budget":27,"max_repairs":1}`] {
+      expect floor.approve(limits).status() == 200
+      expect is_conflict(floor.apply_for("belt", "blurry"), "needs_approval")
+
+      // No approval would help these.
+      expect is_conflict(floor.apply_for("belt", "stalls"), "not_listed")
+      expect is_conflict(floor.apply_for("clean", "blurry"), "not_suggested")
+    }
+
+    expect floor.approve(`{"max_repairs":2}`).status() == 200
+    expect floor.apply_for("belt", "blurry").status() == 200
+  })
+}
+
+test "a symptom gets a second repair while another is listed" with scenarios {
+  with_cleaned_unit(["power"], ["blurry", "stalls"], floor => {
+    expect column(floor.repairer.get("/units/C1"), "faults", "symptom") == ["stalls"]
+    expect is_conflict(floor.apply_for("clean", "blurry"), "not_suggested")
+    unit = floor.apply_for("lens", "blurry")
+    expect unit.status() == 200 and unit.text_at("stage") == "needs_repair"
+    expect unit.text_at("claimed_by") == "ren" and unit.json_at("spent") == "64.00"
+    expect unit.json_at("due_tests") == `["focus"]`
+    expect floor.uses() == ["clean blurry: 1 pending", "lens blurry: 1 pending"]
+  })
+}
+
+test "a second repair needs an outstanding symptom that its remedy hasn't failed on"
+    with scenarios {
+  with_cleaned_lens(floor => {
+    untested = receive(floor.tester, "C2", ["motor", "power"], [], "c60")
+    expect untested.text_at("stage") == "needs_tests"
+    expect is_conflict(claim_unit(floor.repairer, "C2"), "wrong_stage")
+
+    expect floor.retest([], ["blurry"]).status() == 200
+    floor.apply(["lens"])
+    expect is_conflict(floor.apply_for("clean", "blurry"), "not_suggested")
+  })
+}
+
+test "a second repair that's withdrawn can be entered again" with scenarios {
+  with_cleaned_lens(floor => {
+    cleaned = floor.tester.get("/units/C1")
+    expect floor.apply_for("belt", "blurry").status() == 200
+    expect floor.withdraw(3).body == cleaned.body
+    expect floor.totals("belt") == "0 fixed, 0 failed, 0 pending, 0.00 spent; stalls"
+    expect floor.apply_for("belt", "blurry").json_at("spent") == "14.00"
+  })
+}
+
+test "a repairer whose second repair is refused can refer the unit" with scenarios {
+  with_cleaned_lens(floor => {
+    expect is_conflict(floor.apply_for("shim", "blurry"), "not_suggested")
+    referred = floor.repairer.post("/units/C1/refer", `{"note":"I fitted a shim too."}`)
+    expect referred.text_at("stage") == "referred"
+  })
+}
+
 // ## A whole factory against its paper tags
 
 // A worker who doesn't hold the unit has it released, and tries to claim it.
