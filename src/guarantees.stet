@@ -164,6 +164,16 @@ pub spec fn has_failed_on(events: [Event], remedy: Str, symptom: Str) -> Bool {
   }
 }
 
+// The remedy has been used on this symptom, whose test hasn't been run since.
+pub spec fn is_pending_on(events: [Event], remedy: Str, fault: Fault) -> Bool {
+  any i in 0..events.size {
+    events[i].action is :repaired(repair)
+      and repair.remedy == remedy
+      and repair.faults.has(fault)
+      and not is_run(events, i + 1, events.size, fault.test)
+  }
+}
+
 // A remedy has failed for good if its symptom shows at the next run of the test, whatever other
 // repairs came between, and whatever follows.
 pub proof fn fails_at_next_run(events: [Event], repaired_at: Int, run_at: Int, fault: Fault) {

@@ -136,6 +136,12 @@ fn Tag.may_try(self, model: Model, remedy: Code, symptom: Code) -> Bool {
   })
 }
 
+fn Tag.may_name(self, model: Model, remedy: Code, symptom: Code) -> Bool {
+  @outstanding(model).has(symptom)
+    and @may_try(model, remedy, symptom)
+    and not @trials.has(Trial { remedy, symptom, outcome: :pending })
+}
+
 fn Tag.could_help(self, model: Model, remedy: Code, symptom: Code) -> Bool {
   known(model.remedies.get(remedy)).treats.has(symptom) and @may_try(model, remedy, symptom)
 }
@@ -232,13 +238,21 @@ fn Tag.bench(self, model: Model) -> Role? {
   }
 }
 
+// A repairer may take a unit back from the testers, until its symptoms have all been retested.
+fn Tag.is_open_to(self, model: Model, worker: Role) -> Bool {
+  @bench(model) == worker
+    or (worker == :repairer
+      and @stage(model) == :needs_tests
+      and not @outstanding(model).is_empty())
+}
+
 // Returns whether the step is allowed. A worker first tries to claim the unit. They may still hold
 // it from an earlier step, even if an engineer has since sent it elsewhere.
 pub fn Tag.take_step(edit self, model: Model, step: Step) -> Bool {
   if @is_out_of_rework() { return false }
   worker = step.worker() else return @do_work(model, step)
   if @holder != worker {
-    @holder = if @bench(model) == worker { worker } else { none }
+    @holder = if @is_open_to(model, worker) { worker } else { none }
   }
 
   if @holder is none or not @do_work(model, step) { return false }
@@ -258,11 +272,11 @@ fn Tag.do_work(edit self, model: Model, step: Step) -> Bool {
     }
     :repair(code, named) => {
       has_reason = match named {
-        some(symptom) => @symptoms(model).has(symptom) and @may_try(model, code, symptom)
-        none => not @targets(model, code).is_empty()
+        some(symptom) => @is_open_to(model, :repairer) and @may_name(model, code, symptom)
+        none => @stage(model) == :needs_repair and not @targets(model, code).is_empty()
       }
 
-      if @stage(model) != :needs_repair or not has_reason { return false }
+      if not has_reason or @repairs >= @max_repairs { return false }
       if not @after_repair(model, code, named).fits_budget(model) { return false }
       @take_photocopy()
       self = @after_repair(model, code, named)
@@ -317,13 +331,13 @@ pub fn pick_few<V>(edit rng: random.Rng, from: Map<Code, V>) -> List<Code> {
 // Most steps that are picked blindly get refused, so this picks one that suits the unit's stage.
 fn likely_step(edit rng: random.Rng, model: Model, tag: Tag) -> Step? {
   match tag.stage(model) {
+    :needs_tests | :needs_repair if rng.below(3) == 0 and tag.is_open_to(model, :repairer) =>
+      :repair(pick(edit rng, model.remedies), rng.choice(tag.outstanding(model).keys()))
     :needs_tests => {
       seen = pick_few(edit rng, model.symptoms).filter(_ => rng.below(2) == 0)
       failed = seen.map(symptom => test_of(model, symptom))
       :report(tag.due(model).filter(test => not failed.has(test)), seen)
     }
-    :needs_repair if rng.below(3) == 0 =>
-      :repair(pick(edit rng, model.remedies), rng.choice(tag.symptoms(model)))
     :needs_repair => rng.choice(tag.quotes(model)).map(quote => Step.repair(quote.remedy, none))
     :over_budget | :too_many_repairs | :referred => {
       budget = Yuan(tag.spent.to_int(:up) + rng.below(400))

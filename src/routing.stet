@@ -110,6 +110,8 @@ pub spec fn allows_claim(model: Model, limits: Limits, events: [Event], role: Ro
   match role {
     :tester => stage(model, limits, events) is :needs_tests | :ready_to_ship
     :repairer => stage(model, limits, events) == :needs_repair
+      or (stage(model, limits, events) == :needs_tests
+        and any fault: Fault { guarantees.is_outstanding(model, events, fault) })
     :engineer => false
   }
 }
@@ -122,7 +124,8 @@ pub spec fn allows_repair(model: Model, limits: Limits, events: [Event], code: S
     and any fault: Fault { guarantees.may_cure(model, events, code, fault) }
 }
 
-// For a listed fault that the repairer names, the remedy needn't be one that the catalog gives.
+// For a symptom that the repairer names, the remedy needn't be one that the catalog gives, and the
+// symptom may already have had another.
 pub spec fn allows_named_repair(
   model: Model,
   limits: Limits,
@@ -132,10 +135,12 @@ pub spec fn allows_named_repair(
 ) -> Bool {
   opaque
 
-  stage(model, limits, events) == :needs_repair
-    and guarantees.is_open(model, events, named)
+  stage(model, limits, events) is :needs_repair | :needs_tests
+    and guarantees.is_outstanding(model, events, named)
     and model.remedies.get(code)?.is_retired == false
     and not guarantees.has_failed_on(events, code, named.symptom)
+    and not guarantees.is_pending_on(events, code, named)
+    and events.count(event => event.action is :repaired(_)) < limits.max_repairs
     and is_affordable_for(model, limits, events, code, named)
 }
 

@@ -323,6 +323,19 @@ pub fn Unit.repair(edit self, model: Model, remedy: Code, symptom: Code?, take s
     }
   }
 
+  // Entering one repair doesn't shut out the next. Each symptom can still be named, and a unit that
+  // goes on to the testers is one that a repairer may claim again.
+  claim if succeeds {
+    every fault: Fault {
+      guarantees.is_outstanding(model, @history, fault)
+        == guarantees.is_outstanding(model, old @history, fault)
+    }
+  }
+
+  claim if succeeds and routing.allows_claim(model, @limits, @history, :tester) {
+    routing.allows_claim(model, @limits, @history, :repairer)
+  }
+
   // No repair leaves a unit unable to pay for the tests that it then owes.
   claim if succeeds { routing.spare_money(model, @limits, @history) >= 0 }
   claim if fails { identical(self, old self) }
