@@ -1,7 +1,7 @@
 # Notes
 
 ## Open questions
-- May a repairer repeat a remedy that has failed on a symptom, by naming that symptom? The ticket for naming a symptom allows any remedy that isn't retired, and doesn't mention those that have failed. Rule 3 says that they're never accepted again, so for now such a repair gets 409 `not_suggested`.
+None.
 
 ## Rules that must always hold
 1. A unit ships only when each required test has passed since the last repair that affects it, and hasn't failed since.
@@ -18,6 +18,7 @@
 12. Neither a withdrawal nor a second arrival ends a referral, or reopens a unit that has been shipped or scrapped.
 13. After a repair that names a symptom, the unit doesn't ship until that symptom's test has passed or been retired.
 14. Naming a symptom never changes the catalog, and no remedy is suggested for a symptom that the catalog doesn't say it treats.
+15. However many repairs one symptom gets, the unit ships only after every required test that they disturbed has passed, and it never exceeds its budget or repair limit.
 
 ## Other rules
 **Tests**
@@ -32,8 +33,10 @@
 **Repairs**
 - A reported symptom is outstanding until its test is next run, even if a repair has made that test due. It isn't outstanding while its test is retired.
 - A unit's listed faults, and each suggestion's symptoms, retests and cost, go by the tests that stand as failed. Only a suggested remedy can be recorded, unless the repairer names a symptom.
-- A repairer who names one of the unit's listed faults may record any remedy that isn't retired and hasn't failed on it. That repair needs the claim and the stage `needs_repair`, and is charged, counted, judged and withdrawn like any other.
-- A repair is refused for the claim first, then the stage, `unknown_remedy`, `unknown_symptom`, `not_listed`, `not_suggested` and last `needs_approval`. A `symptom` that isn't spelled as a code gets a plain 400 before any of those, as a `remedy` does.
+- A repairer who names an outstanding symptom may record any remedy that isn't retired, hasn't failed on it and isn't pending on it. That repair needs the claim, and the stage `needs_repair` or `needs_tests`. It's charged, counted, judged and withdrawn like any other.
+- At `needs_tests`, a repairer's claim or repair gets `wrong_stage` if the unit has no outstanding symptom, as when its test was retired after they claimed it. So does a repair that names no symptom.
+- Only the named symptom is checked for a double entry. A remedy that's pending on one symptom may be recorded for another, and is charged again.
+- A repair is refused for the claim first, then the stage, `unknown_remedy`, `unknown_symptom`, `not_listed`, `not_suggested` and last `needs_approval`, for the budget or the repair limit. A `symptom` that isn't spelled as a code gets a plain 400 before any of those, as a `remedy` does.
 - A repair is used on the symptom that it names, if any, and on every outstanding symptom that its remedy treats at that moment and hasn't failed on. No other is ever held against it. It keeps the symptoms that it was recorded with, and the history doesn't say which of them was named.
 - A repair always repeats the tests of the symptoms that it's used on, even if the catalog doesn't list them.
 - A test that's added to what a remedy invalidates is repeated on every unshipped unit that had the remedy. A test that's taken off is still owed by the units that were repaired while it was listed.
@@ -64,7 +67,7 @@
 
 **People**
 - Each person has one role, and everyone who's signed in may read all units, catalogs and reports. The admin has no role on the floor.
-- A claim doesn't expire. It ends when its holder's work sends the unit to another bench or to the engineers, when it's released, shipped or scrapped, when one of its entries is withdrawn, or when its holder's role changes.
+- A claim doesn't expire. It ends when its holder's work leaves the unit waiting for another bench or for the engineers, when it's released, shipped or scrapped, when one of its entries is withdrawn, or when its holder's role changes.
 - Giving a role to someone who was dismissed lets them back in.
 
 **Sizes**

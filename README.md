@@ -63,7 +63,7 @@ Only the latest results or repair that still stands can be withdrawn, and any ot
 For a wrong model, withdraw the results that the unit was received with. It's then at the stage `withdrawn`, and can't be claimed, approved or scrapped. A tester may receive its serial number again by `POST /units`, under any model, whose present limits it takes. Its history goes on, and a referral that was never answered is in force again.
 
 ## A cause that the catalog hasn't foreseen
-A repairer who names one of the unit's listed `faults` may record a remedy that isn't suggested for it. Here a slack belt is behind the blurry lines:
+A repairer who names one of the unit's symptoms may record a remedy that isn't suggested for it. Here a slack belt is behind the blurry lines:
 
 ```sh
 send $engineer PUT /models/e40/symptoms/stalls '{"name": "Gantry stalls", "test": "motor"}'
@@ -75,9 +75,21 @@ send $repairer POST /units/A3/repairs '{"remedy": "belt"}'                      
 send $repairer POST /units/A3/repairs '{"remedy": "belt", "symptom": "blurry"}'  # both tests are due
 ```
 
-The named symptom's test is repeated, along with those that the remedy invalidates, and they all have to fit the budget. A symptom that the model lacks gets 400 `unknown_symptom`, and one that the unit doesn't list gets 409 `not_listed`. A remedy that's retired, or has already failed on that symptom on this unit, still gets 409 `not_suggested`.
+The named symptom's test is repeated, along with those that the remedy invalidates, and they all have to fit the budget. A symptom that the model lacks gets 400 `unknown_symptom`, and one that isn't outstanding on the unit gets 409 `not_listed`. A symptom is outstanding from its report until its test is next run, even once a repair has taken it off the unit's `faults`. A remedy that's retired, or has already failed on that symptom on this unit, still gets 409 `not_suggested`.
 
 The catalog doesn't change. The use counts in the belt's totals in the report, but the belt has no line for `blurry`, and isn't suggested for it, until an engineer adds that to what it `treats`. Its earlier uses then count in both.
+
+## Two repairs for one symptom
+A repair that leaves a unit at `needs_tests` ends the claim. To enter another, a repairer claims the unit again and names the symptom. Here the mirrors were aligned as well as the belt being tensioned:
+
+```sh
+send $repairer POST /units/A3/claim
+send $repairer POST /units/A3/repairs '{"remedy": "align"}'                       # 409 wrong_stage
+send $repairer POST /units/A3/repairs '{"remedy": "belt", "symptom": "blurry"}'   # 409 not_suggested
+send $repairer POST /units/A3/repairs '{"remedy": "align", "symptom": "blurry"}'  # 25 spent
+```
+
+That works for as long as the unit has an outstanding symptom, and it stays in the `testing` queue meanwhile. A remedy that's already pending on the named symptom is refused, so a double entry isn't charged twice. A repair that would exceed the budget or the repair limit gets 409 `needs_approval`.
 
 ## Routes
 Bodies are JSON, and a field marked ? is optional. Money is in yuan, to two places. An error has a code in `error`, and a `message`. A write that's retried within a day under the same `Idempotency-Key` header is done once. The retry gets the first reply, or 409 `already_done` if that wasn't kept. Lists of people, models and queued units take `limit`, and `from`, which is the previous page's `next`.
@@ -133,7 +145,7 @@ If several repairs were used on a symptom before one run of its test, nobody can
 - A tester has to send all the symptoms from a run together, since the first report sends the unit on, and can't be added to. To correct it, an engineer has to withdraw it.
 - Retiring a test waives it, even for units that failed it, and even if it's the model's last.
 - The budget and the repair limit are checked one repair at a time, and not for all of a unit's symptoms before work starts.
-- A symptom can be named only at the stage `needs_repair`. A unit with a symptom for which the catalog has no remedy left, or no affordable one, still waits for an engineer.
+- A symptom can be named only at the stages `needs_repair` and `needs_tests`. A unit with a symptom for which the catalog has no remedy left, or no affordable one, still waits for an engineer.
 - A claim outlasts a catalog edit that sends the unit to another bench, since its holder still has the unit.
 - An answer ends whichever referral is open. If a unit is answered and referred again while a second engineer is still looking at the first note, their answer ends the new referral unread.
 - The admin is trusted with everyone's passwords, and so could sign in as anyone.
@@ -149,9 +161,9 @@ Here a pass, a failure or a repair means one that was recorded and hasn't been w
 - A unit's spending is the cost of its work that hasn't been withdrawn. That's never over its budget, and it never has more repairs than its limit.
 - A unit gets its model's budget and repair limit at each arrival. After that, they change only to what an approval in its history says.
 - A unit is claimed, tested, repaired or shipped only at a stage that allows it. After its arrival, a pass is recorded only for a due test.
-- A repair is recorded only if its remedy isn't retired, and it fits the budget with all the tests that are then due. It has to be for a listed fault: one that the remedy treats, or one that the repair is recorded against. A fault that the remedy has failed on doesn't count, and the repair is never recorded against it.
+- A repair is recorded only if its remedy isn't retired, and it fits the budget with all the tests that are then due. It has to be for a listed fault that the remedy treats, at `needs_repair`, or else be recorded against an outstanding symptom that the remedy isn't already pending on. A symptom that the remedy has failed on doesn't count, and the repair is never recorded against it.
 - A remedy has failed if its symptom's test passes after it, and the symptom is then reported again while that pass still counts. It isn't blamed if a later repair has since made that test due. Only a withdrawal undoes a failure.
-- People claim a unit only for themselves, in the role that it's waiting for, and never from someone else. Only a tester receives it, and then only its holder records work on it, in the right role and in their own name. Only an engineer approves it, scraps it or withdraws an entry.
+- People claim a unit only for themselves, and never from someone else. They have to be in the role that it's waiting for, except that a repairer may claim one that needs tests and has an outstanding symptom. Only a tester receives it, and then only its holder records work on it, in the right role and in their own name. Only an engineer approves it, scraps it or withdraws an entry.
 - A referral ends the claim on a unit, which then isn't claimed, tested, repaired or shipped until an engineer's approval says that it answers the referral. Meanwhile its arrival may be withdrawn, and it may be received again, but it stays referred.
 - Only the latest results or repair that still stands is withdrawn, and that ends any claim. The unit's passes, due tests, symptoms and failed remedies are then as if that entry had never been recorded.
 - A unit whose arrival is withdrawn isn't claimed, approved or scrapped. No other unit is received again or changes its model.
@@ -167,8 +179,9 @@ Many of these are also checked on every write, which saves nothing if a check fa
 - A unit that needs tests has one that's due, and one that needs repair has a remedy that would be accepted. A claim, result, repair, shipment, referral, approval, scrapping or withdrawal that the rules allow isn't refused by these functions.
 - An approval is refused if it answers a referral that isn't there. A repair, an approval or a withdrawal that's refused leaves the unit as it was.
 - Results are recorded as they were given, with each symptom under its own test.
-- A repair that names no symptom is accepted only if its remedy is suggested. One that names a symptom is accepted only if that's a listed fault. That symptom's test is then due, and the unit isn't ready to ship until it has passed or been retired.
+- A repair that names no symptom is accepted only if its remedy is suggested. One that names a symptom is accepted only if that's outstanding, and its remedy isn't pending on it. That symptom's test is then due, and the unit isn't ready to ship until it has passed or been retired.
 - A repair is recorded against exactly the symptom that it names, if any, and the outstanding symptoms that its remedy treats and hasn't failed on. If one of them shows at the next run of its test, the remedy has failed on it.
+- A repair leaves every symptom outstanding. If it sends the unit to the testers, a repairer may claim it again.
 - A repair makes due just the tests that it invalidates.
 - A unit is shown with the right stage, spending, budget, due tests and faults. It shows a referral, with its note, exactly when its stage is `referred`.
 - Unless it's shipped, scrapped or withdrawn, a unit's suggestions have every remedy that isn't retired and treats a listed fault that it hasn't failed on. No remedy is suggested for a symptom that it has failed on, or that the catalog doesn't say it treats. Each suggestion's symptoms, retests, cost and need for approval are right.

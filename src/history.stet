@@ -219,7 +219,7 @@ pub fn open_faults(model: Model, history: [Event]) -> List<Fault> {
 
 // Returns the symptoms that were seen at the last run of each required test. Unlike the open ones,
 // they include those whose test a repair has made due since.
-fn outstanding_faults(model: Model, history: [Event]) -> List<Fault> {
+pub fn outstanding_faults(model: Model, history: [Event]) -> List<Fault> {
   claim every fault: Fault {
     result.has(fault) == guarantees.is_outstanding(model, history, fault)
   }
@@ -297,6 +297,22 @@ pub fn tests_to_repeat(remedy: Remedy, faults: [Fault]) -> Set<Code> {
   }
 
   Set.of(faults.map(fault => fault.test)).union(remedy.invalidates)
+}
+
+// Returns whether the remedy has been used on this fault since its test was last run.
+pub fn is_pending(history: [Event], remedy: Str, fault: Fault) -> Bool {
+  claim result == guarantees.is_pending_on(history, remedy, fault)
+
+  for at, event in reverse history {
+    invariant not guarantees.is_run(history, at, history.size, fault.test)
+
+    if event.action is :tested(results) and results.covers(fault.test) { return false }
+    if event.action is :repaired(repair) and repair.remedy == remedy and repair.faults.has(fault) {
+      return true
+    }
+  }
+
+  false
 }
 
 pub type Outcome = pending | fixed | failed

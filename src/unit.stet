@@ -19,7 +19,7 @@ pub type Role = tester | repairer | engineer
 pub type Queue = testing | repair | shipping | approval | scrap
 pub Queue is Json
 
-// `bench` is who may claim a unit at that stage.
+// `bench` is who a unit is waiting for at that stage.
 pub table Stage    | queue: Queue? | bench: Role? {
   needs_tests      | :testing      | :tester
   needs_repair     | :repair       | :repairer
@@ -211,10 +211,27 @@ pub fn Unit.hand_to(edit self, model: Model, worker: Str, role: Role, term: Int)
     fail error.conflict("someone else has claimed this unit", code: "claimed")
   }
 
-  stage = @stage(model)
-  if stage.bench != role { fail wrong_stage(stage) }
+  @check_claimable(model, role)
   @holder = worker
   @holder_term = term
+}
+
+// One repair can send a unit to the testers before the next has been entered, so a repairer may
+// take it back until its symptoms have been retested.
+fn Unit.check_claimable(self, model: Model, role: Role) {
+  claim succeeds == routing.allows_claim(model, @limits, @history, role)
+
+  stage = @stage(model)
+  if stage.bench == role { return }
+  if role != :repairer or stage != :needs_tests or not @has_outstanding_symptom(model) {
+    fail wrong_stage(stage)
+  }
+}
+
+fn Unit.has_outstanding_symptom(self, model: Model) -> Bool {
+  claim result == any fault: Fault { guarantees.is_outstanding(model, @history, fault) }
+
+  history.outstanding_faults(model, @history).first() is not none
 }
 
 pub fn Unit.release(edit self) { @holder = none }
@@ -340,9 +357,19 @@ pub fn Unit.repair(edit self, model: Model, remedy: Code, symptom: Code?, take s
   claim if succeeds { routing.spare_money(model, @limits, @history) >= 0 }
   claim if fails { identical(self, old self) }
 
-  @check_bench(model, stamp.by, :repairer)
+  if symptom is none {
+    @check_bench(model, stamp.by, :repairer)
+  } else {
+    @check_holder(stamp.by)
+    @check_claimable(model, :repairer)
+  }
+
   known = model.remedies.get(remedy) else fail catalog.unknown_remedy("remedy")
   repair = @choose_repair(model, remedy, known, symptom)
+  if @repair_count() >= @limits.max_repairs {
+    fail error.conflict("that's over the unit's repair limit", code: "needs_approval")
+  }
+
   due = @due_tests_after(model, repair)
   proof prices_repair(model, @limits, @history, known, meant, repair)
   if @spent() + known.cost + model.cost_of_tests(due) > @limits.budget {
@@ -353,6 +380,7 @@ pub fn Unit.repair(edit self, model: Model, remedy: Code, symptom: Code?, take s
   spec recorded = repair
   @history.push(Event { action: :repaired(repair), cost: known.cost, stamp })
   proof owes_tests_after_repair(model, earlier, @history, recorded)
+  proof stays_open_to_repair(model, @limits, earlier, @history, recorded.faults[0])
   @release_if_done(model, :repairer)
 }
 
@@ -367,9 +395,10 @@ fn Unit.choose_repair(self, model: Model, code: Code, remedy: Remedy, symptom: C
   claim if symptom is not none {
     succeeds
       == (meant is some(named)
-        and guarantees.is_open(model, @history, named)
+        and guarantees.is_outstanding(model, @history, named)
         and not remedy.is_retired
-        and not guarantees.has_failed_on(@history, code, named.symptom))
+        and not guarantees.has_failed_on(@history, code, named.symptom)
+        and not guarantees.is_pending_on(@history, code, named))
   }
 
   claim if succeeds {
@@ -383,27 +412,33 @@ fn Unit.choose_repair(self, model: Model, code: Code, remedy: Remedy, symptom: C
       }
   }
 
-  listed = history.open_faults(model, @history)
-  named = symptom.map(given => listed_fault(model, listed, given))
+  named = symptom.map(given => @outstanding_fault(model, given))
   repair = Repair(model, @history, code, remedy, named)
   if named is some(fault) {
     if remedy.is_retired or not repair.faults.has(fault) {
       fail not_suggested("that remedy is retired, or has already failed on that symptom")
     }
-  } else if remedy.is_retired or not repair.faults.any(fault => listed.has(fault)) {
-    fail not_suggested(
-      "that remedy is retired, treats none of this unit's symptoms, or has already failed on them"
-    )
+
+    if history.is_pending(@history, code, fault) {
+      fail not_suggested("that remedy has already been recorded for that symptom")
+    }
+  } else {
+    listed = history.open_faults(model, @history)
+    if remedy.is_retired or not repair.faults.any(fault => listed.has(fault)) {
+      fail not_suggested(
+        "that remedy is retired, treats none of this unit's symptoms, or has already failed on them"
+      )
+    }
   }
 
   repair
 }
 
-fn listed_fault(model: Model, listed: [Fault], symptom: Code) -> Fault {
+fn Unit.outstanding_fault(self, model: Model, symptom: Code) -> Fault {
   known = model.symptoms.get(symptom) else fail catalog.unknown_symptom("symptom")
   fault = Fault { test: known.test, symptom }
-  if not listed.has(fault) {
-    fail error.conflict("that symptom isn't among the unit's faults", code: "not_listed")
+  if not history.outstanding_faults(model, @history).has(fault) {
+    fail error.conflict("that symptom isn't outstanding on this unit", code: "not_listed")
   }
 
   fault
@@ -461,7 +496,7 @@ fn Unit.check_bench(self, model: Model, worker: Str, role: Role) {
   if stage.bench != role { fail wrong_stage(stage) }
 }
 
-// A claim lasts for as long as the unit has more work for that bench.
+// Work ends the claim, unless the unit is still waiting for that bench.
 fn Unit.release_if_done(edit self, model: Model, role: Role) {
   if @stage(model).bench != role { @release() }
 }

@@ -239,15 +239,26 @@ test "a unit doesn't ship until the named symptom's test has passed or been reti
   unit.ship(model, stamp("tao"))
 }
 
-test "a symptom can't be named while its test is due or retired" {
+test "a symptom can be named while its test is due, but not while it's retired" {
   var model = engraver(), unit = received(["power"], ["blurry", "doubled", "stalls"])
-  if each(false, true) {
-    unit.apply(model, "lens")
-  } else {
-    model.put_test("focus", Test { name: "Focus check", cost: 5, is_retired: true })
-  }
-
+  unit.apply(model, "lens")
+  model.put_test("focus", Test { name: "Focus check", cost: 5, is_retired: true })
   expect unit.apply(model, "belt", "doubled") fails error.Error { code: "not_listed", .. }
+
+  unit.apply(engraver(), "belt", "doubled")
+  expect unit.uses("belt") == ["doubled", "stalls"]
+}
+
+test "a remedy is refused for just the symptom that it's pending on" {
+  var model = engraver(), unit = received(["motor"], ["blurry", "doubled"])
+  unit.apply(model, "lens")
+  unit.run_tests(model, ["power"])
+  unit.release()
+  expect unit.apply(model, "lens", "blurry") fails error.Error { code: "not_suggested", .. }
+
+  unit.apply(model, "belt", "doubled")
+  unit.apply(model, "belt", "blurry")
+  expect unit.uses("belt") == ["doubled", "blurry"]
 }
 
 test "a remedy that has failed on one symptom can be named for another, and is used on just that" {

@@ -84,6 +84,29 @@ proof fn owes_tests_after_repair(model: Model, earlier: [Event], later: [Event],
     == due_after_repair(model, earlier, done)
 }
 
+// A repair runs no test, so its symptom is still outstanding, and keeps the unit from shipping.
+proof fn stays_open_to_repair(
+  model: Model,
+  limits: Limits,
+  earlier: [Event],
+  later: [Event],
+  fault: Fault,
+) {
+  require extends(earlier, later) and later[earlier.size].action is :repaired(_)
+  require guarantees.is_outstanding(model, earlier, fault)
+  claim if routing.allows_claim(model, limits, later, :tester) {
+    routing.allows_claim(model, limits, later, :repairer)
+  }
+
+  prove guarantees.is_outstanding(model, later, fault)
+  prove not guarantees.has_good_pass(model, later, fault.test)
+  prove not guarantees.is_fully_tested(model, later)
+  prove routing.stage(model, limits, later) != :ready_to_ship by {
+    unfold routing.stage(model, limits, later) 1
+    unfold routing.stage_when_failing(model, limits, later) 1
+  }
+}
+
 // A repair that names no symptom commits just what its suggestion said that it would cost.
 proof fn repair_costs_as_offered(
   model: Model,
