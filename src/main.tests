@@ -1458,6 +1458,25 @@ test "a remedy that's retired as it's named for a symptom is either recorded or 
   })
 }
 
+test "a second repair that races with the retest is either retested or refused" with scenarios {
+  with_cleaned_lens(floor => {
+    statuses = simulate(only: [], () => tasks.map_index(3, i => {
+      if i < 2 { return floor.apply_for("belt", "blurry").status() }
+      floor.retest(["focus"], []).status()
+    }))
+
+    (unit, repairs) = (floor.tester.get("/units/C1"), statuses[..2].sorted())
+    expect (repairs, statuses[2], unit.json_at("spent"), unit.json_at("due_tests")) is (
+      [409, 409],
+      200,
+      "9.00",
+      "[]",
+    )
+      | ([200, 409], 200, "19.00", `["motor"]`)
+      | ([200, 409], 409, "14.00", `["focus","motor"]`)
+  })
+}
+
 test "a unit that's shipped and scrapped at once ends up as only one of those" with scenarios {
   with_floor(floor => {
     _ = receive(floor.tester, "A1", ["focus", "motor", "power"], [])

@@ -84,6 +84,23 @@ def name_symptom(tester, repairer, engineer):
     )
 
 
+def repair_before_retest(tester, repairer, engineer):
+    """Every repair is for the same symptom, and all come before its retest."""
+    unused = REMEDIES[2 * MAX_REPAIRS : 3 * MAX_REPAIRS]
+    call(tester, "POST", "/units", {"serial": "D1", "model": "piled", "symptoms": SEEN})
+    for code in unused:
+        call(repairer, "POST", "/units/D1/claim")
+        repair = {"remedy": code, "symptom": SEEN[0], "note": LONGEST_NOTE}
+        assert call(repairer, "POST", "/units/D1/repairs", repair)["stage"] == "needs_tests"
+
+    call(tester, "POST", "/units/D1/claim")
+    unit = call(tester, "POST", "/units/D1/results", {"passed": TESTS})
+    assert unit["spent"] == MAX_REPAIRS * 1_000_000 + len(TESTS)
+    report = call(engineer, "GET", "/models/piled/report")["remedies"]
+    fixed = {line["remedy"]: line["fixed"] for line in report}
+    assert [fixed[code] for code in unused] == [len(SEEN)] * MAX_REPAIRS
+
+
 def main():
     server = start()
     try:
@@ -93,6 +110,7 @@ def main():
         add_catalog(engineer, "piled")
         pile_up_repairs(tester, repairer, engineer)
         name_symptom(tester, repairer, engineer)
+        repair_before_retest(tester, repairer, engineer)
         shipped = rework(tester, repairer)
         assert shipped["stage"] == "shipped"
         assert shipped["spent"] == MAX_REPAIRS * (1_000_000 + len(TESTS))
