@@ -1281,6 +1281,73 @@ test "a repairer whose second repair is refused can refer the unit" with scenari
   })
 }
 
+// ## Editing from an older copy
+
+fn Floor.etag(self, model: Str) -> Text { @engineer.get("/models/{model}").header("etag") }
+
+fn Floor.put_clean(self, if_match: Str, cost: catalog.Price, invalidates: [Code]) -> Reply {
+  clean = json.encode(fixtures.remedy(cost, ["blurry"], invalidates))
+  @engineer.with_header("if-match", if_match).put("/models/c60/remedies/clean", clean)
+}
+
+test "an edit with a stale If-Match doesn't undo another, even after a restart" with scenarios {
+  with_cleaned_lens(floor => {
+    stale = floor.etag("c60")
+    expect floor.put_clean(stale, 4, ["focus", "motor"]).status() == 204
+    expect floor.put_clean(stale, 5, ["focus"]).status() == 412
+    start([])
+    expect floor.put_clean(stale, 5, ["focus"]).status() == 412
+    expect floor.tester.get("/models/c60").json_at("remedies.clean.cost") == "4.00"
+    expect floor.tester.get("/units/C1").json_at("due_tests") == `["focus","motor"]`
+
+    fresh = floor.etag("c60")
+    start([])
+    expect floor.put_clean(fresh, 5, ["focus", "motor"]).status() == 204
+  })
+}
+
+test "If-Match is checked after the role, and before the catalog's own checks" with scenarios {
+  with_floor(floor => {
+    stale = floor.engineer.with_header("if-match", `"stale"`)
+    for (path, body) in catalog_parts(engraver()) {
+      for other in [floor.tester, floor.repairer, floor.admin] {
+        expect other.with_header("if-match", `"stale"`).put("/models/e40{path}", body).status()
+          == 403
+      }
+
+      expect stale.put("/models/e40{path}", body).text_at("error") == "stale_copy"
+    }
+
+    expect stale.put("/models/e40/symptoms/hum", `{"name":"Hum","test":"fan"}`).status() == 412
+    expect stale.put("/models/e60/tests/fan", `{"name":"Fan","cost":1}`).status() == 404
+  })
+}
+
+test "If-Match is read as HTTP says, and matches no model that isn't there" with scenarios {
+  with_floor(floor => {
+    (etag, settings) = (floor.etag("e40"), json.encode(engraver().settings))
+    for (if_match, status) in [
+      (etag, 204),
+      ("*", 204),
+      (`"stale", ` + etag, 204),
+      ("W/{etag}", 412),
+      (etag.replace(`"`, ""), 412),
+      ("", 412),
+    ] {
+      engineer = floor.engineer.with_header("if-match", if_match)
+      expect engineer.put("/models/e40", settings).status() == status
+      expect engineer.put("/models/e60", settings).status() == 412
+    }
+
+    expect floor.engineer.get("/models/e60").status() == 404
+
+    // Without If-Match, no other condition is looked at.
+    unconditional = floor.engineer.with_header("if-none-match", "*")
+    expect unconditional.put("/models/e40", settings).status() == 204
+    expect unconditional.get("/models/e40").status() == 200
+  })
+}
+
 // ## A whole factory against its paper tags
 
 // A worker who doesn't hold the unit has it released, and tries to claim it.
