@@ -1348,6 +1348,49 @@ test "If-Match is read as HTTP says, and matches no model that isn't there" with
   })
 }
 
+// Returns the path and the body of a PUT that edits one thing in this catalog, or else changes
+// nothing.
+fn random_edit(edit rng: random.Rng, original: Model) -> (Text, Text) {
+  var model = copy original
+  match rng.below(4) {
+    0 => model.settings.max_repairs = rng.below(9)
+    1 => model.put_symptom("hum", catalog.Symptom { name: "Hum {rng.below(9)}", test: "focus" })
+    else => plain_model.edit_catalog(edit rng, edit model)
+  }
+
+  parts = catalog_parts(model)
+  parts.first_where(part => not catalog_parts(original).has(part)) else parts[0]
+}
+
+// Three engineers each keep a copy of a catalog, and edit from it without reading it again.
+test "an edit is accepted just when the copy that it was made from is still right" (seed: u32)
+    with scenarios {
+  with_floor(floor => {
+    var rng = random.new(seed), copies = List.filled(3, floor.engineer.get("/models/e40"))
+    for turn in 0..40 {
+      (who, current) = (rng.below(copies.size), floor.engineer.get("/models/e40"))
+      expect (copies[who].header("etag") == current.header("etag"))
+        == (copies[who].body == current.body)
+      match rng.below(12) {
+        0 => {
+          kill()
+          start([])
+        }
+        1 => add_engraver(floor.engineer, "other-{turn}")
+        2 => _ = receive(floor.tester, "A{turn}", [], [])
+        3..=6 => copies[who] = current
+        else => {
+          (path, body) = random_edit(edit rng, engraver())
+          engineer = floor.engineer.with_header("if-match", copies[who].header("etag"))
+          status = engineer.put("/models/e40{path}", body).status()
+          expect status == if copies[who].body == current.body { 204 } else { 412 }
+          expect status == 204 or floor.engineer.get("/models/e40").body == current.body
+        }
+      }
+    }
+  })
+}
+
 // ## A whole factory against its paper tags
 
 // A worker who doesn't hold the unit has it released, and tries to claim it.
@@ -1541,6 +1584,24 @@ test "a second repair that races with the retest is either retested or refused" 
     )
       | ([200, 409], 200, "19.00", `["motor"]`)
       | ([200, 409], 409, "14.00", `["focus","motor"]`)
+  })
+}
+
+test "of several edits that are made at once from one copy, only one counts" with scenarios {
+  with_floor(floor => {
+    engineer = floor.engineer.with_header("if-match", floor.etag("e40"))
+    edits = [
+      ("", `{"name":"Edited","budget":1,"max_repairs":1}`),
+      ("/tests/focus", `{"name":"Edited","cost":1}`),
+      ("/symptoms/blurry", `{"name":"Edited","test":"focus"}`),
+      ("/remedies/lens", `{"name":"Edited","cost":1,"treats":[],"invalidates":[]}`),
+    ]
+    statuses = simulate(only: [], () => tasks.map_index(4, i => {
+      engineer.put("/models/e40{edits[i].0}", edits[i].1).status()
+    }))
+
+    expect statuses.sorted() == [204, 412, 412, 412]
+    expect floor.tester.get("/models/e40").body.count("Edited") == 1
   })
 }
 
