@@ -19,6 +19,7 @@ None.
 13. After a repair that names a symptom, the unit doesn't ship until that symptom's test has passed or been retired.
 14. Naming a symptom never changes the catalog, and no remedy is suggested for a symptom that the catalog doesn't say it treats.
 15. However many repairs one symptom gets, the unit ships only after every required test that they disturbed has passed, and it never exceeds its budget or repair limit.
+16. An edit with a stale `If-Match` changes nothing.
 
 ## Other rules
 **Tests**
@@ -29,6 +30,11 @@ None.
 - A pass is accepted only for a test that's due, so a failed test can't be rerun until it passes. It takes a repair first. For "no fault found", an engineer can add a free remedy.
 - The tester who holds a unit may report a symptom even for a test that has passed.
 - A unit with a failed test goes to repair before its other due tests are run.
+
+**Editing a catalog**
+- A model's `ETag` goes by what `GET /models/:model` shows. So a `PUT` that changes nothing keeps it, and an older one matches again once every edit since has been put back.
+- `If-Match` may list several tags, or be `*`, which matches any model that exists. A weak, unquoted or empty one matches nothing. Without it, other conditional headers are ignored.
+- A `PUT` is refused with 400 for a body that can't be read, then 403, 404, 412, and last for what the catalog lacks or can't take. A `PUT` that would create a model gets 412 if it has any `If-Match`.
 
 **Repairs**
 - A reported symptom is outstanding until its test is next run, even if a repair has made that test due. It isn't outstanding while its test is retired.

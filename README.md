@@ -91,6 +91,9 @@ send $repairer POST /units/A3/repairs '{"remedy": "align", "symptom": "blurry"}'
 
 That works for as long as the unit has an outstanding symptom, and it stays in the `testing` queue meanwhile. A remedy that's already pending on the named symptom is refused, so a double entry isn't charged twice. A repair that would exceed the budget or the repair limit gets 409 `needs_approval`.
 
+## Editing a catalog that others edit too
+A `PUT` replaces the whole test or remedy, so one that's made from an older copy can undo another engineer's edit. `GET /models/:model` sends an `ETag`, which changes when that model's settings or catalog do, and survives a restart. Send it, with its quotes, as `If-Match` on a `PUT` of the model or of one of its tests, symptoms or remedies. If it no longer matches, the `PUT` gets 412 `stale_copy` and changes nothing, so read the catalog again and redo the edit. A `PUT` without that header isn't checked.
+
 ## Routes
 Bodies are JSON, and a field marked ? is optional. Money is in yuan, to two places. An error has a code in `error`, and a `message`. A write that's retried within a day under the same `Idempotency-Key` header is done once. The retry gets the first reply, or 409 `already_done` if that wasn't kept. Lists of people, models and queued units take `limit`, and `from`, which is the previous page's `next`.
 
@@ -100,7 +103,7 @@ Bodies are JSON, and a field marked ? is optional. Money is in yuan, to two plac
 | | `GET /healthz` | |
 | Signed in | `POST /logout` | |
 | | `POST /password` | `old_password`, `new_password` |
-| | `GET /models`, `GET /models/:model` | The catalog |
+| | `GET /models`, `GET /models/:model` | The catalog. One model's comes with an `ETag` |
 | | `GET /models/:model/report` | Each remedy's success rate, spending and cost per fix |
 | | `GET /queues/:queue` | The units in that queue, oldest first |
 | | `GET /units/:serial` | Its stage, spending, due tests, symptoms and ranked `suggestions` |
@@ -195,6 +198,7 @@ The proofs don't rule out a call that crashes or never ends. They take the store
 - The order of tied suggestions, the rest of the report, the queues, and how a history is shown.
 - The other ways that a claim ends, and the holder, referrer, count of repairs and repair limit that a unit shows.
 - That the largest catalog, a very long history, withdrawing all of a unit's work, and the dismissal of someone who holds thousands of units fit the server's limits.
+- That an edit with a stale `If-Match` is refused, and when an `ETag` changes.
 - Signing in, passwords, and surviving crashes and races.
 
 One test runs random rework, withdrawals and catalog edits on a unit and on a paper tag, which shares none of its code. Another does so for many units through the server, and compares the replies, rankings, queues and reports.

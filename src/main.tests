@@ -1332,7 +1332,7 @@ test "If-Match is read as HTTP says, and matches no model that isn't there" with
       (`"stale", ` + etag, 204),
       ("W/{etag}", 412),
       (etag.replace(`"`, ""), 412),
-      ("", 412),
+      (" ", 412),
     ] {
       engineer = floor.engineer.with_header("if-match", if_match)
       expect engineer.put("/models/e40", settings).status() == status

@@ -1,7 +1,9 @@
 // The routes by which engineers keep each model's catalog, and everyone reads it.
+import codec
 import error
 import format
 import json { Json }
+import sha256
 import server/http { Request, Response, SignedIn }
 import server/verbs { Verbs }
 import ./access
@@ -35,19 +37,37 @@ data ModelView is Json {
   remedies: Map<Code, Remedy>,
 }
 
-fn show(_: SignedIn<Text>, request: Request, model: Code) -> ModelView {
-  found = database.read(request, state => error.found(state.models.get(model)))
-  ModelView {
-    settings: format.Flat(found.settings),
-    tests: found.tests,
-    symptoms: found.symptoms,
-    remedies: found.remedies,
+fn json_of(model: Model) -> Text {
+  json.encode(ModelView {
+    settings: format.Flat(model.settings),
+    tests: model.tests,
+    symptoms: model.symptoms,
+    remedies: model.remedies,
+  })
+}
+
+// The ETag is a hash of what a reader is shown, so no edit can forget to change it.
+fn version_of(shown: Str) -> http.Version { http.Version { tag: codec.hex(sha256.sha256(shown)) } }
+
+fn show(_: SignedIn<Text>, request: Request, model: Code) -> Response {
+  shown = database.read(request, state => json_of(error.found(state.models.get(model))))
+  etag = version_of(shown).etag()
+  http.json(200, shown).header("etag", etag)
+}
+
+// Refuses an edit that was made from an older copy. Call this inside the change, so that no other
+// edit can come between.
+fn check_if_match(request: Request, stored: Frozen<Model>?) {
+  if request.header_bytes("if-match") is none { return }
+  if request.check_preconditions(stored.map(model => version_of(json_of(model)))) != :full {
+    fail error.new(412, "If-Match isn't the model's ETag, so read it again", code: "stale_copy")
   }
 }
 
 fn put_model(caller: SignedIn<Text>, request: Request, model: Code, new: Settings) -> Response {
   database.write(request, caller, (state, tx) => {
     access.require_role(state, tx, [:engineer])
+    check_if_match(request, state.models.get(model))
     var stored = state.models.get(model) else Frozen.of(Model(new))
     stored.edit_value(edited => edited.settings = new)
     state.models.put(model, stored)
@@ -94,6 +114,7 @@ inline fn edit_model(
   database.write(request, caller, (state, tx) => {
     access.require_role(state, tx, [:engineer])
     var stored = error.found(state.models.get(code))
+    check_if_match(request, stored)
     stored.edit_value(model => change(edit model))
     state.models.put(code, stored)
     http.empty(204)
