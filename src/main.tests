@@ -1391,6 +1391,23 @@ test "an edit is accepted just when the copy that it was made from is still righ
   })
 }
 
+// ## Findings sent to the wrong route
+
+test "symptoms that are sent with a claim or a shipment get 400, and stop it" with scenarios {
+  with_unit(fixtures.plotter(), ["focus", "motor", "power"], [], floor => {
+    expect floor.tester.post("/units/C1/claim", `{"symptoms":["blurry"]}`).status() == 400
+    expect floor.tester.get("/units/C1").json_at("claimed_by") == "null"
+    expect claim_unit(floor.tester, "C1").status() == 200
+
+    findings = `{"symptoms":["blurry"],"note":"smoke!"}`
+    expect floor.tester.post("/units/C1/ship", findings).status() == 400
+    unit = floor.tester.get("/units/C1")
+    expect unit.text_at("stage") == "ready_to_ship" and unit.text_at("claimed_by") == "tao"
+    expect floor.history("number") == ["1"]
+    expect floor.tester.post("/units/C1/ship", `{}`).text_at("stage") == "shipped"
+  })
+}
+
 // ## A whole factory against its paper tags
 
 // A worker who doesn't hold the unit has it released, and tries to claim it.
