@@ -1408,6 +1408,72 @@ test "symptoms that are sent with a claim or a shipment get 400, and stop it" wi
   })
 }
 
+// Returns bodies that each say something that `good`, a JSON object, doesn't.
+fn bodies_beyond(good: Str) -> List<Text> {
+  start = if good == "\{}" { "\{" } else { good.trim_suffix("}") + "," }
+  fields = [
+    `"symptoms":["blurry"]`,
+    `"passed":[]`,
+    `"note":"smoke!"`,
+    `"remedy":"lens"`,
+    `"smoke":null`,
+  ]
+  unknown = fields.filter(field => not good.contains(field.cut(':').0))
+  not_objects: List<Text> = ["[]", "null", "0", `""`, "smoke!", "note=smoke", " ", "\{"]
+  unknown.map(field => start + field + "}") + not_objects + [good + good, good + " smoke!"]
+}
+
+// Each request works when it's reached, so only what's added to it can have it refused.
+test "no write to a unit drops any part of its body" with scenarios {
+  with_floor(floor => {
+    Floor { tester, repairer, engineer, .. } = floor
+    arrival = `{"serial":"A1","model":"e40","passed":["motor"],"symptoms":["blurry"],"note":""}`
+    for (caller, method, path, good) in [
+      (tester, "POST", "", arrival),
+      (tester, "POST", "", arrival.replace("A1", "A2")),
+      (engineer, "POST", "/A2/scrap", `{"note":""}`),
+      (repairer, "POST", "/A1/claim", `{}`),
+      (repairer, "POST", "/A1/repairs", `{"remedy":"lens","symptom":"blurry","note":""}`),
+      (tester, "POST", "/A1/claim", `{}`),
+      (tester, "POST", "/A1/results", `{"passed":["power"],"symptoms":[],"note":""}`),
+      (engineer, "POST", "/A1/withdraw", `{"entry":3,"note":"A slip."}`),
+      (tester, "POST", "/A1/claim", `{}`),
+      (tester, "POST", "/A1/refer", `{"note":""}`),
+      (engineer, "POST", "/A1/approve", `{"answers_referral":true,"note":""}`),
+      (tester, "POST", "/A1/claim", `{}`),
+      (tester, "POST", "/A1/results", `{"passed":["focus","power"],"symptoms":[],"note":""}`),
+      (tester, "DELETE", "/A1/claim", `{}`),
+      (tester, "POST", "/A1/claim", `{}`),
+      (tester, "POST", "/A1/ship", `{}`),
+    ] {
+      reads = ["/units/A1", "/units/A1/history", "/units/A2", "/units/A2/history"]
+      earlier = reads.map(read => tester.get(read).body)
+      for body in bodies_beyond(good) {
+        expect caller.call(method, "/units{path}", body).status() == 400
+      }
+
+      expect reads.map(read => tester.get(read).body) == earlier
+      expect caller.call(method, "/units{path}", good).status()
+        == if path == "" { 201 } else { 200 }
+    }
+  })
+}
+
+test "claiming, releasing and shipping take an empty body or object, of any type" with scenarios {
+  with_unit(marker(), ["focus", "motor"], [], floor => {
+    (body, kind) = (each("", `{}`, " \{ }\n"), each(scenarios.BodyType.json, :form, :text))
+    for (method, action) in [
+      ("POST", "claim"),
+      ("DELETE", "claim"),
+      ("POST", "claim"),
+      ("POST", "ship"),
+    ] {
+      expect floor.tester.call(method, "/units/C1/{action}", "note=smoke", kind).status() == 400
+      expect floor.tester.call(method, "/units/C1/{action}", body, kind).status() == 200
+    }
+  })
+}
+
 // ## A whole factory against its paper tags
 
 // A worker who doesn't hold the unit has it released, and tries to claim it.
