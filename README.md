@@ -126,6 +126,8 @@ Bodies are JSON, and a field marked ? is optional. Money is in yuan, to two plac
 | | `PUT /people/:id/role`, `PUT /people/:id/password` | `role`, or `password` |
 | | `DELETE /people/:id` | Dismisses them |
 
+Shipping, claiming and releasing take no body, an empty one or `{}`. Any other gets 400 and changes nothing, so symptoms that are sent there by mistake can't ship a unit.
+
 Every write to a unit returns the unit as it now stands. Its `stage` says which queue it's in:
 
 | Queue | Stage |
@@ -199,6 +201,7 @@ The proofs don't rule out a call that crashes or never ends. They take the store
 - The other ways that a claim ends, and the holder, referrer, count of repairs and repair limit that a unit shows.
 - That the largest catalog, a very long history, withdrawing all of a unit's work, and the dismissal of someone who holds thousands of units fit the server's limits.
 - That an edit with a stale `If-Match` is refused, and when an `ETag` changes.
+- That a write to a unit is refused if its body has anything that the route doesn't read.
 - Signing in, passwords, and surviving crashes and races.
 
 One test runs random rework, withdrawals and catalog edits on a unit and on a paper tag, which shares none of its code. Another does so for many units through the server, and compares the replies, rankings, queues and reports.

@@ -1,7 +1,7 @@
 // The routes for work on a unit.
 import error
 import json { Json }
-import server/http { Created, Reply, Request, Response, SignedIn }
+import server/http { Body, Created, Later, Reply, Request, Response, SignedIn }
 import server/saved_state { Tx }
 import server/verbs { Verbs }
 import ./access
@@ -65,7 +65,22 @@ fn show_history(_: SignedIn<Text>, request: Request, serial: Serial) -> HistoryV
   database.read(request, state => views.history_view(state, error.found(state.units.get(serial))))
 }
 
-fn claim_unit(caller: SignedIn<Text>, request: Request, serial: Serial) -> Response {
+data NoFields is Json {}
+
+// Refuses any body but an empty one or `{}`, so that findings which were meant for another route
+// aren't dropped unseen.
+fn check_empty(body: Body, fields: Later<NoFields>) {
+  if not body.bytes.is_empty() { _ = fields.read() }
+}
+
+fn claim_unit(
+  caller: SignedIn<Text>,
+  request: Request,
+  serial: Serial,
+  body: Body,
+  fields: Later<NoFields>,
+) -> Response {
+  check_empty(body, fields)
   database.write(request, caller, (state, tx) => {
     role = access.require_role(state, tx, [:tester, :repairer])
     var unit = state.unit_to_change(serial)
@@ -74,7 +89,14 @@ fn claim_unit(caller: SignedIn<Text>, request: Request, serial: Serial) -> Respo
   })
 }
 
-fn release(caller: SignedIn<Text>, request: Request, serial: Serial) -> Response {
+fn release(
+  caller: SignedIn<Text>,
+  request: Request,
+  serial: Serial,
+  body: Body,
+  fields: Later<NoFields>,
+) -> Response {
+  check_empty(body, fields)
   database.write(request, caller, (state, tx) => {
     var unit = state.unit_to_change(serial)
     access.require_right_to_release(state, tx, unit)
@@ -112,7 +134,14 @@ fn repair(caller: SignedIn<Text>, request: Request, serial: Serial, new: NewRepa
   })
 }
 
-fn ship(caller: SignedIn<Text>, request: Request, serial: Serial) -> Response {
+fn ship(
+  caller: SignedIn<Text>,
+  request: Request,
+  serial: Serial,
+  body: Body,
+  fields: Later<NoFields>,
+) -> Response {
+  check_empty(body, fields)
   database.write(request, caller, (state, tx) => {
     access.require_role(state, tx, [:tester])
     var unit = state.unit_to_change(serial)
@@ -169,7 +198,7 @@ fn withdraw(
   caller: SignedIn<Text>,
   request: Request,
   serial: Serial,
-  body: http.Later<Mistake>,
+  body: Later<Mistake>,
 ) -> Response {
   database.write(request, caller, (state, tx) => {
     access.require_role(state, tx, [:engineer])
