@@ -145,6 +145,43 @@ test "people change their own passwords, and the admin resets a forgotten one" w
   })
 }
 
+// ## Replacing the admin
+
+fn restart_with_admin(name: Str) {
+  start(["ADMIN_NAME={name}", "ADMIN_PASSWORD={name} password"])
+}
+
+test "a new admin shuts out the old one for good, and the workers carry on" with scenarios {
+  with_slack_belt(floor => {
+    _ = claim_unit(floor.repairer, "C1")
+    restart_with_admin("boss")
+    expect floor.admin.get("/people").status() == 401
+    expect try_login("admin", "admin password").status() == 403
+    boss = log_in("boss")
+    _ = hire(boss, "tian", "tester")
+    expect repair(floor.repairer, "C1", "clean").status() == 200
+
+    for name in ["admin", "ren"] {
+      restart_with_admin(name)
+      _ = hire(boss, "hired-after-{name}", "tester")
+      expect try_login("admin", "admin password").status() == 403
+      expect floor.repairer.post("/people", new_person("rui", "engineer")).status() == 403
+    }
+  })
+}
+
+test "a new admin can't let the old one back in" with scenarios {
+  with_server(() => {
+    id = try_login("admin", "admin password").text_at("id")
+    restart_with_admin("boss")
+    boss = log_in("boss")
+    expect boss.put("/people/{id}/role", `{"role":"engineer"}`).status() == 404
+    expect boss.put("/people/{id}/password", `{"password":"admin password"}`).status() == 404
+    expect boss.post("/people", new_person("admin", "engineer")).status() == 409
+    expect try_login("admin", "admin password").status() == 403
+  })
+}
+
 // ## Catalogs
 
 test "an engineer keeps a model's catalog, and everyone reads it" with scenarios {
