@@ -182,6 +182,85 @@ test "a new admin can't let the old one back in" with scenarios {
   })
 }
 
+// Returns whether this admin is in office. If so they can do everything, and otherwise nothing.
+fn is_in_office(name: Str, session: TestClient) -> Bool {
+  statuses = [
+    try_login(name, "{name} password").status(),
+    session.get("/people").status(),
+    session.get("/models").status(),
+    session.delete("/people/nobody").status(),
+  ]
+  expect statuses is [200, 200, 200, 404] | [403, 401, 401, 401]
+  statuses[0] == 200
+}
+
+test "whatever the starts, the only admin is the last that was added" (seed: u32) with scenarios {
+  with_floor(floor => {
+    var rng = random.new(seed), admins: List<(Text, TestClient)> = [("admin", floor.admin)]
+    _ = receive(floor.tester, "A1", [], ["blurry"])
+    (held, people) = (claim_unit(floor.repairer, "A1"), floor.admin.get("/people"))
+    names: List<Text> = ["admin", "ADMIN", "ann", "bo", "cy", "ren", "EN", "", "x".repeat(65)]
+    for _ in 0..8 {
+      name = names[rng.below(names.size)]
+      is_new = name is "ann" | "bo" | "cy" and not admins.any(admin => admin.0 == name)
+      passwords: List<Text> = [
+        "short",
+        "",
+        if is_new { "{name} password" } else { "another password" },
+      ]
+      password = passwords[min(rng.below(6), 2)]
+      if rng.below(2) == 0 { kill() }
+      start(["ADMIN_NAME={name}", "ADMIN_PASSWORD={password}"])
+      if is_new and password.size >= 8 { admins.push((name, log_in(name))) }
+
+      for at, (admin, session) in admins {
+        expect is_in_office(admin, session) == (at == admins.size - 1)
+      }
+
+      expect admins[admins.size - 1].1.get("/people").body == people.body
+      for worker in [floor.tester, floor.repairer, floor.engineer] {
+        expect worker.get("/units/A1").body == held.body and worker.get("/people").status() == 403
+      }
+    }
+  })
+}
+
+test "whatever fails as an admin is replaced, just one of the two is left" with scenarios {
+  with_server(() => {
+    admin = log_in("admin")
+    simulate(() => restart_with_admin("boss"))
+    is_added = try_login("boss", "boss password").status() == 200
+    expect is_in_office("admin", admin) != is_added
+  })
+}
+
+// Serves data in which an older build has left two admins.
+fn main_with_two_admins() -> u8 {
+  with saved_state.Store = database.open() {
+    members.add_admin_from_env("FIRST_NAME", "FIRST_PASSWORD", database, admin_role)
+    members.add_admin_from_env("SECOND_NAME", "SECOND_PASSWORD", database, admin_role)
+    database.close()
+  } catch _ {
+    return 1
+  }
+
+  main()
+}
+
+test "two admins that an older build left both stay until a third is added" with scenarios {
+  first = ["FIRST_NAME=ann", "FIRST_PASSWORD=ann password"]
+  second = ["SECOND_NAME=bo", "SECOND_PASSWORD=bo password"]
+  scenarios.run(main_with_two_admins, settings: first[..] + second, () => {
+    (ann, bo) = (log_in("ann"), log_in("bo"))
+    restart_with_admin("bo")
+    expect is_in_office("ann", ann) and is_in_office("bo", bo)
+
+    restart_with_admin("cy")
+    expect not is_in_office("ann", ann) and not is_in_office("bo", bo)
+    expect is_in_office("cy", log_in("cy"))
+  })
+}
+
 // ## Catalogs
 
 test "an engineer keeps a model's catalog, and everyone reads it" with scenarios {
