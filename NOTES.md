@@ -20,6 +20,7 @@ None.
 14. Naming a symptom never changes the catalog, and no remedy is suggested for a symptom that the catalog doesn't say it treats.
 15. However many repairs one symptom gets, the unit ships only after every required test that they disturbed has passed, and it never exceeds its budget or repair limit.
 16. An edit with a stale `If-Match`, or a shipment with unexpected fields, changes nothing.
+17. Once a new admin is added, no earlier one can do anything, and the service is never left without an admin.
 
 ## Other rules
 **Tests**
@@ -75,6 +76,7 @@ None.
 - Each person has one role, and everyone who's signed in may read all units, catalogs and reports. The admin has no role on the floor.
 - A claim doesn't expire. It ends when its holder's work leaves the unit waiting for another bench or for the engineers, when it's released, shipped or scrapped, when one of its entries is withdrawn, or when its holder's role changes.
 - A body that shipping, claiming or releasing doesn't accept gets 400 before any 403, 404 or 409. Their `{}` may have blanks in or around it, and any content type.
+- An earlier admin's login gets 403 `shut_out`, and nobody can be hired under their name. If an older build left several admins, they all stay until another is added.
 - Giving a role to someone who was dismissed lets them back in.
 
 **Sizes**

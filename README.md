@@ -40,6 +40,13 @@ send $tester POST /units/A1/ship
 send $engineer GET /models/e40/report
 ```
 
+## Replacing the admin
+Restart the server with an `ADMIN_NAME` that no admin or worker has ever had, and that person's `ADMIN_PASSWORD`. That start adds them, shuts out every earlier admin for good, and ends those admins' sessions. Workers keep their accounts, sessions and claims.
+
+**A new `ADMIN_PASSWORD` alone changes nothing.** An admin changes their own password by `POST /password`. A start that adds nobody, as with a name that's been used or a password that's too short, shuts out nobody and serves as usual, so log in as the new admin to be sure.
+
+The old admin may know the passwords that they gave to workers. If they can't be trusted, have the new one go through `GET /people`, dismiss anyone who shouldn't be there, and reset the others' passwords.
+
 ## Putting a slip right
 An engineer can withdraw results or a repair that were entered by mistake. Here the lens is entered on a unit that really had its mirrors aligned, which disturbs the motor too:
 
@@ -202,6 +209,7 @@ The proofs don't rule out a call that crashes or never ends. They take the store
 - That the largest catalog, a very long history, withdrawing all of a unit's work, and the dismissal of someone who holds thousands of units fit the server's limits.
 - That an edit with a stale `If-Match` is refused, and when an `ETag` changes.
 - That a write to a unit is refused if its body has anything that the route doesn't read.
+- That a new admin shuts out every earlier one, and that no start takes away the last.
 - Signing in, passwords, and surviving crashes and races.
 
 One test runs random rework, withdrawals and catalog edits on a unit and on a paper tag, which shares none of its code. Another does so for many units through the server, and compares the replies, rankings, queues and reports.

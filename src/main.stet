@@ -42,7 +42,7 @@ fn main() {
   // Check the settings first, since opening the data may upgrade it, and that can't be undone.
   http_config.validate(host)
   with saved_state.Store = database.open() {
-    members.add_admin_from_env("ADMIN_NAME", "ADMIN_PASSWORD", database, admin_role)
+    people.appoint_admin()
     cores.each(config.core_count(port), _ => {
       http.serve(
         host,

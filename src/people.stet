@@ -1,11 +1,11 @@
-// The admin's routes, for who works here and in which role.
+// Who the admin is, and their routes for who works here and in which role.
 import error
 import json { Json }
 import server/http { Created, Reply, Request, Response, Staff }
 import server/members
 import server/verbs { Verbs }
 import ./paging { Page }
-import ./state { database, Person }
+import ./state { admin_role, database, Person }
 import ./unit { Role }
 
 pub fn add_routes(edit router: http.Router<Text>) {
@@ -16,6 +16,26 @@ pub fn add_routes(edit router: http.Router<Text>) {
     group.write("POST /people", hire)
     group.write("PUT /people/:id/password", reset_password)
   })
+}
+
+// Adds the admin that the settings name, unless that name has been used. The same change shuts out
+// every earlier admin, so a crash can't leave both or neither. They aren't among `State.people`, so
+// no route can let them back in.
+pub fn appoint_admin() {
+  members.add_admin_from_env_with(
+    "ADMIN_NAME",
+    "ADMIN_PASSWORD",
+    database,
+    admin_role,
+    (draft, admin) => {
+      for member in draft.tx.members.list().items {
+        if member.role >= admin_role and member.id != admin.id {
+          // Staff can't disable their equals, but whoever starts the server outranks any admin.
+          members.disable(edit draft.tx, member.id, members.allowed_by_app(), database)
+        }
+      }
+    },
+  )
 }
 
 data PersonView { id: Text, name: Text, role: Role? }
