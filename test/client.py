@@ -28,8 +28,10 @@ def connect():
     this_thread.connection = http.client.HTTPConnection("127.0.0.1", port, timeout=60)
 
 
-def call(token, method, path, body=None):
+def call(token, method, path, body=None, if_match=None):
     headers = {"content-type": "application/json"}
+    if if_match:
+        headers["if-match"] = if_match
     if token:
         headers["authorization"] = f"Bearer {token}"
     connection = this_thread.connection
@@ -38,6 +40,13 @@ def call(token, method, path, body=None):
     text = response.read()
     assert response.status < 300, (method, path, response.status, text)
     return json.loads(text) if text else None
+
+
+def etag_of(token, path):
+    this_thread.connection.request("GET", path, headers={"authorization": f"Bearer {token}"})
+    response = this_thread.connection.getresponse()
+    response.read()
+    return response.headers["etag"]
 
 
 def log_in(name):

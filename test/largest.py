@@ -1,7 +1,7 @@
 #!/usr/bin/env python3
 """Takes the built server through the largest catalog and the most repairs that it allows, and
 checks that the unit survives a kill. It's given PROGRAM and PORT, and starts in an empty folder."""
-from client import LONGEST_NOTE, call, hire, log_in, start
+from client import LONGEST_NOTE, call, etag_of, hire, log_in, start
 
 TESTS = [f"test-{i}" for i in range(100)]
 SYMPTOMS = [f"symptom-{i}" for i in range(1000)]
@@ -114,6 +114,7 @@ def main():
         shipped = rework(tester, repairer)
         assert shipped["stage"] == "shipped"
         assert shipped["spent"] == MAX_REPAIRS * (1_000_000 + len(TESTS))
+        etag = etag_of(engineer, "/models/big")
 
         server.kill()
         server.wait()
@@ -124,6 +125,8 @@ def main():
         report = call(engineer, "GET", "/models/big/report")["remedies"]
         assert report[0]["fixed"] == len(SEEN)
         assert sum(line["failed"] for line in report) == (MAX_REPAIRS - 1) * len(SEEN)
+        call(engineer, "PUT", f"/models/big/tests/{TESTS[0]}", {"name": "Dearer", "cost": 2}, etag)
+        assert etag_of(engineer, "/models/big") != etag
 
         server.terminate()
         assert server.wait(30) == 0, "the server didn't stop cleanly"
