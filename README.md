@@ -158,10 +158,18 @@ If several repairs were used on a symptom before one run of its test, nobody can
 - Retiring a test waives it, even for units that failed it, and even if it's the model's last.
 - The budget and the repair limit are checked one repair at a time, and not for all of a unit's symptoms before work starts.
 - A symptom can be named only at the stages `needs_repair` and `needs_tests`. A unit with a symptom for which the catalog has no remedy left, or no affordable one, still waits for an engineer.
+- A second repair has to be entered before its symptom's test is run again, and nothing holds a tester back between the two entries.
+- A second repair that gets `needs_approval` leaves the unit in the `testing` queue, so a repairer who has already done it should refer the unit.
+- A failed or retired remedy can't be recorded, so a repairer who has fitted one should refer the unit.
+- A symptom that another one hides at the retest counts as cleared.
+- Work that's entered again is charged at today's price.
 - A claim outlasts a catalog edit that sends the unit to another bench, since its holder still has the unit.
 - An answer ends whichever referral is open. If a unit is answered and referred again while a second engineer is still looking at the first note, their answer ends the new referral unread.
 - The admin is trusted with everyone's passwords, and so could sign in as anyone.
 - The queues are meant for up to 3,000 open units with a few symptoms each, since listing one may read them all.
+- Shipped and scrapped units stay in memory.
+- `/healthz` doesn't show whether writes can be saved.
+- A copy of the data that's cut short may start without its latest work.
 
 ## What's proved, and what isn't
 Here a pass, a failure or a repair means one that was recorded and hasn't been withdrawn. A required test is one that isn't retired.
@@ -193,7 +201,7 @@ Many of these are also checked on every write, which saves nothing if a check fa
 - Results are recorded as they were given, with each symptom under its own test.
 - A repair that names no symptom is accepted only if its remedy is suggested. One that names a symptom is accepted only if that's outstanding, and its remedy isn't pending on it. That symptom's test is then due, and the unit isn't ready to ship until it has passed or been retired.
 - A repair is recorded against exactly the symptom that it names, if any, and the outstanding symptoms that its remedy treats and hasn't failed on. If one of them shows at the next run of its test, the remedy has failed on it.
-- A repair leaves every symptom outstanding. If it sends the unit to the testers, a repairer may claim it again.
+- A repair doesn't change which symptoms are outstanding. If it sends the unit to the testers, a repairer may claim it again.
 - A repair makes due just the tests that it invalidates.
 - A unit is shown with the right stage, spending, budget, due tests and faults. It shows a referral, with its note, exactly when its stage is `referred`.
 - Unless it's shipped, scrapped or withdrawn, a unit's suggestions have every remedy that isn't retired and treats a listed fault that it hasn't failed on. No remedy is suggested for a symptom that it has failed on, or that the catalog doesn't say it treats. Each suggestion's symptoms, retests, cost and need for approval are right.
