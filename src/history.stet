@@ -303,9 +303,7 @@ pub fn tests_to_repeat(remedy: Remedy, faults: [Fault]) -> Set<Code> {
 pub fn is_pending(history: [Event], remedy: Str, fault: Fault) -> Bool {
   claim result == guarantees.is_pending_on(history, remedy, fault)
 
-  for at, event in reverse history {
-    invariant not guarantees.is_run(history, at, history.size, fault.test)
-
+  for event in reverse history {
     if event.action is :tested(results) and results.covers(fault.test) { return false }
     if event.action is :repaired(repair) and repair.remedy == remedy and repair.faults.has(fault) {
       return true

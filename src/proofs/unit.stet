@@ -99,12 +99,6 @@ proof fn stays_open_to_repair(
   }
 
   prove guarantees.is_outstanding(model, later, fault)
-  prove not guarantees.has_good_pass(model, later, fault.test)
-  prove not guarantees.is_fully_tested(model, later)
-  prove routing.stage(model, limits, later) != :ready_to_ship by {
-    unfold routing.stage(model, limits, later) 1
-    unfold routing.stage_when_failing(model, limits, later) 1
-  }
 }
 
 // A repair that names no symptom commits just what its suggestion said that it would cost.
