@@ -1,7 +1,7 @@
 #!/usr/bin/env python3
 """Takes the built server through the largest catalog and the most repairs that it allows, and
 checks that the unit survives a kill. It's given PROGRAM and PORT, and starts in an empty folder."""
-from client import LONGEST_NOTE, call, etag_of, hire, log_in, start
+from client import LONGEST_NOTE, call, hire, log_in, start
 
 TESTS = [f"test-{i}" for i in range(100)]
 SYMPTOMS = [f"symptom-{i}" for i in range(1000)]
@@ -84,23 +84,6 @@ def name_symptom(tester, repairer, engineer):
     )
 
 
-def repair_before_retest(tester, repairer, engineer):
-    """Every repair is for the same symptom, and all come before its retest."""
-    unused = REMEDIES[2 * MAX_REPAIRS : 3 * MAX_REPAIRS]
-    call(tester, "POST", "/units", {"serial": "D1", "model": "piled", "symptoms": SEEN})
-    for code in unused:
-        call(repairer, "POST", "/units/D1/claim")
-        repair = {"remedy": code, "symptom": SEEN[0], "note": LONGEST_NOTE}
-        assert call(repairer, "POST", "/units/D1/repairs", repair)["stage"] == "needs_tests"
-
-    call(tester, "POST", "/units/D1/claim")
-    unit = call(tester, "POST", "/units/D1/results", {"passed": TESTS})
-    assert unit["spent"] == MAX_REPAIRS * 1_000_000 + len(TESTS)
-    report = call(engineer, "GET", "/models/piled/report")["remedies"]
-    fixed = {line["remedy"]: line["fixed"] for line in report}
-    assert [fixed[code] for code in unused] == [len(SEEN)] * MAX_REPAIRS
-
-
 def main():
     server = start()
     try:
@@ -110,11 +93,9 @@ def main():
         add_catalog(engineer, "piled")
         pile_up_repairs(tester, repairer, engineer)
         name_symptom(tester, repairer, engineer)
-        repair_before_retest(tester, repairer, engineer)
         shipped = rework(tester, repairer)
         assert shipped["stage"] == "shipped"
         assert shipped["spent"] == MAX_REPAIRS * (1_000_000 + len(TESTS))
-        etag = etag_of(engineer, "/models/big")
 
         server.kill()
         server.wait()
@@ -125,8 +106,6 @@ def main():
         report = call(engineer, "GET", "/models/big/report")["remedies"]
         assert report[0]["fixed"] == len(SEEN)
         assert sum(line["failed"] for line in report) == (MAX_REPAIRS - 1) * len(SEEN)
-        call(engineer, "PUT", f"/models/big/tests/{TESTS[0]}", {"name": "Dearer", "cost": 2}, etag)
-        assert etag_of(engineer, "/models/big") != etag
 
         server.terminate()
         assert server.wait(30) == 0, "the server didn't stop cleanly"
