@@ -1,26 +1,17 @@
 # Notes
 
-## Open questions
-None.
-
 ## Rules that must always hold
-1. A unit ships only when each required test has passed since the last repair that affects it, and hasn't failed since.
-2. A test that has passed isn't asked for again unless a repair affects it.
-3. A remedy that has failed on a unit's symptom is never suggested or accepted for that symptom again, even if the repairer names the symptom. It has failed if the unit gets it for a symptom that's named, or while a symptom that it treats is outstanding, and still shows that symptom at the next run of its test. It has also failed if the symptom comes back while the pass that cleared it still counts, whatever other repairs came between, except in results that an older build stored. It's never ruled out for a symptom that it hasn't failed on. Only a withdrawal undoes a failure.
-4. No unit costs more than its budget, and only an engineer can change that budget, by an approval that's kept in its history. A unit that's received again starts over with its model's budget and repair limit.
-5. No unit circles forever: it gets no more repairs than its limit, not counting those that were withdrawn, and only an engineer can change that limit or scrap it.
-6. A unit is at one bench at a time, and only the person who claimed it records work on it.
-7. Nothing ever leaves a unit's history, and an entry never changes except to be marked as withdrawn. Shipping and scrapping are final.
-8. The admin can dismiss anyone or change their role, however many units they hold.
-9. A referred unit is never claimed, worked on or shipped until an engineer has expressly answered its referral.
-10. A withdrawn entry counts for nothing. No unit ships on a withdrawn pass, and no remedy is credited, blamed or ruled out by a withdrawn entry.
-11. Only an engineer withdraws an entry.
-12. Neither a withdrawal nor a second arrival ends a referral, or reopens a unit that has been shipped or scrapped.
-13. After a repair that names a symptom, the unit doesn't ship until that symptom's test has passed or been retired.
-14. Naming a symptom never changes the catalog, and no remedy is suggested for a symptom that the catalog doesn't say it treats.
-15. However many repairs one symptom gets, the unit ships only after every required test that they disturbed has passed, and it never exceeds its budget or repair limit.
-16. An edit with a stale `If-Match`, or a shipment with unexpected fields, changes nothing.
-17. Once a new admin is added, no earlier one can do anything, and the service is never left without an admin.
+1. **Shipping.** A unit ships only when each required test has passed since the last repair that affects it, and hasn't failed since. That holds however many repairs one symptom gets, and a repair always affects the test of a symptom that it names.
+2. **Retests.** A test that has passed isn't asked for again unless a repair affects it.
+3. **Failed remedies.** A remedy that has failed on a unit's symptom is never suggested or accepted for that symptom again, even if the repairer names the symptom. It's never ruled out for a symptom that it hasn't failed on, and only a withdrawal undoes a failure. README.md says what counts as one, under "How a repair is judged".
+4. **Limits.** No unit costs more than its budget, or gets more repairs than its limit, so none circles forever. It gets both limits from its model at each arrival. Only an engineer can change them, by an approval that's kept in its history, or scrap the unit.
+5. **One bench.** A unit is at one bench at a time, and only the person who claimed it records work on it.
+6. **History.** Nothing ever leaves a unit's history, and an entry never changes except to be marked as withdrawn. Shipping and scrapping are final, and neither a withdrawal nor a second arrival undoes them.
+7. **Referrals.** A referred unit is never claimed, worked on or shipped until an engineer has expressly answered its referral. Neither a withdrawal nor a second arrival ends one.
+8. **Withdrawals.** Only an engineer withdraws an entry, and it then counts for nothing. No unit ships on a withdrawn pass, a withdrawn repair doesn't count toward the limit, and no remedy is credited, blamed or ruled out by a withdrawn entry.
+9. **Catalogs.** Only an engineer changes a catalog, so naming a symptom never does. Nothing in it is deleted, and a symptom stays with its test. No remedy is suggested for a symptom that the catalog doesn't say it treats.
+10. **Mistaken requests.** An edit with a stale `If-Match`, or a shipment with unexpected fields, changes nothing.
+11. **The admin.** The admin can dismiss anyone or change their role, however many units they hold, and nobody else can. Once a new admin is added, no earlier one can do anything, and the service is never left without an admin.
 
 ## Other rules
 **Tests**
