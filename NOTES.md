@@ -59,7 +59,7 @@
 **Withdrawals**
 - Only results and repairs can be withdrawn, and only the latest that still stands. A withdrawal can't be undone.
 - It refunds what the entry cost when it was recorded. The unit, the report, the rankings and the verdicts are then as if the entry had never been recorded, by today's catalog. Approved limits and referrals stay as they were.
-- A withdrawal is refused with 403 first, then 400, 404, `wrong_stage` and `not_latest`.
+- A withdrawal is refused with 403 first, then 400, 404, `wrong_stage` and `not_latest`. But a path that isn't spelled as a serial number, such as `/units/a1/withdraw`, gets 404 before any of those.
 - A unit whose arrival is withdrawn is at the stage `withdrawn`, even if it was referred. It still shows the model, `received_at` and limits that it last had. Results, repairs, shipping and referrals get `not_claimed`, as for a shipped unit.
 - A second arrival is checked and answered as a first one is, and shows in the history as a `tested` event. A referral that was never answered is then in force again.
 

@@ -102,7 +102,7 @@ That works for as long as the unit has an outstanding symptom, and it stays in t
 A `PUT` replaces the whole test or remedy, so one that's made from an older copy can undo another engineer's edit. `GET /models/:model` sends an `ETag`, which changes when that model's settings or catalog do, and survives a restart. Send it, with its quotes, as `If-Match` on a `PUT` of the model or of one of its tests, symptoms or remedies. If it no longer matches, the `PUT` gets 412 `stale_copy` and changes nothing, so read the catalog again and redo the edit. A `PUT` without that header isn't checked.
 
 ## Routes
-Bodies are JSON, and a field marked ? is optional. Money is in yuan, to two places. An error has a code in `error`, and a `message`. A write that's retried within a day under the same `Idempotency-Key` header is done once. The retry gets the first reply, or 409 `already_done` if that wasn't kept. Lists of people, models and queued units take `limit`, and `from`, which is the previous page's `next`.
+Bodies are JSON, and a field marked ? is optional. Money is in yuan, to two places. An error has a code in `error`, and a `message`. A write that's retried within a day under the same `Idempotency-Key` header is done once. The retry gets the first reply, or 409 `already_done` if that wasn't kept. Sessions are an exception. A login that's retried under the same key makes a second session, and a password change or a logout gets 401, since its first try ended the session. Lists of people, models and queued units take `limit`, and `from`, which is the previous page's `next`.
 
 | Who | Route | Body, or what it returns |
 |-|-|-|
