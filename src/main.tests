@@ -9,90 +9,10 @@ import ./catalog { Code, Model }
 import ./fixtures { cutter, engraver, marker }
 import ./plain_factory { Factory, ReportReply, Tagged, UnitReply }
 import ./plain_model { Step, Tag }
-
-fn with_server(scene: fn()) {
-  scenarios.run(main, settings: ["ADMIN_NAME=admin", "ADMIN_PASSWORD=admin password"], scene)
-}
-
-fn try_login(name: Str, password: Str) -> Reply {
-  anonymous().post("/login", json.object().put("name", name).put("password", password).finish())
-}
-
-fn log_in(name: Str) -> TestClient { as_user(name).with_login(try_login(name, "{name} password")) }
-
-fn new_person(name: Str, role: Str) -> Text {
-  json.object().put("name", name).put("password", "{name} password").put("role", role).finish()
-}
-
-fn hire(admin: TestClient, name: Str, role: Str) -> TestClient {
-  expect admin.post("/people", new_person(name, role)).status() == 201
-  log_in(name)
-}
-
-fn add_engraver(engineer: TestClient, code: Str) { add_model(engineer, code, engraver()) }
-
-// Returns the path and the body of each request that it takes to enter this catalog.
-fn catalog_parts(model: Model) -> List<(Text, Text)> {
-  var parts: List<(Text, Text)> = [("", json.encode(model.settings))]
-  for key, test in model.tests { parts.push(("/tests/{key}", json.encode(test))) }
-  for key, symptom in model.symptoms { parts.push(("/symptoms/{key}", json.encode(symptom))) }
-  for key, remedy in model.remedies { parts.push(("/remedies/{key}", json.encode(remedy))) }
-  parts
-}
-
-fn add_model(engineer: TestClient, code: Str, model: Model, already_sent: [(Text, Text)] = []) {
-  for (path, body) in catalog_parts(model).filter(part => not already_sent.has(part)) {
-    expect engineer.put("/models/{code}{path}", body).status() == 204
-  }
-}
-
-data Floor { admin: TestClient, tester: TestClient, repairer: TestClient, engineer: TestClient }
-
-// Runs a scene in a factory that has one person in each role, and makes the model "e40".
-fn with_floor(scene: fn(Floor)) {
-  with_server(() => {
-    admin = log_in("admin")
-    floor = Floor {
-      admin,
-      tester: hire(admin, "tao", "tester"),
-      repairer: hire(admin, "ren", "repairer"),
-      engineer: hire(admin, "en", "engineer"),
-    }
-
-    add_engraver(floor.engineer, "e40")
-    scene(floor)
-  })
-}
-
-fn receive(
-  tester: TestClient,
-  serial: Str,
-  passed: [Text],
-  symptoms: [Text],
-  model: Str = "e40",
-) -> Reply {
-  arrival = json.object().put("serial", serial).put("model", model)
-  tester.post("/units", arrival.put("passed", copy passed).put("symptoms", copy symptoms).finish())
-}
-
-fn claim_unit(worker: TestClient, serial: Str) -> Reply { worker.post("/units/{serial}/claim", "") }
-
-fn report(tester: TestClient, serial: Str, passed: [Text], symptoms: [Text] = []) -> Reply {
-  findings = json.object().put("passed", copy passed).put("symptoms", copy symptoms)
-  tester.post("/units/{serial}/results", findings.finish())
-}
-
-fn repair(repairer: TestClient, serial: Str, remedy: Str) -> Reply {
-  repairer.post("/units/{serial}/repairs", json.object().put("remedy", remedy).finish())
-}
-
-// Returns one field of each item of a list in a reply.
-fn column(reply: Reply, list: Str, field: Str) -> List<Text> {
-  List.filled_by(reply.int_at("{list}.size"), i => reply.text_at("{list}.{i}.{field}"))
-}
-
-fn Floor.queue(self, name: Str) -> List<Text> {
-  column(@engineer.get("/queues/{name}"), "items", "serial")
+import ./scenes/floor {
+  Floor, add_engraver, add_model, catalog_parts, claim_unit, column, hire, is_conflict, log_in,
+  new_person, receive, repair, repair_for, send_results, try_login, with_floor, with_server,
+  with_unit, withdraw,
 }
 
 // ## People
@@ -403,10 +323,10 @@ test "a unit that's claimed as its claimer's role changes ends up free" with sce
 test "a tester runs the tests that are due, and ships the unit" with scenarios {
   with_floor(floor => {
     _ = receive(floor.tester, "A1", ["motor"], [])
-    expect report(floor.tester, "A1", ["focus"]).text_at("error") == "not_claimed"
+    expect send_results(floor.tester, "A1", ["focus"]).text_at("error") == "not_claimed"
     expect claim_unit(floor.tester, "A1").json_at("due_tests") == `["focus","power"]`
     expect floor.tester.post("/units/A1/ship", "").status() == 409
-    expect report(floor.tester, "A1", ["focus", "power"]).json_at("spent") == "8.00"
+    expect send_results(floor.tester, "A1", ["focus", "power"]).json_at("spent") == "8.00"
     expect floor.queue("shipping") == ["A1"]
     expect floor.tester.post("/units/A1/ship", "").text_at("stage") == "shipped"
 
@@ -429,7 +349,7 @@ test "a repairer claims a unit with its remedies, and one that fails is dropped"
     expect repair(floor.repairer, "A1", "align").json_at("due_tests") == `["focus"]`
 
     _ = claim_unit(floor.tester, "A1")
-    _ = report(floor.tester, "A1", [], ["blurry"])
+    _ = send_results(floor.tester, "A1", [], ["blurry"])
     expect column(claim_unit(floor.repairer, "A1"), "suggestions", "remedy") == ["lens"]
     expect repair(floor.repairer, "A1", "align").text_at("error") == "not_suggested"
   })
@@ -510,7 +430,7 @@ test "a hopeless unit is referred for scrapping, and an engineer decides" with s
     _ = claim_unit(floor.repairer, "A1")
     _ = repair(floor.repairer, "A1", "belt")
     _ = claim_unit(floor.tester, "A1")
-    expect report(floor.tester, "A1", [], ["stalls"]).text_at("stage") == "no_remedy_left"
+    expect send_results(floor.tester, "A1", [], ["stalls"]).text_at("stage") == "no_remedy_left"
     expect floor.queue("scrap") == ["A1"] and floor.queue("repair").is_empty()
 
     reason = `{"note":"The frame is bent."}`
@@ -531,9 +451,9 @@ fn Floor.try_on_blur(self, serial: Str, remedy: Str, does_work: Bool) {
   _ = repair(@repairer, serial, remedy)
   _ = claim_unit(@tester, serial)
   retest = if does_work {
-    report(@tester, serial, ["focus"])
+    send_results(@tester, serial, ["focus"])
   } else {
-    report(@tester, serial, [], ["blurry"])
+    send_results(@tester, serial, [], ["blurry"])
   }
 
   expect retest.status() == 200
@@ -579,43 +499,8 @@ test "the report says which remedies work, at the prices that were paid" with sc
 
 // ## Several repairs before one retest
 
-// Runs a scene in which the unit "C1", of the model "c60", has come in with these results.
-fn with_unit(model: Model, passed: [Text], symptoms: [Text], scene: fn(Floor)) {
-  with_floor(floor => {
-    add_model(floor.engineer, "c60", model)
-    expect receive(floor.tester, "C1", passed, symptoms, "c60").status() == 201
-    scene(floor)
-  })
-}
-
 fn with_cutter(passed: [Text], symptoms: [Text], scene: fn(Floor)) {
   with_unit(cutter(), passed, symptoms, scene)
-}
-
-fn Floor.apply(self, remedies: [Text]) {
-  _ = claim_unit(@repairer, "C1")
-  for remedy in remedies { expect repair(@repairer, "C1", remedy).status() == 200 }
-}
-
-fn Floor.retest(self, passed: [Text], symptoms: [Text]) -> Reply {
-  _ = claim_unit(@tester, "C1")
-  report(@tester, "C1", passed, symptoms)
-}
-
-// Returns each count in the report that isn't zero, as in "tube weak: 1 fixed".
-fn Floor.uses(self) -> List<Text> {
-  found = @engineer.get("/models/c60/report")
-  var uses = List<Text>()
-  for i, remedy in column(found, "remedies", "remedy") {
-    for j, symptom in column(found, "remedies.{i}.symptoms", "symptom") {
-      for outcome in ["fixed", "failed", "pending"] {
-        count = found.int_at("remedies.{i}.symptoms.{j}.{outcome}")
-        if count != 0 { uses.push("{remedy} {symptom}: {count} {outcome}") }
-      }
-    }
-  }
-
-  uses.sorted()
 }
 
 test "a remedy fails on a symptom whose test an earlier repair had made due" with scenarios {
@@ -801,8 +686,6 @@ fn with_smoke(scene: fn(Floor)) {
   })
 }
 
-fn Floor.approve(self, body: Str) -> Reply { @engineer.post("/units/C1/approve", body) }
-
 fn Floor.expect_referred_for_smoke(self) {
   (unit, queue) = (@tester.get("/units/C1"), @engineer.get("/queues/approval"))
   expect unit.text_at("stage") == "referred" and unit.json_at("referral") == smoke
@@ -871,23 +754,6 @@ test "an answer that's refused leaves the unit referred" with scenarios {
 
 // Runs a scene in which a unit has come in blurry, with its power test passed.
 fn with_blur(scene: fn(Floor)) { with_unit(fixtures.etcher(), ["power"], ["blurry"], scene) }
-
-fn withdraw(caller: TestClient, serial: Str, entry: Int) -> Reply {
-  mistake = json.object().put("entry", entry).put("note", "A slip.")
-  caller.post("/units/{serial}/withdraw", mistake.finish())
-}
-
-fn Floor.withdraw(self, entry: Int) -> Reply { withdraw(@engineer, "C1", entry) }
-
-fn is_conflict(reply: Reply, code: Str) -> Bool {
-  reply.status() == 409 and reply.text_at("error") == code
-}
-
-// Returns one field of each event in the unit's history, as JSON.
-fn Floor.history(self, field: Str) -> List<Text> {
-  history = @tester.get("/units/C1/history")
-  List.filled_by(history.int_at("events.size"), i => history.json_at("events.{i}.{field}"))
-}
 
 test "a wrong remedy is withdrawn, and the right one makes its own tests due" with scenarios {
   with_blur(floor => {
@@ -1041,7 +907,7 @@ test "a unit whose arrival is withdrawn can be read, and nothing else" with scen
       expect is_conflict(refused, "wrong_stage")
     }
 
-    expect is_conflict(report(floor.tester, "C1", ["focus"]), "not_claimed")
+    expect is_conflict(send_results(floor.tester, "C1", ["focus"]), "not_claimed")
     expect floor.history("is_withdrawn") == ["true", "false", "false", "false"]
   })
 }
@@ -1136,29 +1002,9 @@ fn with_slack_belt(scene: fn(Floor)) {
   with_unit(fixtures.plotter(), ["motor", "power"], ["blurry"], scene)
 }
 
-fn repair_for(repairer: TestClient, serial: Str, remedy: Str, symptom: Str) -> Reply {
-  body = json.object().put("remedy", remedy).put("symptom", symptom)
-  repairer.post("/units/{serial}/repairs", body.finish())
-}
-
-fn Floor.apply_for(self, remedy: Str, symptom: Str) -> Reply {
-  _ = claim_unit(@repairer, "C1")
-  repair_for(@repairer, "C1", remedy, symptom)
-}
-
 // Returns the symptoms that the repair at this position in the history was used on.
 fn Floor.used_on(self, at: Int) -> List<Text> {
   column(@tester.get("/units/C1/history"), "events.{at}.faults", "symptom")
-}
-
-// Returns a remedy's totals in the report, and the symptoms that it has lines for.
-fn Floor.totals(self, remedy: Text) -> Text {
-  found = @engineer.get("/models/c60/report")
-  at = column(found, "remedies", "remedy").find(remedy) else panic("every remedy has a line")
-  totals = ["fixed", "failed", "pending", "spent"].map(
-    name => "{found.json_at("remedies.{at}.{name}")} {name}"
-  )
-  "{totals.join(", ")}; {column(found, "remedies.{at}.symptoms", "symptom").join(", ")}"
 }
 
 test "a remedy that isn't suggested is recorded for a symptom that's named" with scenarios {
@@ -1602,7 +1448,7 @@ fn Floor.send_step(self, unit: Tagged, step: Step) -> Reply {
   }
 
   match step {
-    :report(passed, seen) => report(worker, unit.serial, passed, seen)
+    :report(passed, seen) => send_results(worker, unit.serial, passed, seen)
     :repair(remedy, none) => repair(worker, unit.serial, remedy)
     :repair(remedy, some(symptom)) => repair_for(worker, unit.serial, remedy, symptom)
     :refer(_) => worker.post("{path}/refer", `{"note":"Please look."}`)
@@ -1880,7 +1726,7 @@ fn set_up_units(floor: Floor, model: Str) {
   _ = claim_unit(repairer, serial)
   _ = repair(repairer, serial, "align")
   _ = claim_unit(tester, serial)
-  _ = report(tester, serial, ["focus"])
+  _ = send_results(tester, serial, ["focus"])
   expect tester.post("/units/{serial}/ship", "").status() == 200
 
   _ = receive(tester, "{serial}-1", ["motor", "power"], [], model)
