@@ -6,12 +6,12 @@ import server/access_test { Customer }
 import server/request_search
 import server/scenarios { Reply, TestClient, anonymous, as_user, kill, start, wait }
 import ./catalog { Code, Model }
-import ./fixtures { cutter, engraver, marker }
+import ./fixtures { engraver, overlapping_engraver, retired, simple_engraver }
 import ./plain_factory { Factory, ReportReply, Tagged, UnitReply }
 import ./plain_model { Step, Tag }
 import ./scenes/floor {
-  Floor, add_engraver, add_model, catalog_parts, claim_unit, column, hire, is_conflict, log_in,
-  new_person, receive, repair, repair_for, send_results, try_login, with_floor, with_server,
+  Floor, add_model, catalog_parts, claim_unit, column, hire, is_conflict, log_in, new_person,
+  receive, repair, repair_for, send_results, try_login, with_blurry_unit, with_floor, with_server,
   with_unit, withdraw,
 }
 
@@ -72,14 +72,14 @@ fn restart_with_admin(name: Str) {
 }
 
 test "a new admin shuts out the old one for good, and the workers carry on" with scenarios {
-  with_slack_belt(floor => {
-    _ = claim_unit(floor.repairer, "C1")
+  with_blurry_unit(floor => {
+    _ = claim_unit(floor.repairer, "A1")
     restart_with_admin("boss")
     expect floor.admin.get("/people").status() == 401
     expect try_login("admin", "admin password").status() == 403
     boss = log_in("boss")
     _ = hire(boss, "tian", "tester")
-    expect repair(floor.repairer, "C1", "clean").status() == 200
+    expect repair(floor.repairer, "A1", "clean").status() == 200
 
     for name in ["admin", "ren"] {
       restart_with_admin(name)
@@ -475,7 +475,7 @@ test "what happened to earlier units reorders the suggestions for the next" with
 
 test "the report says which remedies work, at the prices that were paid" with scenarios {
   with_floor(floor => {
-    add_engraver(floor.engineer, "e60")
+    add_model(floor.engineer, "e60", engraver())
     for i in 0..4 { floor.try_on_blur("A{i}", "align", does_work: i == 0) }
     floor.try_on_blur("B", "lens", does_work: true)
     _ = claim_unit(floor.repairer, "A1")
@@ -499,36 +499,31 @@ test "the report says which remedies work, at the prices that were paid" with sc
 
 // ## Several repairs before one retest
 
-fn with_cutter(passed: [Text], symptoms: [Text], scene: fn(Floor)) {
-  with_unit(cutter(), passed, symptoms, scene)
-}
-
 test "a remedy fails on a symptom whose test an earlier repair had made due" with scenarios {
-  with_cutter([], ["blurry", "weak"], floor => {
+  with_unit(overlapping_engraver(), ["motor"], ["blurry", "weak"], floor => {
     floor.apply(["clean", "tube"])
     unit = floor.retest(["power"], ["blurry"])
     expect unit.text_at("stage") == "needs_repair" and unit.json_at("spent") == "312.00"
     expect column(unit, "suggestions", "remedy") == ["lens"]
 
-    _ = claim_unit(floor.repairer, "C1")
-    refused = repair(floor.repairer, "C1", "tube")
+    _ = claim_unit(floor.repairer, "A1")
+    refused = repair(floor.repairer, "A1", "tube")
     expect refused.status() == 409 and refused.text_at("error") == "not_suggested"
     expect floor.uses() == ["clean blurry: 1 failed", "tube blurry: 1 failed", "tube weak: 1 fixed"]
-    found = floor.engineer.get("/models/c60/report")
+    found = floor.engineer.get("/models/e40/report")
     expect found.text_at("remedies.0.remedy") == "tube"
     expect found.json_at("remedies.0.spent") == "300.00"
 
     // The next unit's ranking knows of that failure.
-    next = receive(floor.tester, "C2", ["power"], ["blurry"], "c60")
+    next = receive(floor.tester, "A2", ["motor", "power"], ["blurry"])
     expect next.text_at("suggestions.2.remedy") == "tube"
     expect next.int_at("suggestions.2.record.failed") == 1
   })
 }
 
 test "a unit is hopeless once its last remedies have failed at the same retest" with scenarios {
-  with_cutter([], ["blurry", "weak"], floor => {
-    lens = catalog.Remedy { ..fixtures.remedy(60, ["blurry"], ["focus"]), is_retired: true }
-    expect floor.engineer.put("/models/c60/remedies/lens", json.encode(lens)).status() == 204
+  with_unit(overlapping_engraver(), ["motor"], ["blurry", "weak"], floor => {
+    floor.put_remedy("lens", retired(fixtures.remedy(60, ["blurry"], ["focus"])))
     floor.apply(["clean", "tube"])
     unit = floor.retest(["power"], ["blurry"])
     expect unit.text_at("stage") == "no_remedy_left" and unit.json_at("suggestions") == "[]"
@@ -536,9 +531,9 @@ test "a unit is hopeless once its last remedies have failed at the same retest" 
 }
 
 test "every repair that was used on a symptom is credited when its test passes" with scenarios {
-  with_cutter([], ["blurry", "weak"], floor => {
+  with_unit(overlapping_engraver(), ["motor"], ["blurry", "weak"], floor => {
     floor.apply(["clean", "tube"])
-    history = floor.engineer.get("/units/C1/history")
+    history = floor.engineer.get("/units/A1/history")
     expect column(history, "events.2.faults", "symptom") == ["blurry", "weak"]
     expect floor.uses()
       == ["clean blurry: 1 pending", "tube blurry: 1 pending", "tube weak: 1 pending"]
@@ -550,9 +545,9 @@ test "every repair that was used on a symptom is credited when its test passes" 
 }
 
 test "a symptom whose test is due isn't listed, but a remedy can still fail on it" with scenarios {
-  with_cutter([], ["blurry", "doubled", "weak"], floor => {
-    floor.apply(["belt"])
-    waiting = floor.repairer.get("/units/C1")
+  with_unit(overlapping_engraver(), ["motor"], ["blurry", "doubled", "weak"], floor => {
+    floor.apply(["align"])
+    waiting = floor.repairer.get("/units/A1")
     expect column(waiting, "faults", "symptom") == ["weak"]
     expect column(waiting, "suggestions", "remedy") == ["tube"]
     expect waiting.json_at("suggestions.0.symptoms") == `["weak"]`
@@ -567,7 +562,7 @@ test "a symptom whose test is due isn't listed, but a remedy can still fail on i
 }
 
 test "a symptom that first shows after a repair isn't held against it" with scenarios {
-  with_cutter(["focus"], ["weak"], floor => {
+  with_unit(overlapping_engraver(), ["focus", "motor"], ["weak"], floor => {
     floor.apply(["tube"])
     unit = floor.retest(["power"], ["blurry"])
     expect column(unit, "suggestions", "remedy") == ["clean", "lens", "tube"]
@@ -576,7 +571,7 @@ test "a symptom that first shows after a repair isn't held against it" with scen
 }
 
 test "a symptom that was cleared before a repair isn't held against it" with scenarios {
-  with_cutter([], ["blurry"], floor => {
+  with_unit(overlapping_engraver(), ["motor"], ["blurry"], floor => {
     floor.apply(["clean"])
     expect floor.retest(["focus"], ["weak"]).status() == 200
     floor.apply(["tube"])
@@ -588,87 +583,86 @@ test "a symptom that was cleared before a repair isn't held against it" with sce
 
 // ## A symptom that comes back
 
-// Runs a scene in which a lens has cleared a blur, and the unit now stalls.
-fn with_cleared_blur(scene: fn(Floor)) {
-  with_unit(marker(), [], ["blurry"], floor => {
-    floor.apply(["lens"])
+// Runs a scene in which cleaning has cleared a blur, and the same retest has shown a stall.
+fn with_stall_after_cleaning(scene: fn(Floor)) {
+  with_unit(simple_engraver(), ["power"], ["blurry"], floor => {
+    floor.apply(["clean"])
     expect floor.retest(["focus"], ["stalls"]).status() == 200
     scene(floor)
   })
 }
 
 fn Floor.have_belt_invalidate(self, tests: [Code]) {
-  belt = fixtures.remedy(20, ["stalls"], tests)
-  expect @engineer.put("/models/c60/remedies/belt", json.encode(belt)).status() == 204
+  @put_remedy("belt", fixtures.remedy(10, ["stalls"], tests))
 }
 
-fn Floor.expect_lens_failed(self) {
-  unit = @repairer.get("/units/C1")
-  expect unit.text_at("stage") == "needs_repair" and unit.json_at("spent") == "101.00"
-  expect column(unit, "suggestions", "remedy") == ["align"]
-  expect unit.json_at("suggestions.0.expected_cost") == "310.00"
-  expect @uses() == ["belt stalls: 1 fixed", "lens blurry: 1 failed"]
+fn Floor.expect_cleaning_failed(self) {
+  unit = @repairer.get("/units/A1")
+  expect unit.text_at("stage") == "needs_repair" and unit.json_at("spent") == "35.00"
+  expect column(unit, "suggestions", "remedy") == ["lens"]
+  expect unit.json_at("suggestions.0.expected_cost") == "130.00"
+  expect @uses() == ["belt stalls: 1 fixed", "clean blurry: 1 failed"]
 }
 
-fn Floor.expect_lens_excused(self) {
-  unit = @repairer.get("/units/C1")
-  expect unit.text_at("stage") == "needs_repair" and unit.json_at("spent") == "106.00"
-  expect column(unit, "suggestions", "remedy") == ["lens", "align"]
-  expect unit.json_at("suggestions.0.expected_cost") == "97.50"
-  expect unit.json_at("suggestions.1.expected_cost") == "310.00"
-  expect @uses() == ["belt stalls: 1 fixed", "lens blurry: 1 fixed"]
+fn Floor.expect_cleaning_excused(self) {
+  unit = @repairer.get("/units/A1")
+  expect unit.text_at("stage") == "needs_repair" and unit.json_at("spent") == "40.00"
+  expect column(unit, "suggestions", "remedy") == ["clean", "lens"]
+  expect unit.json_at("suggestions.0.expected_cost") == "13.50"
+  expect unit.json_at("suggestions.1.expected_cost") == "130.00"
+  expect @uses() == ["belt stalls: 1 fixed", "clean blurry: 1 fixed"]
 }
 
 test "an unrelated repair doesn't excuse a remedy, and nor does a later edit" with scenarios {
-  with_cleared_blur(floor => {
+  with_stall_after_cleaning(floor => {
     floor.apply(["belt"])
     _ = floor.retest(["motor"], ["blurry"])
-    floor.expect_lens_failed()
+    floor.expect_cleaning_failed()
 
     floor.have_belt_invalidate(["motor", "focus"])
-    floor.expect_lens_failed()
-    _ = claim_unit(floor.repairer, "C1")
-    refused = repair(floor.repairer, "C1", "lens")
+    floor.expect_cleaning_failed()
+    _ = claim_unit(floor.repairer, "A1")
+    refused = repair(floor.repairer, "A1", "clean")
     expect refused.status() == 409 and refused.text_at("error") == "not_suggested"
 
     kill()
     start([])
-    floor.expect_lens_failed()
+    floor.expect_cleaning_failed()
   })
 }
 
 test "a repair that disturbs the test excuses the remedy" with scenarios {
-  with_cleared_blur(floor => {
+  with_stall_after_cleaning(floor => {
     floor.have_belt_invalidate(["motor", "focus"])
     floor.apply(["belt"])
     _ = floor.retest(["motor"], ["blurry"])
-    floor.expect_lens_excused()
+    floor.expect_cleaning_excused()
   })
 }
 
 test "a remedy stays excused if the edit that made its test due is taken back" with scenarios {
-  with_cleared_blur(floor => {
+  with_stall_after_cleaning(floor => {
     floor.apply(["belt"])
     floor.have_belt_invalidate(["motor", "focus"])
     _ = floor.retest(["motor"], ["blurry"])
     floor.have_belt_invalidate(["motor"])
-    floor.expect_lens_excused()
+    floor.expect_cleaning_excused()
 
     kill()
     start([])
-    floor.expect_lens_excused()
+    floor.expect_cleaning_excused()
   })
 }
 
 test "a test that was due for a while excuses the remedy only if it was run then" with scenarios {
-  with_cleared_blur(floor => {
+  with_stall_after_cleaning(floor => {
     is_run_while_due = each(false, true)
     floor.apply(["belt"])
     floor.have_belt_invalidate(["motor", "focus"])
     if is_run_while_due { expect floor.retest(["focus"], []).status() == 200 }
     floor.have_belt_invalidate(["motor"])
     _ = floor.retest(["motor"], ["blurry"])
-    if is_run_while_due { floor.expect_lens_excused() } else { floor.expect_lens_failed() }
+    if is_run_while_due { floor.expect_cleaning_excused() } else { floor.expect_cleaning_failed() }
   })
 }
 
@@ -677,30 +671,30 @@ test "a test that was due for a while excuses the remedy only if it was run then
 const smoke = `{"by":"tao","note":"smoke from the supply"}`
 
 // Runs a scene in which a unit that has passed its tests has been referred for smoke.
-fn with_smoke(scene: fn(Floor)) {
-  with_unit(marker(), ["focus", "motor"], [], floor => {
-    expect claim_unit(floor.tester, "C1").json_at("referral") == "null"
-    referred = floor.tester.post("/units/C1/refer", `{"note":"smoke from the supply"}`)
+fn with_referred_unit(scene: fn(Floor)) {
+  with_unit(simple_engraver(), ["focus", "motor", "power"], [], floor => {
+    expect claim_unit(floor.tester, "A1").json_at("referral") == "null"
+    referred = floor.tester.post("/units/A1/refer", `{"note":"smoke from the supply"}`)
     expect referred.json_at("referral") == smoke
     scene(floor)
   })
 }
 
 fn Floor.expect_referred_for_smoke(self) {
-  (unit, queue) = (@tester.get("/units/C1"), @engineer.get("/queues/approval"))
+  (unit, queue) = (@tester.get("/units/A1"), @engineer.get("/queues/approval"))
   expect unit.text_at("stage") == "referred" and unit.json_at("referral") == smoke
   expect queue.text_at("items.0.stage") == "referred" and queue.json_at("items.0.referral") == smoke
 }
 
 test "a referred unit shows who referred it and why, until it's scrapped" with scenarios {
-  with_smoke(floor => {
+  with_referred_unit(floor => {
     floor.expect_referred_for_smoke()
-    expect floor.engineer.post("/units/C1/scrap", `{"note":""}`).json_at("referral") == "null"
+    expect floor.engineer.post("/units/A1/scrap", `{"note":""}`).json_at("referral") == "null"
   })
 }
 
 test "a unit stays referred when only its limits change" with scenarios {
-  with_smoke(floor => {
+  with_referred_unit(floor => {
     unit = floor.approve(each(`{"budget":600}`, `{"budget":600,"answers_referral":false}`))
     expect unit.text_at("stage") == "referred" and unit.json_at("budget") == "600.00"
     expect unit.json_at("referral") == smoke
@@ -708,72 +702,70 @@ test "a unit stays referred when only its limits change" with scenarios {
     kill()
     start([])
     floor.expect_referred_for_smoke()
-    expect floor.queue("approval") == ["C1"] and floor.queue("shipping").is_empty()
-    expect floor.tester.get("/units/C1").json_at("budget") == "600.00"
-    expect claim_unit(floor.tester, "C1").status() == 409
-    expect floor.tester.post("/units/C1/ship", "").status() == 409
-    expect floor.engineer.post("/units/C1/scrap", `{"note":""}`).text_at("stage") == "scrapped"
+    expect floor.queue("approval") == ["A1"] and floor.queue("shipping").is_empty()
+    expect floor.tester.get("/units/A1").json_at("budget") == "600.00"
+    expect claim_unit(floor.tester, "A1").status() == 409
+    expect floor.tester.post("/units/A1/ship", "").status() == 409
+    expect floor.engineer.post("/units/A1/scrap", `{"note":""}`).text_at("stage") == "scrapped"
   })
 }
 
 test "a referral ends when an engineer answers it, which they can do only once" with scenarios {
-  with_smoke(floor => {
+  with_referred_unit(floor => {
     _ = floor.approve(`{"budget":600}`)
     unit = floor.approve(`{"answers_referral":true}`)
     expect unit.text_at("stage") == "ready_to_ship" and unit.json_at("budget") == "600.00"
     expect unit.json_at("referral") == "null"
     expect floor.tester.get("/queues/shipping").json_at("items.0.referral") == "null"
-    history = floor.tester.get("/units/C1/history")
+    history = floor.tester.get("/units/A1/history")
     expect history.json_at("events.2.answers_referral") == "false"
     expect history.json_at("events.3.answers_referral") == "true"
 
     refused = floor.approve(`{"answers_referral":true,"budget":700}`)
     expect refused.status() == 409 and refused.text_at("error") == "not_referred"
-    expect floor.tester.get("/units/C1").json_at("budget") == "600.00"
-    expect floor.tester.get("/units/C1/history").body == history.body
+    expect floor.tester.get("/units/A1").json_at("budget") == "600.00"
+    expect floor.tester.get("/units/A1/history").body == history.body
   })
 }
 
 test "an answer that's refused leaves the unit referred" with scenarios {
-  with_cleared_blur(floor => {
-    _ = claim_unit(floor.repairer, "C1")
-    _ = floor.repairer.post("/units/C1/refer", `{"note":"The rail is bent."}`)
-    history = floor.tester.get("/units/C1/history")
+  with_unit(simple_engraver(), ["power"], ["blurry", "stalls"], floor => {
+    floor.apply(["clean"])
+    _ = floor.repairer.post("/units/A1/refer", `{"note":"The rail is bent."}`)
+    history = floor.tester.get("/units/A1/history")
     expect floor.approve(`{"answers_referral":true,"budget":1}`).text_at("error") == "already_used"
     expect floor.approve(`{"answers_referral":"yes"}`).status() == 400
-    expect floor.repairer.post("/units/C1/approve", `{"answers_referral":true}`).status() == 403
-    expect floor.queue("approval") == ["C1"]
-    expect floor.tester.get("/units/C1/history").body == history.body
+    expect floor.repairer.post("/units/A1/approve", `{"answers_referral":true}`).status() == 403
+    expect floor.queue("approval") == ["A1"]
+    expect floor.tester.get("/units/A1/history").body == history.body
 
-    _ = floor.engineer.post("/units/C1/scrap", `{"note":""}`)
+    _ = floor.engineer.post("/units/A1/scrap", `{"note":""}`)
     expect floor.approve(`{"answers_referral":true}`).text_at("error") == "wrong_stage"
   })
 }
 
 // ## Withdrawing an entry
 
-// Runs a scene in which a unit has come in blurry, with its power test passed.
-fn with_blur(scene: fn(Floor)) { with_unit(fixtures.etcher(), ["power"], ["blurry"], scene) }
-
 test "a wrong remedy is withdrawn, and the right one makes its own tests due" with scenarios {
-  with_blur(floor => {
-    unused = floor.engineer.get("/models/c60/report")
+  with_blurry_unit(floor => {
+    floor.put_remedy("align", fixtures.remedy(15, ["blurry"], ["focus", "power"]))
+    unused = floor.engineer.get("/models/e40/report")
     floor.apply(["clean"])
-    entered = floor.tester.get("/units/C1/history").json_at("events.1")
-    _ = claim_unit(floor.tester, "C1")
+    entered = floor.tester.get("/units/A1/history").json_at("events.1")
+    _ = claim_unit(floor.tester, "A1")
     wait(1h)
     unit = floor.withdraw(2)
     expect unit.text_at("stage") == "needs_repair" and unit.json_at("claimed_by") == "null"
     expect unit.json_at("spent") == "0.00" and unit.int_at("repairs") == 0
     expect unit.json_at("due_tests") == "[]"
-    expect column(unit, "suggestions", "remedy") == ["clean", "align"]
+    expect column(unit, "suggestions", "remedy") == ["clean", "align", "lens"]
     expect unit.json_at("suggestions.0.expected_cost") == "18.00"
     expect unit.json_at("suggestions.1.expected_cost") == "64.00"
-    expect floor.engineer.get("/models/c60/report").body == unused.body
+    expect floor.engineer.get("/models/e40/report").body == unused.body
 
     expect floor.history("cost") == ["0.00", "4.00", "-4.00"]
     expect floor.history("is_withdrawn") == ["false", "true", "false"]
-    history = floor.tester.get("/units/C1/history")
+    history = floor.tester.get("/units/A1/history")
     expect history.json_at("events.1")
       == entered.replace(`"is_withdrawn":false`, `"is_withdrawn":true`)
     expect history.text_at("events.2.type") == "withdrawn" and history.int_at("events.2.entry") == 2
@@ -781,18 +773,17 @@ test "a wrong remedy is withdrawn, and the right one makes its own tests due" wi
     expect history.text_at("events.2.at").starts_with("2027-03-01T10")
 
     floor.apply(["align"])
-    repaired = floor.tester.get("/units/C1")
+    repaired = floor.tester.get("/units/A1")
     expect repaired.json_at("spent") == "15.00"
     expect repaired.json_at("due_tests") == `["focus","power"]`
   })
 }
 
 test "a false symptom is withdrawn, and its remedy is judged afresh" with scenarios {
-  with_blur(floor => {
+  with_blurry_unit(floor => {
     floor.apply(["clean"])
     failed = floor.retest([], ["blurry"])
-    expect failed.json_at("spent") == "9.00"
-      and column(failed, "suggestions", "remedy") == ["align"]
+    expect failed.json_at("spent") == "9.00" and column(failed, "suggestions", "remedy") == ["lens"]
     expect is_conflict(floor.withdraw(2), "not_latest")
 
     unit = floor.withdraw(3)
@@ -808,7 +799,7 @@ test "a false symptom is withdrawn, and its remedy is judged afresh" with scenar
 }
 
 test "no unit ships on a withdrawn pass" with scenarios {
-  with_blur(floor => {
+  with_blurry_unit(floor => {
     floor.apply(["clean"])
     expect floor.retest(["focus"], []).text_at("claimed_by") == "tao"
     unit = floor.withdraw(3)
@@ -816,14 +807,14 @@ test "no unit ships on a withdrawn pass" with scenarios {
 
     kill()
     start([])
-    expect floor.tester.get("/units/C1").body == unit.body
-    expect claim_unit(floor.tester, "C1").status() == 200
-    expect is_conflict(floor.tester.post("/units/C1/ship", ""), "wrong_stage")
+    expect floor.tester.get("/units/A1").body == unit.body
+    expect claim_unit(floor.tester, "A1").status() == 200
+    expect is_conflict(floor.tester.post("/units/A1/ship", ""), "wrong_stage")
   })
 }
 
 test "a pass counts again once the symptom that overturned it is withdrawn" with scenarios {
-  with_blur(floor => {
+  with_blurry_unit(floor => {
     floor.apply(["clean"])
     _ = floor.retest(["focus"], [])
     _ = floor.retest([], ["blurry"])
@@ -832,14 +823,14 @@ test "a pass counts again once the symptom that overturned it is withdrawn" with
     unit = floor.withdraw(4)
     expect unit.text_at("stage") == "ready_to_ship" and unit.json_at("spent") == "9.00"
     expect floor.uses() == ["clean blurry: 1 fixed"]
-    _ = claim_unit(floor.tester, "C1")
-    expect floor.tester.post("/units/C1/ship", "").text_at("stage") == "shipped"
+    _ = claim_unit(floor.tester, "A1")
+    expect floor.tester.post("/units/A1/ship", "").text_at("stage") == "shipped"
     expect is_conflict(floor.withdraw(3), "wrong_stage")
   })
 }
 
 test "withdrawals give back a repair, and leave approved limits alone" with scenarios {
-  with_blur(floor => {
+  with_blurry_unit(floor => {
     _ = floor.approve(`{"budget":300,"max_repairs":1}`)
     floor.apply(["clean"])
     expect floor.retest([], ["blurry"]).text_at("stage") == "too_many_repairs"
@@ -853,10 +844,10 @@ test "withdrawals give back a repair, and leave approved limits alone" with scen
 }
 
 test "a withdrawal doesn't end a referral" with scenarios {
-  with_blur(floor => {
+  with_blurry_unit(floor => {
     floor.apply(["clean"])
-    _ = claim_unit(floor.tester, "C1")
-    _ = floor.tester.post("/units/C1/refer", `{"note":"wrong remedy"}`)
+    _ = claim_unit(floor.tester, "A1")
+    _ = floor.tester.post("/units/A1/refer", `{"note":"wrong remedy"}`)
     unit = floor.withdraw(2)
     expect unit.json_at("spent") == "0.00" and unit.text_at("stage") == "referred"
     expect unit.json_at("referral") == `{"by":"tao","note":"wrong remedy"}`
@@ -866,48 +857,47 @@ test "a withdrawal doesn't end a referral" with scenarios {
 
 test "a withdrawal refunds the price that was paid, and then today's catalog applies"
     with scenarios {
-  with_blur(floor => {
+  with_blurry_unit(floor => {
     floor.apply(["clean"])
-    dearer = fixtures.remedy(40, ["blurry"], ["focus"])
-    _ = floor.engineer.put("/models/c60/remedies/clean", json.encode(dearer))
+    floor.put_remedy("clean", fixtures.remedy(70, ["blurry"], ["focus"]))
     unit = floor.withdraw(2)
     expect unit.json_at("spent") == "0.00" and floor.history("cost")[2] == "-4.00"
-    expect column(unit, "suggestions", "remedy") == ["align", "clean"]
+    expect column(unit, "suggestions", "remedy") == ["lens", "clean"]
   })
 }
 
 // Runs a scene in which a unit was given a budget and referred, and its arrival was then withdrawn.
-fn with_wrong_model(scene: fn(Floor)) {
-  with_blur(floor => {
+fn with_withdrawn_arrival(scene: fn(Floor)) {
+  with_blurry_unit(floor => {
     _ = floor.approve(`{"budget":600}`)
-    _ = claim_unit(floor.repairer, "C1")
-    _ = floor.repairer.post("/units/C1/refer", `{"note":"this is an E60"}`)
+    _ = claim_unit(floor.repairer, "A1")
+    _ = floor.repairer.post("/units/A1/refer", `{"note":"this is an E60"}`)
     expect floor.withdraw(1).text_at("stage") == "withdrawn"
     scene(floor)
   })
 }
 
 test "a unit whose arrival is withdrawn can be read, and nothing else" with scenarios {
-  with_wrong_model(floor => {
+  with_withdrawn_arrival(floor => {
     kill()
     start([])
-    unit = floor.tester.get("/units/C1")
+    unit = floor.tester.get("/units/A1")
     expect unit.text_at("stage") == "withdrawn" and unit.json_at("referral") == "null"
     for list in ["due_tests", "faults", "suggestions"] { expect unit.json_at(list) == "[]" }
     for name in plain_factory.queues { expect floor.queue(name).is_empty() }
 
     for refused in [
-      claim_unit(floor.tester, "C1"),
-      claim_unit(floor.repairer, "C1"),
+      claim_unit(floor.tester, "A1"),
+      claim_unit(floor.repairer, "A1"),
       floor.approve(`{"budget":700}`),
       floor.approve(`{"answers_referral":true}`),
-      floor.engineer.post("/units/C1/scrap", `{"note":""}`),
+      floor.engineer.post("/units/A1/scrap", `{"note":""}`),
       floor.withdraw(1),
     ] {
       expect is_conflict(refused, "wrong_stage")
     }
 
-    expect is_conflict(send_results(floor.tester, "C1", ["focus"]), "not_claimed")
+    expect is_conflict(send_results(floor.tester, "A1", ["focus"]), "not_claimed")
     expect floor.history("is_withdrawn") == ["true", "false", "false", "false"]
   })
 }
@@ -920,60 +910,62 @@ fn Floor.add_e60(self) {
 }
 
 test "a withdrawn unit is received again as another model, and is still referred" with scenarios {
-  with_wrong_model(floor => {
+  with_withdrawn_arrival(floor => {
     floor.add_e60()
-    unit = receive(floor.tester, "C1", ["focus"], [], "e60")
+    unit = receive(floor.tester, "A1", ["focus"], [], "e60")
     expect unit.status() == 201 and unit.text_at("model") == "e60"
     expect unit.json_at("budget") == "800.00" and unit.int_at("max_repairs") == 3
     expect unit.json_at("spent") == "0.00" and unit.text_at("stage") == "referred"
     expect unit.json_at("referral") == `{"by":"ren","note":"this is an E60"}`
-    expect column(floor.tester.get("/units/C1/history"), "events", "type")
+    expect column(floor.tester.get("/units/A1/history"), "events", "type")
       == ["tested", "approved", "referred", "withdrawn", "tested"]
-    expect is_conflict(receive(floor.tester, "C1", ["focus"], [], "e60"), "already_received")
+    expect is_conflict(receive(floor.tester, "A1", ["focus"], [], "e60"), "already_received")
     expect floor.approve(`{"answers_referral":true}`).text_at("stage") == "ready_to_ship"
   })
 }
 
 test "a second arrival is checked as a first one is" with scenarios {
-  with_wrong_model(floor => {
-    gone = floor.tester.get("/units/C1")
+  with_withdrawn_arrival(floor => {
+    floor.add_e60()
+    gone = floor.tester.get("/units/A1")
     _ = floor.engineer.put("/models/bare", `{"name":"Bare","budget":1,"max_repairs":1}`)
-    expect receive(floor.engineer, "C1", [], []).status() == 403
-    expect receive(floor.tester, "C1", [], [], "e99").text_at("error") == "unknown_model"
-    expect receive(floor.tester, "C1", ["motor"], [], "c60").text_at("error") == "unknown_test"
-    expect is_conflict(receive(floor.tester, "C1", [], [], "bare"), "no_tests")
-    expect floor.tester.get("/units/C1").body == gone.body and floor.history("number").size == 4
+    expect receive(floor.engineer, "A1", [], []).status() == 403
+    expect receive(floor.tester, "A1", [], [], "e99").text_at("error") == "unknown_model"
+    expect receive(floor.tester, "A1", ["motor"], [], "e60").text_at("error") == "unknown_test"
+    expect is_conflict(receive(floor.tester, "A1", [], [], "bare"), "no_tests")
+    expect floor.tester.get("/units/A1").body == gone.body and floor.history("number").size == 4
   })
 }
 
 test "a second arrival goes to the back of the queue, and can be withdrawn in turn" with scenarios {
-  with_blur(floor => {
-    floor.apply(["align"])
+  with_blurry_unit(floor => {
+    add_model(floor.engineer, "e60", engraver())
+    floor.apply(["lens"])
     wait(1h)
-    _ = receive(floor.tester, "C2", [], ["blurry"])
+    _ = receive(floor.tester, "A2", [], ["blurry"])
     for entry in [2, 1] { _ = floor.withdraw(entry) }
     wait(1h)
 
     // The withdrawn repair doesn't move to the new model's remedy of the same code.
-    unused = floor.engineer.get("/models/e40/report")
-    unit = receive(floor.tester, "C1", [], ["blurry"], "e40")
+    unused = floor.engineer.get("/models/e60/report")
+    unit = receive(floor.tester, "A1", [], ["blurry"], "e60")
     expect unit.text_at("received_at").starts_with("2027-03-01T11")
     expect unit.json_at("due_tests") == `["motor","power"]`
-      and floor.queue("repair") == ["C2", "C1"]
-    expect floor.engineer.get("/models/e40/report").body == unused.body and floor.uses().is_empty()
+      and floor.queue("repair") == ["A2", "A1"]
+    expect floor.engineer.get("/models/e60/report").body == unused.body and floor.uses().is_empty()
 
     expect is_conflict(floor.withdraw(1), "not_latest")
-    expect floor.withdraw(5).text_at("stage") == "withdrawn" and floor.queue("repair") == ["C2"]
-    expect receive(floor.tester, "C1", [], [], "c60").text_at("stage") == "needs_tests"
+    expect floor.withdraw(5).text_at("stage") == "withdrawn" and floor.queue("repair") == ["A2"]
+    expect receive(floor.tester, "A1", [], []).text_at("stage") == "needs_tests"
   })
 }
 
 test "a withdrawal that's refused changes nothing" with scenarios {
-  with_blur(floor => {
-    claimed = claim_unit(floor.repairer, "C1")
+  with_blurry_unit(floor => {
+    claimed = claim_unit(floor.repairer, "A1")
     for other in [floor.tester, floor.repairer, floor.admin] {
-      expect withdraw(other, "C1", 1).status() == 403
-      expect other.post("/units/C1/withdraw", `{}`).status() == 403
+      expect withdraw(other, "A1", 1).status() == 403
+      expect other.post("/units/A1/withdraw", `{}`).status() == 403
     }
 
     bad_entries =
@@ -982,37 +974,32 @@ test "a withdrawal that's refused changes nothing" with scenarios {
       note => json.object().put("entry", 1).put("note", note).finish()
     )
     for body in bad_entries + bad_notes + [`{"entry":1}`, `{"note":"x"}`] {
-      expect floor.engineer.post("/units/C1/withdraw", body).status() == 400
+      expect floor.engineer.post("/units/A1/withdraw", body).status() == 400
     }
 
     for entry in [2, 9, Int.max_value()] { expect is_conflict(floor.withdraw(entry), "not_latest") }
-    expect withdraw(floor.engineer, "C2", 1).status() == 404
+    expect withdraw(floor.engineer, "A2", 1).status() == 404
     expect floor.history("is_withdrawn") == ["false"]
-    expect floor.tester.get("/units/C1").body == claimed.body
+    expect floor.tester.get("/units/A1").body == claimed.body
 
-    _ = floor.engineer.post("/units/C1/scrap", `{"note":""}`)
+    _ = floor.engineer.post("/units/A1/scrap", `{"note":""}`)
     for entry in [1, 9] { expect is_conflict(floor.withdraw(entry), "wrong_stage") }
   })
 }
 
 // ## Naming a symptom
 
-// Runs a scene in which a unit has come in blurry, with its other tests passed.
-fn with_slack_belt(scene: fn(Floor)) {
-  with_unit(fixtures.plotter(), ["motor", "power"], ["blurry"], scene)
-}
-
 // Returns the symptoms that the repair at this position in the history was used on.
 fn Floor.used_on(self, at: Int) -> List<Text> {
-  column(@tester.get("/units/C1/history"), "events.{at}.faults", "symptom")
+  column(@tester.get("/units/A1/history"), "events.{at}.faults", "symptom")
 }
 
 test "a remedy that isn't suggested is recorded for a symptom that's named" with scenarios {
-  with_slack_belt(floor => {
-    catalog_before = floor.tester.get("/models/c60")
-    _ = claim_unit(floor.repairer, "C1")
+  with_blurry_unit(floor => {
+    catalog_before = floor.tester.get("/models/e40")
+    _ = claim_unit(floor.repairer, "A1")
     for body in [`{"remedy":"belt"}`, `{"remedy":"belt","symptom":null}`] {
-      expect is_conflict(floor.repairer.post("/units/C1/repairs", body), "not_suggested")
+      expect is_conflict(floor.repairer.post("/units/A1/repairs", body), "not_suggested")
     }
 
     unit = floor.apply_for("belt", "blurry")
@@ -1024,33 +1011,32 @@ test "a remedy that isn't suggested is recorded for a symptom that's named" with
     start([])
     expect floor.used_on(1) == ["blurry"]
     expect floor.totals("belt") == "0 fixed, 0 failed, 1 pending, 10.00 spent; stalls"
-    expect floor.tester.get("/models/c60").body == catalog_before.body
+    expect floor.tester.get("/models/e40").body == catalog_before.body
   })
 }
 
 test "a named use counts for its symptom once the catalog says that the remedy treats it"
     with scenarios {
-  with_slack_belt(floor => {
+  with_blurry_unit(floor => {
     _ = floor.apply_for("belt", "blurry")
     unit = floor.retest(["focus", "motor"], [])
     expect unit.text_at("stage") == "ready_to_ship" and unit.json_at("spent") == "23.00"
     expect floor.totals("belt") == "1 fixed, 0 failed, 0 pending, 10.00 spent; stalls"
     expect floor.uses().is_empty()
-    next = receive(floor.tester, "C2", ["motor", "power"], ["blurry"], "c60")
-    expect column(next, "suggestions", "remedy") == ["clean"]
+    next = receive(floor.tester, "A2", ["motor", "power"], ["blurry"])
+    expect column(next, "suggestions", "remedy") == ["clean", "lens"]
 
-    belt = fixtures.remedy(10, ["stalls", "blurry"], ["motor"])
-    expect floor.engineer.put("/models/c60/remedies/belt", json.encode(belt)).status() == 204
+    floor.put_remedy("belt", fixtures.remedy(10, ["stalls", "blurry"], ["motor"]))
     expect floor.uses() == ["belt blurry: 1 fixed"]
-    ranked = floor.repairer.get("/units/C2")
-    expect column(ranked, "suggestions", "remedy") == ["clean", "belt"]
+    ranked = floor.repairer.get("/units/A2")
+    expect column(ranked, "suggestions", "remedy") == ["clean", "belt", "lens"]
     expect ranked.json_at("suggestions.0.expected_cost") == "18.00"
     expect ranked.json_at("suggestions.1.expected_cost") == "34.50"
   })
 }
 
 test "a repair that names a symptom is also used on those that its remedy treats" with scenarios {
-  with_unit(fixtures.plotter(), ["power"], ["blurry", "stalls"], floor => {
+  with_unit(simple_engraver(), ["power"], ["blurry", "stalls"], floor => {
     _ = floor.apply_for("belt", "blurry")
     expect floor.used_on(1) == ["blurry", "stalls"]
     expect floor.totals("belt") == "0 fixed, 0 failed, 2 pending, 10.00 spent; stalls"
@@ -1062,10 +1048,10 @@ test "a repair that names a symptom is also used on those that its remedy treats
 }
 
 test "naming a symptom that the remedy is suggested for makes no difference" with scenarios {
-  with_slack_belt(floor => {
-    _ = claim_unit(floor.repairer, "C1")
+  with_blurry_unit(floor => {
+    _ = claim_unit(floor.repairer, "A1")
     symptom = each("", `,"symptom":null`, `,"symptom":"blurry"`)
-    unit = floor.repairer.post("/units/C1/repairs", `{"remedy":"clean"` + symptom + "}")
+    unit = floor.repairer.post("/units/A1/repairs", `{"remedy":"clean"` + symptom + "}")
     expect unit.json_at("spent") == "4.00" and unit.json_at("due_tests") == `["focus"]`
     expect floor.used_on(1) == ["blurry"]
     expect floor.totals("clean") == "0 fixed, 0 failed, 1 pending, 4.00 spent; blurry"
@@ -1073,7 +1059,7 @@ test "naming a symptom that the remedy is suggested for makes no difference" wit
 }
 
 test "a repair has to fit the budget with the test of the symptom that it names" with scenarios {
-  with_slack_belt(floor => {
+  with_blurry_unit(floor => {
     _ = floor.approve(`{"budget":22.99}`)
     expect is_conflict(floor.apply_for("belt", "blurry"), "needs_approval")
     _ = floor.approve(`{"budget":23}`)
@@ -1082,7 +1068,7 @@ test "a repair has to fit the budget with the test of the symptom that it names"
 }
 
 test "a repair that names a symptom is withdrawn like any other" with scenarios {
-  with_slack_belt(floor => {
+  with_blurry_unit(floor => {
     _ = floor.apply_for("belt", "blurry")
     unit = floor.withdraw(2)
     expect unit.text_at("stage") == "needs_repair" and unit.json_at("due_tests") == "[]"
@@ -1093,9 +1079,9 @@ test "a repair that names a symptom is withdrawn like any other" with scenarios 
 
 test "a repair that names a symptom is checked in order, and a refusal changes nothing"
     with scenarios {
-  with_slack_belt(floor => {
-    expect is_conflict(repair_for(floor.repairer, "C1", "prayer", "smoke"), "not_claimed")
-    claimed = claim_unit(floor.repairer, "C1")
+  with_blurry_unit(floor => {
+    expect is_conflict(repair_for(floor.repairer, "A1", "prayer", "smoke"), "not_claimed")
+    claimed = claim_unit(floor.repairer, "A1")
     for (remedy, symptom, status, code) in [
       ("prayer", "smoke", 400, "unknown_remedy"),
       ("belt", "smoke", 400, "unknown_symptom"),
@@ -1104,18 +1090,17 @@ test "a repair that names a symptom is checked in order, and a refusal changes n
       ("shim", "stalls", 409, "not_listed"),
       ("shim", "blurry", 409, "not_suggested"),
     ] {
-      refused = repair_for(floor.repairer, "C1", remedy, symptom)
+      refused = repair_for(floor.repairer, "A1", remedy, symptom)
       expect refused.status() == status and refused.text_at("error") == code
     }
 
     for symptom in ["", "Blurry"] { expect floor.apply_for("clean", symptom).status() == 400 }
     expect floor.history("number") == ["1"] and claimed.text_at("claimed_by") == "ren"
-    expect floor.tester.get("/units/C1").body == claimed.body
+    expect floor.tester.get("/units/A1").body == claimed.body
 
     // A budget of 9 covers only the cleaning, and one of 8 sends the unit to the engineers.
     _ = floor.approve(`{"budget":9}`)
-    shim = catalog.Remedy { ..fixtures.remedy(99, ["blurry"], []), is_retired: true }
-    _ = floor.engineer.put("/models/c60/remedies/shim", json.encode(shim))
+    floor.put_remedy("shim", retired(fixtures.remedy(99, ["blurry"], [])))
     expect is_conflict(floor.apply_for("shim", "blurry"), "not_suggested")
     expect is_conflict(floor.apply_for("belt", "stalls"), "not_listed")
     _ = floor.approve(`{"budget":8}`)
@@ -1124,10 +1109,8 @@ test "a repair that names a symptom is checked in order, and a refusal changes n
 }
 
 test "naming a symptom doesn't bring back a remedy that has failed on it" with scenarios {
-  with_slack_belt(floor => {
+  with_blurry_unit(floor => {
     (tried, other) = each(("belt", "clean"), ("clean", "belt"))
-    lens = fixtures.remedy(60, ["blurry"], ["focus"])
-    _ = floor.engineer.put("/models/c60/remedies/lens", json.encode(lens))
     _ = floor.apply_for(tried, "blurry")
     expect floor.retest([], ["blurry"]).text_at("stage") == "needs_repair"
     expect is_conflict(floor.apply_for(tried, "blurry"), "not_suggested")
@@ -1137,29 +1120,17 @@ test "naming a symptom doesn't bring back a remedy that has failed on it" with s
 
 // ## A second repair for one symptom
 
-// Runs a scene in which a unit has come in with these results, and has had its lens cleaned. A new
-// lens is another remedy for a blur.
-fn with_cleaned_unit(passed: [Text], symptoms: [Text], scene: fn(Floor)) {
-  var model = fixtures.plotter()
-  model.put_remedy("lens", fixtures.remedy(60, ["blurry"], ["focus"]))
-  with_unit(model, passed, symptoms, floor => {
-    floor.apply(["clean"])
-    scene(floor)
-  })
-}
-
-fn with_cleaned_lens(scene: fn(Floor)) { with_cleaned_unit(["motor", "power"], ["blurry"], scene) }
-
 test "a second repair for one symptom is recorded, and its tests are owed" with scenarios {
-  with_cleaned_lens(floor => {
-    expect claim_unit(floor.repairer, "C1").status() == 200
-    unit = repair_for(floor.repairer, "C1", "belt", "blurry")
+  with_blurry_unit(floor => {
+    floor.apply(["clean"])
+    expect claim_unit(floor.repairer, "A1").status() == 200
+    unit = repair_for(floor.repairer, "A1", "belt", "blurry")
     expect unit.status() == 200 and unit.text_at("stage") == "needs_tests"
     expect unit.json_at("claimed_by") == "null" and unit.json_at("due_tests") == `["focus","motor"]`
     expect unit.json_at("spent") == "14.00" and unit.int_at("repairs") == 2
 
     expect floor.retest(["focus"], []).status() == 200
-    expect is_conflict(floor.tester.post("/units/C1/ship", ""), "wrong_stage")
+    expect is_conflict(floor.tester.post("/units/A1/ship", ""), "wrong_stage")
     passed = floor.retest(["motor"], [])
     expect passed.text_at("stage") == "ready_to_ship" and passed.json_at("spent") == "27.00"
     expect floor.totals("clean") == "1 fixed, 0 failed, 0 pending, 4.00 spent; blurry"
@@ -1168,24 +1139,26 @@ test "a second repair for one symptom is recorded, and its tests are owed" with 
 }
 
 test "a second repair has to name an outstanding symptom, and isn't entered twice" with scenarios {
-  with_cleaned_lens(floor => {
-    claimed = claim_unit(floor.repairer, "C1")
-    expect floor.queue("testing") == ["C1"] and floor.queue("repair").is_empty()
-    expect is_conflict(claim_unit(floor.tester, "C1"), "claimed")
+  with_blurry_unit(floor => {
+    floor.apply(["clean"])
+    claimed = claim_unit(floor.repairer, "A1")
+    expect floor.queue("testing") == ["A1"] and floor.queue("repair").is_empty()
+    expect is_conflict(claim_unit(floor.tester, "A1"), "claimed")
     for remedy in ["belt", "lens", "prayer"] {
-      expect is_conflict(repair(floor.repairer, "C1", remedy), "wrong_stage")
+      expect is_conflict(repair(floor.repairer, "A1", remedy), "wrong_stage")
     }
 
-    expect is_conflict(repair_for(floor.repairer, "C1", "belt", "stalls"), "not_listed")
-    expect is_conflict(repair_for(floor.repairer, "C1", "clean", "blurry"), "not_suggested")
-    expect is_conflict(repair_for(floor.repairer, "C1", "shim", "blurry"), "not_suggested")
+    expect is_conflict(repair_for(floor.repairer, "A1", "belt", "stalls"), "not_listed")
+    expect is_conflict(repair_for(floor.repairer, "A1", "clean", "blurry"), "not_suggested")
+    expect is_conflict(repair_for(floor.repairer, "A1", "shim", "blurry"), "not_suggested")
     expect claimed.json_at("spent") == "4.00" and claimed.text_at("claimed_by") == "ren"
-    expect floor.tester.get("/units/C1").body == claimed.body
+    expect floor.tester.get("/units/A1").body == claimed.body
   })
 }
 
 test "a second repair has to fit the budget and the repair limit" with scenarios {
-  with_cleaned_lens(floor => {
+  with_blurry_unit(floor => {
+    floor.apply(["clean"])
     for limits in [`{"budget":26.99}`, `{"budget":27,"max_repairs":1}`] {
       expect floor.approve(limits).status() == 200
       expect is_conflict(floor.apply_for("belt", "blurry"), "needs_approval")
@@ -1201,8 +1174,9 @@ test "a second repair has to fit the budget and the repair limit" with scenarios
 }
 
 test "a symptom gets a second repair while another is listed" with scenarios {
-  with_cleaned_unit(["power"], ["blurry", "stalls"], floor => {
-    expect column(floor.repairer.get("/units/C1"), "faults", "symptom") == ["stalls"]
+  with_unit(simple_engraver(), ["power"], ["blurry", "stalls"], floor => {
+    floor.apply(["clean"])
+    expect column(floor.repairer.get("/units/A1"), "faults", "symptom") == ["stalls"]
     expect is_conflict(floor.apply_for("clean", "blurry"), "not_suggested")
     unit = floor.apply_for("lens", "blurry")
     expect unit.status() == 200 and unit.text_at("stage") == "needs_repair"
@@ -1214,10 +1188,11 @@ test "a symptom gets a second repair while another is listed" with scenarios {
 
 test "a second repair needs an outstanding symptom that its remedy hasn't failed on"
     with scenarios {
-  with_cleaned_lens(floor => {
-    untested = receive(floor.tester, "C2", ["motor", "power"], [], "c60")
+  with_blurry_unit(floor => {
+    floor.apply(["clean"])
+    untested = receive(floor.tester, "A2", ["motor", "power"], [])
     expect untested.text_at("stage") == "needs_tests"
-    expect is_conflict(claim_unit(floor.repairer, "C2"), "wrong_stage")
+    expect is_conflict(claim_unit(floor.repairer, "A2"), "wrong_stage")
 
     expect floor.retest([], ["blurry"]).status() == 200
     floor.apply(["lens"])
@@ -1226,8 +1201,9 @@ test "a second repair needs an outstanding symptom that its remedy hasn't failed
 }
 
 test "a second repair that's withdrawn can be entered again" with scenarios {
-  with_cleaned_lens(floor => {
-    cleaned = floor.tester.get("/units/C1")
+  with_blurry_unit(floor => {
+    floor.apply(["clean"])
+    cleaned = floor.tester.get("/units/A1")
     expect floor.apply_for("belt", "blurry").status() == 200
     expect floor.withdraw(3).body == cleaned.body
     expect floor.totals("belt") == "0 fixed, 0 failed, 0 pending, 0.00 spent; stalls"
@@ -1236,33 +1212,35 @@ test "a second repair that's withdrawn can be entered again" with scenarios {
 }
 
 test "a repairer whose second repair is refused can refer the unit" with scenarios {
-  with_cleaned_lens(floor => {
+  with_blurry_unit(floor => {
+    floor.apply(["clean"])
     expect is_conflict(floor.apply_for("shim", "blurry"), "not_suggested")
-    referred = floor.repairer.post("/units/C1/refer", `{"note":"I fitted a shim too."}`)
+    referred = floor.repairer.post("/units/A1/refer", `{"note":"I fitted a shim too."}`)
     expect referred.text_at("stage") == "referred"
   })
 }
 
 // ## Editing from an older copy
 
-fn Floor.etag(self, model: Str) -> Text { @engineer.get("/models/{model}").header("etag") }
+fn Floor.etag(self) -> Text { @engineer.get("/models/e40").header("etag") }
 
 fn Floor.put_clean(self, if_match: Str, cost: catalog.Price, invalidates: [Code]) -> Reply {
   clean = json.encode(fixtures.remedy(cost, ["blurry"], invalidates))
-  @engineer.with_header("if-match", if_match).put("/models/c60/remedies/clean", clean)
+  @engineer.with_header("if-match", if_match).put("/models/e40/remedies/clean", clean)
 }
 
 test "an edit with a stale If-Match doesn't undo another, even after a restart" with scenarios {
-  with_cleaned_lens(floor => {
-    stale = floor.etag("c60")
+  with_blurry_unit(floor => {
+    floor.apply(["clean"])
+    stale = floor.etag()
     expect floor.put_clean(stale, 4, ["focus", "motor"]).status() == 204
     expect floor.put_clean(stale, 5, ["focus"]).status() == 412
     start([])
     expect floor.put_clean(stale, 5, ["focus"]).status() == 412
-    expect floor.tester.get("/models/c60").json_at("remedies.clean.cost") == "4.00"
-    expect floor.tester.get("/units/C1").json_at("due_tests") == `["focus","motor"]`
+    expect floor.tester.get("/models/e40").json_at("remedies.clean.cost") == "4.00"
+    expect floor.tester.get("/units/A1").json_at("due_tests") == `["focus","motor"]`
 
-    fresh = floor.etag("c60")
+    fresh = floor.etag()
     start([])
     expect floor.put_clean(fresh, 5, ["focus", "motor"]).status() == 204
   })
@@ -1287,7 +1265,7 @@ test "If-Match is checked after the role, and before the catalog's own checks" w
 
 test "If-Match is read as HTTP says, and matches no model that isn't there" with scenarios {
   with_floor(floor => {
-    (etag, settings) = (floor.etag("e40"), json.encode(engraver().settings))
+    (etag, settings) = (floor.etag(), json.encode(engraver().settings))
     for (if_match, status) in [
       (etag, 204),
       ("*", 204),
@@ -1338,7 +1316,7 @@ test "an edit is accepted just when the copy that it was made from is still righ
           kill()
           start([])
         }
-        1 => add_engraver(floor.engineer, "other-{turn}")
+        1 => add_model(floor.engineer, "other-{turn}", engraver())
         2 => _ = receive(floor.tester, "A{turn}", [], [])
         3..=6 => copies[who] = current
         else => {
@@ -1356,17 +1334,17 @@ test "an edit is accepted just when the copy that it was made from is still righ
 // ## Findings sent to the wrong route
 
 test "symptoms that are sent with a claim or a shipment get 400, and stop it" with scenarios {
-  with_unit(fixtures.plotter(), ["focus", "motor", "power"], [], floor => {
-    expect floor.tester.post("/units/C1/claim", `{"symptoms":["blurry"]}`).status() == 400
-    expect floor.tester.get("/units/C1").json_at("claimed_by") == "null"
-    expect claim_unit(floor.tester, "C1").status() == 200
+  with_unit(simple_engraver(), ["focus", "motor", "power"], [], floor => {
+    expect floor.tester.post("/units/A1/claim", `{"symptoms":["blurry"]}`).status() == 400
+    expect floor.tester.get("/units/A1").json_at("claimed_by") == "null"
+    expect claim_unit(floor.tester, "A1").status() == 200
 
     findings = `{"symptoms":["blurry"],"note":"smoke!"}`
-    expect floor.tester.post("/units/C1/ship", findings).status() == 400
-    unit = floor.tester.get("/units/C1")
+    expect floor.tester.post("/units/A1/ship", findings).status() == 400
+    unit = floor.tester.get("/units/A1")
     expect unit.text_at("stage") == "ready_to_ship" and unit.text_at("claimed_by") == "tao"
     expect floor.history("number") == ["1"]
-    expect floor.tester.post("/units/C1/ship", `{}`).text_at("stage") == "shipped"
+    expect floor.tester.post("/units/A1/ship", `{}`).text_at("stage") == "shipped"
   })
 }
 
@@ -1422,7 +1400,7 @@ test "no write to a unit drops any part of its body" with scenarios {
 }
 
 test "claiming, releasing and shipping take an empty body or object, of any type" with scenarios {
-  with_unit(marker(), ["focus", "motor"], [], floor => {
+  with_unit(simple_engraver(), ["focus", "motor", "power"], [], floor => {
     (body, kind) = (each("", `{}`, " \{ }\n"), each(scenarios.BodyType.json, :form, :text))
     for (method, action) in [
       ("POST", "claim"),
@@ -1430,8 +1408,8 @@ test "claiming, releasing and shipping take an empty body or object, of any type
       ("POST", "claim"),
       ("POST", "ship"),
     ] {
-      expect floor.tester.call(method, "/units/C1/{action}", "note=smoke", kind).status() == 400
-      expect floor.tester.call(method, "/units/C1/{action}", body, kind).status() == 200
+      expect floor.tester.call(method, "/units/A1/{action}", "note=smoke", kind).status() == 400
+      expect floor.tester.call(method, "/units/A1/{action}", body, kind).status() == 200
     }
   })
 }
@@ -1523,8 +1501,11 @@ test "the replies, rankings, queues and reports agree with the units' paper tags
   set_time_limit(120s)
   with_floor(floor => {
     var rng = random.new(seed)
-    var factory = Factory { models: Map.of_pairs([("e40", engraver()), ("c60", cutter())]) }
-    add_model(floor.engineer, "c60", cutter())
+    var factory = Factory {
+      models: Map.of_pairs([("e40", engraver()), ("e60", overlapping_engraver())]),
+    }
+
+    add_model(floor.engineer, "e60", overlapping_engraver())
     for turn in 1..=250 {
       code = factory.models.keys()[rng.below(2)]
       if rng.below(20) == 0 {
@@ -1597,30 +1578,31 @@ test "two repairs that are sent at once can't both spend the last of a budget" w
 
 test "a remedy that's retired as it's named for a symptom is either recorded or refused whole"
     with scenarios {
-  with_slack_belt(floor => {
-    _ = claim_unit(floor.repairer, "C1")
-    retired = catalog.Remedy { ..fixtures.remedy(99, ["stalls"], ["power"]), is_retired: true }
+  with_blurry_unit(floor => {
+    _ = claim_unit(floor.repairer, "A1")
+    belt = retired(fixtures.remedy(99, ["stalls"], ["power"]))
     statuses = simulate(only: [], () => tasks.map_index(3, i => {
       if i < 2 {
-        return repair_for(floor.repairer, "C1", "belt", "blurry").status()
+        return repair_for(floor.repairer, "A1", "belt", "blurry").status()
       }
 
-      floor.engineer.put("/models/c60/remedies/belt", json.encode(retired)).status()
+      floor.engineer.put("/models/e40/remedies/belt", json.encode(belt)).status()
     }))
 
-    spent = floor.tester.get("/units/C1").json_at("spent")
+    spent = floor.tester.get("/units/A1").json_at("spent")
     expect (spent, statuses.sorted()) is ("10.00", [200, 204, 409]) | ("0.00", [204, 409, 409])
   })
 }
 
 test "a second repair that races with the retest is either retested or refused" with scenarios {
-  with_cleaned_lens(floor => {
+  with_blurry_unit(floor => {
+    floor.apply(["clean"])
     statuses = simulate(only: [], () => tasks.map_index(3, i => {
       if i < 2 { return floor.apply_for("belt", "blurry").status() }
       floor.retest(["focus"], []).status()
     }))
 
-    (unit, repairs) = (floor.tester.get("/units/C1"), statuses[..2].sorted())
+    (unit, repairs) = (floor.tester.get("/units/A1"), statuses[..2].sorted())
     expect (repairs, statuses[2], unit.json_at("spent"), unit.json_at("due_tests")) is (
       [409, 409],
       200,
@@ -1634,7 +1616,7 @@ test "a second repair that races with the retest is either retested or refused" 
 
 test "of several edits that are made at once from one copy, only one counts" with scenarios {
   with_floor(floor => {
-    engineer = floor.engineer.with_header("if-match", floor.etag("e40"))
+    engineer = floor.engineer.with_header("if-match", floor.etag())
     edits = [
       ("", `{"name":"Edited","budget":1,"max_repairs":1}`),
       ("/tests/focus", `{"name":"Edited","cost":1}`),
@@ -1666,7 +1648,7 @@ test "a unit that's shipped and scrapped at once ends up as only one of those" w
 }
 
 test "of two answers to a referral that are sent at once, only one counts" with scenarios {
-  with_smoke(floor => {
+  with_referred_unit(floor => {
     budgets = [600, 700]
     statuses = simulate(only: [], () => tasks.map_index(2, i => {
       answer = json.object().put("answers_referral", true).put("budget", budgets[i])
@@ -1675,27 +1657,28 @@ test "of two answers to a referral that are sent at once, only one counts" with 
 
     expect statuses.sorted() == [200, 409]
     expect statuses.find(200) is some(winner)
-      and floor.tester.get("/units/C1").json_at("budget") == "{budgets[winner]}.00"
+      and floor.tester.get("/units/A1").json_at("budget") == "{budgets[winner]}.00"
   })
 }
 
 test "a pass that's withdrawn as its unit is shipped either stands or stops it" with scenarios {
-  with_blur(floor => {
+  with_blurry_unit(floor => {
     floor.apply(["clean"])
     _ = floor.retest(["focus"], [])
     statuses = simulate(only: [], () => tasks.map_index(2, i => {
-      if i == 0 { return floor.tester.post("/units/C1/ship", "").status() }
+      if i == 0 { return floor.tester.post("/units/A1/ship", "").status() }
       floor.withdraw(3).status()
     }))
 
-    stage = floor.tester.get("/units/C1").text_at("stage")
+    stage = floor.tester.get("/units/A1").text_at("stage")
     expect (stage, statuses) is ("shipped", [200, 409]) | ("needs_tests", [409, 200])
   })
 }
 
 test "of two withdrawals or two second arrivals that are sent at once, only one counts"
     with scenarios {
-  with_blur(floor => {
+  with_blurry_unit(floor => {
+    add_model(floor.engineer, "e60", engraver())
     floor.apply(["clean"])
     is_arrival = each(false, true)
     if is_arrival {
@@ -1703,7 +1686,7 @@ test "of two withdrawals or two second arrivals that are sent at once, only one 
     }
 
     statuses = simulate(only: [], () => tasks.map_index(2, _ => {
-      if is_arrival { return receive(floor.tester, "C1", [], []).status() }
+      if is_arrival { return receive(floor.tester, "A1", [], [], "e60").status() }
       floor.withdraw(2).status()
     }))
 
@@ -1749,7 +1732,7 @@ fn set_up_floor(name: Str) -> Customer {
   engineer = hire(admin, "{name}-engineer", "engineer")
   tester = hire(admin, "{name}-tester", "tester")
   repairer = hire(admin, "{name}-repairer", "repairer")
-  add_engraver(engineer, name)
+  add_model(engineer, name, engraver())
   set_up_units(Floor { admin, tester, repairer, engineer }, name)
   same_password = json.object()
     .put("old_password", "{name}-engineer password")

@@ -1,5 +1,5 @@
 import ./catalog { Test }
-import ./fixtures { cutter, engraver, received, remedy, results, stamp }
+import ./fixtures { engraver, overlapping_engraver, received, remedy, results, retired, stamp }
 import ./history { Action }
 import ./state { Person, State }
 import ./views
@@ -183,17 +183,17 @@ fn Unit.uses(self, remedy: Str) -> List<Code> {
 }
 
 test "a repair isn't used on a symptom while its test is retired" {
-  var model = cutter(), unit = received([], ["blurry", "weak"])
+  var model = overlapping_engraver(), unit = received([], ["blurry", "weak"])
   model.put_test("focus", Test { name: "Focus check", cost: 5, is_retired: true })
   unit.apply(model, "tube")
   expect unit.uses("tube") == ["weak"]
 
-  unit.run_tests(cutter(), ["power"], ["blurry"])
-  expect unit.offered(cutter()) == ["clean", "lens", "tube"]
+  unit.run_tests(overlapping_engraver(), ["power"], ["blurry"])
+  expect unit.offered(overlapping_engraver()) == ["lens", "tube", "clean"]
 }
 
 test "a repair is used on what its remedy treats at the time, unless it has failed on that" {
-  var model = cutter(), unit = received([], ["blurry"])
+  var model = overlapping_engraver(), unit = received([], ["blurry"])
   model.put_remedy("tube", remedy(10, ["blurry", "weak"], []))
   unit.apply(model, "tube")
   unit.run_tests(model, [], ["blurry", "doubled", "weak"])
@@ -202,7 +202,7 @@ test "a repair is used on what its remedy treats at the time, unless it has fail
   model.put_remedy("tube", remedy(10, ["blurry", "doubled", "weak"], []))
   unit.run_tests(model, ["power"], ["blurry", "doubled"])
   expect unit.uses("tube") == ["blurry", "weak"]
-  expect unit.offered(model) == ["belt", "lens", "tube"]
+  expect unit.offered(model) == ["align", "lens", "tube"]
 }
 
 test "a repair repeats the test of a symptom that it's used on, even if that was already due" {
@@ -217,7 +217,7 @@ test "a repair repeats the test of a symptom that it's used on, even if that was
 
 test "a retired remedy isn't offered" {
   var model = engraver()
-  model.put_remedy("align", catalog.Remedy { ..remedy(10, ["blurry"], []), is_retired: true })
+  model.put_remedy("align", retired(remedy(10, ["blurry"], [])))
   expect received([], ["blurry"]).offered(model) == ["lens"]
 }
 

@@ -2,8 +2,8 @@
 // helper that only one file's scenes need stays in that file.
 import json
 import server/scenarios { Reply, TestClient, anonymous, as_user }
-import ../catalog { Model }
-import ../fixtures { engraver }
+import ../catalog { Model, Remedy }
+import ../fixtures { engraver, simple_engraver }
 import ../main
 
 // ## Signing in
@@ -46,12 +46,10 @@ pub fn add_model(engineer: TestClient, code: Str, model: Model, already_sent: [(
   }
 }
 
-pub fn add_engraver(engineer: TestClient, code: Str) { add_model(engineer, code, engraver()) }
-
 pub data Floor { admin: TestClient, tester: TestClient, repairer: TestClient, engineer: TestClient }
 
-// Runs a scene in a factory that has one person in each role, and makes the model "e40".
-pub fn with_floor(scene: fn(Floor)) {
+// Runs a scene in a factory that has one person in each role, and makes this model as "e40".
+fn with_model(model: Model, scene: fn(Floor)) {
   with_server(() => {
     admin = log_in("admin")
     floor = Floor {
@@ -61,18 +59,25 @@ pub fn with_floor(scene: fn(Floor)) {
       engineer: hire(admin, "en", "engineer"),
     }
 
-    add_engraver(floor.engineer, "e40")
+    add_model(floor.engineer, "e40", model)
     scene(floor)
   })
 }
 
-// Runs a scene in which the unit "C1", of the model "c60", has come in with these results.
+// The factory has the usual catalog, and no units yet.
+pub fn with_floor(scene: fn(Floor)) { with_model(engraver(), scene) }
+
+// The factory has this catalog, and the unit "A1" has come in with these results.
 pub fn with_unit(model: Model, passed: [Text], symptoms: [Text], scene: fn(Floor)) {
-  with_floor(floor => {
-    add_model(floor.engineer, "c60", model)
-    expect receive(floor.tester, "C1", passed, symptoms, "c60").status() == 201
+  with_model(model, floor => {
+    expect receive(floor.tester, "A1", passed, symptoms).status() == 201
     scene(floor)
   })
+}
+
+// The factory has the simple catalog, and "A1" has come in blurry, with its other tests passed.
+pub fn with_blurry_unit(scene: fn(Floor)) {
+  with_unit(simple_engraver(), ["motor", "power"], ["blurry"], scene)
 }
 
 // ## Single requests
@@ -127,42 +132,47 @@ pub fn is_conflict(reply: Reply, code: Str) -> Bool {
   reply.status() == 409 and reply.text_at("error") == code
 }
 
-// ## The unit that `with_unit` receives
-
-pub fn Floor.apply(self, remedies: [Text]) {
-  _ = claim_unit(@repairer, "C1")
-  for remedy in remedies { expect repair(@repairer, "C1", remedy).status() == 200 }
-}
-
-pub fn Floor.apply_for(self, remedy: Str, symptom: Str) -> Reply {
-  _ = claim_unit(@repairer, "C1")
-  repair_for(@repairer, "C1", remedy, symptom)
-}
-
-pub fn Floor.retest(self, passed: [Text], symptoms: [Text]) -> Reply {
-  _ = claim_unit(@tester, "C1")
-  send_results(@tester, "C1", passed, symptoms)
-}
-
-pub fn Floor.approve(self, body: Str) -> Reply { @engineer.post("/units/C1/approve", body) }
-
-pub fn Floor.withdraw(self, entry: Int) -> Reply { withdraw(@engineer, "C1", entry) }
-
-// Returns one field of each event in the unit's history, as JSON.
-pub fn Floor.history(self, field: Str) -> List<Text> {
-  history = @tester.get("/units/C1/history")
-  List.filled_by(history.int_at("events.size"), i => history.json_at("events.{i}.{field}"))
-}
-
-// ## The queues and the report
-
+// Returns the serial numbers in a queue.
 pub fn Floor.queue(self, name: Str) -> List<Text> {
   column(@engineer.get("/queues/{name}"), "items", "serial")
 }
 
+// ## The unit "A1"
+
+pub fn Floor.apply(self, remedies: [Text]) {
+  _ = claim_unit(@repairer, "A1")
+  for remedy in remedies { expect repair(@repairer, "A1", remedy).status() == 200 }
+}
+
+pub fn Floor.apply_for(self, remedy: Str, symptom: Str) -> Reply {
+  _ = claim_unit(@repairer, "A1")
+  repair_for(@repairer, "A1", remedy, symptom)
+}
+
+pub fn Floor.retest(self, passed: [Text], symptoms: [Text]) -> Reply {
+  _ = claim_unit(@tester, "A1")
+  send_results(@tester, "A1", passed, symptoms)
+}
+
+pub fn Floor.approve(self, body: Str) -> Reply { @engineer.post("/units/A1/approve", body) }
+
+pub fn Floor.withdraw(self, entry: Int) -> Reply { withdraw(@engineer, "A1", entry) }
+
+// Returns one field of each event in the unit's history, as JSON.
+pub fn Floor.history(self, field: Str) -> List<Text> {
+  history = @tester.get("/units/A1/history")
+  List.filled_by(history.int_at("events.size"), i => history.json_at("events.{i}.{field}"))
+}
+
+// ## The model "e40"
+
+pub fn Floor.put_remedy(self, code: Str, remedy: Remedy) {
+  expect @engineer.put("/models/e40/remedies/{code}", json.encode(remedy)).status() == 204
+}
+
 // Returns each count in the report that isn't zero, as in "tube weak: 1 fixed".
 pub fn Floor.uses(self) -> List<Text> {
-  found = @engineer.get("/models/c60/report")
+  found = @engineer.get("/models/e40/report")
   var uses = List<Text>()
   for i, remedy in column(found, "remedies", "remedy") {
     for j, symptom in column(found, "remedies.{i}.symptoms", "symptom") {
@@ -178,7 +188,7 @@ pub fn Floor.uses(self) -> List<Text> {
 
 // Returns a remedy's totals in the report, and the symptoms that it has lines for.
 pub fn Floor.totals(self, remedy: Text) -> Text {
-  found = @engineer.get("/models/c60/report")
+  found = @engineer.get("/models/e40/report")
   at = column(found, "remedies", "remedy").find(remedy) else panic("every remedy has a line")
   totals = ["fixed", "failed", "pending", "spent"].map(
     name => "{found.json_at("remedies.{at}.{name}")} {name}"
