@@ -10,9 +10,9 @@ import ./fixtures { engraver, overlapping_engraver, retired, simple_engraver }
 import ./plain_factory { Factory, ReportReply, Tagged, UnitReply }
 import ./plain_model { Step, Tag }
 import ./scenes/floor {
-  Floor, add_model, catalog_parts, claim_unit, column, hire, is_conflict, log_in, new_person,
-  receive, repair, repair_for, send_results, try_login, with_blurry_unit, with_floor, with_server,
-  with_unit, withdraw,
+  Floor, add_model, catalog_parts, claim_unit, column, hire, log_in, new_person, receive, refusal,
+  repair, repair_for, send_results, try_login, with_blurry_unit, with_floor, with_server, with_unit,
+  withdraw,
 }
 
 // ## People
@@ -21,15 +21,15 @@ test "only the admin makes accounts, and they outlast a crash" with scenarios {
   with_server(() => {
     admin = log_in("admin")
     engineer = hire(admin, "en", "engineer")
-    expect engineer.post("/people", new_person("tao", "tester")).status() == 403
-    expect anonymous().post("/people", new_person("tao", "tester")).status() == 401
-    expect admin.post("/people", new_person("tao", "manager")).status() == 400
-    expect admin.post("/people", new_person("EN", "tester")).status() == 409
+    expect refusal(engineer.post("/people", new_person("tao", "tester"))) == "403 forbidden"
+    expect refusal(anonymous().post("/people", new_person("tao", "tester"))) == "401 bad_key"
+    expect refusal(admin.post("/people", new_person("tao", "manager"))) == "400 bad_request"
+    expect refusal(admin.post("/people", new_person("EN", "tester"))) == "409 taken"
 
     kill()
     start([])
     expect try_login("en", "en password").status() == 200
-    expect try_login("tao", "tao password").status() == 401
+    expect refusal(try_login("tao", "tao password")) == "401 bad_password"
   })
 }
 
@@ -39,13 +39,13 @@ test "someone who is dismissed is shut out until they're given a role again" wit
     tester = hire(admin, "tao", "tester")
     id = admin.get("/people").text_at("items.0.id")
     expect admin.delete("/people/{id}").status() == 204
-    expect tester.post("/logout", "").status() == 401
-    expect try_login("tao", "tao password").status() == 403
+    expect refusal(tester.post("/logout", "")) == "401 bad_key"
+    expect refusal(try_login("tao", "tao password")) == "403 shut_out"
     expect admin.get("/people").json_at("items.0.role") == "null"
 
     expect admin.put("/people/{id}/role", `{"role":"repairer"}`).text_at("role") == "repairer"
     expect try_login("tao", "tao password").status() == 200
-    expect admin.delete("/people/nobody").status() == 404
+    expect refusal(admin.delete("/people/nobody")) == "404 not_found"
   })
 }
 
@@ -54,13 +54,13 @@ test "people change their own passwords, and the admin resets a forgotten one" w
     admin = log_in("admin")
     tester = hire(admin, "tao", "tester")
     guess = `{"old_password":"a wrong guess","new_password":"only tao knows"}`
-    expect tester.post("/password", guess).status() == 403
+    expect refusal(tester.post("/password", guess)) == "403 bad_password"
     expect tester.post("/password", guess.replace("a wrong guess", "tao password")).status() == 200
-    expect try_login("tao", "tao password").status() == 401
+    expect refusal(try_login("tao", "tao password")) == "401 bad_password"
 
     id = try_login("tao", "only tao knows").text_at("id")
     expect admin.put("/people/{id}/password", `{"password":"a fresh start"}`).status() == 204
-    expect try_login("tao", "only tao knows").status() == 401
+    expect refusal(try_login("tao", "only tao knows")) == "401 bad_password"
     expect try_login("tao", "a fresh start").status() == 200
   })
 }
@@ -75,8 +75,8 @@ test "a new admin shuts out the old one for good, and the workers carry on" with
   with_blurry_unit(floor => {
     _ = claim_unit(floor.repairer, "A1")
     restart_with_admin("boss")
-    expect floor.admin.get("/people").status() == 401
-    expect try_login("admin", "admin password").status() == 403
+    expect refusal(floor.admin.get("/people")) == "401 bad_key"
+    expect refusal(try_login("admin", "admin password")) == "403 shut_out"
     boss = log_in("boss")
     _ = hire(boss, "tian", "tester")
     expect repair(floor.repairer, "A1", "clean").status() == 200
@@ -84,8 +84,9 @@ test "a new admin shuts out the old one for good, and the workers carry on" with
     for name in ["admin", "ren"] {
       restart_with_admin(name)
       _ = hire(boss, "hired-after-{name}", "tester")
-      expect try_login("admin", "admin password").status() == 403
-      expect floor.repairer.post("/people", new_person("rui", "engineer")).status() == 403
+      expect refusal(try_login("admin", "admin password")) == "403 shut_out"
+      expect refusal(floor.repairer.post("/people", new_person("rui", "engineer")))
+        == "403 forbidden"
     }
   })
 }
@@ -95,10 +96,11 @@ test "a new admin can't let the old one back in" with scenarios {
     id = try_login("admin", "admin password").text_at("id")
     restart_with_admin("boss")
     boss = log_in("boss")
-    expect boss.put("/people/{id}/role", `{"role":"engineer"}`).status() == 404
-    expect boss.put("/people/{id}/password", `{"password":"admin password"}`).status() == 404
-    expect boss.post("/people", new_person("admin", "engineer")).status() == 409
-    expect try_login("admin", "admin password").status() == 403
+    expect refusal(boss.put("/people/{id}/role", `{"role":"engineer"}`)) == "404 not_found"
+    expect refusal(boss.put("/people/{id}/password", `{"password":"admin password"}`))
+      == "404 not_found"
+    expect refusal(boss.post("/people", new_person("admin", "engineer"))) == "409 taken"
+    expect refusal(try_login("admin", "admin password")) == "403 shut_out"
   })
 }
 
@@ -139,7 +141,8 @@ test "whatever the starts, the only admin is the last that was added" (seed: u32
 
       expect admins[admins.size - 1].1.get("/people").body == people.body
       for worker in [floor.tester, floor.repairer, floor.engineer] {
-        expect worker.get("/units/A1").body == held.body and worker.get("/people").status() == 403
+        expect worker.get("/units/A1").body == held.body
+        expect refusal(worker.get("/people")) == "403 forbidden"
       }
     }
   })
@@ -186,14 +189,14 @@ test "two admins that an older build left both stay until a third is added" with
 test "an engineer keeps a model's catalog, and everyone reads it" with scenarios {
   with_floor(floor => {
     settings = `{"name":"桌面雕刻机","budget":650.50,"max_repairs":3}`
-    expect floor.tester.put("/models/e40", settings).status() == 403
+    expect refusal(floor.tester.put("/models/e40", settings)) == "403 wrong_role"
     expect floor.engineer.put("/models/e40", settings).status() == 204
 
     model = floor.repairer.get("/models/e40")
     expect model.text_at("name") == "桌面雕刻机" and model.json_at("budget") == "650.50"
     expect model.json_at("remedies.lens.invalidates") == `["focus"]`
     expect floor.tester.get("/models").text_at("items.0.code") == "e40"
-    expect floor.tester.get("/models/e60").status() == 404
+    expect refusal(floor.tester.get("/models/e60")) == "404 not_found"
   })
 }
 
@@ -202,7 +205,7 @@ test "a remedy has to have a real price, and say which tests it invalidates" wit
     good = `{"name":"Oil","cost":1.25,"treats":["stalls"],"invalidates":[]}`
     bad_prices = ["-1", "1.255", "1000000.01"].map(price => good.replace("1.25", price))
     for bad in bad_prices + [good.replace(`,"invalidates":[]`, "")] {
-      expect floor.engineer.put("/models/e40/remedies/oil", bad).status() == 400
+      expect refusal(floor.engineer.put("/models/e40/remedies/oil", bad)) == "400 bad_request"
     }
 
     expect floor.engineer.put("/models/e40/remedies/oil", good).status() == 204
@@ -213,11 +216,11 @@ test "a remedy has to have a real price, and say which tests it invalidates" wit
 
 test "a tester receives a unit once, with the results of its final test" with scenarios {
   with_floor(floor => {
-    expect receive(floor.repairer, "A1", [], []).status() == 403
-    expect receive(floor.tester, "A1", [], [], "e60").text_at("error") == "unknown_model"
+    expect refusal(receive(floor.repairer, "A1", [], [])) == "403 wrong_role"
+    expect refusal(receive(floor.tester, "A1", [], [], "e60")) == "400 unknown_model"
     expect receive(floor.tester, "A1", ["motor"], ["blurry"]).status() == 201
-    expect receive(floor.tester, "A1", [], []).text_at("error") == "already_received"
-    expect receive(floor.tester, "a1", [], []).status() == 400
+    expect refusal(receive(floor.tester, "A1", [], [])) == "409 already_received"
+    expect refusal(receive(floor.tester, "a1", [], [])) == "400 bad_request"
 
     unit = floor.repairer.get("/units/A1")
     expect unit.text_at("stage") == "needs_repair" and unit.json_at("due_tests") == `["power"]`
@@ -225,7 +228,7 @@ test "a tester receives a unit once, with the results of its final test" with sc
 
     history = floor.engineer.get("/units/A1/history")
     expect history.text_at("events.0.type") == "tested" and history.text_at("events.0.by") == "tao"
-    expect floor.engineer.get("/units/A2").status() == 404
+    expect refusal(floor.engineer.get("/units/A2")) == "404 not_found"
   })
 }
 
@@ -242,7 +245,7 @@ test "each queue lists its units, oldest first, a page at a time" with scenarios
     first = floor.repairer.get("/queues/repair?limit=1")
     second = floor.repairer.get("/queues/repair?limit=1&from={first.text_at("next")}")
     expect column(second, "items", "serial") == ["B"] and second.json_at("next") == "null"
-    expect floor.repairer.get("/queues/painting").status() == 404
+    expect refusal(floor.repairer.get("/queues/painting")) == "404 not_found"
   })
 }
 
@@ -265,7 +268,7 @@ test "a claim is ended by its holder, an engineer, or the holder's losing their 
     _ = receive(floor.tester, "A1", [], ["blurry"])
     id = try_login("ren", "ren password").text_at("id")
     expect claim_unit(floor.repairer, "A1").text_at("claimed_by") == "ren"
-    expect floor.tester.delete("/units/A1/claim").status() == 403
+    expect refusal(floor.tester.delete("/units/A1/claim")) == "403 not_holder"
     _ = floor.admin.put("/people/{id}/role", `{"role":"repairer"}`)
     expect floor.tester.get("/units/A1").text_at("claimed_by") == "ren"
 
@@ -290,14 +293,14 @@ test "a claim that ended with a role doesn't come back with it" with scenarios {
 
     id = try_login("ren", "ren password").text_at("id")
     _ = floor.admin.put("/people/{id}/role", `{"role":"tester"}`)
-    expect floor.repairer.post("/units/A1/refer", `{"note":""}`).text_at("error") == "not_claimed"
+    expect refusal(floor.repairer.post("/units/A1/refer", `{"note":""}`)) == "409 not_claimed"
     _ = floor.admin.put("/people/{id}/role", `{"role":"repairer"}`)
     expect floor.tester.get("/queues/repair").json_at("items.0.claimed_by") == "null"
-    expect repair(floor.repairer, "A1", "lens").text_at("error") == "not_claimed"
-    expect floor.repairer.delete("/units/A1/claim").status() == 403
+    expect refusal(repair(floor.repairer, "A1", "lens")) == "409 not_claimed"
+    expect refusal(floor.repairer.delete("/units/A1/claim")) == "403 not_holder"
 
     expect claim_unit(floor.repairer, "A1").text_at("claimed_by") == "ren"
-    expect claim_unit(other, "A1").text_at("error") == "claimed"
+    expect refusal(claim_unit(other, "A1")) == "409 claimed"
     expect repair(floor.repairer, "A1", "lens").status() == 200
     expect claim_unit(other, "A2").text_at("claimed_by") == "rui"
     expect floor.engineer.post("/units/A3/approve", `{}`).json_at("claimed_by") == "null"
@@ -323,9 +326,9 @@ test "a unit that's claimed as its claimer's role changes ends up free" with sce
 test "a tester runs the tests that are due, and ships the unit" with scenarios {
   with_floor(floor => {
     _ = receive(floor.tester, "A1", ["motor"], [])
-    expect send_results(floor.tester, "A1", ["focus"]).text_at("error") == "not_claimed"
+    expect refusal(send_results(floor.tester, "A1", ["focus"])) == "409 not_claimed"
     expect claim_unit(floor.tester, "A1").json_at("due_tests") == `["focus","power"]`
-    expect floor.tester.post("/units/A1/ship", "").status() == 409
+    expect refusal(floor.tester.post("/units/A1/ship", "")) == "409 wrong_stage"
     expect send_results(floor.tester, "A1", ["focus", "power"]).json_at("spent") == "8.00"
     expect floor.queue("shipping") == ["A1"]
     expect floor.tester.post("/units/A1/ship", "").text_at("stage") == "shipped"
@@ -345,13 +348,13 @@ test "a repairer claims a unit with its remedies, and one that fails is dropped"
     claimed = claim_unit(floor.repairer, "A1")
     expect column(claimed, "suggestions", "remedy") == ["align", "lens"]
     expect claimed.json_at("suggestions.0.cost") == "15.00"
-    expect repair(floor.tester, "A1", "align").status() == 403
+    expect refusal(repair(floor.tester, "A1", "align")) == "403 wrong_role"
     expect repair(floor.repairer, "A1", "align").json_at("due_tests") == `["focus"]`
 
     _ = claim_unit(floor.tester, "A1")
     _ = send_results(floor.tester, "A1", [], ["blurry"])
     expect column(claim_unit(floor.repairer, "A1"), "suggestions", "remedy") == ["lens"]
-    expect repair(floor.repairer, "A1", "align").text_at("error") == "not_suggested"
+    expect refusal(repair(floor.repairer, "A1", "align")) == "409 not_suggested"
   })
 }
 
@@ -364,13 +367,13 @@ test "a repair that's over the budget needs an engineer's approval" with scenari
     claimed = claim_unit(floor.repairer, "A1")
     expect claimed.json_at("suggestions.0.needs_approval") == "false"
     expect claimed.json_at("suggestions.1.needs_approval") == "true"
-    expect repair(floor.repairer, "A1", "lens").text_at("error") == "needs_approval"
+    expect refusal(repair(floor.repairer, "A1", "lens")) == "409 needs_approval"
 
     _ = floor.repairer.post("/units/A1/refer", `{"note":"The lens is cracked."}`)
     expect floor.queue("approval") == ["A1"]
     expect floor.engineer.get("/units/A1/history").text_at("events.1.note")
       == "The lens is cracked."
-    expect floor.repairer.post("/units/A1/approve", `{"budget":65}`).status() == 403
+    expect refusal(floor.repairer.post("/units/A1/approve", `{"budget":65}`)) == "403 wrong_role"
     answer = `{"budget":65,"answers_referral":true}`
     expect floor.engineer.post("/units/A1/approve", answer).text_at("stage") == "needs_repair"
 
@@ -434,11 +437,11 @@ test "a hopeless unit is referred for scrapping, and an engineer decides" with s
     expect floor.queue("scrap") == ["A1"] and floor.queue("repair").is_empty()
 
     reason = `{"note":"The frame is bent."}`
-    expect floor.tester.post("/units/A1/scrap", reason).status() == 403
+    expect refusal(floor.tester.post("/units/A1/scrap", reason)) == "403 wrong_role"
     scrapped = floor.engineer.post("/units/A1/scrap", reason)
     expect scrapped.text_at("stage") == "scrapped" and scrapped.json_at("spent") == "28.00"
     expect floor.queue("scrap").is_empty()
-    expect receive(floor.tester, "A1", [], []).text_at("error") == "already_received"
+    expect refusal(receive(floor.tester, "A1", [], [])) == "409 already_received"
   })
 }
 
@@ -507,8 +510,7 @@ test "a remedy fails on a symptom whose test an earlier repair had made due" wit
     expect column(unit, "suggestions", "remedy") == ["lens"]
 
     _ = claim_unit(floor.repairer, "A1")
-    refused = repair(floor.repairer, "A1", "tube")
-    expect refused.status() == 409 and refused.text_at("error") == "not_suggested"
+    expect refusal(repair(floor.repairer, "A1", "tube")) == "409 not_suggested"
     expect floor.uses() == ["clean blurry: 1 failed", "tube blurry: 1 failed", "tube weak: 1 fixed"]
     found = floor.engineer.get("/models/e40/report")
     expect found.text_at("remedies.0.remedy") == "tube"
@@ -622,8 +624,7 @@ test "an unrelated repair doesn't excuse a remedy, and nor does a later edit" wi
     floor.have_belt_invalidate(["motor", "focus"])
     floor.expect_cleaning_failed()
     _ = claim_unit(floor.repairer, "A1")
-    refused = repair(floor.repairer, "A1", "clean")
-    expect refused.status() == 409 and refused.text_at("error") == "not_suggested"
+    expect refusal(repair(floor.repairer, "A1", "clean")) == "409 not_suggested"
 
     kill()
     start([])
@@ -704,8 +705,8 @@ test "a unit stays referred when only its limits change" with scenarios {
     floor.expect_referred_for_smoke()
     expect floor.queue("approval") == ["A1"] and floor.queue("shipping").is_empty()
     expect floor.tester.get("/units/A1").json_at("budget") == "600.00"
-    expect claim_unit(floor.tester, "A1").status() == 409
-    expect floor.tester.post("/units/A1/ship", "").status() == 409
+    expect refusal(claim_unit(floor.tester, "A1")) == "409 wrong_stage"
+    expect refusal(floor.tester.post("/units/A1/ship", "")) == "409 not_claimed"
     expect floor.engineer.post("/units/A1/scrap", `{"note":""}`).text_at("stage") == "scrapped"
   })
 }
@@ -721,8 +722,7 @@ test "a referral ends when an engineer answers it, which they can do only once" 
     expect history.json_at("events.2.answers_referral") == "false"
     expect history.json_at("events.3.answers_referral") == "true"
 
-    refused = floor.approve(`{"answers_referral":true,"budget":700}`)
-    expect refused.status() == 409 and refused.text_at("error") == "not_referred"
+    expect refusal(floor.approve(`{"answers_referral":true,"budget":700}`)) == "409 not_referred"
     expect floor.tester.get("/units/A1").json_at("budget") == "600.00"
     expect floor.tester.get("/units/A1/history").body == history.body
   })
@@ -733,14 +733,15 @@ test "an answer that's refused leaves the unit referred" with scenarios {
     floor.apply(["clean"])
     _ = floor.repairer.post("/units/A1/refer", `{"note":"The rail is bent."}`)
     history = floor.tester.get("/units/A1/history")
-    expect floor.approve(`{"answers_referral":true,"budget":1}`).text_at("error") == "already_used"
-    expect floor.approve(`{"answers_referral":"yes"}`).status() == 400
-    expect floor.repairer.post("/units/A1/approve", `{"answers_referral":true}`).status() == 403
+    expect refusal(floor.approve(`{"answers_referral":true,"budget":1}`)) == "409 already_used"
+    expect refusal(floor.approve(`{"answers_referral":"yes"}`)) == "400 bad_request"
+    expect refusal(floor.repairer.post("/units/A1/approve", `{"answers_referral":true}`))
+      == "403 wrong_role"
     expect floor.queue("approval") == ["A1"]
     expect floor.tester.get("/units/A1/history").body == history.body
 
     _ = floor.engineer.post("/units/A1/scrap", `{"note":""}`)
-    expect floor.approve(`{"answers_referral":true}`).text_at("error") == "wrong_stage"
+    expect refusal(floor.approve(`{"answers_referral":true}`)) == "409 wrong_stage"
   })
 }
 
@@ -784,12 +785,12 @@ test "a false symptom is withdrawn, and its remedy is judged afresh" with scenar
     floor.apply(["clean"])
     failed = floor.retest([], ["blurry"])
     expect failed.json_at("spent") == "9.00" and column(failed, "suggestions", "remedy") == ["lens"]
-    expect is_conflict(floor.withdraw(2), "not_latest")
+    expect refusal(floor.withdraw(2)) == "409 not_latest"
 
     unit = floor.withdraw(3)
     expect unit.text_at("stage") == "needs_tests" and unit.json_at("due_tests") == `["focus"]`
     expect unit.json_at("spent") == "4.00" and floor.uses() == ["clean blurry: 1 pending"]
-    for entry in [3, 4] { expect is_conflict(floor.withdraw(entry), "not_latest") }
+    for entry in [3, 4] { expect refusal(floor.withdraw(entry)) == "409 not_latest" }
 
     passed = floor.retest(["focus"], [])
     expect passed.text_at("stage") == "ready_to_ship" and passed.json_at("spent") == "9.00"
@@ -809,7 +810,7 @@ test "no unit ships on a withdrawn pass" with scenarios {
     start([])
     expect floor.tester.get("/units/A1").body == unit.body
     expect claim_unit(floor.tester, "A1").status() == 200
-    expect is_conflict(floor.tester.post("/units/A1/ship", ""), "wrong_stage")
+    expect refusal(floor.tester.post("/units/A1/ship", "")) == "409 wrong_stage"
   })
 }
 
@@ -825,7 +826,7 @@ test "a pass counts again once the symptom that overturned it is withdrawn" with
     expect floor.uses() == ["clean blurry: 1 fixed"]
     _ = claim_unit(floor.tester, "A1")
     expect floor.tester.post("/units/A1/ship", "").text_at("stage") == "shipped"
-    expect is_conflict(floor.withdraw(3), "wrong_stage")
+    expect refusal(floor.withdraw(3)) == "409 wrong_stage"
   })
 }
 
@@ -839,7 +840,7 @@ test "withdrawals give back a repair, and leave approved limits alone" with scen
     expect unit.text_at("stage") == "needs_repair" and unit.int_at("repairs") == 0
     expect unit.json_at("spent") == "0.00" and unit.json_at("budget") == "300.00"
     expect unit.int_at("max_repairs") == 1 and unit.text_at("suggestions.0.remedy") == "clean"
-    expect is_conflict(floor.withdraw(2), "not_latest")
+    expect refusal(floor.withdraw(2)) == "409 not_latest"
   })
 }
 
@@ -894,10 +895,10 @@ test "a unit whose arrival is withdrawn can be read, and nothing else" with scen
       floor.engineer.post("/units/A1/scrap", `{"note":""}`),
       floor.withdraw(1),
     ] {
-      expect is_conflict(refused, "wrong_stage")
+      expect refusal(refused) == "409 wrong_stage"
     }
 
-    expect is_conflict(send_results(floor.tester, "A1", ["focus"]), "not_claimed")
+    expect refusal(send_results(floor.tester, "A1", ["focus"])) == "409 not_claimed"
     expect floor.history("is_withdrawn") == ["true", "false", "false", "false"]
   })
 }
@@ -919,7 +920,7 @@ test "a withdrawn unit is received again as another model, and is still referred
     expect unit.json_at("referral") == `{"by":"ren","note":"this is an E60"}`
     expect column(floor.tester.get("/units/A1/history"), "events", "type")
       == ["tested", "approved", "referred", "withdrawn", "tested"]
-    expect is_conflict(receive(floor.tester, "A1", ["focus"], [], "e60"), "already_received")
+    expect refusal(receive(floor.tester, "A1", ["focus"], [], "e60")) == "409 already_received"
     expect floor.approve(`{"answers_referral":true}`).text_at("stage") == "ready_to_ship"
   })
 }
@@ -929,10 +930,10 @@ test "a second arrival is checked as a first one is" with scenarios {
     floor.add_e60()
     gone = floor.tester.get("/units/A1")
     _ = floor.engineer.put("/models/bare", `{"name":"Bare","budget":1,"max_repairs":1}`)
-    expect receive(floor.engineer, "A1", [], []).status() == 403
-    expect receive(floor.tester, "A1", [], [], "e99").text_at("error") == "unknown_model"
-    expect receive(floor.tester, "A1", ["motor"], [], "e60").text_at("error") == "unknown_test"
-    expect is_conflict(receive(floor.tester, "A1", [], [], "bare"), "no_tests")
+    expect refusal(receive(floor.engineer, "A1", [], [])) == "403 wrong_role"
+    expect refusal(receive(floor.tester, "A1", [], [], "e99")) == "400 unknown_model"
+    expect refusal(receive(floor.tester, "A1", ["motor"], [], "e60")) == "400 unknown_test"
+    expect refusal(receive(floor.tester, "A1", [], [], "bare")) == "409 no_tests"
     expect floor.tester.get("/units/A1").body == gone.body and floor.history("number").size == 4
   })
 }
@@ -954,7 +955,7 @@ test "a second arrival goes to the back of the queue, and can be withdrawn in tu
       and floor.queue("repair") == ["A2", "A1"]
     expect floor.engineer.get("/models/e60/report").body == unused.body and floor.uses().is_empty()
 
-    expect is_conflict(floor.withdraw(1), "not_latest")
+    expect refusal(floor.withdraw(1)) == "409 not_latest"
     expect floor.withdraw(5).text_at("stage") == "withdrawn" and floor.queue("repair") == ["A2"]
     expect receive(floor.tester, "A1", [], []).text_at("stage") == "needs_tests"
   })
@@ -964,8 +965,8 @@ test "a withdrawal that's refused changes nothing" with scenarios {
   with_blurry_unit(floor => {
     claimed = claim_unit(floor.repairer, "A1")
     for other in [floor.tester, floor.repairer, floor.admin] {
-      expect withdraw(other, "A1", 1).status() == 403
-      expect other.post("/units/A1/withdraw", `{}`).status() == 403
+      expect refusal(withdraw(other, "A1", 1)) == "403 wrong_role"
+      expect refusal(other.post("/units/A1/withdraw", `{}`)) == "403 wrong_role"
     }
 
     bad_entries =
@@ -974,16 +975,19 @@ test "a withdrawal that's refused changes nothing" with scenarios {
       note => json.object().put("entry", 1).put("note", note).finish()
     )
     for body in bad_entries + bad_notes + [`{"entry":1}`, `{"note":"x"}`] {
-      expect floor.engineer.post("/units/A1/withdraw", body).status() == 400
+      expect refusal(floor.engineer.post("/units/A1/withdraw", body)) == "400 bad_request"
     }
 
-    for entry in [2, 9, Int.max_value()] { expect is_conflict(floor.withdraw(entry), "not_latest") }
-    expect withdraw(floor.engineer, "A2", 1).status() == 404
+    for entry in [2, 9, Int.max_value()] {
+      expect refusal(floor.withdraw(entry)) == "409 not_latest"
+    }
+
+    expect refusal(withdraw(floor.engineer, "A2", 1)) == "404 not_found"
     expect floor.history("is_withdrawn") == ["false"]
     expect floor.tester.get("/units/A1").body == claimed.body
 
     _ = floor.engineer.post("/units/A1/scrap", `{"note":""}`)
-    for entry in [1, 9] { expect is_conflict(floor.withdraw(entry), "wrong_stage") }
+    for entry in [1, 9] { expect refusal(floor.withdraw(entry)) == "409 wrong_stage" }
   })
 }
 
@@ -999,7 +1003,7 @@ test "a remedy that isn't suggested is recorded for a symptom that's named" with
     catalog_before = floor.tester.get("/models/e40")
     _ = claim_unit(floor.repairer, "A1")
     for body in [`{"remedy":"belt"}`, `{"remedy":"belt","symptom":null}`] {
-      expect is_conflict(floor.repairer.post("/units/A1/repairs", body), "not_suggested")
+      expect refusal(floor.repairer.post("/units/A1/repairs", body)) == "409 not_suggested"
     }
 
     unit = floor.apply_for("belt", "blurry")
@@ -1061,7 +1065,7 @@ test "naming a symptom that the remedy is suggested for makes no difference" wit
 test "a repair has to fit the budget with the test of the symptom that it names" with scenarios {
   with_blurry_unit(floor => {
     _ = floor.approve(`{"budget":22.99}`)
-    expect is_conflict(floor.apply_for("belt", "blurry"), "needs_approval")
+    expect refusal(floor.apply_for("belt", "blurry")) == "409 needs_approval"
     _ = floor.approve(`{"budget":23}`)
     expect floor.apply_for("belt", "blurry").status() == 200
   })
@@ -1080,31 +1084,33 @@ test "a repair that names a symptom is withdrawn like any other" with scenarios 
 test "a repair that names a symptom is checked in order, and a refusal changes nothing"
     with scenarios {
   with_blurry_unit(floor => {
-    expect is_conflict(repair_for(floor.repairer, "A1", "prayer", "smoke"), "not_claimed")
+    expect refusal(repair_for(floor.repairer, "A1", "prayer", "smoke")) == "409 not_claimed"
     claimed = claim_unit(floor.repairer, "A1")
-    for (remedy, symptom, status, code) in [
-      ("prayer", "smoke", 400, "unknown_remedy"),
-      ("belt", "smoke", 400, "unknown_symptom"),
-      ("shim", "smoke", 400, "unknown_symptom"),
-      ("belt", "stalls", 409, "not_listed"),
-      ("shim", "stalls", 409, "not_listed"),
-      ("shim", "blurry", 409, "not_suggested"),
+    for (remedy, symptom, expected) in [
+      ("prayer", "smoke", "400 unknown_remedy"),
+      ("belt", "smoke", "400 unknown_symptom"),
+      ("shim", "smoke", "400 unknown_symptom"),
+      ("belt", "stalls", "409 not_listed"),
+      ("shim", "stalls", "409 not_listed"),
+      ("shim", "blurry", "409 not_suggested"),
     ] {
-      refused = repair_for(floor.repairer, "A1", remedy, symptom)
-      expect refused.status() == status and refused.text_at("error") == code
+      expect refusal(repair_for(floor.repairer, "A1", remedy, symptom)) == expected
     }
 
-    for symptom in ["", "Blurry"] { expect floor.apply_for("clean", symptom).status() == 400 }
+    for symptom in ["", "Blurry"] {
+      expect refusal(floor.apply_for("clean", symptom)) == "400 bad_request"
+    }
+
     expect floor.history("number") == ["1"] and claimed.text_at("claimed_by") == "ren"
     expect floor.tester.get("/units/A1").body == claimed.body
 
     // A budget of 9 covers only the cleaning, and one of 8 sends the unit to the engineers.
     _ = floor.approve(`{"budget":9}`)
     floor.put_remedy("shim", retired(fixtures.remedy(99, ["blurry"], [])))
-    expect is_conflict(floor.apply_for("shim", "blurry"), "not_suggested")
-    expect is_conflict(floor.apply_for("belt", "stalls"), "not_listed")
+    expect refusal(floor.apply_for("shim", "blurry")) == "409 not_suggested"
+    expect refusal(floor.apply_for("belt", "stalls")) == "409 not_listed"
     _ = floor.approve(`{"budget":8}`)
-    expect is_conflict(floor.apply_for("prayer", "smoke"), "wrong_stage")
+    expect refusal(floor.apply_for("prayer", "smoke")) == "409 wrong_stage"
   })
 }
 
@@ -1113,7 +1119,7 @@ test "naming a symptom doesn't bring back a remedy that has failed on it" with s
     (tried, other) = each(("belt", "clean"), ("clean", "belt"))
     _ = floor.apply_for(tried, "blurry")
     expect floor.retest([], ["blurry"]).text_at("stage") == "needs_repair"
-    expect is_conflict(floor.apply_for(tried, "blurry"), "not_suggested")
+    expect refusal(floor.apply_for(tried, "blurry")) == "409 not_suggested"
     expect floor.apply_for(other, "blurry").status() == 200
   })
 }
@@ -1130,7 +1136,7 @@ test "a second repair for one symptom is recorded, and its tests are owed" with 
     expect unit.json_at("spent") == "14.00" and unit.int_at("repairs") == 2
 
     expect floor.retest(["focus"], []).status() == 200
-    expect is_conflict(floor.tester.post("/units/A1/ship", ""), "wrong_stage")
+    expect refusal(floor.tester.post("/units/A1/ship", "")) == "409 wrong_stage"
     passed = floor.retest(["motor"], [])
     expect passed.text_at("stage") == "ready_to_ship" and passed.json_at("spent") == "27.00"
     expect floor.totals("clean") == "1 fixed, 0 failed, 0 pending, 4.00 spent; blurry"
@@ -1143,14 +1149,14 @@ test "a second repair has to name an outstanding symptom, and isn't entered twic
     floor.apply(["clean"])
     claimed = claim_unit(floor.repairer, "A1")
     expect floor.queue("testing") == ["A1"] and floor.queue("repair").is_empty()
-    expect is_conflict(claim_unit(floor.tester, "A1"), "claimed")
+    expect refusal(claim_unit(floor.tester, "A1")) == "409 claimed"
     for remedy in ["belt", "lens", "prayer"] {
-      expect is_conflict(repair(floor.repairer, "A1", remedy), "wrong_stage")
+      expect refusal(repair(floor.repairer, "A1", remedy)) == "409 wrong_stage"
     }
 
-    expect is_conflict(repair_for(floor.repairer, "A1", "belt", "stalls"), "not_listed")
-    expect is_conflict(repair_for(floor.repairer, "A1", "clean", "blurry"), "not_suggested")
-    expect is_conflict(repair_for(floor.repairer, "A1", "shim", "blurry"), "not_suggested")
+    expect refusal(repair_for(floor.repairer, "A1", "belt", "stalls")) == "409 not_listed"
+    expect refusal(repair_for(floor.repairer, "A1", "clean", "blurry")) == "409 not_suggested"
+    expect refusal(repair_for(floor.repairer, "A1", "shim", "blurry")) == "409 not_suggested"
     expect claimed.json_at("spent") == "4.00" and claimed.text_at("claimed_by") == "ren"
     expect floor.tester.get("/units/A1").body == claimed.body
   })
@@ -1161,11 +1167,11 @@ test "a second repair has to fit the budget and the repair limit" with scenarios
     floor.apply(["clean"])
     for limits in [`{"budget":26.99}`, `{"budget":27,"max_repairs":1}`] {
       expect floor.approve(limits).status() == 200
-      expect is_conflict(floor.apply_for("belt", "blurry"), "needs_approval")
+      expect refusal(floor.apply_for("belt", "blurry")) == "409 needs_approval"
 
       // No approval would help these.
-      expect is_conflict(floor.apply_for("belt", "stalls"), "not_listed")
-      expect is_conflict(floor.apply_for("clean", "blurry"), "not_suggested")
+      expect refusal(floor.apply_for("belt", "stalls")) == "409 not_listed"
+      expect refusal(floor.apply_for("clean", "blurry")) == "409 not_suggested"
     }
 
     expect floor.approve(`{"max_repairs":2}`).status() == 200
@@ -1177,7 +1183,7 @@ test "a symptom gets a second repair while another is listed" with scenarios {
   with_unit(simple_engraver(), ["power"], ["blurry", "stalls"], floor => {
     floor.apply(["clean"])
     expect column(floor.repairer.get("/units/A1"), "faults", "symptom") == ["stalls"]
-    expect is_conflict(floor.apply_for("clean", "blurry"), "not_suggested")
+    expect refusal(floor.apply_for("clean", "blurry")) == "409 not_suggested"
     unit = floor.apply_for("lens", "blurry")
     expect unit.status() == 200 and unit.text_at("stage") == "needs_repair"
     expect unit.text_at("claimed_by") == "ren" and unit.json_at("spent") == "64.00"
@@ -1192,11 +1198,11 @@ test "a second repair needs an outstanding symptom that its remedy hasn't failed
     floor.apply(["clean"])
     untested = receive(floor.tester, "A2", ["motor", "power"], [])
     expect untested.text_at("stage") == "needs_tests"
-    expect is_conflict(claim_unit(floor.repairer, "A2"), "wrong_stage")
+    expect refusal(claim_unit(floor.repairer, "A2")) == "409 wrong_stage"
 
     expect floor.retest([], ["blurry"]).status() == 200
     floor.apply(["lens"])
-    expect is_conflict(floor.apply_for("clean", "blurry"), "not_suggested")
+    expect refusal(floor.apply_for("clean", "blurry")) == "409 not_suggested"
   })
 }
 
@@ -1214,7 +1220,7 @@ test "a second repair that's withdrawn can be entered again" with scenarios {
 test "a repairer whose second repair is refused can refer the unit" with scenarios {
   with_blurry_unit(floor => {
     floor.apply(["clean"])
-    expect is_conflict(floor.apply_for("shim", "blurry"), "not_suggested")
+    expect refusal(floor.apply_for("shim", "blurry")) == "409 not_suggested"
     referred = floor.repairer.post("/units/A1/refer", `{"note":"I fitted a shim too."}`)
     expect referred.text_at("stage") == "referred"
   })
@@ -1234,9 +1240,9 @@ test "an edit with a stale If-Match doesn't undo another, even after a restart" 
     floor.apply(["clean"])
     stale = floor.etag()
     expect floor.put_clean(stale, 4, ["focus", "motor"]).status() == 204
-    expect floor.put_clean(stale, 5, ["focus"]).status() == 412
+    expect refusal(floor.put_clean(stale, 5, ["focus"])) == "412 stale_copy"
     start([])
-    expect floor.put_clean(stale, 5, ["focus"]).status() == 412
+    expect refusal(floor.put_clean(stale, 5, ["focus"])) == "412 stale_copy"
     expect floor.tester.get("/models/e40").json_at("remedies.clean.cost") == "4.00"
     expect floor.tester.get("/units/A1").json_at("due_tests") == `["focus","motor"]`
 
@@ -1251,15 +1257,16 @@ test "If-Match is checked after the role, and before the catalog's own checks" w
     stale = floor.engineer.with_header("if-match", `"stale"`)
     for (path, body) in catalog_parts(engraver()) {
       for other in [floor.tester, floor.repairer, floor.admin] {
-        expect other.with_header("if-match", `"stale"`).put("/models/e40{path}", body).status()
-          == 403
+        refused = other.with_header("if-match", `"stale"`).put("/models/e40{path}", body)
+        expect refusal(refused) == "403 wrong_role"
       }
 
-      expect stale.put("/models/e40{path}", body).text_at("error") == "stale_copy"
+      expect refusal(stale.put("/models/e40{path}", body)) == "412 stale_copy"
     }
 
-    expect stale.put("/models/e40/symptoms/hum", `{"name":"Hum","test":"fan"}`).status() == 412
-    expect stale.put("/models/e60/tests/fan", `{"name":"Fan","cost":1}`).status() == 404
+    expect refusal(stale.put("/models/e40/symptoms/hum", `{"name":"Hum","test":"fan"}`))
+      == "412 stale_copy"
+    expect refusal(stale.put("/models/e60/tests/fan", `{"name":"Fan","cost":1}`)) == "404 not_found"
   })
 }
 
@@ -1276,10 +1283,10 @@ test "If-Match is read as HTTP says, and matches no model that isn't there" with
     ] {
       engineer = floor.engineer.with_header("if-match", if_match)
       expect engineer.put("/models/e40", settings).status() == status
-      expect engineer.put("/models/e60", settings).status() == 412
+      expect refusal(engineer.put("/models/e60", settings)) == "412 stale_copy"
     }
 
-    expect floor.engineer.get("/models/e60").status() == 404
+    expect refusal(floor.engineer.get("/models/e60")) == "404 not_found"
 
     // Without If-Match, no other condition is looked at.
     unconditional = floor.engineer.with_header("if-none-match", "*")
@@ -1335,12 +1342,13 @@ test "an edit is accepted just when the copy that it was made from is still righ
 
 test "symptoms that are sent with a claim or a shipment get 400, and stop it" with scenarios {
   with_unit(simple_engraver(), ["focus", "motor", "power"], [], floor => {
-    expect floor.tester.post("/units/A1/claim", `{"symptoms":["blurry"]}`).status() == 400
+    expect refusal(floor.tester.post("/units/A1/claim", `{"symptoms":["blurry"]}`))
+      == "400 unknown_name"
     expect floor.tester.get("/units/A1").json_at("claimed_by") == "null"
     expect claim_unit(floor.tester, "A1").status() == 200
 
     findings = `{"symptoms":["blurry"],"note":"smoke!"}`
-    expect floor.tester.post("/units/A1/ship", findings).status() == 400
+    expect refusal(floor.tester.post("/units/A1/ship", findings)) == "400 unknown_name"
     unit = floor.tester.get("/units/A1")
     expect unit.text_at("stage") == "ready_to_ship" and unit.text_at("claimed_by") == "tao"
     expect floor.history("number") == ["1"]
@@ -1389,7 +1397,8 @@ test "no write to a unit drops any part of its body" with scenarios {
       reads = ["/units/A1", "/units/A1/history", "/units/A2", "/units/A2/history"]
       earlier = reads.map(read => tester.get(read).body)
       for body in bodies_beyond(good) {
-        expect caller.call(method, "/units{path}", body).status() == 400
+        expect refusal(caller.call(method, "/units{path}", body)) is "400 bad_request"
+          | "400 unknown_name"
       }
 
       expect reads.map(read => tester.get(read).body) == earlier
@@ -1408,7 +1417,8 @@ test "claiming, releasing and shipping take an empty body or object, of any type
       ("POST", "claim"),
       ("POST", "ship"),
     ] {
-      expect floor.tester.call(method, "/units/A1/{action}", "note=smoke", kind).status() == 400
+      expect refusal(floor.tester.call(method, "/units/A1/{action}", "note=smoke", kind))
+        == "400 bad_request"
       expect floor.tester.call(method, "/units/A1/{action}", body, kind).status() == 200
     }
   })

@@ -128,9 +128,8 @@ pub fn column(reply: Reply, list: Str, field: Str) -> List<Text> {
   List.filled_by(reply.int_at("{list}.size"), i => reply.text_at("{list}.{i}.{field}"))
 }
 
-pub fn is_conflict(reply: Reply, code: Str) -> Bool {
-  reply.status() == 409 and reply.text_at("error") == code
-}
+// Returns a refusal's status and error code, as in "409 not_claimed".
+pub fn refusal(reply: Reply) -> Text { "{reply.status()} {reply.text_at("error")}" }
 
 // Returns the serial numbers in a queue.
 pub fn Floor.queue(self, name: Str) -> List<Text> {
