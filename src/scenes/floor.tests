@@ -163,6 +163,11 @@ pub fn Floor.history(self, field: Str) -> List<Text> {
   List.filled_by(history.int_at("events.size"), i => history.json_at("events.{i}.{field}"))
 }
 
+// Returns the symptoms that the repair at this position in the history was used on.
+pub fn Floor.used_on(self, at: Int) -> List<Text> {
+  column(@tester.get("/units/A1/history"), "events.{at}.faults", "symptom")
+}
+
 // ## The model "e40"
 
 pub fn Floor.put_remedy(self, code: Str, remedy: Remedy) {
