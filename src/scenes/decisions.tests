@@ -3,7 +3,10 @@ import json
 import tasks
 import server/scenarios { kill, start }
 import ../fixtures { simple_engraver }
-import ./floor { Floor, claim_unit, receive, refusal, repair, send_results, with_floor, with_unit }
+import ./floor {
+  Floor, claim_unit, receive, refusal, repair, send_results, try_login, with_blurry_unit,
+  with_floor, with_unit,
+}
 
 // ## Approving and scrapping
 
@@ -97,6 +100,21 @@ test "a unit stays referred when only its limits change" with scenarios {
     expect refusal(claim_unit(floor.tester, "A1")) == "409 wrong_stage"
     expect refusal(floor.tester.post("/units/A1/ship", "")) == "409 not_claimed"
     expect floor.engineer.post("/units/A1/scrap", `{"note":""}`).text_at("stage") == "scrapped"
+  })
+}
+
+test "a referral outlasts the dismissal of whoever made it, and still names them" with scenarios {
+  with_blurry_unit(floor => {
+    _ = claim_unit(floor.repairer, "A1")
+    _ = floor.repairer.post("/units/A1/refer", `{"note":"bent"}`)
+    id = try_login("ren", "ren password").text_at("id")
+    expect floor.admin.delete("/people/{id}").status() == 204
+
+    start([])
+    unit = floor.engineer.get("/units/A1")
+    expect unit.text_at("stage") == "referred"
+    expect unit.json_at("referral") == `{"by":"ren","note":"bent"}`
+    expect floor.history("by") == [`"tao"`, `"ren"`]
   })
 }
 

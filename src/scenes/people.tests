@@ -2,7 +2,7 @@
 import random
 import server/members
 import server/saved_state
-import server/scenarios { TestClient, anonymous, kill, start }
+import server/scenarios { TestClient, anonymous, as_user, kill, start }
 import ../main
 import ../state { admin_role, database }
 import ./floor {
@@ -57,6 +57,25 @@ test "people change their own passwords, and the admin resets a forgotten one" w
     expect admin.put("/people/{id}/password", `{"password":"a fresh start"}`).status() == 204
     expect refusal(try_login("tao", "only tao knows")) == "401 bad_password"
     expect try_login("tao", "a fresh start").status() == 200
+  })
+}
+
+test "a retried login makes a second session, and a retry that has ended its own gets 401"
+    with scenarios {
+  with_server(() => {
+    credentials = `{"name":"admin","password":"admin password"}`
+    caller = anonymous().with_header("idempotency-key", "login")
+    (first, second) = (caller.post("/login", credentials), caller.post("/login", credentials))
+    expect first.text_at("token") != second.text_at("token")
+    for login in [first, second] {
+      expect as_user("admin").with_login(login).get("/people").status() == 200
+    }
+
+    change = `{"old_password":"admin password","new_password":"only I know this"}`
+    (path, body, status) = each(("/password", change, 200), ("/logout", "", 204))
+    admin = as_user("admin").with_login(first).with_header("idempotency-key", "retried")
+    expect admin.post(path, body).status() == status
+    expect refusal(admin.post(path, body)) == "401 bad_key"
   })
 }
 

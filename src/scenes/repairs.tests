@@ -9,6 +9,10 @@ import ./floor {
   with_floor, with_unit,
 }
 
+fn Floor.put_focus(self, body: Str) {
+  expect @engineer.put("/models/e40/tests/focus", body).status() == 204
+}
+
 // ## A suggested remedy
 
 test "a repairer claims a unit with its remedies, and one that fails is dropped" with scenarios {
@@ -169,6 +173,36 @@ test "a second repair needs an outstanding symptom that its remedy hasn't failed
   })
 }
 
+test "a symptom can't be named while its test is retired, even by the unit's holder"
+    with scenarios {
+  with_unit(simple_engraver(), ["motor"], ["blurry"], floor => {
+    floor.apply(["clean"])
+    _ = claim_unit(floor.repairer, "A1")
+    floor.put_focus(`{"name":"Focus check","cost":5,"is_retired":true}`)
+    expect refusal(floor.apply_for("belt", "blurry")) == "409 wrong_stage"
+    waiting = floor.repairer.get("/units/A1")
+    expect waiting.text_at("stage") == "needs_tests" and waiting.json_at("due_tests") == `["power"]`
+    expect waiting.json_at("spent") == "4.00" and waiting.text_at("claimed_by") == "ren"
+
+    floor.put_focus(`{"name":"Focus check","cost":5}`)
+    unit = floor.apply_for("belt", "blurry")
+    expect unit.status() == 200 and unit.json_at("spent") == "14.00"
+    expect unit.json_at("due_tests") == `["focus","motor","power"]`
+  })
+}
+
+test "a remedy that's pending on one symptom is recorded for another, and charged again"
+    with scenarios {
+  with_unit(simple_engraver(), ["power"], ["blurry", "stalls"], floor => {
+    floor.apply(["clean"])
+    unit = floor.apply_for("clean", "stalls")
+    expect unit.status() == 200 and unit.text_at("stage") == "needs_tests"
+    expect unit.json_at("spent") == "8.00" and unit.json_at("due_tests") == `["focus","motor"]`
+    expect floor.totals("clean") == "0 fixed, 0 failed, 3 pending, 8.00 spent; blurry"
+    expect refusal(floor.apply_for("clean", "stalls")) == "409 not_suggested"
+  })
+}
+
 test "a repairer whose second repair is refused can refer the unit" with scenarios {
   with_blurry_unit(floor => {
     floor.apply(["clean"])
@@ -225,6 +259,22 @@ test "a second repair has to fit the budget and the repair limit" with scenarios
 
     expect floor.approve(`{"max_repairs":2}`).status() == 200
     expect floor.apply_for("belt", "blurry").status() == 200
+  })
+}
+
+test "a second repair is refused for the stage once the tests that are due don't fit"
+    with scenarios {
+  with_blurry_unit(floor => {
+    floor.apply(["clean"])
+    _ = claim_unit(floor.repairer, "A1")
+    floor.put_focus(`{"name":"Focus check","cost":496.01}`)
+    unit = floor.repairer.get("/units/A1")
+    expect unit.text_at("stage") == "over_budget" and unit.text_at("claimed_by") == "ren"
+    expect refusal(floor.apply_for("belt", "blurry")) == "409 wrong_stage"
+
+    floor.put_focus(`{"name":"Focus check","cost":496}`)
+    expect floor.repairer.get("/units/A1").text_at("stage") == "needs_tests"
+    expect refusal(floor.apply_for("belt", "blurry")) == "409 needs_approval"
   })
 }
 

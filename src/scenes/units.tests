@@ -3,8 +3,8 @@ import tasks
 import server/scenarios { wait }
 import ../fixtures { simple_engraver }
 import ./floor {
-  Floor, claim_unit, column, hire, receive, refusal, repair, send_results, try_login, with_floor,
-  with_unit,
+  Floor, claim_unit, column, hire, receive, refusal, repair, send_results, try_login,
+  with_blurry_unit, with_floor, with_unit,
 }
 
 // ## Receiving, testing and shipping
@@ -87,6 +87,18 @@ test "each queue lists its units, oldest first, a page at a time" with scenarios
     second = floor.repairer.get("/queues/repair?limit=1&from={first.text_at("next")}")
     expect column(second, "items", "serial") == ["B"] and second.json_at("next") == "null"
     expect refusal(floor.repairer.get("/queues/painting")) == "404 not_found"
+  })
+}
+
+test "a page has from 1 to 200 items" with scenarios {
+  with_blurry_unit(floor => {
+    for limit in [1, 200] {
+      expect floor.tester.get("/queues/repair?limit={limit}").status() == 200
+    }
+
+    for limit in [0, 201] {
+      expect refusal(floor.tester.get("/queues/repair?limit={limit}")) == "400 bad_request"
+    }
   })
 }
 

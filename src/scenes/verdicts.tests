@@ -82,6 +82,25 @@ test "a named use counts for its symptom once the catalog says that the remedy t
   })
 }
 
+test "a remedy keeps its record while the catalog says that it treats nothing" with scenarios {
+  with_blurry_unit(floor => {
+    floor.apply(["clean"])
+    _ = floor.retest(["focus"], [])
+    floor.put_remedy("clean", fixtures.remedy(4, [], ["focus"]))
+    expect floor.totals("clean") == "1 fixed, 0 failed, 0 pending, 4.00 spent; "
+    next = receive(floor.tester, "A2", ["motor", "power"], ["blurry"])
+    expect column(next, "suggestions", "remedy") == ["lens"]
+
+    floor.put_remedy("clean", fixtures.remedy(4.01, ["blurry"], ["focus"]))
+    ranked = floor.repairer.get("/units/A2")
+    expect column(ranked, "suggestions", "remedy") == ["clean", "lens"]
+    expect ranked.json_at("suggestions.0.chance") == "0.6667"
+    expect ranked.json_at("suggestions.0.expected_cost") == "13.52"
+    expect ranked.json_at("suggestions.1.chance") == "0.5000"
+    expect ranked.json_at("suggestions.1.expected_cost") == "130.00"
+  })
+}
+
 // ## Which symptoms a repair answers for
 
 test "a remedy fails on a symptom whose test an earlier repair had made due" with scenarios {

@@ -182,6 +182,14 @@ test "a withdrawal that's refused changes nothing" with scenarios {
   })
 }
 
+test "a withdrawal's role is checked before its unit, but after the spelling of its path"
+    with scenarios {
+  with_blurry_unit(floor => {
+    expect refusal(withdraw(floor.tester, "A2", 1)) == "403 wrong_role"
+    expect refusal(withdraw(floor.tester, "a1", 1)) == "404 not_found"
+  })
+}
+
 // ## Arrivals
 
 // Runs a scene in which a unit was given a budget and referred, and its arrival was then withdrawn.
