@@ -8,8 +8,6 @@ import ./scenes/floor {
   Floor, add_model, claim_unit, hire, log_in, receive, repair, send_results, with_server, withdraw,
 }
 
-// ## A whole factory against its paper tags
-
 // Takes one unit through every step. Each step is also left waiting on a unit of its own, so that
 // it works when it's sent again.
 fn set_up_units(floor: Floor, model: Str) {

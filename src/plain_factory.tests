@@ -1,5 +1,5 @@
 // A plain model of a whole factory: a paper tag for each unit, from which the rankings, the report
-// and the queues are counted by hand. A scene in main.tests compares the server's replies with it.
+// and the queues are counted by hand. scenes/paper_tags.tests compares the server with it.
 import json { Json }
 import ./catalog { Code, Model, Yuan }
 import ./plain_model { known, Quote, Tag }
