@@ -261,7 +261,9 @@ pub fn Repair.new(
   code: Code,
   remedy: Remedy,
   named: Fault?,
+  failures: Failures,
 ) -> Repair {
+  proved require failures.are_those_of(history)
   claim result.remedy == code
   claim every fault: Fault {
     result.faults.has(fault) == guarantees.is_use(model, history, code, remedy, named, fault)
@@ -273,7 +275,7 @@ pub fn Repair.new(
   }
 
   outstanding = outstanding_faults(model, history)
-  faults = treatable(outstanding, code, remedy, named, failed_remedies(history))
+  faults = treatable(outstanding, code, remedy, named, failures)
   Repair { remedy: code, faults, invalidated: tests_to_repeat(remedy, faults) }
 }
 
@@ -283,10 +285,11 @@ pub fn treatable(
   code: Code,
   remedy: Remedy,
   named: Fault?,
-  failures: Set<(Text, Text)>,
+  failures: Failures,
 ) -> List<Fault> {
   faults.filter(fault => {
-    (remedy.treats.has(fault.symptom) or named == fault) and not failures.has((code, fault.symptom))
+    (remedy.treats.has(fault.symptom) or named == fault)
+      and not failures.has_failed_on(code, fault.symptom)
   })
 }
 
@@ -441,21 +444,32 @@ fn outcome(history: [Event], repaired_at: Size, runs: NextRuns, fault: Fault) ->
   if runs.first < history.size { :fixed } else { :pending }
 }
 
-// Returns each remedy that has failed, paired with the symptom that it failed on.
-pub fn failed_remedies(history: [Event]) -> Set<(Text, Text)> {
-  claim every remedy: Text, symptom: Text {
-    result.has((remedy, symptom)) == guarantees.has_failed_on(history, remedy, symptom)
+// Each remedy that has failed on a unit, paired with the symptom that it failed on. Finding them
+// takes a search of the whole history, so they're found once and passed along.
+pub type Failures { pairs: Set<(Text, Text)> }
+
+pub fn Failures.has_failed_on(self, remedy: Str, symptom: Str) -> Bool {
+  @pairs.has((remedy, symptom))
+}
+
+pub spec fn Failures.are_those_of(self, history: [Event]) -> Bool {
+  every remedy: Text, symptom: Text {
+    @has_failed_on(remedy, symptom) == guarantees.has_failed_on(history, remedy, symptom)
   }
+}
+
+pub fn failed_remedies(history: [Event]) -> Failures {
+  claim result.are_those_of(history)
 
   all = attempts(history)
-  var failures = Set<(Text, Text)>()
+  var pairs = Set<(Text, Text)>()
   for at, attempt in all {
     invariant every done in all[..at] {
-      done.outcome != :failed or failures.has((done.remedy, done.symptom))
+      done.outcome != :failed or pairs.has((done.remedy, done.symptom))
     }
 
-    if attempt.outcome == :failed { failures.add((attempt.remedy, attempt.symptom)) }
+    if attempt.outcome == :failed { pairs.add((attempt.remedy, attempt.symptom)) }
   }
 
-  failures
+  Failures { pairs }
 }

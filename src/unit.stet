@@ -6,7 +6,7 @@ import json { Json }
 import server/store
 import ./catalog { Code, Model, Remedy, Yuan }
 import ./guarantees
-import ./history { Approval, Event, Fault, Limits, Repair, Results, Stamp, Withdrawal }
+import ./history { Approval, Event, Failures, Fault, Limits, Repair, Results, Stamp, Withdrawal }
 import ./offers
 import ./routing
 
@@ -211,27 +211,21 @@ pub fn Unit.hand_to(edit self, model: Model, worker: Str, role: Role, term: Int)
     fail error.conflict("someone else has claimed this unit", code: "claimed")
   }
 
-  @check_claimable(model, role)
+  stage = @stage(model)
+  is_taken_back = role == :repairer and @is_before_retest(model, stage)
+  if stage.bench != role and not is_taken_back { fail wrong_stage(stage) }
   @holder = worker
   @holder_term = term
 }
 
 // One repair can send a unit to the testers before the next has been entered, so a repairer may
 // take it back until its symptoms have been retested.
-fn Unit.check_claimable(self, model: Model, role: Role) {
-  claim succeeds == routing.allows_claim(model, @limits, @history, role)
+fn Unit.is_before_retest(self, model: Model, stage: Stage) -> Bool {
+  claim result
+    == (stage == :needs_tests
+      and any fault: Fault { guarantees.is_outstanding(model, @history, fault) })
 
-  stage = @stage(model)
-  if stage.bench == role { return }
-  if role != :repairer or stage != :needs_tests or not @has_outstanding_symptom(model) {
-    fail wrong_stage(stage)
-  }
-}
-
-fn Unit.has_outstanding_symptom(self, model: Model) -> Bool {
-  claim result == any fault: Fault { guarantees.is_outstanding(model, @history, fault) }
-
-  history.outstanding_faults(model, @history).first() is not none
+  stage == :needs_tests and history.outstanding_faults(model, @history).first() is not none
 }
 
 pub fn Unit.release(edit self) { @holder = none }
@@ -256,7 +250,9 @@ pub fn Unit.record_results(edit self, model: Model, take results: Results, take 
     guarantees.judges_right(model, old @history, results, @history)
   }
 
-  @check_bench(model, stamp.by, :tester)
+  @check_holder(stamp.by)
+  stage = @stage(model)
+  if stage.bench != :tester { fail wrong_stage(stage) }
   if results.passed.is_empty() and results.faults.is_empty() {
     fail error.bad_request("name a test that passed, or a symptom", code: "no_results")
   }
@@ -357,15 +353,18 @@ pub fn Unit.repair(edit self, model: Model, remedy: Code, symptom: Code?, take s
   claim if succeeds { routing.spare_money(model, @limits, @history) >= 0 }
   claim if fails { identical(self, old self) }
 
-  if symptom is none {
-    @check_bench(model, stamp.by, :repairer)
-  } else {
-    @check_holder(stamp.by)
-    @check_claimable(model, :repairer)
-  }
+  // Each refusal has its step here, in the order that NOTES.md gives.
+  @check_holder(stamp.by)
+  stage = @stage(model)
+  is_second_repair = symptom is not none and @is_before_retest(model, stage)
+  if stage != :needs_repair and not is_second_repair { fail wrong_stage(stage) }
 
   known = model.remedies.get(remedy) else fail catalog.unknown_remedy("remedy")
-  repair = @choose_repair(model, remedy, known, symptom)
+  named = symptom.map(given => @outstanding_fault(model, given))
+  failures = history.failed_remedies(@history)
+  @check_worth_trying(model, remedy, known, named, failures)
+
+  repair = Repair(model, @history, remedy, known, named, failures)
   if @repair_count() >= @limits.max_repairs {
     fail error.conflict("that's over the unit's repair limit", code: "needs_approval")
   }
@@ -384,54 +383,42 @@ pub fn Unit.repair(edit self, model: Model, remedy: Code, symptom: Code?, take s
   @release_if_done(model, :repairer)
 }
 
-// Returns the repair that would be recorded, if there's a reason to try this remedy.
-fn Unit.choose_repair(self, model: Model, code: Code, remedy: Remedy, symptom: Code?) -> Repair {
-  proved require model.remedies.get(code) == remedy
-  spec meant = guarantees.named_fault(model, symptom)
-  claim if symptom is none {
-    succeeds == any fault: Fault { guarantees.may_cure(model, @history, code, fault) }
+// Refuses a remedy that there's no reason to try on the `named` fault, or else on any listed one.
+fn Unit.check_worth_trying(
+  self,
+  model: Model,
+  code: Code,
+  remedy: Remedy,
+  named: Fault?,
+  failures: Failures,
+) {
+  proved require model.remedies.get(code) == remedy and failures.are_those_of(@history)
+  claim succeeds == match named {
+    none => any fault: Fault { guarantees.may_cure(model, @history, code, fault) }
+    some(fault) => not remedy.is_retired
+      and not guarantees.has_failed_on(@history, code, fault.symptom)
+      and not guarantees.is_pending_on(@history, code, fault)
   }
 
-  claim if symptom is not none {
-    succeeds
-      == (meant is some(named)
-        and guarantees.is_outstanding(model, @history, named)
-        and not remedy.is_retired
-        and not guarantees.has_failed_on(@history, code, named.symptom)
-        and not guarantees.is_pending_on(@history, code, named))
-  }
-
-  claim if succeeds {
-    result.remedy == code
-      and not remedy.is_retired
-      and not result.faults.is_empty()
-      and guarantees.invalidates_right(model, result)
-      and guarantees.respects_failures(@history, result)
-      and every fault: Fault {
-        result.faults.has(fault) == guarantees.is_use(model, @history, code, remedy, meant, fault)
+  match named {
+    none => {
+      listed = history.open_faults(model, @history)
+      if remedy.is_retired or history.treatable(listed, code, remedy, named, failures).is_empty() {
+        fail not_suggested(
+          "that remedy is retired, treats none of this unit's symptoms, or has already failed on them"
+        )
       }
-  }
-
-  named = symptom.map(given => @outstanding_fault(model, given))
-  repair = Repair(model, @history, code, remedy, named)
-  if named is some(fault) {
-    if remedy.is_retired or not repair.faults.has(fault) {
-      fail not_suggested("that remedy is retired, or has already failed on that symptom")
     }
+    some(fault) => {
+      if remedy.is_retired or failures.has_failed_on(code, fault.symptom) {
+        fail not_suggested("that remedy is retired, or has already failed on that symptom")
+      }
 
-    if history.is_pending(@history, code, fault) {
-      fail not_suggested("that remedy has already been recorded for that symptom")
-    }
-  } else {
-    listed = history.open_faults(model, @history)
-    if remedy.is_retired or not repair.faults.any(fault => listed.has(fault)) {
-      fail not_suggested(
-        "that remedy is retired, treats none of this unit's symptoms, or has already failed on them"
-      )
+      if history.is_pending(@history, code, fault) {
+        fail not_suggested("that remedy has already been recorded for that symptom")
+      }
     }
   }
-
-  repair
 }
 
 fn Unit.outstanding_fault(self, model: Model, symptom: Code) -> Fault {
@@ -483,17 +470,11 @@ pub fn Unit.refer(edit self, take stamp: Stamp) {
   @history.push(Event { action: :referred, stamp })
 }
 
+// Callers check the stage too, since an edit of the catalog can change it for a unit on a bench.
 fn Unit.check_holder(self, worker: Str) {
   if @holder != worker {
     fail error.conflict("claim the unit first", code: "not_claimed")
   }
-}
-
-// An edit of the catalog can change the stage of a unit that's already on a bench.
-fn Unit.check_bench(self, model: Model, worker: Str, role: Role) {
-  @check_holder(worker)
-  stage = @stage(model)
-  if stage.bench != role { fail wrong_stage(stage) }
 }
 
 // Work ends the claim, unless the unit is still waiting for that bench.
