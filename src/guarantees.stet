@@ -263,6 +263,31 @@ pub spec fn is_use(
     and not has_failed_on(events, code, fault.symptom)
 }
 
+// A repair answers for exactly the symptoms that it could have cleared, of which there's at least
+// one, and invalidates just the tests that it disturbs.
+pub spec fn is_right_repair(
+  model: Model,
+  earlier: [Event],
+  code: Str,
+  named: Fault?,
+  done: Repair,
+) -> Bool {
+  done.remedy == code
+    and not done.faults.is_empty()
+    and invalidates_right(model, done)
+    and model.remedies.get(code) is some(remedy)
+    and every fault: Fault {
+      done.faults.has(fault) == is_use(model, earlier, code, remedy, named, fault)
+    }
+}
+
+// The tests that the repair invalidates become due, and every other is spared.
+pub spec fn makes_due(model: Model, earlier: [Event], done: Repair, later: [Event]) -> Bool {
+  every test: Code {
+    needs_run(model, later, test) == (done.invalidated.has(test) or needs_run(model, earlier, test))
+  }
+}
+
 // The repair is recorded against no symptom that its remedy has failed on, named or not.
 pub spec fn respects_failures(earlier: [Event], repair: Repair) -> Bool {
   every fault in repair.faults { not has_failed_on(earlier, repair.remedy, fault.symptom) }

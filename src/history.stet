@@ -453,6 +453,8 @@ pub fn Failures.has_failed_on(self, remedy: Str, symptom: Str) -> Bool {
 }
 
 pub spec fn Failures.are_those_of(self, history: [Event]) -> Bool {
+  opaque
+
   every remedy: Text, symptom: Text {
     @has_failed_on(remedy, symptom) == guarantees.has_failed_on(history, remedy, symptom)
   }

@@ -11,12 +11,10 @@ pub data Offer { remedy: Code, faults: List<Fault>, retests: List<Code>, cost: Y
 
 // Returns one offer for each remedy that treats an open symptom which it hasn't yet failed on.
 pub fn for_unit(model: Model, events: [Event]) -> List<Offer> {
-  claim every offer in result {
-    not offer.faults.is_empty() and every fault in offer.faults {
-      not guarantees.has_failed_on(events, offer.remedy, fault.symptom)
-    }
-  }
+  claim every offer in result { is_right(model, events, offer) }
+  claim every offer in result { not offer.faults.is_empty() }
 
+  // Each offer is for symptoms that the repair would be used on, and costs at least its remedy.
   claim every offer in result {
     model.remedies.get(offer.remedy) is some(remedy)
       and remedy.cost <= offer.cost
@@ -33,8 +31,6 @@ pub fn for_unit(model: Model, events: [Event]) -> List<Offer> {
       }
     }
   }
-
-  claim every offer in result { is_right(model, events, offer) }
 
   faults = history.open_faults(model, events)
   failures = history.failed_remedies(events)

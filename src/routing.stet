@@ -144,6 +144,23 @@ pub spec fn allows_named_repair(
     and is_affordable_for(model, limits, events, code, named)
 }
 
+// After a repair, each symptom can still be named, and a unit that goes on to the testers is one
+// that a repairer may claim again.
+pub spec fn allows_next_repair(
+  model: Model,
+  limits: Limits,
+  earlier: [Event],
+  later: [Event],
+) -> Bool {
+  every fault: Fault {
+    guarantees.is_outstanding(model, later, fault)
+      == guarantees.is_outstanding(model, earlier, fault)
+  }
+    and if allows_claim(model, limits, later, :tester) {
+      allows_claim(model, limits, later, :repairer)
+    }
+}
+
 pub spec fn allows_results(
   model: Model,
   limits: Limits,

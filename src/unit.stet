@@ -277,47 +277,25 @@ pub fn Unit.record_results(edit self, model: Model, take results: Results, take 
 // The remedy has to be a suggested one, unless the repairer names the `symptom` that it's for.
 pub fn Unit.repair(edit self, model: Model, remedy: Code, symptom: Code?, take stamp: Stamp) {
   spec meant = guarantees.named_fault(model, symptom)
-  claim if symptom is none {
-    succeeds
-      == (old @holder == stamp.by
-        and routing.allows_repair(model, old @limits, old @history, remedy))
-  }
+  claim succeeds
+    == (old @holder == stamp.by and match symptom {
+      none => routing.allows_repair(model, old @limits, old @history, remedy)
+      some(_) => meant is some(fault)
+        and routing.allows_named_repair(model, old @limits, old @history, remedy, fault)
+    })
 
-  claim if symptom is not none {
-    succeeds
-      == (old @holder == stamp.by
-        and meant is some(named)
-        and routing.allows_named_repair(model, old @limits, old @history, remedy, named))
-  }
-
+  claim if fails { identical(self, old self) }
   claim if succeeds {
     adds_one_event(old self, self, stamp) and guarantees.keeps_history(old self, self)
   }
 
-  claim if succeeds {
-    @history.last()?.action is some(:repaired(done))
-      and done.remedy == remedy
-      and not done.faults.is_empty()
-      and every fault in done.faults {
-        not guarantees.has_failed_on(old @history, remedy, fault.symptom)
-      }
-  }
-
-  // A repair answers for exactly the symptoms that it could have cleared.
-  claim if succeeds {
-    @history.last()?.action is some(:repaired(done))
-      and model.remedies.get(remedy) is some(listed)
-      and every fault: Fault {
-        done.faults.has(fault)
-          == guarantees.is_use(model, old @history, remedy, listed, meant, fault)
-      }
-  }
-
+  // What's recorded is right, and so are the tests that are then due.
   claim if succeeds {
     @history.last() is some(event)
       and guarantees.is_charged_right(model, old @history, event)
       and event.action is :repaired(done)
-      and guarantees.invalidates_right(model, done)
+      and guarantees.is_right_repair(model, old @history, remedy, meant, done)
+      and guarantees.makes_due(model, old @history, done, @history)
   }
 
   // The unit owes the test of a symptom that's named, whatever the catalog says of the remedy.
@@ -328,30 +306,12 @@ pub fn Unit.repair(edit self, model: Model, remedy: Code, symptom: Code?, take s
       and guarantees.is_due(model, @history, shown.test)
   }
 
-  // The tests that it invalidates become due, and every other is spared.
+  // No repair shuts out the next, or leaves a unit unable to pay for the tests that it then owes.
   claim if succeeds {
-    @history.last()?.action is some(:repaired(done)) and every test: Code {
-      guarantees.needs_run(model, @history, test)
-        == (done.invalidated.has(test) or guarantees.needs_run(model, old @history, test))
-    }
+    routing.allows_next_repair(model, @limits, old @history, @history)
   }
 
-  // Entering one repair doesn't shut out the next. Each symptom can still be named, and a unit that
-  // goes on to the testers is one that a repairer may claim again.
-  claim if succeeds {
-    every fault: Fault {
-      guarantees.is_outstanding(model, @history, fault)
-        == guarantees.is_outstanding(model, old @history, fault)
-    }
-  }
-
-  claim if succeeds and routing.allows_claim(model, @limits, @history, :tester) {
-    routing.allows_claim(model, @limits, @history, :repairer)
-  }
-
-  // No repair leaves a unit unable to pay for the tests that it then owes.
   claim if succeeds { routing.spare_money(model, @limits, @history) >= 0 }
-  claim if fails { identical(self, old self) }
 
   // Each refusal has its step here, in the order that NOTES.md gives.
   @check_holder(stamp.by)
@@ -479,6 +439,8 @@ fn Unit.check_holder(self, worker: Str) {
 
 // Work ends the claim, unless the unit is still waiting for that bench.
 fn Unit.release_if_done(edit self, model: Model, role: Role) {
+  claim @holder is none or @holder == old @holder
+
   if @stage(model).bench != role { @release() }
 }
 

@@ -75,11 +75,7 @@ proof fn owes_tests_after_repair(model: Model, earlier: [Event], later: [Event],
   require extends(earlier, later)
   require later[earlier.size].action is :repaired(recorded) and identical(recorded, done)
   require guarantees.invalidates_right(model, done)
-  claim every test: Code {
-    guarantees.needs_run(model, later, test)
-      == (done.invalidated.has(test) or guarantees.needs_run(model, earlier, test))
-  }
-
+  claim guarantees.makes_due(model, earlier, done, later)
   claim model.tests.keys().filter(test => guarantees.is_due(model, later, test))
     == due_after_repair(model, earlier, done)
 }
@@ -94,9 +90,7 @@ proof fn stays_open_to_repair(
 ) {
   require extends(earlier, later) and later[earlier.size].action is :repaired(_)
   require guarantees.is_outstanding(model, earlier, fault)
-  claim if routing.allows_claim(model, limits, later, :tester) {
-    routing.allows_claim(model, limits, later, :repairer)
-  }
+  claim routing.allows_next_repair(model, limits, earlier, later)
 
   prove guarantees.is_outstanding(model, later, fault)
 }
