@@ -125,7 +125,7 @@ pub spec fn needs_run(model: Model, events: [Event], test: Str) -> Bool {
 }
 
 pub spec fn is_required(model: Model, test: Str) -> Bool {
-  model.tests.get(test) is some(listed) and not listed.is_retired
+  model.tests.get(test) is some(known) and not known.is_retired
 }
 
 pub spec fn is_due(model: Model, events: [Event], test: Str) -> Bool {
@@ -136,8 +136,8 @@ pub spec fn is_outstanding(model: Model, events: [Event], fault: Fault) -> Bool 
   is_required(model, fault.test) and was_seen_at_last_run(events, fault)
 }
 
-// The open faults are those that a unit lists, and that remedies are suggested for.
-pub spec fn is_open(model: Model, events: [Event], fault: Fault) -> Bool {
+// The listed faults are those that a unit shows, and that remedies are suggested for.
+pub spec fn is_listed(model: Model, events: [Event], fault: Fault) -> Bool {
   is_outstanding(model, events, fault) and stands_failed(model, events, fault.test)
 }
 
@@ -298,7 +298,7 @@ pub spec fn may_cure(model: Model, events: [Event], code: Str, fault: Fault) -> 
   model.remedies.get(code) is some(remedy)
     and not remedy.is_retired
     and remedy.treats.has(fault.symptom)
-    and is_open(model, events, fault)
+    and is_listed(model, events, fault)
     and not has_failed_on(events, code, fault.symptom)
 }
 

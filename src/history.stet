@@ -196,14 +196,14 @@ pub fn overturned_by(results: Results, model: Model, history: [Event]) -> List<C
 }
 
 // Returns the symptoms that were seen at the last run of each required test that stands as failed.
-pub fn open_faults(model: Model, history: [Event]) -> List<Fault> {
+pub fn listed_faults(model: Model, history: [Event]) -> List<Fault> {
   claim every fault: Fault {
-    result.has(fault) == guarantees.is_open(model, history, fault)
+    result.has(fault) == guarantees.is_listed(model, history, fault)
   }
 
   // No failed test is left without a symptom to repair.
-  claim every test, listed in model.tests {
-    if not listed.is_retired and guarantees.stands_failed(model, history, test) {
+  claim every test, known in model.tests {
+    if not known.is_retired and guarantees.stands_failed(model, history, test) {
       any fault in result { fault.test == test }
     }
   }
@@ -217,8 +217,8 @@ pub fn open_faults(model: Model, history: [Event]) -> List<Fault> {
   faults_of(history, failed)
 }
 
-// Returns the symptoms that were seen at the last run of each required test. Unlike the open ones,
-// they include those whose test a repair has made due since.
+// Returns the symptoms that were seen at the last run of each required test. Unlike the listed
+// ones, they include those whose test a repair has made due since.
 pub fn outstanding_faults(model: Model, history: [Event]) -> List<Fault> {
   claim every fault: Fault {
     result.has(fault) == guarantees.is_outstanding(model, history, fault)

@@ -5,11 +5,11 @@ import ./catalog { Code, Model, Remedy, Yuan }
 import ./guarantees
 import ./history { Event, Fault }
 
-// `faults` are the open ones that the remedy is offered for. `retests` are the tests that it would
-// add to those already due, and `cost` includes them.
+// `faults` are the listed ones that the remedy is offered for. `retests` are the tests that it
+// would add to those already due, and `cost` includes them.
 pub data Offer { remedy: Code, faults: List<Fault>, retests: List<Code>, cost: Yuan }
 
-// Returns one offer for each remedy that treats an open symptom which it hasn't yet failed on.
+// Returns one offer for each remedy that treats a listed fault which it hasn't yet failed on.
 pub fn for_unit(model: Model, events: [Event]) -> List<Offer> {
   claim every offer in result { is_right(model, events, offer) }
   claim every offer in result { not offer.faults.is_empty() }
@@ -32,7 +32,7 @@ pub fn for_unit(model: Model, events: [Event]) -> List<Offer> {
     }
   }
 
-  faults = history.open_faults(model, events)
+  faults = history.listed_faults(model, events)
   failures = history.failed_remedies(events)
   not_due = tests_not_due(model, events)
 

@@ -152,8 +152,8 @@ fn success_rate(fixed: Int, failed: Int) -> Rate? {
 }
 
 fn Factory.remedy_line(self, model: Code, remedy: Code) -> RemedyLine {
-  listed = known(@model(model).remedies.get(remedy))
-  symptoms = listed.treats.keys().map(symptom => {
+  entry = known(@model(model).remedies.get(remedy))
+  symptoms = entry.treats.keys().map(symptom => {
     Record { fixed, failed, pending } = @record(model, remedy, [symptom])
     SymptomLine { symptom, fixed, failed, pending, success_rate: success_rate(fixed, failed) }
   })
@@ -162,7 +162,7 @@ fn Factory.remedy_line(self, model: Code, remedy: Code) -> RemedyLine {
   spent = @units.filter(unit => unit.model == model).sum(unit => unit.tag.paid.get(remedy) else 0)
   RemedyLine {
     remedy,
-    is_retired: listed.is_retired,
+    is_retired: entry.is_retired,
     fixed,
     failed,
     pending,

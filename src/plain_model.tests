@@ -239,7 +239,7 @@ fn Tag.bench(self, model: Model) -> Role? {
 }
 
 // A repairer may take a unit back from the testers, until its symptoms have all been retested.
-fn Tag.is_open_to(self, model: Model, worker: Role) -> Bool {
+fn Tag.may_claim(self, model: Model, worker: Role) -> Bool {
   @bench(model) == worker
     or (worker == :repairer
       and @stage(model) == :needs_tests
@@ -252,7 +252,7 @@ pub fn Tag.take_step(edit self, model: Model, step: Step) -> Bool {
   if @is_out_of_rework() { return false }
   worker = step.worker() else return @do_work(model, step)
   if @holder != worker {
-    @holder = if @is_open_to(model, worker) { worker } else { none }
+    @holder = if @may_claim(model, worker) { worker } else { none }
   }
 
   if @holder is none or not @do_work(model, step) { return false }
@@ -272,7 +272,7 @@ fn Tag.do_work(edit self, model: Model, step: Step) -> Bool {
     }
     :repair(code, named) => {
       has_reason = match named {
-        some(symptom) => @is_open_to(model, :repairer) and @may_name(model, code, symptom)
+        some(symptom) => @may_claim(model, :repairer) and @may_name(model, code, symptom)
         none => @stage(model) == :needs_repair and not @targets(model, code).is_empty()
       }
 
@@ -331,7 +331,7 @@ pub fn pick_few<V>(edit rng: random.Rng, from: Map<Code, V>) -> List<Code> {
 // Most steps that are picked blindly get refused, so this picks one that suits the unit's stage.
 fn likely_step(edit rng: random.Rng, model: Model, tag: Tag) -> Step? {
   match tag.stage(model) {
-    :needs_tests | :needs_repair if rng.below(3) == 0 and tag.is_open_to(model, :repairer) =>
+    :needs_tests | :needs_repair if rng.below(3) == 0 and tag.may_claim(model, :repairer) =>
       :repair(pick(edit rng, model.remedies), rng.choice(tag.outstanding(model).keys()))
     :needs_tests => {
       seen = pick_few(edit rng, model.symptoms).filter(_ => rng.below(2) == 0)
@@ -425,7 +425,7 @@ fn compare_random_rework(edit rng: random.Rng, take model: Model, symptoms: [Cod
     expect unit.stage(model) == tag.stage(model)
     expect unit.holder == tag.holder?.name
     expect unit.due_tests(model) == tag.due(model)
-    expect history.open_faults(model, unit.history).map(fault => fault.symptom)
+    expect history.listed_faults(model, unit.history).map(fault => fault.symptom)
       == tag.symptoms(model)
     expect unit.spent() == tag.spent
     expect history.attempts(unit.history).map(use => (use.remedy, use.symptom, use.outcome.name))

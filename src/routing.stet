@@ -1,4 +1,4 @@
-// Where NOTES.md says that a unit goes next, and which work it's then open to. Like
+// Where NOTES.md says that a unit goes next, and what work it may then have. Like
 // guarantees.stet, this is only for claims, and calls none of the code that it judges.
 import ./catalog { Code, Model, Yuan }
 import ./guarantees
@@ -64,7 +64,7 @@ pub spec fn has_affordable_remedy(
 
 pub spec fn each_fault_has_remedy(model: Model, events: [Event]) -> Bool {
   every fault: Fault {
-    if guarantees.is_open(model, events, fault) { has_remedy(model, events, fault) }
+    if guarantees.is_listed(model, events, fault) { has_remedy(model, events, fault) }
   }
 }
 
@@ -74,7 +74,7 @@ pub spec fn each_fault_has_affordable_remedy(
   events: [Event],
 ) -> Bool {
   every fault: Fault {
-    if guarantees.is_open(model, events, fault) {
+    if guarantees.is_listed(model, events, fault) {
       has_affordable_remedy(model, limits, events, fault)
     }
   }
@@ -104,7 +104,7 @@ pub spec fn stage(model: Model, limits: Limits, events: [Event]) -> Stage {
   if spare_money(model, limits, events) >= 0 { :needs_tests } else { :over_budget }
 }
 
-// ## The work that a unit is open to
+// ## The work that a unit may have
 
 pub spec fn allows_claim(model: Model, limits: Limits, events: [Event], role: Role) -> Bool {
   match role {

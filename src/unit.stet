@@ -46,7 +46,7 @@ pub type Unit {
   claim @history.count(event => event.action is :repaired(_)) <= @limits.max_repairs
   claim not @history.is_empty()
   claim @holder is none or @history.last()?.action is not some(:shipped | :scrapped)
-  // A withdrawn unit is neither claimed nor closed, so receiving it again reopens nothing.
+  // A withdrawn unit is neither claimed nor closed, so receiving it again undoes neither.
   claim not guarantees.is_withdrawn(@history)
     or (@holder is none and @history.last()?.action is not some(:shipped | :scrapped))
   // A unit pays only for the work that stands.
@@ -102,8 +102,8 @@ pub fn Unit.due_tests(self, model: Model) -> List<Code> {
   claim result == model.tests.keys().filter(test => guarantees.is_due(model, @history, test))
 
   // No test is forgotten: one that holds the unit back is either due or failed.
-  claim every test, listed in model.tests {
-    listed.is_retired
+  claim every test, known in model.tests {
+    known.is_retired
       or guarantees.has_good_pass(model, @history, test)
       or result.has(test)
       or guarantees.stands_failed(model, @history, test)
@@ -153,7 +153,7 @@ fn Unit.stage_of_failing_unit(self, model: Model) -> Stage {
     }
   }
 
-  faults = history.open_faults(model, @history)
+  faults = history.listed_faults(model, @history)
   offered = offers.for_unit(model, @history)
   prove offers.cover(offered, faults) == routing.each_fault_has_remedy(model, @history)
   if not offers.cover(offered, faults) { return :no_remedy_left }
@@ -185,8 +185,8 @@ pub fn Unit.uncommitted(self, model: Model) -> Yuan {
   @limits.budget - @spent() - model.cost_of_tests(@due_tests(model))
 }
 
-// The store's rules rely on this: each kind of work adds one event to an open unit's history, and
-// may end the claim on it.
+// The store's rules rely on this: each kind of work adds one event to the history of a unit in
+// rework, and may end the claim on it.
 spec fn adds_one_event(was: Unit, now: Unit, stamp: Stamp) -> Bool {
   guarantees.is_in_rework(was.history)
     and now.model == was.model
@@ -339,7 +339,7 @@ pub fn Unit.repair(edit self, model: Model, remedy: Code, symptom: Code?, take s
   spec recorded = repair
   @history.push(Event { action: :repaired(repair), cost: known.cost, stamp })
   proof owes_tests_after_repair(model, earlier, @history, recorded)
-  proof stays_open_to_repair(model, @limits, earlier, @history, recorded.faults[0])
+  proof keeps_symptom_outstanding(model, @limits, earlier, @history, recorded.faults[0])
   @release_if_done(model, :repairer)
 }
 
@@ -362,7 +362,7 @@ fn Unit.check_worth_trying(
 
   match named {
     none => {
-      listed = history.open_faults(model, @history)
+      listed = history.listed_faults(model, @history)
       if remedy.is_retired or history.treatable(listed, code, remedy, named, failures).is_empty() {
         fail not_suggested(
           "that remedy is retired, treats none of this unit's symptoms, or has already failed on them"
@@ -381,6 +381,7 @@ fn Unit.check_worth_trying(
   }
 }
 
+// The code `not_listed` is about outstanding symptoms, and not just the listed faults.
 fn Unit.outstanding_fault(self, model: Model, symptom: Code) -> Fault {
   known = model.symptoms.get(symptom) else fail catalog.unknown_symptom("symptom")
   fault = Fault { test: known.test, symptom }
@@ -467,7 +468,7 @@ pub fn Unit.approve(edit self, limits: Limits, answers_referral: Bool, take stam
 
   claim if fails { identical(self, old self) }
 
-  @check_open()
+  @check_in_rework()
   if answers_referral and not @is_referred() {
     fail error.conflict("the unit has no referral to answer", code: "not_referred")
   }
@@ -488,7 +489,7 @@ pub fn Unit.scrap(edit self, take stamp: Stamp) {
     adds_one_event(old self, self, stamp) and @history.last()?.action is some(:scrapped)
   }
 
-  @check_open()
+  @check_in_rework()
   @release()
   @history.push(Event { action: :scrapped, stamp })
 }
@@ -515,7 +516,7 @@ pub fn Unit.withdraw(edit self, entry: Int, take stamp: Stamp) {
 
   claim if fails { identical(self, old self) }
 
-  @check_open()
+  @check_in_rework()
   at = @history.find_last_where(event => event.is_standing_work()) else panic("its arrival stands")
   if entry != at + 1 {
     fail error.conflict("only entry {at + 1} can be withdrawn", code: "not_latest")
@@ -529,7 +530,7 @@ pub fn Unit.withdraw(edit self, entry: Int, take stamp: Stamp) {
   proof only_work_counts(earlier[..at], @history)
 }
 
-fn Unit.check_open(self) {
+fn Unit.check_in_rework(self) {
   if not @is_in_rework() {
     fail error.conflict("the unit has left rework", code: "wrong_stage")
   }

@@ -37,8 +37,8 @@ pub fn summary(state: State, serial: Serial, unit: Unit) -> UnitSummary {
   claim state.models.row(unit.model) is some(model) and is_right_summary(model, unit, result)
 
   model = state.model_of(unit)
-  is_open = unit.is_in_rework()
-  referral = if is_open { history.unanswered_referral(unit.history) } else { none }
+  is_in_rework = unit.is_in_rework()
+  referral = if is_in_rework { history.unanswered_referral(unit.history) } else { none }
   UnitSummary {
     serial,
     model: unit.model,
@@ -50,15 +50,15 @@ pub fn summary(state: State, serial: Serial, unit: Unit) -> UnitSummary {
     budget: unit.limits.budget,
     repairs: unit.repair_count(),
     max_repairs: unit.limits.max_repairs,
-    due_tests: if is_open { unit.due_tests(model) } else { [] },
-    faults: if is_open { history.open_faults(model, unit.history) } else { [] },
+    due_tests: if is_in_rework { unit.due_tests(model) } else { [] },
+    faults: if is_in_rework { history.listed_faults(model, unit.history) } else { [] },
   }
 }
 
 spec fn is_right_summary(model: Model, unit: Unit, shown: UnitSummary) -> Bool {
   opaque
 
-  is_open = guarantees.is_in_rework(unit.history)
+  is_in_rework = guarantees.is_in_rework(unit.history)
   shown.stage == routing.stage(model, unit.limits, unit.history)
     and (shown.referral is not none) == (shown.stage == :referred)
     and (shown.referral is none or any i in 0..unit.history.size {
@@ -68,10 +68,10 @@ spec fn is_right_summary(model: Model, unit: Unit, shown: UnitSummary) -> Bool {
     and shown.spent == unit.history.sum(event => event.cost)
     and shown.budget == unit.limits.budget
     and every test: Code {
-      shown.due_tests.has(test) == (is_open and guarantees.is_due(model, unit.history, test))
+      shown.due_tests.has(test) == (is_in_rework and guarantees.is_due(model, unit.history, test))
     }
     and every fault: Fault {
-      shown.faults.has(fault) == (is_open and guarantees.is_open(model, unit.history, fault))
+      shown.faults.has(fault) == (is_in_rework and guarantees.is_listed(model, unit.history, fault))
     }
 }
 

@@ -81,7 +81,7 @@ proof fn owes_tests_after_repair(model: Model, earlier: [Event], later: [Event],
 }
 
 // A repair runs no test, so its symptom is still outstanding, and keeps the unit from shipping.
-proof fn stays_open_to_repair(
+proof fn keeps_symptom_outstanding(
   model: Model,
   limits: Limits,
   earlier: [Event],
