@@ -211,7 +211,7 @@ fn withdraw(
 
 fn new_stamp(tx: Tx, note: Note) -> Stamp { Stamp { by: tx.user_id, at: tx.now, note } }
 
-// Stores a unit, and responds with where it now stands.
+// Stores a unit, and responds with it as it now is.
 fn save(edit state: State, serial: Serial, take unit: Unit) -> Response {
   state.units.put(serial, unit)
   http.json_of(200, views.unit_view(state, serial, unit))

@@ -108,7 +108,7 @@ pub spec fn is_disturbed(model: Model, events: [Event], from: Int, test: Str) ->
 }
 
 // The test showed a symptom at its last run, and no repair has affected it since.
-pub spec fn stands_failed(model: Model, events: [Event], test: Str) -> Bool {
+pub spec fn counts_as_failed(model: Model, events: [Event], test: Str) -> Bool {
   any i in 0..events.size {
     events[i].action is :tested(results)
       and results.faults.any(fault => fault.test == test)
@@ -138,7 +138,7 @@ pub spec fn is_outstanding(model: Model, events: [Event], fault: Fault) -> Bool 
 
 // The listed faults are those that a unit shows, and that remedies are suggested for.
 pub spec fn is_listed(model: Model, events: [Event], fault: Fault) -> Bool {
-  is_outstanding(model, events, fault) and stands_failed(model, events, fault.test)
+  is_outstanding(model, events, fault) and counts_as_failed(model, events, fault.test)
 }
 
 // The symptom was seen after this repair, and no later repair can be blamed for bringing it back.
@@ -205,7 +205,7 @@ pub spec fn first_pass_counts(model: Model, events: [Event], repaired_at: Int, t
 }
 
 // What recording these results does to the verdict on each earlier repair. A symptom counts against
-// it while the pass that cleared the symptom still counts, by the catalog as it stands, or if there
+// it while the pass that cleared the symptom still counts, by the catalog of the day, or if there
 // has been no other repair to blame. Every other verdict stays as it was.
 pub spec fn judges_right(model: Model, earlier: [Event], results: Results, later: [Event]) -> Bool {
   opaque
@@ -233,7 +233,7 @@ pub spec fn has_same_findings(before: [Event], later: [Event]) -> Bool {
   every model: Model, test: Text {
     has_good_pass(model, later, test) == has_good_pass(model, before, test)
       and needs_run(model, later, test) == needs_run(model, before, test)
-      and stands_failed(model, later, test) == stands_failed(model, before, test)
+      and counts_as_failed(model, later, test) == counts_as_failed(model, before, test)
   }
     and every fault: Fault {
       was_seen_at_last_run(later, fault) == was_seen_at_last_run(before, fault)

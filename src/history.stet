@@ -150,12 +150,12 @@ pub fn Event.struck_out(self) -> Event {
 
 // ## Tests
 
-pub type Standing = due | passed | failed
+pub type TestStatus = due | passed | failed
 
-// The latest event that bears on a test decides its standing.
-fn standing(model: Model, history: [Event], test: Str) -> Standing {
+// The latest event that bears on a test decides its status.
+fn status_of(model: Model, history: [Event], test: Str) -> TestStatus {
   claim (result == :passed) == guarantees.has_good_pass(model, history, test)
-  claim (result == :failed) == guarantees.stands_failed(model, history, test)
+  claim (result == :failed) == guarantees.counts_as_failed(model, history, test)
   claim (result == :due) == guarantees.needs_run(model, history, test)
 
   for at, event in reverse history {
@@ -175,14 +175,14 @@ fn standing(model: Model, history: [Event], test: Str) -> Standing {
   :due
 }
 
-// Returns the required tests that have this standing, in the catalog's order.
-pub fn tests_that_are(wanted: Standing, model: Model, history: [Event]) -> List<Code> {
+// Returns the required tests that have this status, in the catalog's order.
+pub fn tests_that_are(wanted: TestStatus, model: Model, history: [Event]) -> List<Code> {
   claim if wanted == :due {
     result == model.tests.keys().filter(test => guarantees.is_due(model, history, test))
   }
 
   model.tests.keys()
-    .filter(test => model.requires(test) and standing(model, history, test) == wanted)
+    .filter(test => model.requires(test) and status_of(model, history, test) == wanted)
 }
 
 // Returns the tests that these new results fail, and whose last pass still counts.
@@ -192,10 +192,10 @@ pub fn overturned_by(results: Results, model: Model, history: [Event]) -> List<C
   }
 
   failed = Set.of(results.faults.map(fault => fault.test)).keys()
-  failed.filter(test => standing(model, history, test) == :passed)
+  failed.filter(test => status_of(model, history, test) == :passed)
 }
 
-// Returns the symptoms that were seen at the last run of each required test that stands as failed.
+// Returns the symptoms that were seen at the last run of each required test that counts as failed.
 pub fn listed_faults(model: Model, history: [Event]) -> List<Fault> {
   claim every fault: Fault {
     result.has(fault) == guarantees.is_listed(model, history, fault)
@@ -203,7 +203,7 @@ pub fn listed_faults(model: Model, history: [Event]) -> List<Fault> {
 
   // No failed test is left without a symptom to repair.
   claim every test, known in model.tests {
-    if not known.is_retired and guarantees.stands_failed(model, history, test) {
+    if not known.is_retired and guarantees.counts_as_failed(model, history, test) {
       any fault in result { fault.test == test }
     }
   }
@@ -211,7 +211,7 @@ pub fn listed_faults(model: Model, history: [Event]) -> List<Fault> {
   failed = tests_that_are(:failed, model, history)
   prove every test: Code {
     failed.has(test)
-      == (guarantees.is_required(model, test) and guarantees.stands_failed(model, history, test))
+      == (guarantees.is_required(model, test) and guarantees.counts_as_failed(model, history, test))
   }
 
   faults_of(history, failed)

@@ -13,7 +13,8 @@ pub fn add_routes(edit router: http.Router<Text>) { router.read("GET /models/:mo
 data SymptomLine { symptom: Code, tally: format.Flat<Tally>, success_rate: Rate? }
 SymptomLine is Json { writes_null = true }
 
-// `symptoms` has those that the remedy treats now, and the totals include any that it used to.
+// `symptoms` has just those that the remedy treats now. The totals count every use, including those
+// on a symptom that it used to treat, or that a repairer named.
 data RemedyLine {
   remedy: Code,
   name: Text,

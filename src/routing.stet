@@ -6,10 +6,10 @@ import ./history { Event, Fault, Limits, Repair, Results }
 import ./state { People }
 import ./unit { Role, Stage, Unit }
 
-// A required test stands as failed.
+// A required test counts as failed.
 pub spec fn is_failing(model: Model, events: [Event]) -> Bool {
   any code, test in model.tests {
-    not test.is_retired and guarantees.stands_failed(model, events, code)
+    not test.is_retired and guarantees.counts_as_failed(model, events, code)
   }
 }
 

@@ -106,7 +106,7 @@ pub fn Unit.due_tests(self, model: Model) -> List<Code> {
     known.is_retired
       or guarantees.has_good_pass(model, @history, test)
       or result.has(test)
-      or guarantees.stands_failed(model, @history, test)
+      or guarantees.counts_as_failed(model, @history, test)
   }
 
   history.tests_that_are(:due, model, @history)

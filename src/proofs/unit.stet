@@ -1,6 +1,6 @@
 part of unit
 
-// At a tester's bench nothing stands as failed, so the tests without a good pass are the due ones.
+// At a tester's bench no test counts as failed, so the tests without a good pass are the due ones.
 proof fn charges_due_tests(model: Model, unit: Unit, results: Results) {
   require unit.stage(model) is :needs_tests | :ready_to_ship
   claim guarantees.price_of_run(model, unit.history, results)
