@@ -4,6 +4,7 @@ import error
 import json { Json }
 import ./catalog { Budget, Code, Model, Remedy, RepairLimit, SymptomCodes, TestCodes, Yuan }
 import ./guarantees
+import ./verdicts { Failures }
 
 pub type Note = Text where it.size <= 2_000
 
@@ -314,164 +315,4 @@ pub fn is_pending(history: [Event], remedy: Str, fault: Fault) -> Bool {
   }
 
   false
-}
-
-pub type Outcome = pending | fixed | failed
-
-// One use of a remedy on one symptom.
-pub data Attempt { remedy: Code, symptom: Code, outcome: Outcome }
-
-pub fn attempts(history: [Event]) -> List<Attempt> {
-  claim every i in 0..history.size {
-    if history[i].action is :repaired(repair) {
-      every fault in repair.faults {
-        if guarantees.outlasts_repair(history, i, fault) {
-          result.has(Attempt { remedy: repair.remedy, symptom: fault.symptom, outcome: :failed })
-        }
-      }
-    }
-  }
-
-  claim every attempt in result {
-    attempt.outcome != :failed or guarantees.has_failed_on(history, attempt.remedy, attempt.symptom)
-  }
-
-  // Many repairs can wait on one test, so they share one search for its next runs.
-  var found = List<Attempt>(), searched = Map<Code, NextRuns>()
-  for at, event in history {
-    invariant every test, runs in searched {
-      runs.first < at or are_next_runs(history, at, test, runs)
-    }
-
-    :repaired(repair) = event.action else continue
-    for fault in repair.faults {
-      is_known = searched.get(fault.test) is some(known) and known.first > at
-      if not is_known {
-        searched[fault.test] = next_runs(history, at + 1, fault.test)
-      }
-
-      runs = searched.get(fault.test) else panic("that test has been searched for")
-      found.push(Attempt {
-        remedy: repair.remedy,
-        symptom: fault.symptom,
-        outcome: outcome(history, at, runs, fault),
-      })
-    }
-  }
-
-  found
-}
-
-// Where a test is next run, and where it's run after that. Each is the history's size if it isn't.
-// `before_repair` is everywhere that it's run, from the first of those until the next repair.
-data NextRuns { first: Size, second: Size, before_repair: List<Size> }
-
-spec fn are_next_runs(history: [Event], from: Int, test: Str, runs: NextRuns) -> Bool {
-  is_next_run(history, from, test, runs.first)
-    and is_next_run(history, min(runs.first + 1, history.size), test, runs.second)
-    and every at: Size {
-      runs.before_repair.has(at) == is_run_before_repair(history, runs.first, test, at)
-    }
-}
-
-spec fn is_run_before_repair(history: [Event], from: Int, test: Str, at: Int) -> Bool {
-  from <= at < history.size
-    and guarantees.is_run(history, at, at + 1, test)
-    and every k in from..at { history.get(k)?.action is not some(:repaired(_)) }
-}
-
-spec fn is_next_run(history: [Event], from: Int, test: Str, at: Int) -> Bool {
-  from <= at <= history.size
-    and not guarantees.is_run(history, from, at, test)
-    and (at == history.size or guarantees.is_run(history, at, at + 1, test))
-}
-
-fn next_runs(history: [Event], from: Size, test: Str) -> NextRuns {
-  require from <= history.size
-  claim are_next_runs(history, from, test, result)
-
-  first = next_run(history, from, test)
-  second = next_run(history, min(first + 1, history.size), test)
-  NextRuns { first, second, before_repair: runs_before_repair(history, first, test) }
-}
-
-fn runs_before_repair(history: [Event], from: Size, test: Str) -> List<Size> {
-  claim every at: Size {
-    result.has(at) == is_run_before_repair(history, from, test, at)
-  }
-
-  var found = List<Size>()
-  for at in from..history.size {
-    invariant every k in from..at { history.get(k)?.action is not some(:repaired(_)) }
-
-    if history[at].action is :repaired(_) { break }
-    if history[at].action is :tested(results) and results.covers(test) { found.push(at) }
-  }
-
-  found
-}
-
-fn next_run(history: [Event], from: Size, test: Str) -> Size {
-  require from <= history.size
-  claim is_next_run(history, from, test, result)
-
-  for at in from..history.size {
-    if history[at].action is :tested(results) and results.covers(test) { return at }
-  }
-
-  history.size
-}
-
-// Judges the repair at `repaired_at` by the next runs of the fault's test. Once the first has shown
-// that the symptom is gone, a later repair takes the blame if it comes back, unless it overturns
-// that very pass.
-fn outcome(history: [Event], repaired_at: Size, runs: NextRuns, fault: Fault) -> Outcome {
-  require repaired_at < runs.first <= history.size
-  proved require are_next_runs(history, repaired_at + 1, fault.test, runs)
-  claim (result == :failed) == guarantees.outlasts_repair(history, repaired_at, fault)
-
-  if history.get(runs.second) is some(rerun)
-      and rerun.overturned.has(fault.test)
-      and rerun.action is :tested(results)
-      and results.faults.has(fault) {
-    return :failed
-  }
-
-  for at in runs.before_repair {
-    if history[at].action is :tested(results) and results.faults.has(fault) { return :failed }
-  }
-
-  if runs.first < history.size { :fixed } else { :pending }
-}
-
-// Each remedy that has failed on a unit, paired with the symptom that it failed on. Finding them
-// takes a search of the whole history, so they're found once and passed along.
-pub type Failures { pairs: Set<(Text, Text)> }
-
-pub fn Failures.has_failed_on(self, remedy: Str, symptom: Str) -> Bool {
-  @pairs.has((remedy, symptom))
-}
-
-pub spec fn Failures.are_those_of(self, history: [Event]) -> Bool {
-  opaque
-
-  every remedy: Text, symptom: Text {
-    @has_failed_on(remedy, symptom) == guarantees.has_failed_on(history, remedy, symptom)
-  }
-}
-
-pub fn failed_remedies(history: [Event]) -> Failures {
-  claim result.are_those_of(history)
-
-  all = attempts(history)
-  var pairs = Set<(Text, Text)>()
-  for at, attempt in all {
-    invariant every done in all[..at] {
-      done.outcome != :failed or pairs.has((done.remedy, done.symptom))
-    }
-
-    if attempt.outcome == :failed { pairs.add((attempt.remedy, attempt.symptom)) }
-  }
-
-  Failures { pairs }
 }

@@ -4,6 +4,7 @@ part proofs/offers
 import ./catalog { Code, Model, Remedy, Yuan }
 import ./guarantees
 import ./history { Event, Fault }
+import ./verdicts
 
 // `faults` are the listed ones that the remedy is offered for. `retests` are the tests that it
 // would add to those already due, and `cost` includes them.
@@ -33,7 +34,7 @@ pub fn for_unit(model: Model, events: [Event]) -> List<Offer> {
   }
 
   faults = history.listed_faults(model, events)
-  failures = history.failed_remedies(events)
+  failures = verdicts.failed_remedies(events)
   not_due = tests_not_due(model, events)
 
   var offers = List<Offer>()

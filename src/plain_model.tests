@@ -3,9 +3,10 @@
 import random
 import ./catalog { Budget, Code, Model, RepairLimit, Symptom, Test, Yuan }
 import ./fixtures { engraver, received, stamp }
-import ./history { Limits, Outcome, Results }
+import ./history { Limits, Results }
 import ./offers
 import ./unit { Role, Stage, Unit }
+import ./verdicts { Outcome }
 
 pub type Step =
   | report(passed: List<Code>, seen: List<Code>)
@@ -428,7 +429,7 @@ fn compare_random_rework(edit rng: random.Rng, take model: Model, symptoms: [Cod
     expect history.listed_faults(model, unit.history).map(fault => fault.symptom)
       == tag.symptoms(model)
     expect unit.spent() == tag.spent
-    expect history.attempts(unit.history).map(use => (use.remedy, use.symptom, use.outcome.name))
+    expect verdicts.attempts(unit.history).map(use => (use.remedy, use.symptom, use.outcome.name))
       == tag.trials.map(trial => (trial.remedy, trial.symptom, trial.outcome.name))
     offered = offers.for_unit(model, unit.history)
       .map((offers.Offer { remedy, faults, retests, cost }) => {

@@ -4,10 +4,10 @@ import server/saved_state { Tx }
 import server/store
 import ./catalog { Code, Model, Yuan }
 import ./guarantees
-import ./history { Attempt, Outcome }
 import ./routing
 import ./tally { Tally }
 import ./unit { Role, Serial, Unit }
+import ./verdicts { Attempt, Outcome }
 
 // Someone who works on the floor. The admin, who only manages accounts, isn't one. `role` is none
 // once they've been dismissed. Each change of role starts a new `term`, and a claim lasts only for
@@ -29,7 +29,7 @@ pub data UnitIndexes {
 pub UnitIndexes is store.Indexes<Serial, Unit> {
   fn add_keys(edit self, _serial: Serial, unit: Unit) {
     if unit.is_in_rework() { @in_rework_since.add(unit.received_at) }
-    for Attempt { remedy, symptom, outcome } in history.attempts(unit.history) {
+    for Attempt { remedy, symptom, outcome } in verdicts.attempts(unit.history) {
       @outcomes.add_amount((unit.model, remedy, symptom, outcome.name), 1)
       @overall_outcomes.add_amount((unit.model, remedy, outcome.name), 1)
     }

@@ -6,9 +6,10 @@ import json { Json }
 import server/store
 import ./catalog { Code, Model, Remedy, Yuan }
 import ./guarantees
-import ./history { Approval, Event, Failures, Fault, Limits, Repair, Results, Stamp, Withdrawal }
+import ./history { Approval, Event, Fault, Limits, Repair, Results, Stamp, Withdrawal }
 import ./offers
 import ./routing
+import ./verdicts { Failures }
 
 // Serial numbers have only one spelling, so that a unit can't start afresh under another.
 pub type Serial = Text
@@ -321,7 +322,7 @@ pub fn Unit.repair(edit self, model: Model, remedy: Code, symptom: Code?, take s
 
   known = model.remedies.get(remedy) else fail catalog.unknown_remedy("remedy")
   named = symptom.map(given => @outstanding_fault(model, given))
-  failures = history.failed_remedies(@history)
+  failures = verdicts.failed_remedies(@history)
   @check_worth_trying(model, remedy, known, named, failures)
 
   repair = Repair(model, @history, remedy, known, named, failures)

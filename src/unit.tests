@@ -156,10 +156,10 @@ test "a remedy that has failed on a symptom isn't offered or accepted for it aga
 test "a repair is judged on each symptom that it was meant to clear" {
   var unit = received(["motor", "power"], ["blurry", "doubled"])
   unit.apply(engraver(), "align")
-  expect history.attempts(unit.history).map(attempt => attempt.outcome) == [:pending, :pending]
+  expect verdicts.attempts(unit.history).map(attempt => attempt.outcome) == [:pending, :pending]
 
   unit.run_tests(engraver(), [], ["doubled"])
-  expect history.attempts(unit.history).map(attempt => attempt.outcome) == [:fixed, :failed]
+  expect verdicts.attempts(unit.history).map(attempt => attempt.outcome) == [:fixed, :failed]
 }
 
 test "a remedy has failed if the symptom comes back by itself, but not if a repair brings it back" {
@@ -179,7 +179,7 @@ test "a remedy has failed if the symptom comes back by itself, but not if a repa
 }
 
 fn Unit.uses(self, remedy: Str) -> List<Code> {
-  history.attempts(@history).filter(use => use.remedy == remedy).map(use => use.symptom)
+  verdicts.attempts(@history).filter(use => use.remedy == remedy).map(use => use.symptom)
 }
 
 test "a repair isn't used on a symptom while its test is retired" {

@@ -1,6 +1,7 @@
 import tasks
-import ./catalog { Settings, Test }
+import ./catalog { Model, Settings, Test }
 import ./fixtures { remedy, stamp }
+import ./history { Action, Repair, Results, Withdrawal }
 import ./offers
 
 // Returns a history of a lens, a pass, a belt and the lens's symptom.
