@@ -47,7 +47,8 @@ pub type Action =
 pub Action is Json { tag = :member("type") }
 
 // `overturned` lists the tests that failed here while their last pass still counted. That goes by
-// the catalog at the time, so it's stored, and no later edit can change a remedy's verdict.
+// the catalog at the time, so it's stored, and no later edit can change a remedy's verdict. It's
+// always empty in results that an older build stored.
 pub data Event { action: Action, cost: Yuan = 0, overturned: List<Code> = [], stamp: Stamp }
   where cost >= 0 or action is :withdrawn(_)
 

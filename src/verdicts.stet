@@ -48,14 +48,15 @@ pub fn attempts(events: [Event]) -> List<Attempt> {
   found
 }
 
-// Judges the repair at `repaired_at` by the next runs of the fault's test. Once the first has shown
-// that the symptom is gone, a later repair takes the blame if it comes back, unless it overturns
-// that very pass.
+// Judges the repair at `repaired_at` by the next runs of the fault's test. It can fail in two ways,
+// and neither covers the other.
 fn outcome(events: [Event], repaired_at: Size, runs: NextRuns, fault: Fault) -> Outcome {
   require repaired_at < runs.first <= events.size
   proved require are_next_runs(events, repaired_at + 1, fault.test, runs)
   claim (result == :failed) == guarantees.outlasts_repair(events, repaired_at, fault)
 
+  // The first run passed, and the symptom came back while that pass still counted. Any repairs in
+  // between had left this test alone, so they can't be blamed.
   if events.get(runs.second) is some(rerun)
       and rerun.overturned.has(fault.test)
       and rerun.action is :tested(results)
@@ -63,6 +64,9 @@ fn outcome(events: [Event], repaired_at: Size, runs: NextRuns, fault: Fault) -> 
     return :failed
   }
 
+  // The symptom was still there at the first run. The later runs in this list are for results that
+  // an older build stored, whose `overturned` is always empty. In those, a symptom that comes back
+  // counts against the repair only if no other repair has followed the first run.
   for at in runs.before_repair {
     if events[at].action is :tested(results) and results.faults.has(fault) { return :failed }
   }

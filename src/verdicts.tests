@@ -23,6 +23,10 @@ fn relapse(overturned: List<Code>) -> List<Event> {
 test "results that were stored without the passes that they overturned keep their verdicts" {
   expect attempts(relapse(overturned: [])).map(use => use.outcome) == [:fixed, :fixed]
   expect attempts(relapse(overturned: ["focus"])).map(use => use.outcome) == [:failed, :fixed]
+
+  // With no other repair to blame, the lens has failed even in those.
+  without_belt = relapse(overturned: [])[..3] + relapse(overturned: [])[4..]
+  expect attempts(without_belt).map(use => use.outcome) == [:failed]
 }
 
 fn all_tests() -> List<Code> { List.filled_by<Code>(100, i => "t{i}") }
