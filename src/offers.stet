@@ -4,6 +4,7 @@ part proofs/offers
 import ./catalog { Code, Model, Remedy, Yuan }
 import ./guarantees
 import ./history { Event, Fault }
+import ./repairs
 import ./verdicts
 
 // `faults` are the listed ones that the remedy is offered for. `retests` are the tests that it
@@ -52,7 +53,7 @@ pub fn for_unit(model: Model, events: [Event]) -> List<Offer> {
     }
 
     if remedy.is_retired { continue }
-    targets = history.treatable(faults, code, remedy, named: none, failures)
+    targets = repairs.treatable(faults, code, remedy, named: none, failures)
     prove every fault: Fault {
       targets.has(fault) == guarantees.may_cure(model, events, code, fault)
     }
@@ -89,7 +90,7 @@ fn Offer.new(
   )
   claim result.cost == remedy.cost + result.retests.sum(test => model.price_of(test))
 
-  invalidated = history.tests_to_repeat(remedy, faults)
+  invalidated = repairs.tests_to_repeat(remedy, faults)
   retests = not_due.filter(test => invalidated.has(test))
   cost = remedy.cost + model.cost_of_tests(retests)
   Offer { remedy: code, faults, retests, cost }

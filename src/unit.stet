@@ -8,6 +8,7 @@ import ./catalog { Code, Model, Remedy, Yuan }
 import ./guarantees
 import ./history { Approval, Event, Fault, Limits, Repair, Results, Stamp, Withdrawal }
 import ./offers
+import ./repairs
 import ./routing
 import ./verdicts { Failures }
 
@@ -325,7 +326,7 @@ pub fn Unit.repair(edit self, model: Model, remedy: Code, symptom: Code?, take s
   failures = verdicts.failed_remedies(@history)
   @check_worth_trying(model, remedy, known, named, failures)
 
-  repair = Repair(model, @history, remedy, known, named, failures)
+  repair = repairs.plan(model, @history, remedy, known, named, failures)
   if @repair_count() >= @limits.max_repairs {
     fail error.conflict("that's over the unit's repair limit", code: "needs_approval")
   }
@@ -364,7 +365,7 @@ fn Unit.check_worth_trying(
   match named {
     none => {
       listed = history.listed_faults(model, @history)
-      if remedy.is_retired or history.treatable(listed, code, remedy, named, failures).is_empty() {
+      if remedy.is_retired or repairs.treatable(listed, code, remedy, named, failures).is_empty() {
         fail not_suggested(
           "that remedy is retired, treats none of this unit's symptoms, or has already failed on them"
         )
@@ -375,7 +376,7 @@ fn Unit.check_worth_trying(
         fail not_suggested("that remedy is retired, or has already failed on that symptom")
       }
 
-      if history.is_pending(@history, code, fault) {
+      if repairs.is_pending(@history, code, fault) {
         fail not_suggested("that remedy has already been recorded for that symptom")
       }
     }
