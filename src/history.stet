@@ -90,13 +90,6 @@ pub fn Results.has_failed(self, test: Str) -> Bool { @faults.any(fault => fault.
 
 pub fn Results.covers(self, test: Str) -> Bool { @passed.has(test) or @has_failed(test) }
 
-// An engineer who learns that a remedy disturbs another test has it repeated after past repairs
-// too.
-fn Repair.affects(self, model: Model, test: Str) -> Bool {
-  @invalidated.has(test)
-    or (model.remedies.get(@remedy) is some(remedy) and remedy.invalidates.has(test))
-}
-
 // ## Referrals
 
 // Returns who made the referral that no engineer has answered yet, and why, if there is one.
@@ -147,107 +140,4 @@ pub fn Event.struck_out(self) -> Event {
   }
 
   Event { ..self, action }
-}
-
-// ## Tests
-
-pub type TestStatus = due | passed | failed
-
-// The latest event that bears on a test decides its status.
-fn status_of(model: Model, history: [Event], test: Str) -> TestStatus {
-  claim (result == :passed) == guarantees.has_good_pass(model, history, test)
-  claim (result == :failed) == guarantees.counts_as_failed(model, history, test)
-  claim (result == :due) == guarantees.needs_run(model, history, test)
-
-  for at, event in reverse history {
-    invariant not guarantees.is_run(history, at, history.size, test)
-
-    // Nor has any later repair affected the test.
-    invariant not guarantees.is_disturbed(model, history, at, test)
-
-    if event.action is :tested(results) {
-      if results.has_failed(test) { return :failed }
-      if results.passed.has(test) { return :passed }
-    }
-
-    if event.action is :repaired(repair) and repair.affects(model, test) { return :due }
-  }
-
-  :due
-}
-
-// Returns the required tests that have this status, in the catalog's order.
-pub fn tests_that_are(wanted: TestStatus, model: Model, history: [Event]) -> List<Code> {
-  claim if wanted == :due {
-    result == model.tests.keys().filter(test => guarantees.is_due(model, history, test))
-  }
-
-  model.tests.keys()
-    .filter(test => model.requires(test) and status_of(model, history, test) == wanted)
-}
-
-// Returns the tests that these new results fail, and whose last pass still counts.
-pub fn overturned_by(results: Results, model: Model, history: [Event]) -> List<Code> {
-  claim every fault in results.faults {
-    result.has(fault.test) == guarantees.has_good_pass(model, history, fault.test)
-  }
-
-  failed = Set.of(results.faults.map(fault => fault.test)).keys()
-  failed.filter(test => status_of(model, history, test) == :passed)
-}
-
-// Returns the symptoms that were seen at the last run of each required test that counts as failed.
-pub fn listed_faults(model: Model, history: [Event]) -> List<Fault> {
-  claim every fault: Fault {
-    result.has(fault) == guarantees.is_listed(model, history, fault)
-  }
-
-  // No failed test is left without a symptom to repair.
-  claim every test, known in model.tests {
-    if not known.is_retired and guarantees.counts_as_failed(model, history, test) {
-      any fault in result { fault.test == test }
-    }
-  }
-
-  failed = tests_that_are(:failed, model, history)
-  prove every test: Code {
-    failed.has(test)
-      == (guarantees.is_required(model, test) and guarantees.counts_as_failed(model, history, test))
-  }
-
-  faults_of(history, failed)
-}
-
-// Returns the symptoms that were seen at the last run of each required test. Unlike the listed
-// ones, they include those whose test a repair has made due since.
-pub fn outstanding_faults(model: Model, history: [Event]) -> List<Fault> {
-  claim every fault: Fault {
-    result.has(fault) == guarantees.is_outstanding(model, history, fault)
-  }
-
-  faults_of(history, model.required_tests())
-}
-
-fn faults_of(history: [Event], tests: [Code]) -> List<Fault> {
-  claim every fault: Fault {
-    result.has(fault) == (tests.has(fault.test) and guarantees.was_seen_at_last_run(history, fault))
-  }
-
-  tests.flat_map(test => latest_faults(history, test))
-}
-
-fn latest_faults(history: [Event], test: Str) -> List<Fault> {
-  claim every fault: Fault {
-    result.has(fault) == (fault.test == test and guarantees.was_seen_at_last_run(history, fault))
-  }
-
-  for at, event in reverse history {
-    invariant not guarantees.is_run(history, at, history.size, test)
-
-    if event.action is :tested(results) and results.covers(test) {
-      return results.faults.filter(fault => fault.test == test)
-    }
-  }
-
-  []
 }

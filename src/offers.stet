@@ -5,6 +5,7 @@ import ./catalog { Code, Model, Remedy, Yuan }
 import ./guarantees
 import ./history { Event, Fault }
 import ./repairs
+import ./test_status
 import ./verdicts
 
 // `faults` are the listed ones that the remedy is offered for. `retests` are the tests that it
@@ -34,7 +35,7 @@ pub fn for_unit(model: Model, events: [Event]) -> List<Offer> {
     }
   }
 
-  faults = history.listed_faults(model, events)
+  faults = test_status.listed_faults(model, events)
   failures = verdicts.failed_remedies(events)
   not_due = tests_not_due(model, events)
 
@@ -73,7 +74,7 @@ fn tests_not_due(model: Model, events: [Event]) -> List<Code> {
     guarantees.is_required(model, test) and not guarantees.needs_run(model, events, test)
   })
 
-  due = Set.of(history.tests_that_are(:due, model, events))
+  due = Set.of(test_status.tests_that_are(:due, model, events))
   model.tests.keys().filter(test => model.requires(test) and not due.has(test))
 }
 

@@ -5,6 +5,7 @@ import ./catalog { Budget, Code, Model, RepairLimit, Symptom, Test, Yuan }
 import ./fixtures { engraver, received, stamp }
 import ./history { Limits, Results }
 import ./offers
+import ./test_status
 import ./unit { Role, Stage, Unit }
 import ./verdicts { Outcome }
 
@@ -426,7 +427,7 @@ fn compare_random_rework(edit rng: random.Rng, take model: Model, symptoms: [Cod
     expect unit.stage(model) == tag.stage(model)
     expect unit.holder == tag.holder?.name
     expect unit.due_tests(model) == tag.due(model)
-    expect history.listed_faults(model, unit.history).map(fault => fault.symptom)
+    expect test_status.listed_faults(model, unit.history).map(fault => fault.symptom)
       == tag.symptoms(model)
     expect unit.spent() == tag.spent
     expect verdicts.attempts(unit.history).map(use => (use.remedy, use.symptom, use.outcome.name))

@@ -2,6 +2,7 @@
 import ./catalog { Code, Model, Remedy }
 import ./guarantees
 import ./history { Event, Fault, Repair }
+import ./test_status
 import ./verdicts { Failures }
 
 // Returns the repair that would be recorded. It's used on every outstanding symptom that it could
@@ -26,7 +27,7 @@ pub fn plan(
       == (remedy.invalidates.has(test) or result.faults.any(fault => fault.test == test))
   }
 
-  outstanding = history.outstanding_faults(model, events)
+  outstanding = test_status.outstanding_faults(model, events)
   faults = treatable(outstanding, code, remedy, named, failures)
   Repair { remedy: code, faults, invalidated: tests_to_repeat(remedy, faults) }
 }

@@ -10,6 +10,7 @@ import ./history { Approval, Event, Fault, Limits, Repair, Results, Stamp, Withd
 import ./offers
 import ./repairs
 import ./routing
+import ./test_status
 import ./verdicts { Failures }
 
 // Serial numbers have only one spelling, so that a unit can't start afresh under another.
@@ -111,7 +112,7 @@ pub fn Unit.due_tests(self, model: Model) -> List<Code> {
       or guarantees.counts_as_failed(model, @history, test)
   }
 
-  history.tests_that_are(:due, model, @history)
+  test_status.tests_that_are(:due, model, @history)
 }
 
 // Repairs come before tests that are due, since a dead unit may not be able to run those, and the
@@ -137,7 +138,7 @@ pub fn Unit.stage(self, model: Model) -> Stage {
   if @history.last()?.action is some(:scrapped) { return :scrapped }
   if @is_withdrawn() { return :withdrawn }
   if @is_referred() { return :referred }
-  if not history.tests_that_are(:failed, model, @history).is_empty() {
+  if not test_status.tests_that_are(:failed, model, @history).is_empty() {
     return @stage_of_failing_unit(model)
   }
 
@@ -155,7 +156,7 @@ fn Unit.stage_of_failing_unit(self, model: Model) -> Stage {
     }
   }
 
-  faults = history.listed_faults(model, @history)
+  faults = test_status.listed_faults(model, @history)
   offered = offers.for_unit(model, @history)
   prove offers.cover(offered, faults) == routing.each_fault_has_remedy(model, @history)
   if not offers.cover(offered, faults) { return :no_remedy_left }
@@ -227,7 +228,7 @@ fn Unit.is_before_retest(self, model: Model, stage: Stage) -> Bool {
     == (stage == :needs_tests
       and any fault: Fault { guarantees.is_outstanding(model, @history, fault) })
 
-  stage == :needs_tests and history.outstanding_faults(model, @history).first() is not none
+  stage == :needs_tests and test_status.outstanding_faults(model, @history).first() is not none
 }
 
 pub fn Unit.release(edit self) { @holder = none }
@@ -268,7 +269,7 @@ pub fn Unit.record_results(edit self, model: Model, take results: Results, take 
   proof charges_due_tests(model, self, results)
   prove cost <= due.sum(test => model.price_of(test))
   prove @spent() + due.sum(test => model.price_of(test)) <= @limits.budget
-  overturned = history.overturned_by(results, model, @history)
+  overturned = test_status.overturned_by(results, model, @history)
   spec earlier = @history
   @history.push(Event { action: :tested(results), cost, overturned, stamp })
   proof overturning_judges_right(model, earlier, old results, @history)
@@ -364,7 +365,7 @@ fn Unit.check_worth_trying(
 
   match named {
     none => {
-      listed = history.listed_faults(model, @history)
+      listed = test_status.listed_faults(model, @history)
       if remedy.is_retired or repairs.treatable(listed, code, remedy, named, failures).is_empty() {
         fail not_suggested(
           "that remedy is retired, treats none of this unit's symptoms, or has already failed on them"
@@ -387,7 +388,7 @@ fn Unit.check_worth_trying(
 fn Unit.outstanding_fault(self, model: Model, symptom: Code) -> Fault {
   known = model.symptoms.get(symptom) else fail catalog.unknown_symptom("symptom")
   fault = Fault { test: known.test, symptom }
-  if not history.outstanding_faults(model, @history).has(fault) {
+  if not test_status.outstanding_faults(model, @history).has(fault) {
     fail error.conflict("that symptom isn't outstanding on this unit", code: "not_listed")
   }
 

@@ -24,7 +24,7 @@ test "a unit keeps the results of its final test" {
   unit = received(["motor"], ["blurry"])
   expect unit.stage(engraver()) == :needs_repair
   expect unit.due_tests(engraver()) == ["power"]
-  expect history.listed_faults(engraver(), unit.history)
+  expect test_status.listed_faults(engraver(), unit.history)
     == [Fault { test: "focus", symptom: "blurry" }]
 }
 

@@ -11,6 +11,7 @@ import ./ranking { Ranked }
 import ./routing
 import ./state { State }
 import ./tally { Rate, Tally }
+import ./test_status
 import ./unit { Serial, Stage, Unit }
 
 pub data Referral { by: Text, note: Text }
@@ -51,7 +52,7 @@ pub fn summary(state: State, serial: Serial, unit: Unit) -> UnitSummary {
     repairs: unit.repair_count(),
     max_repairs: unit.limits.max_repairs,
     due_tests: if is_in_rework { unit.due_tests(model) } else { [] },
-    faults: if is_in_rework { history.listed_faults(model, unit.history) } else { [] },
+    faults: if is_in_rework { test_status.listed_faults(model, unit.history) } else { [] },
   }
 }
 
