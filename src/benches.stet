@@ -6,7 +6,8 @@ import server/saved_state { Tx }
 import server/verbs { Verbs }
 import ./access
 import ./catalog { Budget, Code, Model, RepairLimit, SymptomCodes, TestCodes }
-import ./history { Limits, Note, Results, Stamp }
+import ./findings
+import ./history { Limits, Note, Stamp }
 import ./state { database, State }
 import ./unit { Role, Serial, Unit }
 import ./views { HistoryView, UnitView }
@@ -46,7 +47,7 @@ fn receive(caller: SignedIn<Text>, request: Request, new: Arrival) -> Response {
       error.bad_request("there's no such model", code: "unknown_model"),
       "model",
     )
-    results = Results(model, new.passed, new.symptoms)
+    results = findings.to_results(model, new.passed, new.symptoms)
     var unit = Unit(new.model, model, results, new_stamp(tx, new.note))
     if earlier is some(withdrawn) { unit.follow(withdrawn) }
     state.units.put(new.serial, unit)
@@ -117,7 +118,7 @@ fn record_results(
     access.require_role(state, tx, [:tester])
     var unit = state.unit_to_change(serial)
     model = state.model_of(unit)
-    results = Results(model, found.passed, found.symptoms)
+    results = findings.to_results(model, found.passed, found.symptoms)
     unit.record_results(model, results, new_stamp(tx, found.note))
     save(edit state, serial, unit)
   })

@@ -1,6 +1,7 @@
 // The catalogs and units that the tests of the other modules share. A test that needs another
 // remedy or price edits one of these, and doesn't add a catalog here.
 import ./catalog { Code, Model, Price, Remedy, Settings, Symptom, Test }
+import ./findings
 import ./history { Results, Stamp }
 import ./unit { Unit }
 
@@ -61,7 +62,7 @@ pub fn simple_engraver() -> Model {
 pub fn stamp(by: Str) -> Stamp { Stamp { by, at: Moment.epoch() } }
 
 pub fn results(passed: [Code], symptoms: [Code]) -> Results {
-  Results(engraver(), Set.of(passed), Set.of(symptoms))
+  findings.to_results(engraver(), Set.of(passed), Set.of(symptoms))
 }
 
 pub fn received(passed: [Code], symptoms: [Code]) -> Unit {

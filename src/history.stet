@@ -1,6 +1,5 @@
 // What has been done to a unit, and what that says about each of its tests. A unit's progress is
 // always worked out from its history and the current catalog, so it can't go stale.
-import error
 import json { Json }
 import ./catalog { Budget, Code, Model, Remedy, RepairLimit, SymptomCodes, TestCodes, Yuan }
 import ./guarantees
@@ -50,41 +49,6 @@ pub Action is Json { tag = :member("type") }
 // always empty in results that an older build stored.
 pub data Event { action: Action, cost: Yuan = 0, overturned: List<Code> = [], stamp: Stamp }
   where cost >= 0 or action is :withdrawn(_)
-
-// Looks up what a tester reported in the catalog.
-pub fn Results.new(model: Model, passed: TestCodes, symptoms: SymptomCodes) -> Results {
-  // No symptom is lost or made up, and each fails the test that the catalog gives it.
-  claim if succeeds {
-    result.passed == passed and every fault: Fault {
-      result.faults.has(fault)
-        == (symptoms.has(fault.symptom) and model.symptoms.get(fault.symptom)?.test == fault.test)
-    }
-  }
-
-  claim succeeds
-    == (every test in passed { guarantees.is_required(model, test) } and every symptom in symptoms {
-      model.symptoms.get(symptom) is some(known)
-        and guarantees.is_required(model, known.test)
-        and not passed.has(known.test)
-    })
-
-  if not passed.all(test => model.tests.has(test)) { fail catalog.unknown_test("passed") }
-  faults = symptoms.keys().map(symptom => {
-    known = model.symptoms.get(symptom) else fail catalog.unknown_symptom("symptoms")
-    Fault { test: known.test, symptom }
-  })
-
-  if faults.any(fault => passed.has(fault.test)) {
-    fail error.bad_request("a test that shows a symptom hasn't passed", code: "passed_and_failed")
-  }
-
-  if not passed.all(test => model.requires(test))
-      or not faults.all(fault => model.requires(fault.test)) {
-    fail error.conflict("one of those tests has been retired", code: "test_retired")
-  }
-
-  Results { passed, faults }
-}
 
 pub fn Results.has_failed(self, test: Str) -> Bool { @faults.any(fault => fault.test == test) }
 

@@ -2,8 +2,9 @@
 // The model keeps running notes, as a paper tag would, and calls none of the code that it checks.
 import random
 import ./catalog { Budget, Code, Model, RepairLimit, Symptom, Test, Yuan }
+import ./findings
 import ./fixtures { engraver, received, stamp }
-import ./history { Limits, Results }
+import ./history { Limits }
 import ./offers
 import ./test_status
 import ./unit { Role, Stage, Unit }
@@ -313,7 +314,7 @@ fn take_real_step(edit unit: Unit, model: Model, step: Step) {
   by = stamp((step.worker() else :engineer).name)
   match step {
     :report(passed, seen) =>
-      unit.record_results(model, Results(model, Set.of(passed), Set.of(seen)), by)
+      unit.record_results(model, findings.to_results(model, Set.of(passed), Set.of(seen)), by)
     :repair(code, named) => unit.repair(model, code, named, by)
     :refer(_) => unit.refer(by)
     :approve(budget, max_repairs, answers_referral) =>
@@ -408,7 +409,8 @@ fn compare_random_rework(edit rng: random.Rng, take model: Model, symptoms: [Cod
     if is_stuck or rng.below(8) == 0 { edit_catalog(edit rng, edit model) }
     if tag.is_withdrawn() and not required(model).is_empty() and rng.below(2) == 0 {
       seen = symptoms.filter(symptom => required(model).has(test_of(model, symptom)))
-      var again = Unit("e40", model, Results(model, Set(), Set.of(seen)), stamp("tester"))
+      var again =
+        Unit("e40", model, findings.to_results(model, Set(), Set.of(seen)), stamp("tester"))
       again.follow(unit)
       unit = again
       tag = tag.received_again(model, [], seen)

@@ -1,4 +1,5 @@
 import ./catalog { Test }
+import ./findings
 import ./fixtures { engraver, overlapping_engraver, received, remedy, results, retired, stamp }
 import ./history { Action }
 import ./state { Person, State }
@@ -39,7 +40,10 @@ test "a test that's added to the catalog is owed, and a retired one isn't" {
   unit = received(["motor", "power"], ["blurry"])
   model.put_test("focus", Test { name: "Focus check", cost: 5, is_retired: true })
   expect unit.stage(model) == :ready_to_ship
-  expect Results(model, Set(), Set.of(["blurry"])) fails error.Error { code: "test_retired", .. }
+  expect findings.to_results(model, Set(), Set.of(["blurry"])) fails error.Error {
+    code: "test_retired",
+    ..,
+  }
 
   model.put_test("lid", Test { name: "Lid interlock", cost: 1 })
   expect unit.stage(model) == :needs_tests and unit.due_tests(model) == ["lid"]
