@@ -1,8 +1,7 @@
-// What has been done to a unit, and what that says about each of its tests. A unit's progress is
-// always worked out from its history and the current catalog, so it can't go stale.
+// What's stored of the work on a unit. What that means for its tests, repairs and referrals is
+// worked out in test_status.stet, verdicts.stet and referrals.stet.
 import json { Json }
-import ./catalog { Budget, Code, Model, Remedy, RepairLimit, SymptomCodes, TestCodes, Yuan }
-import ./guarantees
+import ./catalog { Budget, Code, RepairLimit, Yuan }
 
 pub type Note = Text where it.size <= 2_000
 
@@ -14,6 +13,10 @@ pub data Fault is Json { test: Code, symptom: Code }
 
 // What a tester found. A test has failed if one of `faults` names it.
 pub data Results is Json { passed: Set<Code>, faults: List<Fault> }
+
+pub fn Results.has_failed(self, test: Str) -> Bool { @faults.any(fault => fault.test == test) }
+
+pub fn Results.covers(self, test: Str) -> Bool { @passed.has(test) or @has_failed(test) }
 
 // `faults` are those that it was used on. `invalidated` is what the catalog said at the time, along
 // with the tests of those faults.
@@ -50,44 +53,7 @@ pub Action is Json { tag = :member("type") }
 pub data Event { action: Action, cost: Yuan = 0, overturned: List<Code> = [], stamp: Stamp }
   where cost >= 0 or action is :withdrawn(_)
 
-pub fn Results.has_failed(self, test: Str) -> Bool { @faults.any(fault => fault.test == test) }
-
-pub fn Results.covers(self, test: Str) -> Bool { @passed.has(test) or @has_failed(test) }
-
-// ## Referrals
-
-// Returns who made the referral that no engineer has answered yet, and why, if there is one.
-pub fn unanswered_referral(history: [Event]) -> Stamp? {
-  claim (result is not none) == guarantees.awaits_answer(history)
-  claim if result is some(stamp) {
-    any i in 0..history.size {
-      guarantees.is_unanswered(history, i) and history[i].stamp == stamp
-    }
-  }
-
-  for event in reverse history {
-    if event.action is :referred { return event.stamp }
-    if event.action is :approved(approval) and approval.answers_referral != false { return none }
-  }
-
-  none
-}
-
-// Returns the action at this position as it was entered, even if it has been withdrawn. If it's an
-// approval that doesn't say whether it answered a referral, that's filled in: any approval that
-// came straight after one used to end it.
-pub fn action_at(history: [Event], at: Size) -> Action {
-  if history[at].action is :struck_results(results) { return :tested(results) }
-  if history[at].action is :struck_repair(repair) { return :repaired(repair) }
-  :approved(approval) = history[at].action else return history[at].action
-  follows_referral = history.get(at - 1)?.action is some(:referred)
-  :approved(Approval {
-    ..approval,
-    answers_referral: approval.answers_referral else follows_referral,
-  })
-}
-
-// ## Withdrawals
+// ## Standing and struck entries
 
 // Returns whether this is results or a repair that hasn't been withdrawn.
 pub fn Event.is_standing_work(self) -> Bool { @action is :tested(_) | :repaired(_) }
@@ -104,4 +70,13 @@ pub fn Event.struck_out(self) -> Event {
   }
 
   Event { ..self, action }
+}
+
+// Returns the action as it was entered, even if it has been withdrawn. This is only for showing it.
+pub fn Event.action_as_entered(self) -> Action {
+  match @action {
+    :struck_results(results) => :tested(results)
+    :struck_repair(repair) => :repaired(repair)
+    else => @action
+  }
 }

@@ -8,6 +8,7 @@ import ./catalog { Code, Model, Remedy, Yuan }
 import ./guarantees
 import ./history { Approval, Event, Fault, Limits, Repair, Results, Stamp, Withdrawal }
 import ./offers
+import ./referrals
 import ./repairs
 import ./routing
 import ./test_status
@@ -93,7 +94,7 @@ pub fn Unit.is_withdrawn(self) -> Bool { not @history.any(event => event.is_stan
 
 pub fn Unit.is_in_rework(self) -> Bool { not @is_closed() and not @is_withdrawn() }
 
-fn Unit.is_referred(self) -> Bool { history.unanswered_referral(@history) is not none }
+fn Unit.is_referred(self) -> Bool { referrals.unanswered(@history) is not none }
 
 pub fn Unit.spent(self) -> Yuan { @history.sum(event => event.cost) }
 

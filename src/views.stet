@@ -8,6 +8,7 @@ import ./guarantees
 import ./history { Action, Fault }
 import ./offers
 import ./ranking { Ranked }
+import ./referrals
 import ./routing
 import ./state { State }
 import ./tally { Rate, Tally }
@@ -39,7 +40,7 @@ pub fn summary(state: State, serial: Serial, unit: Unit) -> UnitSummary {
 
   model = state.model_of(unit)
   is_in_rework = unit.is_in_rework()
-  referral = if is_in_rework { history.unanswered_referral(unit.history) } else { none }
+  referral = if is_in_rework { referrals.unanswered(unit.history) } else { none }
   UnitSummary {
     serial,
     model: unit.model,
@@ -204,10 +205,15 @@ pub data HistoryView is Json { events: List<EventView> }
 pub fn history_view(state: State, unit: Unit) -> HistoryView {
   var events = List<EventView>()
   for at, event in unit.history {
+    action: Action = match event.action {
+      :approved(approval) => :approved(referrals.with_answer(approval, unit.history[..at]))
+      else => event.action_as_entered()
+    }
+
     events.push(EventView {
       number: at + 1,
       is_withdrawn: event.is_withdrawn(),
-      action: format.Flat(history.action_at(unit.history, at)),
+      action: format.Flat(action),
       cost: event.cost,
       by: state.name_of(event.stamp.by),
       at: event.stamp.at,
