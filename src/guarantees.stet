@@ -3,7 +3,7 @@
 // the code that they judge, so that one slip can't change both.
 import ./catalog { Code, Model, Remedy, Yuan }
 import ./history { Event, Fault, Repair, Results }
-import ./state { People, Person }
+import ./state { Models, People, Person }
 import ./unit { Role, Unit }
 
 fn passes(event: Event, test: Str) -> Bool {
@@ -288,11 +288,6 @@ pub spec fn makes_due(model: Model, earlier: [Event], done: Repair, later: [Even
   }
 }
 
-// The repair is recorded against no symptom that its remedy has failed on, named or not.
-pub spec fn respects_failures(earlier: [Event], repair: Repair) -> Bool {
-  every fault in repair.faults { not has_failed_on(earlier, repair.remedy, fault.symptom) }
-}
-
 // The remedy is worth trying on this fault.
 pub spec fn may_cure(model: Model, events: [Event], code: Str, fault: Fault) -> Bool {
   model.remedies.get(code) is some(remedy)
@@ -362,10 +357,14 @@ pub fn invalidates_right(model: Model, repair: Repair) -> Bool {
 }
 
 // Units' histories refer to the catalog, and past repairs were judged by each symptom's test.
-pub fn keeps_catalog(was: Model, now: Model) -> Bool {
-  every code, _ in was.tests { now.tests.has(code) }
-    and every code, _ in was.remedies { now.remedies.has(code) }
-    and every code, symptom in was.symptoms { now.symptoms.get(code)?.test == symptom.test }
+pub fn keeps_catalog(was: Frozen<Model>?, now: Frozen<Model>?) -> Bool {
+  old_model = was else return true
+  new_model = now else return false
+  every code, _ in old_model.tests { new_model.tests.has(code) }
+    and every code, _ in old_model.remedies { new_model.remedies.has(code) }
+    and every code, symptom in old_model.symptoms {
+      new_model.symptoms.get(code)?.test == symptom.test
+    }
 }
 
 // Nobody is removed, and no term comes back, so a claim that has lapsed stays lapsed.
@@ -450,6 +449,38 @@ pub fn is_authorized(people: People, was: Unit?, now: Unit?, user_id: Str, role:
   }
 }
 
+pub fn ships_tested(models: Models, was: Unit?, now: Unit?) -> Bool {
+  if not has_shipped(now) or has_shipped(was) { return true }
+  now is some(unit)
+    and models.get(unit.model) is some(model)
+    and is_fully_tested(model, unit.history)
+}
+
+// If the change added a repair, that invalidates the right tests.
+pub fn repeats_tests(models: Models, was: Unit?, now: Unit?) -> Bool {
+  (some(old_unit), some(new_unit)) = (was, now) else return true
+  some(:repaired(repair)) = new_unit.history.get(old_unit.history.size)?.action else return true
+  models.get(new_unit.model) is some(model) and invalidates_right(model, repair)
+}
+
+// If the change added an event, that's charged right.
+pub fn is_priced(models: Models, was: Unit?, now: Unit?) -> Bool {
+  new_unit = now else return true
+  old_unit = was else return is_fresh(new_unit)
+  event = new_unit.history.get(old_unit.history.size) else return true
+  models.get(new_unit.model) is some(model) and is_charged_right(model, old_unit.history, event)
+}
+
+// Only an engineer can add an approval, by `is_authorized`.
+pub fn keeps_limits(models: Models, was: Unit?, now: Unit?) -> Bool {
+  new_unit = now else return true
+  if was is some(old_unit) and not arrives_again(old_unit, new_unit) {
+    return has_approved_limits(old_unit, new_unit)
+  }
+
+  models.get(new_unit.model) is some(model) and has_usual_limits(model, new_unit)
+}
+
 // A unit arrives with the limits that an engineer gave its model.
 pub fn has_usual_limits(model: Model, unit: Unit) -> Bool {
   unit.limits.budget == model.settings.budget
@@ -481,6 +512,25 @@ pub spec fn keeps_referral(was: Unit, now: Unit) -> Bool {
   is_answered = now.history.get(was.history.size)?.action is some(:approved(approval))
     and approval.answers_referral == true
   if awaits_answer(was.history) and not is_answered { awaits_answer(now.history) }
+}
+
+// If the change added results, they give each earlier repair the right verdict.
+pub spec fn gives_right_verdicts(stored: Frozen<Model>?, was: Unit, now: Unit) -> Bool {
+  some(:tested(results)) = now.history.get(was.history.size)?.action else return true
+  stored is some(model) and judges_right(model, was.history, results, now.history)
+}
+
+// If the change added a repair, it's recorded against no symptom that its remedy has failed on,
+// named or not.
+pub spec fn respects_failures(was: Unit, now: Unit) -> Bool {
+  some(:repaired(repair)) = now.history.get(was.history.size)?.action else return true
+  every fault in repair.faults { not has_failed_on(was.history, repair.remedy, fault.symptom) }
+}
+
+// If the change withdrew an entry, the unit is as if that had never been made.
+pub spec fn withdraws_fully(was: Unit, now: Unit) -> Bool {
+  some(:withdrawn(withdrawal)) = now.history.get(was.history.size)?.action else return true
+  undoes_entry(was.history, withdrawal.entry, now.history)
 }
 
 // A new unit has had only its final test, which is free, and nobody has claimed it.

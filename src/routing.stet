@@ -213,3 +213,9 @@ pub spec fn allows_change(
     none => true
   }
 }
+
+// If the change added a repair, the unit can still pay for the tests that are due.
+pub spec fn leaves_money_for_tests(stored: Frozen<Model>?, was: Unit, now: Unit) -> Bool {
+  some(:repaired(_)) = now.history.get(was.history.size)?.action else return true
+  stored is some(model) and spare_money(model, now.limits, now.history) >= 0
+}

@@ -42,11 +42,12 @@ pub UnitIndexes is store.Indexes<Serial, Unit> {
   }
 }
 
+pub type Models = store.Table<Code, Frozen<Model>>
 pub type Units = store.Table<Serial, Unit, store.InMemory, UnitIndexes>
 
 pub type State {
   pub people: People = store.Table(),
-  pub models: store.Table<Code, Frozen<Model>> = store.Table(),
+  pub models: Models = store.Table(),
   pub units: Units = store.Table(),
 }
 
@@ -58,150 +59,113 @@ pub State is saved_state.Stored {
   keeps_members = true
 
   // This runs after every change, whichever route made it. If a rule is broken, nothing is saved.
+  // The headings are the names of the rules in NOTES.md. What's given to `enforce` is both run and
+  // proved. A `proved require` is only proved, since most of those would be too slow to run.
   fn rules(before: State, after: State, edit tx: Tx) {
     // A new table won't compile until it's listed here.
     State { people, models, units } = after
     role = before.people.get(tx.user_id)?.role
 
-    only_admin = people.all_changes(before.people, (_, _, _) => tx.role >= admin_role)
-    kept_only_admin = tx.keeps_rule("only the admin changes who works here", only_admin)
-    proved require kept_only_admin
+    // ## Shipping, and Retests
+    ships_tested =
+      units.all_changes(before.units, (_, was, now) => guarantees.ships_tested(models, was, now))
+    enforce(edit tx, "a unit ships only when its tests have passed", ships_tested)
 
-    terms_follow_roles =
-      people.all_changes(before.people, (_, was, now) => guarantees.keeps_terms(was, now))
-    kept_terms_follow_roles =
-      tx.keeps_rule("a change of role, and nothing else, starts a new term", terms_follow_roles)
-    proved require kept_terms_follow_roles
+    repeats =
+      units.all_changes(before.units, (_, was, now) => guarantees.repeats_tests(models, was, now))
+    enforce(edit tx, "a repair invalidates just the tests that it disturbs", repeats)
 
-    only_engineers = models.all_changes(before.models, (_, _, _) => role == :engineer)
-    kept_only_engineers =
-      tx.keeps_rule("only an engineer changes a model's catalog", only_engineers)
-    proved require kept_only_engineers
-
-    catalog_is_kept = models.all_changes(before.models, (_, was, now) => {
-      old_model = was else return true
-      now is some(new_model) and guarantees.keeps_catalog(old_model, new_model)
+    // ## Failed remedies
+    proved require each_edit(before, after, tx, (was, now) => {
+      guarantees.respects_failures(was, now)
+        and guarantees.gives_right_verdicts(models.row(now.model), was, now)
     })
 
-    kept_catalog_is_kept =
-      tx.keeps_rule("a catalog loses nothing, and a symptom stays with its test", catalog_is_kept)
-    proved require kept_catalog_is_kept
+    // ## Limits, which `Unit` itself claims never to exceed
+    is_priced =
+      units.all_changes(before.units, (_, was, now) => guarantees.is_priced(models, was, now))
+    enforce(edit tx, "work is charged at the catalog's price", is_priced)
 
-    history_is_kept =
-      units.all_changes(before.units, (_, was, now) => guarantees.keeps_history(was, now))
-    kept_history_is_kept = tx.keeps_rule(
-      "a unit's history is never rewritten, or added to once it's closed",
-      history_is_kept,
-    )
-    proved require kept_history_is_kept
+    limits_hold =
+      units.all_changes(before.units, (_, was, now) => guarantees.keeps_limits(models, was, now))
+    enforce(edit tx, "only an engineer sets a unit's limits", limits_hold)
 
-    one_bench = units.all_changes(before.units, (_, was, now) => {
+    proved require each_edit(before, after, tx, (was, now) => {
+      routing.leaves_money_for_tests(models.row(now.model), was, now)
+    })
+
+    // ## One bench
+    terms_hold =
+      people.all_changes(before.people, (_, was, now) => guarantees.keeps_terms(was, now))
+    enforce(edit tx, "a change of role, and nothing else, starts a new term", terms_hold)
+
+    claims_hold = units.all_changes(before.units, (_, was, now) => {
       guarantees.respects_claim(before.people, was, now, tx.user_id, role)
     })
 
-    kept_one_bench = tx.keeps_rule("nobody takes a unit that someone else has claimed", one_bench)
-    proved require kept_one_bench
+    enforce(edit tx, "nobody takes a unit that someone else has claimed", claims_hold)
 
-    only_holder_works = units.all_changes(before.units, (_, was, now) => {
+    // This is also what leaves approvals, scrapping and withdrawals to the engineers.
+    is_authorized = units.all_changes(before.units, (_, was, now) => {
       guarantees.is_authorized(before.people, was, now, tx.user_id, role)
     })
 
-    kept_only_holder_works =
-      tx.keeps_rule("work is recorded by the right person, in their own name", only_holder_works)
-    proved require kept_only_holder_works
+    enforce(edit tx, "work is recorded by the right person, in their own name", is_authorized)
 
-    ships_tested = units.all_changes(before.units, (_, was, now) => {
-      if not guarantees.has_shipped(now) or guarantees.has_shipped(was) { return true }
-      now is some(unit)
-        and models.get(unit.model) is some(model)
-        and guarantees.is_fully_tested(model, unit.history)
+    proved require each_edit(before, after, tx, (was, now) => {
+      routing.allows_change(before.people, models.row(was.model), was, now, role)
     })
 
-    kept_ships_tested = tx.keeps_rule("a unit ships only when its tests have passed", ships_tested)
-    proved require kept_ships_tested
+    // ## History
+    is_kept = units.all_changes(before.units, (_, was, now) => guarantees.keeps_history(was, now))
+    enforce(edit tx, "a unit's history is never rewritten, or added to once it's closed", is_kept)
 
-    is_priced = units.all_changes(before.units, (_, was, now) => {
-      new_unit = now else return true
-      old_unit = was else return guarantees.is_fresh(new_unit)
-      event = new_unit.history.get(old_unit.history.size) else return true
-      models.get(new_unit.model) is some(model)
-        and guarantees.is_charged_right(model, old_unit.history, event)
+    // ## Referrals
+    proved require each_edit(before, after, tx, (was, now) => {
+      guarantees.respects_referral(was, now) and guarantees.keeps_referral(was, now)
     })
 
-    kept_is_priced = tx.keeps_rule("work is charged at the catalog's price", is_priced)
-    proved require kept_is_priced
+    // ## Withdrawals
+    proved require each_edit(before, after, tx, (was, now) => guarantees.withdraws_fully(was, now))
 
-    repeats_tests = units.all_changes(before.units, (_, was, now) => {
-      (some(old_unit), some(new_unit)) = (was, now) else return true
-      some(:repaired(repair)) = new_unit.history.get(old_unit.history.size)?.action else return true
-      models.get(new_unit.model) is some(model) and guarantees.invalidates_right(model, repair)
-    })
+    // ## Catalogs
+    only_engineers = models.all_changes(before.models, (_, _, _) => role == :engineer)
+    enforce(edit tx, "only an engineer changes a model's catalog", only_engineers)
 
-    kept_repeats_tests =
-      tx.keeps_rule("a repair invalidates just the tests that it disturbs", repeats_tests)
-    proved require kept_repeats_tests
+    loses_nothing =
+      models.all_changes(before.models, (_, was, now) => guarantees.keeps_catalog(was, now))
+    enforce(edit tx, "a catalog loses nothing, and a symptom stays with its test", loses_nothing)
 
-    // Only an engineer can add an approval, by the rule on who records work.
-    limits_hold = units.all_changes(before.units, (_, was, now) => {
-      new_unit = now else return true
-      if was is some(old_unit) and not guarantees.arrives_again(old_unit, new_unit) {
-        return guarantees.has_approved_limits(old_unit, new_unit)
-      }
+    // ## The admin
+    only_admin = people.all_changes(before.people, (_, _, _) => tx.role >= admin_role)
+    enforce(edit tx, "only the admin changes who works here", only_admin)
 
-      models.get(new_unit.model) is some(model) and guarantees.has_usual_limits(model, new_unit)
-    })
+    proved require tx.skips_proof or writes_one_unit_at_most(before, after)
+  }
+}
 
-    kept_limits_hold = tx.keeps_rule("only an engineer sets a unit's limits", limits_hold)
-    proved require kept_limits_hold
+// Checks a rule on every change, and has it proved that no route can break it. A proof can't
+// require `holds` itself, since the tests break each rule on purpose, and `is_kept` lets them off.
+inline fn enforce(edit tx: Tx, name: Literal, holds: Bool) {
+  is_kept = tx.keeps_rule(name, holds)
+  proved require is_kept
+}
 
-    // These rules are only proved, since most of them would be too slow to run.
-    if not tx.skips_proof {
-      // The store refuses a large change, so one that wrote many units could be made to fail.
-      proved require every a: Serial, b: Serial {
-        a == b
-          or identical(units.row(a), before.units.row(a))
-          or identical(units.row(b), before.units.row(b))
-      }
-
-      proved require every serial: Serial {
-        if before.units.row(serial) is some(was) and units.row(serial) is some(now) {
-          routing.allows_change(before.people, models.row(was.model), was, now, role)
-        }
-      }
-
-      proved require every serial: Serial {
-        if before.units.row(serial) is some(was) and units.row(serial) is some(now) {
-          guarantees.respects_referral(was, now) and guarantees.keeps_referral(was, now)
-        }
-      }
-
-      proved require every serial: Serial {
-        if before.units.row(serial) is some(was)
-            and units.row(serial) is some(now)
-            and now.history.get(was.history.size)?.action is some(:withdrawn(withdrawal)) {
-          guarantees.undoes_entry(was.history, withdrawal.entry, now.history)
-        }
-      }
-
-      proved require every serial: Serial {
-        if before.units.row(serial) is some(was)
-            and units.row(serial) is some(now)
-            and now.history.get(was.history.size)?.action is some(:repaired(repair)) {
-          guarantees.respects_failures(was.history, repair)
-            and models.row(now.model) is some(model)
-            and routing.spare_money(model, now.limits, now.history) >= 0
-        }
-      }
-
-      proved require every serial: Serial {
-        if before.units.row(serial) is some(was)
-            and units.row(serial) is some(now)
-            and now.history.get(was.history.size)?.action is some(:tested(results)) {
-          models.row(now.model) is some(model)
-            and guarantees.judges_right(model, was.history, results, now.history)
-        }
-      }
+// A rule that's only proved holds of each unit that's there both before and after the change.
+spec fn each_edit(before: State, after: State, tx: Tx, holds: fn(Unit, Unit) -> Bool) -> Bool {
+  tx.skips_proof or every serial: Serial {
+    if before.units.row(serial) is some(was) and after.units.row(serial) is some(now) {
+      holds(was, now)
     }
+  }
+}
+
+// The store refuses a large change, so a dismissal that wrote many units could be made to fail.
+spec fn writes_one_unit_at_most(before: State, after: State) -> Bool {
+  every a: Serial, b: Serial {
+    a == b
+      or identical(after.units.row(a), before.units.row(a))
+      or identical(after.units.row(b), before.units.row(b))
   }
 }
 

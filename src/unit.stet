@@ -81,6 +81,7 @@ pub fn Unit.follow(edit self, earlier: Unit) {
   claim @history.size == earlier.history.size + 1
     and every i in 0..earlier.history.size { identical(@history[i], earlier.history[i]) }
     and identical(@history[earlier.history.size], (old @history)[0])
+  claim guarantees.keeps_history(earlier, self)
   claim guarantees.awaits_answer(@history) == guarantees.awaits_answer(earlier.history)
   claim @holder is none and earlier.holder is none
 
