@@ -1,4 +1,5 @@
-"""Starts the built server and calls it, for the scripts beside this file."""
+"""Starts the built server and calls it, for the scripts beside this file. Each script is given
+PROGRAM and PORT, and starts in an empty folder."""
 import http.client
 import json
 import os
@@ -11,15 +12,44 @@ PASSWORD = "a long password"
 this_thread = threading.local()
 
 
-def start():
-    settings = {**os.environ, "ADMIN_NAME": "admin", "ADMIN_PASSWORD": PASSWORD}
-    with open("server.log", "a") as log:
-        server = subprocess.Popen(
-            [os.environ["PROGRAM"]], env=settings, stdout=subprocess.PIPE, stderr=log
-        )
-    assert server.stdout.readline(), "the server didn't start"
-    connect()
-    return server
+class Floor:
+    """Runs the server for the length of a `with` block, with one person signed in for each role."""
+
+    def __enter__(self):
+        self._start()
+        try:
+            self.admin = log_in("admin")
+            self.tester = hire(self.admin, "tester")
+            self.repairer = hire(self.admin, "repairer")
+            self.engineer = hire(self.admin, "engineer")
+        except BaseException:
+            self._kill()
+            raise
+        return self
+
+    def __exit__(self, *_):
+        self._kill()
+
+    def kill_and_restart(self):
+        self._kill()
+        self._start()
+
+    def stop_cleanly(self):
+        self._server.terminate()
+        assert self._server.wait(30) == 0, "the server didn't stop cleanly"
+
+    def _start(self):
+        settings = {**os.environ, "ADMIN_NAME": "admin", "ADMIN_PASSWORD": PASSWORD}
+        with open("server.log", "a") as log:
+            self._server = subprocess.Popen(
+                [os.environ["PROGRAM"]], env=settings, stdout=subprocess.PIPE, stderr=log
+            )
+        assert self._server.stdout.readline(), "the server didn't start"
+        connect()
+
+    def _kill(self):
+        self._server.kill()
+        self._server.wait()
 
 
 def connect():

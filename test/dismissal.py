@@ -1,9 +1,9 @@
 #!/usr/bin/env python3
 """Checks that the admin can dismiss a tester who has claimed more units than the store can write in
-one change, which is 64 MiB. It's given PROGRAM and PORT, and starts in an empty folder."""
+one change, which is 64 MiB."""
 from concurrent.futures import ThreadPoolExecutor
 
-from client import LONGEST_NOTE, call, connect, hire, log_in, start
+from client import LONGEST_NOTE, Floor, call, connect
 
 TESTS = [f"test-{i}".ljust(40, "x") for i in range(100)]
 SERIALS = [f"A{i}" for i in range(12_000)]  # of about 6 KB each
@@ -25,10 +25,8 @@ def holders(reader):
 
 
 def main():
-    server = start()
-    try:
-        admin = log_in("admin")
-        tester, engineer = hire(admin, "tester"), hire(admin, "engineer")
+    with Floor() as floor:
+        admin, tester, engineer = floor.admin, floor.tester, floor.engineer
         call(engineer, "PUT", "/models/big", {"name": "Big", "budget": 1, "max_repairs": 1})
         for test in TESTS:
             call(engineer, "PUT", f"/models/big/tests/{test}", {"name": "A test", "cost": 1})
@@ -40,12 +38,8 @@ def main():
         [person] = [p for p in call(admin, "GET", "/people")["items"] if p["name"] == "tester"]
         call(admin, "DELETE", f"/people/{person['id']}")
 
-        server.kill()
-        server.wait()
-        server = start()
+        floor.kill_and_restart()
         assert holders(engineer) == [None] * len(SERIALS)
-    finally:
-        server.kill()
 
 
 if __name__ == "__main__":

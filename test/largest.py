@@ -1,27 +1,8 @@
 #!/usr/bin/env python3
 """Takes the built server through the largest catalog and the most repairs that it allows, and
-checks that the unit survives a kill. It's given PROGRAM and PORT, and starts in an empty folder."""
-from client import LONGEST_NOTE, call, hire, log_in, start
-
-TESTS = [f"test-{i}" for i in range(100)]
-SYMPTOMS = [f"symptom-{i}" for i in range(1000)]
-REMEDIES = [f"remedy-{i}" for i in range(500)]
-SEEN = SYMPTOMS[:50]
-MAX_REPAIRS = 100
-LONGEST_NAME = "镜" * 100
-
-
-def add_catalog(engineer, model):
-    def put(path, **fields):
-        call(engineer, "PUT", f"/models/{model}{path}", {"name": LONGEST_NAME, **fields})
-
-    put("", budget=1_000_000_000, max_repairs=MAX_REPAIRS)
-    for test in TESTS:
-        put(f"/tests/{test}", cost=1)
-    for i, symptom in enumerate(SYMPTOMS):
-        put(f"/symptoms/{symptom}", test=TESTS[i % len(TESTS)])
-    for remedy in REMEDIES:
-        put(f"/remedies/{remedy}", cost=1_000_000, treats=SEEN, invalidates=TESTS)
+checks that the unit survives a kill."""
+from client import LONGEST_NOTE, Floor, call
+from largest_catalog import LONGEST_NAME, MAX_REPAIRS, REMEDIES, SEEN, SYMPTOMS, TESTS, add_catalog
 
 
 def rework(tester, repairer):
@@ -85,10 +66,8 @@ def name_symptom(tester, repairer, engineer):
 
 
 def main():
-    server = start()
-    try:
-        admin = log_in("admin")
-        tester, repairer, engineer = (hire(admin, r) for r in ["tester", "repairer", "engineer"])
+    with Floor() as floor:
+        tester, repairer, engineer = floor.tester, floor.repairer, floor.engineer
         add_catalog(engineer, "big")
         add_catalog(engineer, "piled")
         pile_up_repairs(tester, repairer, engineer)
@@ -97,9 +76,7 @@ def main():
         assert shipped["stage"] == "shipped"
         assert shipped["spent"] == MAX_REPAIRS * (1_000_000 + len(TESTS))
 
-        server.kill()
-        server.wait()
-        server = start()
+        floor.kill_and_restart()
         assert call(engineer, "GET", "/units/A1") == shipped
         assert len(call(engineer, "GET", "/units/A1/history")["events"]) == 2 * MAX_REPAIRS + 2
         assert len(call(engineer, "GET", "/models/big")["remedies"]) == len(REMEDIES)
@@ -107,10 +84,7 @@ def main():
         assert report[0]["fixed"] == len(SEEN)
         assert sum(line["failed"] for line in report) == (MAX_REPAIRS - 1) * len(SEEN)
 
-        server.terminate()
-        assert server.wait(30) == 0, "the server didn't stop cleanly"
-    finally:
-        server.kill()
+        floor.stop_cleanly()
 
 
 if __name__ == "__main__":

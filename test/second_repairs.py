@@ -1,9 +1,8 @@
 #!/usr/bin/env python3
 """Gives one symptom the most repairs that the largest catalog allows, all before its retest, and
-edits that catalog with an ETag from before a kill. It's given PROGRAM and PORT, and starts in an
-empty folder."""
-from client import LONGEST_NOTE, call, etag_of, hire, log_in, start
-from largest import MAX_REPAIRS, REMEDIES, SEEN, TESTS, add_catalog
+edits that catalog with an ETag from before a kill."""
+from client import LONGEST_NOTE, Floor, call, etag_of
+from largest_catalog import MAX_REPAIRS, REMEDIES, SEEN, TESTS, add_catalog
 
 
 def repair_before_retest(tester, repairer, engineer):
@@ -23,21 +22,15 @@ def repair_before_retest(tester, repairer, engineer):
 
 
 def main():
-    server = start()
-    try:
-        admin = log_in("admin")
-        tester, repairer, engineer = (hire(admin, r) for r in ["tester", "repairer", "engineer"])
+    with Floor() as floor:
+        tester, repairer, engineer = floor.tester, floor.repairer, floor.engineer
         add_catalog(engineer, "big")
         etag = etag_of(engineer, "/models/big")
         repair_before_retest(tester, repairer, engineer)
 
-        server.kill()
-        server.wait()
-        server = start()
+        floor.kill_and_restart()
         call(engineer, "PUT", f"/models/big/tests/{TESTS[0]}", {"name": "Dearer", "cost": 2}, etag)
         assert etag_of(engineer, "/models/big") != etag
-    finally:
-        server.kill()
 
 
 if __name__ == "__main__":

@@ -1,8 +1,8 @@
 #!/usr/bin/env python3
 """Gives a unit the most repairs that the largest catalog allows, withdraws every entry, and receives
-it again after a kill. It's given PROGRAM and PORT, and starts in an empty folder."""
-from client import LONGEST_NOTE, call, hire, log_in, start
-from largest import MAX_REPAIRS, REMEDIES, SEEN, TESTS, add_catalog
+it again after a kill."""
+from client import LONGEST_NOTE, Floor, call
+from largest_catalog import MAX_REPAIRS, REMEDIES, SEEN, TESTS, add_catalog
 
 ARRIVAL = {"serial": "A1", "model": "big", "symptoms": SEEN, "note": LONGEST_NOTE}
 ENTRIES = 1 + 2 * MAX_REPAIRS
@@ -19,10 +19,8 @@ def fail_every_repair(tester, repairer):
 
 
 def main():
-    server = start()
-    try:
-        admin = log_in("admin")
-        tester, repairer, engineer = (hire(admin, r) for r in ["tester", "repairer", "engineer"])
+    with Floor() as floor:
+        tester, repairer, engineer = floor.tester, floor.repairer, floor.engineer
         add_catalog(engineer, "big")
         unused = call(engineer, "GET", "/models/big/report")
         first = call(tester, "POST", "/units", ARRIVAL)
@@ -33,17 +31,13 @@ def main():
             assert unit["repairs"] == (entry - 1) // 2
         assert unit["stage"] == "withdrawn"
 
-        server.kill()
-        server.wait()
-        server = start()
+        floor.kill_and_restart()
         assert call(engineer, "GET", "/models/big/report") == unused
         second = call(tester, "POST", "/units", ARRIVAL)
         assert {**second, "received_at": first["received_at"]} == first
         events = call(engineer, "GET", "/units/A1/history")["events"]
         assert [e["is_withdrawn"] for e in events] == [True] * ENTRIES + [False] * (ENTRIES + 1)
         assert sum(event["cost"] for event in events) == 0
-    finally:
-        server.kill()
 
 
 if __name__ == "__main__":
