@@ -70,6 +70,11 @@ data NoFields is Json {}
 
 // Refuses any body but an empty one or `{}`, so that findings which were meant for another route
 // aren't dropped unseen.
+//
+// Its routes take their body twice, since neither form will do alone. `NoFields` refuses an empty
+// body, which isn't JSON, so `body` says whether there's anything to read. `fields` then gives the
+// same 400 as other routes do, and shows the tests what to send. Given only a `Body`, their search
+// for a request that works takes minutes.
 fn check_empty(body: Body, fields: Later<NoFields>) {
   if not body.bytes.is_empty() { _ = fields.read() }
 }
