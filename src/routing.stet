@@ -1,4 +1,4 @@
-// Where NOTES.md says that a unit goes next, and what work it may then have. Like
+// Where README.md says that a unit goes next, and what work it may then have. Like
 // guarantees.stet, this is only for claims, and calls none of the code that it judges.
 import ./catalog { Code, Model, Yuan }
 import ./guarantees
