@@ -14,63 +14,55 @@
 11. **The admin.** The admin can dismiss anyone or change their role, however many units they hold, and nobody else can. Once a new admin is added, no earlier one can do anything, and the service is never left without an admin.
 
 ## Other rules
+These are the rules that neither SPEC.md nor README.md gives.
+
 **Tests**
-- Every test in a model's catalog is required until it's retired. A new test is owed by all unshipped units.
-- A model with no required tests takes no units.
-- A `PUT` replaces the whole test or remedy, so one that leaves out `is_retired` brings it back into use.
-- Each symptom belongs to one test, for good, and reporting it fails that test. A tester who sees something that the catalog lacks refers the unit to an engineer.
+- A new test is owed by all unshipped units. A model with no required tests takes no units.
 - A pass is accepted only for a test that's due, so a failed test can't be rerun until it passes. It takes a repair first. For "no fault found", an engineer can add a free remedy.
 - The tester who holds a unit may report a symptom even for a test that has passed.
-- A unit with a failed test goes to repair before its other due tests are run.
+- A test that's added to what a remedy invalidates is repeated on every unshipped unit that had the remedy. A test that's taken off is still owed by the units that were repaired before then.
 
 **Editing a catalog**
+- A `PUT` of a test or a remedy that leaves out `is_retired` brings it back into use.
 - A model's `ETag` goes by what `GET /models/:model` shows. So a `PUT` that changes nothing keeps it, and an older one matches again once every edit since has been put back.
 - `If-Match` may list several tags, or be `*`, which matches any model that exists. A weak, unquoted or empty one matches nothing. Without it, other conditional headers are ignored.
 - A `PUT` is refused with 400 for a body that can't be read, then 403, 404, 412, and last for what the catalog lacks or can't take. A `PUT` that would create a model gets 412 if it has any `If-Match`.
 
-**Repairs**
-- A reported symptom is outstanding until its test is next run, even if a repair has made that test due. It isn't outstanding while its test is retired.
-- A unit's listed faults, and each suggestion's symptoms, retests and cost, go by the tests that stand as failed. Only a suggested remedy can be recorded, unless the repairer names a symptom.
-- A repairer who names an outstanding symptom may record any remedy that isn't retired, hasn't failed on it and isn't pending on it. That repair needs the claim, and the stage `needs_repair` or `needs_tests`. It's charged, counted, judged and withdrawn like any other.
-- At `needs_tests`, a repairer's claim or repair gets `wrong_stage` if the unit has no outstanding symptom, as when its test was retired after they claimed it. So does a repair that names no symptom.
+**Recording a repair**
+- A repair is refused with `not_claimed` first, then `wrong_stage`, `unknown_remedy`, `unknown_symptom`, `not_listed`, `not_suggested` and last `needs_approval`. A `remedy` or a `symptom` that isn't spelled as a code gets a plain 400 before any of those.
+- At `needs_tests`, a repairer's claim or repair gets `wrong_stage` if the unit has no outstanding symptom, as when its test was retired after they claimed it.
 - Only the named symptom is checked for a double entry. A remedy that's pending on one symptom may be recorded for another, and is charged again.
-- A repair is refused for the claim first, then the stage, `unknown_remedy`, `unknown_symptom`, `not_listed`, `not_suggested` and last `needs_approval`, for the budget or the repair limit. A `symptom` that isn't spelled as a code gets a plain 400 before any of those, as a `remedy` does.
-- A repair is used on the symptom that it names, if any, and on every outstanding symptom that its remedy treats at that moment and hasn't failed on. No other is ever held against it. It keeps the symptoms that it was recorded with, and the history doesn't say which of them was named.
-- A repair always repeats the tests of the symptoms that it's used on, even if the catalog doesn't list them.
-- A test that's added to what a remedy invalidates is repeated on every unshipped unit that had the remedy. A test that's taken off is still owed by the units that were repaired while it was listed.
-- A remedy that cleared a symptom is excused once that test has been run again while it was due, and is suggested again if the symptom shows then or later. A test that was due for a while, but wasn't run then, excuses nothing.
+- A repair keeps the symptoms that it was recorded with, whatever its remedy treats later, and the history doesn't say which of them was named.
+
+**Verdicts and rankings**
+- A test that was due for a while, but wasn't run then, excuses no remedy.
 - A run that shows only other symptoms clears a symptom, but isn't a pass. So the retest that follows excuses the remedy.
-- Whether a pass still counts goes by the catalog as it stands when the results are recorded, and no later edit changes a verdict. Results that an older build stored don't say which passes still counted, so in those, any repair since the symptom was cleared excuses the remedy.
-- Suggestions are ranked by cost divided by chance of success, lowest first, then by chance, then by code. The cost includes the tests that the repair adds. The chance is (fixed + 1) / (fixed + failed + 2), over that model's units with those symptoms. Both figures are compared as they're shown, rounded to the fen and to four places.
-- The report counts a repair once for each symptom that it was used on, and its spending leaves out tests. A remedy's totals include symptoms that the catalog doesn't say it treats. Once an engineer adds such a symptom, its earlier uses count in that symptom's line and in the rankings. A repair stays `pending` until that symptom's test is run.
+- Whether a pass still counts goes by the catalog at the time that the results are recorded, and no later edit changes a verdict. Results that an older build stored don't say which passes still counted, so in those, any repair since the symptom was cleared excuses the remedy.
+- Suggestions with the same expected cost are ranked by chance, highest first, and then by code. Both figures are compared as they're shown, rounded to the fen and to four places.
+- A remedy's spending in the report leaves out tests. Its totals include its uses on symptoms that it no longer treats.
 
 **Money and limits**
-- A unit gets its model's budget and repair limit when it's received. Later changes to the model's don't reach it.
-- Tests count against the budget. A factory that doesn't want that can price its tests at 0.
-- Work is charged at the catalog's price when it's recorded. The final test's results, and a symptom for a test that wasn't due, are free.
-- A repair has to fit the budget together with every test that would then be due. Spending exactly the budget needs no approval.
-- A unit is `over_budget` if one of its symptoms has no affordable remedy, or if nothing is failing and its due tests don't fit. If only a dearer remedy is over the budget, it's marked `needs_approval`, and the repairer may refer the unit to ask for it.
-- An approval sets a new budget or repair limit for one unit, and isn't for one particular remedy. It may raise or lower a limit, but not below what has been used.
-- An approval that's refused changes nothing. An answer to a referral gets `wrong_stage` if the unit is shipped, scrapped or `withdrawn`, then `not_referred` if it isn't referred, and only then `already_used`.
-- An approval that an older build stored ended any referral, which stays ended. The history shows its `answers_referral` as true if it did, and false otherwise.
-- A unit is hopeless when one of its symptoms has no remedy left, or it still fails after as many repairs as its limit allows. It waits for an engineer, who may scrap it, raise its limit or add a remedy. An engineer may also scrap any other unit that isn't shipped, scrapped or `withdrawn`.
-- A serial number is received once, unless an engineer withdraws its arrival, so that no worker can reset a unit's budget or history. A shipped unit can't come back.
+- Tests count against the budget. A factory that doesn't want that can price its tests at 0. Spending exactly the budget needs no approval.
+- A suggestion that's over the budget is marked `needs_approval`. If a cheaper one fits, the unit stays in the `repair` queue, and the repairer may refer it to ask for the dearer one.
+- An approval is for a unit, and not for one particular remedy. It may raise or lower a limit, but not below what has been used.
+- An approval is refused with `wrong_stage` if the unit is shipped, scrapped or `withdrawn`, then with `not_referred` if it answers a referral that isn't there, and last with `already_used`.
+- An approval that an older build stored ends any referral, and the history shows its `answers_referral` as true if it did.
+- An engineer may scrap any unit that isn't shipped, scrapped or `withdrawn`, whether or not it's hopeless.
+- Receiving a serial number again gets `already_received`, unless its arrival has been withdrawn. So no worker can reset a unit's budget or history, and a shipped unit can't come back.
 
 **Withdrawals**
-- Only results and repairs can be withdrawn, and only the latest that still stands. A withdrawal can't be undone.
-- It refunds what the entry cost when it was recorded. The unit, the report, the rankings and the verdicts are then as if the entry had never been recorded, by today's catalog. Approved limits and referrals stay as they were.
+- After a withdrawal, a unit's tests and suggestions go by today's catalog, and not that of the entry's day.
 - A withdrawal is refused with 403 first, then 400, 404, `wrong_stage` and `not_latest`. But a path that isn't spelled as a serial number, such as `/units/a1/withdraw`, gets 404 before any of those.
-- A unit whose arrival is withdrawn is at the stage `withdrawn`, even if it was referred. It still shows the model, `received_at` and limits that it last had. Results, repairs, shipping and referrals get `not_claimed`, as for a shipped unit.
-- A second arrival is checked and answered as a first one is, and shows in the history as a `tested` event. A referral that was never answered is then in force again.
+- A `withdrawn` unit still shows the model, `received_at` and limits that it last had. Results, repairs, shipping and referrals get `not_claimed`, as for a shipped unit.
+- A second arrival is checked and answered as a first one is, and shows in the history as a `tested` event.
 
-**People**
-- Each person has one role, and everyone who's signed in may read all units, catalogs and reports. The admin has no role on the floor.
+**People and claims**
+- The admin has no role on the floor. Giving a role to someone who was dismissed lets them back in.
 - A claim doesn't expire. It ends when its holder's work leaves the unit waiting for another bench or for the engineers, when it's released, shipped or scrapped, when one of its entries is withdrawn, or when its holder's role changes.
-- A body that shipping, claiming or releasing doesn't accept gets 400 before any 403, 404 or 409. Their `{}` may have blanks in or around it, and any content type.
+- A body that shipping, claiming or releasing doesn't accept gets 400 before any 403, 404 or 409, unless the path isn't spelled as a serial number. Their `{}` may have blanks in or around it, and any content type.
 - An earlier admin's login gets 403 `shut_out`, and nobody can be hired under their name. If an older build left several admins, they all stay until another is added.
-- Giving a role to someone who was dismissed lets them back in.
 
 **Sizes**
 - A serial number is up to 40 capital letters, digits or hyphens. A code is the same in lower case. A person's name is up to 64 bytes, any other name up to 300, and a note up to 2,000. A password has at least 8 characters.
-- A model has up to 100 tests, 1,000 symptoms and 500 remedies, and none is ever deleted. A report or a remedy names up to 50 symptoms, and a list may not name anything twice.
+- A model has up to 100 tests, 1,000 symptoms and 500 remedies. A tester's results or a remedy can name up to 50 symptoms, and a list may not name anything twice.
 - A price is up to ¥1,000,000, a budget up to ¥1,000,000,000, and a repair limit up to 100. An `entry` that doesn't fit a signed 64-bit integer gets 400.
