@@ -80,7 +80,8 @@ fn outcome(events: [Event], repaired_at: Size, runs: NextRuns, fault: Fault) -> 
 // takes a search of the whole history, so they're found once and passed along.
 pub type Failures { pairs: Set<(Text, Text)> }
 
-pub fn Failures.has_failed_on(self, remedy: Str, symptom: Str) -> Bool {
+// This takes `Text`, since a `Str` would be copied for each lookup, and a large catalog makes many.
+pub fn Failures.has_failed_on(self, remedy: Text, symptom: Text) -> Bool {
   @pairs.has((remedy, symptom))
 }
 
