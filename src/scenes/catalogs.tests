@@ -3,10 +3,13 @@ import json
 import random
 import tasks
 import server/scenarios { Reply, kill, start }
-import ../catalog { Code, Model }
+import ../catalog { Code, Model, Settings, Symptom, Test }
 import ../fixtures { engraver }
 import ../plain_model
-import ./floor { Floor, add_model, catalog_parts, receive, refusal, with_blurry_unit, with_floor }
+import ./floor {
+  Floor, add_model, catalog_parts, claim_unit, receive, refusal, repair, send_results,
+  with_blurry_unit, with_floor, with_unit,
+}
 
 test "an engineer keeps a model's catalog, and everyone reads it" with scenarios {
   with_floor(floor => {
@@ -31,6 +34,70 @@ test "a remedy has to have a real price, and say which tests it invalidates" wit
     }
 
     expect floor.engineer.put("/models/e40/remedies/oil", good).status() == 204
+  })
+}
+
+// ## Editing what a remedy invalidates
+
+// The model has just a focus check and a motor test. "A1" has come in blurry, with its motor
+// passed.
+fn with_two_tests(scene: fn(Floor)) {
+  var model = Model(Settings { name: "E40", budget: 500, max_repairs: 4 })
+  model.put_test("focus", Test { name: "Focus check", cost: 5 })
+  model.put_test("motor", Test { name: "Motor test", cost: 8 })
+  model.put_symptom("blurry", Symptom { name: "Blurry lines", test: "focus" })
+  model.put_remedy("lens", fixtures.remedy(60, ["blurry"], ["focus"]))
+  with_unit(model, ["motor"], ["blurry"], scene)
+}
+
+fn Floor.have_lens_invalidate(self, tests: [Code]) {
+  @put_remedy("lens", fixtures.remedy(60, ["blurry"], tests))
+}
+
+fn Floor.receive_and_fit_lens(self, serial: Str) {
+  expect receive(@tester, serial, ["motor"], ["blurry"]).status() == 201
+  _ = claim_unit(@repairer, serial)
+  expect repair(@repairer, serial, "lens").status() == 200
+}
+
+fn Floor.pass(self, serial: Str, test: Text) {
+  _ = claim_unit(@tester, serial)
+  expect send_results(@tester, serial, [test]).status() == 200
+}
+
+fn Floor.ship(self, serial: Str) -> Reply { @tester.post("/units/{serial}/ship", "") }
+
+fn Floor.owed_by(self, serial: Str) -> Text { @tester.get("/units/{serial}").json_at("due_tests") }
+
+test "a test that's taken off a remedy is owed by just the units repaired while it was on"
+    with scenarios {
+  with_two_tests(floor => {
+    (focus, both) = (`["focus"]`, `["focus","motor"]`)
+    floor.apply(["lens"])
+    expect floor.owed_by("A1") == focus
+
+    floor.have_lens_invalidate(["focus", "motor"])
+    floor.receive_and_fit_lens("A2")
+    expect ["A1", "A2"].map(serial => floor.owed_by(serial)) == [both, both]
+
+    floor.have_lens_invalidate(["focus"])
+    floor.receive_and_fit_lens("A3")
+    expect ["A1", "A2", "A3"].map(serial => floor.owed_by(serial)) == [focus, both, focus]
+    kill()
+    start([])
+    expect ["A1", "A2", "A3"].map(serial => floor.owed_by(serial)) == [focus, both, focus]
+
+    for serial in ["A1", "A3"] {
+      floor.pass(serial, "focus")
+      shipped = floor.ship(serial)
+      expect shipped.text_at("stage") == "shipped" and shipped.json_at("spent") == "65.00"
+    }
+
+    floor.pass("A2", "focus")
+    expect refusal(floor.ship("A2")) == "409 wrong_stage"
+    floor.pass("A2", "motor")
+    shipped = floor.ship("A2")
+    expect shipped.text_at("stage") == "shipped" and shipped.json_at("spent") == "73.00"
   })
 }
 
@@ -109,7 +176,7 @@ fn random_edit(edit rng: random.Rng, original: Model) -> (Text, Text) {
   var model = copy original
   match rng.below(4) {
     0 => model.settings.max_repairs = rng.below(9)
-    1 => model.put_symptom("hum", catalog.Symptom { name: "Hum {rng.below(9)}", test: "focus" })
+    1 => model.put_symptom("hum", Symptom { name: "Hum {rng.below(9)}", test: "focus" })
     else => plain_model.edit_catalog(edit rng, edit model)
   }
 
