@@ -133,7 +133,7 @@ test "a repair repeats the tests that it invalidates, and its symptom's own" {
   expect unit.due_tests(engraver()) == ["focus", "motor", "power"]
 }
 
-test "a correction to a remedy adds tests to past repairs, but waives none" {
+test "a correction to a remedy adds tests to past repairs, but waives none that they invalidated" {
   var model = engraver(), unit = received(["focus", "motor"], ["weak"])
   unit.apply(model, "tube")
   model.put_remedy("tube", remedy(300, ["weak"], ["motor"]))

@@ -101,6 +101,48 @@ test "a test that's taken off a remedy is owed by just the units repaired while 
   })
 }
 
+test "taking a symptom's own test off a remedy lets no unit off it" with scenarios {
+  with_two_tests(floor => {
+    floor.have_lens_invalidate([])
+    floor.apply(["lens"])
+    floor.have_lens_invalidate(["focus"])
+    floor.have_lens_invalidate([])
+    expect floor.owed_by("A1") == `["focus"]`
+  })
+}
+
+test "a test that's added to a remedy isn't owed if it has passed since the repair, or is retired"
+    with scenarios {
+  with_two_tests(floor => {
+    floor.have_lens_invalidate(["focus", "motor"])
+    floor.apply(["lens"])
+    floor.pass("A1", "motor")
+    floor.have_lens_invalidate(["focus"])
+    floor.receive_and_fit_lens("A2")
+    floor.have_lens_invalidate(["focus", "motor"])
+    expect floor.owed_by("A1") == `["focus"]` and floor.owed_by("A2") == `["focus","motor"]`
+
+    retired = `{"name":"Motor test","cost":8,"is_retired":true}`
+    expect floor.engineer.put("/models/e40/tests/motor", retired).status() == 204
+    expect floor.owed_by("A2") == `["focus"]`
+  })
+}
+
+test "a repair keeps a test that was taken off its remedy, until the repair itself is withdrawn"
+    with scenarios {
+  with_two_tests(floor => {
+    floor.have_lens_invalidate(["focus", "motor"])
+    floor.apply(["lens"])
+    floor.pass("A1", "motor")
+    floor.have_lens_invalidate(["focus"])
+    expect floor.withdraw(3).json_at("due_tests") == `["focus","motor"]`
+
+    expect floor.withdraw(2).json_at("due_tests") == "[]"
+    floor.apply(["lens"])
+    expect floor.owed_by("A1") == `["focus"]`
+  })
+}
+
 // ## Editing from an older copy
 
 fn Floor.etag(self) -> Text { @engineer.get("/models/e40").header("etag") }
