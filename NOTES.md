@@ -1,7 +1,7 @@
 # Notes
 
 ## Rules that must always hold
-1. **Shipping.** A unit ships only when each required test has passed since the last repair that affects it, and hasn't failed since. That holds however many repairs one symptom gets, and a repair always affects the test of a symptom that it names.
+1. **Shipping.** A unit ships only when each required test has passed since the last repair that affects it, and hasn't failed since. That holds however many repairs one symptom gets, and a repair always affects the test of a symptom that it names. Taking a test off a remedy never excuses a unit that was repaired while the remedy invalidated it.
 2. **Retests.** A test that has passed isn't asked for again unless a repair affects it.
 3. **Failed remedies.** A remedy that has failed on a unit's symptom is never suggested or accepted for that symptom again, even if the repairer names the symptom. It's never ruled out for a symptom that it hasn't failed on, and only a withdrawal undoes a failure. README.md says what counts as one, under "How a repair is judged".
 4. **Limits.** No unit costs more than its budget, or gets more repairs than its limit, so none circles forever. It gets both limits from its model at each arrival. Only an engineer can change them, by an approval that's kept in its history, or scrap the unit.
@@ -17,10 +17,14 @@
 These are the rules that neither SPEC.md nor README.md gives.
 
 **Tests**
-- A new test is owed by all unshipped units. A model with no required tests takes no units.
+- A new test is owed by every unit that isn't shipped, scrapped or `withdrawn`. A model with no required tests takes no units.
 - A pass is accepted only for a test that's due, so a failed test can't be rerun until it passes. It takes a repair first. For "no fault found", an engineer can add a free remedy.
 - The tester who holds a unit may report a symptom even for a test that has passed.
-- A test that's added to what a remedy invalidates is repeated on every unshipped unit that had the remedy. A test that's taken off is still owed by the units that were repaired before then.
+
+**Editing what a remedy invalidates**
+- While a remedy invalidates a required test, every unshipped unit that had the remedy has to pass that test after the repair, however long ago the repair was.
+- Once the test is taken off, it's still owed by the units that were repaired while the remedy invalidated it.
+- Once it's taken off, a unit that was repaired before it was added no longer owes it on that repair's account, and can ship without it. But a repair always affects the tests of the symptoms that it was used on, whatever its remedy invalidates.
 
 **Editing a catalog**
 - A `PUT` of a test or a remedy that leaves out `is_retired` brings it back into use.
@@ -51,7 +55,7 @@ These are the rules that neither SPEC.md nor README.md gives.
 - Receiving a serial number again gets `already_received`, unless its arrival has been withdrawn. So no worker can reset a unit's budget or history, and a shipped unit can't come back.
 
 **Withdrawals**
-- After a withdrawal, a unit's tests and suggestions go by today's catalog, and not that of the entry's day.
+- After a withdrawal, a unit's tests and suggestions go by today's catalog, and not that of the entry's day. But a repair that still stands also affects the tests that its remedy invalidated when it was recorded. One that's withdrawn and entered again counts as a new repair, so the unit no longer owes a test that was taken off the remedy in between.
 - A withdrawal is refused with 403 first, then 400, 404, `wrong_stage` and `not_latest`. But a path that isn't spelled as a serial number, such as `/units/a1/withdraw`, gets 404 before any of those.
 - A `withdrawn` unit still shows the model, `received_at` and limits that it last had. Results, repairs, shipping and referrals get `not_claimed`, as for a shipped unit.
 - A second arrival is checked and answered as a first one is, and shows in the history as a `tested` event.

@@ -48,7 +48,7 @@ The admin makes everyone's accounts, and gives each person the role of tester, r
 
 Engineers keep a *catalog* for each model of engraver. It lists the model's tests, the symptoms that each test can show, and the remedies. Each remedy *treats* some symptoms, and *invalidates* the tests that it disturbs. A test or a remedy that's no longer wanted is *retired*, and every test is *required* until then. The catalog also has the prices, and the budget and repair limit that each unit starts with.
 
-A tester receives a unit with what's known from its final test. Reporting a symptom fails its test. A required test is *due* if it has never been run, or if a repair has invalidated it since its last run. The unit's `faults` list the symptoms of the failed tests that aren't due, and remedies are suggested for those *listed* faults.
+A tester receives a unit with what's known from its final test. Reporting a symptom fails its test. A required test is *due* if it has never been run, or if a repair since its last run *affects* it. A repair affects the tests of the symptoms that it was used on, those that its remedy invalidated when it was recorded, and those that its remedy invalidates now. The unit's `faults` list the symptoms of the failed tests that aren't due, and remedies are suggested for those *listed* faults.
 
 A unit's `stage` says what it's waiting for, and which queue it's in. It's at the first of these that fits:
 
@@ -206,7 +206,7 @@ Here a pass, a failure or a repair means one that was recorded and hasn't been w
 
 **These rules are proved for every route,** including any that's added later:
 - A unit ships only if each required test has passed, with no failure and no repair that affects it since.
-- A repair invalidates the tests that the catalog lists for its remedy, those of the symptoms that it's recorded against, and no others.
+- A repair is recorded as invalidating the tests that the catalog then lists for its remedy, those of the symptoms that it's recorded against, and no others. It affects them for good, so taking a test off a remedy never excuses a unit that was repaired while the remedy invalidated it.
 - A repair is charged the catalog's price, and so is each required test that's run, unless its last pass still counted. A withdrawal refunds just what its entry cost. Everything else is free, including the results that a unit arrives with.
 - A unit's spending is the cost of its work that hasn't been withdrawn. That's never over its budget, and it never has more repairs than its limit.
 - A unit gets its model's budget and repair limit at each arrival. After that, they change only to what an approval in its history says.

@@ -6,8 +6,8 @@ import ./history { Event, Fault, Repair, Results }
 
 pub type TestStatus = due | passed | failed
 
-// An engineer who learns that a remedy disturbs another test has it repeated after past repairs
-// too.
+// A repair keeps the tests that it was recorded with. One that's added to its remedy later is
+// repeated too, but only for as long as the remedy invalidates it.
 fn affects(repair: Repair, model: Model, test: Str) -> Bool {
   repair.invalidated.has(test)
     or (model.remedies.get(repair.remedy) is some(remedy) and remedy.invalidates.has(test))
